@@ -1,0 +1,16 @@
+# Notes
+
+## Open questions
+SPEC.md leaves the processor to be invented. These choices change the timings that a class will see.
+- Should a masked-off element cost time? Here it keeps its turn in its unit and its bank, since a chained mask isn't known when the instruction starts. So a mask's bits never change a timing.
+- Should instructions of different lengths chain? Here they don't: changing the length waits for the vector work in flight.
+- Should loads and stores overlap? Here there is one memory port, as on the Cray-1, so they take turns.
+- Should overflow fault? Here arithmetic wraps at 64 bits.
+
+## Rules that must always hold
+1. An element that is masked off, or beyond the current length, never changes and never faults.
+2. A chained operation never uses an element before it's produced.
+3. No memory bank accepts a second access while it's still busy.
+4. The answers are those of running one instruction at a time, whatever the banks, latencies and chaining.
+5. No instruction waits longer than the timing rules make it, so a good layout is never charged for a collision.
+6. An instruction that faults changes nothing, and no bytes can crash the program that runs them.
