@@ -1,0 +1,41 @@
+fn bytes_of(statement: Statement) -> List<u8> {
+  var bytes = List<u8>()
+  write(statement, edit bytes)
+  bytes
+}
+
+test "the format, worked by hand" {
+  statement = Statement {
+    opcode: :vload,
+    operands: [:vector(1), :scalar(15), :number(-2)],
+    mask: 7,
+  }
+
+  expect "{statement}" == "vload v1, s15, -2 if m7"
+  expect bytes_of(statement)
+    == [0xa3, 0x11, 0x0f, 0x20, 0xfe, 255, 255, 255, 255, 255, 255, 255, 0x1f]
+}
+
+test "a statement reads back, unless it's cut short" (
+  opcode: Opcode,
+  operands: [Operand; 3],
+  mask: Mask?,
+) {
+  statement = Statement { opcode, operands: copy operands[..opcode.arity], mask }
+  bytes = bytes_of(statement)
+  expect read(bytes, 0) == (statement, bytes.size)
+  for size in 0..bytes.size {
+    expect read(bytes[..size], 0) fails BadProgram { offset: 0, flaw: :truncated }
+  }
+}
+
+test "every opcode has a code of its own, which leaves room for the flag" {
+  expect Set.of(Opcode.all.map(opcode => opcode.code)).size == Opcode.all.size
+  expect Opcode.all.all(opcode => opcode.code < masked_flag)
+}
+
+test "unknown bytes are refused" {
+  expect read([0, 0x7f], 1) fails BadProgram { offset: 1, flaw: :unknown_opcode }
+  expect read([0x20, 0x21], 0) fails BadProgram { offset: 0, flaw: :wrong_operands }
+  expect read([0xa0, 0x10, 0x10], 0) fails BadProgram { offset: 0, flaw: :wrong_operands }
+}
