@@ -1,0 +1,57 @@
+fn listing(source: Str) -> List<Text> { program.Program.decode(assemble(source)).listing() }
+
+test "labels, comments, masks and spacing" {
+  source = """
+    # Note: a comment may have a colon.
+    top: again:
+      vadd v1,v2 ,  -9223372036854775808 if m7  # The least number.
+      blt s0, s15, end
+    \tjump again
+    end:
+    """
+
+  expect listing(source) == ["vadd v1, v2, -9223372036854775808 if m7", "blt s0, s15, 3", "jump 0"]
+  expect assemble("").is_empty()
+}
+
+fn mistake_in(line: Str) -> Text {
+  _ = assemble("top: halt\n\n{line}") catch e { return "{e}" }
+  "none"
+}
+
+test mistake_in {
+  "vfma v0, v1, v2"              => "line 3: there's no instruction named 'vfma'"
+  ","                            => "line 3: there's no instruction named ','"
+  "move s16, 1"                  => "line 3: 's16' isn't a register, a number or a label"
+  "vindex v8"                    => "line 3: 'v8' isn't a register, a number or a label"
+  "move s0, 9223372036854775808" => "line 3: '9223372036854775808' isn't a register, a number or a label"
+  "jump nowhere"                 => "line 3: 'nowhere' isn't a register, a number or a label"
+  "s1: halt"                     => "line 3: 's1' can't be a label"
+  "2nd: halt"                    => "line 3: '2nd' can't be a label"
+  ": halt"                       => "line 3: '' can't be a label"
+  "top: halt"                    => "line 3: the label 'top' is already in use"
+  "vadd v0, v1"                  => "line 3: the operands or the mask don't suit vadd"
+  "halt 1"                       => "line 3: the operands or the mask don't suit halt"
+  "vindex v0 if v1"              => "line 3: the operands or the mask don't suit vindex"
+  "add s0, s0, 1 if m0"          => "line 3: the operands or the mask don't suit add"
+  "jump 3"                       => "line 3: there's no instruction 3 to jump to"
+  "jump -1"                      => "line 3: there's no instruction -1 to jump to"
+  "jump 2"                       => "none"
+}
+
+test "the assembler and the decoder accept the same statements" (
+  operands: [Operand; 3],
+  mask: Mask?,
+) {
+  for opcode in Opcode.all {
+    statement = Statement { opcode, operands: copy operands[..opcode.arity], mask }
+    var bytes = List<u8>()
+    format.write(statement, edit bytes)
+    decoded = program.Program.decode(bytes) catch _ {
+      expect assemble("{statement}") fails BadAssembly { .. }
+      continue
+    }
+
+    expect assemble(decoded.listing().join("\n")) == bytes
+  }
+}
