@@ -38,7 +38,7 @@ pub type VectorInstruction =
   | mask_or(Mask, Mask, Mask)
 
 // A program whose every instruction is well formed. Instructions are numbered from 0.
-pub type Program { statements: List<Statement>, pub readonly instructions: List<Instruction> }
+pub type Program { statements: List<Statement>, instructions: List<Instruction> }
 
 // Checks a program's bytes. A jump may go to any instruction, or just past the last, which halts.
 pub fn Program.decode(bytes: [u8]) -> Program fails BadProgram {
@@ -66,6 +66,9 @@ pub fn Program.decode(bytes: [u8]) -> Program fails BadProgram {
 
 // Returns each instruction as a line of assembly, with numbers in place of labels.
 pub fn Program.listing(self) -> List<Text> { @statements.map(statement => "{statement}") }
+
+// This isn't a method, so that the package's users don't see it.
+pub fn instructions_of(program: Program) -> [Instruction] { program.instructions }
 
 pub fn target_of(instruction: Instruction) -> Int? {
   match instruction {
