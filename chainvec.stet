@@ -7,6 +7,7 @@ import ./core/fault
 import ./core/format
 import ./core/machine as machines
 import ./core/program as programs
+import ./core/rows
 
 pub type Program = programs.Program
 pub type BadProgram = format.BadProgram
@@ -14,7 +15,8 @@ pub type Flaw = format.Flaw
 pub type BadAssembly = assembler.BadAssembly
 pub type Mistake = assembler.Mistake
 pub type Machine = machines.Machine
-pub type Length = machines.Length
+pub type Length = rows.Length
+pub type Row = rows.Row
 pub type Fault = fault.Fault
 pub type Cause = fault.Cause
 

@@ -1,18 +1,17 @@
 // What each instruction does to the registers and to memory. Nothing here depends on time.
 
 import ./fault { Trap }
-import ./format { scalar_count }
-import ./program { Instruction, Value }
+import ./format { Mask, mask_count, scalar_count, vector_count }
+import ./program { Instruction, Source, Value, VectorInstruction }
+import ./rows { Length, Row, max_length }
 import ./words
-
-pub const max_length = 64
-
-pub type Length = Int where 0 <= it <= max_length
 
 // All that a program can see. Set its inputs here before a run, and read its results afterward.
 pub data Machine {
   memory: List<Int> = [],  // An address counts words, from 0.
   scalars: [Int; scalar_count] = [0; scalar_count],
+  vectors: [Row; vector_count] = [[0; max_length]; vector_count],
+  masks: [u64; mask_count] = [0; mask_count],  // Element 0 is the lowest bit.
   length: Length = max_length,
 }
 
@@ -40,13 +39,50 @@ pub inline fn execute(edit machine: Machine, instruction: Instruction) -> Flow f
       machine.length = min(wanted, max_length)
       machine.scalars[to] = machine.length
     }
-    :vector(_, _) => panic("vector instructions don't run yet")
+    :vector(operation, mask) => execute_vector(edit machine, operation, machine.active(mask))
   }
 
   :next
 }
 
-internal inline fn Machine.value(self, value: Value) -> Int {
+simd fn execute_vector(edit machine: Machine, instruction: VectorInstruction, active: u64)
+    fails Trap {
+  match instruction {
+    :index(to) => rows.merge(edit machine.vectors[to], rows.indexes, active)
+    :sum(to, a) => machine.scalars[to] = rows.sum(machine.vectors[a], active)
+    :move(to, a) => rows.merge(edit machine.vectors[to], machine.row(a), active)
+    :arithmetic(operation, to, a, b) => {
+      row = rows.calculate(operation, machine.row(a), machine.row(b), active)
+      rows.merge(edit machine.vectors[to], row, active)
+    }
+    :compare(comparison, to, a, b) => {
+      bits = rows.compare(comparison, machine.row(a), machine.row(b))
+      rows.merge_bits(edit machine.masks[to], bits, active)
+    }
+    :load(_, _, _) | :store(_, _, _) => panic("vector loads and stores don't run yet")
+    :set_mask(to, a) => rows.merge_bits(edit machine.masks[to], u64.wrap(machine.value(a)), active)
+    :count(to, a) => machine.scalars[to] = (machine.masks[a] & active).count_ones()
+    :mask_not(to, a) => rows.merge_bits(edit machine.masks[to], ~machine.masks[a], active)
+    :mask_and(to, a, b) =>
+      rows.merge_bits(edit machine.masks[to], machine.masks[a] & machine.masks[b], active)
+    :mask_or(to, a, b) =>
+      rows.merge_bits(edit machine.masks[to], machine.masks[a] | machine.masks[b], active)
+  }
+}
+
+inline fn Machine.active(self, mask: Mask?) -> u64 {
+  within_length = rows.first_elements(@length)
+  if mask is some(register) { within_length & @masks[register] } else { within_length }
+}
+
+inline fn Machine.row(self, source: Source) -> Row {
+  match source {
+    :vector(register) => @vectors[register]
+    :repeated(value) => [@value(value); max_length]
+  }
+}
+
+inline fn Machine.value(self, value: Value) -> Int {
   match value {
     :register(register) => @scalars[register]
     :number(number) => number
