@@ -4,6 +4,7 @@ import ./fault { Trap }
 import ./format { Mask, mask_count, scalar_count, vector_count }
 import ./program { Instruction, Source, Value, VectorInstruction }
 import ./rows { Length, Row, max_length }
+import ./strided
 import ./words
 
 // All that a program can see. Set its inputs here before a run, and read its results afterward.
@@ -59,7 +60,16 @@ simd fn execute_vector(edit machine: Machine, instruction: VectorInstruction, ac
       bits = rows.compare(comparison, machine.row(a), machine.row(b))
       rows.merge_bits(edit machine.masks[to], bits, active)
     }
-    :load(_, _, _) | :store(_, _, _) => panic("vector loads and stores don't run yet")
+    :load(to, a, b) => {
+      base = machine.value(a)
+      stride = machine.value(b)
+      strided.load(edit machine.vectors[to], machine.memory, base, stride, active)
+    }
+    :store(from, a, b) => {
+      base = machine.value(a)
+      stride = machine.value(b)
+      strided.store(machine.vectors[from], edit machine.memory, base, stride, active)
+    }
     :set_mask(to, a) => rows.merge_bits(edit machine.masks[to], u64.wrap(machine.value(a)), active)
     :count(to, a) => machine.scalars[to] = (machine.masks[a] & active).count_ones()
     :mask_not(to, a) => rows.merge_bits(edit machine.masks[to], ~machine.masks[a], active)
