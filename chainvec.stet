@@ -3,11 +3,13 @@
 pub module
 
 import ./core/assembler
+import ./core/design as designs
 import ./core/fault
 import ./core/format
 import ./core/machine as machines
 import ./core/program as programs
 import ./core/rows
+import ./core/runner
 
 pub type Program = programs.Program
 pub type BadProgram = format.BadProgram
@@ -19,8 +21,15 @@ pub type Length = rows.Length
 pub type Row = rows.Row
 pub type Fault = fault.Fault
 pub type Cause = fault.Cause
+pub type Design = designs.Design
+pub type Setting = designs.Setting
+pub type Unit = designs.Unit
+pub type Report = runner.Report
+pub type Timing = runner.Timing
+pub type Element = rows.Element
 
-pub data Report { instructions: Int = 0 }
+// A run's totals, and the timing of each instruction in the order that they ran.
+pub data Trace { report: Report, timings: List<Timing> }
 
 // Turns assembly text into the bytes that Program.decode reads.
 pub fn assemble(source: Str) -> List<u8> fails BadAssembly { assembler.assemble(source) }
@@ -31,26 +40,21 @@ pub fn assemble(source: Str) -> List<u8> fails BadAssembly { assembler.assemble(
 pub fn run(
   program: Program,
   edit machine: Machine,
+  design: Design = Design {},
   instruction_limit: Int = Int.max_value(),
 ) -> Report fails Fault {
-  instructions = programs.instructions_of(program)
-  var report = Report {}, at = 0
-  while instructions.get(at) is some(instruction) {
-    if report.instructions >= instruction_limit {
-      fail Fault { instruction: at, cause: :limit_reached }
-    }
+  runner.run(program, edit machine, design, instruction_limit, _ => {})
+}
 
-    flow = machines.execute(edit machine, instruction) catch trap {
-      fail Fault { instruction: at, cause: trap.cause, element: trap.element }
-    }
-
-    report.instructions += 1
-    match flow {
-      :next => at += 1
-      :jump(target) => at = target
-      :halt => break
-    }
-  }
-
-  report
+// Does what `run` does, and also keeps a timing for each instruction that runs.
+pub fn run_traced(
+  program: Program,
+  edit machine: Machine,
+  design: Design = Design {},
+  instruction_limit: Int = Int.max_value(),
+) -> Trace fails Fault {
+  var timings = List<Timing>()
+  report =
+    runner.run(program, edit machine, design, instruction_limit, timing => timings.push(timing))
+  Trace { report, timings }
 }

@@ -16,15 +16,16 @@ pub data Machine {
   length: Length = max_length,
 }
 
-pub type Flow = next | jump(Int) | halt
+// What the runner has to know of an instruction that was carried out.
+pub type Outcome = done | jumped(Int) | halted | changed_length
 
-// Carries out one instruction, and says which comes next. One that fails has changed nothing.
-pub inline fn execute(edit machine: Machine, instruction: Instruction) -> Flow fails Trap {
+// Carries out one instruction. One that fails has changed nothing.
+pub inline fn execute(edit machine: Machine, instruction: Instruction) -> Outcome fails Trap {
   match instruction {
-    :halt => return :halt
-    :jump(target) => return :jump(target)
+    :halt => return :halted
+    :jump(target) => return :jumped(target)
     :branch(comparison, a, b, target) => {
-      if words.compare(comparison, machine.value(a), machine.value(b)) { return :jump(target) }
+      if words.compare(comparison, machine.value(a), machine.value(b)) { return :jumped(target) }
     }
     :move(to, a) => machine.scalars[to] = machine.value(a)
     :arithmetic(operation, to, a, b) => {
@@ -37,13 +38,14 @@ pub inline fn execute(edit machine: Machine, instruction: Instruction) -> Flow f
     :set_length(to, a) => {
       wanted = machine.value(a)
       if wanted < 0 { fail Trap { cause: :negative_length(wanted) } }
-      machine.length = min(wanted, max_length)
-      machine.scalars[to] = machine.length
+      granted = min(wanted, max_length)
+      machine.scalars[to] = granted
+      if replace(edit machine.length, granted) != granted { return :changed_length }
     }
     :vector(operation, mask) => execute_vector(edit machine, operation, machine.active(mask))
   }
 
-  :next
+  :done
 }
 
 simd fn execute_vector(edit machine: Machine, instruction: VectorInstruction, active: u64)

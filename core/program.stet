@@ -1,6 +1,7 @@
 // Checks a program's bytes once, and turns them into instructions that are ready to run.
 
 import ./format { BadProgram, Mask, Opcode, Operand, Scalar, Statement, Vector }
+import ./needs { Needs, needs_of }
 
 pub type Arithmetic = add | sub | mul | div | rem | min | max | bit_and | bit_or | bit_xor
 pub type Comparison = eq | ne | lt | le | gt | ge
@@ -37,12 +38,14 @@ pub type VectorInstruction =
   | mask_and(Mask, Mask, Mask)
   | mask_or(Mask, Mask, Mask)
 
+pub data Step { instruction: Instruction, needs: Needs }
+
 // A program whose every instruction is well formed. Instructions are numbered from 0.
-pub type Program { statements: List<Statement>, instructions: List<Instruction> }
+pub type Program { statements: List<Statement>, steps: List<Step> }
 
 // Checks a program's bytes. A jump may go to any instruction, or just past the last, which halts.
 pub fn Program.decode(bytes: [u8]) -> Program fails BadProgram {
-  var program = Program { statements: [], instructions: [] }
+  var program = Program { statements: [], steps: [] }
   var jumps = List<(Size, Int)>(), offset: Size = 0
   while offset < bytes.size {
     decreases bytes.size - offset
@@ -50,13 +53,14 @@ pub fn Program.decode(bytes: [u8]) -> Program fails BadProgram {
     (statement, next) = format.read(bytes, offset)
     instruction = instruction_of(statement) else fail BadProgram { offset, flaw: :wrong_operands }
     if target_of(instruction) is some(target) { jumps.push((offset, target)) }
+    needs = needs_of(statement, is_vector: instruction is :vector(_, _))
+    program.steps.push(Step { instruction, needs })
     program.statements.push(statement)
-    program.instructions.push(instruction)
     offset = next
   }
 
   for (at, target) in jumps {
-    if target < 0 or target > program.instructions.size {
+    if target < 0 or target > program.steps.size {
       fail BadProgram { offset: at, flaw: :wrong_target }
     }
   }
@@ -68,7 +72,7 @@ pub fn Program.decode(bytes: [u8]) -> Program fails BadProgram {
 pub fn Program.listing(self) -> List<Text> { @statements.map(statement => "{statement}") }
 
 // This isn't a method, so that the package's users don't see it.
-pub fn instructions_of(program: Program) -> [Instruction] { program.instructions }
+pub fn steps_of(program: Program) -> [Step] { program.steps }
 
 pub fn target_of(instruction: Instruction) -> Int? {
   match instruction {

@@ -1,7 +1,7 @@
 test "bytes become instructions" {
   program = Program.decode([0x03, 0x01, 0x02, 0xb1, 0x10, 0x01, 0x17, 0x19, 0x00])
   expect program.listing() == ["load s1, s2", "vsub v0, s1, v7 if m1", "halt"]
-  expect program.instructions == [
+  expect program.steps.map(step => step.instruction) == [
     :load(1, :register(2)),
     :vector(:arithmetic(:sub, 0, :repeated(:register(1)), :vector(7)), 1),
     :halt,

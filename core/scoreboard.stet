@@ -1,0 +1,64 @@
+// Decides when each instruction starts and ends, from when its unit and its registers are ready.
+//
+// All the vector work in flight has the same length, since a change of length waits for it. So one
+// instruction's span can be compared with another's by its two ends.
+
+import ./design { Design, Unit }
+import ./needs { Needs, slot_count }
+import ./rows { Length }
+import ./span { Span }
+
+const unit_count = Unit.all.size
+
+pub type Scoreboard {
+  design: Design,
+  next_start: Int = 0,  // Instructions start in order, and at most one in a cycle.
+  unit_free: [Int; unit_count] = [0; unit_count],
+  ready: [Span; slot_count] = [Span { first: 0, last: 0 }; slot_count],
+  last_read: [Int; slot_count] = [0; slot_count],
+  vectors_done: Int = 0,
+}
+
+// When an instruction's elements enter its unit, and whether that's before its registers are whole.
+pub data Booking { span: Span, is_chained: Bool }
+
+pub fn Scoreboard.new(design: Design) -> Scoreboard { Scoreboard { design } }
+
+// Holds the next instruction back until every vector result has arrived.
+pub inline fn Scoreboard.drain(edit self) { @next_start = max(@next_start, @vectors_done) }
+
+// Returns the earliest booking that the unit and the registers allow.
+pub inline fn Scoreboard.earliest(self, needs: Needs, length: Length) -> Booking {
+  var first = max(@next_start, @unit_free[Int(needs.unit)]), last_ready = 0
+  for slot in needs.registers {
+    first = max(first, @ready[slot].first)
+    last_ready = max(last_ready, @ready[slot].last)
+  }
+
+  var last = max(first + max(length - 1, 0), last_ready)
+
+  // It mustn't overwrite an element before a slower, earlier instruction has read it.
+  if needs.destination is :row(slot) { last = max(last, @last_read[slot]) }
+  Booking { span: Span { first, last }, is_chained: first < last_ready }
+}
+
+// Records that an instruction's elements enter its unit over a span.
+pub inline fn Scoreboard.book(edit self, needs: Needs, span: Span) {
+  latency = @design.latency(needs.unit)
+  done = span.last + latency
+  @next_start = span.first + 1
+  @unit_free[Int(needs.unit)] = span.last + 1
+  if needs.is_vector {
+    @vectors_done = max(@vectors_done, done)
+    for slot in needs.registers { @last_read[slot] = max(@last_read[slot], span.last) }
+  }
+
+  match needs.destination {
+    :nothing => {}
+    :row(slot) if @design.chaining => @ready[slot] = Span {
+      first: span.first + latency,
+      last: done,
+    }
+    :row(slot) | :scalar(slot) => @ready[slot] = Span { first: done, last: done }
+  }
+}
