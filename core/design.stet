@@ -5,6 +5,8 @@ pub type Setting = Int where 1 <= it <= 65_536
 
 // A latency is the cycles from when an element enters a unit until its result can be used.
 pub data Design {
+  banks: Setting = 16,
+  bank_busy_cycles: Setting = 8,  // A bank that's used at cycle 0 is free again at this cycle.
   chaining: Bool = true,
   logic_latency: Setting = 2,
   add_latency: Setting = 6,

@@ -1,5 +1,6 @@
 // What each instruction does to the registers and to memory. Nothing here depends on time.
 
+import ./banks { Access }
 import ./fault { Trap }
 import ./format { Mask, mask_count, scalar_count, vector_count }
 import ./program { Instruction, Source, Value, VectorInstruction }
@@ -17,7 +18,7 @@ pub data Machine {
 }
 
 // What the runner has to know of an instruction that was carried out.
-pub type Outcome = done | jumped(Int) | halted | changed_length
+pub type Outcome = done | jumped(Int) | halted | changed_length | accessed(Access)
 
 // Carries out one instruction. One that fails has changed nothing.
 pub inline fn execute(edit machine: Machine, instruction: Instruction) -> Outcome fails Trap {
@@ -33,8 +34,16 @@ pub inline fn execute(edit machine: Machine, instruction: Instruction) -> Outcom
       if right == 0 and words.divides(operation) { fail Trap { cause: :zero_divisor } }
       machine.scalars[to] = words.calculate(operation, machine.value(a), right)
     }
-    :load(to, address) => machine.scalars[to] = machine.memory[machine.address(address)]
-    :store(a, address) => machine.memory[machine.address(address)] = machine.value(a)
+    :load(to, a) => {
+      address = machine.address(a)
+      machine.scalars[to] = machine.memory[address]
+      return :accessed(Access { base: address, stride: 0 })
+    }
+    :store(a, b) => {
+      address = machine.address(b)
+      machine.memory[address] = machine.value(a)
+      return :accessed(Access { base: address, stride: 0 })
+    }
     :set_length(to, a) => {
       wanted = machine.value(a)
       if wanted < 0 { fail Trap { cause: :negative_length(wanted) } }
@@ -42,7 +51,12 @@ pub inline fn execute(edit machine: Machine, instruction: Instruction) -> Outcom
       machine.scalars[to] = granted
       if replace(edit machine.length, granted) != granted { return :changed_length }
     }
-    :vector(operation, mask) => execute_vector(edit machine, operation, machine.active(mask))
+    :vector(operation, mask) => {
+      execute_vector(edit machine, operation, machine.active(mask))
+      if operation is :load(_, a, b) | :store(_, a, b) {
+        return :accessed(Access { base: machine.value(a), stride: machine.value(b) })
+      }
+    }
   }
 
   :done

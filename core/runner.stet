@@ -1,5 +1,6 @@
 // Runs a program one instruction at a time, working out first its effect and then its timing.
 
+import ./banks { Banks }
 import ./design { Design, Unit }
 import ./fault { Fault }
 import ./machine { Machine, execute }
@@ -12,7 +13,8 @@ import ./span { Span }
 pub data Report {
   cycles: Int = 0,  // The cycle at which the last result arrives.
   instructions: Int = 0,
-  chained: Int = 0,  // The instructions that started before the whole of a register was ready.
+  chained: Int = 0,     // The instructions that started before the whole of a register was ready.
+  bank_delay: Int = 0,  // The sum of the instructions' bank delays.
 }
 
 // When one instruction ran.
@@ -24,6 +26,7 @@ pub data Timing {
   end: Int,        // The cycle at which its last element does.
   latency: Int,
   is_chained: Bool,
+  bank_delay: Int,  // How much later it ends because of busy banks.
 }
 
 // Returns the cycle at which an element enters the unit. Its result is ready `latency` later.
@@ -45,6 +48,7 @@ pub inline fn run(
 ) -> Report fails Fault {
   steps = steps_of(program)
   var report = Report {}, scoreboard = Scoreboard.new(design), at = 0
+  var banks = Banks.new(design.banks, design.bank_busy_cycles)
   while steps.get(at) is some(step) {
     decreases instruction_limit - report.instructions
 
@@ -59,16 +63,19 @@ pub inline fn run(
     if outcome is :changed_length { scoreboard.drain() }
     length: Length = if step.needs.is_vector { machine.length } else { 1 }
     booking = scoreboard.earliest(step.needs, length)
-    scoreboard.book(step.needs, booking.span)
+    var span = booking.span
+    if outcome is :accessed(access) { span = banks.reserve(access, length, span) }
+    scoreboard.book(step.needs, span)
 
     timing = Timing {
       instruction: at,
       unit: step.needs.unit,
       length,
-      start: booking.span.first,
-      end: booking.span.last,
+      start: span.first,
+      end: span.last,
       latency: design.latency(step.needs.unit),
-      is_chained: booking.is_chained,
+      is_chained: span.first < booking.registers_ready,
+      bank_delay: span.last - booking.span.last,
     }
 
     report.add(timing)
@@ -76,7 +83,7 @@ pub inline fn run(
     match outcome {
       :halted => break
       :jumped(target) => at = target
-      :done | :changed_length => at += 1
+      :done | :changed_length | :accessed(_) => at += 1
     }
   }
 
@@ -87,4 +94,5 @@ inline fn Report.add(edit self, timing: Timing) {
   @cycles = max(@cycles, timing.finish())
   @instructions += 1
   @chained += Int(timing.is_chained)
+  @bank_delay += timing.bank_delay
 }

@@ -19,8 +19,8 @@ pub type Scoreboard {
   vectors_done: Int = 0,
 }
 
-// When an instruction's elements enter its unit, and whether that's before its registers are whole.
-pub data Booking { span: Span, is_chained: Bool }
+// When an instruction's elements enter its unit, and when the last of its registers is whole.
+pub data Booking { span: Span, registers_ready: Int }
 
 pub fn Scoreboard.new(design: Design) -> Scoreboard { Scoreboard { design } }
 
@@ -29,17 +29,17 @@ pub inline fn Scoreboard.drain(edit self) { @next_start = max(@next_start, @vect
 
 // Returns the earliest booking that the unit and the registers allow.
 pub inline fn Scoreboard.earliest(self, needs: Needs, length: Length) -> Booking {
-  var first = max(@next_start, @unit_free[Int(needs.unit)]), last_ready = 0
+  var first = max(@next_start, @unit_free[Int(needs.unit)]), registers_ready = 0
   for slot in needs.registers {
     first = max(first, @ready[slot].first)
-    last_ready = max(last_ready, @ready[slot].last)
+    registers_ready = max(registers_ready, @ready[slot].last)
   }
 
-  var last = max(first + max(length - 1, 0), last_ready)
+  var last = max(first + max(length - 1, 0), registers_ready)
 
   // It mustn't overwrite an element before a slower, earlier instruction has read it.
   if needs.destination is :row(slot) { last = max(last, @last_read[slot]) }
-  Booking { span: Span { first, last }, is_chained: first < last_ready }
+  Booking { span: Span { first, last }, registers_ready }
 }
 
 // Records that an instruction's elements enter its unit over a span.
