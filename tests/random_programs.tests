@@ -1,0 +1,100 @@
+// Random programs and machines. They use few registers, so that instructions often depend on each
+// other, and mostly safe operands, so that a run seldom faults early.
+
+import chainvec { Machine }
+import random { Rng }
+
+pub type Argument = s(Int) | v(Int) | m(Int) | number(Int)
+pub data Line { name: Text, arguments: List<Argument>, mask: Int? }
+
+const memory_size = 2400
+
+// Each letter is an operand: a kind of register, x for a scalar or a number, r for any row, and
+// a, d, l or t for an address, a stride, a length or a target.
+const shapes: List<(Text, Text)> = [
+  ("vadd vsub vmul vmin vmax vand vor vxor", "vrr"),
+  ("vadd vmul vmul vdiv vrem", "vvr"),
+  ("vload vstore", "vad"),
+  ("vload vstore", "vad"),
+  ("vload vstore", "vad"),
+  ("veq vne vlt vle vgt vge", "mrr"),
+  ("vmove", "vr"),
+  ("vindex", "v"),
+  ("vsum", "sv"),
+  ("mset", "mx"),
+  ("mcount", "sm"),
+  ("mnot", "mm"),
+  ("mand mor", "mmm"),
+  ("add sub mul div rem min max band bor bxor", "sxx"),
+  ("move", "sx"),
+  ("load store", "sa"),
+  ("length", "sl"),
+  ("beq bne blt ble bgt bge", "xxt"),
+]
+
+pub fn random_program(edit rng: Rng) -> List<Line> {
+  size = rng.between(1, 30)
+  List.filled_by(size, _ => {
+    (names, shape) = shapes[rng.below(shapes.size)]
+    name = pick(edit rng, names.words().list())
+    is_masked = is_vector(name) and rng.chance(0.4)
+    arguments = shape.bytes.map(letter => random_argument(edit rng, letter, size))
+    Line { name, arguments, mask: if is_masked { register(edit rng, 8) } else { none } }
+  })
+}
+
+pub fn is_vector(name: Str) -> Bool {
+  name.starts_with("v") or ["mset", "mcount", "mnot", "mand", "mor"].has(name)
+}
+
+fn random_argument(edit rng: Rng, letter: u8, program_size: Int) -> Argument {
+  match letter {
+    's' => :s(register(edit rng, 16))
+    'v' => :v(register(edit rng, 8))
+    'm' => :m(register(edit rng, 8))
+    't' => :number(rng.between(0, program_size))
+    'r' if rng.chance(0.7) => :v(register(edit rng, 8))
+    'l' if rng.chance(0.95) => :number(pick(edit rng, [0, 1, 2, 3, 63, 64, 70, rng.below(64)]))
+    'a' if rng.chance(0.97) => :number(memory_size / 2 + rng.between(-20, 20))
+    'd' if rng.chance(0.97) => :number(pick(edit rng, [0, 1, 1, 4, 16, rng.between(-18, 18)]))
+    else => if rng.chance(0.6) { :s(register(edit rng, 16)) } else { :number(word(edit rng)) }
+  }
+}
+
+fn register(edit rng: Rng, count: Int) -> Int {
+  rng.below(if rng.chance(0.85) { 3 } else { count })
+}
+
+fn word(edit rng: Rng) -> Int {
+  if rng.chance(0.9) { return rng.between(1, 9) * pick(edit rng, [-1, 1]) }
+  pick(edit rng, [Int.min_value(), Int.max_value(), Int.wrap(rng.next()), rng.between(-99, 99)])
+}
+
+pub fn pick<T: Copy>(edit rng: Rng, choices: [T]) -> T { choices[rng.below(choices.size)] }
+
+pub fn random_machine(edit rng: Rng) -> Machine {
+  var machine = Machine { memory: List.filled_by(memory_size, address => address + 1) }
+  machine.length = pick(edit rng, [64, 64, 5, rng.below(64)])
+  for edit scalar in machine.scalars { scalar = word(edit rng) }
+  for edit mask in machine.masks { mask = rng.next() >> pick(edit rng, [0, 0, 0, 60]) }
+  for edit row in machine.vectors {
+    for edit element in row { element = word(edit rng) }
+  }
+
+  machine
+}
+
+pub fn source_of(lines: [Line]) -> Text {
+  lines
+    .map(line => {
+      arguments = line.arguments.map(argument => match argument {
+        :s(n) => "s{n}"
+        :v(n) => "v{n}"
+        :m(n) => "m{n}"
+        :number(n) => "{n}"
+      })
+
+      "{line.name} {arguments.join(", ")}" + if line.mask is some(n) { " if m{n}" } else { "" }
+    })
+    .join("\n")
+}
