@@ -1,7 +1,7 @@
 // Random programs and machines. They use few registers, so that instructions often depend on each
 // other, and mostly safe operands, so that a run seldom faults early.
 
-import chainvec { Machine }
+import chainvec { Design, Machine }
 import random { Rng }
 
 pub type Argument = s(Int) | v(Int) | m(Int) | number(Int)
@@ -82,6 +82,19 @@ pub fn random_machine(edit rng: Rng) -> Machine {
   }
 
   machine
+}
+
+pub fn random_design(edit rng: Rng) -> Design {
+  Design {
+    banks: pick(edit rng, [1, 2, 16, 16, 17, 100, rng.between(1, 24)]),
+    bank_busy_cycles: pick(edit rng, [1, 4, 8, rng.between(1, 12), rng.between(1, 70)]),
+    chaining: rng.chance(0.8),
+    logic_latency: rng.between(1, 4),
+    add_latency: rng.between(1, 8),
+    multiply_latency: rng.between(1, 12),
+    divide_latency: rng.between(1, 90),
+    memory_latency: rng.between(1, 16),
+  }
 }
 
 pub fn source_of(lines: [Line]) -> Text {

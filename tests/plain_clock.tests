@@ -1,0 +1,148 @@
+// A plain version of the README's timing rules. It keeps a cycle for every element of every
+// register, and finds each start and end by trying one cycle after another.
+
+import chainvec { Design }
+import ./plain_machine { Ran, element_count, is_branch, operand }
+import ./random_programs { Argument, Line, is_vector }
+
+pub data PlainTiming { start: Int, end: Int, finish: Int, is_chained: Bool, bank_delay: Int }
+
+type Clock {
+  design: Design,
+  last_start: Int = -1,
+  last_vector_finish: Int = 0,
+  unit_used: Map<Text, Int> = Map(),
+  bank_used: Map<Int, Int> = Map(),
+  ready: Map<Argument, [Int; 64]> = Map(),
+  read: Map<Argument, [Int; 64]> = Map(),
+}
+
+pub fn plain_timings(history: [Ran], design: Design) -> List<PlainTiming> {
+  var clock = Clock { design }
+  history.map(ran => clock.time(ran))
+}
+
+fn Clock.time(edit self, ran: Ran) -> PlainTiming {
+  line = ran.line
+  count = max(element_count(ran), 1)
+  (unit, latency) = unit_of(line.name, @design)
+  banks = banks_of(ran, @design)
+
+  var ready = List.filled(count, 0), not_before = List.filled(count, 0)
+  for i in 0..count {
+    for register in registers_of(line) { ready[i] = max(ready[i], cycle_in(@ready, register, i)) }
+    not_before[i] = ready[i]
+    if destination_of(line) is some(register) and register is not :s(_) {
+      not_before[i] = max(ready[i], cycle_in(@read, register, i))
+    }
+  }
+
+  var start = @last_start + 1
+  while start <= (@unit_used.get(unit) else -1) or start < ready[0] { start += 1 }
+  while changes_length(ran) and start < @last_vector_finish { start += 1 }
+  end_without_banks = @first_end(start, not_before, [])
+
+  fastest = Clock { design: @design }.first_end(0, List.filled(count, 0), banks)
+  while not @banks_accept(spread(start, start + fastest, count), banks) { start += 1 }
+  end = @first_end(start, not_before, banks)
+
+  @record(ran, spread(start, end, count), unit, latency, banks)
+  is_chained = ready.any(cycle => cycle > start)
+  PlainTiming { start, end, finish: end + latency, is_chained, bank_delay: end - end_without_banks }
+}
+
+fn Clock.first_end(self, start: Int, not_before: [Int], banks: [Int]) -> Int {
+  count = not_before.size
+  var end = start + count - 1
+  loop {
+    cycles = spread(start, end, count)
+    if count.all_below(i => cycles[i] >= not_before[i]) and @banks_accept(cycles, banks) {
+      return end
+    }
+
+    end += 1
+  }
+}
+
+fn Clock.banks_accept(self, cycles: [Int], banks: [Int]) -> Bool {
+  for i, bank in banks {
+    used = if banks[..i].find_last_where(other => other == bank) is some(earlier) {
+      some(cycles[earlier])
+    } else {
+      @bank_used.get(bank)
+    }
+
+    if used is some(cycle) and cycles[i] < cycle + @design.bank_busy_cycles { return false }
+  }
+
+  true
+}
+
+fn Clock.record(edit self, ran: Ran, cycles: [Int], unit: Str, latency: Int, banks: [Int]) {
+  end = cycles[cycles.size - 1]
+  @last_start = cycles[0]
+  @unit_used[unit] = end
+  if is_vector(ran.line.name) {
+    @last_vector_finish = max(@last_vector_finish, end + latency)
+  }
+
+  for i, bank in banks { @bank_used[bank] = cycles[i] }
+  for register in registers_of(ran.line) {
+    edit read = @read.get_or_insert(register, [0; 64])
+    for i, cycle in cycles { read[i] = max(read[i], cycle) }
+  }
+
+  destination = destination_of(ran.line) else return
+  edit ready = @ready.get_or_insert(destination, [0; 64])
+  if destination is :s(_) or not @design.chaining {
+    ready = [end + latency; 64]
+  } else {
+    for i, cycle in cycles { ready[i] = cycle + latency }
+  }
+}
+
+fn cycle_in(cycles: Map<Argument, [Int; 64]>, register: Argument, i: Int) -> Int {
+  if cycles.get(register) is some(row) { row[i] } else { 0 }
+}
+
+fn spread(start: Int, end: Int, count: Int) -> List<Int> {
+  List.filled_by(count, i => if i == 0 { start } else { start + (end - start) * i / (count - 1) })
+}
+
+fn registers_of(line: Line) -> List<Argument> {
+  var registers = line.arguments.filter(argument => argument is not :number(_))
+  if line.mask is some(mask) { registers.push(:m(mask)) }
+  registers
+}
+
+fn destination_of(line: Line) -> Argument? {
+  if is_branch(line.name) or line.name.ends_with("store") { none } else { line.arguments[0] }
+}
+
+fn scalar_operand(ran: Ran, position: Int) -> Int {
+  operand(ran.line.arguments[position], 0, ran.scalars, chainvec.Machine {})
+}
+
+fn changes_length(ran: Ran) -> Bool {
+  ran.line.name == "length" and min(scalar_operand(ran, 1), 64) != ran.length
+}
+
+// Returns the bank of each element, or nothing if the instruction doesn't use memory.
+pub fn banks_of(ran: Ran, design: Design) -> List<Int> {
+  if unit_of(ran.line.name, design).0 != "memory" { return [] }
+  base = i128(scalar_operand(ran, 1))
+  stride = i128(if is_vector(ran.line.name) { scalar_operand(ran, 2) } else { 0 })
+  banks = i128(design.banks)
+  List.filled_by(element_count(ran), i => Int(((base + stride * i) % banks + banks) % banks))
+}
+
+fn unit_of(name: Str, design: Design) -> (Text, Int) {
+  match name {
+    "load" | "store" | "vload" | "vstore" => ("memory", design.memory_latency)
+    "vmul" => ("multiply", design.multiply_latency)
+    "vdiv" | "vrem" => ("divide", design.divide_latency)
+    "vadd" | "vsub" | "vmin" | "vmax" | "vsum" => ("add", design.add_latency)
+    "veq" | "vne" | "vlt" | "vle" | "vgt" | "vge" => ("add", design.add_latency)
+    else => if is_vector(name) { ("logic", design.logic_latency) } else { ("scalar", 1) }
+  }
+}
