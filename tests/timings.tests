@@ -1,8 +1,8 @@
 import chainvec { Design, Machine, Report, Trace }
 import random
 import ./helpers { program_of }
-import ./plain_clock { PlainTiming, plain_timings }
-import ./plain_machine { Ran, plain_run }
+import ./plain_clock { PlainTiming, banks_of, plain_timings }
+import ./plain_machine { Ran, Write, apply, plain_run, total_of, write_of }
 import ./random_programs { random_design, random_machine, random_program, source_of }
 
 data Sample { design: Design, before: Machine, after: Machine, history: List<Ran>, trace: Trace }
@@ -56,4 +56,87 @@ test "so are those of fixed programs, many of which chain and collide" {
   }
 
   expect chained > 300 and delayed > 300
+}
+
+// The tests below don't look at the timing rules. They take the cycles that were reported, and ask
+// whether real hardware could have kept to them.
+
+fn expect_no_collision(run: Sample) {
+  var accesses = List<(Int, Int)>(), entries = Set<(Int, Int)>()
+  for n, timing in run.trace.timings {
+    for i, bank in banks_of(run.history[n], run.design) {
+      accesses.push((bank, timing.cycle_of(i)))
+    }
+
+    for i in 0..timing.length {
+      entry = (Int(timing.unit), timing.cycle_of(i))
+      expect not entries.has(entry)
+      entries.add(entry)
+    }
+  }
+
+  accesses.sort()
+  for i in 1..accesses.size {
+    (bank, cycle) = accesses[i]
+    (bank_before, cycle_before) = accesses[i - 1]
+    expect bank != bank_before or cycle - cycle_before >= run.design.bank_busy_cycles
+  }
+}
+
+// Steps every element through every cycle. Each reads whatever is in its registers as it enters its
+// unit, and its result lands a latency later, so one that comes too early reads a stale value.
+fn replayed(run: Sample) -> Machine {
+  timings = run.trace.timings
+  var machine = copy run.before, in_flight = Map<Int, List<Write>>()
+  var scalars_seen = List.filled(timings.size, [0; 16])
+  var written = List.filled(timings.size, List<Write>())
+  for cycle in 0..=run.trace.report.cycles {
+    for write in in_flight.swap_remove(cycle) else [] { apply(write, edit machine) }
+    for n, timing in timings {
+      if cycle < timing.start or cycle > timing.end { continue }
+      if cycle == timing.start { scalars_seen[n] = machine.scalars }
+      line = run.history[n].line
+      for i in 0..timing.length {
+        if timing.cycle_of(i) != cycle { continue }
+        write = write_of(line, i, scalars_seen[n], machine) else continue
+        written[n].push(write)
+        if write is :word(_, _) {
+          apply(write, edit machine)  // A bank serves its accesses in order.
+        } else {
+          in_flight.get_or_insert(cycle + timing.latency, []).push(write)
+        }
+      }
+
+      if cycle == timing.end {
+        in_flight.get_or_insert(timing.finish(), []).append(total_of(line, written[n]))
+      }
+    }
+  }
+
+  Machine { ..machine, length: run.after.length }
+}
+
+test "no bank or unit takes an element while it's busy" (seed: Int) {
+  expect_no_collision(sample(seed))
+}
+
+test "no element is used before it's produced, or overwritten before it's used" (seed: Int) {
+  run = sample(seed)
+  expect replayed(run) == run.after
+}
+
+test "nor in fixed programs" {
+  for seed in 300..600 {
+    run = sample(seed)
+    expect_no_collision(run)
+    expect replayed(run) == run.after
+  }
+}
+
+test "the largest settings don't overflow" {
+  most = 65_536
+  design = Design { banks: most, bank_busy_cycles: most, memory_latency: most }
+  var machine = Machine { memory: [1] }
+  program = program_of("vload v0, 0, 0\nvload v1, 9223372036854775807, -9223372036854775807 if m0")
+  expect chainvec.run(program, edit machine, design).cycles == 64 * most + 62 + most
 }
