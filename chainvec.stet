@@ -3,6 +3,7 @@
 pub module
 
 import ./core/assembler
+import ./core/chart as charts
 import ./core/design as designs
 import ./core/fault
 import ./core/format
@@ -27,6 +28,7 @@ pub type Unit = designs.Unit
 pub type Report = runner.Report
 pub type Timing = runner.Timing
 pub type Element = rows.Element
+pub type Columns = charts.Columns
 
 // A run's totals, and the timing of each instruction in the order that they ran.
 pub data Trace { report: Report, timings: List<Timing> }
@@ -57,4 +59,10 @@ pub fn run_traced(
   report =
     runner.run(program, edit machine, design, instruction_limit, timing => timings.push(timing))
   Trace { report, timings }
+}
+
+// Draws some or all of the timings that `run_traced` gave for this program, with bars that fit in
+// the given number of columns.
+pub fn chart(program: Program, timings: [Timing], columns: Columns = 50) -> Text {
+  charts.draw(program, timings, columns)
 }
