@@ -1,0 +1,68 @@
+// Times the simulator itself, on loops that each lean on one part of it.
+
+import ../chainvec { Design, Machine, Program }
+
+const passes = 2_000_000
+
+fn time(name: Str, body: Str, design: Design = Design {}) {
+  program = Program.decode(chainvec.assemble("top: {body}\nadd s0, s0, 1\nblt s0, {passes}, top"))
+  var machine = Machine { memory: List.filled_by(4096, address => address + 1) }
+  machine.masks[0] = 0x5555_3333_0f0f_00ff
+  time_run(name, program, edit machine, design)
+}
+
+fn time_run(name: Str, program: Program, edit machine: Machine, design: Design) {
+  start = Clock.monotonic()
+  report = chainvec.run(program, edit machine, design)
+  nanoseconds = (Clock.monotonic() - start).float_seconds() * 1e9
+  each = (nanoseconds / F64(report.instructions)).to_fixed(1)
+  total = (nanoseconds / 1e6).to_fixed(0)
+  Console.print(
+    "{name.pad_end(20)}{total.pad_start(6)} ms{each.pad_start(6)} ns an instruction, {report.cycles.with_commas()} cycles"
+  )
+}
+
+// C = AB, for matrices that are stored by rows, taking 64 elements of a row of C at a time.
+fn time_matrix_product(size: Int) {
+  cells = size * size
+  source = """
+    strip: vmove v1, 0
+      div s1, s0, {size}
+      mul s1, s1, {size}     # The start of A's row.
+      sub s2, s0, s1
+      add s2, s2, {cells}    # The top of B's strip.
+    term: load s3, s1
+      vload v0, s2, 1
+      vmul v0, v0, s3
+      vadd v1, v1, v0
+      add s1, s1, 1
+      add s2, s2, {size}
+      blt s2, {2 * cells}, term
+      add s4, s0, {2 * cells}
+      vstore v1, s4, 1
+      add s0, s0, 64
+      blt s0, {cells}, strip
+    """
+
+  var machine = Machine { memory: List.filled_by(3 * cells, address => address % 7) }
+  time_run(
+    "{size} by {size} product",
+    Program.decode(chainvec.assemble(source)),
+    edit machine,
+    Design {},
+  )
+}
+
+fn main() {
+  time("scalar", "mul s1, s0, 3\nbxor s2, s2, s1\nadd s3, s3, s2\nmax s4, s4, s3")
+  time("arithmetic", "vadd v0, v0, s0\nvmul v1, v0, v0\nvxor v2, v2, v1\nvsub v3, v2, v0")
+  time("masked", "vlt m1, v0, v1\nvadd v0, v0, 3 if m1\nvadd v1, v1, 2 if m0\nvsum s1, v0 if m0")
+  time("stride 1", "vload v0, 0, 1\nvload v1, 70, 1\nvstore v0, 200, 1\nvstore v1, 300, 1")
+  time("stride 12", "vload v0, 0, 12\nvload v1, 1, 12\nvstore v0, 2, 12\nvstore v1, 3, 12")
+  time(
+    "stride 12, 17 banks",
+    "vload v0, 0, 12\nvload v1, 1, 12\nvstore v0, 2, 12\nvstore v1, 3, 12",
+    Design { banks: 17 },
+  )
+  time_matrix_product(512)
+}
