@@ -4,32 +4,53 @@ import ./fault { Trap }
 import ./rows { Element, Row, has, max_length }
 
 pub inline fn load(edit row: Row, memory: [Int], base: Int, stride: Int, active: u64) fails Trap {
-  check_addresses(memory.size, base, stride, active)
-  if stride == 1 and is_prefix(active) {
-    count = active.bit_width()
-    row[..count].copy_from(memory[base..base + count])
+  if is_whole_block(memory.size, base, stride) {
+    words = memory[base..base + max_length]
+    for element in 0..max_length {
+      row[element] = if has(active, element) { words[element] } else { row[element] }
+    }
+
     return
   }
 
+  check_addresses(memory.size, base, stride, active)
   each_address(base, stride, active, (element, address) => { row[element] = memory[address] })
 }
 
 // If elements share an address, the last of them is what stays there.
 pub inline fn store(row: Row, edit memory: [Int], base: Int, stride: Int, active: u64) fails Trap {
-  check_addresses(memory.size, base, stride, active)
-  if stride == 1 and is_prefix(active) {
-    count = active.bit_width()
-    memory[base..base + count].copy_from(row[..count])
+  if is_whole_block(memory.size, base, stride) {
+    edit words = memory[base..base + max_length]
+    for element in 0..max_length {
+      words[element] = if has(active, element) { row[element] } else { words[element] }
+    }
+
     return
   }
 
+  check_addresses(memory.size, base, stride, active)
   each_address(base, stride, active, (element, address) => { memory[address] = row[element] })
 }
 
+// Whether a full row's words are side by side in memory, so that they can be moved all at once.
+inline fn is_whole_block(memory_size: Size, base: Int, stride: Int) -> Bool {
+  stride == 1 and 0 <= base <= memory_size - max_length
+}
+
 // Whether the active elements are the first few, as they are without a mask.
-inline fn is_prefix(active: u64) -> Bool { active != 0 and active & (active +% 1) == 0 }
+inline fn is_prefix(active: u64) -> Bool { active & (active +% 1) == 0 }
 
 inline fn each_address(base: Int, stride: Int, active: u64, visit: fn(Element, Int)) {
+  if is_prefix(active) {
+    var address = base
+    for element in 0..active.bit_width() {
+      visit(element, address)
+      address = address +% stride  // Only the one after the last can wrap.
+    }
+
+    return
+  }
+
   var rest = active
   while rest != 0 {
     decreases rest

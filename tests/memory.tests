@@ -1,4 +1,4 @@
-import chainvec { Machine }
+import chainvec { Fault, Machine }
 import ./helpers { run_source }
 
 // The length is 3, and v0 is all 9s. m0 has only element 1 on, m1 all but element 1, and m2 only
@@ -57,4 +57,14 @@ test fault_of {
   "vstore v0, 0, -1"                        => "instruction 0, element 1: address -1 is outside memory"
   "vstore v0, 4, 1 if m1"                   => "instruction 0, element 2: address 6 is outside memory"
   "vload v0, 0, -9223372036854775808 if m1" => "instruction 0, element 2: address -18446744073709551616 is outside memory"
+}
+
+test "a full row reaches each end of memory, and not beyond" {
+  var machine = Machine { memory: List.filled_by(65, address => address) }
+  run_source("vload v0, 1, 1\nvstore v0, 0, 1", edit machine)
+  expect machine.memory == List.filled_by(65, address => min(address + 1, 64))
+
+  name = each("vload", "vstore")
+  expect run_source("{name} v0, 2, 1", edit machine) fails Fault { cause: :bad_address(65), .. }
+  expect run_source("{name} v0, -1, 1", edit machine) fails Fault { cause: :bad_address(-1), .. }
 }
