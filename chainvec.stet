@@ -11,6 +11,7 @@ import ./core/machine as machines
 import ./core/program as programs
 import ./core/rows
 import ./core/runner
+import ./core/timer
 
 pub type Program = programs.Program
 pub type BadProgram = format.BadProgram
@@ -26,7 +27,7 @@ pub type Design = designs.Design
 pub type Setting = designs.Setting
 pub type Unit = designs.Unit
 pub type Report = runner.Report
-pub type Timing = runner.Timing
+pub type Timing = timer.Timing
 pub type Element = rows.Element
 pub type Columns = charts.Columns
 

@@ -1,7 +1,7 @@
 // Draws timings as text, with a line for each instruction that ran.
 
 import ./program { Program }
-import ./runner { Timing }
+import ./timer { Timing }
 
 pub type Columns = Int where it >= 1
 

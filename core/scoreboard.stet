@@ -11,7 +11,7 @@ import ./span { Span }
 const unit_count = Unit.all.size
 
 pub type Scoreboard {
-  design: Design,
+  pub readonly design: Design,
   next_start: Int = 0,  // Instructions start in order, and at most one in a cycle.
   unit_free: [Int; unit_count] = [0; unit_count],
   ready: [Span; slot_count] = [Span { first: 0, last: 0 }; slot_count],
@@ -61,4 +61,17 @@ pub inline fn Scoreboard.book(edit self, needs: Needs, span: Span) {
     }
     :row(slot) | :scalar(slot) => @ready[slot] = Span { first: done, last: done }
   }
+}
+
+// Books an instruction for the scalar unit, and returns its cycle. This is a shortcut for
+// `earliest` and `book`, since that unit is always free, takes one cycle and never touches a row.
+pub inline fn Scoreboard.book_scalar(edit self, needs: Needs) -> Int {
+  var start = @next_start
+  for slot in needs.registers { start = max(start, @ready[slot].last) }
+  @next_start = start + 1
+  if needs.destination is :scalar(slot) {
+    @ready[slot] = Span { first: start + 1, last: start + 1 }
+  }
+
+  start
 }
