@@ -4,7 +4,7 @@ import ./banks { Access }
 import ./fault { Trap }
 import ./format { Mask, mask_count, scalar_count, vector_count }
 import ./program { Instruction, Source, Value, VectorInstruction }
-import ./rows { Length, Row, max_length }
+import ./rows { Element, Length, Row, has, max_length }
 import ./strided
 import ./words
 
@@ -22,6 +22,31 @@ pub type Outcome = done | jumped(Int) | halted | changed_length | accessed(Acces
 
 // Carries out one instruction. One that fails has changed nothing.
 pub inline fn execute(edit machine: Machine, instruction: Instruction) -> Outcome fails Trap {
+  claim if fails { identical(machine, old machine) }
+
+  // Only an element that's in play can change a register or memory, or fault.
+  claim if instruction is :vector(_, mask) {
+    every element in 0..max_length {
+      is_in_play(old machine, mask, element) or is_unchanged(old machine, machine, element)
+    }
+  }
+
+  claim machine.memory.size == (old machine).memory.size
+  claim if instruction is :vector(operation, mask) {
+    every address, word in machine.memory {
+      word == (old machine).memory[address] or any element in 0..max_length {
+        is_in_play(old machine, mask, element)
+          and stores_to(old machine, operation, element, address)
+      }
+    }
+  }
+
+  claim if instruction is :vector(operation, mask) {
+    fails == any element in 0..max_length {
+      is_in_play(old machine, mask, element) and would_fault(old machine, operation, element)
+    }
+  }
+
   match instruction {
     :halt => return :halted
     :jump(target) => return :jumped(target)
@@ -97,6 +122,8 @@ simd fn execute_vector(edit machine: Machine, instruction: VectorInstruction, ac
 }
 
 inline fn Machine.active(self, mask: Mask?) -> u64 {
+  claim every element in 0..max_length { has(result, element) == is_in_play(self, mask, element) }
+
   within_length = rows.first_elements(@length)
   if mask is some(register) { within_length & @masks[register] } else { within_length }
 }
@@ -119,4 +146,40 @@ inline fn Machine.address(self, value: Value) -> Int {
   address = @value(value)
   if address < 0 or address >= @memory.size { fail Trap { cause: :bad_address(address) } }
   address
+}
+
+// The claims above are written in these terms.
+
+spec fn is_in_play(machine: Machine, mask: Mask?, element: Element) -> Bool {
+  element < machine.length
+    and if mask is some(register) { has(machine.masks[register], element) } else { true }
+}
+
+spec fn is_unchanged(before: Machine, after: Machine, element: Element) -> Bool {
+  (every register in 0..vector_count {
+    after.vectors[register][element] == before.vectors[register][element]
+  })
+    and every register in 0..mask_count {
+      has(after.masks[register], element) == has(before.masks[register], element)
+    }
+}
+
+spec fn stores_to(
+  machine: Machine,
+  instruction: VectorInstruction,
+  element: Element,
+  address: Int,
+) -> Bool {
+  instruction is :store(_, base, stride)
+    and address == machine.value(base) + element * machine.value(stride)
+}
+
+spec fn would_fault(machine: Machine, instruction: VectorInstruction, element: Element) -> Bool {
+  match instruction {
+    :arithmetic(:div | :rem, _, _, :vector(divisor)) => machine.vectors[divisor][element] == 0
+    :arithmetic(:div | :rem, _, _, :repeated(divisor)) => machine.value(divisor) == 0
+    :load(_, base, stride) | :store(_, base, stride) =>
+      not (0 <= machine.value(base) + element * machine.value(stride) < machine.memory.size)
+    else => false
+  }
 }

@@ -19,6 +19,8 @@ const all_elements = u64.max_value()
 pub inline fn has(bits: u64, element: Element) -> Bool { (bits >> element) & 1 == 1 }
 
 pub inline fn first_elements(length: Length) -> u64 {
+  claim every element in 0..max_length { has(result, element) == (element < length) }
+
   if length == max_length { all_elements } else { (u64(1) << length) - 1 }
 }
 
@@ -29,6 +31,10 @@ inline fn row_of(value_at: fn(Element) -> Int) -> Row {
 }
 
 pub inline fn merge(edit to: Row, from: Row, active: u64) {
+  claim every element in 0..max_length {
+    to[element] == if has(active, element) { from[element] } else { (old to)[element] }
+  }
+
   if active == all_elements {
     to = from
     return
@@ -40,6 +46,10 @@ pub inline fn merge(edit to: Row, from: Row, active: u64) {
 }
 
 pub inline fn merge_bits(edit to: u64, from: u64, active: u64) {
+  claim every element in 0..max_length {
+    has(to, element) == has(if has(active, element) { from } else { old to }, element)
+  }
+
   to = (to & ~active) | (from & active)
 }
 
@@ -60,6 +70,8 @@ pub inline fn calculate(operation: Arithmetic, a: Row, b: Row, active: u64) -> R
 }
 
 fn divide(operation: Arithmetic, a: Row, b: Row, active: u64) -> Row fails Trap {
+  claim fails == any element in 0..max_length { has(active, element) and b[element] == 0 }
+
   var row = [0; max_length]
   for element in 0..max_length {
     if not has(active, element) { continue }

@@ -4,6 +4,12 @@ import ./fault { Trap }
 import ./rows { Element, Row, has, max_length }
 
 pub inline fn load(edit row: Row, memory: [Int], base: Int, stride: Int, active: u64) fails Trap {
+  claim fails == reaches_outside(memory.size, base, stride, active)
+  claim if fails { row == old row }
+  claim every element in 0..max_length {
+    has(active, element) or row[element] == (old row)[element]
+  }
+
   if is_whole_block(memory.size, base, stride) {
     words = memory[base..base + max_length]
     for element in 0..max_length {
@@ -14,11 +20,20 @@ pub inline fn load(edit row: Row, memory: [Int], base: Int, stride: Int, active:
   }
 
   check_addresses(memory.size, base, stride, active)
-  each_address(base, stride, active, (element, address) => { row[element] = memory[address] })
+  each_active(active, element => {
+    invariant every other in 0..max_length { has(active, other) or row[other] == (old row)[other] }
+
+    prove has(active, element)
+    row[element] = memory[checked_address(base, stride, element)]
+  })
 }
 
 // If elements share an address, the last of them is what stays there.
 pub inline fn store(row: Row, edit memory: [Int], base: Int, stride: Int, active: u64) fails Trap {
+  claim fails == reaches_outside(memory.size, base, stride, active)
+  claim if fails { memory == old memory }
+  claim only_active_changed(old memory, memory, base, stride, active)
+
   if is_whole_block(memory.size, base, stride) {
     edit words = memory[base..base + max_length]
     for element in 0..max_length {
@@ -29,7 +44,12 @@ pub inline fn store(row: Row, edit memory: [Int], base: Int, stride: Int, active
   }
 
   check_addresses(memory.size, base, stride, active)
-  each_address(base, stride, active, (element, address) => { memory[address] = row[element] })
+  each_active(active, element => {
+    invariant only_active_changed(old memory, memory, base, stride, active)
+
+    prove has(active, element)
+    memory[checked_address(base, stride, element)] = row[element]
+  })
 }
 
 // Whether a full row's words are side by side in memory, so that they can be moved all at once.
@@ -40,31 +60,33 @@ inline fn is_whole_block(memory_size: Size, base: Int, stride: Int) -> Bool {
 // Whether the active elements are the first few, as they are without a mask.
 inline fn is_prefix(active: u64) -> Bool { active & (active +% 1) == 0 }
 
-inline fn each_address(base: Int, stride: Int, active: u64, visit: fn(Element, Int)) {
+inline fn each_active(active: u64, visit: fn(Element)) {
   if is_prefix(active) {
-    var address = base
-    for element in 0..active.bit_width() {
-      visit(element, address)
-      address = address +% stride  // Only the one after the last can wrap.
-    }
-
+    for element in 0..active.bit_width() { visit(element) }
     return
   }
 
   var rest = active
   while rest != 0 {
+    invariant rest & ~active == 0
     decreases rest
 
-    element = rest.trailing_zeros()
-
-    // The exact address was checked to be in memory, so it survives a product that wraps.
-    visit(element, base +% element *% stride)
+    visit(rest.trailing_zeros())
     rest &= rest - 1
   }
 }
 
+// An address that was checked to be in memory comes out right, even if the product wraps.
+inline fn checked_address(base: Int, stride: Int, element: Element) -> Int {
+  claim if 0 <= base + element * stride <= Int.max_value() { result == base + element * stride }
+
+  base +% element *% stride
+}
+
 // Addresses rise or fall steadily, so the first and last active elements vouch for the others.
 inline fn check_addresses(memory_size: Size, base: Int, stride: Int, active: u64) fails Trap {
+  claim fails == reaches_outside(memory_size, base, stride, active)
+
   if active == 0 { return }
   first = address_of(base, stride, active.trailing_zeros())
   last = address_of(base, stride, active.bit_width() - 1)
@@ -81,4 +103,24 @@ inline fn check_addresses(memory_size: Size, base: Int, stride: Int, active: u64
 // An address is exact, so a huge stride can't wrap around into memory.
 inline fn address_of(base: Int, stride: Int, element: Element) -> i128 {
   i128(base) + i128(element) * i128(stride)
+}
+
+spec fn reaches_outside(memory_size: Int, base: Int, stride: Int, active: u64) -> Bool {
+  any element in 0..max_length {
+    has(active, element) and not (0 <= base + element * stride < memory_size)
+  }
+}
+
+spec fn only_active_changed(
+  before: [Int],
+  after: [Int],
+  base: Int,
+  stride: Int,
+  active: u64,
+) -> Bool {
+  after.size == before.size and every address, word in after {
+    word == before[address] or any element in 0..max_length {
+      has(active, element) and address == base + element * stride
+    }
+  }
 }
