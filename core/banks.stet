@@ -27,7 +27,8 @@ pub fn Banks.new(count: Setting, busy_cycles: Setting) -> Banks {
 // Delays and stretches a span until none of its elements finds its bank busy, and takes those
 // banks.
 pub inline fn Banks.reserve(edit self, access: Access, length: Length, earliest: Span) -> Span {
-  require @last_access < earliest.first <= earliest.last
+  require @last_access < earliest.first
+  claim result.first >= earliest.first and result.last >= earliest.last
 
   if length == 0 { return earliest }
   bank = access.base.floor_mod(@count)

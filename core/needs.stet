@@ -15,7 +15,7 @@ pub data Needs {
   is_vector: Bool,
   registers: [Slot; 4],  // Every register that it names, including its mask and its destination.
   destination: Destination,
-}
+} where not (unit is :scalar and destination is :row(_))
 
 pub type Destination = nothing | scalar(Slot) | row(Slot)
 

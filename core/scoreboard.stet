@@ -14,7 +14,7 @@ pub type Scoreboard {
   pub readonly design: Design,
   next_start: Int = 0,  // Instructions start in order, and at most one in a cycle.
   unit_free: [Int; unit_count] = [0; unit_count],
-  ready: [Span; slot_count] = [Span { first: 0, last: 0 }; slot_count],
+  pub readonly ready: [Span; slot_count] = [Span { first: 0, last: 0 }; slot_count],
   last_read: [Int; slot_count] = [0; slot_count],
   vectors_done: Int = 0,
 }

@@ -6,13 +6,27 @@
 
 import ./rows { Element, Length }
 
-pub data Span { first: Int, last: Int }
+pub data Span { first: Int, last: Int } where first <= last
 
 // Returns the cycle of one element, in a row of the given length.
 pub inline fn Span.at(self, element: Element, length: Length) -> Int {
-  require element < length, @first <= @last
+  require element < length
+  claim result == cycle(@first, @last, element, length)
 
   // Most rows go at full speed, and need no division.
   if element == 0 or @last - @first == length - 1 { return @first + element }
   @first + (@last - @first) * element / (length - 1)
+}
+
+pub spec fn cycle(first: Int, last: Int, element: Int, length: Int) -> Int {
+  if length <= 1 { first } else { first + (last - first) * element / (length - 1) }
+}
+
+// A span whose ends are both at least `gap` behind another's is that far behind all along.
+pub proof fn stays_behind(leader: Span, follower: Span, gap: Int, length: Length) {
+  require follower.first >= leader.first + gap, follower.last >= leader.last + gap
+  claim every element in 0..length {
+    cycle(follower.first, follower.last, element, length)
+      >= cycle(leader.first, leader.last, element, length) + gap
+  }
 }

@@ -3,10 +3,10 @@
 import ./banks { Banks }
 import ./design { Design, Unit }
 import ./machine { Outcome }
-import ./needs { Needs }
+import ./needs { Needs, Slot, slot_count }
 import ./rows { Element, Length }
 import ./scoreboard { Scoreboard }
-import ./span { Span }
+import ./span { Span, cycle, stays_behind }
 
 // When one instruction ran.
 pub data Timing {
@@ -47,6 +47,25 @@ pub inline fn Timer.time(
   outcome: Outcome,
   vector_length: Length,
 ) -> Timing {
+  // No element enters before that element of each of its registers has been produced.
+  claim every slot in needs.registers {
+    every element in 0..result.length {
+      result.entry(element) >= (old self).produced(slot, element, result.length)
+    }
+  }
+
+  // Its own results don't count as produced until they've left the unit, and nor does anything
+  // else.
+  claim every slot in 0..slot_count {
+    if needs.destination is :scalar(written) | :row(written) and slot == written {
+      every element in 0..result.length {
+        @produced(slot, element, result.length) >= result.entry(element) + result.latency
+      }
+    } else {
+      @scoreboard.ready[slot] == (old self).scoreboard.ready[slot]
+    }
+  }
+
   unit = needs.unit
   if unit is :scalar {
     if outcome is :changed_length { @scoreboard.drain() }
@@ -67,7 +86,18 @@ pub inline fn Timer.time(
   booking = @scoreboard.earliest(needs, length)
   var span = booking.span
   if outcome is :accessed(access) { span = @banks.reserve(access, length, span) }
+  prove every slot in needs.registers {
+    every element in 0..length {
+      cycle(span.first, span.last, element, length) >= @produced(slot, element, length)
+    }
+  } by {
+    stays_behind(@scoreboard.ready[slot], span, 0, length)
+  }
+
   @scoreboard.book(needs, span)
+  proof if needs.destination is :scalar(slot) | :row(slot) {
+    stays_behind(span, @scoreboard.ready[slot], @scoreboard.design.latency(unit), length)
+  }
 
   Timing {
     instruction,
@@ -79,4 +109,12 @@ pub inline fn Timer.time(
     is_chained: span.first < booking.registers_ready,
     bank_delay: span.last - booking.span.last,
   }
+}
+
+// The claims above are written in these terms.
+
+spec fn Timing.entry(self, element: Int) -> Int { cycle(@start, @end, element, @length) }
+
+spec fn Timer.produced(self, slot: Slot, element: Int, length: Int) -> Int {
+  cycle(@scoreboard.ready[slot].first, @scoreboard.ready[slot].last, element, length)
 }
