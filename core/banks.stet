@@ -4,9 +4,11 @@
 // can only collide with another access where the two meet, so only the few elements at each end
 // are looked at.
 
+part proofs/banks
+
 import ./design { Setting }
 import ./rows { Length }
-import ./span { Span }
+import ./span { Span, cycle, stays_behind }
 
 pub data Access { base: Int, stride: Int }
 
@@ -19,6 +21,10 @@ pub type Banks {
   // kept up to date, since nothing can come sooner than that.
   free_at: List<Int>,
 } where free_at.size == count
+  claim every time in @free_at { time <= @last_access + @busy_cycles }
+
+// The banks that a row visits: `first`, and then every `step`th one, going round.
+data Walk { first: Int, step: Int, count: Setting } where 0 <= first < count and 0 <= step < count
 
 pub fn Banks.new(count: Setting, busy_cycles: Setting) -> Banks {
   Banks { count, busy_cycles, last_access: -1, free_at: List.filled(count, 0) }
@@ -30,22 +36,65 @@ pub inline fn Banks.reserve(edit self, access: Access, length: Length, earliest:
   require @last_access < earliest.first
   claim result.first >= earliest.first and result.last >= earliest.last
 
+  // Each element finds its bank free, and leaves it busy for the full time.
+  claim every element in 0..length {
+    (old self).free_from(@bank_of(access, element))
+      <= cycle(result.first, result.last, element, length)
+  }
+
+  claim every element in 0..length {
+    @free_from(@bank_of(access, element))
+      >= cycle(result.first, result.last, element, length) + @busy_cycles
+  }
+
+  // The elements don't collide with each other.
+  claim every later in 0..length {
+    every element in 0..later {
+      if @bank_of(access, element) == @bank_of(access, later) {
+        cycle(result.first, result.last, later, length)
+          >= cycle(result.first, result.last, element, length) + @busy_cycles
+      }
+    }
+  }
+
+  // No bank is let off early.
+  claim every bank in 0..@count { @free_from(bank) >= (old self).free_from(bank) }
+  claim @count == old @count and @busy_cycles == old @busy_cycles
+
   if length == 0 { return earliest }
-  bank = access.base.floor_mod(@count)
-  step = access.stride.floor_mod(@count)
-  fastest = Span { first: 0, last: @shortest_duration(step, length) }
-  first = @first_clear_cycle(bank, step, length, fastest, earliest.first)
+  walk = Walk {
+    first: access.base.floor_mod(@count),
+    step: access.stride.floor_mod(@count),
+    count: @count,
+  }
+
+  fastest = Span { first: 0, last: shortest_duration(walk, length, @busy_cycles) }
+  first = @first_clear_cycle(walk, length, fastest, earliest.first)
   span = Span { first, last: max(first + fastest.last, earliest.last) }
-  @occupy(bank, step, length, span)
+
+  proof walk_follows_addresses(walk, access, length)
+  proof stays_behind(fastest, span, first, length)
+  proof revisits_are_spaced(walk, length, span, fastest.last, @busy_cycles)
+  @occupy(walk, length, span)
   span
 }
 
 // Returns the fewest cycles from the first element to the last, if none is to collide with another.
-inline fn Banks.shortest_duration(self, step: Int, length: Length) -> Int {
-  var distance = 0
-  for period in 1..min(length, @busy_cycles) {
-    distance = @after(distance, step)
-    if distance == 0 { return ((length - 1) * @busy_cycles).ceil_div(period) }
+inline fn shortest_duration(walk: Walk, length: Length, busy_cycles: Setting) -> Int {
+  require length > 0
+  claim result >= length - 1
+  claim every period in 1..length {
+    if walk.bank(period) == walk.first { result * period >= (length - 1) * busy_cycles }
+  }
+
+  var bank = walk.first
+  for period in 1..min(length, busy_cycles) {
+    invariant bank == walk.bank(period - 1)
+    invariant every shorter in 1..period { walk.bank(shorter) != walk.first }
+
+    proof one_step(walk, period - 1)
+    bank = walk.after(bank)
+    if bank == walk.first { return ((length - 1) * busy_cycles).ceil_div(period) }
   }
 
   length - 1
@@ -54,38 +103,85 @@ inline fn Banks.shortest_duration(self, step: Int, length: Length) -> Int {
 // Returns the first start, from `earliest` on, at which no element meets an earlier access.
 inline fn Banks.first_clear_cycle(
   self,
-  first_bank: Int,
-  step: Int,
+  walk: Walk,
   length: Length,
   pace: Span,
   earliest: Int,
 ) -> Int {
+  require walk.count == @count, pace.first == 0, @last_access < earliest
+  claim result >= earliest
+  claim every element in 0..length {
+    result + cycle(pace.first, pace.last, element, length) >= @free_from(walk.bank(element))
+  }
+
   all_free = @last_access + @busy_cycles
-  var start = earliest, bank = first_bank
+  var start = earliest, bank = walk.first
+  proof goes_in_order(pace, length)
   for element in 0..length {
+    invariant start >= earliest and bank == walk.bank(element)
+    invariant every done in 0..element {
+      start + cycle(pace.first, pace.last, done, length) >= @free_from(walk.bank(done))
+    }
+
     offset = pace.at(element, length)
     if start + offset >= all_free { break }
     start = max(start, @free_at[bank] - offset)
-    bank = @after(bank, step)
+    proof one_step(walk, element)
+    bank = walk.after(bank)
   }
 
   start
 }
 
 // Marks the banks that are still busy when the span ends.
-inline fn Banks.occupy(edit self, first_bank: Int, step: Int, length: Length, span: Span) {
-  var bank = (first_bank + (length - 1) * step) % @count
-  for element in reverse 0..length {
-    free_at = span.at(element, length) + @busy_cycles
-    if free_at <= span.last + 1 { break }
-    @free_at[bank] = free_at
-    bank = @after(bank, @count - step)
+inline fn Banks.occupy(edit self, walk: Walk, length: Length, span: Span) {
+  require walk.count == @count, length > 0, @last_access <= span.last
+  claim every element in 0..length {
+    @free_from(walk.bank(element)) >= cycle(span.first, span.last, element, length) + @busy_cycles
   }
 
+  claim every bank in 0..@count { @free_from(bank) >= (old self).free_from(bank) }
+
   @last_access = span.last
+  var bank = (walk.first + (length - 1) * walk.step) % walk.count
+  proof goes_in_order(span, length)
+  for element in reverse 0..length {
+    invariant element == 0 or bank == walk.bank(element - 1)
+    invariant every done in element..length {
+      @free_at[walk.bank(done)] >= cycle(span.first, span.last, done, length) + @busy_cycles
+    }
+
+    invariant every other, time in @free_at {
+      (old @free_at)[other] <= time <= span.last + @busy_cycles
+    }
+
+    free_at = span.at(element, length) + @busy_cycles
+    if free_at <= span.last + 1 { break }
+    @free_at[bank] = max(@free_at[bank], free_at)
+    proof if element > 0 { one_step(walk, element - 1) }
+    bank = walk.before(bank)
+  }
 }
 
-// Returns the bank that's `step` further round.
-inline fn Banks.after(self, bank: Int, step: Int) -> Int {
-  if bank + step >= @count { bank + step - @count } else { bank + step }
+inline fn Walk.after(self, bank: Int) -> Int {
+  if bank + @step >= @count { bank + @step - @count } else { bank + @step }
+}
+
+inline fn Walk.before(self, bank: Int) -> Int {
+  if bank < @step { bank - @step + @count } else { bank - @step }
+}
+
+// The claims above are written in these terms.
+
+spec fn Banks.bank_of(self, access: Access, element: Int) -> Int {
+  (access.base + element * access.stride).floor_mod(@count)
+}
+
+// The first cycle at which a bank may be given another access.
+spec fn Banks.free_from(self, bank: Int) -> Int { max(@free_at.get(bank) else 0, @last_access + 1) }
+
+spec fn Walk.bank(self, element: Int) -> Int {
+  claim 0 <= result < @count
+
+  (@first + element * @step).floor_mod(@count)
 }
