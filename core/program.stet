@@ -45,6 +45,9 @@ pub type Program { statements: List<Statement>, steps: List<Step> }
 
 // Checks a program's bytes. A jump may go to any instruction, or just past the last, which halts.
 pub fn Program.decode(bytes: [u8]) -> Program fails BadProgram {
+  claim never panics
+  claim terminates
+
   var program = Program { statements: [], steps: [] }
   var jumps = List<(Size, Int)>(), offset: Size = 0
   while offset < bytes.size {

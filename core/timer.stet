@@ -23,6 +23,7 @@ pub data Timing {
 // Returns the cycle at which an element enters the unit. Its result is ready `latency` later.
 pub fn Timing.cycle_of(self, element: Element) -> Int {
   require element < @length, @start <= @end
+  claim result == @entry(element)
 
   Span { first: @start, last: @end }.at(element, @length)
 }

@@ -2,7 +2,7 @@ import chainvec { Fault }
 import random
 import ./helpers { program_of }
 import ./plain_machine { plain_run }
-import ./random_programs { random_machine, random_program, source_of }
+import ./random_programs { random_design, random_machine, random_program, source_of }
 
 // Returns how many instructions ran.
 fn compare_answers(seed: Int) -> Int {
@@ -28,4 +28,23 @@ test "a thousand fixed programs do too, and aren't cut short by faults" {
   var instructions = 0
   for seed in 0..1000 { instructions += compare_answers(seed) }
   expect instructions > 10_000
+}
+
+// A panic would fail this test. Most of the damage makes a different program, and not a bad one.
+test "damaged bytes are refused, fault or run" (seed: Int) {
+  var rng = random.new(seed)
+  var bytes = chainvec.assemble(source_of(random_program(edit rng)))
+  for _ in 0..2 { bytes[rng.below(bytes.size)] ^= u8(1) << rng.below(8) }
+  program = chainvec.Program.decode(bytes) catch e {
+    expect e.offset < bytes.size
+    return
+  }
+
+  var machine = random_machine(edit rng)
+  trace = chainvec.run_traced(program, edit machine, random_design(edit rng), 100) catch e {
+    expect e.instruction < program.listing().size
+    return
+  }
+
+  expect chainvec.chart(program, trace.timings).lines().size == trace.report.instructions + 1
 }
