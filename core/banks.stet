@@ -73,7 +73,6 @@ pub inline fn Banks.reserve(edit self, access: Access, length: Length, earliest:
   span = Span { first, last: max(first + fastest.last, earliest.last) }
 
   proof walk_follows_addresses(walk, access, length)
-  proof stays_behind(fastest, span, first, length)
   proof revisits_are_spaced(walk, length, span, fastest.last, @busy_cycles)
   @occupy(walk, length, span)
   span
@@ -116,9 +115,10 @@ inline fn Banks.first_clear_cycle(
 
   all_free = @last_access + @busy_cycles
   var start = earliest, bank = walk.first
-  proof goes_in_order(pace, length)
   for element in 0..length {
     invariant start >= earliest and bank == walk.bank(element)
+
+    // A later start can't undo what the elements before this one needed.
     invariant every done in 0..element {
       start + cycle(pace.first, pace.last, done, length) >= @free_from(walk.bank(done))
     }
@@ -144,21 +144,12 @@ inline fn Banks.occupy(edit self, walk: Walk, length: Length, span: Span) {
 
   @last_access = span.last
   var bank = (walk.first + (length - 1) * walk.step) % walk.count
-  proof goes_in_order(span, length)
   for element in reverse 0..length {
     invariant element == 0 or bank == walk.bank(element - 1)
-    invariant every done in element..length {
-      @free_at[walk.bank(done)] >= cycle(span.first, span.last, done, length) + @busy_cycles
-    }
-
-    invariant every other, time in @free_at {
-      (old @free_at)[other] <= time <= span.last + @busy_cycles
-    }
 
     free_at = span.at(element, length) + @busy_cycles
     if free_at <= span.last + 1 { break }
     @free_at[bank] = max(@free_at[bank], free_at)
-    proof if element > 0 { one_step(walk, element - 1) }
     bank = walk.before(bank)
   }
 }

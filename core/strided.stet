@@ -21,8 +21,6 @@ pub inline fn load(edit row: Row, memory: [Int], base: Int, stride: Int, active:
 
   check_addresses(memory.size, base, stride, active)
   each_active(active, element => {
-    invariant every other in 0..max_length { has(active, other) or row[other] == (old row)[other] }
-
     prove has(active, element)
     row[element] = memory[checked_address(base, stride, element)]
   })
@@ -45,8 +43,6 @@ pub inline fn store(row: Row, edit memory: [Int], base: Int, stride: Int, active
 
   check_addresses(memory.size, base, stride, active)
   each_active(active, element => {
-    invariant only_active_changed(old memory, memory, base, stride, active)
-
     prove has(active, element)
     memory[checked_address(base, stride, element)] = row[element]
   })

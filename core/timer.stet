@@ -96,9 +96,6 @@ pub inline fn Timer.time(
   }
 
   @scoreboard.book(needs, span)
-  proof if needs.destination is :scalar(slot) | :row(slot) {
-    stays_behind(span, @scoreboard.ready[slot], @scoreboard.design.latency(unit), length)
-  }
 
   Timing {
     instruction,

@@ -14,17 +14,6 @@ proof fn walk_follows_addresses(walk: Walk, access: Access, length: Length) {
   }
 }
 
-proof fn goes_in_order(span: Span, length: Length) {
-  claim every later in 0..length {
-    every element in 0..=later {
-      span.first
-        <= cycle(span.first, span.last, element, length)
-        <= cycle(span.first, span.last, later, length)
-        <= span.last
-    }
-  }
-}
-
 proof fn revisits_are_spaced(
   walk: Walk,
   length: Length,
@@ -57,13 +46,7 @@ proof fn same_bank_again(walk: Walk, element: Int, later: Int) {
     - (walk.first + element * walk.step).floor_div(walk.count)
   if walk.bank(element) == walk.bank(later) {
     prove (later - element) * walk.step == laps * walk.count
-    whole_laps(walk.first, laps, walk.count)
   }
-}
-
-proof fn whole_laps(bank: Int, laps: Int, count: Int) {
-  require 0 <= bank < count
-  claim (bank + laps * count).floor_mod(count) == bank
 }
 
 proof fn spread_apart(
