@@ -3,10 +3,10 @@ fn listing(source: Str) -> List<Text> { program.Program.decode(assemble(source))
 test "labels, comments, masks and spacing" {
   source = """
     # Note: a comment may have a colon.
-    top: again:
+    top: again_2:
       vadd v1,v2 ,  -9223372036854775808 if m7  # The least number.
       blt s0, s15, end
-    \tjump again
+    \tjump again_2
     end:
     """
 

@@ -35,6 +35,8 @@ test "every opcode has a code of its own, which leaves room for the flag" {
 }
 
 test "unknown bytes are refused" {
+  expect "{BadProgram { offset: 1, flaw: :unknown_opcode }}"
+    == "the instruction at byte 1 has an unknown opcode"
   expect read([0, 0x7f], 1) fails BadProgram { offset: 1, flaw: :unknown_opcode }
   expect read([0x20, 0x21], 0) fails BadProgram { offset: 0, flaw: :wrong_operands }
   expect read([0xa0, 0x10, 0x10], 0) fails BadProgram { offset: 0, flaw: :wrong_operands }

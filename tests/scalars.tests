@@ -75,5 +75,7 @@ test "a limit stops a program that never halts, but not one that just fits" {
   }
 
   expect machine.scalars[0] == 5
+  expect "{Fault { instruction: 1, cause: :limit_reached }}"
+    == "instruction 1: the run reached its instruction_limit"
   expect chainvec.run(program_of("move s0, 1"), edit machine, instruction_limit: 1) succeeds
 }
