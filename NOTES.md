@@ -14,3 +14,14 @@ SPEC.md leaves the processor to be invented. These choices change the timings th
 4. The answers are those of running one instruction at a time, whatever the banks, latencies and chaining.
 5. No instruction waits longer than the timing rules make it, so a good layout is never charged for a collision.
 6. An instruction that faults changes nothing, and no bytes can crash the program that runs them.
+
+## Other rules
+- A run starts at cycle 0 with idle units and banks, but with whatever the machine's registers, length and memory hold.
+- A run that faults or reaches its limit returns no timings. A vector fault names the lowest element at fault.
+- If several elements are stored at one address, the last of them stays.
+- An element's address is worked out exactly, so a huge stride faults and can't wrap around into memory.
+- The least word divided by -1 is itself, with a remainder of 0. A remainder has the sign of the dividend.
+- At length 0, a vector instruction takes as long as at length 1, but uses no bank. A sum or a count is then 0.
+- A jump's target is an instruction's number, from 0. It may be just past the last instruction, and any other outside the program is refused before the run.
+- A label has letters, digits and underscores, doesn't begin with a digit, and isn't `if` or a register's name. Numbers are decimal, and commas count as spaces.
+- A chart has to be given the program that its timings came from.
