@@ -71,6 +71,8 @@ pub table Opcode | code: u8 | arity: Size {
   mor            | 0x44     | 3
 }
 
+pub fn Opcode.is_vector(self) -> Bool { @code >= Opcode.vindex.code }
+
 pub type Operand = scalar(Scalar) | vector(Vector) | mask(Mask) | number(Int)
 
 pub data Statement { opcode: Opcode, operands: List<Operand>, mask: Mask? = none }

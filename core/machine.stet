@@ -1,9 +1,10 @@
 // What each instruction does to the registers and to memory. Nothing here depends on time.
 
+import masks { bitmask_x64 }
 import ./banks { Access }
 import ./fault { Trap }
-import ./format { Mask, mask_count, scalar_count, vector_count }
-import ./program { Instruction, Source, Value, VectorInstruction }
+import ./format { mask_count, scalar_count, vector_count }
+import ./program { Argument, Instruction }
 import ./rows { Element, Length, Row, has, max_length }
 import ./strided
 import ./words
@@ -17,145 +18,262 @@ pub data Machine {
   length: Length = max_length,
 }
 
+// A run's own copy of a machine's registers. Its rows start on cache lines, which a caller's may
+// not, and it has the extra scalar and mask that program.stet describes.
+pub type Registers {
+  vectors: [Row; vector_count],
+  scalars: [Int; scalar_count + 1],
+  masks: [u64; mask_count + 1],
+  pub readonly length: Length,
+  within_length: u64,
+}
+  claim @within_length == rows.first_elements(@length)
+
+pub inline fn Registers.of(machine: Machine) -> Registers {
+  var registers = Registers {
+    vectors: machine.vectors,
+    scalars: [0; scalar_count + 1],
+    masks: [u64.max_value(); mask_count + 1],
+    length: machine.length,
+    within_length: rows.first_elements(machine.length),
+  }
+
+  registers.scalars[..scalar_count].copy_from(machine.scalars)
+  registers.masks[..mask_count].copy_from(machine.masks)
+  registers
+}
+
+pub inline fn Registers.write_to(self, edit machine: Machine) {
+  machine.vectors = @vectors
+  machine.scalars.copy_from(@scalars[..scalar_count])
+  machine.masks.copy_from(@masks[..mask_count])
+  machine.length = @length
+}
+
 // What the runner has to know of an instruction that was carried out.
 pub type Outcome = done | jumped(Int) | halted | changed_length | accessed(Access)
 
 // Carries out one instruction. One that fails has changed nothing.
-pub inline fn execute(edit machine: Machine, instruction: Instruction) -> Outcome fails Trap {
-  claim if fails { identical(machine, old machine) }
+pub inline fn execute(
+  edit registers: Registers,
+  edit memory: [Int],
+  instruction: Instruction,
+) -> Outcome fails Trap {
+  tested claim if fails { identical(registers, old registers) and memory == old memory }
 
   // Only an element that's in play can change a register or memory, or fault.
-  claim if instruction is :vector(_, mask) {
+  tested claim if instruction.opcode.is_vector() {
     every element in 0..max_length {
-      is_in_play(old machine, mask, element) or is_unchanged(old machine, machine, element)
+      is_in_play(old registers, instruction, element)
+        or is_unchanged(old registers, registers, element)
     }
   }
 
-  claim machine.memory.size == (old machine).memory.size
-  claim if instruction is :vector(operation, mask) {
-    every address, word in machine.memory {
-      word == (old machine).memory[address] or any element in 0..max_length {
-        is_in_play(old machine, mask, element)
-          and stores_to(old machine, operation, element, address)
+  tested claim if instruction.opcode.is_vector() {
+    every address, word in memory {
+      word == (old memory)[address] or any element in 0..max_length {
+        is_in_play(old registers, instruction, element)
+          and instruction.opcode is :vstore
+          and address == address_of(old registers, instruction, element)
       }
     }
   }
 
-  claim if instruction is :vector(operation, mask) {
+  tested claim if instruction.opcode.is_vector() {
     fails == any element in 0..max_length {
-      is_in_play(old machine, mask, element) and would_fault(old machine, operation, element)
+      is_in_play(old registers, instruction, element)
+        and would_fault(old registers, memory.size, instruction, element)
     }
   }
 
-  match instruction {
+  match instruction.opcode {
     :halt => return :halted
-    :jump(target) => return :jumped(target)
-    :branch(comparison, a, b, target) => {
-      if words.compare(comparison, machine.value(a), machine.value(b)) { return :jumped(target) }
-    }
-    :move(to, a) => machine.scalars[to] = machine.value(a)
-    :arithmetic(operation, to, a, b) => {
-      right = machine.value(b)
-      if right == 0 and words.divides(operation) { fail Trap { cause: :zero_divisor } }
-      machine.scalars[to] = words.calculate(operation, machine.value(a), right)
-    }
-    :load(to, a) => {
-      address = machine.address(a)
-      machine.scalars[to] = machine.memory[address]
+    :jump => return :jumped(instruction.first.number)
+    :beq => return registers.branch(instruction, (a, b) => a == b)
+    :bne => return registers.branch(instruction, (a, b) => a != b)
+    :blt => return registers.branch(instruction, (a, b) => a < b)
+    :ble => return registers.branch(instruction, (a, b) => a <= b)
+    :bgt => return registers.branch(instruction, (a, b) => a > b)
+    :bge => return registers.branch(instruction, (a, b) => a >= b)
+    :move => registers.calculate(instruction, (a, _) => a)
+    :add => registers.calculate(instruction, (a, b) => a +% b)
+    :sub => registers.calculate(instruction, (a, b) => a -% b)
+    :mul => registers.calculate(instruction, (a, b) => a *% b)
+    :div => registers.divide(instruction, (a, b) => words.quotient(a, b))
+    :rem => registers.divide(instruction, (a, b) => words.remainder(a, b))
+    :min => registers.calculate(instruction, (a, b) => min(a, b))
+    :max => registers.calculate(instruction, (a, b) => max(a, b))
+    :band => registers.calculate(instruction, (a, b) => a & b)
+    :bor => registers.calculate(instruction, (a, b) => a | b)
+    :bxor => registers.calculate(instruction, (a, b) => a ^ b)
+    :load => {
+      address = registers.address(instruction.second, memory.size)
+      registers.scalars[instruction.first.scalar] = memory[address]
       return :accessed(Access { base: address, stride: 0 })
     }
-    :store(a, b) => {
-      address = machine.address(b)
-      machine.memory[address] = machine.value(a)
+    :store => {
+      address = registers.address(instruction.second, memory.size)
+      memory[address] = registers.value(instruction.first)
       return :accessed(Access { base: address, stride: 0 })
     }
-    :set_length(to, a) => {
-      wanted = machine.value(a)
+    :length => {
+      wanted = registers.value(instruction.second)
       if wanted < 0 { fail Trap { cause: :negative_length(wanted) } }
       granted = min(wanted, max_length)
-      machine.scalars[to] = granted
-      if replace(edit machine.length, granted) != granted { return :changed_length }
+      registers.scalars[instruction.first.scalar] = granted
+      registers.within_length = rows.first_elements(granted)
+      if replace(edit registers.length, granted) != granted { return :changed_length }
     }
-    :vector(operation, mask) => {
-      execute_vector(edit machine, operation, machine.active(mask))
-      if operation is :load(_, a, b) | :store(_, a, b) {
-        return :accessed(Access { base: machine.value(a), stride: machine.value(b) })
-      }
+    :vload => {
+      (base, stride) = (registers.value(instruction.second), registers.value(instruction.third))
+      active = registers.active(instruction)
+      strided.load(edit registers.vectors[instruction.first.vector], memory, base, stride, active)
+      return :accessed(Access { base, stride })
+    }
+    :vstore => {
+      (base, stride) = (registers.value(instruction.second), registers.value(instruction.third))
+      active = registers.active(instruction)
+      strided.store(registers.vectors[instruction.first.vector], edit memory, base, stride, active)
+      return :accessed(Access { base, stride })
+    }
+    :vindex => registers.set_row(instruction, rows.indexes)
+    :vmove => registers.set_row(instruction, registers.row(instruction.second))
+    :vsum => {
+      total = rows.sum(registers.vectors[instruction.second.vector], registers.active(instruction))
+      registers.scalars[instruction.first.scalar] = total
+    }
+    :vadd => registers.calculate_row(instruction, (a, b) => a +% b)
+    :vsub => registers.calculate_row(instruction, (a, b) => a -% b)
+    :vmul => registers.calculate_row(instruction, (a, b) => a *% b)
+    :vdiv => registers.divide_row(instruction, (_, _, quotient) => quotient)
+    :vrem => registers.divide_row(instruction, (a, b, quotient) => a -% quotient *% b)
+    :vmin => registers.calculate_row(instruction, (a, b) => min(a, b))
+    :vmax => registers.calculate_row(instruction, (a, b) => max(a, b))
+    :vand => registers.calculate_row(instruction, (a, b) => a & b)
+    :vor => registers.calculate_row(instruction, (a, b) => a | b)
+    :vxor => registers.calculate_row(instruction, (a, b) => a ^ b)
+    :veq => registers.compare_row(instruction, (a, b) => a == b)
+    :vne => registers.compare_row(instruction, (a, b) => a != b)
+    :vlt => registers.compare_row(instruction, (a, b) => a < b)
+    :vle => registers.compare_row(instruction, (a, b) => a <= b)
+    :vgt => registers.compare_row(instruction, (a, b) => a > b)
+    :vge => registers.compare_row(instruction, (a, b) => a >= b)
+    :mset => registers.set_mask(instruction, u64.wrap(registers.value(instruction.second)))
+    :mnot => registers.combine_masks(instruction, (a, _) => ~a)
+    :mand => registers.combine_masks(instruction, (a, b) => a & b)
+    :mor => registers.combine_masks(instruction, (a, b) => a | b)
+    :mcount => {
+      bits = registers.masks[instruction.second.mask] & registers.active(instruction)
+      registers.scalars[instruction.first.scalar] = bits.count_ones()
     }
   }
 
   :done
 }
 
-simd fn execute_vector(edit machine: Machine, instruction: VectorInstruction, active: u64)
+inline fn Registers.branch(self, instruction: Instruction, holds: fn(Int, Int) -> Bool) -> Outcome {
+  if holds(@value(instruction.first), @value(instruction.second)) {
+    return :jumped(instruction.third.number)
+  }
+
+  :done
+}
+
+inline fn Registers.calculate(edit self, instruction: Instruction, operation: fn(Int, Int) -> Int) {
+  @scalars[instruction.first.scalar] =
+    operation(@value(instruction.second), @value(instruction.third))
+}
+
+inline fn Registers.divide(edit self, instruction: Instruction, operation: fn(Int, Int) -> Int)
     fails Trap {
-  match instruction {
-    :index(to) => rows.merge(edit machine.vectors[to], rows.indexes, active)
-    :sum(to, a) => machine.scalars[to] = rows.sum(machine.vectors[a], active)
-    :move(to, a) => rows.merge(edit machine.vectors[to], machine.row(a), active)
-    :arithmetic(operation, to, a, b) => {
-      row = rows.calculate(operation, machine.row(a), machine.row(b), active)
-      rows.merge(edit machine.vectors[to], row, active)
-    }
-    :compare(comparison, to, a, b) => {
-      bits = rows.compare(comparison, machine.row(a), machine.row(b))
-      rows.merge_bits(edit machine.masks[to], bits, active)
-    }
-    :load(to, a, b) => {
-      base = machine.value(a)
-      stride = machine.value(b)
-      strided.load(edit machine.vectors[to], machine.memory, base, stride, active)
-    }
-    :store(from, a, b) => {
-      base = machine.value(a)
-      stride = machine.value(b)
-      strided.store(machine.vectors[from], edit machine.memory, base, stride, active)
-    }
-    :set_mask(to, a) => rows.merge_bits(edit machine.masks[to], u64.wrap(machine.value(a)), active)
-    :count(to, a) => machine.scalars[to] = (machine.masks[a] & active).count_ones()
-    :mask_not(to, a) => rows.merge_bits(edit machine.masks[to], ~machine.masks[a], active)
-    :mask_and(to, a, b) =>
-      rows.merge_bits(edit machine.masks[to], machine.masks[a] & machine.masks[b], active)
-    :mask_or(to, a, b) =>
-      rows.merge_bits(edit machine.masks[to], machine.masks[a] | machine.masks[b], active)
+  if @value(instruction.third) == 0 { fail Trap { cause: :zero_divisor } }
+  @calculate(instruction, operation)
+}
+
+// The usual forms each get their own code, so that a value isn't first spread over a row in memory.
+inline fn Registers.calculate_row(
+  edit self,
+  instruction: Instruction,
+  operation: fn(Int, Int) -> Int,
+) {
+  (a, b) = (instruction.second.vector, instruction.third.vector)
+  if not instruction.second.is_vector {
+    (left, right) = (@value(instruction.second), @row(instruction.third))
+    @set_row(instruction, rows.row_of(i => operation(left, right[i])))
+  } else if instruction.third.is_vector {
+    @set_row(instruction, rows.row_of(i => operation(@vectors[a][i], @vectors[b][i])))
+  } else {
+    right = @value(instruction.third)
+    @set_row(instruction, rows.row_of(i => operation(@vectors[a][i], right)))
   }
 }
 
-inline fn Machine.active(self, mask: Mask?) -> u64 {
-  claim every element in 0..max_length { has(result, element) == is_in_play(self, mask, element) }
-
-  within_length = rows.first_elements(@length)
-  if mask is some(register) { within_length & @masks[register] } else { within_length }
+inline fn Registers.divide_row(
+  edit self,
+  instruction: Instruction,
+  finish: fn(Int, Int, Int) -> Int,
+) fails Trap {
+  a = @row(instruction.second)
+  b = @row(instruction.third)
+  quotients = rows.quotients(a, b, @active(instruction))
+  @set_row(instruction, rows.row_of(i => finish(a[i], b[i], quotients[i])))
 }
 
-inline fn Machine.row(self, source: Source) -> Row {
-  match source {
-    :vector(register) => @vectors[register]
-    :repeated(value) => [@value(value); max_length]
+inline fn Registers.compare_row(edit self, instruction: Instruction, holds: fn(Int, Int) -> Bool) {
+  left = @row(instruction.second)
+  bits = if instruction.third.is_vector {
+    bitmask_x64(i => holds(left[i], @vectors[instruction.third.vector][i]))
+  } else {
+    right = @value(instruction.third)
+    bitmask_x64(i => holds(left[i], right))
   }
+
+  @set_mask(instruction, bits)
 }
 
-inline fn Machine.value(self, value: Value) -> Int {
-  match value {
-    :register(register) => @scalars[register]
-    :number(number) => number
-  }
+inline fn Registers.combine_masks(
+  edit self,
+  instruction: Instruction,
+  operation: fn(u64, u64) -> u64,
+) {
+  @set_mask(instruction, operation(@masks[instruction.second.mask], @masks[instruction.third.mask]))
 }
 
-inline fn Machine.address(self, value: Value) -> Int {
-  address = @value(value)
-  if address < 0 or address >= @memory.size { fail Trap { cause: :bad_address(address) } }
+inline fn Registers.set_row(edit self, instruction: Instruction, row: Row) {
+  active = @active(instruction)
+  rows.merge(edit @vectors[instruction.first.vector], row, active)
+}
+
+inline fn Registers.set_mask(edit self, instruction: Instruction, bits: u64) {
+  active = @active(instruction)
+  rows.merge_bits(edit @masks[instruction.first.mask], bits, active)
+}
+
+inline fn Registers.active(self, instruction: Instruction) -> u64 {
+  @within_length & @masks[instruction.mask]
+}
+
+inline fn Registers.row(self, argument: Argument) -> Row {
+  if argument.is_vector { @vectors[argument.vector] } else { [@value(argument); max_length] }
+}
+
+inline fn Registers.value(self, argument: Argument) -> Int {
+  @scalars[argument.scalar] +% argument.number  // One of the two is 0.
+}
+
+inline fn Registers.address(self, argument: Argument, memory_size: Size) -> Int {
+  address = @value(argument)
+  if address < 0 or address >= memory_size { fail Trap { cause: :bad_address(address) } }
   address
 }
 
 // The claims above are written in these terms.
 
-spec fn is_in_play(machine: Machine, mask: Mask?, element: Element) -> Bool {
-  element < machine.length
-    and if mask is some(register) { has(machine.masks[register], element) } else { true }
+spec fn is_in_play(registers: Registers, instruction: Instruction, element: Element) -> Bool {
+  element < registers.length and has(registers.masks[instruction.mask], element)
 }
 
-spec fn is_unchanged(before: Machine, after: Machine, element: Element) -> Bool {
+spec fn is_unchanged(before: Registers, after: Registers, element: Element) -> Bool {
   (every register in 0..vector_count {
     after.vectors[register][element] == before.vectors[register][element]
   })
@@ -164,22 +282,21 @@ spec fn is_unchanged(before: Machine, after: Machine, element: Element) -> Bool 
     }
 }
 
-spec fn stores_to(
-  machine: Machine,
-  instruction: VectorInstruction,
-  element: Element,
-  address: Int,
-) -> Bool {
-  instruction is :store(_, base, stride)
-    and address == machine.value(base) + element * machine.value(stride)
+spec fn address_of(registers: Registers, instruction: Instruction, element: Element) -> Int {
+  registers.value(instruction.second) + element * registers.value(instruction.third)
 }
 
-spec fn would_fault(machine: Machine, instruction: VectorInstruction, element: Element) -> Bool {
-  match instruction {
-    :arithmetic(:div | :rem, _, _, :vector(divisor)) => machine.vectors[divisor][element] == 0
-    :arithmetic(:div | :rem, _, _, :repeated(divisor)) => machine.value(divisor) == 0
-    :load(_, base, stride) | :store(_, base, stride) =>
-      not (0 <= machine.value(base) + element * machine.value(stride) < machine.memory.size)
+spec fn would_fault(
+  registers: Registers,
+  memory_size: Int,
+  instruction: Instruction,
+  element: Element,
+) -> Bool {
+  divisor = instruction.third
+  match instruction.opcode {
+    :vdiv | :vrem if divisor.is_vector => registers.vectors[divisor.vector][element] == 0
+    :vdiv | :vrem => registers.value(divisor) == 0
+    :vload | :vstore => not (0 <= address_of(registers, instruction, element) < memory_size)
     else => false
   }
 }

@@ -19,7 +19,7 @@ pub data Needs {
 
 pub type Destination = nothing | scalar(Slot) | row(Slot)
 
-pub fn needs_of(statement: Statement, is_vector: Bool) -> Needs {
+pub fn needs_of(statement: Statement) -> Needs {
   require statement.operands.size <= 3
 
   var registers: [Slot; 4] = [no_register; 4]
@@ -34,7 +34,8 @@ pub fn needs_of(statement: Statement, is_vector: Bool) -> Needs {
     :row(registers[0])
   }
 
-  Needs { unit: unit_of(statement.opcode), is_vector, registers, destination }
+  opcode = statement.opcode
+  Needs { unit: unit_of(opcode), is_vector: opcode.is_vector(), registers, destination }
 }
 
 fn slot_of(operand: Operand) -> Slot {

@@ -1,54 +1,48 @@
 // Checks a program's bytes once, and turns them into instructions that are ready to run.
 
-import ./format { BadProgram, Mask, Opcode, Operand, Scalar, Statement, Vector }
+import ./format { BadProgram, Opcode, Operand, Statement, mask_count, scalar_count, vector_count }
 import ./needs { Needs, needs_of }
 
-pub type Arithmetic = add | sub | mul | div | rem | min | max | bit_and | bit_or | bit_xor
-pub type Comparison = eq | ne | lt | le | gt | ge
+// A run keeps an extra scalar that's always 0, and an extra mask that's always on. They stand in
+// for a register that an instruction doesn't name, so that it needn't test for one.
+pub const no_scalar: u8 = scalar_count
+pub const no_mask: u8 = mask_count
 
-// A number may stand wherever a scalar register is read.
-pub type Value = register(Scalar) | number(Int)
+// An operand of any kind. As a word, it's its scalar register plus its number.
+pub data Argument {
+  scalar: u8 where it <= no_scalar = no_scalar,
+  vector: u8 where it < vector_count = 0,
+  mask: u8 where it < mask_count = 0,
+  is_vector: Bool = false,
+  number: Int = 0,
+}
 
-// A row of elements: a vector register's, or one value for them all.
-pub type Source = vector(Vector) | repeated(Value)
+// The operands are in the order that they're written, so a destination comes first.
+pub data Instruction {
+  opcode: Opcode,
+  mask: u8 where it <= no_mask,
+  first: Argument,
+  second: Argument,
+  third: Argument,
+}
 
-// A case holds its operands in the order that they're written, so a destination comes first.
-pub type Instruction =
-  | halt
-  | jump(Int)
-  | branch(Comparison, Value, Value, Int)
-  | move(Scalar, Value)
-  | arithmetic(Arithmetic, Scalar, Value, Value)
-  | load(Scalar, Value)
-  | store(Value, Value)
-  | set_length(Scalar, Value)
-  | vector(VectorInstruction, Mask?)
-
-pub type VectorInstruction =
-  | index(Vector)
-  | sum(Scalar, Vector)
-  | move(Vector, Source)
-  | arithmetic(Arithmetic, Vector, Source, Source)
-  | compare(Comparison, Mask, Source, Source)
-  | load(Vector, Value, Value)
-  | store(Vector, Value, Value)
-  | set_mask(Mask, Value)
-  | count(Scalar, Mask)
-  | mask_not(Mask, Mask)
-  | mask_and(Mask, Mask, Mask)
-  | mask_or(Mask, Mask, Mask)
-
-pub data Step { instruction: Instruction, needs: Needs }
+// What may be written in one place. A value is a scalar register or a number, and a row is a vector
+// register or one value for every element.
+type Role = scalar | vector | mask | value | row | target
 
 // A program whose every instruction is well formed. Instructions are numbered from 0.
-pub type Program { statements: List<Statement>, steps: List<Step> }
+pub type Program {
+  statements: List<Statement>,
+  instructions: List<Instruction>,
+  needs: List<Needs>,
+}
 
 // Checks a program's bytes. A jump may go to any instruction, or just past the last, which halts.
 pub fn Program.decode(bytes: [u8]) -> Program fails BadProgram {
   claim never panics
   claim terminates
 
-  var program = Program { statements: [], steps: [] }
+  var program = Program { statements: [], instructions: [], needs: [] }
   var jumps = List<(Size, Int)>(), offset: Size = 0
   while offset < bytes.size {
     decreases bytes.size - offset
@@ -56,14 +50,14 @@ pub fn Program.decode(bytes: [u8]) -> Program fails BadProgram {
     (statement, next) = format.read(bytes, offset)
     instruction = instruction_of(statement) else fail BadProgram { offset, flaw: :wrong_operands }
     if target_of(instruction) is some(target) { jumps.push((offset, target)) }
-    needs = needs_of(statement, is_vector: instruction is :vector(_, _))
-    program.steps.push(Step { instruction, needs })
+    program.instructions.push(instruction)
+    program.needs.push(needs_of(statement))
     program.statements.push(statement)
     offset = next
   }
 
   for (at, target) in jumps {
-    if target < 0 or target > program.steps.size {
+    if target < 0 or target > program.instructions.size {
       fail BadProgram { offset: at, flaw: :wrong_target }
     }
   }
@@ -74,12 +68,14 @@ pub fn Program.decode(bytes: [u8]) -> Program fails BadProgram {
 // Returns each instruction as a line of assembly, with numbers in place of labels.
 pub fn Program.listing(self) -> List<Text> { @statements.map(statement => "{statement}") }
 
-// This isn't a method, so that the package's users don't see it.
-pub fn steps_of(program: Program) -> [Step] { program.steps }
+// These aren't methods, so that the package's users don't see them.
+pub fn instructions_of(program: Program) -> [Instruction] { program.instructions }
+pub fn all_needs_of(program: Program) -> [Needs] { program.needs }
 
 pub fn target_of(instruction: Instruction) -> Int? {
-  match instruction {
-    :jump(target) | :branch(_, _, _, target) => target
+  match instruction.opcode {
+    :jump => instruction.first.number
+    :beq | :bne | :blt | :ble | :bgt | :bge => instruction.third.number
     else => none
   }
 }
@@ -87,81 +83,64 @@ pub fn target_of(instruction: Instruction) -> Int? {
 // Returns none if the operands don't suit the opcode, or a scalar instruction has a mask.
 pub fn instruction_of(statement: Statement) -> Instruction? {
   Statement { opcode, operands, mask } = statement
-  if vector_instruction_of(opcode, operands) is some(instruction) {
-    return :vector(instruction, mask)
+  roles = roles_of(opcode)
+  if operands.size != roles.size or (mask is not none and not opcode.is_vector()) { return none }
+
+  var arguments = [Argument {}; 3]
+  for i, operand in operands {
+    if not suits(operand, roles[i]) { return none }
+    arguments[i] = argument_of(operand)
   }
 
-  if mask is not none { return none }
-
-  match (opcode, operands[..]) {
-    (:halt, []) => :halt
-    (:jump, [:number(target)]) => :jump(target)
-    (:move, [:scalar(to), a]) => :move(to, try value_of(a))
-    (:load, [:scalar(to), a]) => :load(to, try value_of(a))
-    (:store, [a, b]) => :store(try value_of(a), try value_of(b))
-    (:length, [:scalar(to), a]) => :set_length(to, try value_of(a))
-    (:beq | :bne | :blt | :ble | :bgt | :bge, [a, b, :number(target)]) =>
-      :branch(try comparison_of(opcode), try value_of(a), try value_of(b), target)
-    (:add | :sub | :mul | :div | :rem | :min | :max | :band | :bor | :bxor, [:scalar(to), a, b]) =>
-      :arithmetic(try arithmetic_of(opcode), to, try value_of(a), try value_of(b))
-    else => none
+  Instruction {
+    opcode,
+    mask: if mask is some(register) { u8(register) } else { no_mask },
+    first: arguments[0],
+    second: arguments[1],
+    third: arguments[2],
   }
 }
 
-fn vector_instruction_of(opcode: Opcode, operands: [Operand]) -> VectorInstruction? {
-  match (opcode, operands) {
-    (:vindex, [:vector(to)]) => :index(to)
-    (:vsum, [:scalar(to), :vector(a)]) => :sum(to, a)
-    (:vmove, [:vector(to), a]) => :move(to, try source_of(a))
-    (:vload, [:vector(to), a, b]) => :load(to, try value_of(a), try value_of(b))
-    (:vstore, [:vector(from), a, b]) => :store(from, try value_of(a), try value_of(b))
-    (:veq | :vne | :vlt | :vle | :vgt | :vge, [:mask(to), a, b]) =>
-      :compare(try comparison_of(opcode), to, try source_of(a), try source_of(b))
-    (
-      :vadd | :vsub | :vmul | :vdiv | :vrem | :vmin | :vmax | :vand | :vor | :vxor,
-      [:vector(to), a, b],
-    ) => :arithmetic(try arithmetic_of(opcode), to, try source_of(a), try source_of(b))
-    (:mset, [:mask(to), a]) => :set_mask(to, try value_of(a))
-    (:mcount, [:scalar(to), :mask(a)]) => :count(to, a)
-    (:mnot, [:mask(to), :mask(a)]) => :mask_not(to, a)
-    (:mand, [:mask(to), :mask(a), :mask(b)]) => :mask_and(to, a, b)
-    (:mor, [:mask(to), :mask(a), :mask(b)]) => :mask_or(to, a, b)
-    else => none
+fn roles_of(opcode: Opcode) -> [Role] {
+  match opcode {
+    :halt => []
+    :jump => [:target]
+    :move | :load | :length => [:scalar, :value]
+    :store => [:value, :value]
+    :beq | :bne | :blt | :ble | :bgt | :bge => [:value, :value, :target]
+    :add | :sub | :mul | :div | :rem | :min | :max | :band | :bor | :bxor => [
+      :scalar,
+      :value,
+      :value,
+    ]
+    :vindex => [:vector]
+    :vsum => [:scalar, :vector]
+    :vmove => [:vector, :row]
+    :vload | :vstore => [:vector, :value, :value]
+    :veq | :vne | :vlt | :vle | :vgt | :vge => [:mask, :row, :row]
+    :vadd | :vsub | :vmul | :vdiv | :vrem => [:vector, :row, :row]
+    :vmin | :vmax | :vand | :vor | :vxor => [:vector, :row, :row]
+    :mset => [:mask, :value]
+    :mcount => [:scalar, :mask]
+    :mnot => [:mask, :mask]
+    :mand | :mor => [:mask, :mask, :mask]
   }
 }
 
-fn value_of(operand: Operand) -> Value? {
+fn suits(operand: Operand, role: Role) -> Bool {
   match operand {
-    :scalar(register) => :register(register)
-    :number(number) => :number(number)
-    :vector(_) | :mask(_) => none
+    :scalar(_) => role is :scalar | :value | :row
+    :vector(_) => role is :vector | :row
+    :mask(_) => role is :mask
+    :number(_) => role is :value | :row | :target
   }
 }
 
-fn source_of(operand: Operand) -> Source? {
-  if operand is :vector(register) { :vector(register) } else { :repeated(try value_of(operand)) }
-}
-
-table arithmetic_of(opcode: Opcode) -> Arithmetic? {
-  :add or :vadd  => :add
-  :sub or :vsub  => :sub
-  :mul or :vmul  => :mul
-  :div or :vdiv  => :div
-  :rem or :vrem  => :rem
-  :min or :vmin  => :min
-  :max or :vmax  => :max
-  :band or :vand => :bit_and
-  :bor or :vor   => :bit_or
-  :bxor or :vxor => :bit_xor
-  else           => none
-}
-
-table comparison_of(opcode: Opcode) -> Comparison? {
-  :beq or :veq => :eq
-  :bne or :vne => :ne
-  :blt or :vlt => :lt
-  :ble or :vle => :le
-  :bgt or :vgt => :gt
-  :bge or :vge => :ge
-  else         => none
+fn argument_of(operand: Operand) -> Argument {
+  match operand {
+    :scalar(register) => Argument { scalar: u8(register) }
+    :vector(register) => Argument { vector: u8(register), is_vector: true }
+    :mask(register) => Argument { mask: u8(register) }
+    :number(number) => Argument { number }
+  }
 }

@@ -1,10 +1,13 @@
 test "bytes become instructions" {
   program = Program.decode([0x03, 0x01, 0x02, 0xb1, 0x10, 0x01, 0x17, 0x19, 0x00])
   expect program.listing() == ["load s1, s2", "vsub v0, s1, v7 if m1", "halt"]
-  expect program.steps.map(step => step.instruction) == [
-    :load(1, :register(2)),
-    :vector(:arithmetic(:sub, 0, :repeated(:register(1)), :vector(7)), 1),
-    :halt,
+  unused = Argument {}
+  (s1, s2) = (Argument { scalar: 1 }, Argument { scalar: 2 })
+  (v0, v7) = (Argument { vector: 0, is_vector: true }, Argument { vector: 7, is_vector: true })
+  expect program.instructions == [
+    Instruction { opcode: :load, mask: no_mask, first: s1, second: s2, third: unused },
+    Instruction { opcode: :vsub, mask: 1, first: v0, second: s1, third: v7 },
+    Instruction { opcode: :halt, mask: no_mask, first: unused, second: unused, third: unused },
   ]
 }
 

@@ -1,9 +1,7 @@
 // Work on whole rows. `active` has a bit for each element that's within the length and not masked
 // off, with element 0 in the lowest. No other element is changed, and no other can fault.
 
-import masks { bitmask_x64 }
 import ./fault { Trap }
-import ./program { Arithmetic, Comparison }
 import ./words
 
 pub const max_length = 64
@@ -24,7 +22,7 @@ pub inline fn first_elements(length: Length) -> u64 {
   if length == max_length { all_elements } else { (u64(1) << length) - 1 }
 }
 
-inline fn row_of(value_at: fn(Element) -> Int) -> Row {
+pub inline fn row_of(value_at: fn(Element) -> Int) -> Row {
   var row = [0; max_length]
   for element in 0..max_length { row[element] = value_at(element) }
   row
@@ -53,44 +51,18 @@ pub inline fn merge_bits(edit to: u64, from: u64, active: u64) {
   to = (to & ~active) | (from & active)
 }
 
-// Only the active elements of the result mean anything. Each arm names its own operation, so that
-// it compiles to a loop without a choice in it.
-pub inline fn calculate(operation: Arithmetic, a: Row, b: Row, active: u64) -> Row fails Trap {
-  match operation {
-    :add => row_of(i => words.calculate(:add, a[i], b[i]))
-    :sub => row_of(i => words.calculate(:sub, a[i], b[i]))
-    :mul => row_of(i => words.calculate(:mul, a[i], b[i]))
-    :min => row_of(i => words.calculate(:min, a[i], b[i]))
-    :max => row_of(i => words.calculate(:max, a[i], b[i]))
-    :bit_and => row_of(i => words.calculate(:bit_and, a[i], b[i]))
-    :bit_or => row_of(i => words.calculate(:bit_or, a[i], b[i]))
-    :bit_xor => row_of(i => words.calculate(:bit_xor, a[i], b[i]))
-    :div | :rem => divide(operation, a, b, active)
-  }
-}
-
-fn divide(operation: Arithmetic, a: Row, b: Row, active: u64) -> Row fails Trap {
+// Only the active elements of the result mean anything.
+pub fn quotients(a: Row, b: Row, active: u64) -> Row fails Trap {
   claim fails == any element in 0..max_length { has(active, element) and b[element] == 0 }
 
   var row = [0; max_length]
   for element in 0..max_length {
     if not has(active, element) { continue }
     if b[element] == 0 { fail Trap { cause: :zero_divisor, element } }
-    row[element] = words.calculate(operation, a[element], b[element])
+    row[element] = words.quotient(a[element], b[element])
   }
 
   row
-}
-
-pub inline fn compare(comparison: Comparison, a: Row, b: Row) -> u64 {
-  match comparison {
-    :eq => bitmask_x64(i => a[i] == b[i])
-    :ne => ~bitmask_x64(i => a[i] == b[i])
-    :lt => bitmask_x64(i => a[i] < b[i])
-    :ge => ~bitmask_x64(i => a[i] < b[i])
-    :gt => bitmask_x64(i => a[i] > b[i])
-    :le => ~bitmask_x64(i => a[i] > b[i])
-  }
 }
 
 pub inline fn sum(row: Row, active: u64) -> Int {

@@ -1,9 +1,10 @@
 // Runs a program one instruction at a time, working out first its effect and then its timing.
 
+import cpu/simd512
 import ./design { Design }
 import ./fault { Fault }
-import ./machine { Machine, execute }
-import ./program { Program, steps_of }
+import ./machine { Machine, Registers, execute }
+import ./program { Program, all_needs_of, instructions_of }
 import ./timer { Timer, Timing }
 
 // The totals for a run, which begins at cycle 0 with every unit idle.
@@ -14,27 +15,32 @@ pub data Report {
   bank_delay: Int = 0,  // The sum of the instructions' bank delays.
 }
 
-pub inline fn run(
+pub simd fn run(
   program: Program,
   edit machine: Machine,
   design: Design,
   instruction_limit: Int,
   visit: fn(Timing),
 ) -> Report fails Fault {
-  steps = steps_of(program)
+  simd512.enable()
+  instructions = instructions_of(program)
+  needs = all_needs_of(program)
+  var registers = Registers.of(machine)
   var report = Report {}, timer = Timer.new(design), at = 0
-  while steps.get(at) is some(step) {
+  while instructions.get(at) is some(instruction) {
     decreases instruction_limit - report.instructions
 
     if report.instructions >= instruction_limit {
+      registers.write_to(edit machine)
       fail Fault { instruction: at, cause: :limit_reached }
     }
 
-    outcome = execute(edit machine, step.instruction) catch trap {
+    outcome = execute(edit registers, edit machine.memory, instruction) catch trap {
+      registers.write_to(edit machine)
       fail Fault { instruction: at, cause: trap.cause, element: trap.element }
     }
 
-    timing = timer.time(at, step.needs, outcome, machine.length)
+    timing = timer.time(at, needs[at], outcome, registers.length)
     report.add(timing)
     visit(timing)
     match outcome {
@@ -44,6 +50,7 @@ pub inline fn run(
     }
   }
 
+  registers.write_to(edit machine)
   report
 }
 
