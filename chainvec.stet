@@ -4,6 +4,7 @@ pub module
 
 import ./core/assembler
 import ./core/chart as charts
+import ./core/clock
 import ./core/design as designs
 import ./core/fault
 import ./core/format
@@ -26,13 +27,11 @@ pub type Cause = fault.Cause
 pub type Design = designs.Design
 pub type Setting = designs.Setting
 pub type Unit = designs.Unit
-pub type Report = runner.Report
+pub type Report = clock.Report
+pub type Trace = clock.Trace
 pub type Timing = timer.Timing
 pub type Element = rows.Element
 pub type Columns = charts.Columns
-
-// A run's totals, and the timing of each instruction in the order that they ran.
-pub data Trace { report: Report, timings: List<Timing> }
 
 // Turns assembly text into the bytes that Program.decode reads.
 pub fn assemble(source: Str) -> List<u8> fails BadAssembly { assembler.assemble(source) }
@@ -46,7 +45,7 @@ pub fn run(
   design: Design = Design {},
   instruction_limit: Int = Int.max_value(),
 ) -> Report fails Fault {
-  runner.run(program, edit machine, design, instruction_limit, _ => {})
+  runner.run(program, edit machine, design, instruction_limit, is_traced: false).report
 }
 
 // Does what `run` does, and also keeps a timing for each instruction that runs.
@@ -56,10 +55,7 @@ pub fn run_traced(
   design: Design = Design {},
   instruction_limit: Int = Int.max_value(),
 ) -> Trace fails Fault {
-  var timings = List<Timing>()
-  report =
-    runner.run(program, edit machine, design, instruction_limit, timing => timings.push(timing))
-  Trace { report, timings }
+  runner.run(program, edit machine, design, instruction_limit, is_traced: true)
 }
 
 // Draws some or all of the timings that `run_traced` gave for this program, with bars that fit in

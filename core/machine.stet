@@ -1,13 +1,15 @@
 // What each instruction does to the registers and to memory. Nothing here depends on time.
 
 import masks { bitmask_x64 }
-import ./banks { Access }
 import ./fault { Trap }
 import ./format { mask_count, scalar_count, vector_count }
 import ./program { Argument, Instruction }
 import ./rows { Element, Length, Row, has, max_length }
+import ./stretch { Notation, Recorder }
 import ./strided
 import ./words
+
+const past_any_program = 1 << 56
 
 // All that a program can see. Set its inputs here before a run, and read its results afterward.
 pub data Machine {
@@ -50,15 +52,15 @@ pub inline fn Registers.write_to(self, edit machine: Machine) {
   machine.length = @length
 }
 
-// What the runner has to know of an instruction that was carried out.
-pub type Outcome = done | jumped(Int) | halted | changed_length | accessed(Access)
-
-// Carries out one instruction. One that fails has changed nothing.
+// Carries out one instruction, and records what its timing depends on. One that fails has changed
+// nothing.
 pub inline fn execute(
   edit registers: Registers,
   edit memory: [Int],
   instruction: Instruction,
-) -> Outcome fails Trap {
+  edit recorder: Recorder,
+  notation: Notation,
+) fails Trap {
   tested claim if fails { identical(registers, old registers) and memory == old memory }
 
   // Only an element that's in play can change a register or memory, or fault.
@@ -87,14 +89,14 @@ pub inline fn execute(
   }
 
   match instruction.opcode {
-    :halt => return :halted
-    :jump => return :jumped(instruction.first.number)
-    :beq => return registers.branch(instruction, (a, b) => a == b)
-    :bne => return registers.branch(instruction, (a, b) => a != b)
-    :blt => return registers.branch(instruction, (a, b) => a < b)
-    :ble => return registers.branch(instruction, (a, b) => a <= b)
-    :bgt => return registers.branch(instruction, (a, b) => a > b)
-    :bge => return registers.branch(instruction, (a, b) => a >= b)
+    :halt => recorder.jump(past_any_program)
+    :jump => recorder.jump(instruction.first.number)
+    :beq => registers.branch(instruction, edit recorder, (a, b) => a == b)
+    :bne => registers.branch(instruction, edit recorder, (a, b) => a != b)
+    :blt => registers.branch(instruction, edit recorder, (a, b) => a < b)
+    :ble => registers.branch(instruction, edit recorder, (a, b) => a <= b)
+    :bgt => registers.branch(instruction, edit recorder, (a, b) => a > b)
+    :bge => registers.branch(instruction, edit recorder, (a, b) => a >= b)
     :move => registers.calculate(instruction, (a, _) => a)
     :add => registers.calculate(instruction, (a, b) => a +% b)
     :sub => registers.calculate(instruction, (a, b) => a -% b)
@@ -109,12 +111,12 @@ pub inline fn execute(
     :load => {
       address = registers.address(instruction.second, memory.size)
       registers.scalars[instruction.first.scalar] = memory[address]
-      return :accessed(Access { base: address, stride: 0 })
+      recorder.note_word(notation, address)
     }
     :store => {
       address = registers.address(instruction.second, memory.size)
       memory[address] = registers.value(instruction.first)
-      return :accessed(Access { base: address, stride: 0 })
+      recorder.note_word(notation, address)
     }
     :length => {
       wanted = registers.value(instruction.second)
@@ -122,19 +124,20 @@ pub inline fn execute(
       granted = min(wanted, max_length)
       registers.scalars[instruction.first.scalar] = granted
       registers.within_length = rows.first_elements(granted)
-      if replace(edit registers.length, granted) != granted { return :changed_length }
+      registers.length = granted
+      recorder.note_length(notation, granted)
     }
     :vload => {
       (base, stride) = (registers.value(instruction.second), registers.value(instruction.third))
       active = registers.active(instruction)
       strided.load(edit registers.vectors[instruction.first.vector], memory, base, stride, active)
-      return :accessed(Access { base, stride })
+      recorder.note_row(notation, base, stride)
     }
     :vstore => {
       (base, stride) = (registers.value(instruction.second), registers.value(instruction.third))
       active = registers.active(instruction)
       strided.store(registers.vectors[instruction.first.vector], edit memory, base, stride, active)
-      return :accessed(Access { base, stride })
+      recorder.note_row(notation, base, stride)
     }
     :vindex => registers.set_row(instruction, rows.indexes)
     :vmove => registers.set_row(instruction, registers.row(instruction.second))
@@ -167,16 +170,17 @@ pub inline fn execute(
       registers.scalars[instruction.first.scalar] = bits.count_ones()
     }
   }
-
-  :done
 }
 
-inline fn Registers.branch(self, instruction: Instruction, holds: fn(Int, Int) -> Bool) -> Outcome {
+inline fn Registers.branch(
+  self,
+  instruction: Instruction,
+  edit recorder: Recorder,
+  holds: fn(Int, Int) -> Bool,
+) {
   if holds(@value(instruction.first), @value(instruction.second)) {
-    return :jumped(instruction.third.number)
+    recorder.jump(instruction.third.number)
   }
-
-  :done
 }
 
 inline fn Registers.calculate(edit self, instruction: Instruction, operation: fn(Int, Int) -> Int) {

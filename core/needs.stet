@@ -13,6 +13,7 @@ pub type Slot = Int where 0 <= it < slot_count
 pub data Needs {
   unit: Unit,
   is_vector: Bool,
+  sets_length: Bool,
   registers: [Slot; 4],  // Every register that it names, including its mask and its destination.
   destination: Destination,
 } where not (unit is :scalar and destination is :row(_))
@@ -35,7 +36,13 @@ pub fn needs_of(statement: Statement) -> Needs {
   }
 
   opcode = statement.opcode
-  Needs { unit: unit_of(opcode), is_vector: opcode.is_vector(), registers, destination }
+  Needs {
+    unit: unit_of(opcode),
+    is_vector: opcode.is_vector(),
+    sets_length: opcode is :length,
+    registers,
+    destination,
+  }
 }
 
 fn slot_of(operand: Operand) -> Slot {

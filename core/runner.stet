@@ -1,62 +1,75 @@
-// Runs a program one instruction at a time, working out first its effect and then its timing.
+// Runs a program a stretch at a time, working out first its effects and then its timings.
 
 import cpu/simd512
+import ./clock { Clock, Trace }
 import ./design { Design }
 import ./fault { Fault }
 import ./machine { Machine, Registers, execute }
 import ./program { Program, all_needs_of, instructions_of }
-import ./timer { Timer, Timing }
-
-// The totals for a run, which begins at cycle 0 with every unit idle.
-pub data Report {
-  cycles: Int = 0,  // The cycle at which the last result arrives.
-  instructions: Int = 0,
-  chained: Int = 0,     // The instructions that started before the whole of a register was ready.
-  bank_delay: Int = 0,  // The sum of the instructions' bank delays.
-}
+import ./stretch { Recorder, Stretch, max_stretch }
 
 pub simd fn run(
   program: Program,
   edit machine: Machine,
   design: Design,
   instruction_limit: Int,
-  visit: fn(Timing),
-) -> Report fails Fault {
+  is_traced: Bool,
+) -> Trace fails Fault {
   simd512.enable()
-  instructions = instructions_of(program)
-  needs = all_needs_of(program)
   var registers = Registers.of(machine)
-  var report = Report {}, timer = Timer.new(design), at = 0
-  while instructions.get(at) is some(instruction) {
-    decreases instruction_limit - report.instructions
-
-    if report.instructions >= instruction_limit {
-      registers.write_to(edit machine)
-      fail Fault { instruction: at, cause: :limit_reached }
-    }
-
-    outcome = execute(edit registers, edit machine.memory, instruction) catch trap {
-      registers.write_to(edit machine)
-      fail Fault { instruction: at, cause: trap.cause, element: trap.element }
-    }
-
-    timing = timer.time(at, needs[at], outcome, registers.length)
-    report.add(timing)
-    visit(timing)
-    match outcome {
-      :halted => break
-      :jumped(target) => at = target
-      :done | :changed_length | :accessed(_) => at += 1
-    }
+  var clock = Clock.new(design, machine.length, is_traced)
+  run_stretches(
+    program,
+    edit registers,
+    edit machine.memory,
+    edit clock,
+    instruction_limit,
+  ) catch fault {
+    registers.write_to(edit machine)
+    fail fault
   }
 
   registers.write_to(edit machine)
-  report
+  clock.into_trace()
 }
 
-inline fn Report.add(edit self, timing: Timing) {
-  @cycles = max(@cycles, timing.finish())
-  @instructions += 1
-  @chained += Int(timing.is_chained)
-  @bank_delay += timing.bank_delay
+inline fn run_stretches(
+  program: Program,
+  edit registers: Registers,
+  edit memory: [Int],
+  edit clock: Clock,
+  instruction_limit: Int,
+) fails Fault {
+  instructions = instructions_of(program)
+  var at: Size = 0
+  while at < instructions.size {
+    if clock.instructions >= instruction_limit {
+      fail Fault { instruction: at, cause: :limit_reached }
+    }
+
+    first = at
+    allowed = min(instruction_limit - clock.instructions, max_stretch)
+    var recorder = Recorder { stop: min(first + allowed, instructions.size) }
+    while at < recorder.stop {
+      execute(
+        edit registers,
+        edit memory,
+        instructions[at],
+        edit recorder,
+        clock.notation,
+      ) catch trap {
+        fail Fault { instruction: at, cause: trap.cause, element: trap.element }
+      }
+
+      at += 1
+    }
+
+    clock.advance(all_needs_of(program), Stretch {
+      first,
+      count: at - first,
+      notes: recorder.notes,
+    })
+
+    if recorder.target >= 0 { at = recorder.target }
+  }
 }

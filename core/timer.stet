@@ -1,12 +1,12 @@
 // Gives each instruction its cycles, by asking the scoreboard and then the banks.
 
-import ./banks { Banks }
+import ./banks { Access, Banks }
 import ./design { Design, Unit }
-import ./machine { Outcome }
 import ./needs { Needs, Slot, slot_count }
 import ./rows { Element, Length }
 import ./scoreboard { Scoreboard }
 import ./span { Span, cycle, stays_behind }
+import ./stretch { Notation, Reader, Stretch }
 
 // When one instruction ran.
 pub data Timing {
@@ -31,17 +31,50 @@ pub fn Timing.cycle_of(self, element: Element) -> Int {
 // Returns the cycle at which the instruction's last result is ready.
 pub fn Timing.finish(self) -> Int { @end + @latency }
 
-pub type Timer { scoreboard: Scoreboard, banks: Banks }
+// What an instruction did that its timing depends on.
+type Outcome = done | changed_length | accessed(Access)
 
-pub fn Timer.new(design: Design) -> Timer {
+pub type Timer {
+  scoreboard: Scoreboard,
+  banks: Banks,
+  length: Length,
+  pub readonly finish: Int = 0,  // When every result so far is ready.
+}
+
+pub fn Timer.new(design: Design, length: Length) -> Timer {
   Timer {
     scoreboard: Scoreboard.new(design),
     banks: Banks.new(design.banks, design.bank_busy_cycles),
+    length,
+  }
+}
+
+// Times each instruction of a stretch. `all_needs` has those of the whole program.
+pub inline fn Timer.time_stretch(
+  edit self,
+  all_needs: [Needs],
+  stretch: Stretch,
+  notation: Notation,
+  visit: fn(Timing),
+) {
+  var reader = Reader.new(stretch, notation)
+  for i, needs in all_needs[stretch.first..stretch.first + stretch.count] {
+    var outcome: Outcome = :done
+    if needs.unit is :memory {
+      outcome = :accessed(reader.access(is_row: needs.is_vector))
+    } else if needs.sets_length {
+      length = reader.length()
+      if replace(edit @length, length) != length { outcome = :changed_length }
+    }
+
+    timing = @time(stretch.first + i, needs, outcome, @length)
+    @finish = max(@finish, timing.finish())
+    visit(timing)
   }
 }
 
 // Times an instruction that has just been carried out.
-pub inline fn Timer.time(
+inline fn Timer.time(
   edit self,
   instruction: Int,
   needs: Needs,

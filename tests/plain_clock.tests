@@ -2,8 +2,8 @@
 // register, and finds each start and end by trying one cycle after another.
 
 import chainvec { Design }
-import ./plain_machine { Ran, element_count, is_branch, operand }
-import ./random_programs { Argument, Line, is_vector }
+import ./plain_machine { Ran, element_count, operand }
+import ./random_programs { Argument, Line, is_branch, is_vector }
 
 pub data PlainTiming { start: Int, end: Int, finish: Int, is_chained: Bool, bank_delay: Int }
 

@@ -2,7 +2,7 @@
 // README, and uses only the package's data types.
 
 import chainvec { Cause, Fault, Machine }
-import ./random_programs { Argument, Line, is_vector }
+import ./random_programs { Argument, Line, is_branch, is_vector }
 
 pub type Write =
   | scalar(Int, Int)
@@ -140,8 +140,6 @@ fn exact(name: Str, a: i128, b: i128) -> i128 {
 fn holds(comparison: Str, a: Int, b: Int) -> Bool {
   (if a < b { "lt le ne" } else if a == b { "le eq ge" } else { "ne ge gt" }).contains(comparison)
 }
-
-pub fn is_branch(name: Str) -> Bool { ["beq", "bne", "blt", "ble", "bgt", "bge"].has(name) }
 
 fn target_of(line: Line, machine: Machine) -> Int? {
   if not is_branch(line.name) { return none }

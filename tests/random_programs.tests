@@ -43,6 +43,47 @@ pub fn random_program(edit rng: Rng) -> List<Line> {
   })
 }
 
+// A counted loop around a random body, whose addresses move and mostly share a stride. s13 is the
+// address, s14 its offset and s15 the count.
+pub fn random_loop(edit rng: Rng, passes: Int) -> List<Line> {
+  var lines: List<Line> = [
+    line_of("move", [:s(13), :number(memory_size / 2)]),
+    line_of("move", [:s(14), :number(0)]),
+    line_of("move", [:s(15), :number(0)]),
+  ]
+
+  top = lines.size
+  stride = pick(edit rng, [1, 2, 3, 16, rng.between(2, 17)])
+  var body = random_program(edit rng)
+  body.truncate(rng.between(1, 12))
+  for at, line in body {
+    var arguments = copy line.arguments
+    if arguments[0] is :s(n) and n >= 13 { arguments[0] = :s(3) }
+    if is_branch(line.name) { arguments[2] = :number(top + rng.between(at + 1, body.size)) }
+    if line.name.ends_with("load") or line.name.ends_with("store") {
+      if rng.chance(0.7) { arguments[1] = :s(13) }
+      if is_vector(line.name) and rng.chance(0.8) { arguments[2] = :number(stride) }
+    }
+
+    if line.name == "length" and rng.chance(0.5) { arguments[1] = :s(14) }
+    lines.push(Line { ..line, arguments })
+  }
+
+  lines + [
+    line_of("add", [:s(14), :s(14), :number(pick(edit rng, [0, 1, stride, rng.below(40)]))]),
+    line_of("rem", [:s(14), :s(14), :number(pick(edit rng, [2, 3, 16, 80]))]),
+    line_of("add", [:s(13), :s(14), :number(memory_size / 2)]),
+    line_of("add", [:s(15), :s(15), :number(1)]),
+    line_of("blt", [:s(15), :number(passes), :number(top)]),
+  ]
+}
+
+fn line_of(name: Str, take arguments: List<Argument>) -> Line {
+  Line { name, arguments, mask: none }
+}
+
+pub fn is_branch(name: Str) -> Bool { ["beq", "bne", "blt", "ble", "bgt", "bge"].has(name) }
+
 pub fn is_vector(name: Str) -> Bool {
   name.starts_with("v") or ["mset", "mcount", "mnot", "mand", "mor"].has(name)
 }

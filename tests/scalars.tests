@@ -79,3 +79,18 @@ test "a limit stops a program that never halts, but not one that just fits" {
     == "instruction 1: the run reached its instruction_limit"
   expect chainvec.run(program_of("move s0, 1"), edit machine, instruction_limit: 1) succeeds
 }
+
+test "a long program with no jump runs to its end, or exactly to its limit" {
+  program = program_of("add s0, s0, 1\n".repeat(600))
+  var machine = Machine {}
+  expect chainvec.run(program, edit machine, instruction_limit: 600).cycles == 600
+
+  limit = each(Int.min_value(), 0, 254, 255, 256, 599)
+  expect chainvec.run(program, edit machine, instruction_limit: limit) fails Fault {
+    instruction: max(limit, 0),
+    cause: :limit_reached,
+    element: none,
+  }
+
+  expect machine.scalars[0] == 600 + max(limit, 0)
+}

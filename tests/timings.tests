@@ -3,19 +3,19 @@ import random
 import ./helpers { program_of }
 import ./plain_clock { PlainTiming, banks_of, plain_timings }
 import ./plain_machine { Ran, Write, apply, plain_run, total_of, write_of }
-import ./random_programs { random_design, random_machine, random_program, source_of }
+import ./random_programs { random_design, random_loop, random_machine, random_program, source_of }
 
 data Sample { design: Design, before: Machine, after: Machine, history: List<Ran>, trace: Trace }
 
 // A run that faults has no timings, so programs are drawn until one halts.
-fn sample(seed: Int) -> Sample {
+fn sample(seed: Int, is_loop: Bool = false) -> Sample {
   var rng = random.new(seed)
   design = random_design(edit rng)
   before = random_machine(edit rng)
   loop {
-    lines = random_program(edit rng)
+    lines = if is_loop { random_loop(edit rng, 12) } else { random_program(edit rng) }
     var plain = copy before, after = copy before
-    expected = plain_run(lines, edit plain, 60)
+    expected = plain_run(lines, edit plain, if is_loop { 300 } else { 60 })
     if expected.fault is not none { continue }
     trace = chainvec.run_traced(program_of(source_of(lines)), edit after, design)
     expect after == plain
@@ -45,6 +45,8 @@ fn expect_plain_timings(run: Sample) {
 test "starts and ends are those found by trying every cycle" (seed: Int) {
   expect_plain_timings(sample(seed))
 }
+
+test "so are those of loops" (seed: Int) { expect_plain_timings(sample(seed, is_loop: true)) }
 
 test "so are those of fixed programs, many of which chain and collide" {
   var chained = 0, delayed = 0

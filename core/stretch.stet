@@ -1,0 +1,102 @@
+// A stretch is some instructions that ran one after another, without a jump. Their timings depend
+// on the data only through its banks and lengths, so those are all that it records.
+
+import hint
+import ./banks { Access }
+import ./design { Setting }
+import ./rows { Length, max_length }
+
+pub const max_stretch = 255
+
+// `notes` is a 1, and then the bits of each bank and each length, in the order that they came.
+pub data Stretch { first: Size, count: Size, notes: u64 }
+
+const length_bits = max_length.bit_width()
+
+// How banks are noted, for one number of banks.
+pub type Notation {
+  banks: Setting,
+  bank_bits: Int where 0 <= it <= 16,
+  reciprocal: u64,  // 2^64 / banks, rounded up and wrapped.
+  most_notes: u64,  // Any more, and the next instruction's might not fit.
+}
+
+pub fn Notation.new(banks: Setting) -> Notation {
+  bank_bits = (banks - 1).bit_width()
+  Notation {
+    banks,
+    bank_bits,
+    reciprocal: u64.max_value() / u64(banks) +% 1,
+    most_notes: u64.max_value() >> max(2 * bank_bits, length_bits),
+  }
+}
+
+// Takes a remainder by two multiplications, as in Lemire, Kaser and Kurz's "Faster Remainder by
+// Direct Computation". That's exact while the two numbers have at most 64 bits between them.
+inline fn Notation.bank_of(self, address: Int) -> u64 {
+  tested claim if self == Notation.new(@banks) { result == address.floor_mod(@banks) }
+
+  if 0 <= address < 1 << 47 { return (@reciprocal *% u64(address)).mul_high(u64(@banks)) }
+  hint.cold_path()
+  u64(address.floor_mod(@banks))
+}
+
+// A stretch that's still running.
+pub data Recorder {
+  stop: Size,  // It ends before this instruction.
+  notes: u64 = 1,
+  target: Int = -1,  // Where it jumped, if it did.
+}
+
+pub inline fn Recorder.jump(edit self, target: Int) {
+  @target = target
+  @stop = 0
+}
+
+pub inline fn Recorder.note_word(edit self, notation: Notation, address: Int) {
+  @note(notation, notation.bank_bits, notation.bank_of(address))
+}
+
+pub inline fn Recorder.note_row(edit self, notation: Notation, base: Int, stride: Int) {
+  @notes = (@notes <<% notation.bank_bits) | notation.bank_of(base)
+  @note_word(notation, stride)
+}
+
+pub inline fn Recorder.note_length(edit self, notation: Notation, length: Length) {
+  @note(notation, length_bits, u64(length))
+}
+
+// The shift loses no bits, since a stretch stops while there's still room.
+inline fn Recorder.note(edit self, notation: Notation, width: Int, bits: u64) {
+  require 0 <= width <= 16
+
+  @notes = (@notes <<% width) | bits
+  if @notes > notation.most_notes {
+    hint.cold_path()
+    @stop = 0
+  }
+}
+
+// Reads a stretch's notes back, in the order that they were made.
+pub type Reader { notes: u64, unread: Int, bank_bits: Int }
+
+pub inline fn Reader.new(stretch: Stretch, notation: Notation) -> Reader {
+  Reader {
+    notes: stretch.notes,
+    unread: stretch.notes.bit_width() - 1,
+    bank_bits: notation.bank_bits,
+  }
+}
+
+// An access comes back with other addresses, but in the same banks.
+pub inline fn Reader.access(edit self, is_row: Bool) -> Access {
+  base = @next(@bank_bits)
+  Access { base, stride: if is_row { @next(@bank_bits) } else { 0 } }
+}
+
+pub inline fn Reader.length(edit self) -> Length { @next(length_bits) }
+
+inline fn Reader.next(edit self, width: Int) -> Int {
+  @unread -= width
+  Int((@notes >> @unread) & ((u64(1) << width) - 1))
+}
