@@ -30,6 +30,12 @@ pub fn Banks.new(count: Setting, busy_cycles: Setting) -> Banks {
   Banks { count, busy_cycles, last_access: -1, free_at: List.filled(count, 0) }
 }
 
+// Counts cycles from `now`, before which no access will come.
+pub fn Banks.rewind(edit self, now: Int) {
+  @last_access = max(@last_access - now, -1)
+  for edit time in @free_at { time = max(time - now, @last_access + 1) }
+}
+
 // Delays and stretches a span until none of its elements finds its bank busy, and takes those
 // banks.
 pub inline fn Banks.reserve(edit self, access: Access, length: Length, earliest: Span) -> Span {

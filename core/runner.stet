@@ -7,6 +7,7 @@ import ./fault { Fault }
 import ./machine { Machine, Registers, execute }
 import ./program { Program, all_needs_of, instructions_of }
 import ./stretch { Recorder, Stretch, max_stretch }
+import ./tuning { Tuning }
 
 pub simd fn run(
   program: Program,
@@ -14,10 +15,11 @@ pub simd fn run(
   design: Design,
   instruction_limit: Int,
   is_traced: Bool,
+  tuning: Tuning = Tuning {},
 ) -> Trace fails Fault {
   simd512.enable()
   var registers = Registers.of(machine)
-  var clock = Clock.new(design, machine.length, is_traced)
+  var clock = Clock.new(design, machine.length, is_traced, tuning)
   run_stretches(
     program,
     edit registers,

@@ -24,6 +24,19 @@ pub data Booking { span: Span, registers_ready: Int }
 
 pub fn Scoreboard.new(design: Design) -> Scoreboard { Scoreboard { design } }
 
+// Makes the next start cycle 0, and any earlier cycle 0 too. Returns the cycle that it was.
+pub fn Scoreboard.rewind(edit self) -> Int {
+  now = replace(edit @next_start, 0)
+  for edit free in @unit_free { free = max(free - now, 0) }
+  for edit span in @ready {
+    span = Span { first: max(span.first - now, 0), last: max(span.last - now, 0) }
+  }
+
+  for edit read_at in @last_read { read_at = max(read_at - now, 0) }
+  @vectors_done = max(@vectors_done - now, 0)
+  now
+}
+
 // Holds the next instruction back until every vector result has arrived.
 pub inline fn Scoreboard.drain(edit self) { @next_start = max(@next_start, @vectors_done) }
 

@@ -49,6 +49,15 @@ pub fn Timer.new(design: Design, length: Length) -> Timer {
   }
 }
 
+// Counts cycles from the next start, and returns how far that moved them. What's already past can't
+// hold anything up, so it's forgotten, and timers that differed only in that become equal.
+pub fn Timer.rewind(edit self) -> Int {
+  now = @scoreboard.rewind()
+  @banks.rewind(now)
+  @finish -= now
+  now
+}
+
 // Times each instruction of a stretch. `all_needs` has those of the whole program.
 pub inline fn Timer.time_stretch(
   edit self,

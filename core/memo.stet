@@ -1,0 +1,94 @@
+// Remembers how stretches were timed. A loop keeps coming back to the same stretch, with the same
+// banks, and with the units and registers due at the same distances. Its timings then repeat too.
+
+import ./stretch { Stretch, max_stretch }
+import ./timer { Timer, Timing }
+
+// A state is the number of a timer that was rewound, so that its next start is cycle 0.
+pub type State = u16
+
+pub const no_state: State = u16.max_value()
+
+// What a stretch does from one state, with cycles counted from that state's 0.
+pub data Effect {
+  next: State,
+  cycles: Int,  // How far the next start moves.
+  chained: Int,
+  bank_delay: Int,
+  first_timing: Size,  // Where its timings are in the memo, if the run is traced.
+}
+
+type Key { place: u64, notes: u64 }
+type Entry { key: Key, effect: Effect }
+
+pub type Memo {
+  states: Map<Timer, Bool> = Map(),
+  entries: List<Entry> = [],
+  pub timings: List<Timing> = [],
+
+  // A hash table of positions in `entries`, which is at most a quarter full. It's written out here
+  // because a lookup has to cost less than a few instructions do.
+  slots: List<u16> = [empty_slot],
+}
+
+const empty_slot = u16.max_value()
+
+pub fn Memo.new() -> Memo { Memo {} }
+
+inline fn key_of(state: State, stretch: Stretch) -> Key {
+  // The fields don't overlap, since a list of instructions is far shorter than 2^40.
+  place = (u64(stretch.first) * (max_stretch + 1) + u64(stretch.count)) << 16
+  Key { place: place | state, notes: stretch.notes }
+}
+
+inline fn Memo.first_slot(self, key: Key) -> Int {
+  hash = (key.place ^ (key.notes *% 0xbf58_476d_1ce4_e5b9)) *% 0x9e37_79b9_7f4a_7c15
+  Int(hash.mul_high(u64(@slots.size)))
+}
+
+inline fn Memo.slot_after(self, slot: Int) -> Int {
+  if slot + 1 == @slots.size { 0 } else { slot + 1 }
+}
+
+pub inline fn Memo.find(self, state: State, stretch: Stretch) -> read Effect? {
+  key = key_of(state, stretch)
+  var slot = @first_slot(key)
+  while @entries.get(@slots[slot]) is some(entry) {
+    if entry.key == key { return entry.effect }
+    slot = @slot_after(slot)
+  }
+
+  none
+}
+
+pub fn Memo.add(edit self, state: State, stretch: Stretch, effect: Effect) {
+  require @entries.size < empty_slot
+
+  @entries.push(Entry { key: key_of(state, stretch), effect })
+  if @entries.size * 4 <= @slots.size {
+    @file(@entries.size - 1)
+    return
+  }
+
+  @slots = List.filled(@entries.size * 8, empty_slot)
+  for position in 0..@entries.size { @file(position) }
+}
+
+fn Memo.file(edit self, position: Int) {
+  var slot = @first_slot(@entries[position].key)
+  while @slots[slot] != empty_slot { slot = @slot_after(slot) }
+  @slots[slot] = u16(position)
+}
+
+pub fn Memo.state_of(edit self, timer: Timer) -> State {
+  require @states.size < no_state
+
+  State(@states.position_or_insert(timer, true))
+}
+
+pub fn Memo.timer_of(self, state: State) -> read Timer { @states.key_at(state) }
+
+// About how much memory it holds.
+pub fn Memo.bytes(self, banks: Int) -> Int {
+  @states.size * (1000 + 8 * banks) + (@entries.size + @timings.size) * 64
+}

@@ -1,0 +1,11 @@
+// When a run takes its shortcuts. None of these changes an answer or a timing, and callers can't
+// set them. Tests lower them, so that short programs take the shortcuts too.
+
+pub data Tuning {
+  // Remembering a stretch costs as much as timing dozens of instructions, and is wasted on a
+  // program that never repeats itself. So it's done at most once in this many, on average.
+  instructions_per_memo: Size = 128,
+
+  // A memo that grows past this is forgotten. The limit keeps its positions within 16 bits.
+  memo_bytes: Size where it <= 4_000_000 = 4_000_000,
+}

@@ -1,0 +1,79 @@
+// A run only takes its shortcuts once it's long. These tests make it take them at once, and compare
+// it with the plain machine and the plain clock, or with a run that takes none.
+
+import chainvec { Design, Fault, Machine, Program, Trace }
+import random { Rng }
+import ../core/runner
+import ../core/tuning { Tuning }
+import ./helpers { program_of }
+import ./plain_clock { plain_timings }
+import ./plain_machine { plain_run }
+import ./random_programs { pick, random_design, random_loop, random_machine, source_of }
+
+const no_shortcuts = Tuning { instructions_per_memo: 1 << 40 }
+
+fn eager_tuning(edit rng: Rng) -> Tuning {
+  Tuning {
+    instructions_per_memo: pick(edit rng, [0, 0, 1, 8]),
+    memo_bytes: pick(edit rng, [4_000_000, 4_000_000, 0, rng.below(20_000)]),
+  }
+}
+
+data Ending { machine: Machine, trace: Trace?, fault: Fault? }
+
+fn ending_of(
+  program: Program,
+  take machine: Machine,
+  design: Design,
+  limit: Int,
+  is_traced: Bool,
+  tuning: Tuning,
+) -> Ending {
+  trace = runner.run(program, edit machine, design, limit, is_traced, tuning) catch fault {
+    return Ending { machine, trace: none, fault }
+  }
+
+  Ending { machine, trace, fault: none }
+}
+
+fn compare_with_plain(seed: Int) {
+  var rng = random.new(seed)
+  lines = random_loop(edit rng, 12)
+  design = random_design(edit rng)
+  machine = random_machine(edit rng)
+  limit = pick(edit rng, [999, 999, rng.below(150)])
+  var plain = copy machine
+  expected = plain_run(lines, edit plain, limit)
+
+  ending =
+    ending_of(program_of(source_of(lines)), machine, design, limit, true, eager_tuning(edit rng))
+  expect ending.machine == plain and ending.fault == expected.fault
+  trace = ending.trace else return
+  expect trace.timings.map(timing => (timing.start, timing.end))
+    == plain_timings(expected.history, design).map(timing => (timing.start, timing.end))
+}
+
+test "shortcuts give the plain answers, faults and timings" (seed: Int) { compare_with_plain(seed) }
+
+// Returns whether the program halted.
+fn compare_with_no_shortcuts(seed: Int) -> Bool {
+  var rng = random.new(seed)
+  program = program_of(source_of(random_loop(edit rng, pick(edit rng, [5, 40, 300]))))
+  design = random_design(edit rng)
+  machine = random_machine(edit rng)
+  is_traced = rng.chance(0.7)
+  tuning = if rng.chance(0.2) { Tuning {} } else { eager_tuning(edit rng) }
+  ending = ending_of(program, machine, design, 9999, is_traced, tuning)
+  expect ending == ending_of(program, machine, design, 9999, is_traced, no_shortcuts)
+  ending.fault is none
+}
+
+test "a longer loop ends the same with shortcuts and without" (seed: Int) {
+  _ = compare_with_no_shortcuts(seed)
+}
+
+test "so do fixed loops, most of which halt" {
+  var halted = 0
+  for seed in 0..300 { halted += Int(compare_with_no_shortcuts(seed)) }
+  expect halted > 150
+}
