@@ -1,13 +1,13 @@
 // What each instruction does to the registers and to memory. Nothing here depends on time.
 
 import masks { bitmask_x64 }
+import ./division
 import ./fault { Trap }
 import ./format { mask_count, scalar_count, vector_count }
 import ./program { Argument, Instruction }
 import ./rows { Element, Length, Row, has, max_length }
 import ./stretch { Notation, Recorder }
 import ./strided
-import ./words
 
 const past_any_program = 1 << 56
 
@@ -101,8 +101,8 @@ pub inline fn execute(
     :add => registers.calculate(instruction, (a, b) => a +% b)
     :sub => registers.calculate(instruction, (a, b) => a -% b)
     :mul => registers.calculate(instruction, (a, b) => a *% b)
-    :div => registers.divide(instruction, (a, b) => words.quotient(a, b))
-    :rem => registers.divide(instruction, (a, b) => words.remainder(a, b))
+    :div => registers.divide(instruction, (a, b) => division.quotient(a, b))
+    :rem => registers.divide(instruction, (a, b) => division.remainder(a, b))
     :min => registers.calculate(instruction, (a, b) => min(a, b))
     :max => registers.calculate(instruction, (a, b) => max(a, b))
     :band => registers.calculate(instruction, (a, b) => a & b)
@@ -218,9 +218,15 @@ inline fn Registers.divide_row(
   finish: fn(Int, Int, Int) -> Int,
 ) fails Trap {
   a = @row(instruction.second)
-  b = @row(instruction.third)
-  quotients = rows.quotients(a, b, @active(instruction))
-  @set_row(instruction, rows.row_of(i => finish(a[i], b[i], quotients[i])))
+  if instruction.third.is_vector {
+    b = @vectors[instruction.third.vector]
+    quotients = division.by_row(a, b, @active(instruction))
+    @set_row(instruction, rows.row_of(i => finish(a[i], b[i], quotients[i])))
+  } else {
+    b = @value(instruction.third)
+    quotients = division.by_value(a, b, @active(instruction))
+    @set_row(instruction, rows.row_of(i => finish(a[i], b, quotients[i])))
+  }
 }
 
 inline fn Registers.compare_row(edit self, instruction: Instruction, holds: fn(Int, Int) -> Bool) {

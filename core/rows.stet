@@ -1,9 +1,6 @@
 // Work on whole rows. `active` has a bit for each element that's within the length and not masked
 // off, with element 0 in the lowest. No other element is changed, and no other can fault.
 
-import ./fault { Trap }
-import ./words
-
 pub const max_length = 64
 
 pub type Length = Int where 0 <= it <= max_length
@@ -49,20 +46,6 @@ pub inline fn merge_bits(edit to: u64, from: u64, active: u64) {
   }
 
   to = (to & ~active) | (from & active)
-}
-
-// Only the active elements of the result mean anything.
-pub fn quotients(a: Row, b: Row, active: u64) -> Row fails Trap {
-  claim fails == any element in 0..max_length { has(active, element) and b[element] == 0 }
-
-  var row = [0; max_length]
-  for element in 0..max_length {
-    if not has(active, element) { continue }
-    if b[element] == 0 { fail Trap { cause: :zero_divisor, element } }
-    row[element] = words.quotient(a[element], b[element])
-  }
-
-  row
 }
 
 pub inline fn sum(row: Row, active: u64) -> Int {
