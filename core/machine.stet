@@ -4,10 +4,10 @@ import masks { bitmask_x64 }
 import ./division
 import ./fault { Trap }
 import ./format { mask_count, scalar_count, vector_count }
+import ./memory { Memory }
 import ./program { Argument, Instruction }
 import ./rows { Element, Length, Row, has, max_length }
 import ./stretch { Notation, Recorder }
-import ./strided
 
 const past_any_program = 1 << 56
 
@@ -56,12 +56,14 @@ pub inline fn Registers.write_to(self, edit machine: Machine) {
 // nothing.
 pub inline fn execute(
   edit registers: Registers,
-  edit memory: [Int],
+  edit memory: Memory,
   instruction: Instruction,
   edit recorder: Recorder,
   notation: Notation,
 ) fails Trap {
-  tested claim if fails { identical(registers, old registers) and memory == old memory }
+  tested claim if fails {
+    identical(registers, old registers) and has_words_of(memory, old memory)
+  }
 
   // Only an element that's in play can change a register or memory, or fault.
   tested claim if instruction.opcode.is_vector() {
@@ -72,8 +74,8 @@ pub inline fn execute(
   }
 
   tested claim if instruction.opcode.is_vector() {
-    every address, word in memory {
-      word == (old memory)[address] or any element in 0..max_length {
+    every address in 0..memory.size() {
+      memory.word(address) == (old memory).word(address) or any element in 0..max_length {
         is_in_play(old registers, instruction, element)
           and instruction.opcode is :vstore
           and address == address_of(old registers, instruction, element)
@@ -84,7 +86,7 @@ pub inline fn execute(
   tested claim if instruction.opcode.is_vector() {
     fails == any element in 0..max_length {
       is_in_play(old registers, instruction, element)
-        and would_fault(old registers, memory.size, instruction, element)
+        and would_fault(old registers, memory.size(), instruction, element)
     }
   }
 
@@ -109,13 +111,13 @@ pub inline fn execute(
     :bor => registers.calculate(instruction, (a, b) => a | b)
     :bxor => registers.calculate(instruction, (a, b) => a ^ b)
     :load => {
-      address = registers.address(instruction.second, memory.size)
-      registers.scalars[instruction.first.scalar] = memory[address]
+      address = registers.address(instruction.second, memory.size())
+      registers.scalars[instruction.first.scalar] = memory.word(address)
       recorder.note_word(notation, address)
     }
     :store => {
-      address = registers.address(instruction.second, memory.size)
-      memory[address] = registers.value(instruction.first)
+      address = registers.address(instruction.second, memory.size())
+      memory.set_word(address, registers.value(instruction.first))
       recorder.note_word(notation, address)
     }
     :length => {
@@ -130,13 +132,25 @@ pub inline fn execute(
     :vload => {
       (base, stride) = (registers.value(instruction.second), registers.value(instruction.third))
       active = registers.active(instruction)
-      strided.load(edit registers.vectors[instruction.first.vector], memory, base, stride, active)
+      memory.load(
+        edit registers.vectors[instruction.first.vector],
+        base,
+        stride,
+        registers.length,
+        active,
+      )
       recorder.note_row(notation, base, stride)
     }
     :vstore => {
       (base, stride) = (registers.value(instruction.second), registers.value(instruction.third))
       active = registers.active(instruction)
-      strided.store(registers.vectors[instruction.first.vector], edit memory, base, stride, active)
+      memory.store(
+        registers.vectors[instruction.first.vector],
+        base,
+        stride,
+        registers.length,
+        active,
+      )
       recorder.note_row(notation, base, stride)
     }
     :vindex => registers.set_row(instruction, rows.indexes)
@@ -281,6 +295,11 @@ inline fn Registers.address(self, argument: Argument, memory_size: Size) -> Int 
 
 spec fn is_in_play(registers: Registers, instruction: Instruction, element: Element) -> Bool {
   element < registers.length and has(registers.masks[instruction.mask], element)
+}
+
+spec fn has_words_of(memory: Memory, other: Memory) -> Bool {
+  memory.size() == other.size()
+    and every address in 0..memory.size() { memory.word(address) == other.word(address) }
 }
 
 spec fn is_unchanged(before: Registers, after: Registers, element: Element) -> Bool {

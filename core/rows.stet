@@ -9,7 +9,7 @@ pub type Row = [Int; max_length]
 
 pub const indexes: Row = row_of(element => element)
 
-const all_elements = u64.max_value()
+pub const all_elements = u64.max_value()
 
 pub inline fn has(bits: u64, element: Element) -> Bool { (bits >> element) & 1 == 1 }
 

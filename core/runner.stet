@@ -5,6 +5,7 @@ import ./clock { Clock, Trace }
 import ./design { Design }
 import ./fault { Fault }
 import ./machine { Machine, Registers, execute }
+import ./memory { Memory }
 import ./program { Program, all_needs_of, instructions_of }
 import ./stretch { Recorder, Stretch, max_stretch }
 import ./tuning { Tuning }
@@ -20,25 +21,22 @@ pub simd fn run(
   simd512.enable()
   var registers = Registers.of(machine)
   var clock = Clock.new(design, machine.length, is_traced, tuning)
-  run_stretches(
-    program,
-    edit registers,
-    edit machine.memory,
-    edit clock,
-    instruction_limit,
-  ) catch fault {
-    registers.write_to(edit machine)
-    fail fault
+  var memory = Memory.new(machine.memory.take(), tuning)
+  var fault: Fault? = none
+  run_stretches(program, edit registers, edit memory, edit clock, instruction_limit) catch e {
+    fault = e
   }
 
   registers.write_to(edit machine)
+  machine.memory = memory.into_words()
+  if fault is some(e) { fail e }
   clock.into_trace()
 }
 
 inline fn run_stretches(
   program: Program,
   edit registers: Registers,
-  edit memory: [Int],
+  edit memory: Memory,
   edit clock: Clock,
   instruction_limit: Int,
 ) fails Fault {

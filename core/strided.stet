@@ -10,15 +10,6 @@ pub inline fn load(edit row: Row, memory: [Int], base: Int, stride: Int, active:
     has(active, element) or row[element] == (old row)[element]
   }
 
-  if is_whole_block(memory.size, base, stride) {
-    words = memory[base..base + max_length]
-    for element in 0..max_length {
-      row[element] = if has(active, element) { words[element] } else { row[element] }
-    }
-
-    return
-  }
-
   check_addresses(memory.size, base, stride, active)
   each_active(active, element => {
     prove has(active, element)
@@ -32,15 +23,6 @@ pub inline fn store(row: Row, edit memory: [Int], base: Int, stride: Int, active
   claim if fails { memory == old memory }
   claim only_active_changed(old memory, memory, base, stride, active)
 
-  if is_whole_block(memory.size, base, stride) {
-    edit words = memory[base..base + max_length]
-    for element in 0..max_length {
-      words[element] = if has(active, element) { row[element] } else { words[element] }
-    }
-
-    return
-  }
-
   check_addresses(memory.size, base, stride, active)
   each_active(active, element => {
     prove has(active, element)
@@ -48,9 +30,26 @@ pub inline fn store(row: Row, edit memory: [Int], base: Int, stride: Int, active
   })
 }
 
-// Whether a full row's words are side by side in memory, so that they can be moved all at once.
-inline fn is_whole_block(memory_size: Size, base: Int, stride: Int) -> Bool {
-  stride == 1 and 0 <= base <= memory_size - max_length
+// A block is a full row's words, side by side, which can be moved all at once.
+pub inline fn load_block(edit row: Row, memory: [Int], base: Int, active: u64) {
+  require 0 <= base <= memory.size - max_length
+
+  words = memory[base..base + max_length]
+  rows.merge(edit row, rows.row_of(element => words[element]), active)
+}
+
+pub inline fn store_block(row: Row, edit memory: [Int], base: Int, active: u64) {
+  require 0 <= base <= memory.size - max_length
+
+  edit words = memory[base..base + max_length]
+  if active == rows.all_elements {
+    for element in 0..max_length { words[element] = row[element] }
+    return
+  }
+
+  for element in 0..max_length {
+    words[element] = if has(active, element) { row[element] } else { words[element] }
+  }
 }
 
 // Whether the active elements are the first few, as they are without a mask.

@@ -8,4 +8,9 @@ pub data Tuning {
 
   // A memo that grows past this is forgotten. The limit keeps its positions within 16 bits.
   memo_bytes: Size where it <= 4_000_000 = 4_000_000,
+
+  // Filling a panel and writing it back costs about as much as using each of its words three times,
+  // so one is only made after an area has had that many uses, and some more for the allocation.
+  uses_per_word: Size = 3,
+  uses_per_panel: Size = 2048,
 }

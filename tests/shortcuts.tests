@@ -10,12 +10,14 @@ import ./plain_clock { plain_timings }
 import ./plain_machine { plain_run }
 import ./random_programs { pick, random_design, random_loop, random_machine, source_of }
 
-const no_shortcuts = Tuning { instructions_per_memo: 1 << 40 }
+const no_shortcuts = Tuning { instructions_per_memo: 1 << 40, uses_per_panel: 1 << 40 }
 
 fn eager_tuning(edit rng: Rng) -> Tuning {
   Tuning {
     instructions_per_memo: pick(edit rng, [0, 0, 1, 8]),
     memo_bytes: pick(edit rng, [4_000_000, 4_000_000, 0, rng.below(20_000)]),
+    uses_per_word: pick(edit rng, [0, 0, 1]),
+    uses_per_panel: pick(edit rng, [0, 0, 100]),
   }
 }
 

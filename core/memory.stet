@@ -1,0 +1,138 @@
+// A run's view of memory. A strided row is slow on the host for much the same reasons as it is on
+// the processor, so an area that keeps being used with one stride is moved into a panel. That
+// changes no timing, since banks go by the program's own addresses.
+
+import hint
+import cpu/simd512
+import ./fault { Trap }
+import ./panel { Area, Panel }
+import ./rows { Length, Row, max_length }
+import ./strided
+import ./tuning { Tuning }
+
+pub type Memory {
+  words: List<Int>,
+  panel: Panel = Panel.empty(),
+  is_panel_changed: Bool = false,
+
+  // The area of the stride that's most in use outside the panel, and how many elements it has
+  // moved, less those of other strides.
+  watched: Area = Area.of(0, 1, 1),
+  uses: Int = 0,
+
+  // Each panel needs twice the uses of the one before, in case they keep being given up.
+  panels_made: Size = 0,
+  tuning: Tuning,
+}
+
+pub fn Memory.new(take words: List<Int>, tuning: Tuning) -> Memory { Memory { words, tuning } }
+
+pub fn Memory.into_words(take self) -> List<Int> {
+  @give_up_panel()
+  take @words
+}
+
+pub inline fn Memory.size(self) -> Size { @words.size }
+
+pub inline fn Memory.word(self, address: Int) -> Int {
+  require 0 <= address < @words.size
+
+  if @panel.index_of(address) is some(index) { @panel.words[index] } else { @words[address] }
+}
+
+pub inline fn Memory.set_word(edit self, address: Int, word: Int) {
+  require 0 <= address < @words.size
+
+  if @panel.index_of(address) is some(index) {
+    @panel.words[index] = word
+    @is_panel_changed = true
+  } else {
+    @words[address] = word
+  }
+}
+
+// In these two, no element from `length` on is active.
+pub inline fn Memory.load(
+  edit self,
+  edit row: Row,
+  base: Int,
+  stride: Int,
+  length: Length,
+  active: u64,
+) fails Trap {
+  if stride == 1 {
+    if @is_plain_block(base) { return strided.load_block(edit row, @words, base, active) }
+  } else if stride == @panel.stride and @panel.index_of_row(base, length) is some(index) {
+    return strided.load_block(edit row, @panel.words, index, active)
+  }
+
+  @load_apart(edit row, base, stride, length, active)
+}
+
+pub inline fn Memory.store(edit self, row: Row, base: Int, stride: Int, length: Length, active: u64)
+    fails Trap {
+  if stride == 1 {
+    if @is_plain_block(base) { return strided.store_block(row, edit @words, base, active) }
+  } else if stride == @panel.stride and @panel.index_of_row(base, length) is some(index) {
+    @is_panel_changed = true
+    return strided.store_block(row, edit @panel.words, index, active)
+  }
+
+  @store_apart(row, base, stride, length, active)
+}
+
+inline fn Memory.is_plain_block(self, base: Int) -> Bool {
+  0 <= base <= @words.size - max_length and @panel.is_clear_of(base, base + max_length - 1)
+}
+
+simd fn Memory.load_apart(
+  edit self,
+  edit row: Row,
+  base: Int,
+  stride: Int,
+  length: Length,
+  active: u64,
+) fails Trap {
+  hint.no_inline()
+  simd512.enable()
+  if @panel.may_meet(base, stride, length) { @give_up_panel() }
+  strided.load(edit row, @words, base, stride, active)
+  @watch(base, stride, length)
+}
+
+simd fn Memory.store_apart(edit self, row: Row, base: Int, stride: Int, length: Length, active: u64)
+    fails Trap {
+  hint.no_inline()
+  simd512.enable()
+  if @panel.may_meet(base, stride, length) { @give_up_panel() }
+  strided.store(row, edit @words, base, stride, active)
+  @watch(base, stride, length)
+}
+
+fn Memory.watch(edit self, base: Int, stride: Int, length: Length) {
+  size = @words.size
+  is_inside = 0 <= base < size and 1 < stride < size and base + (length - 1) * stride < size
+  if not is_inside or length == 0 { return }
+
+  if stride == @watched.stride {
+    @watched.include(Area.of(base, stride, length))
+    @uses += length
+  } else if @uses >= length {
+    @uses -= length
+    return
+  } else {
+    (@watched, @uses) = (Area.of(base, stride, length), length)
+  }
+
+  area_size = @watched.lanes() * @watched.positions()
+  if @uses >> @panels_made <= @tuning.uses_per_word * area_size + @tuning.uses_per_panel { return }
+  @give_up_panel()
+  @panel = Panel.of(@watched, @words)
+  @uses = 0
+  @panels_made += 1
+}
+
+fn Memory.give_up_panel(edit self) {
+  if replace(edit @is_panel_changed, false) { @panel.write_to(edit @words) }
+  @panel = Panel.empty()
+}
