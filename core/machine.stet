@@ -4,7 +4,7 @@ import masks { bitmask_x64 }
 import ./division
 import ./fault { Trap }
 import ./format { mask_count, scalar_count, vector_count }
-import ./memory { Memory }
+import ./memory { Memory, Stream }
 import ./program { Argument, Instruction }
 import ./rows { Element, Length, Row, has, max_length }
 import ./stretch { Notation, Recorder }
@@ -28,6 +28,7 @@ pub type Registers {
   masks: [u64; mask_count + 1],
   pub readonly length: Length,
   within_length: u64,
+  streams: [Stream; vector_count] = [Stream {}; vector_count],
 }
   claim @within_length == rows.first_elements(@length)
 
@@ -134,6 +135,7 @@ pub inline fn execute(
       active = registers.active(instruction)
       memory.load(
         edit registers.vectors[instruction.first.vector],
+        edit registers.streams[instruction.first.vector],
         base,
         stride,
         registers.length,

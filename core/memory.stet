@@ -10,6 +10,14 @@ import ./rows { Length, Row, max_length }
 import ./strided
 import ./tuning { Tuning }
 
+// Where one register was last loaded from, which suggests where its next loads will be.
+pub data Stream { last: Int = 0 }
+
+inline fn Stream.prefetch(edit self, words: [Int], index: Int) {
+  ahead = index +% 3 *% (index -% replace(edit @last, index))
+  for line in 0..8 { words.prefetch(ahead +% 8 * line) }
+}
+
 pub type Memory {
   words: List<Int>,
   panel: Panel = Panel.empty(),
@@ -55,14 +63,19 @@ pub inline fn Memory.set_word(edit self, address: Int, word: Int) {
 pub inline fn Memory.load(
   edit self,
   edit row: Row,
+  edit stream: Stream,
   base: Int,
   stride: Int,
   length: Length,
   active: u64,
 ) fails Trap {
   if stride == 1 {
-    if @is_plain_block(base) { return strided.load_block(edit row, @words, base, active) }
+    if @is_plain_block(base) {
+      stream.prefetch(@words, base)
+      return strided.load_block(edit row, @words, base, active)
+    }
   } else if stride == @panel.stride and @panel.index_of_row(base, length) is some(index) {
+    stream.prefetch(@panel.words, index)
     return strided.load_block(edit row, @panel.words, index, active)
   }
 

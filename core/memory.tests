@@ -16,9 +16,11 @@ fn compare_row(edit rng: Rng, edit memory: Memory, edit plain: List<Int>, base: 
     if is_load { expected[i] = plain[base + i * stride] } else { plain[base + i * stride] = row[i] }
   }
 
-  var at_fault: Int? = none
+  var at_fault: Int? = none, stream = Stream {}
   if is_load {
-    memory.load(edit row, base, stride, length, active) catch trap { at_fault = trap.element }
+    memory.load(edit row, edit stream, base, stride, length, active) catch trap {
+      at_fault = trap.element
+    }
   } else {
     memory.store(row, base, stride, length, active) catch trap { at_fault = trap.element }
   }
@@ -68,10 +70,12 @@ test "so it does for fixed accesses, many of which are in one" {
 }
 
 test "an area is only moved once it's been reused, and other lanes leave it be" {
-  var memory = Memory.new(List.filled(64 * 64 * 4, 7), Tuning {}), row = [0; 64]
+  var memory = Memory.new(List.filled(64 * 64 * 4, 7), Tuning {}), row = [0; 64], stream = Stream {}
   for _ in 0..4 {
     expect memory.panel.words.is_empty()
-    for base in 0..memory.size() by 64 * 4 { memory.load(edit row, base, 4, 64, u64.max_value()) }
+    for base in 0..memory.size() by 64 * 4 {
+      memory.load(edit row, edit stream, base, 4, 64, u64.max_value())
+    }
   }
 
   memory.store(rows.indexes, 1, 4, 64, u64.max_value())
@@ -79,6 +83,6 @@ test "an area is only moved once it's been reused, and other lanes leave it be" 
   expect memory.panel.words[..4] == [7, 0, 1, 2]
 
   // A row that crosses the panel's lane gets its latest words.
-  memory.load(edit row, 4, 1, 6, 0b11_1111)
+  memory.load(edit row, edit stream, 4, 1, 6, 0b11_1111)
   expect row[..6] == [0, 1, 7, 7, 1, 2] and memory.panel.words.is_empty()
 }
