@@ -5,7 +5,7 @@ import ./division
 import ./fault { Trap }
 import ./format { mask_count, scalar_count, vector_count }
 import ./memory { Memory, Stream }
-import ./program { Argument, Instruction }
+import ./program { Argument, Instruction, no_scalar }
 import ./rows { Element, Length, Row, has, max_length }
 import ./stretch { Notation, Recorder }
 
@@ -141,7 +141,7 @@ pub inline fn execute(
         registers.length,
         active,
       )
-      recorder.note_row(notation, base, stride)
+      recorder.note_row(notation, base, stride, instruction.third.scalar == no_scalar)
     }
     :vstore => {
       (base, stride) = (registers.value(instruction.second), registers.value(instruction.third))
@@ -153,7 +153,7 @@ pub inline fn execute(
         registers.length,
         active,
       )
-      recorder.note_row(notation, base, stride)
+      recorder.note_row(notation, base, stride, instruction.third.scalar == no_scalar)
     }
     :vindex => registers.set_row(instruction, rows.indexes)
     :vmove => registers.set_row(instruction, registers.row(instruction.second))

@@ -1,7 +1,7 @@
 // Remembers how stretches were timed. A loop keeps coming back to the same stretch, with the same
 // banks, and with the units and registers due at the same distances. Its timings then repeat too.
 
-import ./stretch { Stretch, max_stretch }
+import ./stretch { Stretch }
 import ./timer { Timer, Timing }
 
 // A state is the number of a timer that was rewound, so that its next start is cycle 0.
@@ -18,7 +18,7 @@ pub data Effect {
   first_timing: Size,  // Where its timings are in the memo, if the run is traced.
 }
 
-type Key { place: u64, notes: u64 }
+type Key { first: Size, notes: u64, others: u32 }
 type Entry { key: Key, effect: Effect }
 
 pub type Memo {
@@ -36,13 +36,13 @@ const empty_slot = u16.max_value()
 pub fn Memo.new() -> Memo { Memo {} }
 
 inline fn key_of(state: State, stretch: Stretch) -> Key {
-  // The fields don't overlap, since a list of instructions is far shorter than 2^40.
-  place = (u64(stretch.first) * (max_stretch + 1) + u64(stretch.count)) << 16
-  Key { place: place | state, notes: stretch.notes }
+  others = u32(stretch.lap) << 24 | u32(stretch.count) << 16 | state
+  Key { first: stretch.first, notes: stretch.notes, others }
 }
 
 inline fn Memo.first_slot(self, key: Key) -> Int {
-  hash = (key.place ^ (key.notes *% 0xbf58_476d_1ce4_e5b9)) *% 0x9e37_79b9_7f4a_7c15
+  place = u64(key.first) <<% 32 | key.others
+  hash = (place ^ (key.notes *% 0xbf58_476d_1ce4_e5b9)) *% 0x9e37_79b9_7f4a_7c15
   Int(hash.mul_high(u64(@slots.size)))
 }
 

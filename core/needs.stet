@@ -14,6 +14,7 @@ pub data Needs {
   unit: Unit,
   is_vector: Bool,
   sets_length: Bool,
+  fixed_stride: Int?,    // A load's or a store's, unless it's in a register. A scalar's is 0.
   registers: [Slot; 4],  // Every register that it names, including its mask and its destination.
   destination: Destination,
 } where not (unit is :scalar and destination is :row(_))
@@ -40,8 +41,17 @@ pub fn needs_of(statement: Statement) -> Needs {
     unit: unit_of(opcode),
     is_vector: opcode.is_vector(),
     sets_length: opcode is :length,
+    fixed_stride: fixed_stride_of(statement),
     registers,
     destination,
+  }
+}
+
+fn fixed_stride_of(statement: Statement) -> Int? {
+  match statement.operands.get(2) {
+    none => 0
+    some(:number(stride)) => stride
+    some(_) => none
   }
 }
 

@@ -49,24 +49,44 @@ inline fn run_stretches(
 
     first = at
     allowed = min(instruction_limit - clock.instructions, max_stretch)
-    var recorder = Recorder { stop: min(first + allowed, instructions.size) }
-    while at < recorder.stop {
-      execute(
-        edit registers,
-        edit memory,
-        instructions[at],
-        edit recorder,
-        clock.notation,
-      ) catch trap {
-        fail Fault { instruction: at, cause: trap.cause, element: trap.element }
+    var lap = instructions[first..min(first + allowed, instructions.size)]
+    var recorder = Recorder { rest: lap }, count = 0, room: u64 = 0
+    loop {
+      while recorder.rest.first() is some(instruction) {
+        recorder.rest = recorder.rest[1..]
+        execute(
+          edit registers,
+          edit memory,
+          instruction,
+          edit recorder,
+          clock.notation,
+        ) catch trap {
+          at = first + lap.size - recorder.rest.size - 1
+          fail Fault { instruction: at, cause: trap.cause, element: trap.element }
+        }
       }
 
-      at += 1
+      ran = lap.size - recorder.skipped
+      at = first + ran
+      if count == 0 {
+        (lap, room) = (lap[..ran], recorder.room_for_lap(clock.notation))
+      }
+
+      count += ran
+      if recorder.target != first
+          or ran != lap.size
+          or recorder.notes > room
+          or count + ran > allowed {
+        break
+      }
+
+      recorder = Recorder { rest: lap, notes: recorder.notes }
     }
 
     clock.advance(all_needs_of(program), Stretch {
       first,
-      count: at - first,
+      lap: u8(lap.size),
+      count: u8(count),
       notes: recorder.notes,
     })
 

@@ -1,15 +1,21 @@
-// A stretch is some instructions that ran one after another, without a jump. Their timings depend
-// on the data only through its banks and lengths, so those are all that it records.
+// A stretch is some instructions that ran one after another, or a few laps of a loop over them.
+// Their timings depend on the data only through its banks and lengths, so those are all that it
+// records.
 
 import hint
 import ./banks { Access }
 import ./design { Setting }
+import ./program { Instruction }
 import ./rows { Length, max_length }
 
 pub const max_stretch = 255
 
-// `notes` is a 1, and then the bits of each bank and each length, in the order that they came.
-pub data Stretch { first: Size, count: Size, notes: u64 }
+pub data Stretch {
+  first: Size,
+  lap: u8,     // After this many instructions, it goes back to the first.
+  count: u8,   // The instructions that ran.
+  notes: u64,  // A 1, and then the bits of each bank and each length, in the order that they came.
+}
 
 const length_bits = max_length.bit_width()
 
@@ -43,21 +49,40 @@ inline fn Notation.bank_of(self, address: Int) -> u64 {
 
 // A stretch that's still running.
 pub data Recorder {
-  stop: Size,  // It ends before this instruction.
+  rest: [Instruction],  // What's still to run in this lap.
+  skipped: Size = 0,    // What was left when the lap was cut short.
+  target: Int = -1,     // Where it jumped, if it did.
   notes: u64 = 1,
-  target: Int = -1,  // Where it jumped, if it did.
 }
 
 pub inline fn Recorder.jump(edit self, target: Int) {
   @target = target
-  @stop = 0
+  @stop()
+}
+
+inline fn Recorder.stop(edit self) {
+  @skipped = @rest.size
+  @rest = @rest[..0]
+}
+
+// The most that the notes can be before a lap, if each lap adds as many bits as this first one did.
+pub inline fn Recorder.room_for_lap(self, notation: Notation) -> u64 {
+  notation.most_notes >> ((@notes | 1).bit_width() - 1)
 }
 
 pub inline fn Recorder.note_word(edit self, notation: Notation, address: Int) {
   @note(notation, notation.bank_bits, notation.bank_of(address))
 }
 
-pub inline fn Recorder.note_row(edit self, notation: Notation, base: Int, stride: Int) {
+// A stride that's written as a number isn't noted, since the timer has it already.
+pub inline fn Recorder.note_row(
+  edit self,
+  notation: Notation,
+  base: Int,
+  stride: Int,
+  is_stride_fixed: Bool,
+) {
+  if is_stride_fixed { return @note_word(notation, base) }
   @notes = (@notes <<% notation.bank_bits) | notation.bank_of(base)
   @note_word(notation, stride)
 }
@@ -73,7 +98,7 @@ inline fn Recorder.note(edit self, notation: Notation, width: Int, bits: u64) {
   @notes = (@notes <<% width) | bits
   if @notes > notation.most_notes {
     hint.cold_path()
-    @stop = 0
+    @stop()
   }
 }
 
@@ -89,9 +114,9 @@ pub inline fn Reader.new(stretch: Stretch, notation: Notation) -> Reader {
 }
 
 // An access comes back with other addresses, but in the same banks.
-pub inline fn Reader.access(edit self, is_row: Bool) -> Access {
+pub inline fn Reader.access(edit self, fixed_stride: Int?) -> Access {
   base = @next(@bank_bits)
-  Access { base, stride: if is_row { @next(@bank_bits) } else { 0 } }
+  Access { base, stride: fixed_stride else @next(@bank_bits) }
 }
 
 pub inline fn Reader.length(edit self) -> Length { @next(length_bits) }

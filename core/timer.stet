@@ -67,18 +67,21 @@ pub inline fn Timer.time_stretch(
   visit: fn(Timing),
 ) {
   var reader = Reader.new(stretch, notation)
-  for i, needs in all_needs[stretch.first..stretch.first + stretch.count] {
+  var at = stretch.first
+  for _ in 0..stretch.count {
+    needs = all_needs[at]
     var outcome: Outcome = :done
     if needs.unit is :memory {
-      outcome = :accessed(reader.access(is_row: needs.is_vector))
+      outcome = :accessed(reader.access(needs.fixed_stride))
     } else if needs.sets_length {
       length = reader.length()
       if replace(edit @length, length) != length { outcome = :changed_length }
     }
 
-    timing = @time(stretch.first + i, needs, outcome, @length)
+    timing = @time(at, needs, outcome, @length)
     @finish = max(@finish, timing.finish())
     visit(timing)
+    at = if at + 1 == stretch.first + stretch.lap { stretch.first } else { at + 1 }
   }
 }
 

@@ -44,25 +44,28 @@ pub fn random_program(edit rng: Rng) -> List<Line> {
 }
 
 // A counted loop around a random body, whose addresses move and mostly share a stride. s13 is the
-// address, s14 its offset and s15 the count.
+// address, s14 its offset, s15 the count and s12 the stride.
 pub fn random_loop(edit rng: Rng, passes: Int) -> List<Line> {
+  stride = pick(edit rng, [1, 2, 3, 16, rng.between(2, 17)])
   var lines: List<Line> = [
+    line_of("move", [:s(12), :number(stride)]),
     line_of("move", [:s(13), :number(memory_size / 2)]),
     line_of("move", [:s(14), :number(0)]),
     line_of("move", [:s(15), :number(0)]),
   ]
 
   top = lines.size
-  stride = pick(edit rng, [1, 2, 3, 16, rng.between(2, 17)])
   var body = random_program(edit rng)
   body.truncate(rng.between(1, 12))
   for at, line in body {
     var arguments = copy line.arguments
-    if arguments[0] is :s(n) and n >= 13 { arguments[0] = :s(3) }
+    if arguments[0] is :s(n) and n >= 12 { arguments[0] = :s(3) }
     if is_branch(line.name) { arguments[2] = :number(top + rng.between(at + 1, body.size)) }
     if line.name.ends_with("load") or line.name.ends_with("store") {
       if rng.chance(0.7) { arguments[1] = :s(13) }
-      if is_vector(line.name) and rng.chance(0.8) { arguments[2] = :number(stride) }
+      if is_vector(line.name) and rng.chance(0.8) {
+        arguments[2] = if rng.chance(0.5) { :s(12) } else { :number(stride) }
+      }
     }
 
     if line.name == "length" and rng.chance(0.5) { arguments[1] = :s(14) }

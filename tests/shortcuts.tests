@@ -79,3 +79,28 @@ test "so do fixed loops, most of which halt" {
   for seed in 0..300 { halted += Int(compare_with_no_shortcuts(seed)) }
   expect halted > 150
 }
+
+test "a loop that goes back to its top from two places, or stops partway through a lap" {
+  source = """
+    top: add s0, s0, 1
+      load s1, s0
+      rem s2, s0, {each(1, 2, 5)}
+      beq s2, 1, top
+      vload v0, s0, s2
+      blt s0, 200, top
+    """
+
+  program = program_of(source)
+  machine = Machine { memory: List.filled(999, 1) }
+  design = Design { banks: each(1, 17, 65_536) }
+  tuning = Tuning { instructions_per_memo: 0 }
+  whole = ending_of(program, machine, design, 9999, true, tuning)
+  expect whole == ending_of(program, machine, design, 9999, true, no_shortcuts)
+
+  // Each timing is of the instruction that a run with that limit stops at.
+  trace = whole.trace else panic("it halts")
+  for limit in 0..300 {
+    fault = Fault { instruction: trace.timings[limit].instruction, cause: :limit_reached }
+    expect ending_of(program, machine, design, limit, false, no_shortcuts).fault == fault
+  }
+}
