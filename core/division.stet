@@ -1,7 +1,6 @@
 // The processor's division, which rounds toward zero. The host divides integers slowly and one at a
 // time, so a row is divided another way wherever that's exact.
 
-import masks { bitmask_x64 }
 import cpu/simd512
 import ./fault { Trap }
 import ./rows { Row, has, max_length, row_of }
@@ -35,7 +34,7 @@ pub inline fn by_value(a: Row, b: Int, active: u64) -> Row fails Trap {
   // The four roundings here are each within 2^-53, so this makes a product a little too large and
   // never too small. It's out by less than 2^-50, which can't carry it to the next whole number.
   reciprocal = 1.0 / F64(b) * (1.0 + 2.0 * F64.epsilon())
-  row_of(i => (F64(a[i]) * reciprocal).to_int_clamped())
+  row_of(i => truncated(F64(a[i]) * reciprocal))
 }
 
 // Divides each element by its own divisor. Only the active elements of the result mean anything.
@@ -46,10 +45,10 @@ pub simd fn by_row(a: Row, b: Row, active: u64) -> Row fails Trap {
   }
 
   simd512.enable()
-  refuse_zeros(active & bitmask_x64(i => b[i] == 0))
+  refuse_zeros(active & rows.bits_of(i => b[i] == 0))
 
   // A quotient is rounded once, by too little to reach the next whole number.
-  if is_narrow(a) { return row_of(i => (F64(a[i]) / F64(b[i])).to_int_clamped()) }
+  if is_narrow(a) { return row_of(i => truncated(F64(a[i]) / F64(b[i]))) }
 
   var row = [0; max_length], rest = active
   while rest != 0 {
@@ -72,6 +71,13 @@ inline fn is_narrow(row: Row) -> Bool {
   var bits: u64 = 0
   for i in 0..max_length { bits |= u64.wrap(row[i] +% (1 << 50)) }
   bits < 1 << 51
+}
+
+// Adding 1.5 × 2^52 to a narrow whole number leaves it in a float's low bits. AVX2 has no
+// instruction that converts one.
+inline fn truncated(x: F64) -> Int {
+  offset = F64(3 << 51)
+  Int.wrap((x.trunc() + offset).bits() -% offset.bits())
 }
 
 // Multiplies by a scaled reciprocal, as in Granlund and Montgomery's "Division by Invariant

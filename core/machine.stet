@@ -1,6 +1,5 @@
 // What each instruction does to the registers and to memory. Nothing here depends on time.
 
-import masks { bitmask_x64 }
 import ./division
 import ./fault { Trap }
 import ./format { mask_count, scalar_count, vector_count }
@@ -248,10 +247,10 @@ inline fn Registers.divide_row(
 inline fn Registers.compare_row(edit self, instruction: Instruction, holds: fn(Int, Int) -> Bool) {
   left = @row(instruction.second)
   bits = if instruction.third.is_vector {
-    bitmask_x64(i => holds(left[i], @vectors[instruction.third.vector][i]))
+    rows.bits_of(i => holds(left[i], @vectors[instruction.third.vector][i]))
   } else {
     right = @value(instruction.third)
-    bitmask_x64(i => holds(left[i], right))
+    rows.bits_of(i => holds(left[i], right))
   }
 
   @set_mask(instruction, bits)

@@ -1,6 +1,8 @@
 // Work on whole rows. `active` has a bit for each element that's within the length and not masked
 // off, with element 0 in the lowest. No other element is changed, and no other can fault.
 
+import masks { bitmask_x16 }
+
 pub const max_length = 64
 
 pub type Length = Int where 0 <= it <= max_length
@@ -19,10 +21,24 @@ pub inline fn first_elements(length: Length) -> u64 {
   if length == max_length { all_elements } else { (u64(1) << length) - 1 }
 }
 
+// Loops of eight are unrolled, so the row stays in the host's registers.
 pub inline fn row_of(value_at: fn(Element) -> Int) -> Row {
   var row = [0; max_length]
-  for element in 0..max_length { row[element] = value_at(element) }
+  for group in 0..8 {
+    for i in 0..8 { row[8 * group + i] = value_at(8 * group + i) }
+  }
+
   row
+}
+
+// For words, this compiles to half the instructions that bitmask_x64 does.
+pub inline fn bits_of(is_on: fn(Element) -> Bool) -> u64 {
+  var bits: u64 = 0
+  for group in 0..4 {
+    bits |= u64(bitmask_x16(i => is_on(16 * group + i))) << (16 * group)
+  }
+
+  bits
 }
 
 pub inline fn merge(edit to: Row, from: Row, active: u64) {
