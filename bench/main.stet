@@ -18,7 +18,7 @@ fn time_run(name: Str, program: Program, edit machine: Machine, design: Design) 
   each = (nanoseconds / F64(report.instructions)).to_fixed(1)
   total = (nanoseconds / 1e6).to_fixed(0)
   Console.print(
-    "{name.pad_end(20)}{total.pad_start(6)} ms{each.pad_start(6)} ns an instruction, {report.cycles.with_commas()} cycles"
+    "{name.pad_end(22)}{total.pad_start(6)} ms{each.pad_start(6)} ns an instruction, {report.cycles.with_commas()} cycles"
   )
 }
 
@@ -53,6 +53,36 @@ fn time_matrix_product(size: Int) {
   )
 }
 
+// A run that's over before any shortcut can pay.
+fn time_tiny_runs() {
+  source = "vload v0, 0, 16\nvmul v0, v0, 2\nvsum s0, v0"
+  program = Program.decode(chainvec.assemble(source))
+  var machine = Machine { memory: List.filled(1024, 1) }
+  var cycles = 0
+  start = Clock.monotonic()
+  for _ in 0..passes { cycles += chainvec.run(program, edit machine).cycles }
+  each = ((Clock.monotonic() - start).float_seconds() * 1e9 / F64(passes)).to_fixed(0)
+  Console.print("A run of 3 instructions takes {each} ns, for {cycles / passes} cycles")
+}
+
+// These never settle into a pattern, or keep breaking it.
+fn time_awkward_programs() {
+  draw =
+    "mul s9, s9, 6364136223846793005\nadd s9, s9, 1\ndiv s1, s9, 1099511627776\nband s1, s1, 1023"
+  time("random branches", "{draw}\nblt s1, 512, skip\nadd s2, s2, 1\nskip: add s3, s3, 1")
+  scatter = "{draw}\nload s2, s1\nband s3, s1, 31\nvload v0, s1, s3\nstore s2, s3"
+  time("random banks", scatter)
+  time("random, 1,000 banks", scatter, Design { banks: 1000 })
+  time("random, most banks", scatter, Design { banks: 65_536 })
+  time("random lengths", "{draw}\nband s1, s1, 63\nlength s2, s1\nvload v0, 0, 1\nvadd v1, v1, v0")
+  time("crossing strides", "vload v0, 0, 12\nvload v1, 0, 1\nvstore v0, 900, -7\nvstore v1, 3, 12")
+  time("short rows at the end", "length s1, 3\nvload v0, 4090, 1\nvstore v0, 4093, 1")
+  time(
+    "wide division",
+    "vload v0, 0, 1\nvmul v1, v0, 987654321987654321\nvdiv v2, v1, 7\nvrem v3, v1, v0",
+  )
+}
+
 fn main() {
   time("scalar", "mul s1, s0, 3\nbxor s2, s2, s1\nadd s3, s3, s2\nmax s4, s4, s3")
   time("arithmetic", "vadd v0, v0, s0\nvmul v1, v0, v0\nvxor v2, v2, v1\nvsub v3, v2, v0")
@@ -65,4 +95,6 @@ fn main() {
     Design { banks: 17 },
   )
   time_matrix_product(512)
+  time_awkward_programs()
+  time_tiny_runs()
 }

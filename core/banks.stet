@@ -69,8 +69,8 @@ pub inline fn Banks.reserve(edit self, access: Access, length: Length, earliest:
 
   if length == 0 { return earliest }
   walk = Walk {
-    first: access.base.floor_mod(@count),
-    step: access.stride.floor_mod(@count),
+    first: reduced(access.base, @count),
+    step: reduced(access.stride, @count),
     count: @count,
   }
 
@@ -82,6 +82,13 @@ pub inline fn Banks.reserve(edit self, access: Access, length: Length, earliest:
   proof revisits_are_spaced(walk, length, span, fastest.last, @busy_cycles)
   @occupy(walk, length, span)
   span
+}
+
+// Most addresses have been reduced to their banks already, and need no division.
+inline fn reduced(address: Int, count: Setting) -> Int {
+  claim result == address.floor_mod(count)
+
+  if 0 <= address < count { address } else { address.floor_mod(count) }
 }
 
 // Returns the fewest cycles from the first element to the last, if none is to collide with another.

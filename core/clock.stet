@@ -40,8 +40,9 @@ pub type Clock {
   memo: Memo = Memo.new(),
   memo_bytes: Size,
   banks: Int,
-  price: Int,      // The instructions that pay for remembering one stretch.
-  spent: Int = 0,  // Those that have paid already.
+  price: Int,       // The instructions that pay for remembering one stretch.
+  spent: Int = 0,   // Those that have paid already.
+  missed: Int = 0,  // Those that weren't in the memo.
 }
 
 pub fn Clock.new(design: Design, length: Length, is_traced: Bool, tuning: Tuning) -> Clock {
@@ -91,12 +92,17 @@ fn Clock.work_out(edit self, needs: [Needs], stretch: Stretch) {
     if @is_traced { @timings.push(later(timing, @origin)) }
   })
 
+  @missed += stretch.count
   @chained += chained
   @bank_delay += bank_delay
   if @instructions - @spent < @price * if before == no_state { memo_burst } else { 1 } { return }
 
   @spent += @price
-  if @memo.bytes(@banks) > @memo_bytes { (@memo, before) = (Memo.new(), no_state) }
+  if @memo.bytes(@banks) > @memo_bytes {
+    (@memo, before) = (Memo.new(), no_state)
+    if @missed > @instructions / 2 { @price *= 2 }  // This program seldom repeats itself.
+  }
+
   cycles = @timer.rewind()
   @state = @memo.state_of(@timer)
   if before != no_state {

@@ -51,6 +51,7 @@ inline fn Memo.slot_after(self, slot: Int) -> Int {
 }
 
 pub inline fn Memo.find(self, state: State, stretch: Stretch) -> read Effect? {
+  if state == no_state { return none }
   key = key_of(state, stretch)
   var slot = @first_slot(key)
   while @entries.get(@slots[slot]) is some(entry) {
