@@ -45,7 +45,7 @@ pub simd fn by_row(a: Row, b: Row, active: u64) -> Row fails Trap {
   }
 
   simd512.enable()
-  refuse_zeros(active & rows.bits_of(i => b[i] == 0))
+  refuse_zeros(active & zeros_of(b))
 
   // A quotient is rounded once, by too little to reach the next whole number.
   if is_narrow(a) { return row_of(i => truncated(F64(a[i]) / F64(b[i]))) }
@@ -60,7 +60,15 @@ pub simd fn by_row(a: Row, b: Row, active: u64) -> Row fails Trap {
   row
 }
 
+inline fn zeros_of(row: Row) -> u64 {
+  claim every element in 0..max_length { has(result, element) == (row[element] == 0) }
+
+  rows.bits_of(i => row[i] == 0)
+}
+
 inline fn refuse_zeros(zeros: u64) fails Trap {
+  claim fails == any element in 0..max_length { has(zeros, element) }
+
   if zeros != 0 {
     fail Trap { cause: :zero_divisor, element: zeros.trailing_zeros() }
   }

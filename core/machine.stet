@@ -61,12 +61,11 @@ pub inline fn execute(
   edit recorder: Recorder,
   notation: Notation,
 ) fails Trap {
-  tested claim if fails {
-    identical(registers, old registers) and has_words_of(memory, old memory)
-  }
+  claim if fails { identical(registers, old registers) }
+  tested claim if fails { has_words_of(memory, old memory) }
 
   // Only an element that's in play can change a register or memory, or fault.
-  tested claim if instruction.opcode.is_vector() {
+  claim if instruction.opcode.is_vector() {
     every element in 0..max_length {
       is_in_play(old registers, instruction, element)
         or is_unchanged(old registers, registers, element)
@@ -83,7 +82,7 @@ pub inline fn execute(
     }
   }
 
-  tested claim if instruction.opcode.is_vector() {
+  claim if instruction.opcode.is_vector() {
     fails == any element in 0..max_length {
       is_in_play(old registers, instruction, element)
         and would_fault(old registers, memory.size(), instruction, element)
@@ -275,6 +274,10 @@ inline fn Registers.set_mask(edit self, instruction: Instruction, bits: u64) {
 }
 
 inline fn Registers.active(self, instruction: Instruction) -> u64 {
+  claim every element in 0..max_length {
+    has(result, element) == is_in_play(self, instruction, element)
+  }
+
   @within_length & @masks[instruction.mask]
 }
 

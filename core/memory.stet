@@ -6,7 +6,7 @@ import hint
 import cpu/simd512
 import ./fault { Trap }
 import ./panel { Area, Panel }
-import ./rows { Length, Row, max_length }
+import ./rows { Length, Row, has, max_length }
 import ./strided
 import ./tuning { Tuning }
 
@@ -32,6 +32,7 @@ pub type Memory {
   panels_made: Size = 0,
   tuning: Tuning,
 }
+  claim @panel.end <= @words.size
 
 pub fn Memory.new(take words: List<Int>, tuning: Tuning) -> Memory { Memory { words, tuning } }
 
@@ -59,7 +60,6 @@ pub inline fn Memory.set_word(edit self, address: Int, word: Int) {
   }
 }
 
-// In these two, no element from `length` on is active.
 pub inline fn Memory.load(
   edit self,
   edit row: Row,
@@ -69,6 +69,14 @@ pub inline fn Memory.load(
   length: Length,
   active: u64,
 ) fails Trap {
+  proved require is_within(active, length)
+  claim fails == strided.reaches_outside(@size(), base, stride, active)
+  claim @size() == (old self).size()
+  claim if fails { row == old row }
+  claim every element in 0..max_length {
+    has(active, element) or row[element] == (old row)[element]
+  }
+
   if stride == 1 {
     if @is_plain_block(base) {
       stream.prefetch(@words, base)
@@ -84,6 +92,10 @@ pub inline fn Memory.load(
 
 pub inline fn Memory.store(edit self, row: Row, base: Int, stride: Int, length: Length, active: u64)
     fails Trap {
+  proved require is_within(active, length)
+  claim fails == strided.reaches_outside(@size(), base, stride, active)
+  claim @size() == (old self).size()
+
   if stride == 1 {
     if @is_plain_block(base) { return strided.store_block(row, edit @words, base, active) }
   } else if stride == @panel.stride and @panel.index_of_row(base, length) is some(index) {
@@ -106,6 +118,13 @@ simd fn Memory.load_apart(
   length: Length,
   active: u64,
 ) fails Trap {
+  claim fails == strided.reaches_outside(@size(), base, stride, active)
+  claim @size() == (old self).size()
+  claim if fails { row == old row }
+  claim every element in 0..max_length {
+    has(active, element) or row[element] == (old row)[element]
+  }
+
   hint.no_inline()
   simd512.enable()
   if @panel.may_meet(base, stride, length) { @give_up_panel() }
@@ -115,6 +134,9 @@ simd fn Memory.load_apart(
 
 simd fn Memory.store_apart(edit self, row: Row, base: Int, stride: Int, length: Length, active: u64)
     fails Trap {
+  claim fails == strided.reaches_outside(@size(), base, stride, active)
+  claim @size() == (old self).size()
+
   hint.no_inline()
   simd512.enable()
   if @panel.may_meet(base, stride, length) { @give_up_panel() }
@@ -123,6 +145,8 @@ simd fn Memory.store_apart(edit self, row: Row, base: Int, stride: Int, length: 
 }
 
 fn Memory.watch(edit self, base: Int, stride: Int, length: Length) {
+  claim @size() == (old self).size()
+
   size = @words.size
   is_inside = 0 <= base < size and 1 < stride < size and base + (length - 1) * stride < size
   if not is_inside or length == 0 { return }
@@ -146,6 +170,12 @@ fn Memory.watch(edit self, base: Int, stride: Int, length: Length) {
 }
 
 fn Memory.give_up_panel(edit self) {
+  claim @size() == (old self).size()
+
   if replace(edit @is_panel_changed, false) { @panel.write_to(edit @words) }
   @panel = Panel.empty()
+}
+
+pub spec fn is_within(active: u64, length: Length) -> Bool {
+  every element in length..max_length { not has(active, element) }
 }

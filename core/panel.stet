@@ -42,7 +42,7 @@ pub fn Area.positions(self) -> Size { @last_position - @first_position + 1 }
 pub type Panel {
   pub readonly stride: Size where it > 0 = 1,
   start: Size = 0,
-  end: Size = 0,
+  pub readonly end: Size = 0,
   lanes: Size = 0,
   pitch: Size = 0,  // From one lane to the next in `words`.
   pub words: List<Int> = [],
@@ -51,6 +51,8 @@ pub type Panel {
 pub fn Panel.empty() -> Panel { Panel {} }
 
 pub fn Panel.of(area: Area, memory: [Int]) -> Panel {
+  claim result.end <= memory.size
+
   // An odd number of cache lines keeps the lanes aligned, and spreads them over the host's cache.
   positions = area.positions()
   pitch = if positions < max_length { positions } else { positions.round_up(8) | 8 }

@@ -33,12 +33,10 @@ pub inline fn row_of(value_at: fn(Element) -> Int) -> Row {
 
 // For words, this compiles to half the instructions that bitmask_x64 does.
 pub inline fn bits_of(is_on: fn(Element) -> Bool) -> u64 {
-  var bits: u64 = 0
-  for group in 0..4 {
-    bits |= u64(bitmask_x16(i => is_on(16 * group + i))) << (16 * group)
-  }
-
-  bits
+  u64(bitmask_x16(i => is_on(i)))
+    | u64(bitmask_x16(i => is_on(16 + i))) << 16
+    | u64(bitmask_x16(i => is_on(32 + i))) << 32
+    | u64(bitmask_x16(i => is_on(48 + i))) << 48
 }
 
 pub inline fn merge(edit to: Row, from: Row, active: u64) {

@@ -43,6 +43,8 @@ inline fn run_stretches(
   instructions = instructions_of(program)
   var at: Size = 0
   while at < instructions.size {
+    decreases instruction_limit - clock.instructions
+
     if clock.instructions >= instruction_limit {
       fail Fault { instruction: at, cause: :limit_reached }
     }

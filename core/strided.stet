@@ -40,6 +40,7 @@ pub inline fn load_block(edit row: Row, memory: [Int], base: Int, active: u64) {
 
 pub inline fn store_block(row: Row, edit memory: [Int], base: Int, active: u64) {
   require 0 <= base <= memory.size - max_length
+  claim only_active_changed(old memory, memory, base, 1, active)
 
   edit words = memory[base..base + max_length]
   if active == rows.all_elements {
@@ -100,7 +101,7 @@ inline fn address_of(base: Int, stride: Int, element: Element) -> i128 {
   i128(base) + i128(element) * i128(stride)
 }
 
-spec fn reaches_outside(memory_size: Int, base: Int, stride: Int, active: u64) -> Bool {
+pub spec fn reaches_outside(memory_size: Int, base: Int, stride: Int, active: u64) -> Bool {
   any element in 0..max_length {
     has(active, element) and not (0 <= base + element * stride < memory_size)
   }
