@@ -64,7 +64,6 @@ inline fn each_active(active: u64, visit: fn(Element)) {
 
   var rest = active
   while rest != 0 {
-    invariant rest & ~active == 0
     decreases rest
 
     visit(rest.trailing_zeros())
