@@ -52,8 +52,8 @@ pub inline fn Registers.write_to(self, edit machine: Machine) {
   machine.length = @length
 }
 
-// Carries out one instruction, and records what its timing depends on. One that fails has changed
-// nothing.
+// Carries out one instruction, or a whole chain if none of it can be masked off or fault, and
+// records what its timing depends on. One that fails has changed nothing.
 pub inline fn execute(
   edit registers: Registers,
   edit memory: Memory,
@@ -131,6 +131,16 @@ pub inline fn execute(
     :vload => {
       (base, stride) = (registers.value(instruction.second), registers.value(instruction.third))
       active = registers.active(instruction)
+      if instruction.begins_chain
+          and active == rows.all_elements
+          and recorder.rest is [scale, add, ..]
+          and memory.block(edit registers.streams[instruction.first.vector], base, stride)
+            is some(block) {
+        registers.run_chain(block, instruction, scale, add)
+        recorder.rest = recorder.rest[2..]
+        return recorder.note_row(notation, base, stride, instruction.third.scalar == no_scalar)
+      }
+
       memory.load(
         edit registers.vectors[instruction.first.vector],
         edit registers.streams[instruction.first.vector],
@@ -253,6 +263,33 @@ inline fn Registers.compare_row(edit self, instruction: Instruction, holds: fn(I
   }
 
   @set_mask(instruction, bits)
+}
+
+// Carries out the three instructions that chains.stet describes, with every element in play.
+inline fn Registers.run_chain(
+  edit self,
+  block: [Int],
+  load: Instruction,
+  scale: Instruction,
+  add: Instruction,
+) {
+  require block.size == max_length
+
+  if load.first.vector != scale.first.vector { @set_whole_row(load, rows.row_of(i => block[i])) }
+
+  factor = @value(scale.third)
+  product = rows.row_of(i => block[i] *% factor)
+  @set_whole_row(scale, product)
+  other = add.second.vector
+  if add.opcode is :vadd {
+    @set_whole_row(add, rows.row_of(i => @vectors[other][i] +% product[i]))
+  } else {
+    @set_whole_row(add, rows.row_of(i => @vectors[other][i] -% product[i]))
+  }
+}
+
+inline fn Registers.set_whole_row(edit self, instruction: Instruction, row: Row) {
+  @vectors[instruction.first.vector] = row
 }
 
 inline fn Registers.combine_masks(

@@ -106,6 +106,27 @@ pub inline fn Memory.store(edit self, row: Row, base: Int, stride: Int, length: 
   @store_apart(row, base, stride, length, active)
 }
 
+// Returns a full row's words, if they're side by side on the host.
+pub inline fn Memory.block(self, edit stream: Stream, base: Int, stride: Int) -> [Int]? {
+  from self
+  claim if result is some(block) {
+    block.size == max_length
+      and not strided.reaches_outside(@size(), base, stride, rows.all_elements)
+  }
+
+  if stride == 1 {
+    if @is_plain_block(base) {
+      stream.prefetch(@words, base)
+      return @words[base..base + max_length]
+    }
+  } else if stride == @panel.stride and @panel.index_of_row(base, max_length) is some(index) {
+    stream.prefetch(@panel.words, index)
+    return @panel.words[index..index + max_length]
+  }
+
+  none
+}
+
 inline fn Memory.is_plain_block(self, base: Int) -> Bool {
   0 <= base <= @words.size - max_length and @panel.is_clear_of(base, base + max_length - 1)
 }

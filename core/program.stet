@@ -1,5 +1,6 @@
 // Checks a program's bytes once, and turns them into instructions that are ready to run.
 
+import ./chains
 import ./format { BadProgram, Opcode, Operand, Statement, mask_count, scalar_count, vector_count }
 import ./needs { Needs, needs_of }
 
@@ -24,6 +25,7 @@ pub data Instruction {
   first: Argument,
   second: Argument,
   third: Argument,
+  begins_chain: Bool = false,
 }
 
 // What may be written in one place. A value is a scalar register or a number, and a row is a vector
@@ -62,6 +64,7 @@ pub fn Program.decode(bytes: [u8]) -> Program fails BadProgram {
     }
   }
 
+  chains.mark(edit program.instructions)
   program
 }
 

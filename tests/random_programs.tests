@@ -57,6 +57,10 @@ pub fn random_loop(edit rng: Rng, passes: Int) -> List<Line> {
   top = lines.size
   var body = random_program(edit rng)
   body.truncate(rng.between(1, 12))
+  if rng.chance(0.4) {
+    body.replace_range(body.size / 2, body.size / 2, near_chain(edit rng))
+  }
+
   for at, line in body {
     var arguments = copy line.arguments
     if arguments[0] is :s(n) and n >= 12 { arguments[0] = :s(3) }
@@ -79,6 +83,26 @@ pub fn random_loop(edit rng: Rng, passes: Int) -> List<Line> {
     line_of("add", [:s(15), :s(15), :number(1)]),
     line_of("blt", [:s(15), :number(passes), :number(top)]),
   ]
+}
+
+// A load, a product and a sum, whose few registers often make a chain and often just fail to.
+fn near_chain(edit rng: Rng) -> List<Line> {
+  (loaded, product) = (Argument.v(rng.below(2)), Argument.v(rng.below(2)))
+  factor = random_argument(edit rng, pick(edit rng, "xxxr".bytes), 0)
+  other = random_argument(edit rng, 'r', 0)
+  total = random_argument(edit rng, 'v', 0)
+  var lines: List<Line> = [
+    line_of("vload", [loaded, :number(memory_size / 2), :number(1)]),
+    line_of("vmul", [product, loaded, factor]),
+    line_of(if rng.chance(0.5) { "vadd" } else { "vsub" }, [total, other, product]),
+  ]
+
+  for edit line in lines[1..] {
+    if rng.chance(0.3) { line.arguments.swap(1, 2) }
+  }
+
+  if rng.chance(0.2) { lines[rng.below(3)].mask = 0 }
+  lines
 }
 
 fn line_of(name: Str, take arguments: List<Argument>) -> Line {

@@ -8,7 +8,7 @@ import ../core/tuning { Tuning }
 import ./helpers { program_of }
 import ./plain_clock { plain_timings }
 import ./plain_machine { plain_run }
-import ./random_programs { pick, random_design, random_loop, random_machine, source_of }
+import ./random_programs { Line, pick, random_design, random_loop, random_machine, source_of }
 
 const no_shortcuts = Tuning { instructions_per_memo: 1 << 40, uses_per_panel: 1 << 40 }
 
@@ -102,5 +102,23 @@ test "a loop that goes back to its top from two places, or stops partway through
   for limit in 0..300 {
     fault = Fault { instruction: trace.timings[limit].instruction, cause: :limit_reached }
     expect ending_of(program, machine, design, limit, false, no_shortcuts).fault == fault
+  }
+}
+
+test "a chain gives the plain answers, whichever of its registers are the same" {
+  (product, other, total) = (each(0..2), each(0..3), each(0..4))
+  lines: List<Line> = [
+    Line { name: "vload", arguments: [:v(0), :number(each(9, 2337)), :number(1)], mask: none },
+    Line { name: "vmul", arguments: [:v(product), :v(0), :s(1)], mask: none },
+    Line { name: each("vadd", "vsub"), arguments: [:v(total), :v(other), :v(product)], mask: none },
+  ]
+
+  var rng = random.new(1)
+  machine = Machine { ..random_machine(edit rng), length: each(63, 64) }
+  for limit in 1..=3 {
+    var plain = copy machine
+    expected = plain_run(lines, edit plain, limit)
+    ending = ending_of(program_of(source_of(lines)), machine, Design {}, limit, false, Tuning {})
+    expect ending.machine == plain and ending.fault == expected.fault
   }
 }
