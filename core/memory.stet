@@ -21,7 +21,6 @@ inline fn Stream.prefetch(edit self, words: [Int], index: Int) {
 pub type Memory {
   words: List<Int>,
   panel: Panel = Panel.empty(),
-  is_panel_changed: Bool = false,
 
   // The area of the stride that's most in use outside the panel, and how many elements it has
   // moved, less those of other strides.
@@ -32,7 +31,7 @@ pub type Memory {
   panels_made: Size = 0,
   tuning: Tuning,
 }
-  claim @panel.end <= @words.size
+  claim @panel.layout.end <= @words.size
 
 pub fn Memory.new(take words: List<Int>, tuning: Tuning) -> Memory { Memory { words, tuning } }
 
@@ -46,15 +45,14 @@ pub inline fn Memory.size(self) -> Size { @words.size }
 pub inline fn Memory.word(self, address: Int) -> Int {
   require 0 <= address < @words.size
 
-  if @panel.index_of(address) is some(index) { @panel.words[index] } else { @words[address] }
+  if @panel.layout.index_of(address) is some(index) { @panel.words[index] } else { @words[address] }
 }
 
 pub inline fn Memory.set_word(edit self, address: Int, word: Int) {
   require 0 <= address < @words.size
 
-  if @panel.index_of(address) is some(index) {
-    @panel.words[index] = word
-    @is_panel_changed = true
+  if @panel.layout.index_of(address) is some(index) {
+    @panel.set_word(index, word)
   } else {
     @words[address] = word
   }
@@ -82,7 +80,8 @@ pub inline fn Memory.load(
       stream.prefetch(@words, base)
       return strided.load_block(edit row, @words, base, active)
     }
-  } else if stride == @panel.stride and @panel.index_of_row(base, length) is some(index) {
+  } else if stride == @panel.layout.stride
+      and @panel.layout.index_of_row(base, length) is some(index) {
     stream.prefetch(@panel.words, index)
     return strided.load_block(edit row, @panel.words, index, active)
   }
@@ -98,9 +97,9 @@ pub inline fn Memory.store(edit self, row: Row, base: Int, stride: Int, length: 
 
   if stride == 1 {
     if @is_plain_block(base) { return strided.store_block(row, edit @words, base, active) }
-  } else if stride == @panel.stride and @panel.index_of_row(base, length) is some(index) {
-    @is_panel_changed = true
-    return strided.store_block(row, edit @panel.words, index, active)
+  } else if stride == @panel.layout.stride
+      and @panel.layout.index_of_row(base, length) is some(index) {
+    return @panel.store_block(row, index, active)
   }
 
   @store_apart(row, base, stride, length, active)
@@ -119,7 +118,8 @@ pub inline fn Memory.block(self, edit stream: Stream, base: Int, stride: Int) ->
       stream.prefetch(@words, base)
       return @words[base..base + max_length]
     }
-  } else if stride == @panel.stride and @panel.index_of_row(base, max_length) is some(index) {
+  } else if stride == @panel.layout.stride
+      and @panel.layout.index_of_row(base, max_length) is some(index) {
     stream.prefetch(@panel.words, index)
     return @panel.words[index..index + max_length]
   }
@@ -128,7 +128,7 @@ pub inline fn Memory.block(self, edit stream: Stream, base: Int, stride: Int) ->
 }
 
 inline fn Memory.is_plain_block(self, base: Int) -> Bool {
-  0 <= base <= @words.size - max_length and @panel.is_clear_of(base, base + max_length - 1)
+  0 <= base <= @words.size - max_length and @panel.layout.is_clear_of(base, base + max_length - 1)
 }
 
 simd fn Memory.load_apart(
@@ -148,7 +148,7 @@ simd fn Memory.load_apart(
 
   hint.no_inline()
   simd512.enable()
-  if @panel.may_meet(base, stride, length) { @give_up_panel() }
+  if @panel.layout.may_meet(base, stride, length) { @give_up_panel() }
   strided.load(edit row, @words, base, stride, active)
   @watch(base, stride, length)
 }
@@ -160,7 +160,7 @@ simd fn Memory.store_apart(edit self, row: Row, base: Int, stride: Int, length: 
 
   hint.no_inline()
   simd512.enable()
-  if @panel.may_meet(base, stride, length) { @give_up_panel() }
+  if @panel.layout.may_meet(base, stride, length) { @give_up_panel() }
   strided.store(row, edit @words, base, stride, active)
   @watch(base, stride, length)
 }
@@ -193,7 +193,7 @@ fn Memory.watch(edit self, base: Int, stride: Int, length: Length) {
 fn Memory.give_up_panel(edit self) {
   claim @size() == (old self).size()
 
-  if replace(edit @is_panel_changed, false) { @panel.write_to(edit @words) }
+  @panel.write_to(edit @words)
   @panel = Panel.empty()
 }
 

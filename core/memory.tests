@@ -39,7 +39,7 @@ fn compare_accesses(seed: Int) -> Int {
   for _ in 0..100 {
     near = corner + rng.below(lanes) + usual * rng.below(positions)
     base = if rng.chance(0.95) { near } else { rng.between(-70, plain.size + 70) }
-    if memory.panel.index_of(base) is not none { in_panel += 1 }
+    if memory.panel.layout.index_of(base) is not none { in_panel += 1 }
     address = pick(edit rng, [base.clamp(0, plain.size - 1), rng.below(plain.size)])
     expect memory.word(address) == plain[address]
     plain[address] = Int.wrap(rng.next())

@@ -3,7 +3,8 @@
 // For a given stride, a word's *lane* is its address modulo the stride, and its *position* is the
 // quotient. A load or a store with that stride stays in one lane.
 
-import ./rows { Length, max_length }
+import ./rows { Length, Row, max_length }
+import ./strided
 
 // The words in some lanes and at some positions. Both ranges include their ends.
 pub data Area {
@@ -12,7 +13,7 @@ pub data Area {
   last_lane: Size,
   first_position: Size,
   last_position: Size,
-}
+} where first_lane <= last_lane < stride and first_position <= last_position
 
 pub fn Area.of(base: Size, stride: Size, length: Length) -> Area {
   require stride > 0, length > 0
@@ -29,6 +30,8 @@ pub fn Area.of(base: Size, stride: Size, length: Length) -> Area {
 
 // Grows to cover another area of the same stride.
 pub fn Area.include(edit self, other: Area) {
+  require other.stride == @stride
+
   @first_lane = min(@first_lane, other.first_lane)
   @last_lane = max(@last_lane, other.last_lane)
   @first_position = min(@first_position, other.first_position)
@@ -38,25 +41,31 @@ pub fn Area.include(edit self, other: Area) {
 pub fn Area.lanes(self) -> Size { @last_lane - @first_lane + 1 }
 pub fn Area.positions(self) -> Size { @last_position - @first_position + 1 }
 
-// It holds the words from `start` up to `end` that are in its lanes. Memory's own may be stale.
-pub type Panel {
-  pub readonly stride: Size where it > 0 = 1,
+// Where a panel keeps the words from `start` up to `end` that are in its lanes.
+pub data Layout {
+  stride: Size where it > 0 = 1,
   start: Size = 0,
-  pub readonly end: Size = 0,
+  end: Size = 0,
   lanes: Size = 0,
-  pitch: Size = 0,  // From one lane to the next in `words`.
-  pub words: List<Int> = [],
+  pitch: Size = 0,  // From the index of one lane to that of the next.
 }
 
-pub fn Panel.empty() -> Panel { Panel {} }
+// While a panel holds a word, memory's own copy may be stale.
+pub type Panel { pub readonly layout: Layout, pub readonly words: List<Int> }
+  // Each word has an index of its own, from which a full row can be moved.
+  claim @layout.lanes <= @layout.stride
+  claim @layout.end - @layout.start <= @layout.pitch * @layout.stride
+  claim @layout.lanes == 0 or @words.size == @layout.lanes * @layout.pitch + max_length
+
+pub fn Panel.empty() -> Panel { Panel { layout: Layout {}, words: [] } }
 
 pub fn Panel.of(area: Area, memory: [Int]) -> Panel {
-  claim result.end <= memory.size
+  claim result.layout.end <= memory.size
 
   // An odd number of cache lines keeps the lanes aligned, and spreads them over the host's cache.
   positions = area.positions()
-  pitch = if positions < max_length { positions } else { positions.round_up(8) | 8 }
-  var panel = Panel {
+  pitch = if positions < max_length { positions } else { (positions + 8).round_up(16) - 8 }
+  layout = Layout {
     stride: area.stride,
     start: area.first_position * area.stride + area.first_lane,
     end: min(area.last_position * area.stride + area.last_lane + 1, memory.size),
@@ -64,19 +73,23 @@ pub fn Panel.of(area: Area, memory: [Int]) -> Panel {
     pitch,
   }
 
-  // The spare words let a full row be moved from any index.
-  var words = List.filled(panel.lanes * pitch + max_length, 0)
-  panel.each_word((index, address) => words[index] = memory[address])
-  panel.words = words
-  panel
+  var words = List.filled(layout.lanes * pitch + max_length, 0)
+  layout.each_word((index, address) => words[index] = memory[address])
+  Panel { layout, words }
 }
 
 pub fn Panel.write_to(self, edit memory: [Int]) {
-  @each_word((index, address) => memory[address] = @words[index])
+  @layout.each_word((index, address) => memory[address] = @words[index])
+}
+
+pub inline fn Panel.set_word(edit self, index: Int, word: Int) { @words[index] = word }
+
+pub inline fn Panel.store_block(edit self, row: Row, index: Int, active: u64) {
+  strided.store_block(row, edit @words, index, active)
 }
 
 // Goes a few positions at a time, so that both sides stay in the host's cache.
-inline fn Panel.each_word(self, visit: fn(Int, Int)) {
+inline fn Layout.each_word(self, visit: fn(Int, Int)) {
   positions = (@end - @start).ceil_div(@stride)
   for first in 0..positions by 64 {
     for lane in 0..@lanes {
@@ -90,8 +103,8 @@ inline fn Panel.each_word(self, visit: fn(Int, Int)) {
   }
 }
 
-// Returns where a word is in `words`, if it's here.
-pub inline fn Panel.index_of(self, address: Int) -> Int? {
+// Returns where a word is in the panel, if it's there.
+pub inline fn Layout.index_of(self, address: Int) -> Int? {
   if address < @start or address >= @end { return none }
   offset = address - @start
   position = offset / @stride
@@ -99,17 +112,17 @@ pub inline fn Panel.index_of(self, address: Int) -> Int? {
   if lane < @lanes { lane * @pitch + position } else { none }
 }
 
-// Returns where a row with the panel's stride begins, if all of it is here.
-pub inline fn Panel.index_of_row(self, base: Int, length: Length) -> Int? {
+// Returns where a row with the panel's stride begins, if all of it is there.
+pub inline fn Layout.index_of_row(self, base: Int, length: Length) -> Int? {
   index = try @index_of(base)
   if base + (length - 1) * @stride < @end { index } else { none }
 }
 
 // Whether these addresses, and all between them, are plainly outside the panel.
-pub inline fn Panel.is_clear_of(self, low: Int, high: Int) -> Bool { high < @start or low >= @end }
+pub inline fn Layout.is_clear_of(self, low: Int, high: Int) -> Bool { high < @start or low >= @end }
 
-// Returns true if a row has a word here, and perhaps if it only comes close.
-pub fn Panel.may_meet(self, base: Int, stride: Int, length: Length) -> Bool {
+// Returns true if a row has a word in the panel, and perhaps if it only comes close.
+pub fn Layout.may_meet(self, base: Int, stride: Int, length: Length) -> Bool {
   if @lanes == 0 or length == 0 { return false }
   last = i128(base) + i128(length - 1) * stride
   if max(i128(base), last) < @start or min(i128(base), last) >= @end { return false }
