@@ -1,7 +1,6 @@
 // Times a run, one stretch after another, and keeps its totals. A stretch is looked up in the
 // memo, and only goes to the timer if it isn't there.
 
-import hint
 import ./design { Design }
 import ./memo { Effect, Memo, State, no_state }
 import ./needs { Needs }
@@ -72,7 +71,6 @@ pub inline fn Clock.advance(edit self, needs: [Needs], stretch: Stretch) {
 }
 
 fn add_later(edit to: List<Timing>, timings: [Timing], cycles: Int) {
-  hint.no_inline()
   for timing in timings { to.push(later(timing, cycles)) }
 }
 
@@ -81,7 +79,6 @@ inline fn later(timing: Timing, cycles: Int) -> Timing {
 }
 
 fn Clock.work_out(edit self, needs: [Needs], stretch: Stretch) {
-  hint.no_inline()
   var before = replace(edit @state, no_state)
   if before != no_state { @timer = @memo.timer_of(before) }
 

@@ -1,7 +1,6 @@
 // The processor's division, which rounds toward zero. The host divides integers slowly and one at a
 // time, so a row is divided another way wherever that's exact.
 
-import cpu/simd512
 import ./fault { Trap }
 import ./rows { Row, has, max_length, row_of }
 
@@ -44,7 +43,6 @@ pub simd fn by_row(a: Row, b: Row, active: u64) -> Row fails Trap {
     every i in 0..max_length { not has(active, i) or result[i] == quotient(a[i], b[i]) }
   }
 
-  simd512.enable()
   refuse_zeros(active & zeros_of(b))
 
   // A quotient is rounded once, by too little to reach the next whole number.
@@ -93,7 +91,6 @@ inline fn truncated(x: F64) -> Int {
 simd fn wide_by_value(a: Row, b: Int) -> Row {
   require b != 0
 
-  simd512.enable()
   divisor = magnitude(b)
   if divisor == 1 { return row_of(i => a[i] *% b) }
 

@@ -2,8 +2,6 @@
 // the processor, so an area that keeps being used with one stride is moved into a panel. That
 // changes no timing, since banks go by the program's own addresses.
 
-import hint
-import cpu/simd512
 import ./fault { Trap }
 import ./panel { Area, Panel }
 import ./rows { Length, Row, has, max_length }
@@ -146,8 +144,6 @@ simd fn Memory.load_apart(
     has(active, element) or row[element] == (old row)[element]
   }
 
-  hint.no_inline()
-  simd512.enable()
   if @panel.layout.may_meet(base, stride, length) { @give_up_panel() }
   strided.load(edit row, @words, base, stride, active)
   @watch(base, stride, length)
@@ -158,8 +154,6 @@ simd fn Memory.store_apart(edit self, row: Row, base: Int, stride: Int, length: 
   claim fails == strided.reaches_outside(@size(), base, stride, active)
   claim @size() == (old self).size()
 
-  hint.no_inline()
-  simd512.enable()
   if @panel.layout.may_meet(base, stride, length) { @give_up_panel() }
   strided.store(row, edit @words, base, stride, active)
   @watch(base, stride, length)

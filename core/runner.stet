@@ -1,6 +1,5 @@
 // Runs a program a stretch at a time, working out first its effects and then its timings.
 
-import cpu/simd512
 import ./clock { Clock, Trace }
 import ./design { Design }
 import ./fault { Fault }
@@ -18,7 +17,6 @@ pub simd fn run(
   is_traced: Bool,
   tuning: Tuning = Tuning {},
 ) -> Trace fails Fault {
-  simd512.enable()
   var registers = Registers.of(machine)
   var clock = Clock.new(design, machine.length, is_traced, tuning)
   var memory = Memory.new(machine.memory.take(), tuning)

@@ -2,7 +2,6 @@
 // Their timings depend on the data only through its banks and lengths, so those are all that it
 // records.
 
-import hint
 import ./banks { Access }
 import ./design { Setting }
 import ./program { Instruction }
@@ -43,7 +42,6 @@ inline fn Notation.bank_of(self, address: Int) -> u64 {
   tested claim if self == Notation.new(@banks) { result == address.floor_mod(@banks) }
 
   if 0 <= address < 1 << 47 { return (@reciprocal *% u64(address)).mul_high(u64(@banks)) }
-  hint.cold_path()
   u64(address.floor_mod(@banks))
 }
 
@@ -96,10 +94,7 @@ inline fn Recorder.note(edit self, notation: Notation, width: Int, bits: u64) {
   require 0 <= width <= 16
 
   @notes = (@notes <<% width) | bits
-  if @notes > notation.most_notes {
-    hint.cold_path()
-    @stop()
-  }
+  if @notes > notation.most_notes { @stop() }
 }
 
 // Reads a stretch's notes back, in the order that they were made.
