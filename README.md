@@ -74,12 +74,23 @@ An instruction's first element enters its unit at its *start*, and its last at i
 
 A masked-off element keeps its turn in its unit and its bank. A run's `cycles` is when its last result is ready, and `bank_delay` is how much later the banks made instructions end.
 
-The simulator takes about 6 ns for a scalar instruction, 20 ns for arithmetic on a row, and 40 to 70 ns for a row's load or store, however many cycles those stand for. bench/main.stet measures that.
+## Speed
+In a loop, the simulator takes about 3 ns for a scalar instruction, and 7 to 10 ns for most instructions on a row, however many cycles those stand for. That's with AVX-512. A program whose banks or lengths never repeat takes 15 to 30 ns an instruction, and the smallest run takes 0.3 µs. bench/main.stet measures those, and bench/lesson.stet times a whole comparison of layouts.
+
+A run takes four shortcuts, none of which changes an answer or a timing.
+- It remembers how each stretch of instructions was timed, and looks that up when the stretch comes round again with the same banks and the same work in flight (core/clock.stet). That holds up to about 4 MB.
+- An area that keeps being used with one stride is copied to a *panel*, where those words lie side by side, and is written back before the run returns (core/memory.stet). A panel is about as large as its area, which may be all of the machine's memory.
+- A load, its scaling and its sum are carried out together, if every element is in play (core/chains.stet).
+- A row is divided by floats or by a reciprocal, where that's exact (core/division.stet).
+
+A trace takes 56 bytes for each instruction that runs.
 
 ## What's proved, and what's tested
 These are proved, each of one instruction:
-- An element that's masked off or beyond the length doesn't change in any vector or mask. Memory changes only at the other elements' addresses, and a vector instruction faults exactly when one of those divides by zero or reaches outside memory.
-- An instruction that faults changes nothing.
+- An element that's masked off or beyond the length doesn't change in any vector or mask, and a vector instruction faults exactly when one of the other elements divides by zero or reaches outside memory. That it's given the mask and the operands that were written is only tested.
+- An instruction that faults changes no register.
+
+These are proved of an instruction whose timing is worked out. That a remembered timing is the one that would have been worked out is only tested, and in a loop most timings are remembered.
 - No element enters a unit before the cycle recorded for that element of its registers, and no result is recorded as ready before it leaves its unit. That the right registers are looked up, and that a change of length waits, is only tested.
 - A load or a store meets no bank that's recorded as busy, its own elements don't collide, and each bank that it uses is recorded as busy for the full time. That each load and store asks the banks, with its own addresses, is only tested.
 
@@ -87,6 +98,8 @@ It's also proved that `Program.decode` ends without a panic on any bytes.
 
 The rest is only tested, by cases worked by hand and by random programs on random designs:
 - Answers and faults are compared with a plain machine that goes one element at a time.
+- That a vector instruction changes memory only at the addresses of its elements in play, and that a fault changes none of it, are tested claims. They rest on a panel keeping its words, which is compared with a plain list.
 - Starts and ends are compared with a plain clock that tries every cycle, which shows that nothing waits too long.
 - Reported timings are replayed cycle by cycle, where an element that came too early would read a stale value, and each bank's accesses are checked for collisions.
+- Random loops are run with the shortcuts taken at once, and compared with the plain machine, the plain clock and a run that remembers nothing and makes no panel. Quotients are compared with exact ones, beside multiples of the divisor.
 - The assembler, the chart, and that running never panics. Indexes into memory and counts of cycles are checked at run time.
