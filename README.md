@@ -102,4 +102,5 @@ The rest is only tested, by cases worked by hand and by random programs on rando
 - Starts and ends are compared with a plain clock that tries every cycle, which shows that nothing waits too long.
 - Reported timings are replayed cycle by cycle, where an element that came too early would read a stale value, and each bank's accesses are checked for collisions.
 - Random loops are run with the shortcuts taken at once, and compared with the plain machine, the plain clock and a run that remembers nothing and makes no panel. Quotients are compared with exact ones, beside multiples of the divisor.
+- test/lesson.sh runs bench/lesson.stet at full size, and expects the answers and cycles that the simulator gave before it had shortcuts.
 - The assembler, the chart, and that running never panics. Indexes into memory and counts of cycles are checked at run time.
