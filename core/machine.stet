@@ -62,7 +62,8 @@ pub inline fn execute(
   notation: Notation,
 ) fails Trap {
   claim if fails { identical(registers, old registers) }
-  tested claim if fails { has_words_of(memory, old memory) }
+  claim if fails { memory.has_words_of(old memory) }
+  claim memory.size() == (old memory).size()
 
   // Only an element that's in play can change a register or memory, or fault.
   claim if instruction.opcode.is_vector() {
@@ -72,9 +73,9 @@ pub inline fn execute(
     }
   }
 
-  tested claim if instruction.opcode.is_vector() {
+  claim if instruction.opcode.is_vector() {
     every address in 0..memory.size() {
-      memory.word(address) == (old memory).word(address) or any element in 0..max_length {
+      memory.at(address) == (old memory).at(address) or any element in 0..max_length {
         is_in_play(old registers, instruction, element)
           and instruction.opcode is :vstore
           and address == address_of(old registers, instruction, element)
@@ -336,11 +337,6 @@ inline fn Registers.address(self, argument: Argument, memory_size: Size) -> Int 
 
 spec fn is_in_play(registers: Registers, instruction: Instruction, element: Element) -> Bool {
   element < registers.length and has(registers.masks[instruction.mask], element)
-}
-
-spec fn has_words_of(memory: Memory, other: Memory) -> Bool {
-  memory.size() == other.size()
-    and every address in 0..memory.size() { memory.word(address) == other.word(address) }
 }
 
 spec fn is_unchanged(before: Registers, after: Registers, element: Element) -> Bool {

@@ -3,7 +3,7 @@
 // changes no timing, since banks go by the program's own addresses.
 
 import ./fault { Trap }
-import ./panel { Area, Panel }
+import ./panel { Area, Layout, Panel }
 import ./rows { Length, Row, has, max_length }
 import ./strided
 import ./tuning { Tuning }
@@ -31,9 +31,15 @@ pub type Memory {
 }
   claim @panel.layout.end <= @words.size
 
-pub fn Memory.new(take words: List<Int>, tuning: Tuning) -> Memory { Memory { words, tuning } }
+pub fn Memory.new(take words: List<Int>, tuning: Tuning) -> Memory {
+  claim result.is_list(old words)
+
+  Memory { words, tuning }
+}
 
 pub fn Memory.into_words(take self) -> List<Int> {
+  claim (old self).is_list(result)
+
   @give_up_panel()
   take @words
 }
@@ -42,14 +48,20 @@ pub inline fn Memory.size(self) -> Size { @words.size }
 
 pub inline fn Memory.word(self, address: Int) -> Int {
   require 0 <= address < @words.size
+  claim result == @at(address)
 
   if @panel.layout.index_of(address) is some(index) { @panel.words[index] } else { @words[address] }
 }
 
 pub inline fn Memory.set_word(edit self, address: Int, word: Int) {
   require 0 <= address < @words.size
+  claim @size() == (old self).size()
+  claim every other in 0..@size() {
+    @at(other) == if other == address { word } else { (old self).at(other) }
+  }
 
   if @panel.layout.index_of(address) is some(index) {
+    proof panel.has_own_index(@panel.layout, address)
     @panel.set_word(index, word)
   } else {
     @words[address] = word
@@ -67,11 +79,13 @@ pub inline fn Memory.load(
 ) fails Trap {
   proved require is_within(active, length)
   claim fails == strided.reaches_outside(@size(), base, stride, active)
-  claim @size() == (old self).size()
+  claim @has_words_of(old self)
   claim if fails { row == old row }
   claim every element in 0..max_length {
     has(active, element) or row[element] == (old row)[element]
   }
+
+  claim if succeeds { (old self).has_row(row, base, stride, active) }
 
   if stride == 1 {
     if @is_plain_block(base) {
@@ -92,11 +106,25 @@ pub inline fn Memory.store(edit self, row: Row, base: Int, stride: Int, length: 
   proved require is_within(active, length)
   claim fails == strided.reaches_outside(@size(), base, stride, active)
   claim @size() == (old self).size()
+  claim if fails { @has_words_of(old self) }
+  claim @differs_only_in_row(old self, base, stride, active)
 
   if stride == 1 {
     if @is_plain_block(base) { return strided.store_block(row, edit @words, base, active) }
   } else if stride == @panel.layout.stride
       and @panel.layout.index_of_row(base, length) is some(index) {
+    prove every address in 0..@size() {
+      element = @panel.layout.index(address) - index
+      if @panel.layout.holds(address) and 0 <= element < max_length and has(active, element) {
+        strided.reaches(address, base, stride, active)
+      }
+    } by {
+      element = @panel.layout.index(address) - index
+      panel.has_own_index(@panel.layout, address)
+      prove element < length
+      prove address == base + element * stride
+    }
+
     return @panel.store_block(row, index, active)
   }
 
@@ -109,6 +137,7 @@ pub inline fn Memory.block(self, edit stream: Stream, base: Int, stride: Int) ->
   claim if result is some(block) {
     block.size == max_length
       and not strided.reaches_outside(@size(), base, stride, rows.all_elements)
+      and every element in 0..max_length { block[element] == @at(base + element * stride) }
   }
 
   if stride == 1 {
@@ -137,12 +166,15 @@ simd fn Memory.load_apart(
   length: Length,
   active: u64,
 ) fails Trap {
+  proved require is_within(active, length)
   claim fails == strided.reaches_outside(@size(), base, stride, active)
-  claim @size() == (old self).size()
+  claim @has_words_of(old self)
   claim if fails { row == old row }
   claim every element in 0..max_length {
     has(active, element) or row[element] == (old row)[element]
   }
+
+  claim if succeeds { (old self).has_row(row, base, stride, active) }
 
   if @panel.layout.may_meet(base, stride, length) { @give_up_panel() }
   strided.load(edit row, @words, base, stride, active)
@@ -151,8 +183,11 @@ simd fn Memory.load_apart(
 
 simd fn Memory.store_apart(edit self, row: Row, base: Int, stride: Int, length: Length, active: u64)
     fails Trap {
+  proved require is_within(active, length)
   claim fails == strided.reaches_outside(@size(), base, stride, active)
   claim @size() == (old self).size()
+  claim if fails { @has_words_of(old self) }
+  claim @differs_only_in_row(old self, base, stride, active)
 
   if @panel.layout.may_meet(base, stride, length) { @give_up_panel() }
   strided.store(row, edit @words, base, stride, active)
@@ -160,7 +195,7 @@ simd fn Memory.store_apart(edit self, row: Row, base: Int, stride: Int, length: 
 }
 
 fn Memory.watch(edit self, base: Int, stride: Int, length: Length) {
-  claim @size() == (old self).size()
+  claim @has_words_of(old self)
 
   size = @words.size
   is_inside = 0 <= base < size and 1 < stride < size and base + (length - 1) * stride < size
@@ -185,10 +220,41 @@ fn Memory.watch(edit self, base: Int, stride: Int, length: Length) {
 }
 
 fn Memory.give_up_panel(edit self) {
-  claim @size() == (old self).size()
+  claim @has_words_of(old self) and @panel.layout == Layout {}
 
   @panel.write_to(edit @words)
   @panel = Panel.empty()
+}
+
+// The claims above are written in these terms.
+
+// The word that a program finds at an address.
+pub spec fn Memory.at(self, address: Int) -> Int { @panel.over(@words, address) }
+
+pub spec fn Memory.is_list(self, words: [Int]) -> Bool {
+  @size() == words.size and every address in 0..words.size { @at(address) == words[address] }
+}
+
+pub spec fn Memory.has_words_of(self, other: Memory) -> Bool {
+  @size() == other.size() and every address in 0..@size() { @at(address) == other.at(address) }
+}
+
+pub spec fn Memory.has_row(self, row: Row, base: Int, stride: Int, active: u64) -> Bool {
+  every element in 0..max_length {
+    if has(active, element) { row[element] == @at(base + element * stride) }
+  }
+}
+
+pub spec fn Memory.differs_only_in_row(
+  self,
+  other: Memory,
+  base: Int,
+  stride: Int,
+  active: u64,
+) -> Bool {
+  every address in 0..@size() {
+    @at(address) == other.at(address) or strided.reaches(address, base, stride, active)
+  }
 }
 
 pub spec fn is_within(active: u64, length: Length) -> Bool {

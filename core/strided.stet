@@ -10,6 +10,12 @@ pub inline fn load(edit row: Row, memory: [Int], base: Int, stride: Int, active:
     has(active, element) or row[element] == (old row)[element]
   }
 
+  claim if succeeds {
+    every element in 0..max_length {
+      if has(active, element) { row[element] == memory[base + element * stride] }
+    }
+  }
+
   check_addresses(memory.size, base, stride, active)
   each_active(active, element => {
     prove has(active, element)
@@ -33,6 +39,9 @@ pub inline fn store(row: Row, edit memory: [Int], base: Int, stride: Int, active
 // A block is a full row's words, side by side, which can be moved all at once.
 pub inline fn load_block(edit row: Row, memory: [Int], base: Int, active: u64) {
   require 0 <= base <= memory.size - max_length
+  claim every element in 0..max_length {
+    row[element] == if has(active, element) { memory[base + element] } else { (old row)[element] }
+  }
 
   words = memory[base..base + max_length]
   rows.merge(edit row, rows.row_of(element => words[element]), active)
@@ -40,7 +49,10 @@ pub inline fn load_block(edit row: Row, memory: [Int], base: Int, active: u64) {
 
 pub inline fn store_block(row: Row, edit memory: [Int], base: Int, active: u64) {
   require 0 <= base <= memory.size - max_length
-  claim only_active_changed(old memory, memory, base, 1, active)
+  claim every address, word in memory {
+    is_stored = base <= address < base + max_length and has(active, address - base)
+    word == if is_stored { row[address - base] } else { (old memory)[address] }
+  }
 
   edit words = memory[base..base + max_length]
   if active == rows.all_elements {
@@ -114,8 +126,10 @@ spec fn only_active_changed(
   active: u64,
 ) -> Bool {
   after.size == before.size and every address, word in after {
-    word == before[address] or any element in 0..max_length {
-      has(active, element) and address == base + element * stride
-    }
+    word == before[address] or reaches(address, base, stride, active)
   }
+}
+
+pub spec fn reaches(address: Int, base: Int, stride: Int, active: u64) -> Bool {
+  any element in 0..max_length { has(active, element) and address == base + element * stride }
 }
