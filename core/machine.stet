@@ -4,7 +4,7 @@ import ./division
 import ./fault { Trap }
 import ./format { mask_count, scalar_count, vector_count }
 import ./memory { Memory, Stream }
-import ./program { Argument, Instruction, no_scalar }
+import ./program { Argument, Instruction, no_mask, no_scalar }
 import ./rows { Element, Length, Row, has, max_length }
 import ./stretch { Notation, Recorder }
 
@@ -30,8 +30,11 @@ pub type Registers {
   streams: [Stream; vector_count] = [Stream {}; vector_count],
 }
   claim @within_length == rows.first_elements(@length)
+  claim @masks[no_mask] == rows.all_elements and @scalars[no_scalar] == 0
 
 pub inline fn Registers.of(machine: Machine) -> Registers {
+  claim result.are_those_of(machine)
+
   var registers = Registers {
     vectors: machine.vectors,
     scalars: [0; scalar_count + 1],
@@ -46,6 +49,8 @@ pub inline fn Registers.of(machine: Machine) -> Registers {
 }
 
 pub inline fn Registers.write_to(self, edit machine: Machine) {
+  claim @are_those_of(machine) and machine.memory == old machine.memory
+
   machine.vectors = @vectors
   machine.scalars.copy_from(@scalars[..scalar_count])
   machine.masks.copy_from(@masks[..mask_count])
@@ -64,6 +69,13 @@ pub inline fn execute(
   claim if fails { identical(registers, old registers) }
   claim if fails { memory.has_words_of(old memory) }
   claim memory.size() == (old memory).size()
+
+  claim recorder.rest.size <= old recorder.rest.size
+  claim recorder.rest == (old recorder.rest)[old recorder.rest.size - recorder.rest.size..]
+  claim instruction.opcode is :store | :vstore or memory.has_words_of(old memory)
+  claim instruction.opcode is :length or registers.length == old registers.length
+  claim instruction.opcode.is_vector()
+    or every element in 0..max_length { is_unchanged(old registers, registers, element) }
 
   // Only an element that's in play can change a register or memory, or fault.
   claim if instruction.opcode.is_vector() {
@@ -209,12 +221,16 @@ inline fn Registers.branch(
 }
 
 inline fn Registers.calculate(edit self, instruction: Instruction, operation: fn(Int, Int) -> Int) {
+  proved require instruction.first.scalar != no_scalar
+
   @scalars[instruction.first.scalar] =
     operation(@value(instruction.second), @value(instruction.third))
 }
 
 inline fn Registers.divide(edit self, instruction: Instruction, operation: fn(Int, Int) -> Int)
     fails Trap {
+  proved require instruction.first.scalar != no_scalar
+
   if @value(instruction.third) == 0 { fail Trap { cause: :zero_divisor } }
   @calculate(instruction, operation)
 }
@@ -335,11 +351,27 @@ inline fn Registers.address(self, argument: Argument, memory_size: Size) -> Int 
 
 // The claims above are written in these terms.
 
+pub spec fn Registers.are_those_of(self, machine: Machine) -> Bool {
+  @vectors == machine.vectors
+    and @length == machine.length
+    and (every register in 0..scalar_count { @scalars[register] == machine.scalars[register] })
+    and every register in 0..mask_count { @masks[register] == machine.masks[register] }
+}
+
+pub spec fn Machine.has_element_of(self, other: Machine, element: Element) -> Bool {
+  (every register in 0..vector_count {
+    @vectors[register][element] == other.vectors[register][element]
+  })
+    and every register in 0..mask_count {
+      has(@masks[register], element) == has(other.masks[register], element)
+    }
+}
+
 spec fn is_in_play(registers: Registers, instruction: Instruction, element: Element) -> Bool {
   element < registers.length and has(registers.masks[instruction.mask], element)
 }
 
-spec fn is_unchanged(before: Registers, after: Registers, element: Element) -> Bool {
+pub spec fn is_unchanged(before: Registers, after: Registers, element: Element) -> Bool {
   (every register in 0..vector_count {
     after.vectors[register][element] == before.vectors[register][element]
   })

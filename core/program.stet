@@ -26,6 +26,11 @@ pub data Instruction {
   second: Argument,
   third: Argument,
   begins_chain: Bool = false,
+} where not (writes_scalar(opcode) and first.scalar == no_scalar)
+
+fn writes_scalar(opcode: Opcode) -> Bool {
+  opcode is :move | :load | :length | :vsum | :mcount
+    or opcode is :add | :sub | :mul | :div | :rem | :min | :max | :band | :bor | :bxor
 }
 
 // What may be written in one place. A value is a scalar register or a number, and a row is a vector
@@ -85,12 +90,25 @@ pub fn target_of(instruction: Instruction) -> Int? {
 
 // Returns none if the operands don't suit the opcode, or a scalar instruction has a mask.
 pub fn instruction_of(statement: Statement) -> Instruction? {
+  claim if result is some(instruction) {
+    instruction.opcode == statement.opcode
+      and instruction.mask == (statement.mask else no_mask)
+      and statement.operands.size <= 3
+      and every i, operand in statement.operands {
+        [instruction.first, instruction.second, instruction.third][i] == argument_of(operand)
+      }
+  }
+
   Statement { opcode, operands, mask } = statement
   roles = roles_of(opcode)
   if operands.size != roles.size or (mask is not none and not opcode.is_vector()) { return none }
 
   var arguments = [Argument {}; 3]
   for i, operand in operands {
+    invariant every done in 0..i {
+      suits(operands[done], roles[done]) and arguments[done] == argument_of(operands[done])
+    }
+
     if not suits(operand, roles[i]) { return none }
     arguments[i] = argument_of(operand)
   }
@@ -146,4 +164,9 @@ fn argument_of(operand: Operand) -> Argument {
     :mask(register) => Argument { mask: u8(register) }
     :number(number) => Argument { number }
   }
+}
+
+// Whether any of a program's instructions has this opcode.
+pub spec fn has_opcode(program: Program, opcode: Opcode) -> Bool {
+  any instruction in program.instructions { instruction.opcode == opcode }
 }
