@@ -13,9 +13,9 @@ import ./span { Span, cycle, stays_behind }
 pub data Access { base: Int, stride: Int }
 
 pub type Banks {
-  count: Setting,
-  busy_cycles: Setting,
-  last_access: Int,
+  pub readonly count: Setting,
+  pub readonly busy_cycles: Setting,
+  pub readonly last_access: Int,
 
   // When each bank can take another access. One that's free by the cycle after last_access isn't
   // kept up to date, since nothing can come sooner than that.
@@ -32,6 +32,9 @@ pub fn Banks.new(count: Setting, busy_cycles: Setting) -> Banks {
 
 // Counts cycles from `now`, before which no access will come.
 pub fn Banks.rewind(edit self, now: Int) {
+  claim @last_access == max(old @last_access - now, -1)
+  claim every bank in 0..@count { @free_from(bank) == max((old self).free_from(bank) - now, 0) }
+
   @last_access = max(@last_access - now, -1)
   for edit time in @free_at { time = max(time - now, @last_access + 1) }
 }
@@ -66,6 +69,7 @@ pub inline fn Banks.reserve(edit self, access: Access, length: Length, earliest:
   // No bank is let off early.
   claim every bank in 0..@count { @free_from(bank) >= (old self).free_from(bank) }
   claim @count == old @count and @busy_cycles == old @busy_cycles
+  claim @last_access <= result.last
 
   if length == 0 { return earliest }
   walk = Walk {
@@ -149,6 +153,7 @@ inline fn Banks.first_clear_cycle(
 // Marks the banks that are still busy when the span ends.
 inline fn Banks.occupy(edit self, walk: Walk, length: Length, span: Span) {
   require walk.count == @count, length > 0, @last_access <= span.last
+  claim @last_access == span.last
   claim every element in 0..length {
     @free_from(walk.bank(element)) >= cycle(span.first, span.last, element, length) + @busy_cycles
   }
@@ -182,7 +187,9 @@ spec fn Banks.bank_of(self, access: Access, element: Int) -> Int {
 }
 
 // The first cycle at which a bank may be given another access.
-spec fn Banks.free_from(self, bank: Int) -> Int { max(@free_at.get(bank) else 0, @last_access + 1) }
+pub spec fn Banks.free_from(self, bank: Int) -> Int {
+  max(@free_at.get(bank) else 0, @last_access + 1)
+}
 
 spec fn Walk.bank(self, element: Int) -> Int {
   claim 0 <= result < @count

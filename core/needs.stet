@@ -17,12 +17,29 @@ pub data Needs {
   fixed_stride: Int?,    // A load's or a store's, unless it's in a register. A scalar's is 0.
   registers: [Slot; 4],  // Every register that it names, including its mask and its destination.
   destination: Destination,
-} where not (unit is :scalar and destination is :row(_))
+}
+  where not (unit is :scalar and is_vector)
+    and (unit is :scalar or not sets_length)
+    and (is_vector or registers.all(slot => not is_row(slot)))
+    and match destination {
+      :nothing => true
+      :scalar(slot) => slot == registers[0] and not is_row(slot)
+      :row(slot) => slot == registers[0] and is_row(slot)
+    }
 
 pub type Destination = nothing | scalar(Slot) | row(Slot)
 
 pub fn needs_of(statement: Statement) -> Needs {
   require statement.operands.size <= 3
+
+  // It has each register that's written in the statement, and the first is its destination.
+  claim every operand in statement.operands { result.names(slot_of(operand)) }
+  claim if statement.mask is some(mask) { result.names(slot_of(:mask(mask))) }
+  claim match result.destination {
+    :nothing => not has_destination(statement.opcode)
+    :scalar(slot) | :row(slot) =>
+      statement.operands.first() is some(first) and slot == slot_of(first)
+  }
 
   var registers: [Slot; 4] = [no_register; 4]
   for i, operand in statement.operands { registers[i] = slot_of(operand) }
@@ -55,6 +72,8 @@ fn fixed_stride_of(statement: Statement) -> Int? {
   }
 }
 
+fn is_row(slot: Slot) -> Bool { scalar_count <= slot < no_register }
+
 fn slot_of(operand: Operand) -> Slot {
   match operand {
     :scalar(register) => register
@@ -78,4 +97,13 @@ fn unit_of(opcode: Opcode) -> Unit {
     :vdiv | :vrem => :divide
     :load | :store | :vload | :vstore => :memory
   }
+}
+
+pub spec fn Needs.names(self, slot: Int) -> Bool {
+  @registers[0] == slot or @registers[1] == slot or @registers[2] == slot or @registers[3] == slot
+}
+
+// No two registers share a slot.
+pub proof fn slots_differ(a: Operand, b: Operand) {
+  claim if slot_of(a) == slot_of(b) and a is not :number(_) { a == b }
 }

@@ -12,11 +12,11 @@ const unit_count = Unit.all.size
 
 pub type Scoreboard {
   pub readonly design: Design,
-  next_start: Int = 0,  // Instructions start in order, and at most one in a cycle.
-  unit_free: [Int; unit_count] = [0; unit_count],
+  pub readonly next_start: Int = 0,  // Instructions start in order, and at most one in a cycle.
+  pub readonly unit_free: [Int; unit_count] = [0; unit_count],
   pub readonly ready: [Span; slot_count] = [Span { first: 0, last: 0 }; slot_count],
-  last_read: [Int; slot_count] = [0; slot_count],
-  vectors_done: Int = 0,
+  pub readonly last_read: [Int; slot_count] = [0; slot_count],
+  pub readonly vectors_done: Int = 0,
 }
 
 // When an instruction's elements enter its unit, and when the last of its registers is whole.
@@ -26,6 +26,15 @@ pub fn Scoreboard.new(design: Design) -> Scoreboard { Scoreboard { design } }
 
 // Makes the next start cycle 0, and any earlier cycle 0 too. Returns the cycle that it was.
 pub fn Scoreboard.rewind(edit self) -> Int {
+  claim result == old @next_start and @next_start == 0 and @design == old @design
+  claim @vectors_done == max(old @vectors_done - result, 0)
+  claim every unit, free in old @unit_free { @unit_free[unit] == max(free - result, 0) }
+  claim every slot, read_at in old @last_read { @last_read[slot] == max(read_at - result, 0) }
+  claim every slot, span in old @ready {
+    @ready[slot].first == max(span.first - result, 0)
+      and @ready[slot].last == max(span.last - result, 0)
+  }
+
   now = replace(edit @next_start, 0)
   for edit free in @unit_free { free = max(free - now, 0) }
   for edit span in @ready {

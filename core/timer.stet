@@ -1,11 +1,14 @@
 // Gives each instruction its cycles, by asking the scoreboard and then the banks.
 
+part proofs/timer
+
 import ./banks { Access, Banks }
 import ./design { Design, Unit }
 import ./needs { Needs, Slot, slot_count }
 import ./rows { Element, Length }
+import ./schedule { Event }
 import ./scoreboard { Scoreboard }
-import ./span { Span, cycle, stays_behind }
+import ./span { Span, cycle, spread_stays_behind, stays_behind }
 import ./stretch { Notation, Reader, Stretch }
 
 // When one instruction ran.
@@ -31,17 +34,19 @@ pub fn Timing.cycle_of(self, element: Element) -> Int {
 // Returns the cycle at which the instruction's last result is ready.
 pub fn Timing.finish(self) -> Int { @end + @latency }
 
-// What an instruction did that its timing depends on.
-type Outcome = done | changed_length | accessed(Access)
-
 pub type Timer {
   scoreboard: Scoreboard,
   banks: Banks,
-  length: Length,
+  pub readonly length: Length,
   pub readonly finish: Int = 0,  // When every result so far is ready.
 }
+  claim @banks.count == @scoreboard.design.banks
+  claim @banks.busy_cycles == @scoreboard.design.bank_busy_cycles
+  claim @banks.last_access < max(@scoreboard.next_start, @scoreboard.unit_free[Int(Unit.memory)])
 
 pub fn Timer.new(design: Design, length: Length) -> Timer {
+  claim result.design() == design and result.length == length
+
   Timer {
     scoreboard: Scoreboard.new(design),
     banks: Banks.new(design.banks, design.bank_busy_cycles),
@@ -52,6 +57,15 @@ pub fn Timer.new(design: Design, length: Length) -> Timer {
 // Counts cycles from the next start, and returns how far that moved them. What's already past can't
 // hold anything up, so it's forgotten, and timers that differed only in that become equal.
 pub fn Timer.rewind(edit self) -> Int {
+  claim @design() == (old self).design() and @length == old @length
+
+  // No wait that's still due is forgotten.
+  claim every past: Event {
+    if (old self).covers(past) { @covers(past.later(-result)) }
+  } by {
+    rewinding_covers(old self, self, past)
+  }
+
   now = @scoreboard.rewind()
   @banks.rewind(now)
   @finish -= now
@@ -70,29 +84,46 @@ pub inline fn Timer.time_stretch(
   var at = stretch.first
   for _ in 0..stretch.count {
     needs = all_needs[at]
-    var outcome: Outcome = :done
-    if needs.unit is :memory {
-      outcome = :accessed(reader.access(needs.fixed_stride))
-    } else if needs.sets_length {
-      length = reader.length()
-      if replace(edit @length, length) != length { outcome = :changed_length }
+    access = if needs.unit is :memory {
+      reader.access(needs.fixed_stride)
+    } else {
+      Access { base: 0, stride: 0 }
     }
 
-    timing = @time(at, needs, outcome, @length)
-    @finish = max(@finish, timing.finish())
+    timing = @time(at, needs, access, if needs.sets_length { reader.length() } else { @length })
     visit(timing)
     at = if at + 1 == stretch.first + stretch.lap { stretch.first } else { at + 1 }
   }
 }
 
-// Times an instruction that has just been carried out.
+// Times an instruction that has just been carried out, and has left the length at `vector_length`.
 inline fn Timer.time(
   edit self,
   instruction: Int,
   needs: Needs,
-  outcome: Outcome,
+  access: Access,
   vector_length: Length,
 ) -> Timing {
+  proved require needs.sets_length or vector_length == @length
+  spec event = event_of(result, needs, access.base, access.stride)
+
+  claim @design() == (old self).design() and @length == vector_length
+  claim result.instruction == instruction and result.unit == needs.unit
+  claim result.length == if needs.is_vector { vector_length } else { 1 }
+  claim (old self).books(event, self)
+
+  // It follows every instruction that's covered, and those stay covered, along with itself.
+  claim @covers(event) and event.is_sound(@design()) by {
+    booking_is_covered(old self, event, self)
+  }
+
+  claim every past: Event {
+    if (old self).covers(past) { @covers(past) and event.follows(past, @design()) }
+  } by {
+    booking_keeps_cover(old self, event, self, past)
+    booking_follows(old self, event, self, past)
+  }
+
   // No element enters before that element of each of its registers has been produced.
   claim every slot in needs.registers {
     every element in 0..result.length {
@@ -114,8 +145,9 @@ inline fn Timer.time(
 
   unit = needs.unit
   if unit is :scalar {
-    if outcome is :changed_length { @scoreboard.drain() }
+    if replace(edit @length, vector_length) != vector_length { @scoreboard.drain() }
     start = @scoreboard.book_scalar(needs)
+    @finish = max(@finish, start + 1)
     return Timing {
       instruction,
       unit,
@@ -131,16 +163,18 @@ inline fn Timer.time(
   length: Length = if needs.is_vector { vector_length } else { 1 }
   booking = @scoreboard.earliest(needs, length)
   var span = booking.span
-  if outcome is :accessed(access) { span = @banks.reserve(access, length, span) }
+  if unit is :memory { span = @banks.reserve(access, length, span) }
   prove every slot in needs.registers {
     every element in 0..length {
-      cycle(span.first, span.last, element, length) >= @produced(slot, element, length)
+      cycle(span.first, span.last, element, length) >= (old self).produced(slot, element, length)
     }
   } by {
     stays_behind(@scoreboard.ready[slot], span, 0, length)
   }
 
   @scoreboard.book(needs, span)
+  latency = @scoreboard.design.latency(unit)
+  @finish = max(@finish, span.last + latency)
 
   Timing {
     instruction,
@@ -148,7 +182,7 @@ inline fn Timer.time(
     length,
     start: span.first,
     end: span.last,
-    latency: @scoreboard.design.latency(unit),
+    latency,
     is_chained: span.first < booking.registers_ready,
     bank_delay: span.last - booking.span.last,
   }
@@ -160,4 +194,45 @@ spec fn Timing.entry(self, element: Int) -> Int { cycle(@start, @end, element, @
 
 spec fn Timer.produced(self, slot: Slot, element: Int, length: Int) -> Int {
   cycle(@scoreboard.ready[slot].first, @scoreboard.ready[slot].last, element, length)
+}
+
+pub spec fn event_of(timing: Timing, needs: Needs, base: Int, stride: Int) -> Event {
+  Timing { length, start, end, latency, .. } = timing
+  Event { needs, base, stride, length, start, end, latency }
+}
+
+pub spec fn Timer.design(self) -> Design { @scoreboard.design }
+
+// Whether this timer would hold back any instruction that has to wait for one that's past. Nothing
+// starts before `now`, so a wait that ends by then needn't be on record.
+pub spec fn Timer.covers(self, past: Event) -> Bool {
+  opaque
+
+  (board, needs) = (@scoreboard, past.needs)
+  now = board.next_start
+  has_result = match needs.destination {
+    :nothing => true
+    :row(slot) if @design().chaining => past.start + past.latency
+        <= max(now, board.ready[slot].first)
+      and past.finish() <= max(now, board.ready[slot].last)
+    :row(slot) | :scalar(slot) => past.finish() <= max(now, board.ready[slot].first)
+  }
+
+  // Vector work that's still in flight has the present length.
+  has_rows = past.finish() <= max(now, board.vectors_done)
+    and (past.length == @length or past.finish() <= now)
+    and every slot in needs.registers { past.end <= max(now, board.last_read[slot]) }
+
+  has_banks = every element in 0..past.length {
+    past.entry(element) + @banks.busy_cycles
+      <= max(now, @banks.free_from(past.bank(element, @design())))
+  }
+
+  past.start < now
+    and past.start <= past.end < past.finish() <= @finish
+    and past.end
+      < if needs.unit is :scalar { now } else { max(now, board.unit_free[Int(needs.unit)]) }
+    and has_result
+    and (has_rows or not needs.is_vector)
+    and (has_banks or needs.unit is not :memory)
 }

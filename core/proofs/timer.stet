@@ -1,0 +1,126 @@
+// Why a timer that covers all that's past only gives timings that follow it.
+
+part of timer
+
+// What timing one instruction does, from this timer to the one `after` it.
+spec fn Timer.books(self, event: Event, after: Timer) -> Bool {
+  @waits(event, after.length) and @records(event, after) and @takes_banks(event, after)
+}
+
+spec fn Timer.waits(self, event: Event, new_length: Int) -> Bool {
+  (board, needs) = (@scoreboard, event.needs)
+  event.start >= board.next_start
+    and event.end - event.start >= max(event.length - 1, 0)
+    and event.latency == @design().latency(needs.unit)
+    and if needs.unit is :scalar {
+      event.end == event.start
+    } else {
+      event.start >= board.unit_free[Int(needs.unit)]
+    }
+    and (new_length == @length or event.start >= board.vectors_done)
+    and (not needs.is_vector or event.length == @length == new_length)
+    and (every slot in needs.registers {
+      event.start >= board.ready[slot].first and event.end >= board.ready[slot].last
+    })
+    and (needs.destination is not :row(_) or event.end >= board.last_read[needs.registers[0]])
+}
+
+spec fn Timer.records(self, event: Event, after: Timer) -> Bool {
+  (was, board, needs) = (@scoreboard, after.scoreboard, event.needs)
+  is_chained = needs.destination is :row(_) and @design().chaining
+  first_ready = if is_chained { event.start + event.latency } else { event.finish() }
+  board.design == was.design
+    and board.next_start == event.start + 1
+    and after.finish == max(@finish, event.finish())
+    and board.vectors_done >= was.vectors_done
+    and (not needs.is_vector or board.vectors_done >= event.finish())
+    and (every unit, free in was.unit_free { board.unit_free[unit] >= free })
+    and (needs.unit is :scalar or board.unit_free[Int(needs.unit)] > event.end)
+    and (every slot, read_at in was.last_read { board.last_read[slot] >= read_at })
+    and (not needs.is_vector
+      or every slot in needs.registers { board.last_read[slot] >= event.end })
+    and every slot, span in board.ready {
+      if needs.destination is not :nothing and slot == needs.registers[0] {
+        span.first == first_ready and span.last == event.finish()
+      } else {
+        span == was.ready[slot]
+      }
+    }
+}
+
+spec fn Timer.takes_banks(self, event: Event, after: Timer) -> Bool {
+  design = @design()
+  (every bank in 0..design.banks { after.banks.free_from(bank) >= @banks.free_from(bank) })
+    and (event.needs.unit is not :memory or every element in 0..event.length {
+      bank = event.bank(element, design)
+      @banks.free_from(bank) <= event.entry(element)
+        and after.banks.free_from(bank) >= event.entry(element) + design.bank_busy_cycles
+        and every earlier in 0..element { event.leaves_bank_free(earlier, event, element, design) }
+    })
+}
+
+proof fn booking_is_covered(before: Timer, event: Event, after: Timer) {
+  require before.books(event, after)
+  claim after.covers(event) and event.is_sound(before.design())
+}
+
+proof fn booking_keeps_cover(before: Timer, event: Event, after: Timer, past: Event) {
+  require before.books(event, after), before.covers(past)
+  claim after.covers(past)
+}
+
+proof fn booking_follows(before: Timer, event: Event, after: Timer, past: Event) {
+  require before.books(event, after), before.covers(past)
+  claim event.follows(past, before.design())
+
+  prove event.waits_for_result(past, before.design()) by { keeps_behind(past, event, past.latency) }
+  prove event.waits_for_reader(past) by { keeps_behind(past, event, 0) }
+  prove event.waits_for_banks(past, before.design()) by { stays_in_span(event) }
+}
+
+// Comparing two ends is enough at the same length. At another, the leader has to be over.
+proof fn keeps_behind(leader: Event, follower: Event, gap: Int) {
+  require leader.start <= leader.end, follower.start <= follower.end
+
+  spec is_behind = follower.start >= leader.start + gap and follower.end >= leader.end + gap
+  claim if (is_behind and follower.length == leader.length) or follower.start >= leader.end + gap {
+    every element in 0..min(follower.length, leader.length) {
+      follower.entry(element) >= leader.entry(element) + gap
+    }
+  } by {
+    stays_in_span(leader)
+    stays_in_span(follower)
+    if is_behind {
+      spread_stays_behind(
+        leader.end - leader.start,
+        follower.end - follower.start,
+        follower.start - leader.start - gap,
+        leader.length,
+      )
+    }
+  }
+}
+
+proof fn stays_in_span(event: Event) {
+  require event.start <= event.end
+  claim every element in 0..event.length { event.start <= event.entry(element) <= event.end }
+}
+
+proof fn rewinding_covers(before: Timer, after: Timer, past: Event) {
+  spec (was, board, now) = (before.scoreboard, after.scoreboard, before.scoreboard.next_start)
+
+  require before.covers(past), board.design == was.design, after.length == before.length
+  require board.next_start == 0, after.finish == before.finish - now
+  require board.vectors_done >= was.vectors_done - now
+  require every unit, free in was.unit_free { board.unit_free[unit] >= free - now }
+  require every slot, read_at in was.last_read { board.last_read[slot] >= read_at - now }
+  require every slot, span in was.ready {
+    board.ready[slot].first >= span.first - now and board.ready[slot].last >= span.last - now
+  }
+
+  require every bank in 0..was.design.banks {
+    after.banks.free_from(bank) >= before.banks.free_from(bank) - now
+  }
+
+  claim after.covers(past.later(-now))
+}
