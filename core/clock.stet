@@ -6,7 +6,7 @@ import ./memo { Effect, Memo, State, no_state }
 import ./needs { Needs }
 import ./rows { Length }
 import ./stretch { Notation, Stretch }
-import ./timer { Timer, Timing }
+import ./timer { Timed, Timer, Timing }
 import ./tuning { Tuning }
 
 // The totals for a run, which begins at cycle 0 with every unit idle.
@@ -82,13 +82,9 @@ fn Clock.work_out(edit self, needs: [Needs], stretch: Stretch) {
   var before = replace(edit @state, no_state)
   if before != no_state { @timer = @memo.timer_of(before) }
 
-  var chained = 0, bank_delay = 0
-  @timer.time_stretch(needs, stretch, @notation, timing => {
-    chained += Int(timing.is_chained)
-    bank_delay += timing.bank_delay
-    if @is_traced { @timings.push(later(timing, @origin)) }
-  })
-
+  timed = @timer.time_stretch(needs, stretch, @notation, @is_traced)
+  add_later(edit @timings, timed.timings, @origin)
+  Timed { chained, bank_delay, .. } = timed
   @missed += stretch.count
   @chained += chained
   @bank_delay += bank_delay
@@ -105,7 +101,7 @@ fn Clock.work_out(edit self, needs: [Needs], stretch: Stretch) {
   if before != no_state {
     first_timing = @memo.timings.size
     @memo.add(before, stretch, Effect { next: @state, cycles, chained, bank_delay, first_timing })
-    add_later(edit @memo.timings, @timings.last_items(stretch.count), -@origin)
+    @memo.timings.extend(timed.timings)
   }
 
   @origin += cycles

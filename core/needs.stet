@@ -107,3 +107,19 @@ pub spec fn Needs.names(self, slot: Int) -> Bool {
 pub proof fn slots_differ(a: Operand, b: Operand) {
   claim if slot_of(a) == slot_of(b) and a is not :number(_) { a == b }
 }
+
+// The needs of one of a program's instructions. Outside the program, there are none.
+pub spec fn needs_at(all_needs: [Needs], at: Int) -> Needs {
+  opaque
+
+  claim if 0 <= at < all_needs.size { result == all_needs[at] }
+
+  all_needs.get(at) else Needs {
+    unit: :scalar,
+    is_vector: false,
+    sets_length: false,
+    fixed_stride: none,
+    registers: [no_register; 4],
+    destination: :nothing,
+  }
+}

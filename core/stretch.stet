@@ -4,6 +4,7 @@
 
 import ./banks { Access }
 import ./design { Setting }
+import ./needs { Needs, needs_at }
 import ./program { Instruction }
 import ./rows { Length, max_length }
 
@@ -20,8 +21,8 @@ const length_bits = max_length.bit_width()
 
 // How banks are noted, for one number of banks.
 pub type Notation {
-  banks: Setting,
-  bank_bits: Int where 0 <= it <= 16,
+  pub readonly banks: Setting,
+  pub readonly bank_bits: Int where 0 <= it <= 16,
   reciprocal: u64,  // 2^64 / banks, rounded up and wrapped.
   most_notes: u64,  // Any more, and the next instruction's might not fit.
 }
@@ -98,7 +99,7 @@ inline fn Recorder.note(edit self, notation: Notation, width: Int, bits: u64) {
 }
 
 // Reads a stretch's notes back, in the order that they were made.
-pub type Reader { notes: u64, unread: Int, bank_bits: Int }
+pub type Reader { pub readonly notes: u64, pub readonly unread: Int, pub readonly bank_bits: Int }
 
 pub inline fn Reader.new(stretch: Stretch, notation: Notation) -> Reader {
   Reader {
@@ -117,6 +118,83 @@ pub inline fn Reader.access(edit self, fixed_stride: Int?) -> Access {
 pub inline fn Reader.length(edit self) -> Length { @next(length_bits) }
 
 inline fn Reader.next(edit self, width: Int) -> Int {
+  require 0 <= width <= 16
+  claim @unread == old @unread - width and result == bits_at(@notes, @unread, width)
+
   @unread -= width
   Int((@notes >> @unread) & ((u64(1) << width) - 1))
+}
+
+// The claims about timings are written in these terms.
+
+// What one instruction's timing depends on.
+pub spec data Step {
+  at: Int,  // Its number in the program.
+  needs: Needs,
+  base: Int,  // These two are 0 unless it's a load or a store.
+  stride: Int,
+  length: Int,  // The length that it leaves.
+  noted: Int,   // How many bits its stretch has noted, including its own.
+}
+
+// The steps that a stretch spells, if it begins at this length.
+pub spec fn Stretch.steps(self, all_needs: [Needs], notation: Notation, length: Int) -> [Step] {
+  opaque
+
+  claim result.size == @count
+  claim every n, step in result { step == @step(all_needs, notation, length, n) }
+
+  range_list(0, @count).map(n => @step(all_needs, notation, length, n))
+}
+
+// Step -1 stands for what came before the stretch.
+pub spec fn Stretch.step(
+  self,
+  all_needs: [Needs],
+  notation: Notation,
+  length: Int,
+  n: Int,
+) -> Step {
+  decreases max(n + 1, 0)
+
+  if n < 0 { return step_before(@first, length) }
+  last = @step(all_needs, notation, length, n - 1)
+  at = @after(last.at)
+  read_step(@notes, notation, last, at, needs_at(all_needs, at))
+}
+
+pub spec fn step_before(first: Int, length: Int) -> Step {
+  Step { at: first - 1, needs: needs_at([], 0), base: 0, stride: 0, length, noted: 0 }
+}
+
+pub spec fn Stretch.after(self, at: Int) -> Int {
+  if at + 1 == @first + @lap { @first } else { at + 1 }
+}
+
+pub spec fn read_step(notes: u64, notation: Notation, last: Step, at: Int, needs: Needs) -> Step {
+  (from, width) = (last.noted, notation.bank_bits)
+  plain = Step { at, needs, base: 0, stride: 0, length: last.length, noted: from }
+  if needs.sets_length {
+    return Step { ..plain, length: note_at(notes, from, length_bits), noted: from + length_bits }
+  }
+
+  if needs.unit is not :memory { return plain }
+  base = note_at(notes, from, width)
+  if needs.fixed_stride is some(stride) {
+    return Step { ..plain, base, stride, noted: from + width }
+  }
+
+  Step { ..plain, base, stride: note_at(notes, from + width, width), noted: from + 2 * width }
+}
+
+// The note of this width that comes after `from` bits of others.
+spec fn note_at(notes: u64, from: Int, width: Int) -> Int {
+  bits_at(notes, notes.bit_width() - 1 - from - width, width)
+}
+
+spec fn bits_at(notes: u64, lowest: Int, width: Int) -> Int {
+  opaque
+
+  if not (0 <= lowest < 64 and 0 <= width <= 16) { return 0 }
+  Int((notes >> lowest) & ((u64(1) << width) - 1))
 }

@@ -9,7 +9,7 @@ import ./rows { Element, Length }
 import ./schedule { Event }
 import ./scoreboard { Scoreboard }
 import ./span { Span, cycle, spread_stays_behind, stays_behind }
-import ./stretch { Notation, Reader, Stretch }
+import ./stretch { Notation, Reader, Step, Stretch }
 
 // When one instruction ran.
 pub data Timing {
@@ -72,17 +72,38 @@ pub fn Timer.rewind(edit self) -> Int {
   now
 }
 
+// A stretch's totals, and its timings if the run is traced.
+pub data Timed { chained: Int = 0, bank_delay: Int = 0, timings: List<Timing> = [] }
+
 // Times each instruction of a stretch. `all_needs` has those of the whole program.
 pub inline fn Timer.time_stretch(
   edit self,
   all_needs: [Needs],
   stretch: Stretch,
   notation: Notation,
-  visit: fn(Timing),
-) {
-  var reader = Reader.new(stretch, notation)
+  is_traced: Bool,
+) -> Timed {
+  spec steps = stretch.steps(all_needs, notation, old @length)
+
+  require stretch.lap > 0
+  claim @design() == (old self).design()
+  claim @length == stretch.step(all_needs, notation, old @length, stretch.count - 1).length
+  claim result.timings.size == if is_traced { Int(stretch.count) } else { 0 }
+  claim if is_traced { (old self).leads_to(self, steps, result.timings, 0) }
+
+  var reader = Reader.new(stretch, notation), timed = Timed {}
+  if is_traced { timed.timings.reserve(stretch.count) }
   var at = stretch.first
-  for _ in 0..stretch.count {
+  for n in 0..Int(stretch.count) {
+    spec last = stretch.step(all_needs, notation, old @length, n - 1)
+
+    invariant at == stretch.after(last.at) and @length == last.length
+    invariant reader.unread == stretch.notes.bit_width() - 1 - last.noted
+    invariant reader.notes == stretch.notes and reader.bank_bits == notation.bank_bits
+    invariant @design() == (old self).design()
+    invariant timed.timings.size == if is_traced { n } else { 0 }
+    invariant if is_traced { (old self).leads_to(self, steps[..n], timed.timings, 0) }
+
     needs = all_needs[at]
     access = if needs.unit is :memory {
       reader.access(needs.fixed_stride)
@@ -90,10 +111,29 @@ pub inline fn Timer.time_stretch(
       Access { base: 0, stride: 0 }
     }
 
+    spec before = self
     timing = @time(at, needs, access, if needs.sets_length { reader.length() } else { @length })
-    visit(timing)
+    prove steps[n] == Step {
+      at,
+      needs,
+      base: access.base,
+      stride: access.stride,
+      length: @length,
+      noted: stretch.notes.bit_width() - 1 - reader.unread,
+    }
+
+    timed.chained += Int(timing.is_chained)
+    timed.bank_delay += timing.bank_delay
+    if is_traced {
+      proof one_more(old self, before, self, steps[..n], timed.timings, steps[n], timing)
+      timed.timings.push(timing)
+      prove steps[..n + 1] == steps[..n] + [steps[n]]
+    }
+
     at = if at + 1 == stretch.first + stretch.lap { stretch.first } else { at + 1 }
   }
+
+  timed
 }
 
 // Times an instruction that has just been carried out, and has left the length at `vector_length`.
@@ -235,4 +275,49 @@ pub spec fn Timer.covers(self, past: Event) -> Bool {
     and has_result
     and (has_rows or not needs.is_vector)
     and (has_banks or needs.unit is not :memory)
+}
+
+pub spec fn step_event(step: Step, timing: Timing) -> Event {
+  event_of(timing, step.needs, step.base, step.stride)
+}
+
+pub spec fn is_timing_of(timing: Timing, step: Step) -> Bool {
+  timing.instruction == step.at
+    and timing.unit == step.needs.unit
+    and timing.length == if step.needs.is_vector { step.length } else { 1 }
+}
+
+// Each step has a timing, which follows those of all the steps before it.
+pub spec fn is_safe(steps: [Step], timings: [Timing], design: Design) -> Bool {
+  steps.size == timings.size and every n in 0..steps.size {
+    event = step_event(steps[n], timings[n])
+    is_timing_of(timings[n], steps[n]) and event.is_sound(design) and every earlier in 0..n {
+      event.follows(step_event(steps[earlier], timings[earlier]), design)
+    }
+  }
+}
+
+// The timer's cycle 0 is the timings' `origin`.
+pub spec fn Timer.covers_all(self, steps: [Step], timings: [Timing], origin: Int) -> Bool {
+  steps.size == timings.size
+    and every n in 0..steps.size { @covers(step_event(steps[n], timings[n]).later(-origin)) }
+}
+
+// These timings can safely come after whatever this timer covers, and `after` covers both. Its
+// cycle 0 is this one's `origin`.
+pub spec fn Timer.leads_to(
+  self,
+  after: Timer,
+  steps: [Step],
+  timings: [Timing],
+  origin: Int,
+) -> Bool {
+  is_safe(steps, timings, @design())
+    and after.covers_all(steps, timings, origin)
+    and every past: Event {
+      if @covers(past) {
+        after.covers(past.later(-origin))
+          and every n in 0..steps.size { step_event(steps[n], timings[n]).follows(past, @design()) }
+      }
+    }
 }

@@ -124,3 +124,23 @@ proof fn rewinding_covers(before: Timer, after: Timer, past: Event) {
 
   claim after.covers(past.later(-now))
 }
+
+proof fn one_more(
+  first: Timer,
+  before: Timer,
+  after: Timer,
+  steps: [Step],
+  timings: [Timing],
+  step: Step,
+  timing: Timing,
+) {
+  spec event = step_event(step, timing)
+
+  require first.leads_to(before, steps, timings, 0), is_timing_of(timing, step)
+  require after.covers(event), event.is_sound(first.design())
+  require every past: Event {
+    if before.covers(past) { after.covers(past) and event.follows(past, first.design()) }
+  }
+
+  claim first.leads_to(after, steps + [step], timings + [timing], 0)
+}
