@@ -1,12 +1,15 @@
 // Times a run, one stretch after another, and keeps its totals. A stretch is looked up in the
 // memo, and only goes to the timer if it isn't there.
 
+part proofs/clock
+
 import ./design { Design }
-import ./memo { Effect, Memo, State, no_state }
+import ./memo { Effect, Entry, Memo, State, no_state }
 import ./needs { Needs }
 import ./rows { Length }
-import ./stretch { Notation, Stretch }
-import ./timer { Timed, Timer, Timing }
+import ./schedule { Event }
+import ./stretch { Notation, Step, Stretch }
+import ./timer { Timed, Timer, Timing, is_safe, step_event }
 import ./tuning { Tuning }
 
 // The totals for a run, which begins at cycle 0 with every unit idle.
@@ -28,7 +31,7 @@ pub type Clock {
   pub readonly instructions: Int = 0,
   chained: Int = 0,
   bank_delay: Int = 0,
-  is_traced: Bool,
+  pub readonly is_traced: Bool,
   timings: List<Timing> = [],
 
   // The run is at `state`, or at `timer` if that's no_state. Their cycle 0 is the run's `origin`.
@@ -42,10 +45,36 @@ pub type Clock {
   price: Int,       // The instructions that pay for remembering one stretch.
   spent: Int = 0,   // Those that have paid already.
   missed: Int = 0,  // Those that weren't in the memo.
-}
 
-pub fn Clock.new(design: Design, length: Length, is_traced: Bool, tuning: Tuning) -> Clock {
+  pub readonly design: ProofOnly<Design>,
+  pub readonly all_needs: ProofOnly<List<Needs>>,
+  pub readonly steps: ProofOnly<List<Step>> = proof_only([]),  // All that it has timed.
+}
+  claim @state == no_state or @state < @memo.timers().size
+  claim @now().design() == @design
+
+  // What's remembered is just what would be worked out.
+  claim is_true(@memo, @all_needs, @notation, @is_traced)
+
+  // The timings so far are safe, and the timer keeps every wait that they leave.
+  claim if @is_traced {
+    is_safe(@steps, @timings, @design) and @now().covers_all(@steps, @timings, @origin)
+  }
+
+pub fn Clock.new(
+  all_needs: ProofOnly<List<Needs>>,
+  design: Design,
+  length: Length,
+  is_traced: Bool,
+  tuning: Tuning,
+) -> Clock {
+  claim result.all_needs == all_needs and result.design == design and result.is_traced == is_traced
+  claim result.steps.is_empty() and result.now().length == length and result.instructions == 0
+  claim result.notation == Notation.new(design.banks)
+
   Clock {
+    design: proof_only(design),
+    all_needs,
     notation: Notation.new(design.banks),
     is_traced,
     timer: Timer.new(design, length),
@@ -58,12 +87,23 @@ pub fn Clock.new(design: Design, length: Length, is_traced: Bool, tuning: Tuning
 
 // Times a stretch that has just run. `needs` has those of the whole program.
 pub inline fn Clock.advance(edit self, needs: [Needs], stretch: Stretch) {
+  proved require needs == @all_needs and stretch.lap > 0
+  claim @has_timed(old self, stretch) and @instructions == old @instructions + stretch.count
+
   @instructions += stretch.count
   effect = @memo.find(@state, stretch) else return @work_out(needs, stretch)
+  spec (before, after) = (@now(), @memo.timers().get(effect.next) else @timer)
+  spec steps = stretch.steps(needs, @notation, before.length)
+  prove is_effect(@memo, @state, stretch, effect, needs, @notation, @is_traced)
+  proof effect_leads_on(@memo, @state, stretch, effect, needs, @notation, @is_traced)
   if @is_traced {
-    add_later(edit @timings, @memo.timings[effect.first_timing..][..stretch.count], @origin)
+    timings = @memo.timings[effect.first_timing..][..stretch.count]
+    spec earlier = @timings
+    add_later(edit @timings, timings, @origin)
+    proof goes_on(before, after, @steps, earlier, steps, timings, @timings, @origin, effect.cycles)
   }
 
+  @steps = proof_only(@steps + steps)
   @state = effect.next
   @origin += effect.cycles
   @chained += effect.chained
@@ -71,7 +111,13 @@ pub inline fn Clock.advance(edit self, needs: [Needs], stretch: Stretch) {
 }
 
 fn add_later(edit to: List<Timing>, timings: [Timing], cycles: Int) {
-  for timing in timings { to.push(later(timing, cycles)) }
+  claim is_added(old to, timings, cycles, to)
+
+  for n, timing in timings {
+    invariant is_added(old to, timings[..n], cycles, to)
+
+    to.push(later(timing, cycles))
+  }
 }
 
 inline fn later(timing: Timing, cycles: Int) -> Timing {
@@ -79,11 +125,22 @@ inline fn later(timing: Timing, cycles: Int) -> Timing {
 }
 
 fn Clock.work_out(edit self, needs: [Needs], stretch: Stretch) {
+  proved require needs == @all_needs and stretch.lap > 0
+  claim @has_timed(old self, stretch) and @instructions == old @instructions
+
   var before = replace(edit @state, no_state)
   if before != no_state { @timer = @memo.timer_of(before) }
 
+  spec (first_timer, earlier) = (@timer, @timings)
+  spec steps = stretch.steps(needs, @notation, @timer.length)
   timed = @timer.time_stretch(needs, stretch, @notation, @is_traced)
+  prove timing_of(first_timer, needs, stretch, @notation, @is_traced) == (@timer, timed)
   add_later(edit @timings, timed.timings, @origin)
+  if @is_traced {
+    proof goes_on(first_timer, @timer, @steps, earlier, steps, timed.timings, @timings, @origin, 0)
+  }
+
+  @steps = proof_only(@steps + steps)
   Timed { chained, bank_delay, .. } = timed
   @missed += stretch.count
   @chained += chained
@@ -96,18 +153,30 @@ fn Clock.work_out(edit self, needs: [Needs], stretch: Stretch) {
     if @missed > @instructions / 2 { @price *= 2 }  // This program seldom repeats itself.
   }
 
+  spec (last_timer, old_memo) = (@timer, @memo)
   cycles = @timer.rewind()
-  @state = @memo.state_of(@timer)
-  if before != no_state {
-    first_timing = @memo.timings.size
-    @memo.add(before, stretch, Effect { next: @state, cycles, chained, bank_delay, first_timing })
-    @memo.timings.extend(timed.timings)
+  prove rewinding_of(last_timer) == (@timer, cycles)
+  proof if @is_traced {
+    stays_covered(last_timer, @timer, @steps, @timings, @origin, cycles)
   }
 
+  @state = @memo.state_of(@timer)
+  if before != no_state {
+    effect = Effect { next: @state, cycles, chained, bank_delay, first_timing: @memo.timings.size }
+    @memo.add(before, stretch, effect, timed.timings)
+    prove is_effect(@memo, before, stretch, effect, needs, @notation, @is_traced)
+  }
+
+  proof stays_true(old_memo, @memo, needs, @notation, @is_traced)
   @origin += cycles
 }
 
 pub fn Clock.into_trace(take self) -> Trace {
+  claim if old @is_traced {
+    is_safe(old @steps, result.timings, old @design)
+      and every timing in result.timings { timing.end + timing.latency <= result.report.cycles }
+  }
+
   finish = if @state == no_state { @timer.finish } else { @memo.timer_of(@state).finish }
   report = Report {
     cycles: @origin + finish,
@@ -117,4 +186,127 @@ pub fn Clock.into_trace(take self) -> Trace {
   }
 
   Trace { report, timings: take @timings }
+}
+
+// The claims above are written in these terms.
+
+// The timer that the run is at.
+pub spec fn Clock.now(self) -> Timer {
+  if @state == no_state { @timer } else { @memo.timers().get(@state) else @timer }
+}
+
+// What timing a stretch does to a timer, and what rewinding does. These call the real code, and are
+// none only if that doesn't return.
+fn timing_of(
+  take timer: Timer,
+  needs: [Needs],
+  stretch: Stretch,
+  notation: Notation,
+  is_traced: Bool,
+) -> (Timer, Timed)? {
+  claim if result is some((after, timed)) {
+    after.design() == (old timer).design()
+      and after.length
+        == stretch.step(needs, notation, (old timer).length, stretch.count - 1).length
+      and timed.timings.size == if is_traced { Int(stretch.count) } else { 0 }
+      and (not is_traced
+        or (old timer).leads_to(
+          after,
+          stretch.steps(needs, notation, (old timer).length),
+          timed.timings,
+          0,
+        ))
+  }
+
+  if stretch.lap == 0 { return none }
+  timed = timer.time_stretch(needs, stretch, notation, is_traced)
+  (timer, timed)
+}
+
+fn rewinding_of(take timer: Timer) -> (Timer, Int)? {
+  claim if result is some((after, cycles)) {
+    after.design() == (old timer).design()
+      and after.length == (old timer).length
+      and is_rewound(old timer, after, cycles)
+  }
+
+  cycles = timer.rewind()
+  (timer, cycles)
+}
+
+spec fn is_true(memo: Memo, needs: [Needs], notation: Notation, is_traced: Bool) -> Bool {
+  every entry in memo.entries {
+    is_effect(
+      memo,
+      entry.key.state(),
+      entry.key.stretch(),
+      entry.effect,
+      needs,
+      notation,
+      is_traced,
+    )
+  }
+}
+
+// Whether an effect, and its timings in the memo, are what the timer of that state works out.
+spec fn is_effect(
+  memo: Memo,
+  state: State,
+  stretch: Stretch,
+  effect: Effect,
+  needs: [Needs],
+  notation: Notation,
+  is_traced: Bool,
+) -> Bool {
+  opaque
+
+  if needs.size > Size.max_items() { return false }
+  before = memo.timers().get(state) else return false
+  (after, timed) = timing_of(before, needs, stretch, notation, is_traced) else return false
+  (rewound, cycles) = rewinding_of(after) else return false
+  end = effect.first_timing + timed.timings.size
+  effect.next != no_state
+    and memo.timers().get(effect.next) == rewound
+    and effect.cycles == cycles
+    and effect.chained == timed.chained
+    and effect.bank_delay == timed.bank_delay
+    and end <= memo.timings.size
+    and memo.timings[effect.first_timing..end] == timed.timings
+}
+
+// Whether this is the clock `before`, once a stretch has been worked out, and perhaps rewound
+// after.
+pub spec fn Clock.has_timed(self, before: Clock, stretch: Stretch) -> Bool {
+  (needs, length) = (before.all_needs, before.now().length)
+  if needs.size > Size.max_items() { return false }
+  (after, timed) = timing_of(before.now(), needs, stretch, @notation, @is_traced) else return false
+  cycles = @origin - before.origin
+  was_rewound =
+    rewinding_of(after) is some((rewound, moved)) and rewound == @now() and moved == cycles
+  @all_needs == needs
+    and @design == before.design
+    and @notation == before.notation
+    and @is_traced == before.is_traced
+    and @steps == before.steps + stretch.steps(needs, @notation, length)
+    and @now().length == stretch.step(needs, @notation, length, stretch.count - 1).length
+    and is_added(before.timings, timed.timings, before.origin, @timings)
+    and @chained == before.chained + timed.chained
+    and @bank_delay == before.bank_delay + timed.bank_delay
+    and (was_rewound or (@now() == after and cycles == 0))
+}
+
+spec fn is_added(earlier: [Timing], timings: [Timing], cycles: Int, all: [Timing]) -> Bool {
+  all.size == earlier.size + timings.size and every n, timing in all {
+    if n < earlier.size {
+      timing == earlier[n]
+    } else {
+      is_later(timings[n - earlier.size], cycles, timing)
+    }
+  }
+}
+
+spec fn is_later(timing: Timing, cycles: Int, moved: Timing) -> Bool {
+  moved.start == timing.start + cycles
+    and moved.end == timing.end + cycles
+    and moved == Timing { ..timing, start: moved.start, end: moved.end }
 }

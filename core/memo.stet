@@ -18,13 +18,13 @@ pub data Effect {
   first_timing: Size,  // Where its timings are in the memo, if the run is traced.
 }
 
-type Key { first: Size, notes: u64, others: u32 }
-type Entry { key: Key, effect: Effect }
+pub type Key { first: Size, notes: u64, others: u32 }
+pub data Entry { key: Key, effect: Effect }
 
 pub type Memo {
   states: Map<Timer, Bool> = Map(),
-  entries: List<Entry> = [],
-  pub timings: List<Timing> = [],
+  pub readonly entries: List<Entry> = [],
+  pub readonly timings: List<Timing> = [],
 
   // A hash table of positions in `entries`, which is at most a quarter full. It's written out here
   // because a lookup has to cost less than a few instructions do.
@@ -33,9 +33,15 @@ pub type Memo {
 
 const empty_slot = u16.max_value()
 
-pub fn Memo.new() -> Memo { Memo {} }
+pub fn Memo.new() -> Memo {
+  claim result.entries.is_empty() and result.timers().is_empty() and result.timings.is_empty()
+
+  Memo {}
+}
 
 inline fn key_of(state: State, stretch: Stretch) -> Key {
+  claim result.state() == state and result.stretch() == stretch
+
   others = u32(stretch.lap) << 24 | u32(stretch.count) << 16 | state
   Key { first: stretch.first, notes: stretch.notes, others }
 }
@@ -51,6 +57,12 @@ inline fn Memo.slot_after(self, slot: Int) -> Int {
 }
 
 pub inline fn Memo.find(self, state: State, stretch: Stretch) -> read Effect? {
+  claim if result is some(effect) {
+    state != no_state and any entry in @entries {
+      entry.key.state() == state and entry.key.stretch() == stretch and entry.effect == effect
+    }
+  }
+
   if state == no_state { return none }
   key = key_of(state, stretch)
   var slot = @first_slot(key)
@@ -62,9 +74,16 @@ pub inline fn Memo.find(self, state: State, stretch: Stretch) -> read Effect? {
   none
 }
 
-pub fn Memo.add(edit self, state: State, stretch: Stretch, effect: Effect) {
+pub fn Memo.add(edit self, state: State, stretch: Stretch, effect: Effect, timings: [Timing]) {
   require @entries.size < empty_slot
+  claim @entries.size == old @entries.size + 1 and @entries[..old @entries.size] == old @entries
+  claim @entries.last() is some(Entry { key, effect: added })
+    and key.state() == state
+    and key.stretch() == stretch
+    and added == effect
+  claim @timings == old @timings + timings and @timers() == (old self).timers()
 
+  @timings.extend(timings)
   @entries.push(Entry { key: key_of(state, stretch), effect })
   if @entries.size * 4 <= @slots.size {
     @file(@entries.size - 1)
@@ -83,13 +102,37 @@ fn Memo.file(edit self, position: Int) {
 
 pub fn Memo.state_of(edit self, timer: Timer) -> State {
   require @states.size < no_state
+  claim result != no_state and @timers().get(result) == timer
+  claim (old self).timers().is_prefix_of(@timers())
+    and @timers().size <= (old self).timers().size + 1
+  claim @entries == old @entries and @timings == old @timings
 
   State(@states.position_or_insert(timer, true))
 }
 
-pub fn Memo.timer_of(self, state: State) -> read Timer { @states.key_at(state) }
+pub fn Memo.timer_of(self, state: State) -> read Timer {
+  claim @timers().get(state) == result
+
+  @states.key_at(state)
+}
 
 // About how much memory it holds.
 pub fn Memo.bytes(self, banks: Int) -> Int {
   @states.size * (1000 + 8 * banks) + (@entries.size + @timings.size) * 64
 }
+
+// The claims above are written in these terms.
+
+pub spec fn Key.state(self) -> State { u16.wrap(@others) }
+
+pub spec fn Key.stretch(self) -> Stretch {
+  Stretch {
+    first: @first,
+    lap: u8.wrap(@others >> 24),
+    count: u8.wrap(@others >> 16),
+    notes: @notes,
+  }
+}
+
+// Each state's timer.
+pub spec fn Memo.timers(self) -> [Timer] { @states.entry_list().map(entry => entry.key) }

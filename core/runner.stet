@@ -28,7 +28,8 @@ pub simd fn run(
   }
 
   var registers = Registers.of(machine)
-  var clock = Clock.new(design, machine.length, is_traced, tuning)
+  var clock =
+    Clock.new(proof_only(all_needs_of(program)), design, machine.length, is_traced, tuning)
   var memory = Memory.new(machine.memory.take(), tuning)
   var fault: Fault? = none
 
@@ -55,12 +56,14 @@ inline fn run_stretches(
   edit clock: Clock,
   instruction_limit: Int,
 ) fails Fault {
+  proved require clock.all_needs == all_needs_of(program)
   claim keeps_the_rest(program, old registers, registers, old memory, memory)
 
   instructions = instructions_of(program)
   var at: Size = 0
   while at < instructions.size {
     invariant keeps_the_rest(program, old registers, registers, old memory, memory)
+    invariant clock.all_needs == all_needs_of(program)
     decreases instruction_limit - clock.instructions
 
     if clock.instructions >= instruction_limit {

@@ -89,3 +89,15 @@ pub spec fn Event.leaves_bank_free(
   @bank(first, design) != next.bank(second, design)
     or next.entry(second) >= @entry(first) + design.bank_busy_cycles
 }
+
+// None of this depends on where cycles are counted from.
+
+pub proof fn sound_at_any_time(event: Event, design: Design, cycles: Int) {
+  require event.is_sound(design)
+  claim event.later(cycles).is_sound(design)
+}
+
+pub proof fn follows_at_any_time(event: Event, earlier: Event, design: Design, cycles: Int) {
+  require event.follows(earlier, design)
+  claim event.later(cycles).follows(earlier.later(cycles), design)
+}

@@ -1,0 +1,107 @@
+// Why timings stay safe from one stretch to the next, and the memo stays true as it grows.
+
+part of clock
+
+spec fn is_rewound(before: Timer, after: Timer, cycles: Int) -> Bool {
+  every past: Event {
+    if before.covers(past) { after.covers(past.later(-cycles)) }
+  }
+}
+
+proof fn stays_covered(
+  before: Timer,
+  after: Timer,
+  steps: [Step],
+  timings: [Timing],
+  origin: Int,
+  cycles: Int,
+) {
+  require before.covers_all(steps, timings, origin), is_rewound(before, after, cycles)
+  claim after.covers_all(steps, timings, origin + cycles)
+}
+
+proof fn effect_leads_on(
+  memo: Memo,
+  state: State,
+  stretch: Stretch,
+  effect: Effect,
+  needs: [Needs],
+  notation: Notation,
+  is_traced: Bool,
+) {
+  require is_effect(memo, state, stretch, effect, needs, notation, is_traced)
+  claim memo.timers().get(state) is some(before)
+    and memo.timers().get(effect.next) is some(after)
+    and after.design() == before.design()
+    and (not is_traced
+      or (effect.first_timing + stretch.count <= memo.timings.size
+        and before.leads_to(
+          after,
+          stretch.steps(needs, notation, before.length),
+          memo.timings[effect.first_timing..][..stretch.count],
+          effect.cycles,
+        )))
+}
+
+// A stretch's timings, moved to the run's own cycles, can be added to those of the run so far.
+proof fn goes_on(
+  before: Timer,
+  after: Timer,
+  earlier_steps: [Step],
+  earlier: [Timing],
+  steps: [Step],
+  timings: [Timing],
+  all: [Timing],
+  origin: Int,
+  cycles: Int,
+) {
+  spec (design, all_steps, size) = (before.design(), earlier_steps + steps, earlier.size)
+
+  require is_safe(earlier_steps, earlier, design), before.covers_all(earlier_steps, earlier, origin)
+  require before.leads_to(after, steps, timings, cycles), is_added(earlier, timings, origin, all)
+
+  claim is_safe(all_steps, all, design)
+  claim after.covers_all(all_steps, all, origin + cycles)
+
+  prove every n in size..all.size { step_event(all_steps[n], all[n]).is_sound(design) } by {
+    schedule.sound_at_any_time(step_event(steps[n - size], timings[n - size]), design, origin)
+  }
+
+  prove every n in size..all.size {
+    every m in 0..n {
+      step_event(all_steps[n], all[n]).follows(step_event(all_steps[m], all[m]), design)
+    }
+  } by {
+    event = step_event(steps[n - size], timings[n - size])
+    past = if m < size {
+      step_event(earlier_steps[m], earlier[m]).later(-origin)
+    } else {
+      step_event(steps[m - size], timings[m - size])
+    }
+
+    prove event.follows(past, design)
+    schedule.follows_at_any_time(event, past, design, origin)
+  }
+}
+
+proof fn stays_true(
+  before: Memo,
+  after: Memo,
+  needs: [Needs],
+  notation: Notation,
+  is_traced: Bool,
+) {
+  require is_true(before, needs, notation, is_traced)
+  require before.timers().is_prefix_of(after.timers()), before.timings.is_prefix_of(after.timings)
+  claim every entry in before.entries {
+    is_effect(
+      after,
+      entry.key.state(),
+      entry.key.stretch(),
+      entry.effect,
+      needs,
+      notation,
+      is_traced,
+    )
+  }
+}
