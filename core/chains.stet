@@ -10,7 +10,13 @@ import ./program { Argument, Instruction, no_mask }
 // Marks each load that begins a chain, and puts the chain's operands in the order above. Its other
 // instructions stay where they are, since a jump may land on one.
 pub fn mark(edit instructions: [Instruction]) {
+  proved require every instruction in instructions { not instruction.begins_chain }
+  claim are_whole(instructions) and are_alike(old instructions, instructions)
+
   for at in 2..instructions.size {
+    invariant are_whole(instructions) and are_alike(old instructions, instructions)
+    invariant every later in at - 2..instructions.size { not instructions[later].begins_chain }
+
     (load, scale, add) = (instructions[at - 2], instructions[at - 1], instructions[at])
     if load.opcode is not :vload or scale.opcode is not :vmul or add.opcode is not :vadd | :vsub {
       continue
@@ -39,4 +45,35 @@ fn is_same_row(a: Argument, b: Argument) -> Bool {
 
 fn swapped(instruction: Instruction) -> Instruction {
   Instruction { ..instruction, second: instruction.third, third: instruction.second }
+}
+
+// Each load that's marked is followed by the rest of its chain, and none of the three has a mask.
+pub spec fn are_whole(instructions: [Instruction]) -> Bool {
+  every at, load in instructions {
+    not load.begins_chain
+      or (at + 2 < instructions.size and is_whole(load, instructions[at + 1], instructions[at + 2]))
+  }
+}
+
+spec fn is_whole(load: Instruction, scale: Instruction, add: Instruction) -> Bool {
+  load.opcode is :vload
+    and scale.opcode is :vmul
+    and add.opcode is :vadd | :vsub
+    and load.mask == no_mask
+    and scale.mask == no_mask
+    and add.mask == no_mask
+    and is_chain(load, scale, add)
+}
+
+// Only the operands of a product or a sum are ever swapped.
+spec fn are_alike(before: [Instruction], after: [Instruction]) -> Bool {
+  before.size == after.size and every at, now in after {
+    was = before[at]
+    is_kept = now.second == was.second and now.third == was.third
+    is_swapped = now.second == was.third and now.third == was.second
+    now.opcode == was.opcode
+      and now.mask == was.mask
+      and now.first == was.first
+      and (is_kept or (is_swapped and now.opcode is :vmul | :vadd))
+  }
 }

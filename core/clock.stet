@@ -70,7 +70,7 @@ pub fn Clock.new(
 ) -> Clock {
   claim result.all_needs == all_needs and result.design == design and result.is_traced == is_traced
   claim result.steps.is_empty() and result.now().length == length and result.instructions == 0
-  claim result.notation == Notation.new(design.banks)
+  claim result.notation.banks == design.banks
 
   Clock {
     design: proof_only(design),

@@ -6,7 +6,7 @@ import ./format { mask_count, scalar_count, vector_count }
 import ./memory { Memory, Stream }
 import ./program { Argument, Instruction, no_mask, no_scalar }
 import ./rows { Element, Length, Row, has, max_length }
-import ./stretch { Notation, Recorder }
+import ./stretch { Notation, Recorder, adds_note, adds_row, length_bits }
 
 const past_any_program = 1 << 56
 
@@ -66,12 +66,11 @@ pub inline fn execute(
   edit recorder: Recorder,
   notation: Notation,
 ) fails Trap {
+  proved require 1 <= recorder.notes <= notation.most_notes and recorder.skipped == 0
   claim if fails { identical(registers, old registers) }
   claim if fails { memory.has_words_of(old memory) }
   claim memory.size() == (old memory).size()
 
-  claim recorder.rest.size <= old recorder.rest.size
-  claim recorder.rest == (old recorder.rest)[old recorder.rest.size - recorder.rest.size..]
   claim instruction.opcode is :store | :vstore or memory.has_words_of(old memory)
   claim instruction.opcode is :length or registers.length == old registers.length
   claim instruction.opcode.is_vector()
@@ -102,6 +101,18 @@ pub inline fn execute(
     }
   }
 
+  // It notes the banks of its own addresses, or the length that it sets.
+  claim if succeeds {
+    has_noted(old registers, registers, instruction, old recorder.notes, recorder.notes, notation)
+  }
+
+  claim if succeeds {
+    has_moved_on(instruction, old recorder, recorder, notation)
+  } else {
+    recorder == old recorder
+  }
+
+  proof stretch.leaves_room(recorder.notes, notation)
   match instruction.opcode {
     :halt => recorder.jump(past_any_program)
     :jump => recorder.jump(instruction.first.number)
@@ -369,6 +380,58 @@ pub spec fn Machine.has_element_of(self, other: Machine, element: Element) -> Bo
 
 spec fn is_in_play(registers: Registers, instruction: Instruction, element: Element) -> Bool {
   element < registers.length and has(registers.masks[instruction.mask], element)
+}
+
+pub spec fn has_noted(
+  before: Registers,
+  after: Registers,
+  instruction: Instruction,
+  old_notes: u64,
+  notes: u64,
+  notation: Notation,
+) -> Bool {
+  (base, stride) = before.access(instruction)
+  match instruction.opcode {
+    :load | :store =>
+      adds_note(old_notes, notes, notation.bank_bits, base.floor_mod(notation.banks))
+    :vload | :vstore =>
+      adds_row(old_notes, notes, notation, base, stride, instruction.third.scalar == no_scalar)
+    :length => adds_note(old_notes, notes, length_bits, after.length)
+    else => notes == old_notes
+  }
+}
+
+// The recorder is past the rest of a chain, or none of it. It stops at a jump, or if it's full.
+pub spec fn has_moved_on(
+  instruction: Instruction,
+  before: Recorder,
+  after: Recorder,
+  notation: Notation,
+) -> Bool {
+  taken = before.rest.size - after.rest.size - after.skipped
+  (taken == 0 or (taken == 2 and instruction.begins_chain))
+    and (after.rest.is_empty()
+      or (after.skipped == 0
+        and after.notes <= notation.most_notes
+        and after.rest == before.rest[taken..]))
+    and (after.target == before.target
+      or after.target == past_any_program
+      or after.target == program.target_of(instruction))
+}
+
+// The address of an instruction's first element and the stride, if it's a load or a store.
+pub spec fn Registers.access(self, instruction: Instruction) -> (Int, Int) {
+  match instruction.opcode {
+    :load | :store => (@value(instruction.second), 0)
+    :vload | :vstore => (@value(instruction.second), @value(instruction.third))
+    else => (0, 0)
+  }
+}
+
+// A stride that's written as a number has that value.
+pub proof fn fixed_stride_is_used(registers: Registers, instruction: Instruction) {
+  require instruction.opcode is :vload | :vstore, instruction.third.scalar == no_scalar
+  claim registers.access(instruction).1 == instruction.third.number
 }
 
 pub spec fn is_unchanged(before: Registers, after: Registers, element: Element) -> Bool {

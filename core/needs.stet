@@ -31,15 +31,7 @@ pub type Destination = nothing | scalar(Slot) | row(Slot)
 
 pub fn needs_of(statement: Statement) -> Needs {
   require statement.operands.size <= 3
-
-  // It has each register that's written in the statement, and the first is its destination.
-  claim every operand in statement.operands { result.names(slot_of(operand)) }
-  claim if statement.mask is some(mask) { result.names(slot_of(:mask(mask))) }
-  claim match result.destination {
-    :nothing => not has_destination(statement.opcode)
-    :scalar(slot) | :row(slot) =>
-      statement.operands.first() is some(first) and slot == slot_of(first)
-  }
+  claim result.are_those_of(statement)
 
   var registers: [Slot; 4] = [no_register; 4]
   for i, operand in statement.operands { registers[i] = slot_of(operand) }
@@ -97,6 +89,17 @@ fn unit_of(opcode: Opcode) -> Unit {
     :vdiv | :vrem => :divide
     :load | :store | :vload | :vstore => :memory
   }
+}
+
+// It has each register that's written in the statement, and the first is its destination.
+pub spec fn Needs.are_those_of(self, statement: Statement) -> Bool {
+  (every operand in statement.operands { @names(slot_of(operand)) })
+    and (if statement.mask is some(mask) { @names(slot_of(:mask(mask))) } else { true })
+    and match @destination {
+      :nothing => not has_destination(statement.opcode)
+      :scalar(slot) | :row(slot) =>
+        statement.operands.first() is some(first) and slot == slot_of(first)
+    }
 }
 
 pub spec fn Needs.names(self, slot: Int) -> Bool {

@@ -43,34 +43,51 @@ pub type Program {
   instructions: List<Instruction>,
   needs: List<Needs>,
 }
+  claim @instructions.size == @statements.size and @needs.size == @statements.size
+  claim every at, statement in @statements { @needs[at].are_those_of(statement) }
+  claim every at, instruction in @instructions { is_timed_as(instruction, @needs[at]) }
+  claim every at, instruction in @instructions {
+    instruction.mask == (@statements[at].mask else no_mask)
+  }
+  claim chains.are_whole(@instructions)
 
 // Checks a program's bytes. A jump may go to any instruction, or just past the last, which halts.
 pub fn Program.decode(bytes: [u8]) -> Program fails BadProgram {
   claim never panics
   claim terminates
 
-  var program = Program { statements: [], instructions: [], needs: [] }
+  var statements = List<Statement>(), instructions = List<Instruction>(), needs = List<Needs>()
   var jumps = List<(Size, Int)>(), offset: Size = 0
   while offset < bytes.size {
+    invariant instructions.size == statements.size and needs.size == statements.size
+    invariant every at, statement in statements { needs[at].are_those_of(statement) }
+    invariant every at, instruction in instructions {
+      is_timed_as(instruction, needs[at])
+        and not instruction.begins_chain
+        and instruction.mask == (statements[at].mask else no_mask)
+    }
+
     decreases bytes.size - offset
 
     (statement, next) = format.read(bytes, offset)
     instruction = instruction_of(statement) else fail BadProgram { offset, flaw: :wrong_operands }
     if target_of(instruction) is some(target) { jumps.push((offset, target)) }
-    program.instructions.push(instruction)
-    program.needs.push(needs_of(statement))
-    program.statements.push(statement)
+    its_needs = needs_of(statement)
+    prove is_timed_as(instruction, its_needs)
+    instructions.push(instruction)
+    needs.push(its_needs)
+    statements.push(statement)
     offset = next
   }
 
   for (at, target) in jumps {
-    if target < 0 or target > program.instructions.size {
+    if target < 0 or target > instructions.size {
       fail BadProgram { offset: at, flaw: :wrong_target }
     }
   }
 
-  chains.mark(edit program.instructions)
-  program
+  chains.mark(edit instructions)
+  Program { statements, instructions, needs }
 }
 
 // Returns each instruction as a line of assembly, with numbers in place of labels.
@@ -169,4 +186,18 @@ fn argument_of(operand: Operand) -> Argument {
 // Whether any of a program's instructions has this opcode.
 pub spec fn has_opcode(program: Program, opcode: Opcode) -> Bool {
   any instruction in program.instructions { instruction.opcode == opcode }
+}
+
+// Whether the timer takes an instruction for what it is.
+pub spec fn is_timed_as(instruction: Instruction, needs: Needs) -> Bool {
+  Instruction { opcode, third, .. } = instruction
+  (needs.unit is :memory) == (opcode is :load | :store | :vload | :vstore)
+    and needs.sets_length == (opcode is :length)
+    and needs.is_vector == opcode.is_vector()
+    and match opcode {
+      :load | :store => needs.fixed_stride == 0
+      :vload | :vstore if third.scalar == no_scalar => needs.fixed_stride == third.number
+      :vload | :vstore => needs.fixed_stride is none
+      else => true
+    }
 }

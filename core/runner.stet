@@ -1,13 +1,19 @@
 // Runs a program a stretch at a time, working out first its effects and then its timings.
 
+part proofs/runner
+
 import ./clock { Clock, Trace }
 import ./design { Design }
 import ./fault { Fault }
-import ./machine { Machine, Registers, execute, is_unchanged }
+import ./machine { Machine, Registers, execute, has_noted, is_unchanged }
 import ./memory { Memory }
-import ./program { Instruction, Program, all_needs_of, has_opcode, instructions_of }
+import ./needs { Needs, needs_at }
+import ./program { Instruction, Program, all_needs_of, has_opcode, instructions_of, is_timed_as }
 import ./rows { max_length }
-import ./stretch { Recorder, Stretch, max_stretch }
+import ./stretch {
+  Notation, Recorder, Step, Stretch, keeps_notes, max_stretch, read_step, size_of, step_before,
+}
+import ./timer { Timing, event_of, is_safe }
 import ./tuning { Tuning }
 
 pub simd fn run(
@@ -25,6 +31,12 @@ pub simd fn run(
     or machine.memory == old machine.memory
   claim has_opcode(program, :length) or every element in (old machine).length..max_length {
     machine.has_element_of(old machine, element)
+  }
+
+  // In a trace, each instruction waits for the registers of all those that ran before it.
+  claim if succeeds and is_traced {
+    result.timings.size == result.report.instructions
+      and keeps_to_registers(program, design, result.timings)
   }
 
   var registers = Registers.of(machine)
@@ -46,7 +58,16 @@ pub simd fn run(
   // The caller gets just what the last instruction left, whether or not that one faulted.
   prove registers.are_those_of(machine) and last_memory.is_list(machine.memory)
   if fault is some(e) { fail e }
-  clock.into_trace()
+
+  // The clock's steps have the banks of the addresses that were really used, so none collides.
+  spec steps = clock.steps
+  trace = clock.into_trace()
+  prove if is_traced { is_safe(steps, trace.timings, design) }
+  proof if is_traced {
+    safe_keeps_to_registers(program, design, steps, trace.timings)
+  }
+
+  trace
 }
 
 inline fn run_stretches(
@@ -56,14 +77,17 @@ inline fn run_stretches(
   edit clock: Clock,
   instruction_limit: Int,
 ) fails Fault {
-  proved require clock.all_needs == all_needs_of(program)
+  proved require is_in_step(clock, program, registers) and clock.steps.is_empty()
   claim keeps_the_rest(program, old registers, registers, old memory, memory)
+  claim clock.design == old clock.design and clock.is_traced == old clock.is_traced
+  claim if succeeds { is_in_step(clock, program, registers) }
 
   instructions = instructions_of(program)
   var at: Size = 0
   while at < instructions.size {
     invariant keeps_the_rest(program, old registers, registers, old memory, memory)
-    invariant clock.all_needs == all_needs_of(program)
+    invariant is_in_step(clock, program, registers)
+    invariant clock.design == old clock.design and clock.is_traced == old clock.is_traced
     decreases instruction_limit - clock.instructions
 
     if clock.instructions >= instruction_limit {
@@ -74,16 +98,42 @@ inline fn run_stretches(
     allowed = min(instruction_limit - clock.instructions, max_stretch)
     var lap = instructions[first..min(first + allowed, instructions.size)]
     var recorder = Recorder { rest: lap }, count = 0, room: u64 = 0
+    spec var log = Log {
+      program,
+      notation: clock.notation,
+      first,
+      length: registers.length,
+      steps: [],
+    }
+
+    spec start = log
     loop {
       invariant keeps_the_rest(program, old registers, registers, old memory, memory)
-      invariant is_part(lap, instructions, first) and recorder.rest == lap
+      invariant is_part(lap, instructions, first) and recorder.rest == lap and recorder.skipped == 0
+      invariant 0 <= count and 0 < lap.size <= allowed - count
+      invariant 1 <= recorder.notes <= clock.notation.most_notes
+        and room <= clock.notation.most_notes
+      invariant log == Log { ..start, steps: log.steps } and log.steps.size == count
+      invariant log.is_spelled(recorder.notes, registers.length) and log.goes_round(lap.size)
+      invariant count == 0 or (count >= lap.size and log.last().at + 1 == first + lap.size)
+      decreases allowed - count
 
       while recorder.rest.first() is some(instruction) {
+        spec done = lap.size - recorder.rest.size - recorder.skipped
+
         invariant keeps_the_rest(program, old registers, registers, old memory, memory)
-        invariant recorder.rest.size <= lap.size
-        invariant is_part(recorder.rest, instructions, first + lap.size - recorder.rest.size)
+        invariant done >= 0 and recorder.notes >= 1 and (done > 0 or not recorder.rest.is_empty())
+        invariant recorder.rest.is_empty()
+          or (recorder.skipped == 0
+            and recorder.notes <= clock.notation.most_notes
+            and is_part(recorder.rest, instructions, first + done))
+        invariant log == Log { ..start, steps: log.steps } and log.steps.size == count + done
+        invariant log.is_spelled(recorder.notes, registers.length) and log.goes_round(lap.size)
+        invariant log.last().at + 1 == first + if done == 0 and count > 0 { lap.size } else { done }
+        decreases recorder.rest.size
 
         recorder.rest = recorder.rest[1..]
+        spec (before, notes) = (registers, recorder.notes)
         execute(
           edit registers,
           edit memory,
@@ -94,11 +144,25 @@ inline fn run_stretches(
           at = first + lap.size - recorder.rest.size - 1
           fail Fault { instruction: at, cause: trap.cause, element: trap.element }
         }
+
+        spec ran_chain = lap.size - recorder.rest.size - recorder.skipped == done + 3
+        proof logs_what_ran(
+          log,
+          first + done,
+          ran_chain,
+          lap.size,
+          before,
+          registers,
+          notes,
+          recorder.notes,
+        )
+        spec log = log.with_run(first + done, ran_chain, before, registers, recorder.notes)
       }
 
       ran = lap.size - recorder.skipped
       at = first + ran
       if count == 0 {
+        proof first_lap_ends(log, lap.size)
         (lap, room) = (lap[..ran], recorder.room_for_lap(clock.notation))
       }
 
@@ -113,14 +177,43 @@ inline fn run_stretches(
       recorder = Recorder { rest: lap, notes: recorder.notes }
     }
 
-    clock.advance(all_needs_of(program), Stretch {
-      first,
-      lap: u8(lap.size),
-      count: u8(count),
-      notes: recorder.notes,
-    })
+    stretch = Stretch { first, lap: u8(lap.size), count: u8(count), notes: recorder.notes }
 
+    // The notes read back as the very instructions, banks and lengths that ran.
+    prove stretch.steps(all_needs_of(program), clock.notation, log.length) == log.steps by {
+      reads_back(log, stretch, registers.length, count - 1)
+    }
+
+    clock.advance(all_needs_of(program), stretch)
     if recorder.target >= 0 { at = recorder.target }
+  }
+}
+
+// The claims above are written in these terms.
+
+pub spec fn keeps_to_registers(program: Program, design: Design, timings: [Timing]) -> Bool {
+  needs = all_needs_of(program)
+  every n, timing in timings {
+    event = event_of(timing, needs_at(needs, timing.instruction), 0, 0)
+    0 <= timing.instruction < needs.size and every m in 0..n {
+      earlier = event_of(timings[m], needs_at(needs, timings[m].instruction), 0, 0)
+      event.waits_for_result(earlier, design) and event.waits_for_reader(earlier)
+    }
+  }
+}
+
+spec fn is_in_step(clock: Clock, program: Program, registers: Registers) -> Bool {
+  clock.all_needs == all_needs_of(program)
+    and clock.notation.banks == clock.design.banks
+    and clock.now().length == registers.length
+    and clock.steps.size == clock.instructions
+    and are_steps_of(program, clock.steps)
+}
+
+spec fn are_steps_of(program: Program, steps: [Step]) -> Bool {
+  needs = all_needs_of(program)
+  every step in steps {
+    0 <= step.at < needs.size and step.needs == needs_at(needs, step.at)
   }
 }
 
@@ -141,9 +234,4 @@ spec fn keeps_the_rest(
   memory.size() == old_memory.size()
     and (stores or memory.has_words_of(old_memory))
     and (has_opcode(program, :length) or keeps_length)
-}
-
-spec fn is_part(piece: [Instruction], all: [Instruction], first: Int) -> Bool {
-  0 <= first <= all.size - piece.size
-    and every i, instruction in piece { instruction == all[first + i] }
 }

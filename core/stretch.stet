@@ -2,6 +2,8 @@
 // Their timings depend on the data only through its banks and lengths, so those are all that it
 // records.
 
+part proofs/stretch
+
 import ./banks { Access }
 import ./design { Setting }
 import ./needs { Needs, needs_at }
@@ -17,17 +19,22 @@ pub data Stretch {
   notes: u64,  // A 1, and then the bits of each bank and each length, in the order that they came.
 }
 
-const length_bits = max_length.bit_width()
+pub const length_bits = max_length.bit_width()
 
 // How banks are noted, for one number of banks.
 pub type Notation {
   pub readonly banks: Setting,
   pub readonly bank_bits: Int where 0 <= it <= 16,
-  reciprocal: u64,  // 2^64 / banks, rounded up and wrapped.
-  most_notes: u64,  // Any more, and the next instruction's might not fit.
+  reciprocal: u64,               // 2^64 / banks, rounded up and wrapped.
+  pub readonly most_notes: u64,  // Any more, and the next instruction's might not fit.
 }
+  claim @banks <= 1 << @bank_bits
+  claim @reciprocal == u64.max_value() / u64(@banks) +% 1
+  claim @most_notes == u64.max_value() >> max(2 * @bank_bits, length_bits)
 
 pub fn Notation.new(banks: Setting) -> Notation {
+  claim result.banks == banks
+
   bank_bits = (banks - 1).bit_width()
   Notation {
     banks,
@@ -40,9 +47,13 @@ pub fn Notation.new(banks: Setting) -> Notation {
 // Takes a remainder by two multiplications, as in Lemire, Kaser and Kurz's "Faster Remainder by
 // Direct Computation". That's exact while the two numbers have at most 64 bits between them.
 inline fn Notation.bank_of(self, address: Int) -> u64 {
-  tested claim if self == Notation.new(@banks) { result == address.floor_mod(@banks) }
+  claim result == address.floor_mod(@banks)
 
-  if 0 <= address < 1 << 47 { return (@reciprocal *% u64(address)).mul_high(u64(@banks)) }
+  if 0 <= address < 1 << 47 {
+    proof if @banks > 1 { remainder_is_direct(address, @banks, @reciprocal) }
+    return (@reciprocal *% u64(address)).mul_high(u64(@banks))
+  }
+
   u64(address.floor_mod(@banks))
 }
 
@@ -66,10 +77,16 @@ inline fn Recorder.stop(edit self) {
 
 // The most that the notes can be before a lap, if each lap adds as many bits as this first one did.
 pub inline fn Recorder.room_for_lap(self, notation: Notation) -> u64 {
+  claim result <= notation.most_notes
+
   notation.most_notes >> ((@notes | 1).bit_width() - 1)
 }
 
 pub inline fn Recorder.note_word(edit self, notation: Notation, address: Int) {
+  proved require has_room(@notes, notation.bank_bits)
+  claim adds_note(old @notes, @notes, notation.bank_bits, address.floor_mod(notation.banks))
+  claim @stops_if_full(old self, notation)
+
   @note(notation, notation.bank_bits, notation.bank_of(address))
 }
 
@@ -81,21 +98,39 @@ pub inline fn Recorder.note_row(
   stride: Int,
   is_stride_fixed: Bool,
 ) {
+  proved require has_room(@notes, 2 * notation.bank_bits)
+  claim adds_row(old @notes, @notes, notation, base, stride, is_stride_fixed)
+  claim @stops_if_full(old self, notation)
+
   if is_stride_fixed { return @note_word(notation, base) }
-  @notes = (@notes <<% notation.bank_bits) | notation.bank_of(base)
+  @notes = appended(@notes, notation.bank_bits, notation.bank_of(base))
   @note_word(notation, stride)
 }
 
 pub inline fn Recorder.note_length(edit self, notation: Notation, length: Length) {
+  proved require has_room(@notes, length_bits)
+  claim adds_note(old @notes, @notes, length_bits, length)
+  claim @stops_if_full(old self, notation)
+
   @note(notation, length_bits, u64(length))
 }
 
 // The shift loses no bits, since a stretch stops while there's still room.
 inline fn Recorder.note(edit self, notation: Notation, width: Int, bits: u64) {
   require 0 <= width <= 16
+  proved require has_room(@notes, width) and bits < 1 << width
 
-  @notes = (@notes <<% width) | bits
+  @notes = appended(@notes, width, bits)
   if @notes > notation.most_notes { @stop() }
+}
+
+inline fn appended(notes: u64, width: Int, bits: u64) -> u64 {
+  require 0 <= width <= 16
+  proved require has_room(notes, width) and bits < 1 << width
+  claim adds_note(notes, result, width, bits)
+
+  proof appending_adds_note(notes, width, bits)
+  (notes <<% width) | bits
 }
 
 // Reads a stretch's notes back, in the order that they were made.
@@ -187,8 +222,61 @@ pub spec fn read_step(notes: u64, notation: Notation, last: Step, at: Int, needs
   Step { ..plain, base, stride: note_at(notes, from + width, width), noted: from + 2 * width }
 }
 
+// How many bits have been noted.
+pub spec fn size_of(notes: u64) -> Int { notes.bit_width() - 1 }
+
+pub spec fn has_room(notes: u64, width: Int) -> Bool { 0 <= size_of(notes) <= 63 - width }
+
+// Whether every note that could be read from `before` reads the same from `after`.
+pub spec fn keeps_notes(before: u64, after: u64) -> Bool {
+  every from in 0..64 {
+    every width in 0..17 {
+      if from + width <= size_of(before) {
+        note_at(after, from, width) == note_at(before, from, width)
+      }
+    }
+  }
+}
+
+pub spec fn adds_note(before: u64, after: u64, width: Int, value: Int) -> Bool {
+  keeps_notes(before, after)
+    and size_of(after) == size_of(before) + width
+    and note_at(after, size_of(before), width) == value
+}
+
+pub spec fn adds_row(
+  before: u64,
+  after: u64,
+  notation: Notation,
+  base: Int,
+  stride: Int,
+  is_stride_fixed: Bool,
+) -> Bool {
+  (from, width) = (size_of(before), notation.bank_bits)
+  keeps_notes(before, after)
+    and size_of(after) == from + (if is_stride_fixed { width } else { 2 * width })
+    and note_at(after, from, width) == base.floor_mod(notation.banks)
+    and (is_stride_fixed or note_at(after, from + width, width) == stride.floor_mod(notation.banks))
+}
+
+pub spec fn Recorder.stops_if_full(self, before: Recorder, notation: Notation) -> Bool {
+  @target == before.target
+    and if @notes > notation.most_notes {
+      @rest.is_empty() and @skipped == before.rest.size
+    } else {
+      @rest == before.rest and @skipped == before.skipped
+    }
+}
+
+pub proof fn leaves_room(notes: u64, notation: Notation) {
+  require 1 <= notes <= notation.most_notes
+  claim has_room(notes, 2 * notation.bank_bits) and has_room(notes, length_bits)
+}
+
 // The note of this width that comes after `from` bits of others.
 spec fn note_at(notes: u64, from: Int, width: Int) -> Int {
+  opaque
+
   bits_at(notes, notes.bit_width() - 1 - from - width, width)
 }
 
