@@ -1,6 +1,8 @@
 // The processor's division, which rounds toward zero. The host divides integers slowly and one at a
 // time, so a row is divided another way wherever that's exact.
 
+part proofs/division
+
 import ./fault { Trap }
 import ./rows { Row, has, max_length, row_of }
 
@@ -23,6 +25,11 @@ pub inline fn by_value(a: Row, b: Int, active: u64) -> Row fails Trap {
     every i in 0..max_length { not has(active, i) or result[i] == quotient(a[i], b) }
   }
 
+  // That's proved where floats aren't used.
+  claim if succeeds and b != 0 and not is_narrow(a) {
+    every i in 0..max_length { result[i] == quotient(a[i], b) }
+  }
+
   if b == 0 {
     refuse_zeros(active)
     return a
@@ -43,6 +50,11 @@ pub simd fn by_row(a: Row, b: Row, active: u64) -> Row fails Trap {
     every i in 0..max_length { not has(active, i) or result[i] == quotient(a[i], b[i]) }
   }
 
+  // That's proved where floats aren't used.
+  claim if succeeds and not is_narrow(a) {
+    every i in 0..max_length { not has(active, i) or result[i] == quotient(a[i], b[i]) }
+  }
+
   refuse_zeros(active & zeros_of(b))
 
   // A quotient is rounded once, by too little to reach the next whole number.
@@ -50,7 +62,22 @@ pub simd fn by_row(a: Row, b: Row, active: u64) -> Row fails Trap {
 
   var row = [0; max_length], rest = active
   while rest != 0 {
+    invariant every i in 0..max_length {
+      if has(rest, i) {
+        has(active, i)
+      } else {
+        not has(active, i) or row[i] == quotient(a[i], b[i])
+      }
+    }
+
+    decreases rest
+
     i = rest.trailing_zeros()
+    prove has(rest, i)
+    prove every other in 0..max_length {
+      has(rest & (rest - 1), other) == (has(rest, other) and other != i)
+    } by bits
+
     row[i] = quotient(a[i], b[i])
     rest &= rest - 1
   }
@@ -90,26 +117,43 @@ inline fn truncated(x: F64) -> Int {
 // Integers using Multiplication".
 simd fn wide_by_value(a: Row, b: Int) -> Row {
   require b != 0
+  claim every i in 0..max_length { result[i] == quotient(a[i], b) }
 
   divisor = magnitude(b)
   if divisor == 1 { return row_of(i => a[i] *% b) }
 
   shift = (divisor - 1).bit_width() - 1
   reciprocal = (u64(1) << shift).div_wide(0, divisor).0 + 1
-  row_of(i => {
-    size = Int.wrap(high_product(magnitude(a[i]), reciprocal) >> shift)
-    if a[i] ^ b < 0 { 0 -% size } else { size }
-  })
+  row_of(i => scaled_quotient(a[i], b, reciprocal, shift))
+}
+
+inline fn scaled_quotient(a: Int, b: Int, reciprocal: u64, shift: Int) -> Int {
+  proved require is_reciprocal(magnitude(b), reciprocal, shift)
+  claim b != 0 and result == quotient(a, b)
+
+  proof reciprocal_is_exact(magnitude(a), magnitude(b), reciprocal, shift)
+  size = Int.wrap(high_product(magnitude(a), reciprocal) >> shift)
+  prove size == magnitude(a) / magnitude(b)
+  prove (a ^ b < 0) == ((a < 0) != (b < 0)) by bits
+  if a ^ b < 0 { 0 -% size } else { size }
 }
 
 inline fn magnitude(word: Int) -> u64 {
+  claim result == if word < 0 { -word } else { word }
+
   u64.wrap(if word < 0 { 0 -% word } else { word })
 }
 
 // This is mul_high, from products of halves, which vectors can do.
 inline fn high_product(a: u64, b: u64) -> u64 {
+  claim result == a * b / (1 << 64)
+
   (a_high, a_low, b_high, b_low) = (a >> 32, a & 0xffff_ffff, b >> 32, b & 0xffff_ffff)
   first = a_high *% b_low +% ((a_low *% b_low) >> 32)
   second = a_low *% b_high +% (first & 0xffff_ffff)
+  prove a * b
+    == a_high * b_high * (1 << 64) + (a_high * b_low + a_low * b_high) * (1 << 32) + a_low * b_low
+  prove first == a_high * b_low + a_low * b_low / (1 << 32)
+  prove second == a_low * b_high + first % (1 << 32)
   a_high *% b_high +% (first >> 32) +% (second >> 32)
 }

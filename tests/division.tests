@@ -41,3 +41,25 @@ test "so do those on each side of the floats' limit, and the widest" {
   dividend_bits = each(49, 50, 51, 53, 54, 63)
   for seed in 0..63 * 4 { compare_divisions(seed, dividend_bits, seed % 63 + 1) }
 }
+
+// Floats are furthest out at the largest dividends that they're used for. Here each element has its
+// own divisor too, and one that's masked off divides by zero.
+test "so do the last multiples that floats are used for, with each small divisor" {
+  (top, sign) = (1 << 50, each(1, -1))
+  var machine = Machine {}
+  machine.masks[0] = u64.max_value() >> 1
+  for divisor in 1..3000 {
+    machine.scalars[0] = sign * divisor
+    for i in 0..64 {
+      own = divisor + i / 4
+      machine.vectors[1][i] = if i == 63 { 0 } else { sign * own }
+      machine.vectors[0][i] = ((top - 1) / own * own - i % 2) * if i % 4 < 2 { 1 } else { -1 }
+    }
+
+    run_source("vdiv v2, v0, s0\nvdiv v3, v0, v1 if m0", edit machine)
+    for i, dividend in machine.vectors[0] {
+      expect machine.vectors[2][i] == dividend / machine.scalars[0]
+      expect machine.vectors[3][i] == if i == 63 { 0 } else { dividend / machine.vectors[1][i] }
+    }
+  }
+}
