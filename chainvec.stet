@@ -45,6 +45,9 @@ pub fn run(
   design: Design = Design {},
   instruction_limit: Int = Int.max_value(),
 ) -> Report fails Fault {
+  claim never panics
+  claim terminates
+
   runner.run(program, edit machine, design, instruction_limit, is_traced: false).report
 }
 
@@ -55,6 +58,9 @@ pub fn run_traced(
   design: Design = Design {},
   instruction_limit: Int = Int.max_value(),
 ) -> Trace fails Fault {
+  claim never panics
+  claim terminates
+
   runner.run(program, edit machine, design, instruction_limit, is_traced: true)
 }
 

@@ -10,6 +10,10 @@ import ./design { Setting }
 import ./rows { Length }
 import ./span { Span, cycle, stays_behind }
 
+// No bank is asked about a cycle after this, and none can hold a row up for longer than that.
+pub const latest_cycle = 3 << 55
+pub const most_delay = 64 * 65_536
+
 pub data Access { base: Int, stride: Int }
 
 pub type Banks {
@@ -21,7 +25,8 @@ pub type Banks {
   // kept up to date, since nothing can come sooner than that.
   free_at: List<Int>,
 } where free_at.size == count
-  claim every time in @free_at { time <= @last_access + @busy_cycles }
+  claim @last_access >= -1
+  claim every time in @free_at { 0 <= time <= @last_access + @busy_cycles }
 
 // The banks that a row visits: `first`, and then every `step`th one, going round.
 data Walk { first: Int, step: Int, count: Setting } where 0 <= first < count and 0 <= step < count
@@ -32,6 +37,8 @@ pub fn Banks.new(count: Setting, busy_cycles: Setting) -> Banks {
 
 // Counts cycles from `now`, before which no access will come.
 pub fn Banks.rewind(edit self, now: Int) {
+  proved require now >= 0 and @last_access < Int.max_value()
+  claim never panics
   claim @last_access == max(old @last_access - now, -1)
   claim every bank in 0..@count { @free_from(bank) == max((old self).free_from(bank) - now, 0) }
 
@@ -43,6 +50,9 @@ pub fn Banks.rewind(edit self, now: Int) {
 // banks.
 pub inline fn Banks.reserve(edit self, access: Access, length: Length, earliest: Span) -> Span {
   require @last_access < earliest.first
+  proved require earliest.last < latest_cycle
+  claim never panics
+  claim result.last <= earliest.last + most_delay
   claim result.first >= earliest.first and result.last >= earliest.last
 
   // Each element finds its bank free, and leaves it busy for the full time.
@@ -98,7 +108,8 @@ inline fn reduced(address: Int, count: Setting) -> Int {
 // Returns the fewest cycles from the first element to the last, if none is to collide with another.
 inline fn shortest_duration(walk: Walk, length: Length, busy_cycles: Setting) -> Int {
   require length > 0
-  claim result >= length - 1
+  claim never panics
+  claim length - 1 <= result <= 63 * busy_cycles
   claim every period in 1..length {
     if walk.bank(period) == walk.first { result * period >= (length - 1) * busy_cycles }
   }
@@ -125,7 +136,9 @@ inline fn Banks.first_clear_cycle(
   earliest: Int,
 ) -> Int {
   require walk.count == @count, pace.first == 0, @last_access < earliest
-  claim result >= earliest
+  proved require earliest < latest_cycle and pace.last <= most_delay
+  claim never panics
+  claim earliest <= result <= earliest + @busy_cycles
   claim every element in 0..length {
     result + cycle(pace.first, pace.last, element, length) >= @free_from(walk.bank(element))
   }
@@ -133,7 +146,7 @@ inline fn Banks.first_clear_cycle(
   all_free = @last_access + @busy_cycles
   var start = earliest, bank = walk.first
   for element in 0..length {
-    invariant start >= earliest and bank == walk.bank(element)
+    invariant earliest <= start <= earliest + @busy_cycles and bank == walk.bank(element)
 
     // A later start can't undo what the elements before this one needed.
     invariant every done in 0..element {
@@ -153,6 +166,8 @@ inline fn Banks.first_clear_cycle(
 // Marks the banks that are still busy when the span ends.
 inline fn Banks.occupy(edit self, walk: Walk, length: Length, span: Span) {
   require walk.count == @count, length > 0, @last_access <= span.last
+  proved require 0 <= span.first and span.last <= latest_cycle + most_delay
+  claim never panics
   claim @last_access == span.last
   claim every element in 0..length {
     @free_from(walk.bank(element)) >= cycle(span.first, span.last, element, length) + @busy_cycles

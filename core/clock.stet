@@ -10,7 +10,7 @@ import ./rows { Length }
 import ./schedule { Event }
 import ./stretch { Notation, Step, Stretch }
 import ./timer { Timed, Timer, Timing, is_safe, step_event }
-import ./tuning { Tuning }
+import ./tuning { Tuning, max_cycles }
 
 // The totals for a run, which begins at cycle 0 with every unit idle.
 pub data Report {
@@ -40,8 +40,7 @@ pub type Clock {
   timer: Timer,
 
   memo: Memo = Memo.new(),
-  memo_bytes: Size,
-  banks: Int,
+  tuning: Tuning,
   price: Int,       // The instructions that pay for remembering one stretch.
   spent: Int = 0,   // Those that have paid already.
   missed: Int = 0,  // Those that weren't in the memo.
@@ -52,6 +51,14 @@ pub type Clock {
 }
   claim @state == no_state or @state < @memo.timers().size
   claim @now().design() == @design
+
+  // No count comes near overflowing.
+  claim 0 <= @chained <= @instructions
+    and 0 <= @missed <= @instructions
+    and 0 <= @spent <= @instructions
+  claim 0 <= @origin <= 4 * max_cycles and @bank_delay >= 0 and 0 <= @price <= 4 * max_cycles
+  claim @timer.finish <= 2 * max_cycles
+    and every timer in @memo.timers() { timer.finish <= max_cycles }
 
   // What's remembered is just what would be worked out.
   claim is_true(@memo, @all_needs, @notation, @is_traced)
@@ -78,23 +85,30 @@ pub fn Clock.new(
     notation: Notation.new(design.banks),
     is_traced,
     timer: Timer.new(design, length),
-    memo_bytes: tuning.memo_bytes,
-    banks: design.banks,
+    tuning,
     // A timer has about 128 words, and one for each bank.
     price: tuning.instructions_per_memo * (128 + design.banks) / 128,
   }
 }
 
+// Whether the run has gone on for as long as it can be counted. None of these passes its cycles.
+pub inline fn Clock.is_full(self) -> Bool {
+  max(max(@origin, @timer.finish), max(@instructions, @bank_delay)) > @tuning.cycle_limit
+}
+
 // Times a stretch that has just run. `needs` has those of the whole program.
 pub inline fn Clock.advance(edit self, needs: [Needs], stretch: Stretch) {
-  proved require needs == @all_needs and stretch.lap > 0
+  proved require needs == @all_needs and not @is_full()
+  proved require stretch.is_readable(needs, @notation, @now().length)
+  claim never panics
   claim @has_timed(old self, stretch) and @instructions == old @instructions + stretch.count
 
-  @instructions += stretch.count
   effect = @memo.find(@state, stretch) else return @work_out(needs, stretch)
+  @instructions += stretch.count
   spec (before, after) = (@now(), @memo.timers().get(effect.next) else @timer)
   spec steps = stretch.steps(needs, @notation, before.length)
   prove is_effect(@memo, @state, stretch, effect, needs, @notation, @is_traced)
+  proof effect_is_modest(@memo, @state, stretch, effect, needs, @notation, @is_traced)
   proof effect_leads_on(@memo, @state, stretch, effect, needs, @notation, @is_traced)
   if @is_traced {
     timings = @memo.timings[effect.first_timing..][..stretch.count]
@@ -111,6 +125,9 @@ pub inline fn Clock.advance(edit self, needs: [Needs], stretch: Stretch) {
 }
 
 fn add_later(edit to: List<Timing>, timings: [Timing], cycles: Int) {
+  proved require 0 <= cycles <= max_cycles
+  proved require every timing in timings { 0 <= timing.start <= timing.end <= 2 * max_cycles }
+  claim never panics
   claim is_added(old to, timings, cycles, to)
 
   for n, timing in timings {
@@ -125,8 +142,10 @@ inline fn later(timing: Timing, cycles: Int) -> Timing {
 }
 
 fn Clock.work_out(edit self, needs: [Needs], stretch: Stretch) {
-  proved require needs == @all_needs and stretch.lap > 0
-  claim @has_timed(old self, stretch) and @instructions == old @instructions
+  proved require needs == @all_needs and not @is_full()
+  proved require stretch.is_readable(needs, @notation, @now().length)
+  claim never panics
+  claim @has_timed(old self, stretch) and @instructions == old @instructions + stretch.count
 
   var before = replace(edit @state, no_state)
   if before != no_state { @timer = @memo.timer_of(before) }
@@ -142,13 +161,15 @@ fn Clock.work_out(edit self, needs: [Needs], stretch: Stretch) {
 
   @steps = proof_only(@steps + steps)
   Timed { chained, bank_delay, .. } = timed
+  @instructions += stretch.count
   @missed += stretch.count
   @chained += chained
   @bank_delay += bank_delay
   if @instructions - @spent < @price * if before == no_state { memo_burst } else { 1 } { return }
+  if @timer.finish > max_cycles { return }  // The run is about to stop.
 
   @spent += @price
-  if @memo.bytes(@banks) > @memo_bytes {
+  if @memo.bytes(@notation.banks) > @tuning.memo_bytes {
     (@memo, before) = (Memo.new(), no_state)
     if @missed > @instructions / 2 { @price *= 2 }  // This program seldom repeats itself.
   }
@@ -172,6 +193,7 @@ fn Clock.work_out(edit self, needs: [Needs], stretch: Stretch) {
 }
 
 pub fn Clock.into_trace(take self) -> Trace {
+  claim never panics
   claim if old @is_traced {
     is_safe(old @steps, result.timings, old @design)
       and every timing in result.timings { timing.end + timing.latency <= result.report.cycles }
@@ -204,8 +226,10 @@ fn timing_of(
   notation: Notation,
   is_traced: Bool,
 ) -> (Timer, Timed)? {
+  proved require timer.can_time(needs, stretch, notation)
   claim if result is some((after, timed)) {
-    after.design() == (old timer).design()
+    (old timer).is_modest(after, timed, stretch.count)
+      and after.design() == (old timer).design()
       and after.length
         == stretch.step(needs, notation, (old timer).length, stretch.count - 1).length
       and timed.timings.size == if is_traced { Int(stretch.count) } else { 0 }
@@ -218,7 +242,6 @@ fn timing_of(
         ))
   }
 
-  if stretch.lap == 0 { return none }
   timed = timer.time_stretch(needs, stretch, notation, is_traced)
   (timer, timed)
 }
@@ -228,6 +251,7 @@ fn rewinding_of(take timer: Timer) -> (Timer, Int)? {
     after.design() == (old timer).design()
       and after.length == (old timer).length
       and is_rewound(old timer, after, cycles)
+      and 0 <= cycles <= (old timer).finish
   }
 
   cycles = timer.rewind()
@@ -262,6 +286,7 @@ spec fn is_effect(
 
   if needs.size > Size.max_items() { return false }
   before = memo.timers().get(state) else return false
+  if not before.can_time(needs, stretch, notation) { return false }
   (after, timed) = timing_of(before, needs, stretch, notation, is_traced) else return false
   (rewound, cycles) = rewinding_of(after) else return false
   end = effect.first_timing + timed.timings.size
@@ -279,6 +304,7 @@ spec fn is_effect(
 pub spec fn Clock.has_timed(self, before: Clock, stretch: Stretch) -> Bool {
   (needs, length) = (before.all_needs, before.now().length)
   if needs.size > Size.max_items() { return false }
+  if not before.now().can_time(needs, stretch, @notation) { return false }
   (after, timed) = timing_of(before.now(), needs, stretch, @notation, @is_traced) else return false
   cycles = @origin - before.origin
   was_rewound =

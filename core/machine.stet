@@ -67,6 +67,7 @@ pub inline fn execute(
   notation: Notation,
 ) fails Trap {
   proved require 1 <= recorder.notes <= notation.most_notes and recorder.skipped == 0
+  claim never panics
   claim if fails { identical(registers, old registers) }
   claim if fails { memory.has_words_of(old memory) }
   claim memory.size() == (old memory).size()

@@ -1,6 +1,7 @@
 // Remembers how stretches were timed. A loop keeps coming back to the same stretch, with the same
 // banks, and with the units and registers due at the same distances. Its timings then repeat too.
 
+import ./design { Setting }
 import ./stretch { Stretch }
 import ./timer { Timer, Timing }
 
@@ -29,7 +30,7 @@ pub type Memo {
   // A hash table of positions in `entries`, which is at most a quarter full. It's written out here
   // because a lookup has to cost less than a few instructions do.
   slots: List<u16> = [empty_slot],
-}
+} where slots.size > 0
 
 const empty_slot = u16.max_value()
 
@@ -47,16 +48,21 @@ inline fn key_of(state: State, stretch: Stretch) -> Key {
 }
 
 inline fn Memo.first_slot(self, key: Key) -> Int {
+  claim 0 <= result < @slots.size
+
   place = u64(key.first) <<% 32 | key.others
   hash = (place ^ (key.notes *% 0xbf58_476d_1ce4_e5b9)) *% 0x9e37_79b9_7f4a_7c15
   Int(hash.mul_high(u64(@slots.size)))
 }
 
 inline fn Memo.slot_after(self, slot: Int) -> Int {
+  claim if 0 <= slot < @slots.size { 0 <= result < @slots.size }
+
   if slot + 1 == @slots.size { 0 } else { slot + 1 }
 }
 
 pub inline fn Memo.find(self, state: State, stretch: Stretch) -> read Effect? {
+  claim never panics
   claim if result is some(effect) {
     state != no_state and any entry in @entries {
       entry.key.state() == state and entry.key.stretch() == stretch and entry.effect == effect
@@ -66,7 +72,10 @@ pub inline fn Memo.find(self, state: State, stretch: Stretch) -> read Effect? {
   if state == no_state { return none }
   key = key_of(state, stretch)
   var slot = @first_slot(key)
-  while @entries.get(@slots[slot]) is some(entry) {
+  for _ in 0..@slots.size {
+    invariant 0 <= slot < @slots.size
+
+    entry = @entries.get(@slots[slot]) else break
     if entry.key == key { return entry.effect }
     slot = @slot_after(slot)
   }
@@ -95,8 +104,17 @@ pub fn Memo.add(edit self, state: State, stretch: Stretch, effect: Effect, timin
 }
 
 fn Memo.file(edit self, position: Int) {
+  require 0 <= position < @entries.size <= empty_slot
+  claim never panics
+
   var slot = @first_slot(@entries[position].key)
-  while @slots[slot] != empty_slot { slot = @slot_after(slot) }
+  for _ in 0..@slots.size {
+    invariant 0 <= slot < @slots.size
+
+    if @slots[slot] == empty_slot { break }
+    slot = @slot_after(slot)
+  }
+
   @slots[slot] = u16(position)
 }
 
@@ -117,7 +135,10 @@ pub fn Memo.timer_of(self, state: State) -> read Timer {
 }
 
 // About how much memory it holds.
-pub fn Memo.bytes(self, banks: Int) -> Int {
+pub fn Memo.bytes(self, banks: Setting) -> Int {
+  claim never panics
+  claim result >= 1000 * @timers().size and result >= 64 * @entries.size
+
   @states.size * (1000 + 8 * banks) + (@entries.size + @timings.size) * 64
 }
 

@@ -29,7 +29,8 @@ pub type Memory {
   panels_made: Size = 0,
   tuning: Tuning,
 }
-  claim @panel.layout.end <= @words.size
+  claim @panel.layout.end <= @words.size and @watched.fits(@words.size)
+  claim @uses >= 0 and @panels_made < 64
 
 pub fn Memory.new(take words: List<Int>, tuning: Tuning) -> Memory {
   claim result.is_list(old words)
@@ -48,6 +49,7 @@ pub inline fn Memory.size(self) -> Size { @words.size }
 
 pub inline fn Memory.word(self, address: Int) -> Int {
   require 0 <= address < @words.size
+  claim never panics
   claim result == @at(address)
 
   if @panel.layout.index_of(address) is some(index) { @panel.words[index] } else { @words[address] }
@@ -55,6 +57,7 @@ pub inline fn Memory.word(self, address: Int) -> Int {
 
 pub inline fn Memory.set_word(edit self, address: Int, word: Int) {
   require 0 <= address < @words.size
+  claim never panics
   claim @size() == (old self).size()
   claim every other in 0..@size() {
     @at(other) == if other == address { word } else { (old self).at(other) }
@@ -78,6 +81,7 @@ pub inline fn Memory.load(
   active: u64,
 ) fails Trap {
   proved require is_within(active, length)
+  claim never panics
   claim fails == strided.reaches_outside(@size(), base, stride, active)
   claim @has_words_of(old self)
   claim if fails { row == old row }
@@ -104,6 +108,7 @@ pub inline fn Memory.load(
 pub inline fn Memory.store(edit self, row: Row, base: Int, stride: Int, length: Length, active: u64)
     fails Trap {
   proved require is_within(active, length)
+  claim never panics
   claim fails == strided.reaches_outside(@size(), base, stride, active)
   claim @size() == (old self).size()
   claim if fails { @has_words_of(old self) }
@@ -134,6 +139,7 @@ pub inline fn Memory.store(edit self, row: Row, base: Int, stride: Int, length: 
 // Returns a full row's words, if they're side by side on the host.
 pub inline fn Memory.block(self, edit stream: Stream, base: Int, stride: Int) -> [Int]? {
   from self
+  claim never panics
   claim if result is some(block) {
     block.size == max_length
       and not strided.reaches_outside(@size(), base, stride, rows.all_elements)
@@ -167,6 +173,7 @@ simd fn Memory.load_apart(
   active: u64,
 ) fails Trap {
   proved require is_within(active, length)
+  claim never panics
   claim fails == strided.reaches_outside(@size(), base, stride, active)
   claim @has_words_of(old self)
   claim if fails { row == old row }
@@ -184,6 +191,7 @@ simd fn Memory.load_apart(
 simd fn Memory.store_apart(edit self, row: Row, base: Int, stride: Int, length: Length, active: u64)
     fails Trap {
   proved require is_within(active, length)
+  claim never panics
   claim fails == strided.reaches_outside(@size(), base, stride, active)
   claim @size() == (old self).size()
   claim if fails { @has_words_of(old self) }
@@ -195,6 +203,7 @@ simd fn Memory.store_apart(edit self, row: Row, base: Int, stride: Int, length: 
 }
 
 fn Memory.watch(edit self, base: Int, stride: Int, length: Length) {
+  claim never panics
   claim @has_words_of(old self)
 
   size = @words.size
@@ -203,7 +212,7 @@ fn Memory.watch(edit self, base: Int, stride: Int, length: Length) {
 
   if stride == @watched.stride {
     @watched.include(Area.of(base, stride, length))
-    @uses += length
+    @uses = @uses.saturating_add(length)  // It only has to pass a threshold.
   } else if @uses >= length {
     @uses -= length
     return
@@ -211,8 +220,9 @@ fn Memory.watch(edit self, base: Int, stride: Int, length: Length) {
     (@watched, @uses) = (Area.of(base, stride, length), length)
   }
 
-  area_size = @watched.lanes() * @watched.positions()
-  if @uses >> @panels_made <= @tuning.uses_per_word * area_size + @tuning.uses_per_panel { return }
+  price = @tuning.uses_per_word * @watched.size() + @tuning.uses_per_panel
+  prove @panels_made < 63 or @uses >> @panels_made == 0
+  if @uses >> @panels_made <= price { return }
   @give_up_panel()
   @panel = Panel.of(@watched, @words)
   @uses = 0

@@ -19,6 +19,9 @@ pub data Area {
 
 pub fn Area.of(base: Size, stride: Size, length: Length) -> Area {
   require stride > 0, length > 0
+  proved require base <= Size.max_items()
+  claim never panics
+  claim result.stride == stride and result.last_position * stride <= base + (length - 1) * stride
 
   (lane, position) = (base % stride, base / stride)
   Area {
@@ -33,11 +36,23 @@ pub fn Area.of(base: Size, stride: Size, length: Length) -> Area {
 // Grows to cover another area of the same stride.
 pub fn Area.include(edit self, other: Area) {
   require other.stride == @stride
+  claim @stride == old @stride and @last_position == max(old @last_position, other.last_position)
 
   @first_lane = min(@first_lane, other.first_lane)
   @last_lane = max(@last_lane, other.last_lane)
   @first_position = min(@first_position, other.first_position)
   @last_position = max(@last_position, other.last_position)
+}
+
+// How many words it has.
+pub fn Area.size(self) -> Size {
+  proved require @fits(Size.max_items())
+  claim never panics
+  claim result <= 4 * Size.max_items()
+
+  prove (@last_lane - @first_lane + 1) * (@last_position - @first_position + 1)
+    <= @stride * (@last_position + 1)
+  @lanes() * @positions()
 }
 
 pub fn Area.lanes(self) -> Size { @last_lane - @first_lane + 1 }
@@ -65,6 +80,8 @@ pub fn Panel.empty() -> Panel {
 }
 
 pub fn Panel.of(area: Area, memory: [Int]) -> Panel {
+  proved require area.fits(memory.size)
+  claim never panics
   claim result.layout.end <= memory.size
   claim every address in 0..memory.size { result.over(memory, address) == memory[address] }
 
@@ -79,6 +96,7 @@ pub fn Panel.of(area: Area, memory: [Int]) -> Panel {
     pitch,
   }
 
+  prove layout.lanes * pitch <= area.stride * (area.last_position + 17)
   var words = List.filled(layout.lanes * pitch + max_length, 0)
   layout.fill(edit words, memory)
   Panel { layout, words }
@@ -86,6 +104,7 @@ pub fn Panel.of(area: Area, memory: [Int]) -> Panel {
 
 pub fn Panel.write_to(self, edit memory: [Int]) {
   require @layout.end <= memory.size
+  claim never panics
   claim every address in 0..memory.size { memory[address] == @over(old memory, address) }
 
   @layout.drain(@words, edit memory)
@@ -94,6 +113,8 @@ pub fn Panel.write_to(self, edit memory: [Int]) {
 pub inline fn Panel.set_word(edit self, index: Int, word: Int) { @words[index] = word }
 
 pub inline fn Panel.store_block(edit self, row: Row, index: Int, active: u64) {
+  proved require 0 <= index <= @words.size - max_length
+  claim never panics
   claim @layout == old @layout and @words.size == old @words.size
   claim every at, word in @words {
     is_stored = index <= at < index + max_length and has(active, at - index)
@@ -108,6 +129,7 @@ const band = 64
 
 inline fn Layout.fill(self, edit words: [Int], memory: [Int]) {
   proved require @is_sound() and @end <= memory.size and @lanes * @pitch <= words.size
+  claim never panics
   claim @agrees(words, memory, @end, 0, 0)
 
   var top: Int = @start, position = 0
@@ -140,6 +162,7 @@ inline fn Layout.fill(self, edit words: [Int], memory: [Int]) {
 
 inline fn Layout.drain(self, words: [Int], edit memory: [Int]) {
   proved require @is_sound() and @end <= memory.size and @lanes * @pitch <= words.size
+  claim never panics
   claim @agrees(words, memory, @end, 0, 0)
   claim @leaves_the_rest(old memory, memory)
 
@@ -174,10 +197,14 @@ inline fn Layout.drain(self, words: [Int], edit memory: [Int]) {
 
 // Returns where a word is in the panel, if it's there.
 pub inline fn Layout.index_of(self, address: Int) -> Int? {
+  proved require @is_sound()
+  claim never panics
+  claim if result is some(index) { 0 <= index < @lanes * @pitch }
   claim (result is not none) == @holds(address)
   claim if result is some(index) { index == @index(address) }
 
   if address < @start or address >= @end { return none }
+  proof has_a_place(self, address)
   offset = address - @start
   position = offset / @stride
   lane = offset - position * @stride
@@ -186,6 +213,9 @@ pub inline fn Layout.index_of(self, address: Int) -> Int? {
 
 // Returns where a row with the panel's stride begins, if all of it is there.
 pub inline fn Layout.index_of_row(self, base: Int, length: Length) -> Int? {
+  proved require @is_sound()
+  claim never panics
+  claim if result is some(index) { 0 <= index < @lanes * @pitch }
   claim if result is some(index) {
     @holds(base) and index == @index(base) and every element in 0..length {
       @holds(base + element * @stride) and @index(base + element * @stride) == index + element
@@ -232,8 +262,12 @@ pub spec fn Panel.over(self, memory: [Int], address: Int) -> Int {
     else 0
 }
 
+pub spec fn Area.fits(self, memory_size: Int) -> Bool {
+  @stride <= memory_size + 1 and @last_position * @stride <= memory_size
+}
+
 pub spec fn Layout.is_sound(self) -> Bool {
-  @lanes <= @stride and @end - @start <= @pitch * @stride
+  @lanes <= @stride and @end - @start <= @pitch * @stride and @lanes * @pitch <= 1 << 56
 }
 
 pub spec fn Layout.holds(self, address: Int) -> Bool {

@@ -24,6 +24,9 @@ pub simd fn run(
   is_traced: Bool,
   tuning: Tuning = Tuning {},
 ) -> Trace fails Fault {
+  claim never panics
+  claim terminates
+
   // These hold of the caller's machine over a whole run, even one that faults.
   claim machine.memory.size == old machine.memory.size
   claim has_opcode(program, :store)
@@ -78,19 +81,20 @@ inline fn run_stretches(
   instruction_limit: Int,
 ) fails Fault {
   proved require is_in_step(clock, program, registers) and clock.steps.is_empty()
+  claim never panics
   claim keeps_the_rest(program, old registers, registers, old memory, memory)
   claim clock.design == old clock.design and clock.is_traced == old clock.is_traced
   claim if succeeds { is_in_step(clock, program, registers) }
 
   instructions = instructions_of(program)
-  var at: Size = 0
+  var at = 0
   while at < instructions.size {
     invariant keeps_the_rest(program, old registers, registers, old memory, memory)
-    invariant is_in_step(clock, program, registers)
+    invariant is_in_step(clock, program, registers) and at >= 0
     invariant clock.design == old clock.design and clock.is_traced == old clock.is_traced
     decreases instruction_limit - clock.instructions
 
-    if clock.instructions >= instruction_limit {
+    if clock.instructions >= instruction_limit or clock.is_full() {
       fail Fault { instruction: at, cause: :limit_reached }
     }
 
@@ -184,6 +188,7 @@ inline fn run_stretches(
       reads_back(log, stretch, registers.length, count - 1)
     }
 
+    proof is_in_range(log, stretch.notes, registers.length)
     clock.advance(all_needs_of(program), stretch)
     if recorder.target >= 0 { at = recorder.target }
   }
@@ -213,7 +218,9 @@ spec fn is_in_step(clock: Clock, program: Program, registers: Registers) -> Bool
 spec fn are_steps_of(program: Program, steps: [Step]) -> Bool {
   needs = all_needs_of(program)
   every step in steps {
-    0 <= step.at < needs.size and step.needs == needs_at(needs, step.at)
+    0 <= step.at < needs.size
+      and 0 <= step.length <= max_length
+      and step.needs == needs_at(needs, step.at)
   }
 }
 

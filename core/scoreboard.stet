@@ -26,6 +26,8 @@ pub fn Scoreboard.new(design: Design) -> Scoreboard { Scoreboard { design } }
 
 // Makes the next start cycle 0, and any earlier cycle 0 too. Returns the cycle that it was.
 pub fn Scoreboard.rewind(edit self) -> Int {
+  proved require @is_done_by(Int.max_value())
+  claim never panics
   claim result == old @next_start and @next_start == 0 and @design == old @design
   claim @vectors_done == max(old @vectors_done - result, 0)
   claim every unit, free in old @unit_free { @unit_free[unit] == max(free - result, 0) }
@@ -96,4 +98,13 @@ pub inline fn Scoreboard.book_scalar(edit self, needs: Needs) -> Int {
   }
 
   start
+}
+
+// Whether every cycle on record is from 0 to this one.
+pub spec fn Scoreboard.is_done_by(self, finish: Int) -> Bool {
+  0 <= @next_start <= finish
+    and 0 <= @vectors_done <= finish
+    and (every free in @unit_free { 0 <= free <= finish })
+    and (every read_at in @last_read { 0 <= read_at <= finish })
+    and every span in @ready { 0 <= span.first and span.last <= finish }
 }

@@ -12,6 +12,7 @@ pub data Span { first: Int, last: Int } where first <= last
 pub inline fn Span.at(self, element: Element, length: Length) -> Int {
   require element < length
   claim result == cycle(@first, @last, element, length)
+  claim @first <= result <= @last
 
   // Most rows go at full speed, and need no division.
   if element == 0 or @last - @first == length - 1 { return @first + element }

@@ -134,7 +134,11 @@ inline fn appended(notes: u64, width: Int, bits: u64) -> u64 {
 }
 
 // Reads a stretch's notes back, in the order that they were made.
-pub type Reader { pub readonly notes: u64, pub readonly unread: Int, pub readonly bank_bits: Int }
+pub type Reader {
+  pub readonly notes: u64,
+  pub readonly unread: Int,
+  pub readonly bank_bits: Int where 0 <= it <= 16,
+}
 
 pub inline fn Reader.new(stretch: Stretch, notation: Notation) -> Reader {
   Reader {
@@ -146,14 +150,22 @@ pub inline fn Reader.new(stretch: Stretch, notation: Notation) -> Reader {
 
 // An access comes back with other addresses, but in the same banks.
 pub inline fn Reader.access(edit self, fixed_stride: Int?) -> Access {
+  proved require (if fixed_stride is none { 2 } else { 1 }) * @bank_bits <= @unread < 64
+
   base = @next(@bank_bits)
   Access { base, stride: fixed_stride else @next(@bank_bits) }
 }
 
-pub inline fn Reader.length(edit self) -> Length { @next(length_bits) }
+pub inline fn Reader.length(edit self) -> Length {
+  proved require length_bits <= @unread < 64
+
+  @next(length_bits)
+}
 
 inline fn Reader.next(edit self, width: Int) -> Int {
   require 0 <= width <= 16
+  proved require width <= @unread < 64
+  claim never panics
   claim @unread == old @unread - width and result == bits_at(@notes, @unread, width)
 
   @unread -= width
@@ -180,6 +192,15 @@ pub spec fn Stretch.steps(self, all_needs: [Needs], notation: Notation, length: 
   claim every n, step in result { step == @step(all_needs, notation, length, n) }
 
   range_list(0, @count).map(n => @step(all_needs, notation, length, n))
+}
+
+// Whether each step is one of the program's, and has its notes.
+pub spec fn Stretch.is_readable(self, all_needs: [Needs], notation: Notation, length: Int) -> Bool {
+  @lap > 0 and every step in @steps(all_needs, notation, length) {
+    0 <= step.at < all_needs.size
+      and 0 <= step.length <= max_length
+      and 0 <= step.noted <= size_of(@notes)
+  }
 }
 
 // Step -1 stands for what came before the stretch.

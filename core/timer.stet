@@ -2,7 +2,7 @@
 
 part proofs/timer
 
-import ./banks { Access, Banks }
+import ./banks { Access, Banks, latest_cycle, most_delay }
 import ./design { Design, Unit }
 import ./needs { Needs, Slot, slot_count }
 import ./rows { Element, Length }
@@ -10,6 +10,10 @@ import ./schedule { Event }
 import ./scoreboard { Scoreboard }
 import ./span { Span, cycle, spread_stays_behind, stays_behind }
 import ./stretch { Notation, Reader, Step, Stretch }
+import ./tuning { max_cycles }
+
+// No instruction puts off the run's finish by more than this.
+const most_cycles = 2 * most_delay
 
 // When one instruction ran.
 pub data Timing {
@@ -40,12 +44,13 @@ pub type Timer {
   pub readonly length: Length,
   pub readonly finish: Int = 0,  // When every result so far is ready.
 }
+  claim @scoreboard.is_done_by(@finish)
   claim @banks.count == @scoreboard.design.banks
   claim @banks.busy_cycles == @scoreboard.design.bank_busy_cycles
   claim @banks.last_access < max(@scoreboard.next_start, @scoreboard.unit_free[Int(Unit.memory)])
 
 pub fn Timer.new(design: Design, length: Length) -> Timer {
-  claim result.design() == design and result.length == length
+  claim result.design() == design and result.length == length and result.finish == 0
 
   Timer {
     scoreboard: Scoreboard.new(design),
@@ -57,7 +62,9 @@ pub fn Timer.new(design: Design, length: Length) -> Timer {
 // Counts cycles from the next start, and returns how far that moved them. What's already past can't
 // hold anything up, so it's forgotten, and timers that differed only in that become equal.
 pub fn Timer.rewind(edit self) -> Int {
+  claim never panics
   claim @design() == (old self).design() and @length == old @length
+  claim 0 <= result <= old @finish and @finish == old @finish - result
 
   // No wait that's still due is forgotten.
   claim every past: Event {
@@ -85,7 +92,9 @@ pub inline fn Timer.time_stretch(
 ) -> Timed {
   spec steps = stretch.steps(all_needs, notation, old @length)
 
-  require stretch.lap > 0
+  proved require @can_time(all_needs, stretch, notation)
+  claim never panics
+  claim (old self).is_modest(self, result, stretch.count)
   claim @design() == (old self).design()
   claim @length == stretch.step(all_needs, notation, old @length, stretch.count - 1).length
   claim result.timings.size == if is_traced { Int(stretch.count) } else { 0 }
@@ -101,9 +110,12 @@ pub inline fn Timer.time_stretch(
     invariant reader.unread == stretch.notes.bit_width() - 1 - last.noted
     invariant reader.notes == stretch.notes and reader.bank_bits == notation.bank_bits
     invariant @design() == (old self).design()
+      and (old self).is_modest(self, timed, n)
+      and last.noted >= 0
     invariant timed.timings.size == if is_traced { n } else { 0 }
     invariant if is_traced { (old self).leads_to(self, steps[..n], timed.timings, 0) }
 
+    prove steps[n] == stretch.step(all_needs, notation, old @length, n)
     needs = all_needs[at]
     access = if needs.unit is :memory {
       reader.access(needs.fixed_stride)
@@ -145,8 +157,12 @@ inline fn Timer.time(
   vector_length: Length,
 ) -> Timing {
   proved require needs.sets_length or vector_length == @length
+  proved require @finish < latest_cycle - 64
   spec event = event_of(result, needs, access.base, access.stride)
 
+  claim never panics
+  claim old @finish <= @finish <= old @finish + most_cycles
+  claim 0 <= result.start <= result.end <= @finish and 0 <= result.bank_delay <= most_cycles
   claim @design() == (old self).design() and @length == vector_length
   claim result.instruction == instruction and result.unit == needs.unit
   claim result.length == if needs.is_vector { vector_length } else { 1 }
@@ -239,6 +255,18 @@ spec fn Timer.produced(self, slot: Slot, element: Int, length: Int) -> Int {
 pub spec fn event_of(timing: Timing, needs: Needs, base: Int, stride: Int) -> Event {
   Timing { length, start, end, latency, .. } = timing
   Event { needs, base, stride, length, start, end, latency }
+}
+
+pub spec fn Timer.can_time(self, all_needs: [Needs], stretch: Stretch, notation: Notation) -> Bool {
+  @finish <= max_cycles and stretch.is_readable(all_needs, notation, @length)
+}
+
+// Timing this many instructions adds little enough to each count that none can overflow.
+pub spec fn Timer.is_modest(self, after: Timer, timed: Timed, count: Int) -> Bool {
+  after.finish <= @finish + count * most_cycles
+    and 0 <= timed.chained <= count
+    and 0 <= timed.bank_delay <= count * most_cycles
+    and every timing in timed.timings { 0 <= timing.start <= timing.end <= after.finish }
 }
 
 pub spec fn Timer.design(self) -> Design { @scoreboard.design }

@@ -122,3 +122,14 @@ test "a chain gives the plain answers, whichever of its registers are the same" 
     expect ending.machine == plain and ending.fault == expected.fault
   }
 }
+
+// The real limit is minutes away even on the slowest design, and an overflow would be hours away.
+test "a program that never halts is stopped before its cycles can overflow" {
+  program = program_of("top: add s0, s0, 1\nvload v0, 0, 0\njump top")
+  design = Design { bank_busy_cycles: 65_536 }
+  passes = 1000
+  tuning = Tuning { ..each(Tuning {}, no_shortcuts), cycle_limit: passes * 64 * 65_536 }
+  ending = ending_of(program, Machine { memory: [1] }, design, Int.max_value(), false, tuning)
+  expect ending.fault is some(Fault { cause: :limit_reached, .. })
+  expect passes <= ending.machine.scalars[0] <= 2 * passes
+}

@@ -180,3 +180,10 @@ proof fn safe_keeps_to_registers(
   require is_safe(steps, timings, design), are_steps_of(program, steps)
   claim keeps_to_registers(program, design, timings)
 }
+
+proof fn is_in_range(log: Log, notes: u64, length: Int) {
+  require log.is_spelled(notes, length)
+  claim every n, step in log.steps { 0 <= step.noted <= size_of(notes) } by {
+    prove is_read(notes, log.notation, log.before(n), step)
+  }
+}
