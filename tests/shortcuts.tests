@@ -1,7 +1,7 @@
 // A run only takes its shortcuts once it's long. These tests make it take them at once, and compare
 // it with the plain machine and the plain clock, or with a run that takes none.
 
-import chainvec { Design, Fault, Machine, Program, Trace }
+import chainvec { Design, Fault, Machine, Program, Setting, Trace }
 import random { Rng }
 import ../core/runner
 import ../core/tuning { Tuning }
@@ -132,4 +132,33 @@ test "a program that never halts is stopped before its cycles can overflow" {
   ending = ending_of(program, Machine { memory: [1] }, design, Int.max_value(), false, tuning)
   expect ending.fault is some(Fault { cause: :limit_reached, .. })
   expect passes <= ending.machine.scalars[0] <= 2 * passes
+}
+
+// The proofs about timings are of a trace, so this is what carries them over to `run`.
+test "a run has the same totals with a trace and without" (seed: Int) {
+  var rng = random.new(seed)
+  program = program_of(source_of(random_loop(edit rng, 40)))
+  (design, machine) = (random_design(edit rng), random_machine(edit rng))
+  traced = ending_of(program, machine, design, 9999, true, no_shortcuts)
+  plain = ending_of(program, machine, design, 9999, false, eager_tuning(edit rng))
+  expect plain.machine == traced.machine and plain.fault == traced.fault
+  expect plain.trace?.report == traced.trace?.report
+}
+
+// A user's design may have more banks than the plain clock's tests draw, so its notes fill sooner.
+test "shortcuts give the plain timings with any number of banks" (seed: Int, banks: Setting) {
+  var rng = random.new(seed)
+  lines = random_loop(edit rng, 6)
+  design = Design { ..random_design(edit rng), banks }
+  machine = random_machine(edit rng)
+  var plain = copy machine
+  expected = plain_run(lines, edit plain, 999)
+
+  ending =
+    ending_of(program_of(source_of(lines)), machine, design, 999, true, eager_tuning(edit rng))
+  expect ending.machine == plain and ending.fault == expected.fault
+  trace = ending.trace else return
+  expect trace.timings.map(timing => (timing.start, timing.end, timing.bank_delay))
+    == plain_timings(expected.history, design)
+      .map(timing => (timing.start, timing.end, timing.bank_delay))
 }
