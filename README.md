@@ -86,21 +86,30 @@ A run takes four shortcuts, none of which changes an answer or a timing.
 A trace takes 56 bytes for each instruction that runs.
 
 ## What's proved, and what's tested
-These are proved, each of one instruction:
-- An element that's masked off or beyond the length doesn't change in any vector or mask, and a vector instruction faults exactly when one of the other elements divides by zero or reaches outside memory. That it's given the mask and the operands that were written is only tested.
-- An instruction that faults changes no register.
+The proofs are of the code that runs, with its shortcuts, for any program, machine and design.
 
-These are proved of an instruction whose timing is worked out. That a remembered timing is the one that would have been worked out is only tested, and in a loop most timings are remembered.
-- No element enters a unit before the cycle recorded for that element of its registers, and no result is recorded as ready before it leaves its unit. That the right registers are looked up, and that a change of length waits, is only tested.
-- A load or a store meets no bank that's recorded as busy, its own elements don't collide, and each bank that it uses is recorded as busy for the full time. That each load and store asks the banks, with its own addresses, is only tested.
+**No bytes can crash a run.** `Program.decode`, `run` and `run_traced` always end, and never panic. A run that doesn't halt ends at its `instruction_limit`, or some time after 2^56 cycles, so still give it a limit. Running out of memory isn't covered, and a long trace can do that. `stet add` counts the guards that stay in the compiled code, including those that these proofs show can't fail.
 
-It's also proved that `Program.decode` ends without a panic on any bytes.
+**Elements out of play never change or fault.** Of each instruction:
+- An element that's masked off or beyond the length doesn't change in any vector or mask, and a vector instruction changes memory only at the addresses of the other elements. It faults exactly when one of those divides by zero or reaches outside memory.
+- An instruction that faults changes no register and no word of memory.
+- It has its statement's mask, and one with no mask has every element on. The three that are carried out as a chain have no mask.
+
+Those are about the run's own registers and memory. It's proved that these start as the caller's `Machine`, that a panel keeps its words, and that the caller gets back what the last instruction left, even after a fault.
+
+**Real hardware could keep to a trace's timings.** For any two instructions in what `run_traced` returns (core/schedule.stet):
+- No element of the later one enters its unit before the earlier one has produced that element of a register that it names, or before it has read the element that's to be overwritten. That holds across a change of length.
+- No two accesses to a bank come closer than `bank_busy_cycles`, nor do two of one instruction's. The banks are those of the addresses that the instructions used.
+- They start in order, and don't overlap in one unit. No result is ready after the report's `cycles`.
+
+A remembered timing is proved to be the one that the timer would work out from the same state, and rewinding a timer to keep every wait that's still due.
 
 The rest is only tested, by cases worked by hand and by random programs on random designs:
-- Answers and faults are compared with a plain machine that goes one element at a time.
-- That a vector instruction changes memory only at the addresses of its elements in play, and that a fault changes none of it, are tested claims. They rest on a panel keeping its words, which is compared with a plain list.
-- Starts and ends are compared with a plain clock that tries every cycle, which shows that nothing waits too long.
-- Reported timings are replayed cycle by cycle, where an element that came too early would read a stale value, and each bank's accesses are checked for collisions.
-- Random loops are run with the shortcuts taken at once, and compared with the plain machine, the plain clock and a run that remembers nothing and makes no panel. Quotients are compared with exact ones, beside multiples of the divisor.
-- test/lesson.sh runs bench/lesson.stet at full size, and expects the answers and cycles that the simulator gave before it had shortcuts.
-- The assembler, the chart, and that running never panics. Indexes into memory and counts of cycles are checked at run time.
+- **That the answers are right.** They're compared with a plain machine that goes one element at a time, and so is which instruction and element a fault names. Of the values, it's only proved that memory's loads return its words, and that a row which is too wide for floats gets exact quotients.
+- **Quotients by floats,** which are used when every dividend is within 2^50 of zero. These are tested claims, and are compared with exact quotients beside multiples of the divisor.
+- **That nothing waits too long.** A timer that was needlessly slow, or a rewind that added a wait, would pass the proofs. Starts and ends are compared with a plain clock that tries every cycle.
+- That bytes are read as the right statements, and that each opcode has the right unit and latency, and is known to write a register if it does.
+- A report's totals, and that `run` gives the same ones as `run_traced`.
+- The assembler and the chart. `chart`, `Timing.cycle_of` and `Timing.finish` check their arguments at run time, and may panic on timings that no run of that program gave.
+
+Other tests back the proofs up. Reported timings are replayed cycle by cycle, where an element that came too early would read a stale value, and each bank's accesses are checked for collisions. Random loops are run with the shortcuts taken at once, and compared with the plain machine, the plain clock and a run that takes none. test/lesson.sh runs bench/lesson.stet at full size, and expects the answers and cycles that the simulator gave before it had shortcuts.
