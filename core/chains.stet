@@ -14,9 +14,6 @@ pub fn mark(edit instructions: [Instruction]) {
   claim are_whole(instructions) and are_alike(old instructions, instructions)
 
   for at in 2..instructions.size {
-    invariant are_whole(instructions) and are_alike(old instructions, instructions)
-    invariant every later in at - 2..instructions.size { not instructions[later].begins_chain }
-
     (load, scale, add) = (instructions[at - 2], instructions[at - 1], instructions[at])
     if load.opcode is not :vload or scale.opcode is not :vmul or add.opcode is not :vadd | :vsub {
       continue

@@ -68,6 +68,7 @@ pub type Clock {
     is_safe(@steps, @timings, @design) and @now().covers_all(@steps, @timings, @origin)
   }
 
+// Each stretch that it's given has to be from the program with these needs.
 pub fn Clock.new(
   all_needs: ProofOnly<List<Needs>>,
   design: Design,
@@ -108,7 +109,6 @@ pub inline fn Clock.advance(edit self, needs: [Needs], stretch: Stretch) {
   spec (before, after) = (@now(), @memo.timers().get(effect.next) else @timer)
   spec steps = stretch.steps(needs, @notation, before.length)
   prove is_effect(@memo, @state, stretch, effect, needs, @notation, @is_traced)
-  proof effect_is_modest(@memo, @state, stretch, effect, needs, @notation, @is_traced)
   proof effect_leads_on(@memo, @state, stretch, effect, needs, @notation, @is_traced)
   if @is_traced {
     timings = @memo.timings[effect.first_timing..][..stretch.count]
@@ -130,11 +130,7 @@ fn add_later(edit to: List<Timing>, timings: [Timing], cycles: Int) {
   claim never panics
   claim is_added(old to, timings, cycles, to)
 
-  for n, timing in timings {
-    invariant is_added(old to, timings[..n], cycles, to)
-
-    to.push(later(timing, cycles))
-  }
+  for timing in timings { to.push(later(timing, cycles)) }
 }
 
 inline fn later(timing: Timing, cycles: Int) -> Timing {

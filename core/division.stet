@@ -73,7 +73,6 @@ pub simd fn by_row(a: Row, b: Row, active: u64) -> Row fails Trap {
     decreases rest
 
     i = rest.trailing_zeros()
-    prove has(rest, i)
     prove every other in 0..max_length {
       has(rest & (rest - 1), other) == (has(rest, other) and other != i)
     } by bits
@@ -133,7 +132,6 @@ inline fn scaled_quotient(a: Int, b: Int, reciprocal: u64, shift: Int) -> Int {
 
   proof reciprocal_is_exact(magnitude(a), magnitude(b), reciprocal, shift)
   size = Int.wrap(high_product(magnitude(a), reciprocal) >> shift)
-  prove size == magnitude(a) / magnitude(b)
   prove (a ^ b < 0) == ((a < 0) != (b < 0)) by bits
   if a ^ b < 0 { 0 -% size } else { size }
 }
@@ -151,9 +149,5 @@ inline fn high_product(a: u64, b: u64) -> u64 {
   (a_high, a_low, b_high, b_low) = (a >> 32, a & 0xffff_ffff, b >> 32, b & 0xffff_ffff)
   first = a_high *% b_low +% ((a_low *% b_low) >> 32)
   second = a_low *% b_high +% (first & 0xffff_ffff)
-  prove a * b
-    == a_high * b_high * (1 << 64) + (a_high * b_low + a_low * b_high) * (1 << 32) + a_low * b_low
-  prove first == a_high * b_low + a_low * b_low / (1 << 32)
-  prove second == a_low * b_high + first % (1 << 32)
   a_high *% b_high +% (first >> 32) +% (second >> 32)
 }

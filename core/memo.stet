@@ -73,8 +73,6 @@ pub inline fn Memo.find(self, state: State, stretch: Stretch) -> read Effect? {
   key = key_of(state, stretch)
   var slot = @first_slot(key)
   for _ in 0..@slots.size {
-    invariant 0 <= slot < @slots.size
-
     entry = @entries.get(@slots[slot]) else break
     if entry.key == key { return entry.effect }
     slot = @slot_after(slot)

@@ -128,6 +128,7 @@ pub inline fn Memory.store(edit self, row: Row, base: Int, stride: Int, length: 
       panel.has_own_index(@panel.layout, address)
       prove element < length
       prove address == base + element * stride
+      strided.reaches_its_own(base, stride, active, element)
     }
 
     return @panel.store_block(row, index, active)

@@ -96,7 +96,6 @@ pub fn Panel.of(area: Area, memory: [Int]) -> Panel {
     pitch,
   }
 
-  prove layout.lanes * pitch <= area.stride * (area.last_position + 17)
   var words = List.filled(layout.lanes * pitch + max_length, 0)
   layout.fill(edit words, memory)
   Panel { layout, words }
@@ -135,7 +134,6 @@ inline fn Layout.fill(self, edit words: [Int], memory: [Int]) {
   var top: Int = @start, position = 0
   while top < @end {
     invariant top == @start + position * @stride and position >= 0
-    invariant @agrees(words, memory, top, 0, 0)
     decreases @end - top
 
     bottom = min(top + band * @stride, @end)
@@ -169,7 +167,6 @@ inline fn Layout.drain(self, words: [Int], edit memory: [Int]) {
   var top: Int = @start, position = 0
   while top < @end {
     invariant top == @start + position * @stride and position >= 0
-    invariant @agrees(words, memory, top, 0, 0) and @leaves_the_rest(old memory, memory)
     decreases @end - top
 
     bottom = min(top + band * @stride, @end)
@@ -181,7 +178,6 @@ inline fn Layout.drain(self, words: [Int], edit memory: [Int]) {
       while address < bottom {
         invariant address >= top and @lane_of(address) == lane and @index(address) == index
         invariant @agrees(words, memory, top, lane, address)
-        invariant @leaves_the_rest(old memory, memory)
         decreases bottom - address
 
         proof one_step(self, address)
@@ -247,8 +243,6 @@ pub fn Layout.may_meet(self, base: Int, stride: Int, length: Length) -> Bool {
     if stride % @stride == 0 {
       @lane_of(base + element * stride) == (base.floor_mod(@stride) - @start).floor_mod(@stride)
     }
-  } by {
-    stays_in_lane(self, base, stride, element)
   }
 
   stride % @stride != 0 or (base.floor_mod(@stride) - @start).floor_mod(@stride) < @lanes

@@ -60,12 +60,6 @@ pub fn Program.decode(bytes: [u8]) -> Program fails BadProgram {
   var jumps = List<(Size, Int)>(), offset: Size = 0
   while offset < bytes.size {
     invariant instructions.size == statements.size and needs.size == statements.size
-    invariant every at, statement in statements { needs[at].are_those_of(statement) }
-    invariant every at, instruction in instructions {
-      is_timed_as(instruction, needs[at])
-        and not instruction.begins_chain
-        and instruction.mask == (statements[at].mask else no_mask)
-    }
 
     decreases bytes.size - offset
 
@@ -73,7 +67,6 @@ pub fn Program.decode(bytes: [u8]) -> Program fails BadProgram {
     instruction = instruction_of(statement) else fail BadProgram { offset, flaw: :wrong_operands }
     if target_of(instruction) is some(target) { jumps.push((offset, target)) }
     its_needs = needs_of(statement)
-    prove is_timed_as(instruction, its_needs)
     instructions.push(instruction)
     needs.push(its_needs)
     statements.push(statement)

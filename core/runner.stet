@@ -102,6 +102,8 @@ inline fn run_stretches(
     allowed = min(instruction_limit - clock.instructions, max_stretch)
     var lap = instructions[first..min(first + allowed, instructions.size)]
     var recorder = Recorder { rest: lap }, count = 0, room: u64 = 0
+
+    // The log is for the proof, and isn't compiled. It has what really ran in this stretch.
     spec var log = Log {
       program,
       notation: clock.notation,

@@ -40,17 +40,5 @@ pub proof fn spread_stays_behind(leader: Int, follower: Int, lead: Int, length: 
   require leader >= 0, follower >= 0, lead >= 0, lead + follower >= leader
   claim every element in 0..length {
     lead + cycle(0, follower, element, length) >= cycle(0, leader, element, length)
-  } by {
-    if length > 1 {
-      prove lead * element <= lead * (length - 1)
-      prove leader * element <= (lead + follower) * element
-      prove leader * element <= follower * element + lead * (length - 1)
-      quotients_keep_order(leader * element, follower * element, lead, length - 1)
-    }
   }
-}
-
-proof fn quotients_keep_order(a: Int, b: Int, lead: Int, divisor: Int) {
-  require a >= 0, b >= 0, divisor > 0, a <= b + lead * divisor
-  claim a / divisor <= b / divisor + lead
 }

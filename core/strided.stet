@@ -133,3 +133,8 @@ spec fn only_active_changed(
 pub spec fn reaches(address: Int, base: Int, stride: Int, active: u64) -> Bool {
   any element in 0..max_length { has(active, element) and address == base + element * stride }
 }
+
+pub proof fn reaches_its_own(base: Int, stride: Int, active: u64, element: Element) {
+  require has(active, element)
+  claim reaches(base + element * stride, base, stride, active)
+}

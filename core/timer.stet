@@ -69,8 +69,6 @@ pub fn Timer.rewind(edit self) -> Int {
   // No wait that's still due is forgotten.
   claim every past: Event {
     if (old self).covers(past) { @covers(past.later(-result)) }
-  } by {
-    rewinding_covers(old self, self, past)
   }
 
   now = @scoreboard.rewind()
@@ -108,11 +106,9 @@ pub inline fn Timer.time_stretch(
 
     invariant at == stretch.after(last.at) and @length == last.length
     invariant reader.unread == stretch.notes.bit_width() - 1 - last.noted
-    invariant reader.notes == stretch.notes and reader.bank_bits == notation.bank_bits
     invariant @design() == (old self).design()
       and (old self).is_modest(self, timed, n)
       and last.noted >= 0
-    invariant timed.timings.size == if is_traced { n } else { 0 }
     invariant if is_traced { (old self).leads_to(self, steps[..n], timed.timings, 0) }
 
     prove steps[n] == stretch.step(all_needs, notation, old @length, n)
@@ -139,7 +135,6 @@ pub inline fn Timer.time_stretch(
     if is_traced {
       proof one_more(old self, before, self, steps[..n], timed.timings, steps[n], timing)
       timed.timings.push(timing)
-      prove steps[..n + 1] == steps[..n] + [steps[n]]
     }
 
     at = if at + 1 == stretch.first + stretch.lap { stretch.first } else { at + 1 }
@@ -169,14 +164,11 @@ inline fn Timer.time(
   claim (old self).books(event, self)
 
   // It follows every instruction that's covered, and those stay covered, along with itself.
-  claim @covers(event) and event.is_sound(@design()) by {
-    booking_is_covered(old self, event, self)
-  }
+  claim @covers(event) and event.is_sound(@design())
 
   claim every past: Event {
     if (old self).covers(past) { @covers(past) and event.follows(past, @design()) }
   } by {
-    booking_keeps_cover(old self, event, self, past)
     booking_follows(old self, event, self, past)
   }
 

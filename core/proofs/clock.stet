@@ -79,7 +79,6 @@ proof fn goes_on(
       step_event(steps[m - size], timings[m - size])
     }
 
-    prove event.follows(past, design)
     schedule.follows_at_any_time(event, past, design, origin)
   }
 }
@@ -104,24 +103,4 @@ proof fn stays_true(
       is_traced,
     )
   }
-}
-
-proof fn effect_is_modest(
-  memo: Memo,
-  state: State,
-  stretch: Stretch,
-  effect: Effect,
-  needs: [Needs],
-  notation: Notation,
-  is_traced: Bool,
-) {
-  require is_effect(memo, state, stretch, effect, needs, notation, is_traced)
-  claim 0 <= effect.cycles <= 2 * max_cycles
-    and 0 <= effect.chained <= stretch.count
-    and 0 <= effect.bank_delay <= max_cycles
-  claim not is_traced
-    or (effect.first_timing + stretch.count <= memo.timings.size
-      and every timing in memo.timings[effect.first_timing..][..stretch.count] {
-        0 <= timing.start <= timing.end <= 2 * max_cycles
-      })
 }

@@ -17,8 +17,10 @@ proof fn reciprocal_is_exact(dividend: Int, divisor: Int, reciprocal: Int, shift
   excess = reciprocal * divisor - scale
   prove 0 < excess <= divisor
   prove dividend * excess <= scale
-  prove (1 << 63) % (2 << shift) == 0 by { cases shift }
+  prove (1 << 63) % (2 << shift) == 0
   prove dividend * excess < scale or rest == 0
+
+  // So the error from rounding up never reaches the next multiple of the divisor.
   prove dividend * excess < (divisor - rest) * scale
   prove dividend * reciprocal * divisor == dividend * scale + dividend * excess
   prove whole * scale * divisor <= dividend * reciprocal * divisor < (whole + 1) * scale * divisor

@@ -24,25 +24,12 @@ pub proof fn has_own_index(layout: Layout, address: Int) {
   claim 0 <= layout.index(address) < layout.lanes * layout.pitch
   claim every other in layout.start..layout.end {
     if layout.index(other) == layout.index(address) { other == address }
-  } by {
-    indexes_differ(layout, address, other)
   }
-
-  has_a_place(layout, address)
 }
 
 proof fn has_a_place(layout: Layout, address: Int) {
   require layout.is_sound(), layout.start <= address < layout.end
   claim 0 <= (address - layout.start).floor_div(layout.stride) < layout.pitch
-}
-
-proof fn indexes_differ(layout: Layout, a: Int, b: Int) {
-  require layout.is_sound(), layout.start <= a < layout.end, layout.start <= b < layout.end
-  claim if layout.index(a) == layout.index(b) { a == b }
-
-  has_a_place(layout, a)
-  has_a_place(layout, b)
-  prove if layout.index(a) == layout.index(b) { layout.lane_of(a) == layout.lane_of(b) }
 }
 
 proof fn lane_begins(layout: Layout, position: Int, lane: Int) {
@@ -60,20 +47,9 @@ proof fn one_step(layout: Layout, address: Int) {
   claim every other in address + 1..address + layout.stride {
     layout.lane_of(other) != layout.lane_of(address)
   }
-
-  steps_along(layout, address, 1)
 }
 
 proof fn steps_along(layout: Layout, address: Int, steps: Int) {
   claim layout.lane_of(address + steps * layout.stride) == layout.lane_of(address)
   claim layout.index(address + steps * layout.stride) == layout.index(address) + steps
-}
-
-proof fn stays_in_lane(layout: Layout, base: Int, stride: Int, element: Int) {
-  require stride % layout.stride == 0
-  claim layout.lane_of(base + element * stride)
-    == (base.floor_mod(layout.stride) - layout.start).floor_mod(layout.stride)
-
-  steps_along(layout, base, element * (stride / layout.stride))
-  steps_along(layout, base.floor_mod(layout.stride), base.floor_div(layout.stride))
 }

@@ -80,13 +80,6 @@ spec fn is_part(piece: [Instruction], all: [Instruction], first: Int) -> Bool {
     and every i, instruction in piece { instruction == all[first + i] }
 }
 
-proof fn is_still_read(old_notes: u64, notes: u64, notation: Notation, last: Step, step: Step) {
-  require is_read(old_notes, notation, last, step),
-    keeps_notes(old_notes, notes),
-    size_of(notes) >= size_of(old_notes)
-  claim is_read(notes, notation, last, step)
-}
-
 proof fn logs_a_step(log: Log, step: Step, lap: Int, length: Int, old_notes: u64, notes: u64) {
   spec (next, longer) = (log.last().at + 1, log.with_step(step))
 
@@ -99,11 +92,7 @@ proof fn logs_a_step(log: Log, step: Step, lap: Int, length: Int, old_notes: u64
 
   claim longer.is_spelled(notes, step.length) and longer.goes_round(lap) and longer.last() == step
 
-  prove every n in 0..log.steps.size {
-    is_read(notes, log.notation, log.before(n), log.steps[n])
-  } by {
-    is_still_read(old_notes, notes, log.notation, log.before(n), log.steps[n])
-  }
+  prove every n in 0..log.steps.size { is_read(notes, log.notation, log.before(n), log.steps[n]) }
 }
 
 proof fn logs_what_ran(
@@ -163,12 +152,7 @@ proof fn reads_back(log: Log, stretch: Stretch, length: Int, last: Int) {
     stretch.step(all_needs_of(log.program), log.notation, log.length, n) == log.steps[n]
   }
 
-  if last >= 0 {
-    reads_back(log, stretch, length, last - 1)
-    prove stretch.step(all_needs_of(log.program), log.notation, log.length, last - 1)
-      == log.before(last)
-    prove is_read(stretch.notes, log.notation, log.before(last), log.steps[last])
-  }
+  if last >= 0 { reads_back(log, stretch, length, last - 1) }
 }
 
 proof fn safe_keeps_to_registers(

@@ -13,6 +13,8 @@ proof fn remainder_is_direct(address: Int, banks: Int, reciprocal: Int) {
   excess = reciprocal * banks - word
   prove 0 <= excess < banks
   fraction = quotient * excess + reciprocal * remainder
+
+  // The product wraps to a fraction of a word, which is the remainder's share and a small error.
   prove reciprocal * address == quotient * word + fraction
   prove fraction * banks == remainder * word + excess * address
   prove 0 <= excess * address < word

@@ -59,23 +59,12 @@ spec fn Timer.takes_banks(self, event: Event, after: Timer) -> Bool {
     })
 }
 
-proof fn booking_is_covered(before: Timer, event: Event, after: Timer) {
-  require before.books(event, after)
-  claim after.covers(event) and event.is_sound(before.design())
-}
-
-proof fn booking_keeps_cover(before: Timer, event: Event, after: Timer, past: Event) {
-  require before.books(event, after), before.covers(past)
-  claim after.covers(past)
-}
-
 proof fn booking_follows(before: Timer, event: Event, after: Timer, past: Event) {
   require before.books(event, after), before.covers(past)
   claim event.follows(past, before.design())
 
   prove event.waits_for_result(past, before.design()) by { keeps_behind(past, event, past.latency) }
   prove event.waits_for_reader(past) by { keeps_behind(past, event, 0) }
-  prove event.waits_for_banks(past, before.design()) by { stays_in_span(event) }
 }
 
 // Comparing two ends is enough at the same length. At another, the leader has to be over.
@@ -88,8 +77,6 @@ proof fn keeps_behind(leader: Event, follower: Event, gap: Int) {
       follower.entry(element) >= leader.entry(element) + gap
     }
   } by {
-    stays_in_span(leader)
-    stays_in_span(follower)
     if is_behind {
       spread_stays_behind(
         leader.end - leader.start,
@@ -99,30 +86,6 @@ proof fn keeps_behind(leader: Event, follower: Event, gap: Int) {
       )
     }
   }
-}
-
-proof fn stays_in_span(event: Event) {
-  require event.start <= event.end
-  claim every element in 0..event.length { event.start <= event.entry(element) <= event.end }
-}
-
-proof fn rewinding_covers(before: Timer, after: Timer, past: Event) {
-  spec (was, board, now) = (before.scoreboard, after.scoreboard, before.scoreboard.next_start)
-
-  require before.covers(past), board.design == was.design, after.length == before.length
-  require board.next_start == 0, after.finish == before.finish - now
-  require board.vectors_done >= was.vectors_done - now
-  require every unit, free in was.unit_free { board.unit_free[unit] >= free - now }
-  require every slot, read_at in was.last_read { board.last_read[slot] >= read_at - now }
-  require every slot, span in was.ready {
-    board.ready[slot].first >= span.first - now and board.ready[slot].last >= span.last - now
-  }
-
-  require every bank in 0..was.design.banks {
-    after.banks.free_from(bank) >= before.banks.free_from(bank) - now
-  }
-
-  claim after.covers(past.later(-now))
 }
 
 proof fn one_more(
