@@ -105,7 +105,7 @@ Those are about the run's own registers and memory. It's proved that these start
 A remembered timing is proved to be the one that the timer would work out from the same state, and rewinding a timer to keep every wait that's still due.
 
 The rest is only tested, by cases worked by hand and by random programs on random designs:
-- **That the answers are right.** They're compared with a plain machine that goes one element at a time, and so is which instruction and element a fault names. Of the values, it's only proved that memory's loads return its words, and that a row which is too wide for floats gets exact quotients.
+- **That the answers are right.** They're compared with a plain machine that goes one element at a time, and so is where a run stops, and which element a fault names. Of the values, it's only proved that memory's loads return its words, and that a row which is too wide for floats gets exact quotients.
 - **Quotients by floats,** which are used when every dividend is within 2^50 of zero. These are tested claims, and are compared with exact quotients beside multiples of the divisor.
 - **That nothing waits too long.** A timer that was needlessly slow, or a rewind that added a wait, would pass the proofs. Starts and ends are compared with a plain clock that tries every cycle.
 - That bytes are read as the right statements, and that each opcode has the right unit and latency, and is known to write a register if it does.
