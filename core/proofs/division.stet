@@ -17,7 +17,9 @@ proof fn reciprocal_is_exact(dividend: Int, divisor: Int, reciprocal: Int, shift
   excess = reciprocal * divisor - scale
   prove 0 < excess <= divisor
   prove dividend * excess <= scale
-  prove (1 << 63) % (2 << shift) == 0
+
+  // The error is only that large for a power of two, which divides the largest dividend.
+  prove (1 << 63) % (2 << shift) == 0 by { cases shift }
   prove dividend * excess < scale or rest == 0
 
   // So the error from rounding up never reaches the next multiple of the divisor.

@@ -11,6 +11,8 @@ proof fn remainder_is_direct(address: Int, banks: Int, reciprocal: Int) {
 
   (quotient, remainder) = (address / banks, address % banks)
   excess = reciprocal * banks - word
+
+  // The reciprocal was rounded up by less than 1.
   prove 0 <= excess < banks
   fraction = quotient * excess + reciprocal * remainder
 
