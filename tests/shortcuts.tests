@@ -134,6 +134,15 @@ test "a program that never halts is stopped before its cycles can overflow" {
   expect passes <= ending.machine.scalars[0] <= 2 * passes
 }
 
+test "a run that has too many cycles doesn't blame its instruction_limit" {
+  program = program_of("top: vload v0, 0, 0\nadd s0, s0, 1\nblt s0, 1000, top")
+  tuning = Tuning { cycle_limit: 10_000 }
+  ending = ending_of(program, Machine { memory: [1] }, Design {}, 9999, each(false, true), tuning)
+  expect ending.fault is some(fault)
+    and fault.cause != :limit_reached
+    and not "{fault}".contains("instruction_limit")
+}
+
 // The proofs about timings are of a trace, so this is what carries them over to `run`.
 test "a run has the same totals with a trace and without" (seed: Int) {
   var rng = random.new(seed)
