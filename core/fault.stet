@@ -4,6 +4,7 @@ pub type Cause = zero_divisor | bad_address(i128) | negative_length(Int) | limit
 
 // What an instruction fails with. A vector instruction names the first element at fault.
 pub data Trap { cause: Cause, element: Int? = none }
+  where cause is :zero_divisor | :bad_address(_) | :negative_length(_)
 
 // What a run fails with: a trap, and the number of the instruction that wasn't carried out.
 pub data Fault { instruction: Int, cause: Cause, element: Int? = none }

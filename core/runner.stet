@@ -86,6 +86,10 @@ inline fn run_stretches(
   claim clock.design == old clock.design and clock.is_traced == old clock.is_traced
   claim if succeeds { is_in_step(clock, program, registers) }
 
+  // A run never passes its limit, and only blames it once it's used up.
+  claim clock.instructions <= max(instruction_limit, 0)
+  claim if fails Fault { cause: :limit_reached, .. } { clock.instructions >= instruction_limit }
+
   instructions = instructions_of(program)
   var at = 0
   while at < instructions.size {
