@@ -6,7 +6,7 @@ SPEC.md leaves the processor to be invented. These choices change the timings th
 - Should instructions of different lengths chain? Here they don't: changing the length waits for the vector work in flight.
 - Should loads and stores overlap? Here there is one memory port, as on the Cray-1, so they take turns.
 - Should overflow fault? Here arithmetic wraps at 64 bits.
-- May a run go on for ever? Here it can't, since its count of cycles would overflow: at some point after 2^56 cycles it fails with `limit_reached`, whatever its `instruction_limit`.
+- May a run go on for ever? Here it can't, since its count of cycles would overflow: at some point after 2^56 cycles it fails with `too_many_cycles`, whatever its `instruction_limit`.
 
 ## Rules that must always hold
 1. An element that is masked off, or beyond the current length, never changes and never faults.

@@ -72,7 +72,7 @@ An instruction's first element enters its unit at its *start*, and its last at i
 4. A word's bank is its address modulo the number of banks, and an access keeps it busy. A load or a store starts once it could run, at the fastest pace that its stride allows, without meeting a busy bank.
 5. Changing the length waits until every vector result is ready.
 
-A masked-off element keeps its turn in its unit and its bank. A run's `cycles` is when its last result is ready, and `bank_delay` is how much later the banks made instructions end.
+A masked-off element keeps its turn in its unit and its bank. A run's `cycles` is when its last result is ready, and `bank_delay` is how much later the banks made instructions end. Some time after 2^56 cycles, a run fails with `too_many_cycles`.
 
 ## Speed
 In a loop, the simulator takes about 3 ns for a scalar instruction, and 7 to 10 ns for most instructions on a row, however many cycles those stand for. That's with AVX-512. A program whose banks or lengths never repeat takes 15 to 30 ns an instruction, and the smallest run takes 0.3 µs. bench/main.stet measures those, and bench/lesson.stet times a whole comparison of layouts.

@@ -1,6 +1,11 @@
 // Why a run can stop before its program halts.
 
-pub type Cause = zero_divisor | bad_address(i128) | negative_length(Int) | limit_reached
+pub type Cause =
+  | zero_divisor
+  | bad_address(i128)
+  | negative_length(Int)
+  | limit_reached
+  | too_many_cycles
 
 // What an instruction fails with. A vector instruction names the first element at fault.
 pub data Trap { cause: Cause, element: Int? = none }
@@ -17,6 +22,7 @@ Fault is Shown {
       :bad_address(address) => "address {address} is outside memory"
       :negative_length(length) => "the length {length} is negative"
       :limit_reached => "the run reached its instruction_limit"
+      :too_many_cycles => "the run took too many cycles to count"
     }
 
     "instruction {@instruction}{place}: {reason}"

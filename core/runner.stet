@@ -98,9 +98,11 @@ inline fn run_stretches(
     invariant clock.design == old clock.design and clock.is_traced == old clock.is_traced
     decreases instruction_limit - clock.instructions
 
-    if clock.instructions >= instruction_limit or clock.is_full() {
+    if clock.instructions >= instruction_limit {
       fail Fault { instruction: at, cause: :limit_reached }
     }
+
+    if clock.is_full() { fail Fault { instruction: at, cause: :too_many_cycles } }
 
     first = at
     allowed = min(instruction_limit - clock.instructions, max_stretch)

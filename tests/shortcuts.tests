@@ -130,7 +130,7 @@ test "a program that never halts is stopped before its cycles can overflow" {
   passes = 1000
   tuning = Tuning { ..each(Tuning {}, no_shortcuts), cycle_limit: passes * 64 * 65_536 }
   ending = ending_of(program, Machine { memory: [1] }, design, Int.max_value(), false, tuning)
-  expect ending.fault is some(Fault { cause: :limit_reached, .. })
+  expect ending.fault is some(Fault { cause: :too_many_cycles, .. })
   expect passes <= ending.machine.scalars[0] <= 2 * passes
 }
 
@@ -139,8 +139,8 @@ test "a run that has too many cycles doesn't blame its instruction_limit" {
   tuning = Tuning { cycle_limit: 10_000 }
   ending = ending_of(program, Machine { memory: [1] }, Design {}, 9999, each(false, true), tuning)
   expect ending.fault is some(fault)
-    and fault.cause != :limit_reached
-    and not "{fault}".contains("instruction_limit")
+    and fault.cause == :too_many_cycles
+    and "{fault}" == "instruction {fault.instruction}: the run took too many cycles to count"
 }
 
 // The proofs about timings are of a trace, so this is what carries them over to `run`.
