@@ -60,6 +60,26 @@ test "so are those of fixed programs, many of which chain and collide" {
   expect chained > 300 and delayed > 300
 }
 
+// The proofs begin below these two calls, so this is what checks that they pass their arguments on.
+test "run and run_traced both keep to the caller's design and limit" (seed: Int) {
+  var rng = random.new(seed)
+  lines = random_loop(edit rng, 6)
+  (design, before, limit) = (random_design(edit rng), random_machine(edit rng), rng.below(250))
+  program = program_of(source_of(lines))
+  var plain = copy before, traced = copy before, untraced = copy before
+  expected = plain_run(lines, edit plain, limit)
+  if expected.fault is some(fault) {
+    expect chainvec.run_traced(program, edit traced, design, limit) fails fault
+    expect chainvec.run(program, edit untraced, design, limit) fails fault
+  } else {
+    trace = chainvec.run_traced(program, edit traced, design, limit)
+    expect_plain_timings(Sample { design, before, after: plain, history: expected.history, trace })
+    expect chainvec.run(program, edit untraced, design, limit) == trace.report
+  }
+
+  expect traced == plain and untraced == plain
+}
+
 // The tests below don't look at the timing rules. They take the cycles that were reported, and ask
 // whether real hardware could have kept to them.
 
