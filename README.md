@@ -35,8 +35,8 @@ Change the stride to 1, and it takes 88 cycles. demo/main.stet multiplies one ma
 | `assemble(text)` | Returns a program's bytes, or fails with the line at fault. |
 | `Program.decode(bytes)` | Checks the bytes. `listing()` turns the result back into text. |
 | `run(program, edit machine, design, instruction_limit)` | Runs it, and returns a `Report` of totals, or fails with a `Fault`. The last two arguments are optional. Give a limit for a program that may never halt. |
-| `run_traced(…)` | Also returns a `Timing` for each instruction that ran. Its `cycle_of(i)` says when element i entered its unit. |
-| `chart(program, timings, columns)` | Draws timings. `#` is elements entering a unit, and `-` is the last one passing through. |
+| `run_traced(…)` | Also returns a `Timing` for each instruction that ran. Its `cycle_of(i)` says when element i entered its unit, and panics unless i is below its `length`, which may be 0. |
+| `chart(program, timings, columns)` | Draws timings that came from this program. `#` is elements entering a unit, and `-` is the last one passing through. |
 
 ## The processor
 A `Machine` has `memory`, `scalars` s0 to s15, `vectors` v0 to v7 of 64 elements, `masks` m0 to m7, and a `length` that starts at 64. A word is a signed 64-bit integer. Arithmetic wraps, division rounds toward zero, and an address counts words.
@@ -75,7 +75,7 @@ An instruction's first element enters its unit at its *start*, and its last at i
 A masked-off element keeps its turn in its unit and its bank. A run's `cycles` is when its last result is ready, and `bank_delay` is how much later the banks made instructions end. Some time after 2^56 cycles, a run fails with `too_many_cycles`.
 
 ## Speed
-In a loop, the simulator takes about 3 ns for a scalar instruction, and 7 to 10 ns for most instructions on a row, however many cycles those stand for. That's with AVX-512. A program whose banks or lengths never repeat takes 15 to 30 ns an instruction, and the smallest run takes 0.3 µs. bench/main.stet measures those, and bench/lesson.stet times a whole comparison of layouts.
+In a loop, the simulator takes about 3 ns for a scalar instruction, and 7 to 10 ns for most instructions on a row, however many cycles those stand for. That's with AVX-512. A program whose banks or lengths never repeat takes 15 to 30 ns an instruction, and the smallest run takes 0.3 µs. bench/main.stet measures those, and bench/lesson.stet times a whole comparison of layouts. Long strides through a large memory can miss the host's cache: going through a matrix of 4,096 by 4,096 words by rows and by columns at once takes about 400 ns an instruction.
 
 A run takes four shortcuts, none of which changes an answer or a timing.
 - It remembers how each stretch of instructions was timed, and looks that up when the stretch comes round again with the same banks and the same work in flight (core/clock.stet). That holds up to about 4 MB.
@@ -88,12 +88,13 @@ A trace takes 56 bytes for each instruction that runs.
 ## What's proved, and what's tested
 The proofs are of the code that runs, with its shortcuts, for any program, machine and design.
 
-**No bytes can crash a run.** `Program.decode`, `run` and `run_traced` always end, and never panic. A run that doesn't halt ends at its `instruction_limit`, or some time after 2^56 cycles, so still give it a limit. Running out of memory isn't covered, and a long trace can do that. `stet add` counts the guards that stay in the compiled code, including those that these proofs show can't fail.
+**No bytes can crash a run.** `Program.decode`, `run` and `run_traced` always end, and never panic. Ending may take 2^56 cycles, so still give an `instruction_limit`. A run fails with `limit_reached` only after exactly that many instructions. Running out of memory isn't covered, and a long trace can do that. `stet add` counts the guards that stay in the compiled code, including those that these proofs show can't fail.
 
-**Elements out of play never change or fault.** Of each instruction:
-- An element that's masked off or beyond the length doesn't change in any vector or mask, and a vector instruction changes memory only at the addresses of the other elements. It faults exactly when one of those divides by zero or reaches outside memory.
+**Elements out of play never change or fault.** Those are the ones that are masked off or beyond the length. Of each instruction:
+- An element that's out of play doesn't change in any vector or mask.
+- A vector instruction changes memory only at the addresses of elements in play. It faults exactly when one of those divides by zero or reaches outside memory.
 - An instruction that faults changes no register and no word of memory.
-- It has its statement's mask, and one with no mask has every element on. The three that are carried out as a chain have no mask.
+- It uses the mask that it was decoded with, and one with no mask has every element on.
 
 Those are about the run's own registers and memory. It's proved that these start as the caller's `Machine`, that a panel keeps its words, and that the caller gets back what the last instruction left, even after a fault.
 
@@ -102,14 +103,14 @@ Those are about the run's own registers and memory. It's proved that these start
 - No two accesses to a bank come closer than `bank_busy_cycles`, nor do two of one instruction's. The banks are those of the addresses that the instructions used.
 - They start in order, and don't overlap in one unit. No result is ready after the report's `cycles`.
 
-A remembered timing is proved to be the one that the timer would work out from the same state, and rewinding a timer to keep every wait that's still due.
+A remembered timing is proved to be the one that would be worked out from the same waits, and remembering loses no wait that's still due.
 
 The rest is only tested, by cases worked by hand and by random programs on random designs:
-- **That the answers are right.** They're compared with a plain machine that goes one element at a time, and so is where a run stops, and which element a fault names. Of the values, it's only proved that memory's loads return its words, and that a row which is too wide for floats gets exact quotients.
+- **That the answers are right.** They're compared with a plain machine that goes one element at a time, and so is where a program jumps and halts, and which element a fault names. No instruction is proved to give the right value, so a store that wrote the wrong words would pass the proofs. The routines that read memory and that divide without floats are proved exact, but how instructions use them is only tested.
 - **Quotients by floats,** which are used when every dividend is within 2^50 of zero. These are tested claims, and are compared with exact quotients beside multiples of the divisor.
-- **That nothing waits too long.** A timer that was needlessly slow, or a rewind that added a wait, would pass the proofs. Starts and ends are compared with a plain clock that tries every cycle.
+- **That nothing waits too long.** A needless wait, even one that a shortcut added, would pass the proofs. Starts and ends are compared with a plain clock that tries every cycle.
 - That bytes are read as the right statements, and that each opcode has the right unit and latency, and is known to write a register if it does.
-- A report's totals, and that `run` gives the same ones as `run_traced`.
-- The assembler and the chart. `chart`, `Timing.cycle_of` and `Timing.finish` check their arguments at run time, and may panic on timings that no run of that program gave.
+- A report's totals, that `run` gives the same ones as `run_traced`, and that both pass the caller's arguments on to the proved code.
+- The assembler and the chart. `chart` can't tell when timings came from another program, and then either draws them with the wrong labels or panics. It, `Timing.cycle_of` and `Timing.finish` may also panic on timings that no run gave.
 
 Other tests back the proofs up. Reported timings are replayed cycle by cycle, where an element that came too early would read a stale value, and each bank's accesses are checked for collisions. Random loops are run with the shortcuts taken at once, and compared with the plain machine, the plain clock and a run that takes none. test/lesson.sh runs bench/lesson.stet at full size, and expects the answers and cycles that the simulator gave before it had shortcuts.
