@@ -5,8 +5,14 @@ SPEC.md leaves the processor to be invented. These choices change the timings th
 - Should a masked-off element cost time? Here it keeps its turn in its unit and its bank, since a chained mask isn't known when the instruction starts. So a mask's bits never change a timing.
 - Should instructions of different lengths chain? Here they don't: changing the length waits for the vector work in flight.
 - Should loads and stores overlap? Here there is one memory port, as on the Cray-1, so they take turns.
+- Should a load wait out the latency of an earlier store to the same word? Here it only waits for the bank, and still gets the new word. In `store 7, 0` and `load s0, 0`, the load starts at cycle 8, and the store finishes at 12.
 - Should overflow fault? Here arithmetic wraps at 64 bits.
 - May a run go on for ever? Here it can't, since its count of cycles would overflow: at some point after 2^56 cycles it fails with `too_many_cycles`, whatever its `instruction_limit`.
+
+These let a user's mistake pass without a warning.
+- Should a trace carry its program? Here `chart` takes the two apart, so one layout's timings can be drawn under another's instructions.
+- Should a label be refused outside a jump's target? Here it's a number anywhere, so `load s0, table` uses an instruction's number as an address.
+- Should a lone carriage return end a line? Here only LF and CR LF do, so text with only CRs that begins with a comment is an empty program.
 
 ## Rules that must always hold
 1. An element that is masked off, or beyond the current length, never changes and never faults.
