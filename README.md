@@ -18,7 +18,7 @@ fn main() {
   var machine = Machine { memory: List.filled(1024, 1) }
   trace = chainvec.run_traced(program, edit machine)
   Console.print("s0 is {machine.scalars[0]} after {trace.report.cycles} cycles")
-  Console.print(chainvec.chart(program, trace.timings, columns: 30))
+  Console.print(chainvec.chart(trace, columns: 30))
 }
 ```
 ```text
@@ -35,8 +35,14 @@ Change the stride to 1, and it takes 88 cycles. demo/main.stet multiplies one ma
 | `assemble(text)` | Returns a program's bytes, or fails with the line at fault. |
 | `Program.decode(bytes)` | Checks the bytes. `listing()` turns the result back into text. |
 | `run(program, edit machine, design, instruction_limit)` | Runs it, and returns a `Report` of totals, or fails with a `Fault`. The last two arguments are optional. Give a limit for a program that may never halt. |
-| `run_traced(…)` | Also returns a `Timing` for each instruction that ran. Its `cycle_of(i)` says when element i entered its unit, and panics unless i is below its `length`, which may be 0. |
-| `chart(program, timings, columns)` | Draws timings that came from this program. `#` is elements entering a unit, and `-` is the last one passing through. |
+| `run_traced(…)` | Returns a `Trace`, which has the `program`, its `report`, and `timings`, with a `Timing` for each instruction that ran. You can read those, but not change them. A timing's `cycle_of(i)` says when element i entered its unit, and panics unless i is below its `length`, which may be 0. |
+| `chart(trace, columns, only)` | Draws a trace. `#` is elements entering a unit, and `-` is the last one passing through. The last two arguments are optional. |
+
+To draw part of a run, give `only` a list of positions in `trace.timings`. They're drawn in the order given, and none at all gives empty text. A position outside the trace panics, as an index does.
+```stet
+first_ten = chainvec.chart(trace, only: trace.positions_between(0, 10))
+accesses = chainvec.chart(trace, only: trace.positions_where(timing => timing.unit == :memory))
+```
 
 ## The processor
 A `Machine` has `memory`, `scalars` s0 to s15, `vectors` v0 to v7 of 64 elements, `masks` m0 to m7, and a `length` that starts at 64. A word is a signed 64-bit integer. Arithmetic wraps, division rounds toward zero, and an address counts words.
@@ -83,7 +89,7 @@ A run takes four shortcuts, none of which changes an answer or a timing.
 - A load, its scaling and its sum are carried out together, if every element is in play (core/chains.stet).
 - A row is divided by floats or by a reciprocal, where that's exact (core/division.stet).
 
-A trace takes 56 bytes for each instruction that runs.
+A trace takes 56 bytes for each instruction that runs, and has its own copy of the program.
 
 ## What's proved, and what's tested
 The proofs are of the code that runs, with its shortcuts, for any program, machine and design.
@@ -105,12 +111,14 @@ Those are about the run's own registers and memory. It's proved that these start
 
 A remembered timing is proved to be the one that would be worked out from the same waits, and remembering loses no wait that's still due.
 
+**A trace carries the program that was run,** and each of its timings has the number of an instruction in that program. Only `run_traced` makes a trace, and test/misuse.sh checks that the compiler refuses a caller who mixes the parts of two runs.
+
 The rest is only tested, by cases worked by hand and by random programs on random designs:
 - **That the answers are right.** They're compared with a plain machine that goes one element at a time, and so is where a program jumps and halts, and which element a fault names. No instruction is proved to give the right value, so a store that wrote the wrong words would pass the proofs. The routines that read memory and that divide without floats are proved exact, but how instructions use them is only tested.
 - **Quotients by floats,** which are used when every dividend is within 2^50 of zero. These are tested claims, and are compared with exact quotients beside multiples of the divisor.
 - **That nothing waits too long.** A needless wait, even one that a shortcut added, would pass the proofs. Starts and ends are compared with a plain clock that tries every cycle.
 - That bytes are read as the right statements, and that each opcode has the right unit and latency, and is known to write a register if it does.
 - A report's totals, that `run` gives the same ones as `run_traced`, and that both pass the caller's arguments on to the proved code.
-- The assembler and the chart. `chart` can't tell when timings came from another program, and then either draws them with the wrong labels or panics. It, `Timing.cycle_of` and `Timing.finish` may also panic on timings that no run gave.
+- The assembler and the chart. Each line of a chart is compared with the instruction that the plain machine ran, and the cycles that the plain clock gave it. `Timing.cycle_of` and `Timing.finish` may panic on timings that no run gave.
 
 Other tests back the proofs up. Reported timings are replayed cycle by cycle, where an element that came too early would read a stale value, and each bank's accesses are checked for collisions. Random loops are run with the shortcuts taken at once, and compared with the plain machine, the plain clock and a run that takes none. test/lesson.sh runs bench/lesson.stet at full size, and expects the answers and cycles that the simulator gave before it had shortcuts.

@@ -13,6 +13,7 @@ import ./core/program as programs
 import ./core/rows
 import ./core/runner
 import ./core/timer
+import ./core/trace as traces
 
 pub type Program = programs.Program
 pub type BadProgram = format.BadProgram
@@ -28,7 +29,7 @@ pub type Design = designs.Design
 pub type Setting = designs.Setting
 pub type Unit = designs.Unit
 pub type Report = clock.Report
-pub type Trace = clock.Trace
+pub type Trace = traces.Trace
 pub type Timing = timer.Timing
 pub type Element = rows.Element
 pub type Columns = charts.Columns
@@ -51,21 +52,22 @@ pub fn run(
   runner.run(program, edit machine, design, instruction_limit, is_traced: false).report
 }
 
-// Does what `run` does, and also keeps a timing for each instruction that runs.
+// Does what `run` does, and also keeps the program, with a timing for each instruction that runs.
 pub fn run_traced(
-  program: Program,
+  take program: Program,
   edit machine: Machine,
   design: Design = Design {},
   instruction_limit: Int = Int.max_value(),
 ) -> Trace fails Fault {
   claim never panics
   claim terminates
+  claim if succeeds { result.program == old program }
 
-  runner.run(program, edit machine, design, instruction_limit, is_traced: true)
+  traces.record(program, edit machine, design, instruction_limit)
 }
 
-// Draws some or all of the timings that `run_traced` gave for this program, with bars that fit in
-// the given number of columns.
-pub fn chart(program: Program, timings: [Timing], columns: Columns = 50) -> Text {
-  charts.draw(program, timings, columns)
+// Draws a trace's timings, with bars that fit in the given number of columns. To draw just some of
+// them, give their positions in `trace.timings` as `only`, in the order that they're to be drawn.
+pub fn chart(trace: Trace, columns: Columns = 50, only: [Int]? = none) -> Text {
+  charts.draw(trace, columns, only)
 }

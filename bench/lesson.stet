@@ -148,7 +148,7 @@ fn time_trace() {
   start = Clock.monotonic()
   program = Program.decode(chainvec.assemble(product_source(256, 1)))
   trace = chainvec.run_traced(program, edit machine)
-  chart = chainvec.chart(program, trace.timings[..200])
+  chart = chainvec.chart(trace, only: trace.positions_between(0, 200))
   log_time("traced product", Clock.monotonic() - start)
 
   var total = 0

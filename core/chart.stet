@@ -2,10 +2,16 @@
 
 import ./program { Program }
 import ./timer { Timing }
+import ./trace { Trace }
 
 pub type Columns = Int where it >= 1
 
-pub fn draw(program: Program, timings: [Timing], columns: Columns) -> Text {
+pub fn draw(trace: Trace, columns: Columns, only: [Int]?) -> Text {
+  positions = only else return draw_timings(trace.program, trace.timings, columns)
+  draw_timings(trace.program, positions.map(position => trace.timings[position]), columns)
+}
+
+fn draw_timings(program: Program, timings: [Timing], columns: Columns) -> Text {
   origin = timings.map(timing => timing.start).min() else return ""
   finish = timings.map(timing => timing.finish()).max() else return ""
   scale = max((finish - origin).ceil_div(columns), 1)

@@ -21,7 +21,7 @@ pub data Report {
 }
 
 // A run's totals, and the timing of each instruction in the order that they ran.
-pub data Trace { report: Report, timings: List<Timing> }
+pub data Timeline { report: Report, timings: List<Timing> }
 
 // How many stretches the clock saves up for before it starts remembering again.
 const memo_burst = 16
@@ -188,7 +188,7 @@ fn Clock.work_out(edit self, needs: [Needs], stretch: Stretch) {
   @origin += cycles
 }
 
-pub fn Clock.into_trace(take self) -> Trace {
+pub fn Clock.into_timeline(take self) -> Timeline {
   claim never panics
   claim if old @is_traced {
     is_safe(old @steps, result.timings, old @design)
@@ -203,7 +203,7 @@ pub fn Clock.into_trace(take self) -> Trace {
     bank_delay: @bank_delay,
   }
 
-  Trace { report, timings: take @timings }
+  Timeline { report, timings: take @timings }
 }
 
 // The claims above are written in these terms.

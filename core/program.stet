@@ -51,6 +51,9 @@ pub type Program {
   }
   claim chains.are_whole(@instructions)
 
+// A trace holds a program, so other packages need this to compare traces.
+Program is Equal
+
 // Checks a program's bytes. A jump may go to any instruction, or just past the last, which halts.
 pub fn Program.decode(bytes: [u8]) -> Program fails BadProgram {
   claim never panics

@@ -2,7 +2,7 @@
 
 part proofs/runner
 
-import ./clock { Clock, Trace }
+import ./clock { Clock, Timeline }
 import ./design { Design }
 import ./fault { Fault }
 import ./machine { Machine, Registers, execute, has_noted, is_unchanged }
@@ -23,7 +23,7 @@ pub simd fn run(
   instruction_limit: Int,
   is_traced: Bool,
   tuning: Tuning = Tuning {},
-) -> Trace fails Fault {
+) -> Timeline fails Fault {
   claim never panics
   claim terminates
 
@@ -64,13 +64,13 @@ pub simd fn run(
 
   // The clock's steps have the banks of the addresses that were really used, so none collides.
   spec steps = clock.steps
-  trace = clock.into_trace()
-  prove if is_traced { is_safe(steps, trace.timings, design) }
+  timeline = clock.into_timeline()
+  prove if is_traced { is_safe(steps, timeline.timings, design) }
   proof if is_traced {
-    safe_keeps_to_registers(program, design, steps, trace.timings)
+    safe_keeps_to_registers(program, design, steps, timeline.timings)
   }
 
-  trace
+  timeline
 }
 
 inline fn run_stretches(

@@ -45,7 +45,7 @@ fn show(program: Program, layout: Layout, design: Design, has_chart: Bool = fals
     "{layout.name}, {design.banks} banks{chaining}: {trace.report.cycles} cycles, and y adds up to {total}"
   )
   if has_chart {
-    Console.print("\n{chainvec.chart(program, trace.timings[..11], columns: 40)}")
+    Console.print("\n{chainvec.chart(trace, columns: 40, only: trace.positions_between(0, 11))}")
   }
 }
 

@@ -46,5 +46,5 @@ test "damaged bytes are refused, fault or run" (seed: Int) {
     return
   }
 
-  expect chainvec.chart(program, trace.timings).lines().size == trace.report.instructions + 1
+  expect chainvec.chart(trace).lines().size == trace.report.instructions + 1
 }

@@ -4,7 +4,7 @@ import ./helpers { program_of, trace_of }
 const source = "length s0, 4\nvload v0, 0, 8\nvadd v1, v0, 1"
 
 test "a chart shows the overlap and the banks' delay" {
-  expect chainvec.chart(program_of(source), trace_of(source).timings).lines() == [
+  expect chainvec.chart(trace_of(source)).lines() == [
     "                start    end  banks  a column is 1 cycle",
     "length s0, 4        0      0         #",
     "vload v0, 0, 8      1     13     +9   #############-----------",
@@ -13,13 +13,14 @@ test "a chart shows the overlap and the banks' delay" {
 }
 
 test "a part of a run is scaled to fit" {
-  expect chainvec.chart(program_of(source), trace_of(source).timings[1..], columns: 10).lines() == [
+  trace = trace_of(source)
+  expect chainvec.chart(trace, columns: 10, only: trace.positions_between(1, 3)).lines() == [
     "                start    end  banks  a column is 3 cycles",
     "vload v0, 0, 8      1     13     +9  #####---",
     "vadd v1, v0, 1     13     25             #####-",
   ]
 
-  expect chainvec.chart(program_of(source), []) == ""
+  expect chainvec.chart(trace, only: []) == ""
 }
 
 test "a trace is charted with its own program, whatever is run after it" {
@@ -29,11 +30,31 @@ test "a trace is charted with its own program, whatever is run after it" {
   program = program_of(each("vload v0, 0, 1\nvmul v0, v0, 2\nvsum s0, v0", "halt"))
   _ = chainvec.run_traced(program, edit machine)
 
-  expect chainvec.chart(program, first.timings, columns: 30) == """
+  expect chainvec.chart(first, columns: 30) == """
                      start    end  banks  a column is 18 cycles
     vload v0, 0, 16      0    504   +441  #############################
     vmul v0, v0, 2      12    516         #############################-
     vsum s0, v0         19    523          #############################
 
     """
+}
+
+test "a chart of only the loads and the store" {
+  trace =
+    trace_of("vload v0, 0, 1\nvmul v0, v0, 3\nvload v1, 64, 1\nvadd v1, v1, v0\nvstore v1, 64, 1")
+  accesses = trace.positions_where(timing => timing.unit == :memory)
+  expect chainvec.chart(trace, columns: 20, only: accesses) == """
+                      start    end  banks  a column is 11 cycles
+    vload v0, 0, 1        0     63         ######-
+    vload v1, 64, 1      64    127              #######-
+    vstore v1, 64, 1    128    191                    #######-
+
+    """
+}
+
+test "a chart of no timings is empty" {
+  trace = trace_of(source)
+  expect chainvec.chart(trace, only: trace.positions_where(timing => timing.unit == :divide)) == ""
+  expect chainvec.chart(trace, only: trace.positions_between(3, 3)) == ""
+  expect chainvec.chart(trace_of("")) == ""
 }

@@ -1,8 +1,9 @@
 // A run only takes its shortcuts once it's long. These tests make it take them at once, and compare
 // it with the plain machine and the plain clock, or with a run that takes none.
 
-import chainvec { Design, Fault, Machine, Program, Setting, Trace }
+import chainvec { Design, Fault, Machine, Program, Setting }
 import random { Rng }
+import ../core/clock { Timeline }
 import ../core/runner
 import ../core/tuning { Tuning }
 import ./helpers { program_of }
@@ -21,7 +22,7 @@ fn eager_tuning(edit rng: Rng) -> Tuning {
   }
 }
 
-data Ending { machine: Machine, trace: Trace?, fault: Fault? }
+data Ending { machine: Machine, trace: Timeline?, fault: Fault? }
 
 fn ending_of(
   program: Program,

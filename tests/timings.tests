@@ -80,6 +80,30 @@ test "run and run_traced both keep to the caller's design and limit" (seed: Int)
   expect traced == plain and untraced == plain
 }
 
+// The names and the cycles are the plain machine's and the plain clock's, and not the trace's.
+fn expect_plain_chart(run: Sample, chart: Str, positions: [Int]) {
+  expected = plain_timings(run.history, run.design)
+  lines = chart.lines()
+  expect lines.size == if positions.is_empty() { 0 } else { positions.size + 1 }
+  for n, position in positions {
+    (name, rest) = lines[n + 1].cut_text("  ")
+    expect name == source_of([run.history[position].line]).trim()
+    expect (rest else "").words().list() is [start, end, ..]
+      and start.to_int() == expected[position].start
+      and end.to_int() == expected[position].end
+  }
+}
+
+test "each line of a chart names the instruction that had its timing" (seed: Int, picks: List<u8>) {
+  run = sample(seed, is_loop: each(false, true))
+  size = run.history.size
+  expect_plain_chart(run, chainvec.chart(run.trace), List.filled_by(size, n => n))
+
+  // These come in any order, and may repeat.
+  chosen = picks.map(pick => Int(pick) % size)
+  expect_plain_chart(run, chainvec.chart(run.trace, only: chosen), chosen)
+}
+
 // The tests below don't look at the timing rules. They take the cycles that were reported, and ask
 // whether real hardware could have kept to them.
 

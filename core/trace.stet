@@ -1,0 +1,50 @@
+// Keeps a run's timings together with the program that was run. Only `record` makes a Trace, and no
+// other module can change one, so its timings can't be paired with another program.
+
+import ./clock { Report, Timeline }
+import ./design { Design }
+import ./fault { Fault }
+import ./machine { Machine }
+import ./program { Program, instructions_of }
+import ./runner
+import ./timer { Timing }
+
+// A program, the totals of a run of it, and the timing of each instruction in the order that they
+// ran.
+pub type Trace {
+  pub readonly program: Program,
+  pub readonly report: Report,
+  pub readonly timings: List<Timing>,
+}
+  claim every timing in @timings { 0 <= timing.instruction < instructions_of(@program).size }
+
+pub fn record(
+  take program: Program,
+  edit machine: Machine,
+  design: Design,
+  instruction_limit: Int,
+) -> Trace fails Fault {
+  claim never panics
+  claim terminates
+
+  Timeline { report, timings } =
+    runner.run(program, edit machine, design, instruction_limit, is_traced: true)
+  Trace { program, report, timings }
+}
+
+// Returns the positions of the timings in `timings[from..to]`, for a chart of that stretch.
+pub fn Trace.positions_between(self, from: Int, to: Int) -> List<Int> {
+  require 0 <= from <= to <= @timings.size
+
+  List.filled_by(to - from, n => from + n)
+}
+
+// Returns the positions of the timings that pass a test, for a chart of only those.
+pub fn Trace.positions_where(self, is_chosen: fn(Timing) -> Bool) -> List<Int> {
+  var positions = List<Int>()
+  for position, timing in @timings {
+    if is_chosen(timing) { positions.push(position) }
+  }
+
+  positions
+}
