@@ -39,6 +39,28 @@ test mistake_in {
   "jump 2"                       => "none"
 }
 
+fn outcome_of(source: Str) -> Text {
+  bytes = assemble(source) catch e { return "{e}" }
+  program.Program.decode(bytes).listing().join(" / ")
+}
+
+test "a label is only a jump's target" {
+  expect outcome_of("load s0, table\nhalt\ntable: halt")
+    == "line 1: the label 'table' can only be a jump's target"
+  expect outcome_of("v8: halt\nvadd v0, v8, v0")
+    == "line 2: the label 'v8' can only be a jump's target"
+  expect outcome_of("a: halt\nb: blt b, a, a")
+    == "line 2: the label 'b' can only be a jump's target"
+  expect outcome_of("top: add s0, s0, 1\nblt s0, 3, top\njump end\nend:")
+    == "add s0, s0, 1 / blt s0, 3, 0 / jump 3"
+}
+
+test "a line with a misplaced label and another mistake is refused for the other" {
+  expect outcome_of("top: move top, 1") == "line 1: the operands or the mask don't suit move"
+  expect outcome_of("top: blt top, 1, 9") == "line 1: there's no instruction 9 to jump to"
+  expect outcome_of("top: add s0, top, x") == "line 1: 'x' isn't a register, a number or a label"
+}
+
 test "the assembler and the decoder accept the same statements" (
   operands: [Operand; 3],
   mask: Mask?,
