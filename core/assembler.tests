@@ -61,6 +61,36 @@ test "a line with a misplaced label and another mistake is refused for the other
   expect outcome_of("top: add s0, top, x") == "line 1: 'x' isn't a register, a number or a label"
 }
 
+// Every way to fill a number of places with these words.
+fn arrangements(words: [Text], places: Int) -> List<List<Text>> {
+  var all: List<List<Text>> = [[]]
+  for _ in 0..places {
+    all = all.flat_map(start => words.map(word => start + [word]))
+  }
+
+  all
+}
+
+// Each line is compared with the same one written in numbers, so this holds for any opcode that's
+// added later too.
+test "no label becomes an address, a stride or a value, in any operand of any opcode" {
+  (opcode, mask) = (each(Opcode.all), each("", " if m0"))
+  numbers = Map.of_pairs([("top", "0"), ("v8", "2")])
+  is_jump = ["jump", "beq", "bne", "blt", "ble", "bgt", "bge"].has(opcode.name)
+  template = "top: halt\n{opcode.name} OPERANDS{mask}\nv8:"
+  for words in arrangements(["s0", "v0", "m0", "1", "9", "top", "v8"], opcode.arity) {
+    in_numbers = words.map(word => numbers.get(word) else word)
+    var expected = outcome_of(template.replace("OPERANDS", in_numbers.join(", ")))
+    values = if is_jump { words[..words.size - 1] } else { words[..] }
+    if expected.starts_with("halt")
+        and values.first_where(word => numbers.has(word)) is some(label) {
+      expected = "line 2: the label '{label}' can only be a jump's target"
+    }
+
+    expect outcome_of(template.replace("OPERANDS", words.join(", "))) == expected
+  }
+}
+
 test "the assembler and the decoder accept the same statements" (
   operands: [Operand; 3],
   mask: Mask?,
