@@ -10,7 +10,6 @@ SPEC.md leaves the processor to be invented. These choices change the timings th
 - May a run go on for ever? Here it can't, since its count of cycles would overflow: at some point after 2^56 cycles it fails with `too_many_cycles`, whatever its `instruction_limit`.
 
 These let a user's mistake pass without a warning.
-- Should a label be refused outside a jump's target? Here it's a number anywhere, so `load s0, table` uses an instruction's number as an address.
 - Should a lone carriage return end a line? Here only LF and CR LF do, so text with only CRs that begins with a comment is an empty program.
 
 ## Rules that must always hold
@@ -21,6 +20,7 @@ These let a user's mistake pass without a warning.
 5. No instruction waits longer than the timing rules make it, so a good layout is never charged for a collision.
 6. An instruction that faults changes nothing, and no bytes can crash the program that runs them.
 7. Each line of a chart names the instruction that really had that timing.
+8. A label never becomes an address, a stride or a value.
 
 ## Other rules
 - A run starts at cycle 0 with idle units and banks, but with whatever the machine's registers, length and memory hold.
@@ -31,3 +31,4 @@ These let a user's mistake pass without a warning.
 - At length 0, a vector instruction takes as long as at length 1, but uses no bank. A sum or a count is then 0.
 - A jump's target is an instruction's number, from 0. It may be just past the last instruction, and any other outside the program is refused before the run.
 - A label has letters, digits and underscores, doesn't begin with a digit, and isn't `if` or a register's name. Numbers are decimal, and commas count as spaces.
+- A label that isn't a target is only reported if its line has no other mistake, and the message names the leftmost. It's reported ahead of a wrong instruction on a later line.

@@ -2,7 +2,7 @@
 //
 //   again: vadd v2, v0, v1 if m0  # A comment.
 //
-// A label stands for the number of the next instruction.
+// A label stands for the number of the next instruction, and can only be a jump's target.
 
 import ./format { Mask, Opcode, Operand, Scalar, Statement, Vector }
 import ./program
@@ -17,6 +17,7 @@ pub type Mistake =
   | repeated_label(Text)
   | wrong_operands(Text)
   | wrong_target(Int)
+  | misplaced_label(Text)
 
 BadAssembly is Shown {
   fn text(self) -> Text {
@@ -27,6 +28,7 @@ BadAssembly is Shown {
       :repeated_label(name) => "line {@line}: the label '{name}' is already in use"
       :wrong_operands(name) => "line {@line}: the operands or the mask don't suit {name}"
       :wrong_target(target) => "line {@line}: there's no instruction {target} to jump to"
+      :misplaced_label(name) => "line {@line}: the label '{name}' can only be a jump's target"
     }
   }
 }
@@ -60,19 +62,26 @@ pub fn assemble(source: Str) -> List<u8> fails BadAssembly {
 }
 
 fn checked_statement(line: Line, labels: Map<Text, Int>, program_size: Size) -> Statement {
-  statement = parse_statement(line, labels)
+  spaced = line.code.replace(",", " ")
+  words = spaced.words().list()
+  statement = parse_statement(words, line, labels)
   instruction =
     program.instruction_of(statement) else fail line.error(:wrong_operands(statement.opcode.name))
   if program.target_of(instruction) is some(target) and not (0 <= target <= program_size) {
     fail line.error(:wrong_target(target))
   }
 
+  // This comes last, so that it's only reported where a number would have been accepted.
+  for position, word in words[1..] {
+    if labels.has(word) and not program.is_target(statement.opcode, position) {
+      fail line.error(:misplaced_label(word))
+    }
+  }
+
   statement
 }
 
-fn parse_statement(line: Line, labels: Map<Text, Int>) -> Statement {
-  spaced = line.code.replace(",", " ")
-  words = spaced.words().list()
+fn parse_statement(words: [Str], line: Line, labels: Map<Text, Int>) -> Statement {
   name = words.first() else fail line.error(:unknown_instruction(line.code))
   opcode = Opcode.from_name(name) else fail line.error(:unknown_instruction(name))
 

@@ -55,6 +55,11 @@ test "a label is only a jump's target" {
     == "add s0, s0, 1 / blt s0, 3, 0 / jump 3"
 }
 
+test "a misplaced label is reported ahead of a later line's wrong instruction" {
+  expect outcome_of("top: move s0, top\nbogus")
+    == "line 1: the label 'top' can only be a jump's target"
+}
+
 test "a line with a misplaced label and another mistake is refused for the other" {
   expect outcome_of("top: move top, 1") == "line 1: the operands or the mask don't suit move"
   expect outcome_of("top: blt top, 1, 9") == "line 1: there's no instruction 9 to jump to"

@@ -101,6 +101,11 @@ pub fn target_of(instruction: Instruction) -> Int? {
   }
 }
 
+// Whether an opcode's operand at this position, from 0, is where it jumps to.
+pub fn is_target(opcode: Opcode, position: Int) -> Bool {
+  roles_of(opcode).get(position) == :target
+}
+
 // Returns none if the operands don't suit the opcode, or a scalar instruction has a mask.
 pub fn instruction_of(statement: Statement) -> Instruction? {
   claim if result is some(instruction) {
