@@ -96,6 +96,12 @@ test "no label becomes an address, a stride or a value, in any operand of any op
   }
 }
 
+test "a lone carriage return ends a line" {
+  expect outcome_of("# Two moves\rmove s0, 7 # seven\rmove s1, 8") == "move s0, 7 / move s1, 8"
+  expect outcome_of("move s0, 7\r\r\nhalt\n\rbogus")
+    == "line 5: there's no instruction named 'bogus'"
+}
+
 test "the assembler and the decoder accept the same statements" (
   operands: [Operand; 3],
   mask: Mask?,

@@ -38,6 +38,15 @@ test "a loop adds up memory, and stops at halt" {
   expect machine.memory == [10, 20, 30, 60]
 }
 
+test "text with only carriage returns runs as it does with line feeds" {
+  source = "# Two moves\rmove s0, 7 # seven\rmove s1, 8"
+  expect chainvec.assemble(source) == chainvec.assemble(source.replace("\r", "\n"))
+
+  var machine = Machine { memory: List.filled(1024, 1) }
+  expect chainvec.run(program_of(source), edit machine).cycles == 2
+  expect machine.scalars[0] == 7 and machine.scalars[1] == 8
+}
+
 test "length grants at most 64" {
   (wanted, granted) = each((0, 0), (5, 5), (64, 64), (65, 64))
   var machine = Machine { length: 9 }
