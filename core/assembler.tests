@@ -102,6 +102,50 @@ test "a lone carriage return ends a line" {
     == "line 5: there's no instruction named 'bogus'"
 }
 
+table Ending | text: Str {
+  lf         | "\n"
+  crlf       | "\r\n"
+  cr         | "\r"
+}
+
+table Sample | text: Str {
+  empty      | ""
+  blank      | " \t"
+  comment    | "# halt"
+  plain      | "add s0, s0, 1"
+  commented  | "move s1, 8  # Note: eight."
+  label      | "top:"
+  branch     | "blt s0, 3, top"
+  unknown    | "bogus"
+}
+
+test "text assembles the same, or is refused the same, with any mixture of line endings" (
+  lines: List<(Sample, Ending)>,
+  last: Sample,
+) {
+  var mixed = "", plain = ""
+  for (sample, ending) in lines {
+    // A CR straight before an LF is one ending, so a space keeps an empty line between the two.
+    is_joined = mixed.ends_with("\r") and sample is :empty and ending is :lf
+    mixed.add("{if is_joined { " " } else { sample.text }}{ending.text}")
+    plain.add("{sample.text}\n")
+  }
+
+  expect outcome_of(mixed + last.text) == outcome_of(plain + last.text)
+}
+
+test "each line ending counts once in a message, in any run of them" {
+  for characters in arrangements(["\r", "\n", "#"], each(0..=6)) {
+    text = characters.join("") + " \n"
+    endings = text.count("\r") + text.count("\n") - text.count("\r\n")
+    expect outcome_of("{text}bogus") == "line {endings + 1}: there's no instruction named 'bogus'"
+  }
+}
+
+test "a byte order mark is skipped, with any line ending" {
+  expect outcome_of("\u{feff}halt{each(Ending.all).text}halt") == "halt / halt"
+}
+
 test "the assembler and the decoder accept the same statements" (
   operands: [Operand; 3],
   mask: Mask?,
