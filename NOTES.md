@@ -1,16 +1,7 @@
 # Notes
 
 ## Open questions
-SPEC.md leaves the processor to be invented. These choices change the timings that a class will see.
-- Should a masked-off element cost time? Here it keeps its turn in its unit and its bank, since a chained mask isn't known when the instruction starts. So a mask's bits never change a timing.
-- Should instructions of different lengths chain? Here they don't: changing the length waits for the vector work in flight.
-- Should loads and stores overlap? Here there is one memory port, as on the Cray-1, so they take turns.
-- Should a load wait out the latency of an earlier store to the same word? Here it only waits for the bank, and still gets the new word. In `store 7, 0` and `load s0, 0`, the load starts at cycle 8, and the store finishes at 12.
-- Should overflow fault? Here arithmetic wraps at 64 bits.
-- May a run go on for ever? Here it can't, since its count of cycles would overflow: at some point after 2^56 cycles it fails with `too_many_cycles`, whatever its `instruction_limit`.
-
-These let a user's mistake pass without a warning.
-- Should a lone carriage return end a line? Here only LF and CR LF do, so text with only CRs that begins with a comment is an empty program.
+None.
 
 ## Rules that must always hold
 1. An element that is masked off, or beyond the current length, never changes and never faults.
@@ -21,8 +12,15 @@ These let a user's mistake pass without a warning.
 6. An instruction that faults changes nothing, and no bytes can crash the program that runs them.
 7. Each line of a chart names the instruction that really had that timing.
 8. A label never becomes an address, a stride or a value.
+9. Text assembles to the same bytes, or is refused with the same message, whichever line ending it uses.
 
 ## Other rules
+- A masked-off element costs time. It keeps its turn in its unit and its bank, so a mask's bits never change a timing.
+- Changing the length waits for the vector work in flight, so instructions of different lengths don't chain.
+- There's one memory port, so loads and stores take turns.
+- A load waits for an earlier store's bank and not for its latency, and gets the new word. In `store 7, 0` and `load s0, 0`, the load starts at cycle 8, and the store finishes at 12.
+- Arithmetic wraps at 64 bits, and overflow isn't a fault.
+- A run fails with `too_many_cycles` some time after 2^56 cycles, whatever its `instruction_limit`.
 - A run starts at cycle 0 with idle units and banks, but with whatever the machine's registers, length and memory hold.
 - A run that faults or reaches its limit returns no timings. A vector fault names the lowest element at fault.
 - If several elements are stored at one address, the last of them stays.

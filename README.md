@@ -47,7 +47,7 @@ accesses = chainvec.chart(trace, only: trace.positions_where(timing => timing.un
 ## The processor
 A `Machine` has `memory`, `scalars` s0 to s15, `vectors` v0 to v7 of 64 elements, `masks` m0 to m7, and a `length` that starts at 64. A word is a signed 64-bit integer. Arithmetic wraps, division rounds toward zero, and an address counts words.
 
-A line of assembly looks like `again: vadd v2, v0, v1 if m0  # A comment`. Below, x and y are scalar registers or numbers. p and q are vector registers, or else a scalar or a number for every element. A label can only be the target of `jump` or of a branch, and is refused anywhere else. The opcodes are in hex, and the top of core/format.stet gives the rest of the byte format.
+A line of assembly looks like `again: vadd v2, v0, v1 if m0  # A comment`, and ends with LF, CR LF or a lone CR, in any mixture. Below, x and y are scalar registers or numbers. p and q are vector registers, or else a scalar or a number for every element. A label can only be the target of `jump` or of a branch, and is refused anywhere else. The opcodes are in hex, and the top of core/format.stet gives the rest of the byte format.
 
 | Instruction | Opcode | Unit | Effect |
 |-|-|-|-|
@@ -119,6 +119,6 @@ The rest is only tested, by cases worked by hand and by random programs on rando
 - **That nothing waits too long.** A needless wait, even one that a shortcut added, would pass the proofs. Starts and ends are compared with a plain clock that tries every cycle.
 - That bytes are read as the right statements, and that each opcode has the right unit and latency, and is known to write a register if it does.
 - A report's totals, that `run` gives the same ones as `run_traced`, and that both pass the caller's arguments on to the proved code.
-- The assembler and the chart. Labels are tried in every operand of every opcode. Each line of a chart is compared with the instruction that the plain machine ran, and the cycles that the plain clock gave it. `Timing.cycle_of` and `Timing.finish` may panic on timings that no run gave.
+- The assembler and the chart. Labels are tried in every operand of every opcode, and line endings in random mixtures. Each line of a chart is compared with the instruction that the plain machine ran, and the cycles that the plain clock gave it. `Timing.cycle_of` and `Timing.finish` may panic on timings that no run gave.
 
 Other tests back the proofs up. Reported timings are replayed cycle by cycle, where an element that came too early would read a stale value, and each bank's accesses are checked for collisions. Random loops are run with the shortcuts taken at once, and compared with the plain machine, the plain clock and a run that takes none. test/lesson.sh runs bench/lesson.stet at full size, and expects the answers and cycles that the simulator gave before it had shortcuts.

@@ -37,8 +37,10 @@ BadAssembly is Shown {
 type Line { number: Int, code: Str }
 
 pub fn assemble(source: Str) -> List<u8> fails BadAssembly {
+  // A lone CR ends a line too, though `lines` doesn't split there.
+  with_line_feeds = source.replace("\r\n", "\n").replace("\r", "\n")
   var labels = Map<Text, Int>(), lines = List<Line>()
-  for index, text in source.lines() {
+  for index, text in with_line_feeds.lines() {
     line = index + 1
     var code = text.cut('#').0.trim()
     while code.cut(':') is (label, some(rest)) {
