@@ -118,7 +118,7 @@ The rest is only tested, by cases worked by hand and by random programs on rando
 - **Quotients by floats,** which are used when every dividend is within 2^50 of zero. These are tested claims, and are compared with exact quotients beside multiples of the divisor.
 - **That nothing waits too long.** A needless wait, even one that a shortcut added, would pass the proofs. Starts and ends are compared with a plain clock that tries every cycle.
 - That bytes are read as the right statements, and that each opcode has the right unit and latency, and is known to write a register if it does.
-- A report's totals, that `run` gives the same ones as `run_traced`, and that both pass the caller's arguments on to the proved code.
+- A report's totals, that `run` gives the same ones as `run_traced`, and that both pass the caller's arguments on to the proved code, and its results back.
 - The assembler and the chart. Labels are tried in every operand of every opcode, and line endings in random mixtures. Each line of a chart is compared with the instruction that the plain machine ran, and the cycles that the plain clock gave it. `Timing.cycle_of` and `Timing.finish` may panic on timings that no run gave.
 
 Other tests back the proofs up. Reported timings are replayed cycle by cycle, where an element that came too early would read a stale value, and each bank's accesses are checked for collisions. Random loops are run with the shortcuts taken at once, and compared with the plain machine, the plain clock and a run that takes none. test/lesson.sh runs bench/lesson.stet at full size, and expects the answers and cycles that the simulator gave before it had shortcuts.

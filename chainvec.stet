@@ -63,6 +63,12 @@ pub fn run_traced(
   claim terminates
   claim if succeeds { result.program == old program }
 
+  // There's a timing for each instruction that ran, and they suit the trace's own program.
+  claim if succeeds {
+    result.timings.size == result.report.instructions
+      and runner.keeps_to_registers(result.program, design, result.timings)
+  }
+
   traces.record(program, edit machine, design, instruction_limit)
 }
 
