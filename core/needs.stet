@@ -2,6 +2,7 @@
 
 import ./design { Unit }
 import ./format { Opcode, Operand, Statement, mask_count, scalar_count, vector_count }
+import ./rows { has }
 
 // A slot is a register of any kind: the scalars, then the vectors, then the masks. The last is
 // never written, and fills the place of a register that an instruction doesn't have.
@@ -16,9 +17,11 @@ pub data Needs {
   sets_length: Bool,
   fixed_stride: Int?,    // A load's or a store's, unless it's in a register. A scalar's is 0.
   registers: [Slot; 4],  // Every register that it names, including its mask and its destination.
+  register_bits: u64,    // The same, as a bit for each slot.
   destination: Destination,
 }
   where not (unit is :scalar and is_vector)
+    and registers.all(slot => has(register_bits, slot))
     and (unit is :scalar or not sets_length)
     and (is_vector or registers.all(slot => not is_row(slot)))
     and match destination {
@@ -52,9 +55,12 @@ pub fn needs_of(statement: Statement) -> Needs {
     sets_length: opcode is :length,
     fixed_stride: fixed_stride_of(statement),
     registers,
+    register_bits: bit(registers[0]) | bit(registers[1]) | bit(registers[2]) | bit(registers[3]),
     destination,
   }
 }
+
+fn bit(slot: Slot) -> u64 { u64(1) << slot }
 
 fn fixed_stride_of(statement: Statement) -> Int? {
   match statement.operands.get(2) {
@@ -123,6 +129,7 @@ pub spec fn needs_at(all_needs: [Needs], at: Int) -> Needs {
     sets_length: false,
     fixed_stride: none,
     registers: [no_register; 4],
+    register_bits: bit(no_register),
     destination: :nothing,
   }
 }

@@ -5,17 +5,23 @@
 
 import ./design { Design, Unit }
 import ./needs { Needs, slot_count }
-import ./rows { Length }
+import ./rows { Length, has }
 import ./span { Span }
 
 const unit_count = Unit.all.size
+
+// The latest instruction in a unit, which reads its registers over this span. Those before it have
+// read all of theirs.
+pub data Occupant { span: Span, register_bits: u64 }
+
+const vacant = Occupant { span: Span { first: 0, last: 0 }, register_bits: 0 }
 
 pub type Scoreboard {
   pub readonly design: Design,
   pub readonly next_start: Int = 0,  // Instructions start in order, and at most one in a cycle.
   pub readonly unit_free: [Int; unit_count] = [0; unit_count],
   pub readonly ready: [Span; slot_count] = [Span { first: 0, last: 0 }; slot_count],
-  pub readonly last_read: [Int; slot_count] = [0; slot_count],
+  pub readonly occupants: [Occupant; unit_count] = [vacant; unit_count],
   pub readonly vectors_done: Int = 0,
 }
 
@@ -24,28 +30,28 @@ pub data Booking { span: Span, registers_ready: Int }
 
 pub fn Scoreboard.new(design: Design) -> Scoreboard { Scoreboard { design } }
 
-// Makes the next start cycle 0, and any earlier cycle 0 too. Returns the cycle that it was.
+// Makes the next start cycle 0, and forgets what's over by then. Returns the cycle that it was.
 pub fn Scoreboard.rewind(edit self) -> Int {
   proved require @is_done_by(Int.max_value())
   claim never panics
   claim result == old @next_start and @next_start == 0 and @design == old @design
   claim @vectors_done == max(old @vectors_done - result, 0)
   claim every unit, free in old @unit_free { @unit_free[unit] == max(free - result, 0) }
-  claim every slot, read_at in old @last_read { @last_read[slot] == max(read_at - result, 0) }
-  claim every slot, span in old @ready {
-    @ready[slot].first == max(span.first - result, 0)
-      and @ready[slot].last == max(span.last - result, 0)
-  }
+  claim every slot, span in old @ready { @ready[slot] == span.rewound(result) }
+  claim every unit, occupant in old @occupants { @occupants[unit] == occupant.rewound(result) }
 
   now = replace(edit @next_start, 0)
   for edit free in @unit_free { free = max(free - now, 0) }
-  for edit span in @ready {
-    span = Span { first: max(span.first - now, 0), last: max(span.last - now, 0) }
-  }
-
-  for edit read_at in @last_read { read_at = max(read_at - now, 0) }
+  for edit span in @ready { span = span.rewound(now) }
+  for edit occupant in @occupants { occupant = occupant.rewound(now) }
   @vectors_done = max(@vectors_done - now, 0)
   now
+}
+
+inline fn Occupant.rewound(self, now: Int) -> Occupant {
+  proved require now >= 0 and @span.is_done_by(Int.max_value())
+
+  if @span.last <= now { vacant } else { Occupant { ..self, span: @span.rewound(now) } }
 }
 
 // Holds the next instruction back until every vector result has arrived.
@@ -59,10 +65,15 @@ pub inline fn Scoreboard.earliest(self, needs: Needs, length: Length) -> Booking
     registers_ready = max(registers_ready, @ready[slot].last)
   }
 
-  var last = max(first + max(length - 1, 0), registers_ready)
-
   // It mustn't overwrite an element before a slower, earlier instruction has read it.
-  if needs.destination is :row(slot) { last = max(last, @last_read[slot]) }
+  var last_read = 0
+  if needs.destination is :row(slot) {
+    for occupant in @occupants {
+      if has(occupant.register_bits, slot) { last_read = max(last_read, occupant.span.last) }
+    }
+  }
+
+  last = max(first + max(length - 1, 0), max(registers_ready, last_read))
   Booking { span: Span { first, last }, registers_ready }
 }
 
@@ -72,10 +83,8 @@ pub inline fn Scoreboard.book(edit self, needs: Needs, span: Span) {
   done = span.last + latency
   @next_start = span.first + 1
   @unit_free[Int(needs.unit)] = span.last + 1
-  if needs.is_vector {
-    @vectors_done = max(@vectors_done, done)
-    for slot in needs.registers { @last_read[slot] = max(@last_read[slot], span.last) }
-  }
+  @occupants[Int(needs.unit)] = Occupant { span, register_bits: needs.register_bits }
+  if needs.is_vector { @vectors_done = max(@vectors_done, done) }
 
   match needs.destination {
     :nothing => {}
@@ -100,11 +109,11 @@ pub inline fn Scoreboard.book_scalar(edit self, needs: Needs) -> Int {
   start
 }
 
-// Whether every cycle on record is from 0 to this one.
+// Whether every wait on record ends from 0 to this cycle.
 pub spec fn Scoreboard.is_done_by(self, finish: Int) -> Bool {
   0 <= @next_start <= finish
     and 0 <= @vectors_done <= finish
     and (every free in @unit_free { 0 <= free <= finish })
-    and (every read_at in @last_read { 0 <= read_at <= finish })
-    and every span in @ready { 0 <= span.first and span.last <= finish }
+    and (every occupant in @occupants { occupant.span.is_done_by(finish) })
+    and every span in @ready { span.is_done_by(finish) }
 }

@@ -19,6 +19,23 @@ pub inline fn Span.at(self, element: Element, length: Length) -> Int {
   @first + (@last - @first) * element / (length - 1)
 }
 
+// Counts cycles from `now`. A span that's over by then is forgotten. Any other keeps its first
+// cycle, even if that's past, since the cycles of its later elements depend on it.
+pub inline fn Span.rewound(self, now: Int) -> Span {
+  proved require now >= 0 and @is_done_by(Int.max_value())
+
+  if @last <= now {
+    Span { first: 0, last: 0 }
+  } else {
+    Span { first: @first - now, last: @last - now }
+  }
+}
+
+// Whether it ends from 0 to this cycle, and is short enough for `at` not to overflow.
+pub spec fn Span.is_done_by(self, finish: Int) -> Bool {
+  0 <= @last <= finish and @last - @first <= 1 << 57
+}
+
 pub spec fn cycle(first: Int, last: Int, element: Int, length: Int) -> Int {
   if length <= 1 { first } else { first + (last - first) * element / (length - 1) }
 }

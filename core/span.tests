@@ -8,3 +8,12 @@ test cycles {
   5, 14, 4 => [5, 8, 11, 14]
   0, 6, 5  => [0, 1, 3, 4, 6]
 }
+
+test "rewinding moves each element of a span that isn't over by the same amount" {
+  (span, now) = (Span { first: 3, last: 40 }, each(0..40))
+  for element in 0..8 {
+    expect span.rewound(now).at(element, 8) == span.at(element, 8) - now
+  }
+
+  expect span.rewound(each(40, 41)) == Span { first: 0, last: 0 }
+}

@@ -5,9 +5,9 @@ part proofs/timer
 import ./banks { Access, Banks, latest_cycle, most_delay }
 import ./design { Design, Unit }
 import ./needs { Needs, Slot, slot_count }
-import ./rows { Element, Length }
+import ./rows { Element, Length, has }
 import ./schedule { Event }
-import ./scoreboard { Scoreboard }
+import ./scoreboard { Occupant, Scoreboard }
 import ./span { Span, cycle, spread_stays_behind, stays_behind }
 import ./stretch { Notation, Reader, Step, Stretch }
 import ./tuning { max_cycles }
@@ -272,16 +272,16 @@ pub spec fn Timer.covers(self, past: Event) -> Bool {
   now = board.next_start
   has_result = match needs.destination {
     :nothing => true
-    :row(slot) if @design().chaining => past.start + past.latency
-        <= max(now, board.ready[slot].first)
-      and past.finish() <= max(now, board.ready[slot].last)
+    :row(slot) if @design().chaining => past.finish() <= now
+      or (past.start + past.latency <= board.ready[slot].first
+        and past.finish() <= board.ready[slot].last)
     :row(slot) | :scalar(slot) => past.finish() <= max(now, board.ready[slot].first)
   }
 
   // Vector work that's still in flight has the present length.
   has_rows = past.finish() <= max(now, board.vectors_done)
     and (past.length == @length or past.finish() <= now)
-    and every slot in needs.registers { past.end <= max(now, board.last_read[slot]) }
+    and (past.end <= now or is_occupant(past, board.occupants[Int(needs.unit)]))
 
   has_banks = every element in 0..past.length {
     past.entry(element) + @banks.busy_cycles
@@ -295,6 +295,12 @@ pub spec fn Timer.covers(self, past: Event) -> Bool {
     and has_result
     and (has_rows or not needs.is_vector)
     and (has_banks or needs.unit is not :memory)
+}
+
+spec fn is_occupant(event: Event, occupant: Occupant) -> Bool {
+  occupant.span.first == event.start
+    and occupant.span.last == event.end
+    and occupant.register_bits == event.needs.register_bits
 }
 
 pub spec fn step_event(step: Step, timing: Timing) -> Event {

@@ -22,7 +22,9 @@ spec fn Timer.waits(self, event: Event, new_length: Int) -> Bool {
     and (every slot in needs.registers {
       event.start >= board.ready[slot].first and event.end >= board.ready[slot].last
     })
-    and (needs.destination is not :row(_) or event.end >= board.last_read[needs.registers[0]])
+    and (needs.destination is not :row(_) or every occupant in board.occupants {
+      not has(occupant.register_bits, needs.registers[0]) or event.end >= occupant.span.last
+    })
 }
 
 spec fn Timer.records(self, event: Event, after: Timer) -> Bool {
@@ -36,9 +38,13 @@ spec fn Timer.records(self, event: Event, after: Timer) -> Bool {
     and (not needs.is_vector or board.vectors_done >= event.finish())
     and (every unit, free in was.unit_free { board.unit_free[unit] >= free })
     and (needs.unit is :scalar or board.unit_free[Int(needs.unit)] > event.end)
-    and (every slot, read_at in was.last_read { board.last_read[slot] >= read_at })
-    and (not needs.is_vector
-      or every slot in needs.registers { board.last_read[slot] >= event.end })
+    and (every unit, occupant in board.occupants {
+      if needs.unit is not :scalar and unit == Int(needs.unit) {
+        is_occupant(event, occupant)
+      } else {
+        occupant == was.occupants[unit]
+      }
+    })
     and every slot, span in board.ready {
       if needs.destination is not :nothing and slot == needs.registers[0] {
         span.first == first_ready and span.last == event.finish()
