@@ -3,6 +3,7 @@
 // changes no timing, since banks go by the program's own addresses.
 
 import ./fault { Trap }
+import ./indexed { IndexedAccess }
 import ./panel { Area, Layout, Panel }
 import ./rows { Length, Row, has, max_length }
 import ./strided
@@ -135,6 +136,42 @@ pub inline fn Memory.store(edit self, row: Row, base: Int, stride: Int, length: 
   }
 
   @store_apart(row, base, stride, length, active)
+}
+
+// Indexes follow no stride, so these two go a word at a time, and leave any panel where it is.
+pub fn Memory.gather(self, edit row: Row, access: IndexedAccess) fails Trap {
+  claim never panics
+  claim fails == not access.is_inside(@size())
+  claim every element in 0..max_length {
+    row[element]
+      == if succeeds and has(access.active, element) {
+        @at(access.base + access.indexes[element])
+      } else {
+        (old row)[element]
+      }
+  }
+
+  access.check(@size())
+  for element in 0..max_length {
+    if has(access.active, element) { row[element] = @word(access.address(element)) }
+  }
+}
+
+// If elements share an address, the last of them is what stays there.
+pub fn Memory.scatter(edit self, row: Row, access: IndexedAccess) fails Trap {
+  claim never panics
+  claim fails == not access.is_inside(@size())
+  claim @size() == (old self).size()
+  claim if fails { @has_words_of(old self) }
+  claim every address in 0..@size() {
+    @at(address) == (old self).at(address)
+      or any element in 0..max_length { access.reaches(element, address) }
+  }
+
+  access.check(@size())
+  for element in 0..max_length {
+    if has(access.active, element) { @set_word(access.address(element), row[element]) }
+  }
 }
 
 // Returns a full row's words, if they're side by side on the host.

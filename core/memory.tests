@@ -28,6 +28,34 @@ fn compare_row(edit rng: Rng, edit memory: Memory, edit plain: List<Int>, base: 
   expect row == expected and at_fault == outside
 }
 
+// The same for a gather or a scatter, whose indexes often repeat.
+fn compare_indexed(edit rng: Rng, edit memory: Memory, edit plain: List<Int>, base: Int) {
+  reach = pick(edit rng, [3, 40, 200])
+  indexes = rows.row_of(_ => rng.between(-2, reach))
+  access = IndexedAccess { base, indexes, active: rng.next() >> pick(edit rng, [0, 0, 60]) }
+  elements = List.filled_by(64, i => i).filter(i => has(access.active, i))
+  outside = elements.filter(i => plain.get(base + indexes[i]) is none).first()
+  var row = rows.row_of(_ => Int.wrap(rng.next()))
+  var expected = copy row
+  is_gather = rng.chance(0.5)
+  for i in if outside is none { elements[..] } else { [] } {
+    if is_gather {
+      expected[i] = plain[base + indexes[i]]
+    } else {
+      plain[base + indexes[i]] = row[i]
+    }
+  }
+
+  var at_fault: Int? = none
+  if is_gather {
+    memory.gather(edit row, access) catch trap { at_fault = trap.element }
+  } else {
+    memory.scatter(row, access) catch trap { at_fault = trap.element }
+  }
+
+  expect row == expected and at_fault == outside
+}
+
 // Makes accesses that mostly share a stride and a few lanes. Returns how many began in a panel.
 fn compare_accesses(seed: Int) -> Int {
   var rng = random.new(seed)
@@ -45,6 +73,7 @@ fn compare_accesses(seed: Int) -> Int {
     plain[address] = Int.wrap(rng.next())
     memory.set_word(address, plain[address])
 
+    if rng.chance(0.3) { compare_indexed(edit rng, edit memory, edit plain, base) }
     other = pick(edit rng, [0, 1, 1, -1, -usual, 2 * usual, usual + 1])
     compare_row(
       edit rng,
