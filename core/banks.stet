@@ -2,12 +2,13 @@
 //
 // A strided access comes back to a bank after a fixed number of elements, which sets its pace. It
 // can only collide with another access where the two meet, so only the few elements at each end
-// are looked at.
+// are looked at. A gather or a scatter has no such pattern, and goes an element at a time.
 
 part proofs/banks
 
 import ./design { Setting }
-import ./rows { Length }
+import ./indexed { IndexedAccess }
+import ./rows { Length, Row, has }
 import ./span { Span, cycle, stays_behind }
 
 // No bank is asked about a cycle after this, and none can hold a row up for longer than that.
@@ -96,6 +97,31 @@ pub inline fn Banks.reserve(edit self, access: Access, length: Length, earliest:
   proof revisits_are_spaced(walk, length, span, fastest.last, @busy_cycles)
   @occupy(walk, length, span)
   span
+}
+
+// Puts off each element until it's behind the one before and its bank is free, and takes that bank.
+// An element that's out of play keeps its turn, but has no bank.
+pub fn Banks.reserve_each(edit self, access: IndexedAccess, length: Length, edit entries: Row) {
+  proved require length > 0 and access.is_inside(Int.max_value())
+  proved require every element in 0..length { entries[element] <= entries[length - 1] }
+  proved require @last_access < entries[length - 1] < latest_cycle
+  claim never panics
+  claim @last_access == entries[length - 1] <= (old entries)[length - 1] + most_delay
+  claim @count == old @count and @busy_cycles == old @busy_cycles
+  claim every element in 0..length { entries[element] >= (old entries)[element] }
+  claim (old self).has_reserved(self, access, entries, length)
+
+  for element in 0..length {
+    var entry = max(entries[element], @last_access + 1)
+    if has(access.active, element) {
+      bank = access.address(element) % @count
+      entry = max(entry, @free_at[bank])
+      @free_at[bank] = entry + @busy_cycles
+    }
+
+    @last_access = entry
+    entries[element] = entry
+  }
 }
 
 // Most addresses have been reduced to their banks already, and need no division.
@@ -199,6 +225,30 @@ inline fn Walk.before(self, bank: Int) -> Int {
 
 spec fn Banks.bank_of(self, access: Access, element: Int) -> Int {
   (access.base + element * access.stride).floor_mod(@count)
+}
+
+// The first few elements enter in order. Each that's in play finds its bank free, and leaves it
+// busy for the full time. No bank is let off early.
+pub spec fn Banks.has_reserved(
+  self,
+  after: Banks,
+  access: IndexedAccess,
+  entries: Row,
+  length: Length,
+) -> Bool {
+  (every bank in 0..@count { after.free_from(bank) >= @free_from(bank) })
+    and every element in 0..length {
+      (bank, entry) = (access.bank(element, @count), entries[element])
+      (every earlier in 0..element { entry - entries[earlier] >= element - earlier })
+        and (not has(access.active, element)
+          or (@free_from(bank) <= entry
+            and after.free_from(bank) >= entry + @busy_cycles
+            and every earlier in 0..element {
+              if has(access.active, earlier) and access.bank(earlier, @count) == bank {
+                entry >= entries[earlier] + @busy_cycles
+              }
+            }))
+    }
 }
 
 // The first cycle at which a bank may be given another access.

@@ -1,5 +1,6 @@
 // Where a gather or a scatter reaches. Element i is at base + indexes[i], if it's in play.
 
+import ./design { Setting }
 import ./fault { Trap }
 import ./rows { Element, Row, has, max_length }
 
@@ -37,4 +38,8 @@ pub spec fn IndexedAccess.is_inside(self, memory_size: Int) -> Bool {
 // Whether an element is in play, and at this address.
 pub spec fn IndexedAccess.reaches(self, element: Element, address: Int) -> Bool {
   has(@active, element) and address == @base + @indexes[element]
+}
+
+pub spec fn IndexedAccess.bank(self, element: Int, banks: Setting) -> Int {
+  (@base + (@indexes.get(element) else 0)).floor_mod(banks)
 }
