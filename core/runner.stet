@@ -207,9 +207,9 @@ inline fn run_stretches(
 pub spec fn keeps_to_registers(program: Program, design: Design, timings: [Timing]) -> Bool {
   needs = all_needs_of(program)
   every n, timing in timings {
-    event = event_of(timing, needs_at(needs, timing.instruction), 0, 0)
+    event = event_of(timing, needs_at(needs, timing.instruction), 0, 0, none)
     0 <= timing.instruction < needs.size and every m in 0..n {
-      earlier = event_of(timings[m], needs_at(needs, timings[m].instruction), 0, 0)
+      earlier = event_of(timings[m], needs_at(needs, timings[m].instruction), 0, 0, none)
       event.waits_for_result(earlier, design) and event.waits_for_reader(earlier)
     }
   }

@@ -2,26 +2,40 @@
 // how the timings were found: it only asks whether real hardware could have kept to them.
 
 import ./design { Design }
+import ./indexed { IndexedAccess }
 import ./needs { Needs }
+import ./rows { Row, has, max_length }
 import ./span { cycle }
 
-// One instruction that ran. Element i of a load or a store is in the bank of base + i * stride.
+// One instruction that ran. Element i of a load or a store is in the bank of base + i * stride,
+// unless it's a gather or a scatter, which has `indexed`.
 pub spec data Event {
   needs: Needs,
   base: Int,
   stride: Int,
+  indexed: IndexedAccess?,
   length: Int,
   start: Int,
   end: Int,
   latency: Int,
+  offsets: Row?,  // From the start to each element's entry, unless they're spread evenly.
 }
 
-pub spec fn Event.entry(self, element: Int) -> Int { cycle(@start, @end, element, @length) }
+pub spec fn Event.entry(self, element: Int) -> Int {
+  offsets = @offsets else return cycle(@start, @end, element, @length)
+  @start + (offsets.get(element) else 0)
+}
 
 pub spec fn Event.finish(self) -> Int { @end + @latency }
 
 pub spec fn Event.bank(self, element: Int, design: Design) -> Int {
+  if @indexed is some(access) { return access.bank(element, design.banks) }
   (@base + element * @stride).floor_mod(design.banks)
+}
+
+pub spec fn Event.uses_bank(self, element: Int) -> Bool {
+  access = @indexed else return true
+  0 <= element < max_length and has(access.active, element)
 }
 
 pub spec fn Event.later(self, cycles: Int) -> Event {
@@ -34,9 +48,18 @@ pub spec fn Event.is_sound(self, design: Design) -> Bool {
 
   @latency == design.latency(@needs.unit)
     and @end - @start >= max(@length - 1, 0)
+    and @is_in_order()
     and (@needs.unit is not :memory or every second in 0..@length {
       every first in 0..second { @leaves_bank_free(first, self, second, design) }
     })
+}
+
+// Elements that aren't spread evenly still enter one after another, from the start to the end.
+pub spec fn Event.is_in_order(self) -> Bool {
+  @offsets is none or every element in 0..@length {
+    @start <= @entry(element) <= @end - (@length - 1 - element)
+      and (element == 0 or @entry(element) > @entry(element - 1))
+  }
 }
 
 // All that an instruction owes to any that ran before it.
@@ -78,7 +101,7 @@ pub spec fn Event.waits_for_banks(self, earlier: Event, design: Design) -> Bool 
     }
 }
 
-// Two accesses are to different banks, or the second comes once the first is over.
+// Two elements don't use the same bank, or the second comes once the first is over.
 pub spec fn Event.leaves_bank_free(
   self,
   first: Int,
@@ -86,7 +109,8 @@ pub spec fn Event.leaves_bank_free(
   second: Int,
   design: Design,
 ) -> Bool {
-  @bank(first, design) != next.bank(second, design)
+  not (@uses_bank(first) and next.uses_bank(second))
+    or @bank(first, design) != next.bank(second, design)
     or next.entry(second) >= @entry(first) + design.bank_busy_cycles
 }
 

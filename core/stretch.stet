@@ -6,6 +6,7 @@ part proofs/stretch
 
 import ./banks { Access }
 import ./design { Setting }
+import ./indexed { IndexedAccess }
 import ./needs { Needs, needs_at }
 import ./program { Instruction }
 import ./rows { Length, max_length }
@@ -180,8 +181,9 @@ pub spec data Step {
   needs: Needs,
   base: Int,  // These two are 0 unless it's a load or a store.
   stride: Int,
-  length: Int,  // The length that it leaves.
-  noted: Int,   // How many bits its stretch has noted, including its own.
+  indexed: IndexedAccess? = none,  // A gather or a scatter has this in their place.
+  length: Int,                     // The length that it leaves.
+  noted: Int,                      // How many bits its stretch has noted, including its own.
 }
 
 // The steps that a stretch spells, if it begins at this length.

@@ -4,8 +4,9 @@ part proofs/timer
 
 import ./banks { Access, Banks, latest_cycle, most_delay }
 import ./design { Design, Unit }
+import ./indexed { IndexedAccess }
 import ./needs { Needs, Slot, slot_count }
-import ./rows { Element, Length, has }
+import ./rows { Element, Length, Row }
 import ./schedule { Event }
 import ./scoreboard { Occupant, Scoreboard }
 import ./span { Span, cycle, spread_stays_behind, stays_behind }
@@ -25,6 +26,20 @@ pub data Timing {
   latency: Int,
   is_chained: Bool,
   bank_delay: Int,  // How much later it ends because of busy banks.
+
+  // How long after the start each element of a gather or a scatter enters. Others are spread
+  // evenly.
+  offsets: Frozen<Row>? = none,
+}
+
+// Other packages can't print a record that holds a Frozen unless it has this.
+Timing is Shown {
+  fn text(self) -> Text {
+    offsets = if @offsets is some(row) { ", offsets: {row[..@length]}" } else { "" }
+    "Timing \{ instruction: {@instruction}, unit: {@unit}, length: {@length}, start: {@start}, "
+      + "end: {@end}, latency: {@latency}, is_chained: {@is_chained}, "
+      + "bank_delay: {@bank_delay}{offsets} }"
+  }
 }
 
 // Returns the cycle at which an element enters the unit. Its result is ready `latency` later.
@@ -32,6 +47,7 @@ pub fn Timing.cycle_of(self, element: Element) -> Int {
   require element < @length, @start <= @end
   claim result == @entry(element)
 
+  if @offsets is some(offsets) { return @start + offsets[element] }
   Span { first: @start, last: @end }.at(element, @length)
 }
 
@@ -153,7 +169,7 @@ inline fn Timer.time(
 ) -> Timing {
   proved require needs.sets_length or vector_length == @length
   proved require @finish < latest_cycle - 64
-  spec event = event_of(result, needs, access.base, access.stride)
+  spec event = event_of(result, needs, access.base, access.stride, none)
 
   claim never panics
   claim old @finish <= @finish <= old @finish + most_cycles
@@ -220,7 +236,7 @@ inline fn Timer.time(
     stays_behind(@scoreboard.ready[slot], span, 0, length)
   }
 
-  @scoreboard.book(needs, span)
+  @scoreboard.book(needs, span.first, span)
   latency = @scoreboard.design.latency(unit)
   @finish = max(@finish, span.last + latency)
 
@@ -236,17 +252,83 @@ inline fn Timer.time(
   }
 }
 
+// Times a gather or a scatter that has just been carried out.
+pub fn Timer.time_indexed(
+  edit self,
+  instruction: Int,
+  needs: Needs,
+  access: IndexedAccess,
+) -> Timing {
+  proved require needs.unit is :memory and needs.is_vector and access.is_inside(Int.max_value())
+  proved require @finish < latest_cycle - 64
+  spec event = event_of(result, needs, 0, 0, access)
+
+  claim never panics
+  claim old @finish <= @finish <= old @finish + most_cycles
+  claim 0 <= result.start <= result.end <= @finish and 0 <= result.bank_delay <= most_cycles
+  claim @design() == (old self).design() and @length == old @length
+  claim result.instruction == instruction and result.unit == needs.unit and result.length == @length
+  claim (old self).books(event, self)
+
+  // It follows every instruction that's covered, and those stay covered, along with itself.
+  claim @covers(event) and event.is_sound(@design())
+
+  claim every past: Event {
+    if (old self).covers(past) { @covers(past) and event.follows(past, @design()) }
+  } by {
+    booking_follows(old self, event, self, past)
+  }
+
+  turns = max(@length, 1)  // A row of no elements takes as long as a row of one.
+  booking = @scoreboard.earliest(needs, turns)
+  var entries = @scoreboard.earliest_entries(needs, turns, booking.span)
+  @banks.reserve_each(access, turns, edit entries)
+  (start, end) = (entries[0], entries[turns - 1])
+
+  // Later instructions see it as if all its waiting had come first.
+  @scoreboard.book(needs, start, Span { first: end - (turns - 1), last: end })
+  latency = @scoreboard.design.latency(needs.unit)
+  @finish = max(@finish, end + latency)
+
+  Timing {
+    instruction,
+    unit: needs.unit,
+    length: @length,
+    start,
+    end,
+    latency,
+    is_chained: start < booking.registers_ready,
+    bank_delay: end - booking.span.last,
+    offsets: Frozen.of(rows.row_of(i => if i < turns { entries[i] - start } else { 0 })),
+  }
+}
+
 // The claims above are written in these terms.
 
-spec fn Timing.entry(self, element: Int) -> Int { cycle(@start, @end, element, @length) }
+spec fn Timing.entry(self, element: Int) -> Int {
+  offsets = @offsets else return cycle(@start, @end, element, @length)
+  @start + (offsets.get(element) else 0)
+}
 
 spec fn Timer.produced(self, slot: Slot, element: Int, length: Int) -> Int {
   cycle(@scoreboard.ready[slot].first, @scoreboard.ready[slot].last, element, length)
 }
 
-pub spec fn event_of(timing: Timing, needs: Needs, base: Int, stride: Int) -> Event {
+pub spec fn event_of(
+  timing: Timing,
+  needs: Needs,
+  base: Int,
+  stride: Int,
+  indexed: IndexedAccess?,
+) -> Event {
   Timing { length, start, end, latency, .. } = timing
-  Event { needs, base, stride, length, start, end, latency }
+  offsets = if timing.offsets is some(row) { some(row.value) } else { none }
+  Event { needs, base, stride, indexed, length, start, end, latency, offsets }
+}
+
+// When an instruction's first element counts as having entered, for those that wait for it.
+spec fn counted_start(event: Event) -> Int {
+  if event.offsets is none { event.start } else { event.end - max(event.length - 1, 0) }
 }
 
 pub spec fn Timer.can_time(self, all_needs: [Needs], stretch: Stretch, notation: Notation) -> Bool {
@@ -273,7 +355,7 @@ pub spec fn Timer.covers(self, past: Event) -> Bool {
   has_result = match needs.destination {
     :nothing => true
     :row(slot) if @design().chaining => past.finish() <= now
-      or (past.start + past.latency <= board.ready[slot].first
+      or (counted_start(past) + past.latency <= board.ready[slot].first
         and past.finish() <= board.ready[slot].last)
     :row(slot) | :scalar(slot) => past.finish() <= max(now, board.ready[slot].first)
   }
@@ -284,12 +366,14 @@ pub spec fn Timer.covers(self, past: Event) -> Bool {
     and (past.end <= now or is_occupant(past, board.occupants[Int(needs.unit)]))
 
   has_banks = every element in 0..past.length {
-    past.entry(element) + @banks.busy_cycles
-      <= max(now, @banks.free_from(past.bank(element, @design())))
+    not past.uses_bank(element)
+      or past.entry(element) + @banks.busy_cycles
+        <= max(now, @banks.free_from(past.bank(element, @design())))
   }
 
   past.start < now
-    and past.start <= past.end < past.finish() <= @finish
+    and past.start <= counted_start(past) <= past.end < past.finish() <= @finish
+    and past.is_in_order()
     and past.end
       < if needs.unit is :scalar { now } else { max(now, board.unit_free[Int(needs.unit)]) }
     and has_result
@@ -298,13 +382,13 @@ pub spec fn Timer.covers(self, past: Event) -> Bool {
 }
 
 spec fn is_occupant(event: Event, occupant: Occupant) -> Bool {
-  occupant.span.first == event.start
+  occupant.span.first == counted_start(event)
     and occupant.span.last == event.end
     and occupant.register_bits == event.needs.register_bits
 }
 
 pub spec fn step_event(step: Step, timing: Timing) -> Event {
-  event_of(timing, step.needs, step.base, step.stride)
+  event_of(timing, step.needs, step.base, step.stride, step.indexed)
 }
 
 pub spec fn is_timing_of(timing: Timing, step: Step) -> Bool {

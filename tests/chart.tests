@@ -58,3 +58,9 @@ test "a chart of no timings is empty" {
   expect chainvec.chart(trace, only: trace.positions_between(3, 3)) == ""
   expect chainvec.chart(trace_of("")) == ""
 }
+
+test "a timing prints its fields" {
+  expect "{trace_of(source).timings[1]}"
+    == `Timing { instruction: 1, unit: memory, length: 4, start: 1, end: 13, latency: 12, `
+      + `is_chained: false, bank_delay: 9 }`
+}

@@ -11,6 +11,7 @@ spec fn Timer.waits(self, event: Event, new_length: Int) -> Bool {
   (board, needs) = (@scoreboard, event.needs)
   event.start >= board.next_start
     and event.end - event.start >= max(event.length - 1, 0)
+    and event.is_in_order()
     and event.latency == @design().latency(needs.unit)
     and if needs.unit is :scalar {
       event.end == event.start
@@ -19,18 +20,24 @@ spec fn Timer.waits(self, event: Event, new_length: Int) -> Bool {
     }
     and (new_length == @length or event.start >= board.vectors_done)
     and (not needs.is_vector or event.length == @length == new_length)
-    and (every slot in needs.registers {
-      event.start >= board.ready[slot].first and event.end >= board.ready[slot].last
-    })
-    and (needs.destination is not :row(_) or every occupant in board.occupants {
-      not has(occupant.register_bits, needs.registers[0]) or event.end >= occupant.span.last
+    and (every slot in needs.registers { is_behind(event, board.ready[slot]) })
+    and every occupant in board.occupants {
+      not occupant.holds_up(needs) or is_behind(event, occupant.span)
+    }
+}
+
+spec fn is_behind(event: Event, leader: Span) -> Bool {
+  event.start >= leader.first
+    and event.end >= leader.last
+    and (event.offsets is none or every element in 0..event.length {
+      event.entry(element) >= cycle(leader.first, leader.last, element, event.length)
     })
 }
 
 spec fn Timer.records(self, event: Event, after: Timer) -> Bool {
   (was, board, needs) = (@scoreboard, after.scoreboard, event.needs)
   is_chained = needs.destination is :row(_) and @design().chaining
-  first_ready = if is_chained { event.start + event.latency } else { event.finish() }
+  first_ready = if is_chained { counted_start(event) + event.latency } else { event.finish() }
   board.design == was.design
     and board.next_start == event.start + 1
     and after.finish == max(@finish, event.finish())
@@ -59,9 +66,12 @@ spec fn Timer.takes_banks(self, event: Event, after: Timer) -> Bool {
   (every bank in 0..design.banks { after.banks.free_from(bank) >= @banks.free_from(bank) })
     and (event.needs.unit is not :memory or every element in 0..event.length {
       bank = event.bank(element, design)
-      @banks.free_from(bank) <= event.entry(element)
-        and after.banks.free_from(bank) >= event.entry(element) + design.bank_busy_cycles
-        and every earlier in 0..element { event.leaves_bank_free(earlier, event, element, design) }
+      not event.uses_bank(element)
+        or (@banks.free_from(bank) <= event.entry(element)
+          and after.banks.free_from(bank) >= event.entry(element) + design.bank_busy_cycles
+          and every earlier in 0..element {
+            event.leaves_bank_free(earlier, event, element, design)
+          })
     })
 }
 
