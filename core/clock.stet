@@ -1,9 +1,11 @@
 // Times a run, one stretch after another, and keeps its totals. A stretch is looked up in the
-// memo, and only goes to the timer if it isn't there.
+// memo, and only goes to the timer if it isn't there. A gather or a scatter comes between two
+// stretches, and always goes to the timer.
 
 part proofs/clock
 
 import ./design { Design }
+import ./indexed { IndexedAccess }
 import ./memo { Effect, Entry, Memo, State, no_state }
 import ./needs { Needs }
 import ./rows { Length }
@@ -122,6 +124,37 @@ pub inline fn Clock.advance(edit self, needs: [Needs], stretch: Stretch) {
   @origin += effect.cycles
   @chained += effect.chained
   @bank_delay += effect.bank_delay
+}
+
+// Times a gather or a scatter that has just run, and is at this position in the program.
+pub fn Clock.advance_indexed(edit self, at: Int, needs: Needs, access: IndexedAccess) {
+  spec step = Step {
+    at,
+    needs,
+    base: 0,
+    stride: 0,
+    indexed: access,
+    length: (old self).now().length,
+    noted: 0,
+  }
+
+  proved require needs.unit is :memory and needs.is_vector and access.is_inside(Int.max_value())
+  proved require not @is_full()
+  claim never panics
+  claim @steps == old @steps + [step] and @instructions == old @instructions + 1
+  claim @now().length == (old self).now().length and @notation == old @notation
+  claim @all_needs == old @all_needs and @design == old @design and @is_traced == old @is_traced
+
+  before = replace(edit @state, no_state)
+  if before != no_state { @timer = @memo.timer_of(before) }
+
+  timing = @timer.time_indexed(at, needs, access)
+  if @is_traced { @timings.push(later(timing, @origin)) }
+  @steps = proof_only(@steps + [step])
+  @instructions += 1
+  @missed += 1
+  @chained += Int(timing.is_chained)
+  @bank_delay += timing.bank_delay
 }
 
 fn add_later(edit to: List<Timing>, timings: [Timing], cycles: Int) {

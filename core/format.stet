@@ -48,6 +48,8 @@ pub table Opcode | code: u8 | arity: Size {
   vmove          | 0x22     | 2
   vload          | 0x23     | 3
   vstore         | 0x24     | 3
+  vgather        | 0x25     | 3
+  vscatter       | 0x26     | 3
   veq            | 0x28     | 3
   vne            | 0x29     | 3
   vlt            | 0x2a     | 3
@@ -72,6 +74,7 @@ pub table Opcode | code: u8 | arity: Size {
 }
 
 pub fn Opcode.is_vector(self) -> Bool { @code >= Opcode.vindex.code }
+pub fn Opcode.is_indexed(self) -> Bool { self is :vgather | :vscatter }
 
 pub type Operand = scalar(Scalar) | vector(Vector) | mask(Mask) | number(Int)
 

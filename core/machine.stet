@@ -3,6 +3,7 @@
 import ./division
 import ./fault { Trap }
 import ./format { mask_count, scalar_count, vector_count }
+import ./indexed { IndexedAccess }
 import ./memory { Memory, Stream }
 import ./program { Argument, Instruction, no_mask, no_scalar }
 import ./rows { Element, Length, Row, has, max_length }
@@ -67,6 +68,7 @@ pub inline fn execute(
   notation: Notation,
 ) fails Trap {
   proved require 1 <= recorder.notes <= notation.most_notes and recorder.skipped == 0
+  proved require not instruction.opcode.is_indexed()
   claim never panics
   claim if fails { identical(registers, old registers) }
   claim if fails { memory.has_words_of(old memory) }
@@ -188,6 +190,7 @@ pub inline fn execute(
       )
       recorder.note_row(notation, base, stride, instruction.third.scalar == no_scalar)
     }
+    :vgather | :vscatter => panic("a stretch ends before a gather or a scatter")
     :vindex => registers.set_row(instruction, rows.indexes)
     :vmove => registers.set_row(instruction, registers.row(instruction.second))
     :vsum => {
@@ -219,6 +222,57 @@ pub inline fn execute(
       registers.scalars[instruction.first.scalar] = bits.count_ones()
     }
   }
+}
+
+// Carries out a gather or a scatter, and returns what its timing depends on. One that fails has
+// changed nothing.
+pub fn execute_indexed(
+  edit registers: Registers,
+  edit memory: Memory,
+  instruction: Instruction,
+) -> IndexedAccess fails Trap {
+  proved require instruction.opcode.is_indexed()
+  claim never panics
+  claim if fails { identical(registers, old registers) }
+  claim memory.size() == (old memory).size() and registers.length == old registers.length
+  claim (succeeds and instruction.opcode is :vscatter) or memory.has_words_of(old memory)
+
+  // Only an element that's in play can change a register or memory, or fault.
+  claim every element in 0..max_length {
+    is_in_play(old registers, instruction, element)
+      or is_unchanged(old registers, registers, element)
+  }
+
+  claim every address in 0..memory.size() {
+    memory.at(address) == (old memory).at(address) or any element in 0..max_length {
+      is_in_play(old registers, instruction, element)
+        and address == address_of(old registers, instruction, element)
+    }
+  }
+
+  claim fails == any element in 0..max_length {
+    is_in_play(old registers, instruction, element)
+      and would_fault(old registers, memory.size(), instruction, element)
+  }
+
+  // It's timed by the addresses and the mask that it found.
+  claim if succeeds {
+    is_access_of(result, old registers, instruction) and result.is_inside(memory.size())
+  }
+
+  access = IndexedAccess {
+    base: registers.value(instruction.second),
+    indexes: registers.vectors[instruction.third.vector],
+    active: registers.active(instruction),
+  }
+
+  if instruction.opcode is :vgather {
+    memory.gather(edit registers.vectors[instruction.first.vector], access)
+  } else {
+    memory.scatter(registers.vectors[instruction.first.vector], access)
+  }
+
+  access
 }
 
 inline fn Registers.branch(
@@ -445,7 +499,24 @@ pub spec fn is_unchanged(before: Registers, after: Registers, element: Element) 
 }
 
 spec fn address_of(registers: Registers, instruction: Instruction, element: Element) -> Int {
-  registers.value(instruction.second) + element * registers.value(instruction.third)
+  registers.value(instruction.second)
+    + if instruction.opcode.is_indexed() {
+      registers.vectors[instruction.third.vector][element]
+    } else {
+      element * registers.value(instruction.third)
+    }
+}
+
+// Whether an access has just the elements that are in play, each at its own address.
+pub spec fn is_access_of(
+  access: IndexedAccess,
+  registers: Registers,
+  instruction: Instruction,
+) -> Bool {
+  every element in 0..max_length {
+    has(access.active, element) == is_in_play(registers, instruction, element)
+      and access.base + access.indexes[element] == address_of(registers, instruction, element)
+  }
 }
 
 spec fn would_fault(
@@ -458,7 +529,8 @@ spec fn would_fault(
   match instruction.opcode {
     :vdiv | :vrem if divisor.is_vector => registers.vectors[divisor.vector][element] == 0
     :vdiv | :vrem => registers.value(divisor) == 0
-    :vload | :vstore => not (0 <= address_of(registers, instruction, element) < memory_size)
+    :vload | :vstore | :vgather | :vscatter =>
+      not (0 <= address_of(registers, instruction, element) < memory_size)
     else => false
   }
 }

@@ -82,7 +82,8 @@ fn slot_of(operand: Operand) -> Slot {
 }
 
 fn has_destination(opcode: Opcode) -> Bool {
-  opcode is not :halt | :jump | :beq | :bne | :blt | :ble | :bgt | :bge | :store | :vstore
+  opcode is not :halt | :jump | :beq | :bne | :blt | :ble | :bgt | :bge
+    and opcode is not :store | :vstore | :vscatter
 }
 
 fn unit_of(opcode: Opcode) -> Unit {
@@ -93,7 +94,7 @@ fn unit_of(opcode: Opcode) -> Unit {
     :vadd | :vsub | :vmin | :vmax | :vsum | :veq | :vne | :vlt | :vle | :vgt | :vge => :add
     :vmul => :multiply
     :vdiv | :vrem => :divide
-    :load | :store | :vload | :vstore => :memory
+    :load | :store | :vload | :vstore | :vgather | :vscatter => :memory
   }
 }
 

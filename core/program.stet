@@ -42,6 +42,8 @@ pub type Program {
   statements: List<Statement>,
   instructions: List<Instruction>,
   needs: List<Needs>,
+  // From each instruction, where the next gather or scatter is, or the end.
+  next_indexed: List<Size>,
 }
   claim @instructions.size == @statements.size and @needs.size == @statements.size
   claim every at, statement in @statements { @needs[at].are_those_of(statement) }
@@ -50,6 +52,7 @@ pub type Program {
     instruction.mask == (@statements[at].mask else no_mask)
   }
   claim chains.are_whole(@instructions)
+  claim are_next_indexed(@next_indexed, @instructions)
 
 // A trace holds a program, so other packages need this to compare traces.
 Program is Equal
@@ -83,7 +86,21 @@ pub fn Program.decode(bytes: [u8]) -> Program fails BadProgram {
   }
 
   chains.mark(edit instructions)
-  Program { statements, instructions, needs }
+  next_indexed = find_next_indexed(instructions)
+  Program { statements, instructions, needs, next_indexed }
+}
+
+fn find_next_indexed(instructions: [Instruction]) -> List<Size> {
+  claim never panics
+  claim are_next_indexed(result, instructions)
+
+  var positions = List.filled(instructions.size, Size(0)), next: Size = instructions.size
+  for at, instruction in reverse instructions {
+    if instruction.opcode.is_indexed() { next = at }
+    positions[at] = next
+  }
+
+  positions
 }
 
 // Returns each instruction as a line of assembly, with numbers in place of labels.
@@ -92,6 +109,7 @@ pub fn Program.listing(self) -> List<Text> { @statements.map(statement => "{stat
 // These aren't methods, so that the package's users don't see them.
 pub fn instructions_of(program: Program) -> [Instruction] { program.instructions }
 pub fn all_needs_of(program: Program) -> [Needs] { program.needs }
+pub fn next_indexed_of(program: Program) -> [Size] { program.next_indexed }
 
 pub fn target_of(instruction: Instruction) -> Int? {
   match instruction.opcode {
@@ -156,6 +174,7 @@ fn roles_of(opcode: Opcode) -> [Role] {
     :vsum => [:scalar, :vector]
     :vmove => [:vector, :row]
     :vload | :vstore => [:vector, :value, :value]
+    :vgather | :vscatter => [:vector, :value, :vector]
     :veq | :vne | :vlt | :vle | :vgt | :vge => [:mask, :row, :row]
     :vadd | :vsub | :vmul | :vdiv | :vrem => [:vector, :row, :row]
     :vmin | :vmax | :vand | :vor | :vxor => [:vector, :row, :row]
@@ -189,10 +208,18 @@ pub spec fn has_opcode(program: Program, opcode: Opcode) -> Bool {
   any instruction in program.instructions { instruction.opcode == opcode }
 }
 
+spec fn are_next_indexed(positions: [Size], instructions: [Instruction]) -> Bool {
+  positions.size == instructions.size and every at, next in positions {
+    at <= next <= instructions.size
+      and (next > at or instructions[at].opcode.is_indexed())
+      and every between in at..next { not instructions[between].opcode.is_indexed() }
+  }
+}
+
 // Whether the timer takes an instruction for what it is.
 pub spec fn is_timed_as(instruction: Instruction, needs: Needs) -> Bool {
   Instruction { opcode, third, .. } = instruction
-  (needs.unit is :memory) == (opcode is :load | :store | :vload | :vstore)
+  (needs.unit is :memory) == (opcode is :load | :store | :vload | :vstore | :vgather | :vscatter)
     and needs.sets_length == (opcode is :length)
     and needs.is_vector == opcode.is_vector()
     and match opcode {

@@ -5,10 +5,14 @@ part proofs/runner
 import ./clock { Clock, Timeline }
 import ./design { Design }
 import ./fault { Fault }
-import ./machine { Machine, Registers, execute, has_noted, is_unchanged }
+import ./machine {
+  Machine, Registers, execute, execute_indexed, has_noted, is_access_of, is_unchanged,
+}
 import ./memory { Memory }
 import ./needs { Needs, needs_at }
-import ./program { Instruction, Program, all_needs_of, has_opcode, instructions_of, is_timed_as }
+import ./program {
+  Instruction, Program, all_needs_of, has_opcode, instructions_of, is_timed_as, next_indexed_of,
+}
 import ./rows { max_length }
 import ./stretch {
   Notation, Recorder, Step, Stretch, keeps_notes, max_stretch, read_step, size_of, step_before,
@@ -31,6 +35,7 @@ pub simd fn run(
   claim machine.memory.size == old machine.memory.size
   claim has_opcode(program, :store)
     or has_opcode(program, :vstore)
+    or has_opcode(program, :vscatter)
     or machine.memory == old machine.memory
   claim has_opcode(program, :length) or every element in (old machine).length..max_length {
     machine.has_element_of(old machine, element)
@@ -104,9 +109,16 @@ inline fn run_stretches(
 
     if clock.is_full() { fail Fault { instruction: at, cause: :too_many_cycles } }
 
+    end = next_indexed_of(program)[at]
+    if end == at {
+      run_indexed(program, at, edit registers, edit memory, edit clock)
+      at += 1
+      continue
+    }
+
     first = at
     allowed = min(instruction_limit - clock.instructions, max_stretch)
-    var lap = instructions[first..min(first + allowed, instructions.size)]
+    var lap = instructions[first..min(first + allowed, end)]
     var recorder = Recorder { rest: lap }, count = 0, room: u64 = 0
 
     // The log is for the proof, and isn't compiled. It has what really ran in this stretch.
@@ -202,6 +214,36 @@ inline fn run_stretches(
   }
 }
 
+fn run_indexed(
+  program: Program,
+  at: Size,
+  edit registers: Registers,
+  edit memory: Memory,
+  edit clock: Clock,
+) fails Fault {
+  proved require at < instructions_of(program).size
+    and instructions_of(program)[at].opcode.is_indexed()
+  proved require is_in_step(clock, program, registers) and not clock.is_full()
+  claim never panics
+  claim keeps_the_rest(program, old registers, registers, old memory, memory)
+  claim clock.design == old clock.design and clock.is_traced == old clock.is_traced
+  claim clock.instructions == old clock.instructions + Int(succeeds)
+  claim never fails Fault { cause: :limit_reached, .. }
+  claim is_in_step(clock, program, registers)
+
+  // The clock's step has the addresses and the mask that the instruction found.
+  claim if succeeds {
+    clock.steps.last() is some(Step { indexed: some(access), .. })
+      and is_access_of(access, old registers, instructions_of(program)[at])
+  }
+
+  access = execute_indexed(edit registers, edit memory, instructions_of(program)[at]) catch trap {
+    fail Fault { instruction: at, cause: trap.cause, element: trap.element }
+  }
+
+  clock.advance_indexed(at, all_needs_of(program)[at], access)
+}
+
 // The claims above are written in these terms.
 
 pub spec fn keeps_to_registers(program: Program, design: Design, timings: [Timing]) -> Bool {
@@ -240,7 +282,8 @@ spec fn keeps_the_rest(
   old_memory: Memory,
   memory: Memory,
 ) -> Bool {
-  stores = has_opcode(program, :store) or has_opcode(program, :vstore)
+  stores =
+    has_opcode(program, :store) or has_opcode(program, :vstore) or has_opcode(program, :vscatter)
   keeps_length = registers.length == old_registers.length
     and every element in registers.length..max_length {
       is_unchanged(old_registers, registers, element)

@@ -1,6 +1,6 @@
 // A stretch is some instructions that ran one after another, or a few laps of a loop over them.
 // Their timings depend on the data only through its banks and lengths, so those are all that it
-// records.
+// records. It never has a gather or a scatter, whose banks wouldn't fit in its notes.
 
 part proofs/stretch
 

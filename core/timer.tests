@@ -1,12 +1,12 @@
 import ./format { Operand, Statement }
 import ./needs { needs_of }
 
-// A strided load has the needs of a gather, if it's given a register of indexes for its stride.
+// Times `vgather vN, 0, v7`.
 fn Timer.gather(edit self, to: format.Vector, indexes: [Int]) -> Timing {
   operands: List<Operand> = [:vector(to), :number(0), :vector(7)]
   var access = IndexedAccess { base: 0, indexes: [0; 64], active: rows.first_elements(@length) }
   access.indexes[..indexes.size].copy_from(indexes)
-  @time_indexed(0, needs_of(Statement { opcode: :vload, operands }), access)
+  @time_indexed(0, needs_of(Statement { opcode: :vgather, operands }), access)
 }
 
 fn Timer.move(edit self, to: format.Vector, from: format.Vector) -> (Int, Int) {
