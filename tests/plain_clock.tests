@@ -1,11 +1,29 @@
 // A plain version of the README's timing rules. It keeps a cycle for every element of every
 // register, and finds each start and end by trying one cycle after another.
 
-import chainvec { Design }
+import chainvec { Design, Timing }
 import ./plain_machine { Ran, element_count, operand }
-import ./random_programs { Argument, Line, is_branch, is_vector }
+import ./random_programs { Argument, Line, is_branch, is_indexed, is_vector }
 
-pub data PlainTiming { start: Int, end: Int, finish: Int, is_chained: Bool, bank_delay: Int }
+pub data PlainTiming {
+  start: Int,
+  end: Int,
+  entries: List<Int>,
+  finish: Int,
+  is_chained: Bool,
+  bank_delay: Int,
+}
+
+pub fn reported(timing: Timing) -> PlainTiming {
+  PlainTiming {
+    start: timing.start,
+    end: timing.end,
+    entries: List.filled_by(timing.length, i => timing.cycle_of(i)),
+    finish: timing.finish(),
+    is_chained: timing.is_chained,
+    bank_delay: timing.bank_delay,
+  }
+}
 
 type Clock {
   design: Design,
@@ -38,20 +56,54 @@ fn Clock.time(edit self, ran: Ran) -> PlainTiming {
   }
 
   var start = @last_start + 1
-  while start <= (@unit_used.get(unit) else -1) or start < ready[0] { start += 1 }
+  while start <= (@unit_used.get(unit) else -1) or start < not_before[0] { start += 1 }
   while changes_length(ran) and start < @last_vector_finish { start += 1 }
-  end_without_banks = @first_end(start, not_before, [])
+  (cycles, unhindered) = if is_indexed(line.name) {
+    (@one_by_one(start, not_before, banks), @one_by_one(start, not_before, []))
+  } else {
+    (@evenly(start, not_before, banks), @evenly(start, not_before, []))
+  }
 
-  fastest = Clock { design: @design }.first_end(0, List.filled(count, 0), banks)
-  while not @banks_accept(spread(start, start + fastest, count), banks) { start += 1 }
-  end = @first_end(start, not_before, banks)
-
-  @record(ran, spread(start, end, count), unit, latency, banks)
-  is_chained = ready.any(cycle => cycle > start)
-  PlainTiming { start, end, finish: end + latency, is_chained, bank_delay: end - end_without_banks }
+  @record(ran, cycles, unit, latency, banks)
+  end = cycles[count - 1]
+  PlainTiming {
+    start: cycles[0],
+    end,
+    entries: copy cycles[..element_count(ran)],
+    finish: end + latency,
+    is_chained: ready.any(cycle => cycle > cycles[0]),
+    bank_delay: end - unhindered[count - 1],
+  }
 }
 
-fn Clock.first_end(self, start: Int, not_before: [Int], banks: [Int]) -> Int {
+fn Clock.one_by_one(self, earliest: Int, not_before: [Int], banks: [Int?]) -> List<Int> {
+  var cycles = List<Int>(), cycle = earliest, used = copy @bank_used
+  for i, wait in not_before {
+    bank = if i < banks.size { banks[i] } else { none }
+    while cycle < wait
+        or (bank is some(b)
+          and used.get(b) is some(last)
+          and cycle < last + @design.bank_busy_cycles) {
+      cycle += 1
+    }
+
+    if bank is some(b) { used[b] = cycle }
+    cycles.push(cycle)
+    cycle += 1
+  }
+
+  cycles
+}
+
+fn Clock.evenly(self, earliest: Int, not_before: [Int], banks: [Int?]) -> List<Int> {
+  count = not_before.size
+  fastest = Clock { design: @design }.first_end(0, List.filled(count, 0), banks)
+  var start = earliest
+  while not @banks_accept(spread(start, start + fastest, count), banks) { start += 1 }
+  spread(start, @first_end(start, not_before, banks), count)
+}
+
+fn Clock.first_end(self, start: Int, not_before: [Int], banks: [Int?]) -> Int {
   count = not_before.size
   var end = start + count - 1
   loop {
@@ -64,8 +116,9 @@ fn Clock.first_end(self, start: Int, not_before: [Int], banks: [Int]) -> Int {
   }
 }
 
-fn Clock.banks_accept(self, cycles: [Int], banks: [Int]) -> Bool {
-  for i, bank in banks {
+fn Clock.banks_accept(self, cycles: [Int], banks: [Int?]) -> Bool {
+  for i in 0..banks.size {
+    bank = banks[i] else continue
     used = if banks[..i].find_last_where(other => other == bank) is some(earlier) {
       some(cycles[earlier])
     } else {
@@ -78,7 +131,7 @@ fn Clock.banks_accept(self, cycles: [Int], banks: [Int]) -> Bool {
   true
 }
 
-fn Clock.record(edit self, ran: Ran, cycles: [Int], unit: Str, latency: Int, banks: [Int]) {
+fn Clock.record(edit self, ran: Ran, cycles: [Int], unit: Str, latency: Int, banks: [Int?]) {
   end = cycles[cycles.size - 1]
   @last_start = cycles[0]
   @unit_used[unit] = end
@@ -86,10 +139,20 @@ fn Clock.record(edit self, ran: Ran, cycles: [Int], unit: Str, latency: Int, ban
     @last_vector_finish = max(@last_vector_finish, end + latency)
   }
 
-  for i, bank in banks { @bank_used[bank] = cycles[i] }
+  for i, bank in banks {
+    if bank is some(used) { @bank_used[used] = cycles[i] }
+  }
+
+  // To those that wait for its registers, a gather or a scatter did all its waiting first.
+  counted = if is_indexed(ran.line.name) {
+    List.filled_by(cycles.size, i => end - (cycles.size - 1 - i))
+  } else {
+    copy cycles
+  }
+
   for register in registers_of(ran.line) {
     edit read = @read.get_or_insert(register, [0; 64])
-    for i, cycle in cycles { read[i] = max(read[i], cycle) }
+    for i, cycle in counted { read[i] = max(read[i], cycle) }
   }
 
   destination = destination_of(ran.line) else return
@@ -97,7 +160,7 @@ fn Clock.record(edit self, ran: Ran, cycles: [Int], unit: Str, latency: Int, ban
   if destination is :s(_) or not @design.chaining {
     ready = [end + latency; 64]
   } else {
-    for i, cycle in cycles { ready[i] = cycle + latency }
+    for i, cycle in counted { ready[i] = cycle + latency }
   }
 }
 
@@ -116,7 +179,11 @@ fn registers_of(line: Line) -> List<Argument> {
 }
 
 fn destination_of(line: Line) -> Argument? {
-  if is_branch(line.name) or line.name.ends_with("store") { none } else { line.arguments[0] }
+  if is_branch(line.name) or ["store", "vstore", "vscatter"].has(line.name) {
+    none
+  } else {
+    line.arguments[0]
+  }
 }
 
 fn scalar_operand(ran: Ran, position: Int) -> Int {
@@ -127,18 +194,23 @@ fn changes_length(ran: Ran) -> Bool {
   ran.line.name == "length" and min(scalar_operand(ran, 1), 64) != ran.length
 }
 
-// Returns the bank of each element, or nothing if the instruction doesn't use memory.
-pub fn banks_of(ran: Ran, design: Design) -> List<Int> {
+// Returns the bank of each element that has one, or nothing if the instruction doesn't use memory.
+pub fn banks_of(ran: Ran, design: Design) -> List<Int?> {
   if unit_of(ran.line.name, design).0 != "memory" { return [] }
   base = i128(scalar_operand(ran, 1))
+  if is_indexed(ran.line.name) {
+    return ran.indexes.map(index => index.map(offset => Int((base + offset) % design.banks)))
+  }
+
   stride = i128(if is_vector(ran.line.name) { scalar_operand(ran, 2) } else { 0 })
   banks = i128(design.banks)
-  List.filled_by(element_count(ran), i => Int(((base + stride * i) % banks + banks) % banks))
+  List.filled_by(element_count(ran), i => some(Int(((base + stride * i) % banks + banks) % banks)))
 }
 
 fn unit_of(name: Str, design: Design) -> (Text, Int) {
   match name {
-    "load" | "store" | "vload" | "vstore" => ("memory", design.memory_latency)
+    "load" | "store" | "vload" | "vstore" | "vgather" | "vscatter" =>
+      ("memory", design.memory_latency)
     "vmul" => ("multiply", design.multiply_latency)
     "vdiv" | "vrem" => ("divide", design.divide_latency)
     "vadd" | "vsub" | "vmin" | "vmax" | "vsum" => ("add", design.add_latency)

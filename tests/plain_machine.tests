@@ -2,7 +2,7 @@
 // README, and uses only the package's data types.
 
 import chainvec { Cause, Fault, Machine }
-import ./random_programs { Argument, Line, is_branch, is_vector }
+import ./random_programs { Argument, Line, is_branch, is_indexed, is_vector }
 
 pub type Write =
   | scalar(Int, Int)
@@ -11,8 +11,9 @@ pub type Write =
   | word(Int, Int)
   | term(Int)  // One element's share of a sum or a count.
 
-// An instruction that ran, with the scalars and the length that it found.
-pub data Ran { at: Int, line: Line, scalars: [Int; 16], length: Int }
+// An instruction that ran, with the scalars and the length that it found. A gather or a scatter
+// also has the index of each element, or none for one that's masked off.
+pub data Ran { at: Int, line: Line, scalars: [Int; 16], length: Int, indexes: List<Int?> }
 
 pub data PlainRun { history: List<Ran>, fault: Fault? }
 
@@ -26,7 +27,14 @@ pub fn plain_run(lines: [Line], edit machine: Machine, limit: Int) -> PlainRun {
     }
 
     line = lines[at]
-    ran = Ran { at, line, scalars: machine.scalars, length: machine.length }
+    ran = Ran {
+      at,
+      line,
+      scalars: machine.scalars,
+      length: machine.length,
+      indexes: indexes_of(line, machine),
+    }
+
     var writes = List<Write>()
     for i in 0..element_count(ran) {
       write = write_of(line, i, ran.scalars, machine) catch refusal {
@@ -46,21 +54,38 @@ pub fn plain_run(lines: [Line], edit machine: Machine, limit: Int) -> PlainRun {
   PlainRun { history, fault: none }
 }
 
+fn indexes_of(line: Line, machine: Machine) -> List<Int?> {
+  if not is_indexed(line.name) { return [] }
+  List.filled_by(machine.length, i => {
+    if is_masked_off(line, i, machine) {
+      none
+    } else {
+      some(operand(line.arguments[2], i, machine.scalars, machine))
+    }
+  })
+}
+
+fn is_masked_off(line: Line, i: Int, machine: Machine) -> Bool {
+  line.mask is some(mask) and operand(:m(mask), i, machine.scalars, machine) == 0
+}
+
 pub fn element_count(ran: Ran) -> Int {
   if is_vector(ran.line.name) { ran.length } else { 1 }
 }
 
 // Returns what one element of an instruction writes, if anything.
 pub fn write_of(line: Line, i: Int, scalars: [Int; 16], machine: Machine) -> Write? {
-  if line.mask is some(mask) and operand(:m(mask), i, scalars, machine) == 0 { return none }
+  if is_masked_off(line, i, machine) { return none }
   x = line.arguments.map(argument => operand(argument, i, scalars, machine))
   value = match line.name[..] {
     "beq" | "bne" | "blt" | "ble" | "bgt" | "bge" => return none
     "store" => return :word(address(x[1], 0, 0, machine), x[0])
     "vstore" => return :word(address(x[1], x[2], i, machine), x[0])
+    "vscatter" => return :word(address(x[1], x[2], 1, machine), x[0])
     "vsum" | "mcount" => return :term(x[1])
     "load" => machine.memory[address(x[1], 0, 0, machine)]
     "vload" => machine.memory[address(x[1], x[2], i, machine)]
+    "vgather" => machine.memory[address(x[1], x[2], 1, machine)]
     "move" | "vmove" => x[1]
     "length" => if x[1] < 0 {
       fail Refusal { cause: :negative_length(x[1]) }

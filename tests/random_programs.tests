@@ -9,14 +9,18 @@ pub data Line { name: Text, arguments: List<Argument>, mask: Int? }
 
 const memory_size = 2400
 
+// This register starts with indexes that stay in memory, and is seldom overwritten.
+const index_register = 7
+
 // Each letter is an operand: a kind of register, x for a scalar or a number, r for any row, and
-// a, d, l or t for an address, a stride, a length or a target.
+// a, d, i, l or t for an address, a stride, a row of indexes, a length or a target.
 const shapes: List<(Text, Text)> = [
   ("vadd vsub vmul vmin vmax vand vor vxor", "vrr"),
   ("vadd vmul vmul vdiv vrem", "vvr"),
   ("vload vstore", "vad"),
   ("vload vstore", "vad"),
   ("vload vstore", "vad"),
+  ("vgather vscatter", "vai"),
   ("veq vne vlt vle vgt vge", "mrr"),
   ("vmove", "vr"),
   ("vindex", "v"),
@@ -111,6 +115,8 @@ fn line_of(name: Str, take arguments: List<Argument>) -> Line {
 
 pub fn is_branch(name: Str) -> Bool { ["beq", "bne", "blt", "ble", "bgt", "bge"].has(name) }
 
+pub fn is_indexed(name: Str) -> Bool { name == "vgather" or name == "vscatter" }
+
 pub fn is_vector(name: Str) -> Bool {
   name.starts_with("v") or ["mset", "mcount", "mnot", "mand", "mor"].has(name)
 }
@@ -120,6 +126,7 @@ fn random_argument(edit rng: Rng, letter: u8, program_size: Int) -> Argument {
     's' => :s(register(edit rng, 16))
     'v' => :v(register(edit rng, 8))
     'm' => :m(register(edit rng, 8))
+    'i' => :v(if rng.chance(0.9) { index_register } else { register(edit rng, 8) })
     't' => :number(rng.between(0, program_size))
     'r' if rng.chance(0.7) => :v(register(edit rng, 8))
     'l' if rng.chance(0.95) => :number(pick(edit rng, [0, 1, 2, 3, 63, 64, 70, rng.below(64)]))
@@ -149,6 +156,7 @@ pub fn random_machine(edit rng: Rng) -> Machine {
     for edit element in row { element = word(edit rng) }
   }
 
+  for edit index in machine.vectors[index_register] { index = rng.between(-40, 40) }
   machine
 }
 

@@ -7,7 +7,7 @@ import ../core/clock { Timeline }
 import ../core/runner
 import ../core/tuning { Tuning }
 import ./helpers { program_of }
-import ./plain_clock { plain_timings }
+import ./plain_clock { plain_timings, reported }
 import ./plain_machine { plain_run }
 import ./random_programs { Line, pick, random_design, random_loop, random_machine, source_of }
 
@@ -52,8 +52,7 @@ fn compare_with_plain(seed: Int) {
     ending_of(program_of(source_of(lines)), machine, design, limit, true, eager_tuning(edit rng))
   expect ending.machine == plain and ending.fault == expected.fault
   trace = ending.trace else return
-  expect trace.timings.map(timing => (timing.start, timing.end))
-    == plain_timings(expected.history, design).map(timing => (timing.start, timing.end))
+  expect trace.timings.map(reported) == plain_timings(expected.history, design)
 }
 
 test "shortcuts give the plain answers, faults and timings" (seed: Int) { compare_with_plain(seed) }

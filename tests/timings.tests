@@ -1,7 +1,7 @@
 import chainvec { Design, Machine, Report, Trace }
 import random
 import ./helpers { program_of }
-import ./plain_clock { PlainTiming, banks_of, plain_timings }
+import ./plain_clock { banks_of, plain_timings, reported }
 import ./plain_machine { Ran, Write, apply, plain_run, total_of, write_of }
 import ./random_programs { random_design, random_loop, random_machine, random_program, source_of }
 
@@ -25,14 +25,7 @@ fn sample(seed: Int, is_loop: Bool = false) -> Sample {
 
 fn expect_plain_timings(run: Sample) {
   expected = plain_timings(run.history, run.design)
-  expect expected == run.trace.timings.map(timing => PlainTiming {
-    start: timing.start,
-    end: timing.end,
-    finish: timing.finish(),
-    is_chained: timing.is_chained,
-    bank_delay: timing.bank_delay,
-  })
-
+  expect expected == run.trace.timings.map(reported)
   expect run.trace.timings.map(timing => timing.instruction) == run.history.map(ran => ran.at)
   expect run.trace.report == Report {
     cycles: expected.map(timing => timing.finish).max() else 0,
@@ -111,7 +104,7 @@ fn expect_no_collision(run: Sample) {
   var accesses = List<(Int, Int)>(), entries = Set<(Int, Int)>()
   for n, timing in run.trace.timings {
     for i, bank in banks_of(run.history[n], run.design) {
-      accesses.push((bank, timing.cycle_of(i)))
+      if bank is some(used) { accesses.push((used, timing.cycle_of(i))) }
     }
 
     for i in 0..timing.length {
