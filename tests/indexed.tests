@@ -167,3 +167,32 @@ test "a gather's timing prints its offsets" {
     "bank_delay: 7, offsets: [0, 8] }"
   )
 }
+
+test "a long loop is timed by the indexes and the mask of each lap" {
+  source = """
+    top: vscatter v0, 0, v1 if m0
+      vgather v2, 32, v1 if m0
+      vsum s1, v2
+      add s0, s0, 1
+      bne s0, 5000, same
+      {each("vmove v1, 0", "mset m0, 15")}
+    same: blt s0, 6000, top
+    """
+
+  // Either change puts two elements in one bank, where none collided before.
+  var machine = sample(4, [0, 1, 0, 0])
+  machine.masks[0] = 0b0011
+  trace = chainvec.run_traced(program_of(source), edit machine, instruction_limit: 50_000)
+  gathers = trace.timings.filter(timing => timing.instruction == 1)
+  expect gathers.size == 6000
+  for lap, timing in gathers { expect (timing.end - timing.start > 3) == (lap >= 5000) }
+}
+
+test "the longest waits are counted without stepping through them" {
+  most = 65_536
+  design = Design { banks: each(1, most), bank_busy_cycles: most, memory_latency: most }
+  source = "top: vscatter v0, 0, v1\nadd s0, s0, 1\nblt s0, 1000, top"
+  var machine = sample(64)
+  report = chainvec.run(program_of(source), edit machine, design, 3000)
+  expect report.cycles == 1000 * 64 * most
+}

@@ -89,6 +89,66 @@ pub fn random_loop(edit rng: Rng, passes: Int) -> List<Line> {
   ]
 }
 
+// None of these makes a word much larger, so in a small machine any row can be a list of indexes.
+const small_shapes: List<(Text, Text)> = [
+  ("vgather vscatter", "vav"),
+  ("vload vstore", "vad"),
+  ("vload vstore", "vad"),
+  ("vmin vmax vxor", "vvv"),
+  ("vmul vdiv", "vv1"),
+  ("vmul vdiv", "vv1"),
+  ("vlt vge", "mvv"),
+  ("vsum", "sv"),
+  ("load", "sa"),
+]
+
+// A counted loop that mixes gathers and scatters with slow rows, for a `small_machine`. Its indexes
+// and its masks change from lap to lap, while its scalar addresses stay the same.
+pub fn indexed_loop(edit rng: Rng, passes: Int) -> List<Line> {
+  var lines: List<Line> = [line_of("move", [:s(15), :number(0)])]
+  for _ in 0..rng.between(2, 12) {
+    (names, shape) = pick(edit rng, small_shapes)
+    name = pick(edit rng, names.words().list())
+    arguments = shape.bytes.map(letter => match letter {
+      'v' => Argument.v(rng.below(4))
+      'a' => :number(memory_size / 2 + rng.below(20))
+      'd' => :number(pick(edit rng, [0, 0, 1, 4, 8, 16]))
+      '1' => :number(pick(edit rng, [1, -1]))
+      's' => :s(0)
+      else => :m(rng.below(2))
+    })
+
+    lines.push(Line {
+      name,
+      arguments,
+      mask: if is_vector(name) and rng.chance(0.3) { rng.below(2) } else { none },
+    })
+  }
+
+  changed = Argument.v(rng.below(4))
+  lines + [
+    if rng.chance(0.5) {
+      line_of("vdiv", [changed, changed, :number(2)])
+    } else {
+      line_of("mset", [:m(0), :s(15)])
+    },
+    line_of("add", [:s(15), :s(15), :number(1)]),
+    line_of("blt", [:s(15), :number(passes), :number(1)]),
+  ]
+}
+
+// Every word is small, and rows are mostly short, so that a slow one is still in flight long after.
+pub fn small_machine(edit rng: Rng) -> Machine {
+  var machine = random_machine(edit rng)
+  machine.length = pick(edit rng, [3, 4, 5, 8, rng.below(4), rng.between(0, 64)])
+  for edit word in machine.memory { word = rng.between(-40, 40) }
+  for edit row in machine.vectors {
+    for edit element in row { element = rng.between(-40, 40) }
+  }
+
+  machine
+}
+
 // A load, a product and a sum, whose few registers often make a chain and often just fail to.
 fn near_chain(edit rng: Rng) -> List<Line> {
   (loaded, product) = (Argument.v(rng.below(2)), Argument.v(rng.below(2)))

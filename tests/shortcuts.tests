@@ -9,7 +9,9 @@ import ../core/tuning { Tuning }
 import ./helpers { program_of }
 import ./plain_clock { plain_timings, reported }
 import ./plain_machine { plain_run }
-import ./random_programs { Line, pick, random_design, random_loop, random_machine, source_of }
+import ./random_programs {
+  Line, indexed_loop, pick, random_design, random_loop, random_machine, small_machine, source_of,
+}
 
 const no_shortcuts = Tuning { instructions_per_memo: 1 << 40, uses_per_panel: 1 << 40 }
 
@@ -56,6 +58,28 @@ fn compare_with_plain(seed: Int) {
 }
 
 test "shortcuts give the plain answers, faults and timings" (seed: Int) { compare_with_plain(seed) }
+
+// Remembering a stretch rewinds the timer, often while a gather's registers are still in flight.
+fn compare_indexed_with_plain(seed: Int) {
+  var rng = random.new(seed)
+  (lines, design, machine) =
+    (indexed_loop(edit rng, 6), random_design(edit rng), small_machine(edit rng))
+  var plain = copy machine
+  expected = plain_timings(plain_run(lines, edit plain, 999).history, design)
+
+  (program, tuning) = (program_of(source_of(lines)), eager_tuning(edit rng))
+  ending = ending_of(program, machine, design, 999, true, tuning)
+  expect ending.machine == plain
+  expect ending.trace is some(trace) and trace.timings.map(reported) == expected
+  expect ending_of(program, machine, design, 999, false, tuning).trace?.report
+    == ending.trace?.report
+}
+
+test "each lap's gathers and scatters are timed by their own indexes and masks" (seed: Int) {
+  compare_indexed_with_plain(seed)
+}
+
+test "so are those of fixed loops" { compare_indexed_with_plain(each(0..500)) }
 
 // Returns whether the program halted.
 fn compare_with_no_shortcuts(seed: Int) -> Bool {

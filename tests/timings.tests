@@ -3,7 +3,10 @@ import random
 import ./helpers { program_of }
 import ./plain_clock { banks_of, plain_timings, reported }
 import ./plain_machine { Ran, Write, apply, plain_run, total_of, write_of }
-import ./random_programs { random_design, random_loop, random_machine, random_program, source_of }
+import ./random_programs {
+  indexed_loop, random_design, random_loop, random_machine, random_program, small_machine,
+  source_of,
+}
 
 data Sample { design: Design, before: Machine, after: Machine, history: List<Ran>, trace: Trace }
 
@@ -170,6 +173,21 @@ test "nor in fixed programs" {
     expect_no_collision(run)
     expect replayed(run) == run.after
   }
+}
+
+test "gathers and scatters among slow rows have the plain timings, and are safe" (seed: Int) {
+  var rng = random.new(seed)
+  (lines, design, before) =
+    (indexed_loop(edit rng, 3), random_design(edit rng), small_machine(edit rng))
+  var plain = copy before, after = copy before
+  expected = plain_run(lines, edit plain, 999)
+  trace = chainvec.run_traced(program_of(source_of(lines)), edit after, design)
+  expect after == plain and expected.fault is none
+
+  run = Sample { design, before, after, history: expected.history, trace }
+  expect_plain_timings(run)
+  expect_no_collision(run)
+  expect replayed(run) == after
 }
 
 test "the largest settings don't overflow" {
