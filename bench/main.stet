@@ -94,6 +94,10 @@ fn main() {
     "vload v0, 0, 12\nvload v1, 1, 12\nvstore v0, 2, 12\nvstore v1, 3, 12",
     Design { banks: 17 },
   )
+  time(
+    "gather and scatter",
+    "vindex v1\nvmul v1, v1, v1\nvgather v0, 0, v1\nvscatter v0, 9, v1 if m0",
+  )
   time_matrix_product(512)
   time_awkward_programs()
   time_tiny_runs()

@@ -159,11 +159,15 @@ pub fn Clock.advance_indexed(edit self, at: Int, needs: Needs, access: IndexedAc
 
 fn add_later(edit to: List<Timing>, timings: [Timing], cycles: Int) {
   proved require 0 <= cycles <= max_cycles
-  proved require every timing in timings { 0 <= timing.start <= timing.end <= 2 * max_cycles }
+  proved require every timing in timings {
+    0 <= timing.start <= timing.end <= 2 * max_cycles and timing.offsets is none
+  }
+
   claim never panics
   claim is_added(old to, timings, cycles, to)
 
-  for timing in timings { to.push(later(timing, cycles)) }
+  // A stretch's timings have no offsets, and saying so saves a test for each.
+  for timing in timings { to.push(Timing { ..later(timing, cycles), offsets: none }) }
 }
 
 inline fn later(timing: Timing, cycles: Int) -> Timing {

@@ -2,6 +2,7 @@
 
 part proofs/runner
 
+import hint
 import ./clock { Clock, Timeline }
 import ./design { Design }
 import ./fault { Fault }
@@ -237,6 +238,7 @@ fn run_indexed(
       and is_access_of(access, old registers, instructions_of(program)[at])
   }
 
+  hint.no_inline()  // Inlining this would crowd the strided code out of the main loop.
   access = execute_indexed(edit registers, edit memory, instructions_of(program)[at]) catch trap {
     fail Fault { instruction: at, cause: trap.cause, element: trap.element }
   }

@@ -74,10 +74,14 @@ pub inline fn Scoreboard.earliest(self, needs: Needs, length: Length) -> Booking
 
   // It mustn't overwrite an element before a slower, earlier instruction has read it.
   var last_read = 0
-  for occupant in @occupants {
-    if occupant.holds_up(needs) {
-      (first, last_read) = (max(first, occupant.span.first), max(last_read, occupant.span.last))
+  if needs.destination is :row(_) {
+    for occupant in @occupants {
+      if occupant.holds_up(needs) { last_read = max(last_read, occupant.span.last) }
     }
+
+    // Only a gather or a scatter can count as starting later than it did.
+    in_memory = @occupants[Int(Unit.memory)]
+    if in_memory.holds_up(needs) { first = max(first, in_memory.span.first) }
   }
 
   last = max(first + max(length - 1, 0), max(registers_ready, last_read))

@@ -150,7 +150,9 @@ pub inline fn Timer.time_stretch(
     timed.bank_delay += timing.bank_delay
     if is_traced {
       proof one_more(old self, before, self, steps[..n], timed.timings, steps[n], timing)
-      timed.timings.push(timing)
+
+      // Moving the timing itself would make a run with no trace build it too, just to drop it.
+      timed.timings.push(Timing { ..timing, offsets: none })
     }
 
     at = if at + 1 == stretch.first + stretch.lap { stretch.first } else { at + 1 }
@@ -176,7 +178,8 @@ inline fn Timer.time(
   claim 0 <= result.start <= result.end <= @finish and 0 <= result.bank_delay <= most_cycles
   claim @design() == (old self).design() and @length == vector_length
   claim result.instruction == instruction and result.unit == needs.unit
-  claim result.length == if needs.is_vector { vector_length } else { 1 }
+  claim result.length == (if needs.is_vector { vector_length } else { 1 })
+    and result.offsets is none
   claim (old self).books(event, self)
 
   // It follows every instruction that's covered, and those stay covered, along with itself.
@@ -340,7 +343,9 @@ pub spec fn Timer.is_modest(self, after: Timer, timed: Timed, count: Int) -> Boo
   after.finish <= @finish + count * most_cycles
     and 0 <= timed.chained <= count
     and 0 <= timed.bank_delay <= count * most_cycles
-    and every timing in timed.timings { 0 <= timing.start <= timing.end <= after.finish }
+    and every timing in timed.timings {
+      0 <= timing.start <= timing.end <= after.finish and timing.offsets is none
+    }
 }
 
 pub spec fn Timer.design(self) -> Design { @scoreboard.design }
