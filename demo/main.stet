@@ -1,6 +1,9 @@
-// A lesson in array layout: the same matrix times the same vector, stored in different ways.
+// A lesson in array layout: the same matrix times the same vector, stored in different ways. Then
+// the same words, gathered in different orders.
 
-import ../chainvec { Design, Machine, Program }
+import arrays
+import random
+import ../chainvec { Design, Machine, Program, Row }
 
 const size = 64
 const x_address = 5000
@@ -49,6 +52,36 @@ fn show(program: Program, layout: Layout, design: Design, has_chart: Bool = fals
   }
 }
 
+// Adds up the first 64 words, in the order of the indexes in v1.
+fn show_gather(order: Str, indexes: Row) {
+  var machine = Machine { memory: List.filled_by(size, address => 1000 + address) }
+  machine.vectors[1] = indexes
+  program = Program.decode(chainvec.assemble("vgather v0, 0, v1\nvsum s0, v0"))
+  trace = chainvec.run_traced(program, edit machine)
+  Console.print(
+    "Gathered {order}: {trace.report.cycles} cycles, and the words add up to {machine.scalars[0]}"
+  )
+  entries = List.filled_by(6, element => trace.timings[0].cycle_of(element))
+  Console.print("  words {indexes[..6]} enter at cycles {entries}")
+}
+
+// The FFT's order: 0, 32, 16, 48, 8 and so on, which takes four words in a row from each bank.
+fn bit_reversed(index: Int) -> Int {
+  List.filled_by(6, bit => ((index >> bit) & 1) << (5 - bit)).sum()
+}
+
+fn show_gathers() {
+  var in_order = [0; size], rng = random.new(1)
+  for i in 0..size { in_order[i] = i }
+  var shuffled = copy in_order
+  rng.shuffle(edit shuffled)
+
+  Console.print("")
+  show_gather("in order", in_order)
+  show_gather("shuffled", shuffled)
+  show_gather("bit-reversed", arrays.map(in_order, bit_reversed))
+}
+
 fn main() {
   program = Program.decode(chainvec.assemble(source))
   by_columns = Layout { name: "By columns", row_step: 1, column_step: size }
@@ -60,4 +93,5 @@ fn main() {
   show(program, padded, Design {})
   show(program, by_rows, Design { banks: 17 })
   show(program, by_columns, Design { chaining: false })
+  show_gathers()
 }
