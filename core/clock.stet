@@ -104,7 +104,8 @@ pub inline fn Clock.advance(edit self, needs: [Needs], stretch: Stretch) {
   proved require needs == @all_needs and not @is_full()
   proved require stretch.is_readable(needs, @notation, @now().length)
   claim never panics
-  claim @has_timed(old self, stretch) and @instructions == old @instructions + stretch.count
+  claim @has_timed(old self, stretch)
+  claim @has_logged(old self, stretch)
 
   effect = @memo.find(@state, stretch) else return @work_out(needs, stretch)
   @instructions += stretch.count
@@ -148,8 +149,15 @@ pub fn Clock.advance_indexed(edit self, at: Int, needs: Needs, access: IndexedAc
   before = replace(edit @state, no_state)
   if before != no_state { @timer = @memo.timer_of(before) }
 
+  prove @timer == (old self).now()
+  spec (first_timer, earlier) = (@timer, @timings)
   timing = @timer.time_indexed(at, needs, access)
-  if @is_traced { @timings.push(later(timing, @origin)) }
+  if @is_traced {
+    @timings.push(later(timing, @origin))
+    proof timer.leads_by_one(first_timer, @timer, step, timing)
+    proof goes_on(first_timer, @timer, @steps, earlier, [step], [timing], @timings, @origin, 0)
+  }
+
   @steps = proof_only(@steps + [step])
   @instructions += 1
   @missed += 1
@@ -178,7 +186,8 @@ fn Clock.work_out(edit self, needs: [Needs], stretch: Stretch) {
   proved require needs == @all_needs and not @is_full()
   proved require stretch.is_readable(needs, @notation, @now().length)
   claim never panics
-  claim @has_timed(old self, stretch) and @instructions == old @instructions + stretch.count
+  claim @has_timed(old self, stretch)
+  claim @has_logged(old self, stretch)
 
   var before = replace(edit @state, no_state)
   if before != no_state { @timer = @memo.timer_of(before) }
@@ -332,23 +341,29 @@ spec fn is_effect(
     and memo.timings[effect.first_timing..end] == timed.timings
 }
 
+// Whether this is the clock `before` with a stretch's steps added, and for the same run.
+pub spec fn Clock.has_logged(self, before: Clock, stretch: Stretch) -> Bool {
+  (needs, length) = (before.all_needs, before.now().length)
+  @all_needs == needs
+    and @design == before.design
+    and @notation == before.notation
+    and @is_traced == before.is_traced
+    and @instructions == before.instructions + stretch.count
+    and @steps == before.steps + stretch.steps(needs, @notation, length)
+    and @now().length == stretch.step(needs, @notation, length, stretch.count - 1).length
+}
+
 // Whether this is the clock `before`, once a stretch has been worked out, and perhaps rewound
 // after.
 pub spec fn Clock.has_timed(self, before: Clock, stretch: Stretch) -> Bool {
-  (needs, length) = (before.all_needs, before.now().length)
+  needs = before.all_needs
   if needs.size > Size.max_items() { return false }
   if not before.now().can_time(needs, stretch, @notation) { return false }
   (after, timed) = timing_of(before.now(), needs, stretch, @notation, @is_traced) else return false
   cycles = @origin - before.origin
   was_rewound =
     rewinding_of(after) is some((rewound, moved)) and rewound == @now() and moved == cycles
-  @all_needs == needs
-    and @design == before.design
-    and @notation == before.notation
-    and @is_traced == before.is_traced
-    and @steps == before.steps + stretch.steps(needs, @notation, length)
-    and @now().length == stretch.step(needs, @notation, length, stretch.count - 1).length
-    and is_added(before.timings, timed.timings, before.origin, @timings)
+  is_added(before.timings, timed.timings, before.origin, @timings)
     and @chained == before.chained + timed.chained
     and @bank_delay == before.bank_delay + timed.bank_delay
     and (was_rewound or (@now() == after and cycles == 0))

@@ -96,6 +96,12 @@ fn find_next_indexed(instructions: [Instruction]) -> List<Size> {
 
   var positions = List.filled(instructions.size, Size(0)), next: Size = instructions.size
   for at, instruction in reverse instructions {
+    invariant at <= next <= instructions.size and positions.size == instructions.size
+    invariant every between in at..next { not instructions[between].opcode.is_indexed() }
+    invariant every done in at..instructions.size {
+      is_next_indexed(positions[done], done, instructions)
+    }
+
     if instruction.opcode.is_indexed() { next = at }
     positions[at] = next
   }
@@ -209,11 +215,14 @@ pub spec fn has_opcode(program: Program, opcode: Opcode) -> Bool {
 }
 
 spec fn are_next_indexed(positions: [Size], instructions: [Instruction]) -> Bool {
-  positions.size == instructions.size and every at, next in positions {
-    at <= next <= instructions.size
-      and (next > at or instructions[at].opcode.is_indexed())
-      and every between in at..next { not instructions[between].opcode.is_indexed() }
-  }
+  positions.size == instructions.size
+    and every at, next in positions { is_next_indexed(next, at, instructions) }
+}
+
+spec fn is_next_indexed(next: Int, at: Int, instructions: [Instruction]) -> Bool {
+  0 <= at <= next <= instructions.size
+    and (next > at or (at < instructions.size and instructions[at].opcode.is_indexed()))
+    and every between in at..next { not instructions[between].opcode.is_indexed() }
 }
 
 // Whether the timer takes an instruction for what it is.

@@ -102,6 +102,7 @@ inline fn run_stretches(
     invariant keeps_the_rest(program, old registers, registers, old memory, memory)
     invariant is_in_step(clock, program, registers) and at >= 0
     invariant clock.design == old clock.design and clock.is_traced == old clock.is_traced
+    invariant clock.instructions <= max(instruction_limit, 0)
     decreases instruction_limit - clock.instructions
 
     if clock.instructions >= instruction_limit {
@@ -113,6 +114,7 @@ inline fn run_stretches(
     end = next_indexed_of(program)[at]
     if end == at {
       run_indexed(program, at, edit registers, edit memory, edit clock)
+      prove is_in_step(clock, program, registers)
       at += 1
       continue
     }
@@ -120,6 +122,7 @@ inline fn run_stretches(
     first = at
     allowed = min(instruction_limit - clock.instructions, max_stretch)
     var lap = instructions[first..min(first + allowed, end)]
+    prove every between in first..end { not instructions[between].opcode.is_indexed() }
     var recorder = Recorder { rest: lap }, count = 0, room: u64 = 0
 
     // The log is for the proof, and isn't compiled. It has what really ran in this stretch.
@@ -135,7 +138,7 @@ inline fn run_stretches(
     loop {
       invariant keeps_the_rest(program, old registers, registers, old memory, memory)
       invariant is_part(lap, instructions, first) and recorder.rest == lap and recorder.skipped == 0
-      invariant 0 <= count and 0 < lap.size <= allowed - count
+      invariant 0 <= count and 0 < lap.size <= allowed - count and first + lap.size <= end
       invariant 1 <= recorder.notes <= clock.notation.most_notes
         and room <= clock.notation.most_notes
       invariant log == Log { ..start, steps: log.steps } and log.steps.size == count
@@ -157,6 +160,7 @@ inline fn run_stretches(
         invariant log.last().at + 1 == first + if done == 0 and count > 0 { lap.size } else { done }
         decreases recorder.rest.size
 
+        prove instruction == instructions[first + done] and first + done < end
         recorder.rest = recorder.rest[1..]
         spec (before, notes) = (registers, recorder.notes)
         execute(
@@ -211,6 +215,9 @@ inline fn run_stretches(
 
     proof is_in_range(log, stretch.notes, registers.length)
     clock.advance(all_needs_of(program), stretch)
+    prove clock.steps.size == clock.instructions
+    prove clock.now().length == registers.length
+    prove are_steps_of(program, clock.steps)
     if recorder.target >= 0 { at = recorder.target }
   }
 }

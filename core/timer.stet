@@ -6,7 +6,7 @@ import ./banks { Access, Banks, latest_cycle, most_delay }
 import ./design { Design, Unit }
 import ./indexed { IndexedAccess }
 import ./needs { Needs, Slot, slot_count }
-import ./rows { Element, Length, Row }
+import ./rows { Element, Length, Row, max_length }
 import ./schedule { Event }
 import ./scoreboard { Occupant, Scoreboard }
 import ./span { Span, cycle, spread_stays_behind, stays_behind }
@@ -64,6 +64,9 @@ pub type Timer {
   claim @banks.count == @scoreboard.design.banks
   claim @banks.busy_cycles == @scoreboard.design.bank_busy_cycles
   claim @banks.last_access < max(@scoreboard.next_start, @scoreboard.unit_free[Int(Unit.memory)])
+  claim every unit, occupant in @scoreboard.occupants {
+    unit == Int(Unit.memory) or occupant.span.first <= @scoreboard.next_start
+  }
 
 pub fn Timer.new(design: Design, length: Length) -> Timer {
   claim result.design() == design and result.length == length and result.finish == 0
@@ -284,16 +287,19 @@ pub fn Timer.time_indexed(
 
   turns = max(@length, 1)  // A row of no elements takes as long as a row of one.
   booking = @scoreboard.earliest(needs, turns)
+  prove booking.span.last <= @finish + turns
   var entries = @scoreboard.earliest_entries(needs, turns, booking.span)
   @banks.reserve_each(access, turns, edit entries)
   (start, end) = (entries[0], entries[turns - 1])
+  prove booking.span.first <= start <= end - (turns - 1)
+  prove booking.span.last <= end <= booking.span.last + most_delay
 
   // Later instructions see it as if all its waiting had come first.
   @scoreboard.book(needs, start, Span { first: end - (turns - 1), last: end })
   latency = @scoreboard.design.latency(needs.unit)
   @finish = max(@finish, end + latency)
 
-  Timing {
+  timing = Timing {
     instruction,
     unit: needs.unit,
     length: @length,
@@ -302,8 +308,30 @@ pub fn Timer.time_indexed(
     latency,
     is_chained: start < booking.registers_ready,
     bank_delay: end - booking.span.last,
-    offsets: Frozen.of(rows.row_of(i => if i < turns { entries[i] - start } else { 0 })),
+    offsets: Frozen.of(offsets_of(entries, turns)),
   }
+
+  spec timed = event_of(timing, needs, 0, 0, access)
+  prove every element in 0..turns { timed.entry(element) == entries[element] }
+  proof reserving_takes_banks(old self, self, timed, access, entries, turns)
+  prove timed.is_in_order()
+  prove every slot in needs.registers { is_behind(timed, (old self).scoreboard.ready[slot]) }
+  prove every occupant in (old self).scoreboard.occupants {
+    not occupant.holds_up(needs) or is_behind(timed, occupant.span)
+  }
+
+  prove (old self).waits(timed, @length)
+  timing
+}
+
+fn offsets_of(entries: Row, length: Length) -> Row {
+  proved require every element in 0..length { 0 <= entries[0] <= entries[element] }
+  claim never panics
+  claim every element in 0..length { result[element] == entries[element] - entries[0] }
+
+  var offsets = [0; max_length]
+  for element in 0..length { offsets[element] = entries[element] - entries[0] }
+  offsets
 }
 
 // The claims above are written in these terms.

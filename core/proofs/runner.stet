@@ -116,7 +116,7 @@ proof fn logs_what_ran(
   require log.is_spelled(old_notes, before.length), log.goes_round(lap)
   require has_noted(before, after, instructions[at], old_notes, notes, log.notation)
   require instructions[at].opcode is :length or after.length == before.length
-  require instructions[at].begins_chain or not is_chain
+  require instructions[at].begins_chain or not is_chain, not instructions[at].opcode.is_indexed()
   require at == if next == log.first + lap { log.first } else { next }
 
   claim longer.is_spelled(notes, after.length) and longer.goes_round(lap)

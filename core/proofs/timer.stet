@@ -75,31 +75,66 @@ spec fn Timer.takes_banks(self, event: Event, after: Timer) -> Bool {
     })
 }
 
+proof fn reserving_takes_banks(
+  before: Timer,
+  after: Timer,
+  event: Event,
+  access: IndexedAccess,
+  entries: Row,
+  turns: Length,
+) {
+  require before.banks.has_reserved(after.banks, access, entries, turns)
+  require event.indexed == access, event.length <= turns
+  require every element in 0..turns { event.entry(element) == entries[element] }
+  claim before.takes_banks(event, after)
+}
+
 proof fn booking_follows(before: Timer, event: Event, after: Timer, past: Event) {
   require before.books(event, after), before.covers(past)
   claim event.follows(past, before.design())
 
-  prove event.waits_for_result(past, before.design()) by { keeps_behind(past, event, past.latency) }
-  prove event.waits_for_reader(past) by { keeps_behind(past, event, 0) }
+  board = before.scoreboard
+  prove event.waits_for_result(past, before.design()) by {
+    keeps_behind(past, board.ready[past.needs.registers[0]], event, past.latency)
+  }
+
+  prove event.waits_for_reader(past) by {
+    keeps_behind(past, board.occupants[Int(past.needs.unit)].span, event, 0)
+  }
 }
 
-// Comparing two ends is enough at the same length. At another, the leader has to be over.
-proof fn keeps_behind(leader: Event, follower: Event, gap: Int) {
-  require leader.start <= leader.end, follower.start <= follower.end
+// It's enough to be behind a span that's on record for the leader, at the same length. At another,
+// the leader has to be over.
+proof fn keeps_behind(leader: Event, recorded: Span, follower: Event, gap: Int) {
+  require counted_start(leader) <= leader.end, follower.start <= follower.end
+  require leader.is_in_order(), follower.is_in_order()
 
-  spec is_behind = follower.start >= leader.start + gap and follower.end >= leader.end + gap
-  claim if (is_behind and follower.length == leader.length) or follower.start >= leader.end + gap {
+  spec is_chained = recorded.first >= counted_start(leader) + gap
+    and recorded.last >= leader.end + gap
+    and is_behind(follower, recorded)
+    and follower.length == leader.length
+  claim if is_chained or follower.start >= leader.end + gap {
     every element in 0..min(follower.length, leader.length) {
       follower.entry(element) >= leader.entry(element) + gap
     }
   } by {
-    if is_behind {
+    if is_chained {
+      (first, length) = (counted_start(leader), leader.length)
+      duration = recorded.last - recorded.first
+      spread_stays_behind(leader.end - first, duration, recorded.first - first - gap, length)
       spread_stays_behind(
-        leader.end - leader.start,
+        duration,
         follower.end - follower.start,
-        follower.start - leader.start - gap,
-        leader.length,
+        follower.start - recorded.first,
+        length,
       )
+      prove every element in 0..length {
+        leader.entry(element) <= cycle(first, leader.end, element, length)
+      }
+
+      prove every element in 0..length {
+        follower.entry(element) >= cycle(recorded.first, recorded.last, element, length)
+      }
     }
   }
 }
@@ -122,4 +157,15 @@ proof fn one_more(
   }
 
   claim first.leads_to(after, steps + [step], timings + [timing], 0)
+}
+
+pub proof fn leads_by_one(before: Timer, after: Timer, step: Step, timing: Timing) {
+  spec event = step_event(step, timing)
+
+  require is_timing_of(timing, step), after.covers(event), event.is_sound(before.design())
+  require every past: Event {
+    if before.covers(past) { after.covers(past) and event.follows(past, before.design()) }
+  }
+
+  claim before.leads_to(after, [step], [timing], 0)
 }
