@@ -269,6 +269,8 @@ fn timing_of(
   is_traced: Bool,
 ) -> (Timer, Timed)? {
   proved require timer.can_time(needs, stretch, notation)
+  claim never panics
+  claim terminates
   claim if result is some((after, timed)) {
     (old timer).is_modest(after, timed, stretch.count)
       and after.design() == (old timer).design()
@@ -289,6 +291,8 @@ fn timing_of(
 }
 
 fn rewinding_of(take timer: Timer) -> (Timer, Int)? {
+  claim never panics
+  claim terminates
   claim if result is some((after, cycles)) {
     after.design() == (old timer).design()
       and after.length == (old timer).length
