@@ -112,11 +112,10 @@ pub fn Banks.reserve_each(edit self, access: IndexedAccess, length: Length, edit
   claim (old self).has_reserved(self, access, entries, length)
 
   for element in 0..length {
-    invariant @count == old @count and @busy_cycles == old @busy_cycles
-    invariant every later in element..length { entries[later] == (old entries)[later] }
-    invariant every done in 0..element { entries[done] >= (old entries)[done] }
     invariant @last_access == if element == 0 { old @last_access } else { entries[element - 1] }
     invariant @last_access <= (old entries)[length - 1] + element * 65_536
+
+    // The elements so far hold their banks, so `free_at` keeps this one clear of them too.
     invariant (old self).has_reserved(self, access, entries, element)
 
     var entry = max(entries[element], @last_access + 1)

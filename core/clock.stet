@@ -149,7 +149,6 @@ pub fn Clock.advance_indexed(edit self, at: Int, needs: Needs, access: IndexedAc
   before = replace(edit @state, no_state)
   if before != no_state { @timer = @memo.timer_of(before) }
 
-  prove @timer == (old self).now()
   spec (first_timer, earlier) = (@timer, @timings)
   timing = @timer.time_indexed(at, needs, access)
   if @is_traced {

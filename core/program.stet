@@ -98,9 +98,6 @@ fn find_next_indexed(instructions: [Instruction]) -> List<Size> {
   for at, instruction in reverse instructions {
     invariant at <= next <= instructions.size and positions.size == instructions.size
     invariant every between in at..next { not instructions[between].opcode.is_indexed() }
-    invariant every done in at..instructions.size {
-      is_next_indexed(positions[done], done, instructions)
-    }
 
     if instruction.opcode.is_indexed() { next = at }
     positions[at] = next

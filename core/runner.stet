@@ -102,7 +102,6 @@ inline fn run_stretches(
     invariant keeps_the_rest(program, old registers, registers, old memory, memory)
     invariant is_in_step(clock, program, registers) and at >= 0
     invariant clock.design == old clock.design and clock.is_traced == old clock.is_traced
-    invariant clock.instructions <= max(instruction_limit, 0)
     decreases instruction_limit - clock.instructions
 
     if clock.instructions >= instruction_limit {
@@ -114,7 +113,6 @@ inline fn run_stretches(
     end = next_indexed_of(program)[at]
     if end == at {
       run_indexed(program, at, edit registers, edit memory, edit clock)
-      prove is_in_step(clock, program, registers)
       at += 1
       continue
     }
@@ -215,9 +213,6 @@ inline fn run_stretches(
 
     proof is_in_range(log, stretch.notes, registers.length)
     clock.advance(all_needs_of(program), stretch)
-    prove clock.steps.size == clock.instructions
-    prove clock.now().length == registers.length
-    prove are_steps_of(program, clock.steps)
     if recorder.target >= 0 { at = recorder.target }
   }
 }

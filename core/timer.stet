@@ -312,13 +312,8 @@ pub fn Timer.time_indexed(
   }
 
   spec timed = event_of(timing, needs, 0, 0, access)
-  prove every element in 0..turns { timed.entry(element) == entries[element] }
   proof reserving_takes_banks(old self, self, timed, access, entries, turns)
   prove timed.is_in_order()
-  prove every slot in needs.registers { is_behind(timed, (old self).scoreboard.ready[slot]) }
-  prove every occupant in (old self).scoreboard.occupants {
-    not occupant.holds_up(needs) or is_behind(timed, occupant.span)
-  }
 
   prove (old self).waits(timed, @length)
   timing

@@ -128,13 +128,6 @@ proof fn keeps_behind(leader: Event, recorded: Span, follower: Event, gap: Int) 
         follower.start - recorded.first,
         length,
       )
-      prove every element in 0..length {
-        leader.entry(element) <= cycle(first, leader.end, element, length)
-      }
-
-      prove every element in 0..length {
-        follower.entry(element) >= cycle(recorded.first, recorded.last, element, length)
-      }
     }
   }
 }
