@@ -125,6 +125,7 @@ pub fn indexed_loop(edit rng: Rng, passes: Int) -> List<Line> {
     })
   }
 
+  if rng.chance(0.7) { lines.append(slow_chain(edit rng)) }
   changed = Argument.v(rng.below(4))
   lines + [
     if rng.chance(0.5) {
@@ -135,6 +136,22 @@ pub fn indexed_loop(edit rng: Rng, passes: Int) -> List<Line> {
     line_of("add", [:s(15), :s(15), :number(1)]),
     line_of("blt", [:s(15), :number(passes), :number(1)]),
   ]
+}
+
+// A slow load's row goes through several units, so it's still being produced and read when the
+// memory unit comes free for the gather or the scatter at the end.
+fn slow_chain(edit rng: Rng) -> List<Line> {
+  var row = Argument.v(rng.below(4))
+  var lines: List<Line> = [line_of("vload", [row, :number(memory_size / 2), :number(0)])]
+  for name in ["vdiv", "vmul", "vmin", "vxor"] {
+    next = Argument.v(rng.below(4))
+    other = if name == "vdiv" or name == "vmul" { Argument.number(1) } else { :v(rng.below(4)) }
+    lines.push(line_of(name, [next, row, other]))
+    if rng.chance(0.7) { row = next }
+  }
+
+  name = if rng.chance(0.7) { "vgather" } else { "vscatter" }
+  lines + [line_of(name, [:v(rng.below(4)), :number(memory_size / 2), :v(rng.below(4))])]
 }
 
 // Every word is small, and rows are mostly short, so that a slow one is still in flight long after.
