@@ -1,6 +1,6 @@
 # chainvec
 
-Runs byte programs on an invented vector processor, and returns their results and their timings. One unit's results chain straight into the next, and strided accesses pay for colliding in the memory banks, so a class can see why the layout of an array matters.
+Runs byte programs on an invented vector processor, and returns their results and their timings. One unit's results chain straight into the next, and strided and indexed accesses pay for colliding in the memory banks, so a class can see why the layout of an array matters.
 
 Add it to a Stet program with `stet add PATH/TO/chainvec course/chainvec`.
 
@@ -28,14 +28,14 @@ vload v0, 0, 16      0    504   +441  #############################
 vmul v0, v0, 2      12    516         #############################-
 vsum s0, v0         19    523          #############################
 ```
-Change the stride to 1, and it takes 88 cycles. demo/main.stet multiplies one matrix in several layouts. Build it with `stet build demo/main.stet -o tmp/demo`.
+Change the stride to 1, and it takes 88 cycles. demo/main.stet multiplies one matrix in several layouts, and gathers the same words in order, shuffled and bit-reversed. Build it with `stet build demo/main.stet -o tmp/demo`.
 
 | Call | What it does |
 |-|-|
 | `assemble(text)` | Returns a program's bytes, or fails with the line at fault. |
 | `Program.decode(bytes)` | Checks the bytes. `listing()` turns the result back into text. |
 | `run(program, edit machine, design, instruction_limit)` | Runs it, and returns a `Report` of totals, or fails with a `Fault`. The last two arguments are optional. Give a limit for a program that may never halt. |
-| `run_traced(…)` | Returns a `Trace`, which has the `program`, its `report`, and `timings`, with a `Timing` for each instruction that ran. You can read those, but not change them. A timing's `cycle_of(i)` says when element i entered its unit, and panics unless i is below its `length`, which may be 0. |
+| `run_traced(…)` | Returns a `Trace`, which has the `program`, its `report`, and `timings`, with a `Timing` for each instruction that ran. You can read those, but not change them. A timing's `cycle_of(i)` says when element i really entered its unit, even in a gather or a scatter, and panics unless i is below its `length`, which may be 0. |
 | `chart(trace, columns, only)` | Draws a trace. `#` is elements entering a unit, and `-` is the last one passing through. The last two arguments are optional. |
 
 To draw part of a run, give `only` a list of positions in `trace.timings`. They're drawn in the order given, and none at all gives empty text. A position outside the trace panics, as an index does.
@@ -47,7 +47,7 @@ accesses = chainvec.chart(trace, only: trace.positions_where(timing => timing.un
 ## The processor
 A `Machine` has `memory`, `scalars` s0 to s15, `vectors` v0 to v7 of 64 elements, `masks` m0 to m7, and a `length` that starts at 64. A word is a signed 64-bit integer. Arithmetic wraps, division rounds toward zero, and an address counts words.
 
-A line of assembly looks like `again: vadd v2, v0, v1 if m0  # A comment`, and ends with LF, CR LF or a lone CR, in any mixture. Below, x and y are scalar registers or numbers. p and q are vector registers, or else a scalar or a number for every element. A label can only be the target of `jump` or of a branch, and is refused anywhere else. The opcodes are in hex, and the top of core/format.stet gives the rest of the byte format.
+A line of assembly looks like `again: vadd v2, v0, v1 if m0  # A comment`, and ends with LF, CR LF or a lone CR, in any mixture. Below, x and y are scalar registers or numbers. p and q are vector registers, or else a scalar or a number for every element. w is a vector register, and may be v itself. A label can only be the target of `jump` or of a branch, and is refused anywhere else. The opcodes are in hex, and the top of core/format.stet gives the rest of the byte format.
 
 | Instruction | Opcode | Unit | Effect |
 |-|-|-|-|
@@ -61,6 +61,7 @@ A line of assembly looks like `again: vadd v2, v0, v1 if m0  # A comment`, and e
 | `vsum s, v` | 21 | add | s = the sum of v's elements |
 | `vmove v, p` | 22 | logic | v[i] = p[i] |
 | `vload v, x, y`, `vstore v, x, y` | 23, 24 | memory | Reads or writes v[i] at x + i × y. The stride y may be zero or negative. |
+| `vgather v, x, w`, `vscatter v, x, w` | 25, 26 | memory | Reads or writes v[i] at x + w[i]. An index may be negative or repeated, and x alone needn't be in memory. |
 | `veq vne vlt vle vgt vge m, p, q` | 28 to 2d | add | m[i] = whether the comparison holds |
 | `vadd vsub vmul vdiv vrem vmin vmax vand vor vxor v, p, q` | 30 to 39 | multiply for `vmul`, divide for `vdiv` and `vrem`, logic for the last three, else add | v[i] = p[i] op q[i] |
 | `mset m, x`, `mcount s, m` | 40, 41 | logic | Sets m[i] to bit i of x, or counts the elements that are on. |
@@ -71,25 +72,29 @@ Those from 20 up are vector instructions. They work on the elements below the le
 ## Timing
 A `Design` sets `banks` (16), `bank_busy_cycles` (8), `chaining` (true), and each unit's latency: `logic_latency` (2), `add_latency` (6), `multiply_latency` (7), `divide_latency` (20) and `memory_latency` (12). Each number can be from 1 to 65,536. The scalar unit's latency is 1.
 
-An instruction's first element enters its unit at its *start*, and its last at its *end*. The others are spread evenly between, rounding down, so the simulator only has those two numbers to work out. Each is the earliest cycle that these rules allow, with the start settled first.
+An instruction's first element enters its unit at its *start*, and its last at its *end*. Except in a gather or a scatter, the others are spread evenly between, rounding down, so the simulator only has those two numbers to work out. Each is the earliest cycle that these rules allow, with the start settled first.
 1. Instructions start in order, at most one in a cycle. A unit takes at most one element in a cycle, and all of one instruction's before the next's.
 2. An element's result is ready a latency after it enters. A sum or a count is only ready a latency after the end, and so is every result if chaining is off.
 3. An element waits until that element is ready in each register that the instruction names, including its mask and its destination. It also waits until earlier instructions have read the element that it will overwrite. Scalars are read at the start.
 4. A word's bank is its address modulo the number of banks, and an access keeps it busy. A load or a store starts once it could run, at the fastest pace that its stride allows, without meeting a busy bank.
 5. Changing the length waits until every vector result is ready.
 
-A masked-off element keeps its turn in its unit and its bank. A run's `cycles` is when its last result is ready, and `bank_delay` is how much later the banks made instructions end. Some time after 2^56 cycles, a run fails with `too_many_cycles`.
+A gather or a scatter would be charged a whole row for one collision if it were spread evenly, so it has these in place of rule 4.
+- Its elements enter in order, at most one in a cycle, each as soon as the other rules allow it and its bank is free. Each that's in play keeps its bank busy, even if it repeats an address.
+- When a later instruction waits for a vector or a mask that it writes or reads, element i counts as having entered at end − (length − 1 − i), as if all the waiting had come first. So a gather's consumer still chains, at full pace.
+
+A masked-off element waits for its registers and keeps its turn in its unit. In a strided load or store it keeps its bank too, but in a gather or a scatter it has none. A run's `cycles` is when its last result is ready, and `bank_delay` is how much later the banks made instructions end. Some time after 2^56 cycles, a run fails with `too_many_cycles`.
 
 ## Speed
-In a loop, the simulator takes about 3 ns for a scalar instruction, and 7 to 10 ns for most instructions on a row, however many cycles those stand for. That's with AVX-512. A program whose banks or lengths never repeat takes 15 to 30 ns an instruction, and the smallest run takes 0.3 µs. bench/main.stet measures those, and bench/lesson.stet times a whole comparison of layouts. Long strides through a large memory can miss the host's cache: going through a matrix of 4,096 by 4,096 words by rows and by columns at once takes about 400 ns an instruction.
+In a loop, the simulator takes about 3 ns for a scalar instruction, and 7 to 10 ns for most instructions on a row, however many cycles those stand for. That's with AVX-512. A program whose banks or lengths never repeat takes 15 to 30 ns an instruction, and the smallest run takes 0.3 µs. A gather or a scatter of 64 elements takes about 500 ns, however long they wait. bench/main.stet measures those, and bench/lesson.stet times a whole comparison of layouts. Long strides through a large memory can miss the host's cache: going through a matrix of 4,096 by 4,096 words by rows and by columns at once takes about 400 ns an instruction.
 
 A run takes four shortcuts, none of which changes an answer or a timing.
-- It remembers how each stretch of instructions was timed, and looks that up when the stretch comes round again with the same banks and the same work in flight (core/clock.stet). That holds up to about 4 MB.
+- It remembers how each stretch of instructions was timed, and looks that up when the stretch comes round again with the same banks and the same work in flight (core/clock.stet). That holds up to about 4 MB. A gather or a scatter is never looked up, and a short loop that has one gains nothing from this.
 - An area that keeps being used with one stride is copied to a *panel*, where those words lie side by side, and is written back before the run returns (core/memory.stet). A panel is about as large as its area, which may be all of the machine's memory.
 - A load, its scaling and its sum are carried out together, if every element is in play (core/chains.stet).
 - A row is divided by floats or by a reciprocal, where that's exact (core/division.stet).
 
-A trace takes 56 bytes for each instruction that runs, and has its own copy of the program.
+A trace takes 64 bytes for each instruction that runs, and about 520 more for a gather or a scatter. It has its own copy of the program.
 
 ## What's proved, and what's tested
 The proofs are of the code that runs, with its shortcuts, for any program, machine and design.
@@ -106,19 +111,19 @@ Those are about the run's own registers and memory. It's proved that these start
 
 **Real hardware could keep to a trace's timings.** For any two instructions in what `run_traced` returns (core/schedule.stet):
 - No element of the later one enters its unit before the earlier one has produced that element of a register that it names, or before it has read the element that's to be overwritten. That holds across a change of length.
-- No two accesses to a bank come closer than `bank_busy_cycles`, nor do two of one instruction's. The banks are those of the addresses that the instructions used.
-- They start in order, and don't overlap in one unit. No result is ready after the report's `cycles`.
+- No two accesses to a bank come closer than `bank_busy_cycles`, nor do two of one instruction's. The banks are those of the addresses that the instructions used. For a gather or a scatter, those come from the indexes and the mask that it found each time that it ran, and the cycles are those that `cycle_of` gives.
+- They start in order, and don't overlap in one unit. A gather's or a scatter's elements enter one after another. No result is ready after the report's `cycles`.
 
 A remembered timing is proved to be the one that would be worked out from the same waits, and remembering loses no wait that's still due.
 
 **A trace carries the program that was run,** and each of its timings has the number of an instruction in that program. Only `run_traced` makes a trace, and test/misuse.sh checks that the compiler refuses a caller who mixes the parts of two runs.
 
 The rest is only tested, by cases worked by hand and by random programs on random designs:
-- **That the answers are right.** They're compared with a plain machine that goes one element at a time, and so is where a program jumps and halts, and which element a fault names. No instruction is proved to give the right value, so a store that wrote the wrong words would pass the proofs. The routines that read memory and that divide without floats are proved exact, but how instructions use them is only tested.
+- **That the answers are right.** They're compared with a plain machine that goes one element at a time, and so is where a program jumps and halts, and which element a fault names. No instruction is proved to give the right value, so a store or a scatter that wrote the wrong words would pass the proofs. The routines that read memory and that divide without floats are proved exact, but how instructions use them is only tested.
 - **Quotients by floats,** which are used when every dividend is within 2^50 of zero. These are tested claims, and are compared with exact quotients beside multiples of the divisor.
-- **That nothing waits too long.** A needless wait, even one that a shortcut added, would pass the proofs. Starts and ends are compared with a plain clock that tries every cycle.
+- **That nothing waits too long.** A needless wait, even one that a shortcut added, would pass the proofs. Every element's cycle is compared with a plain clock that tries every cycle. That's also what checks that later instructions count a gather's or a scatter's waiting as having come first.
 - That bytes are read as the right statements, and that each opcode has the right unit and latency, and is known to write a register if it does.
 - A report's totals, that `run` gives the same ones as `run_traced`, and that both pass the caller's arguments on to the proved code, and its results back.
 - The assembler and the chart. Labels are tried in every operand of every opcode, and line endings in random mixtures. Each line of a chart is compared with the instruction that the plain machine ran, and the cycles that the plain clock gave it. `Timing.cycle_of` and `Timing.finish` may panic on timings that no run gave.
 
-Other tests back the proofs up. Reported timings are replayed cycle by cycle, where an element that came too early would read a stale value, and each bank's accesses are checked for collisions. Random loops are run with the shortcuts taken at once, and compared with the plain machine, the plain clock and a run that takes none. test/lesson.sh runs bench/lesson.stet at full size, and expects the answers and cycles that the simulator gave before it had shortcuts.
+Other tests back the proofs up. Reported timings are replayed cycle by cycle, where an element that came too early would read a stale value, and each bank's accesses are checked for collisions. Random loops are run with the shortcuts taken at once, and compared with the plain machine, the plain clock and a run that takes none. Some mix gathers and scatters with slow rows, and change their indexes and masks from lap to lap. test/lesson.sh runs bench/lesson.stet at full size, and expects the answers and cycles that the simulator gave before it had shortcuts.
