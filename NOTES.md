@@ -1,7 +1,7 @@
 # Notes
 
 ## Open questions
-- Is a slower *trace* acceptable for programs that don't gather or scatter? `cycle_of` has to give a gather's true cycles from its `Timing` alone, so every `Timing` has room for a pointer to them, and is checked when it's freed. Making and freeing a trace of millions of instructions takes up to a third longer. `run` is as fast as before. Avoiding this would mean asking the `Trace` for an element's cycle, and not the `Timing`.
+- Is a slower *trace* acceptable for programs that don't gather or scatter? `cycle_of` has to give a gather's true cycles from its `Timing` alone, so every `Timing` has room for a pointer to them, and is checked when it's freed. Making and freeing a trace of millions of instructions takes up to a third longer. `run` is about as fast as before. Avoiding this would mean asking the `Trace` for an element's cycle, and not the `Timing`.
 
 ## Rules that must always hold
 1. An element that is masked off, or beyond the current length, never changes and never faults.

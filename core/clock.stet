@@ -181,7 +181,7 @@ inline fn later(timing: Timing, cycles: Int) -> Timing {
   Timing { ..timing, start: timing.start + cycles, end: timing.end + cycles }
 }
 
-fn Clock.work_out(edit self, needs: [Needs], stretch: Stretch) {
+inline fn Clock.work_out(edit self, needs: [Needs], stretch: Stretch) {
   proved require needs == @all_needs and not @is_full()
   proved require stretch.is_readable(needs, @notation, @now().length)
   claim never panics
