@@ -2,7 +2,6 @@
 
 part proofs/runner
 
-import hint
 import ./clock { Clock, Timeline }
 import ./design { Design }
 import ./fault { Fault }
@@ -240,7 +239,6 @@ fn run_indexed(
       and is_access_of(access, old registers, instructions_of(program)[at])
   }
 
-  hint.no_inline()  // Inlining this would crowd the strided code out of the main loop.
   access = execute_indexed(edit registers, edit memory, instructions_of(program)[at]) catch trap {
     fail Fault { instruction: at, cause: trap.cause, element: trap.element }
   }

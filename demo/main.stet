@@ -1,7 +1,6 @@
 // A lesson in array layout: the same matrix times the same vector, stored in different ways. Then
 // the same words, gathered in different orders.
 
-import arrays
 import random
 import ../chainvec { Design, Machine, Program, Row }
 
@@ -71,15 +70,15 @@ fn bit_reversed(index: Int) -> Int {
 }
 
 fn show_gathers() {
-  var in_order = [0; size], rng = random.new(1)
-  for i in 0..size { in_order[i] = i }
+  var in_order = [0; size], reversed = [0; size], rng = random.new(1)
+  for i in 0..size { (in_order[i], reversed[i]) = (i, bit_reversed(i)) }
   var shuffled = copy in_order
   rng.shuffle(edit shuffled)
 
   Console.print("")
   show_gather("in order", in_order)
   show_gather("shuffled", shuffled)
-  show_gather("bit-reversed", arrays.map(in_order, bit_reversed))
+  show_gather("bit-reversed", reversed)
 }
 
 fn main() {
