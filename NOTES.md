@@ -1,11 +1,12 @@
 # Notes
 
 ## Open questions
-- Is a slower *trace* acceptable for programs that don't gather or scatter? `cycle_of` has to give a gather's true cycles from its `Timing` alone, so every `Timing` has room for a pointer to them, and is checked when it's freed. Making and freeing a trace of millions of instructions takes up to a third longer. `run` is about as fast as before. Avoiding this would mean asking the `Trace` for an element's cycle, and not the `Timing`.
+- Is it right that a slide sometimes starts later than a `vmove` would? The ticket says that it chains as `vmove` does, but with n above 0 that would use w[i + n] before it's produced, against rule 2. So there, and only there, it waits: after `vload v1, 0, 1`, `vslide v2, v1, 1` runs from 13 to 76, and not from 12 to 75.
+- When does a slide with n below 0 read w? It's taken to read w[i + n] as element i enters, so an instruction that overwrites w waits for that: after `vslide v2, v1, -8`, `vadd v1, v1, v2` starts at 8, and not at 2. If the unit is meant to take w[i] in at turn i and hold it, that wait could go.
 
 ## Rules that must always hold
 1. An element that is masked off, or beyond the current length, never changes and never faults.
-2. A chained operation never uses an element before it's produced, in any mixture of indexed and strided instructions.
+2. A chained operation never uses an element before it's produced, in any mixture of indexed and strided instructions and slides.
 3. No memory bank accepts a second access while it's still busy, in any such mixture.
 4. The answers are those of running one instruction at a time, whatever the banks, latencies and chaining.
 5. No instruction waits longer than the timing rules make it, so a good layout is never charged for a collision.
@@ -15,12 +16,18 @@
 9. Text assembles to the same bytes, or is refused with the same message, whichever line ending it uses.
 10. A gather or a scatter touches only the words and elements that are in play.
 11. Each gather and scatter is timed by the indexes and the mask that it really had, on every lap of a loop.
+12. A slide changes only the elements of v that are in play.
+13. Nothing from beyond the length ever slides into a result.
 
 ## Other rules
 - A masked-off element costs time, since it keeps its turn in its unit. In a strided load or store it keeps its bank too, so a mask's bits only change the timing of a gather or a scatter.
 - A gather that overwrites its own indexes is timed by the indexes that it read.
 - Each element of a gather waits until every earlier instruction has read that element of its destination, at that reader's own pace.
 - An instruction that overwrites a vector or a mask that a gather or a scatter reads can't start before element 0 counts as having entered, even with chaining off. The scalar x is read at the true start, so it can be changed straight away.
+- A slide's element i waits for w[i + n] even if it's masked off, and for w[i] even though it doesn't use it.
+- A slide of a register onto itself keeps the old values that it still needs, at no cost in cycles.
+- A slide's elements are spread evenly from its earliest start, and so are those of an instruction that overwrites its source. So waiting for even two elements of a slow row can slow the whole row.
+- If a busy bank puts off a load's start, and so lets it end sooner behind a slide, its `bank_delay` is 0.
 - Changing the length waits for the vector work in flight, so instructions of different lengths don't chain.
 - There's one memory port, so loads and stores take turns.
 - A load waits for an earlier store's bank and not for its latency, and gets the new word. In `store 7, 0` and `load s0, 0`, the load starts at cycle 8, and the store finishes at 12.
