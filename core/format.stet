@@ -50,6 +50,7 @@ pub table Opcode | code: u8 | arity: Size {
   vstore         | 0x24     | 3
   vgather        | 0x25     | 3
   vscatter       | 0x26     | 3
+  vslide         | 0x27     | 3
   veq            | 0x28     | 3
   vne            | 0x29     | 3
   vlt            | 0x2a     | 3

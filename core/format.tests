@@ -41,7 +41,7 @@ test "the opcodes are the published ones, and there are no others" {
     (0x00, "halt jump move load store length"),
     (0x08, "beq bne blt ble bgt bge"),
     (0x10, "add sub mul div rem min max band bor bxor"),
-    (0x20, "vindex vsum vmove vload vstore vgather vscatter"),
+    (0x20, "vindex vsum vmove vload vstore vgather vscatter vslide"),
     (0x28, "veq vne vlt vle vgt vge"),
     (0x30, "vadd vsub vmul vdiv vrem vmin vmax vand vor vxor"),
     (0x40, "mset mcount mnot mand mor"),

@@ -193,6 +193,10 @@ pub inline fn execute(
     :vgather | :vscatter => panic("a stretch ends before a gather or a scatter")
     :vindex => registers.set_row(instruction, rows.indexes)
     :vmove => registers.set_row(instruction, registers.row(instruction.second))
+    :vslide => {
+      source = registers.vectors[instruction.second.vector]
+      registers.set_row(instruction, rows.slid(source, instruction.third.number, registers.length))
+    }
     :vsum => {
       total = rows.sum(registers.vectors[instruction.second.vector], registers.active(instruction))
       registers.scalars[instruction.first.scalar] = total

@@ -90,7 +90,8 @@ fn unit_of(opcode: Opcode) -> Unit {
   match opcode {
     :halt | :jump | :move | :length | :beq | :bne | :blt | :ble | :bgt | :bge => :scalar
     :add | :sub | :mul | :div | :rem | :min | :max | :band | :bor | :bxor => :scalar
-    :vindex | :vmove | :vand | :vor | :vxor | :mset | :mcount | :mnot | :mand | :mor => :logic
+    :vindex | :vmove | :vslide | :vand | :vor | :vxor => :logic
+    :mset | :mcount | :mnot | :mand | :mor => :logic
     :vadd | :vsub | :vmin | :vmax | :vsum | :veq | :vne | :vlt | :vle | :vgt | :vge => :add
     :vmul => :multiply
     :vdiv | :vrem => :divide

@@ -35,7 +35,7 @@ fn writes_scalar(opcode: Opcode) -> Bool {
 
 // What may be written in one place. A value is a scalar register or a number, and a row is a vector
 // register or one value for every element.
-type Role = scalar | vector | mask | value | row | target
+type Role = scalar | vector | mask | number | value | row | target
 
 // A program whose every instruction is well formed. Instructions are numbered from 0.
 pub type Program {
@@ -178,6 +178,7 @@ fn roles_of(opcode: Opcode) -> [Role] {
     :vmove => [:vector, :row]
     :vload | :vstore => [:vector, :value, :value]
     :vgather | :vscatter => [:vector, :value, :vector]
+    :vslide => [:vector, :vector, :number]
     :veq | :vne | :vlt | :vle | :vgt | :vge => [:mask, :row, :row]
     :vadd | :vsub | :vmul | :vdiv | :vrem => [:vector, :row, :row]
     :vmin | :vmax | :vand | :vor | :vxor => [:vector, :row, :row]
@@ -193,7 +194,7 @@ fn suits(operand: Operand, role: Role) -> Bool {
     :scalar(_) => role is :scalar | :value | :row
     :vector(_) => role is :vector | :row
     :mask(_) => role is :mask
-    :number(_) => role is :value | :row | :target
+    :number(_) => role is :number | :value | :row | :target
   }
 }
 

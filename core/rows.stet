@@ -62,6 +62,18 @@ pub inline fn merge_bits(edit to: u64, from: u64, active: u64) {
   to = (to & ~active) | (from & active)
 }
 
+// Element i of the result is row[i + places], or 0 if that isn't within the length.
+pub fn slid(row: Row, places: Int, length: Length) -> Row {
+  var moved = [0; max_length]
+  if 0 <= places < length {
+    moved[..length - places].copy_from(row[places..length])
+  } else if -length < places < 0 {
+    moved[-places..length].copy_from(row[..length + places])
+  }
+
+  moved
+}
+
 pub inline fn sum(row: Row, active: u64) -> Int {
   var total = 0
   for element in 0..max_length {

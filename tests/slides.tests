@@ -1,0 +1,100 @@
+// Slides worked by hand, on the default design unless a test says otherwise.
+
+import chainvec { BadAssembly, BadProgram, Design, Machine, Program, Report, Trace }
+import ./helpers { program_of }
+
+// The length is 4, and m0 has elements 0, 2 and 4 on.
+fn sample() -> Machine {
+  var machine = Machine { length: 4 }
+  machine.vectors[0][..5].fill(7)
+  machine.vectors[1][..5].copy_from([1, 4, 9, 16, 25])
+  machine.masks[0] = 0b10101
+  machine
+}
+
+fn run(source: Str, edit machine: Machine, design: Design = Design {}) -> Trace {
+  chainvec.run_traced(program_of(source), edit machine, design, 1000)
+}
+
+fn spans_in(trace: Trace) -> List<(Int, Int)> {
+  trace.timings.map(timing => (timing.start, timing.end))
+}
+
+// Returns the start of one register. Nothing else may change, and each slide takes the same time.
+fn row_after(source: Str, register: Int) -> List<Int> {
+  var machine = sample(), expected = sample()
+  trace = run(source, edit machine)
+  expect spans_in(trace) == [(0, 3)] and trace.timings[0].unit == :logic
+  expect trace.report == Report { cycles: 5, instructions: 1 }
+  expected.vectors[register][..5].copy_from(machine.vectors[register][..5])
+  expect machine == expected
+  copy machine.vectors[register][..5]
+}
+
+test row_after {
+  "vslide v0, v1, 1", 0                    => [4, 9, 16, 0, 7]
+  "vslide v0, v1, -1", 0                   => [0, 1, 4, 9, 7]
+  "vslide v0, v1, 0", 0                    => [1, 4, 9, 16, 7]
+  "vslide v0, v1, 3", 0                    => [16, 0, 0, 0, 7]
+  "vslide v0, v1, -3", 0                   => [0, 0, 0, 1, 7]
+  "vslide v0, v1, 4", 0                    => [0, 0, 0, 0, 7]
+  "vslide v0, v1, -4", 0                   => [0, 0, 0, 0, 7]
+  "vslide v0, v1, 9223372036854775807", 0  => [0, 0, 0, 0, 7]
+  "vslide v0, v1, -9223372036854775808", 0 => [0, 0, 0, 0, 7]
+  "vslide v0, v1, 1 if m0", 0              => [4, 7, 16, 7, 7]
+  "vslide v1, v1, 2", 1                    => [9, 16, 0, 0, 25]
+  "vslide v1, v1, -2", 1                   => [0, 0, 1, 4, 25]
+}
+
+test "at length 0, a slide changes nothing" {
+  before = Machine { ..sample(), length: 0 }
+  var machine = copy before
+  expect run("vslide v0, v1, 1", edit machine).report.cycles == 2 and machine == before
+}
+
+test "a backward difference loads its row once" {
+  var machine = Machine { memory: List.filled_by(1024, address => address * address) }
+  trace = run("vload v1, 0, 1\nvslide v2, v1, -1\nvsub v0, v1, v2", edit machine)
+  expect machine.vectors[0][..] == [0] + List.filled_by(63, i => 2 * i + 1)
+  expect spans_in(trace) == [(0, 63), (12, 75), (14, 77)]
+  expect trace.report == Report { cycles: 83, instructions: 3, chained: 2 }
+  expect chainvec.chart(trace).lines()[2].words().list()[..6]
+    == ["vslide", "v2,", "v1,", "-1", "12", "75"]
+}
+
+test "a forward difference chains from its slide" {
+  source = "vslide v2, v1, 1\nvsub v0, v2, v1"
+  var machine = Machine {}
+  for i in 0..64 { machine.vectors[1][i] = i * i }
+  trace = run(source, edit machine)
+  expect machine.vectors[0][..] == List.filled_by(63, i => 2 * i + 1) + [-3969]
+  expect spans_in(trace) == [(0, 63), (2, 65)]
+  expect trace.report == Report { cycles: 71, instructions: 2, chained: 1 }
+
+  unchained = run(source, edit machine, Design { chaining: false })
+  expect spans_in(unchained) == [(0, 63), (65, 128)]
+  expect unchained.report == Report { cycles: 134, instructions: 2, chained: 0 }
+}
+
+test "a slide's bytes and its listing" {
+  bytes = chainvec.assemble("vslide v0, v1, -1 if m2")
+  expect bytes == [0xa7, 0x10, 0x11, 0x20, 0xff, 0xff, 0xff, 0xff, 0xff, 0xff, 0xff, 0xff, 0x1a]
+  expect Program.decode(bytes).listing() == ["vslide v0, v1, -1 if m2"]
+  expect Program.decode([0x27, 0x10, 0x11, each(u8(0x00), 0x12, 0x18)]) fails BadProgram {
+    offset: 0,
+    flaw: :wrong_operands,
+  }
+}
+
+fn refusal_of(source: Str) -> Text {
+  _ = chainvec.assemble(source) catch e { return "{e}" }
+  "none"
+}
+
+test refusal_of {
+  "vslide v0, v1, s0"       => "line 1: the operands or the mask don't suit vslide"
+  "vslide v0, 5, 1"         => "line 1: the operands or the mask don't suit vslide"
+  "vslide v0, s0, 1"        => "line 1: the operands or the mask don't suit vslide"
+  "vslide m0, v1, 1"        => "line 1: the operands or the mask don't suit vslide"
+  "top: vslide v0, v1, top" => "line 1: the label 'top' can only be a jump's target"
+}
