@@ -19,10 +19,12 @@ pub data Needs {
   registers: [Slot; 4],  // Every register that it names, including its mask and its destination.
   register_bits: u64,    // The same, as a bit for each slot.
   destination: Destination,
+  slide: Slide = Slide {},
 }
   where not (unit is :scalar and is_vector)
     and registers.all(slot => has(register_bits, slot))
     and (unit is :scalar or not sets_length)
+    and (slide.places == 0 or (unit is :logic and is_vector and slide.source == registers[1]))
     and (is_vector or registers.all(slot => not is_row(slot)))
     and match destination {
       :nothing => true
@@ -31,6 +33,9 @@ pub data Needs {
     }
 
 pub type Destination = nothing | scalar(Slot) | row(Slot)
+
+// Element i of a slide reads element i + places of its source. Other instructions have no places.
+pub data Slide { source: Slot = no_register, places: Int = 0 }
 
 pub fn needs_of(statement: Statement) -> Needs {
   require statement.operands.size <= 3
@@ -57,6 +62,7 @@ pub fn needs_of(statement: Statement) -> Needs {
     registers,
     register_bits: bit(registers[0]) | bit(registers[1]) | bit(registers[2]) | bit(registers[3]),
     destination,
+    slide: slide_of(statement),
   }
 }
 
@@ -68,6 +74,14 @@ fn fixed_stride_of(statement: Statement) -> Int? {
     some(:number(stride)) => stride
     some(_) => none
   }
+}
+
+fn slide_of(statement: Statement) -> Slide {
+  if statement.opcode is :vslide and statement.operands is [_, source, :number(places)] {
+    return Slide { source: slot_of(source), places }
+  }
+
+  Slide {}
 }
 
 fn is_row(slot: Slot) -> Bool { scalar_count <= slot < no_register }

@@ -8,7 +8,7 @@
 import ./design { Design, Unit }
 import ./needs { Needs, slot_count }
 import ./rows { Length, Row, has, max_length }
-import ./span { Span, cycle }
+import ./span { Lead, Span, cycle }
 
 const unit_count = Unit.all.size
 
@@ -86,6 +86,14 @@ pub inline fn Scoreboard.earliest(self, needs: Needs, length: Length) -> Booking
 
   last = max(first + max(length - 1, 0), max(registers_ready, last_read))
   Booking { span: Span { first, last }, registers_ready }
+}
+
+// Returns what an instruction has to stay behind, on top of what `earliest` allows for. A slide to
+// lower elements reads each before its turn.
+pub inline fn Scoreboard.lead_of(self, needs: Needs, length: Length) -> Lead? {
+  if not (0 < needs.slide.places < length) { return none }
+  lead = Lead { span: @ready[needs.slide.source], places: needs.slide.places }
+  if lead.span.last > @next_start { lead } else { none }
 }
 
 // Returns the earliest cycle that the unit and the registers allow for each element by itself.

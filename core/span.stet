@@ -2,7 +2,8 @@
 //
 // They're spread evenly from the first one's cycle to the last one's, so those two numbers stand
 // for them all. If neither end of one span is earlier than another's, then no element between is
-// either, which is why chaining needs no loop over elements or cycles.
+// either, which is why chaining needs no loop over elements or cycles. Only a slide, which pairs
+// each element with another, calls for one.
 
 import ./rows { Element, Length }
 
@@ -29,6 +30,27 @@ pub inline fn Span.rewound(self, now: Int) -> Span {
   } else {
     Span { first: @first - now, last: @last - now }
   }
+}
+
+// A row that another has to stay some places behind. The other's element i waits for element
+// i + places of this one, if that's within the length.
+pub data Lead { span: Span, places: Element } where places > 0
+
+// Returns the earliest span that's behind a lead, and no earlier than this one at either end. Its
+// start is settled first. Rounding can make any element the one that settles its end.
+pub fn Span.behind(self, lead: Lead, length: Length) -> Span {
+  require lead.places < length
+
+  first = max(@first, lead.span.at(lead.places, length))
+  var duration = max(@last - first, length - 1)
+  for element in 1..length - lead.places {
+    wait = lead.span.at(element + lead.places, length) - first
+    if wait > 0 and wait * (length - 1) > duration * element {
+      duration = (wait * (length - 1)).ceil_div(element)
+    }
+  }
+
+  Span { first, last: first + duration }
 }
 
 // Whether it ends from 0 to this cycle, and is short enough for `at` not to overflow.

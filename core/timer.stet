@@ -233,6 +233,8 @@ inline fn Timer.time(
   length: Length = if needs.is_vector { vector_length } else { 1 }
   booking = @scoreboard.earliest(needs, length)
   var span = booking.span
+  if @scoreboard.lead_of(needs, length) is some(lead) { span = span.behind(lead, length) }
+  unhindered = span.last
   if unit is :memory { span = @banks.reserve(access, length, span) }
   prove every slot in needs.registers {
     every element in 0..length {
@@ -254,7 +256,7 @@ inline fn Timer.time(
     end: span.last,
     latency,
     is_chained: span.first < booking.registers_ready,
-    bank_delay: span.last - booking.span.last,
+    bank_delay: span.last - unhindered,
   }
 }
 

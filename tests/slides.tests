@@ -1,7 +1,7 @@
 // Slides worked by hand, on the default design unless a test says otherwise.
 
 import chainvec { BadAssembly, BadProgram, Design, Machine, Program, Report, Trace }
-import ./helpers { program_of }
+import ./helpers { program_of, spans, trace_of }
 
 // The length is 4, and m0 has elements 0, 2 and 4 on.
 fn sample() -> Machine {
@@ -97,4 +97,40 @@ test refusal_of {
   "vslide v0, s0, 1"        => "line 1: the operands or the mask don't suit vslide"
   "vslide m0, v1, 1"        => "line 1: the operands or the mask don't suit vslide"
   "top: vslide v0, v1, top" => "line 1: the label 'top' can only be a jump's target"
+}
+
+// The load's element i is ready at 12 + i with stride 1, and at 12 + 8i with stride 16.
+fn slide_after_load(stride: Int, places: Int) -> (Int, Int) {
+  spans("vload v1, 0, {stride}\nvslide v2, v1, {places}")[1]
+}
+
+test slide_after_load {
+  1, 0                    => (12, 75)
+  1, 1                    => (13, 76)
+  1, 63                   => (75, 138)
+  1, 64                   => (12, 75)
+  1, 9223372036854775807  => (12, 75)
+  1, -63                  => (12, 75)
+  1, -9223372036854775808 => (12, 75)
+  16, 1                   => (20, 524)
+  16, 62                  => (508, 1012)
+  16, 63                  => (516, 579)
+  16, -1                  => (12, 516)
+}
+
+test "a slide that waits for its source still chains, and blames no bank" {
+  trace = trace_of("vload v1, 0, 1\nvslide v2, v1, 1\nvsub v0, v2, v1")
+  expect spans_in(trace) == [(0, 63), (13, 76), (15, 78)]
+  expect trace.report == Report { cycles: 84, instructions: 3, chained: 2 }
+}
+
+test "a slide only waits for a source that's behind" {
+  // It's the mask or the destination that's in flight.
+  expect spans("vlt m0, v0, 0\nvslide v2, v1, 9 if m0")[1] == (6, 69)
+  expect spans("vload v2, 0, 1\nvslide v2, v1, 9")[1] == (12, 75)
+
+  // The source is far enough ahead by the time that the unit is free.
+  expect spans("vload v1, 0, 1\nvindex v3\nvslide v2, v1, {each(1, 53)}")[2] == (65, 128)
+  expect spans("vload v1, 0, 1\nvindex v3\nvslide v2, v1, 54")[2] == (66, 129)
+  expect spans("vload v1, 0, 1\nvslide v2, v1, 9", Design { chaining: false })[1] == (75, 138)
 }
