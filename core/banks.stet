@@ -83,12 +83,7 @@ pub inline fn Banks.reserve(edit self, access: Access, length: Length, earliest:
   claim @last_access <= result.last
 
   if length == 0 { return earliest }
-  walk = Walk {
-    first: reduced(access.base, @count),
-    step: reduced(access.stride, @count),
-    count: @count,
-  }
-
+  walk = @walk_of(access)
   fastest = Span { first: 0, last: shortest_duration(walk, length, @busy_cycles) }
   first = @first_clear_cycle(walk, length, fastest, earliest.first)
   span = Span { first, last: max(first + fastest.last, earliest.last) }
@@ -97,6 +92,15 @@ pub inline fn Banks.reserve(edit self, access: Access, length: Length, earliest:
   proof revisits_are_spaced(walk, length, span, fastest.last, @busy_cycles)
   @occupy(walk, length, span)
   span
+}
+
+// Returns the cycle at which `reserve` would start an access, without taking any bank.
+pub fn Banks.first_start(self, access: Access, length: Length, earliest: Int) -> Int {
+  require length > 0, @last_access < earliest
+
+  walk = @walk_of(access)
+  fastest = Span { first: 0, last: shortest_duration(walk, length, @busy_cycles) }
+  @first_clear_cycle(walk, length, fastest, earliest)
 }
 
 // Puts off each element until it's behind the one before and its bank is free, and takes that bank.
@@ -128,6 +132,10 @@ pub fn Banks.reserve_each(edit self, access: IndexedAccess, length: Length, edit
     @last_access = entry
     entries[element] = entry
   }
+}
+
+inline fn Banks.walk_of(self, access: Access) -> Walk {
+  Walk { first: reduced(access.base, @count), step: reduced(access.stride, @count), count: @count }
 }
 
 // Most addresses have been reduced to their banks already, and need no division.

@@ -6,15 +6,15 @@
 // its waiting had come first.
 
 import ./design { Design, Unit }
-import ./needs { Needs, slot_count }
-import ./rows { Length, Row, has, max_length }
+import ./needs { Needs, Slide, slot_count }
+import ./rows { Element, Length, Row, has, max_length }
 import ./span { Lead, Span, cycle }
 
 const unit_count = Unit.all.size
 
 // The latest instruction in a unit, which reads its registers over this span. Those before it have
 // read all of theirs.
-pub data Occupant { span: Span, register_bits: u64 }
+pub data Occupant { span: Span, register_bits: u64, slide: Slide = Slide {} }
 
 const vacant = Occupant { span: Span { first: 0, last: 0 }, register_bits: 0 }
 
@@ -88,11 +88,20 @@ pub inline fn Scoreboard.earliest(self, needs: Needs, length: Length) -> Booking
   Booking { span: Span { first, last }, registers_ready }
 }
 
-// Returns what an instruction has to stay behind, on top of what `earliest` allows for. A slide to
-// lower elements reads each before its turn.
+// Returns what an instruction has to stay behind, on top of what `earliest` allows for. A slide
+// with places above 0 reads each element before its turn, so it follows its source's producer. One
+// with places below 0 reads each after its turn, so whatever overwrites its source follows it. No
+// instruction needs both, since a slide only starts once the one before it has ended.
 pub inline fn Scoreboard.lead_of(self, needs: Needs, length: Length) -> Lead? {
-  if not (0 < needs.slide.places < length) { return none }
-  lead = Lead { span: @ready[needs.slide.source], places: needs.slide.places }
+  reader = @occupants[Int(Unit.logic)]
+  lead = if 0 < needs.slide.places < length {
+    Lead { span: @ready[needs.slide.source], places: needs.slide.places }
+  } else if -length < reader.slide.places < 0 and needs.destination == :row(reader.slide.source) {
+    Lead { span: reader.span, places: -reader.slide.places }
+  } else {
+    return none
+  }
+
   if lead.span.last > @next_start { lead } else { none }
 }
 
@@ -116,17 +125,21 @@ pub fn Scoreboard.earliest_entries(self, needs: Needs, length: Length, earliest:
   var entries = [earliest.first; max_length]
   entries[length - 1] = earliest.last
   for slot in needs.registers {
-    if @ready[slot].last > earliest.first { keep_behind(edit entries, @ready[slot], length) }
+    if @ready[slot].last > earliest.first { keep_behind(edit entries, @ready[slot], 0, length) }
   }
 
   for occupant in @occupants {
-    if occupant.holds_up(needs) { keep_behind(edit entries, occupant.span, length) }
+    if occupant.holds_up(needs) { keep_behind(edit entries, occupant.span, 0, length) }
+  }
+
+  if @lead_of(needs, length) is some(lead) {
+    keep_behind(edit entries, lead.span, lead.places, length)
   }
 
   entries
 }
 
-fn keep_behind(edit entries: Row, leader: Span, length: Length) {
+fn keep_behind(edit entries: Row, leader: Span, places: Element, length: Length) {
   proved require leader.is_done_by(Int.max_value())
   claim never panics
   claim are_behind(entries, leader, length)
@@ -134,8 +147,8 @@ fn keep_behind(edit entries: Row, leader: Span, length: Length) {
     (old entries)[element] <= entries[element] <= max((old entries)[element], leader.last)
   }
 
-  for element in 0..length {
-    entries[element] = max(entries[element], leader.at(element, length))
+  for element in 0..length - places {
+    entries[element] = max(entries[element], leader.at(element + places, length))
   }
 }
 
@@ -145,7 +158,12 @@ pub inline fn Scoreboard.book(edit self, needs: Needs, start: Int, span: Span) {
   done = span.last + latency
   @next_start = start + 1
   @unit_free[Int(needs.unit)] = span.last + 1
-  @occupants[Int(needs.unit)] = Occupant { span, register_bits: needs.register_bits }
+  @occupants[Int(needs.unit)] = Occupant {
+    span,
+    register_bits: needs.register_bits,
+    slide: needs.slide,
+  }
+
   if needs.is_vector { @vectors_done = max(@vectors_done, done) }
 
   match needs.destination {

@@ -232,9 +232,18 @@ inline fn Timer.time(
 
   length: Length = if needs.is_vector { vector_length } else { 1 }
   booking = @scoreboard.earliest(needs, length)
-  var span = booking.span
-  if @scoreboard.lead_of(needs, length) is some(lead) { span = span.behind(lead, length) }
-  unhindered = span.last
+  var span = booking.span, unhindered_end = span.last
+  if @scoreboard.lead_of(needs, length) is some(lead) {
+    span = span.behind(lead, length)
+    unhindered_end = span.last
+
+    // How fast a row may go behind a lead depends on its start, so the banks settle that first.
+    if unit is :memory {
+      first = @banks.first_start(access, length, span.first)
+      span = Span { first, last: max(first, booking.span.last) }.behind(lead, length)
+    }
+  }
+
   if unit is :memory { span = @banks.reserve(access, length, span) }
   prove every slot in needs.registers {
     every element in 0..length {
@@ -256,7 +265,8 @@ inline fn Timer.time(
     end: span.last,
     latency,
     is_chained: span.first < booking.registers_ready,
-    bank_delay: span.last - unhindered,
+    // Behind a lead, a later start can let it end sooner, which is no delay.
+    bank_delay: max(span.last - unhindered_end, 0),
   }
 }
 
@@ -289,12 +299,19 @@ pub fn Timer.time_indexed(
 
   turns = max(@length, 1)  // A row of no elements takes as long as a row of one.
   booking = @scoreboard.earliest(needs, turns)
-  prove booking.span.last <= @finish + turns
-  var entries = @scoreboard.earliest_entries(needs, turns, booking.span)
+  var earliest = copy booking.span
+
+  // When a lead ends, this still has an element to go for each of the lead's places.
+  if @scoreboard.lead_of(needs, turns) is some(lead) {
+    earliest.last = max(earliest.last, lead.span.last + lead.places)
+  }
+
+  prove earliest.last <= @finish + turns
+  var entries = @scoreboard.earliest_entries(needs, turns, earliest)
   @banks.reserve_each(access, turns, edit entries)
   (start, end) = (entries[0], entries[turns - 1])
-  prove booking.span.first <= start <= end - (turns - 1)
-  prove booking.span.last <= end <= booking.span.last + most_delay
+  prove earliest.first <= start <= end - (turns - 1)
+  prove earliest.last <= end <= earliest.last + most_delay
 
   // Later instructions see it as if all its waiting had come first.
   @scoreboard.book(needs, start, Span { first: end - (turns - 1), last: end })
@@ -309,7 +326,7 @@ pub fn Timer.time_indexed(
     end,
     latency,
     is_chained: start < booking.registers_ready,
-    bank_delay: end - booking.span.last,
+    bank_delay: end - earliest.last,
     offsets: Frozen.of(offsets_of(entries, turns)),
   }
 

@@ -1,6 +1,6 @@
 // Slides worked by hand, on the default design unless a test says otherwise.
 
-import chainvec { BadAssembly, BadProgram, Design, Machine, Program, Report, Trace }
+import chainvec { BadAssembly, BadProgram, Design, Machine, Program, Report, Timing, Trace }
 import ./helpers { program_of, spans, trace_of }
 
 // The length is 4, and m0 has elements 0, 2 and 4 on.
@@ -133,4 +133,48 @@ test "a slide only waits for a source that's behind" {
   expect spans("vload v1, 0, 1\nvindex v3\nvslide v2, v1, {each(1, 53)}")[2] == (65, 128)
   expect spans("vload v1, 0, 1\nvindex v3\nvslide v2, v1, 54")[2] == (66, 129)
   expect spans("vload v1, 0, 1\nvslide v2, v1, 9", Design { chaining: false })[1] == (75, 138)
+}
+
+// The slide's element i enters at cycle i, and reads v1[i + places].
+fn span_after_slide(places: Int, next: Str) -> (Int, Int) {
+  spans("vslide v2, v1, {places}\n{next}")[1]
+}
+
+test span_after_slide {
+  -8, "vadd v1, v1, v2"                  => (8, 71)
+  -8, "vload v1, 0, 1"                   => (8, 71)
+  -8, "vgather v1, 0, v3 if m0"          => (8, 71)
+  -63, "vadd v1, v3, 1"                  => (63, 126)
+  -1, "vadd v1, v3, 1"                   => (1, 64)
+  -64, "vadd v1, v3, 1"                  => (1, 64)
+  -9223372036854775808, "vadd v1, v3, 1" => (1, 64)
+  8, "vadd v1, v3, 1"                    => (1, 64)
+  -8, "vadd v3, v1, 1"                   => (1, 64)
+  -8, "vadd v2, v1, 1"                   => (2, 65)
+  -8, "vstore v1, 0, 1"                  => (1, 64)
+}
+
+// At length 4, the slide's elements enter at 32, 40, 48 and 56, so it reads v1[0] at 48, and v1[1]
+// at 56.
+fn after_slow_slide(next: Str) -> Timing {
+  var machine = Machine { memory: List.filled(64, 1), length: 4 }
+  machine.vectors[3][..4].copy_from([1, 2, 3, 4])
+  trace = run("vload v0, 0, 0\nvdiv v1, v0, 1\nvslide v2, v1, -2\n{next}", edit machine)
+  expect spans_in(trace)[2] == (32, 56)
+  trace.timings[trace.timings.size - 1]
+}
+
+fn entries(timing: Timing) -> List<Int> { List.filled_by(timing.length, i => timing.cycle_of(i)) }
+
+test "a slow slide's source is overwritten evenly, or by a gather an element at a time" {
+  load = after_slow_slide("vload v1, 1, 1")
+  expect entries(load) == [48, 56, 64, 72] and load.bank_delay == 0
+  gather = after_slow_slide("vgather v1, 0, v3")
+  expect entries(gather) == [48, 56, 57, 58] and gather.bank_delay == 0
+}
+
+test "a load that a bank starts late needn't go as slowly behind a slide" {
+  // The store enters at 45, and keeps bank 1 busy until 53.
+  load = after_slow_slide("add s0, s0, 1\n".repeat(12) + "store 1, 1\nvload v1, 1, 1")
+  expect entries(load) == [53, 56, 59, 62] and load.bank_delay == 0
 }
