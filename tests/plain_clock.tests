@@ -2,7 +2,7 @@
 // register, and finds each start and end by trying one cycle after another.
 
 import chainvec { Design, Timing }
-import ./plain_machine { Ran, element_count, operand }
+import ./plain_machine { Ran, element_count, operand, slid_from }
 import ./random_programs { Argument, Line, is_branch, is_indexed, is_vector }
 
 pub data PlainTiming {
@@ -49,6 +49,10 @@ fn Clock.time(edit self, ran: Ran) -> PlainTiming {
   var ready = List.filled(count, 0), not_before = List.filled(count, 0)
   for i in 0..count {
     for register in registers_of(line) { ready[i] = max(ready[i], cycle_in(@ready, register, i)) }
+    if slid_from(ran, i) is some(from) {
+      ready[i] = max(ready[i], cycle_in(@ready, line.arguments[1], from))
+    }
+
     not_before[i] = ready[i]
     if destination_of(line) is some(register) and register is not :s(_) {
       not_before[i] = max(ready[i], cycle_in(@read, register, i))
@@ -72,7 +76,7 @@ fn Clock.time(edit self, ran: Ran) -> PlainTiming {
     entries: copy cycles[..element_count(ran)],
     finish: end + latency,
     is_chained: ready.any(cycle => cycle > cycles[0]),
-    bank_delay: end - unhindered[count - 1],
+    bank_delay: max(end - unhindered[count - 1], 0),
   }
 }
 
@@ -153,6 +157,12 @@ fn Clock.record(edit self, ran: Ran, cycles: [Int], unit: Str, latency: Int, ban
   for register in registers_of(ran.line) {
     edit read = @read.get_or_insert(register, [0; 64])
     for i, cycle in counted { read[i] = max(read[i], cycle) }
+  }
+
+  for i, cycle in cycles {
+    from = slid_from(ran, i) else continue
+    edit read = @read.get_or_insert(ran.line.arguments[1], [0; 64])
+    read[from] = max(read[from], cycle)
   }
 
   destination = destination_of(ran.line) else return

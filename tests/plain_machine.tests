@@ -37,7 +37,7 @@ pub fn plain_run(lines: [Line], edit machine: Machine, limit: Int) -> PlainRun {
 
     var writes = List<Write>()
     for i in 0..element_count(ran) {
-      write = write_of(line, i, ran.scalars, machine) catch refusal {
+      write = write_of(ran, i, ran.scalars, machine) catch refusal {
         element = if is_vector(line.name) { some(i) } else { none }
         return PlainRun { history, fault: Fault { instruction: at, cause: refusal.cause, element } }
       }
@@ -73,8 +73,17 @@ pub fn element_count(ran: Ran) -> Int {
   if is_vector(ran.line.name) { ran.length } else { 1 }
 }
 
+// Returns the element of its source that element i of a slide reads, if there is one.
+pub fn slid_from(ran: Ran, i: Int) -> Int? {
+  if ran.line.name != "vslide" { return none }
+  :number(places) = ran.line.arguments[2] else panic("a slide is by a number")
+  from = i128(i) + places
+  if 0 <= from < ran.length { Int(from) } else { none }
+}
+
 // Returns what one element of an instruction writes, if anything.
-pub fn write_of(line: Line, i: Int, scalars: [Int; 16], machine: Machine) -> Write? {
+pub fn write_of(ran: Ran, i: Int, scalars: [Int; 16], machine: Machine) -> Write? {
+  line = ran.line
   if is_masked_off(line, i, machine) { return none }
   x = line.arguments.map(argument => operand(argument, i, scalars, machine))
   value = match line.name[..] {
@@ -87,6 +96,7 @@ pub fn write_of(line: Line, i: Int, scalars: [Int; 16], machine: Machine) -> Wri
     "vload" => machine.memory[address(x[1], x[2], i, machine)]
     "vgather" => machine.memory[address(x[1], x[2], 1, machine)]
     "move" | "vmove" => x[1]
+    "vslide" => slid_from(ran, i).map(j => operand(line.arguments[1], j, scalars, machine)) else 0
     "length" => if x[1] < 0 {
       fail Refusal { cause: :negative_length(x[1]) }
     } else {

@@ -13,7 +13,7 @@ const memory_size = 2400
 const index_register = 7
 
 // Each letter is an operand: a kind of register, x for a scalar or a number, r for any row, and
-// a, d, i, l or t for an address, a stride, a row of indexes, a length or a target.
+// a, d, i, l, p or t for an address, a stride, a row of indexes, a length, places or a target.
 const shapes: List<(Text, Text)> = [
   ("vadd vsub vmul vmin vmax vand vor vxor", "vrr"),
   ("vadd vmul vmul vdiv vrem", "vvr"),
@@ -23,6 +23,7 @@ const shapes: List<(Text, Text)> = [
   ("vgather vscatter", "vai"),
   ("veq vne vlt vle vgt vge", "mrr"),
   ("vmove", "vr"),
+  ("vslide", "vvp"),
   ("vindex", "v"),
   ("vsum", "sv"),
   ("mset", "mx"),
@@ -138,6 +139,36 @@ pub fn indexed_loop(edit rng: Rng, passes: Int) -> List<Line> {
   ]
 }
 
+// An `indexed_loop` with slides put in among its slow rows, for a `small_machine` of this length.
+// A slide's source has often just been produced, and is often overwritten soon after.
+pub fn sliding_loop(edit rng: Rng, passes: Int, length: Int) -> List<Line> {
+  var lines = indexed_loop(edit rng, passes)
+  for _ in 0..rng.between(1, 5) {
+    at = rng.between(1, lines.size - 2)
+    source = match lines[at - 1].arguments[0] {
+      :v(n) if rng.chance(0.7) => Argument.v(n)
+      else => :v(rng.below(4))
+    }
+
+    places = Argument.number(rng.between(-length, length))
+    var added: List<Line> = [line_of("vslide", [:v(rng.below(4)), source, places])]
+    if rng.chance(0.3) { added[0].mask = rng.below(2) }
+    (other, address) = (Argument.v(rng.below(4)), Argument.number(memory_size / 2 + rng.below(3)))
+    if rng.chance(0.3) { added.push(line_of("load", [:s(0), address])) }
+    match rng.below(7) {
+      0 | 1 => added.push(line_of("vload", [source, address, :number(pick(edit rng, [0, 1, 4]))]))
+      2 => added.push(line_of("vgather", [source, address, other]))
+      3 => added.push(line_of(pick(edit rng, ["vmin", "vxor"]), [source, other, other]))
+      4 => added.push(line_of("length", [:s(0), :number(rng.between(0, length))]))
+      else => {}
+    }
+
+    lines.replace_range(at, at, added)
+  }
+
+  lines
+}
+
 // A slow load's row goes through several units, so it's still being produced and read when the
 // memory unit comes free for the gather or the scatter at the end.
 fn slow_chain(edit rng: Rng) -> List<Line> {
@@ -204,6 +235,7 @@ fn random_argument(edit rng: Rng, letter: u8, program_size: Int) -> Argument {
     'v' => :v(register(edit rng, 8))
     'm' => :m(register(edit rng, 8))
     'i' => :v(if rng.chance(0.9) { index_register } else { register(edit rng, 8) })
+    'p' => :number(pick(edit rng, [rng.between(-5, 5), rng.between(-65, 65), word(edit rng)]))
     't' => :number(rng.between(0, program_size))
     'r' if rng.chance(0.7) => :v(register(edit rng, 8))
     'l' if rng.chance(0.95) => :number(pick(edit rng, [0, 1, 2, 3, 63, 64, 70, rng.below(64)]))

@@ -10,7 +10,8 @@ import ./helpers { program_of }
 import ./plain_clock { plain_timings, reported }
 import ./plain_machine { plain_run }
 import ./random_programs {
-  Line, indexed_loop, pick, random_design, random_loop, random_machine, small_machine, source_of,
+  Line, indexed_loop, pick, random_design, random_loop, random_machine, sliding_loop, small_machine,
+  source_of,
 }
 
 const no_shortcuts = Tuning { instructions_per_memo: 1 << 40, uses_per_panel: 1 << 40 }
@@ -64,6 +65,10 @@ fn compare_indexed_with_plain(seed: Int) {
   var rng = random.new(seed)
   (lines, design, machine) =
     (indexed_loop(edit rng, 6), random_design(edit rng), small_machine(edit rng))
+  compare_small_with_plain(lines, design, machine, edit rng)
+}
+
+fn compare_small_with_plain(lines: [Line], design: Design, machine: Machine, edit rng: Rng) {
   var plain = copy machine
   expected = plain_timings(plain_run(lines, edit plain, 999).history, design)
 
@@ -80,6 +85,17 @@ test "each lap's gathers and scatters are timed by their own indexes and masks" 
 }
 
 test "so are those of fixed loops" { compare_indexed_with_plain(each(0..500)) }
+
+// A stretch often ends between a slide and the instruction that has to wait for it.
+fn compare_slides_with_plain(seed: Int) {
+  var rng = random.new(seed)
+  (design, machine) = (random_design(edit rng), small_machine(edit rng))
+  compare_small_with_plain(sliding_loop(edit rng, 5, machine.length), design, machine, edit rng)
+}
+
+test "a slide's waits outlast a stretch" (seed: Int) { compare_slides_with_plain(seed) }
+
+test "so do those of fixed loops" { compare_slides_with_plain(each(0..300)) }
 
 // Returns whether the program halted.
 fn compare_with_no_shortcuts(seed: Int) -> Bool {

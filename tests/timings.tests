@@ -2,10 +2,10 @@ import chainvec { Design, Machine, Report, Trace }
 import random
 import ./helpers { program_of }
 import ./plain_clock { banks_of, plain_timings, reported }
-import ./plain_machine { Ran, Write, apply, plain_run, total_of, write_of }
+import ./plain_machine { Ran, Write, apply, plain_run, slid_from, total_of, write_of }
 import ./random_programs {
-  indexed_loop, random_design, random_loop, random_machine, random_program, small_machine,
-  source_of,
+  Line, indexed_loop, random_design, random_loop, random_machine, random_program, sliding_loop,
+  small_machine, source_of,
 }
 
 data Sample { design: Design, before: Machine, after: Machine, history: List<Ran>, trace: Trace }
@@ -132,15 +132,26 @@ fn replayed(run: Sample) -> Machine {
   var machine = copy run.before, in_flight = Map<Int, List<Write>>()
   var scalars_seen = List.filled(timings.size, [0; 16])
   var written = List.filled(timings.size, List<Write>())
+  var kept = List.filled(timings.size, List<Int>())
   for cycle in 0..=run.trace.report.cycles {
     for write in in_flight.swap_remove(cycle) else [] { apply(write, edit machine) }
     for n, timing in timings {
       if cycle < timing.start or cycle > timing.end { continue }
       if cycle == timing.start { scalars_seen[n] = machine.scalars }
-      line = run.history[n].line
+      (ran, line) = (run.history[n], run.history[n].line)
       for i in 0..timing.length {
         if timing.cycle_of(i) != cycle { continue }
-        write = write_of(line, i, scalars_seen[n], machine) else continue
+        var found = write_of(ran, i, scalars_seen[n], machine)
+
+        // A slide onto itself keeps each old value as its turn comes, since it's about to be lost.
+        if line.name == "vslide" and line.arguments is [:v(to), :v(source), _] and to == source {
+          kept[n].push(machine.vectors[to][i])
+          if found is not none and slid_from(ran, i) is some(from) and from < i {
+            found = :element(to, i, kept[n][from])
+          }
+        }
+
+        write = found else continue
         written[n].push(write)
         if write is :word(_, _) {
           apply(write, edit machine)  // A bank serves its accesses in order.
@@ -179,6 +190,20 @@ test "gathers and scatters among slow rows have the plain timings, and are safe"
   var rng = random.new(seed)
   (lines, design, before) =
     (indexed_loop(edit rng, 3), random_design(edit rng), small_machine(edit rng))
+  expect_plain_and_safe(lines, design, before)
+}
+
+fn check_sliding_loop(seed: Int) {
+  var rng = random.new(seed)
+  (design, before) = (random_design(edit rng), small_machine(edit rng))
+  expect_plain_and_safe(sliding_loop(edit rng, 2, before.length), design, before)
+}
+
+test "so do slides among them" (seed: Int) { check_sliding_loop(seed) }
+
+test "so do fixed loops with slides" { check_sliding_loop(each(0..500)) }
+
+fn expect_plain_and_safe(lines: [Line], design: Design, before: Machine) {
   var plain = copy before, after = copy before
   expected = plain_run(lines, edit plain, 999)
   trace = chainvec.run_traced(program_of(source_of(lines)), edit after, design)
