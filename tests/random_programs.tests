@@ -217,7 +217,7 @@ fn near_chain(edit rng: Rng) -> List<Line> {
   lines
 }
 
-fn line_of(name: Str, take arguments: List<Argument>) -> Line {
+pub fn line_of(name: Str, take arguments: List<Argument>) -> Line {
   Line { name, arguments, mask: none }
 }
 

@@ -4,8 +4,8 @@ import ./helpers { program_of }
 import ./plain_clock { banks_of, plain_timings, reported }
 import ./plain_machine { Ran, Write, apply, plain_run, slid_from, total_of, write_of }
 import ./random_programs {
-  Line, indexed_loop, random_design, random_loop, random_machine, random_program, sliding_loop,
-  small_machine, source_of,
+  Line, indexed_loop, line_of, random_design, random_loop, random_machine, random_program,
+  sliding_loop, small_machine, source_of,
 }
 
 data Sample { design: Design, before: Machine, after: Machine, history: List<Ran>, trace: Trace }
@@ -202,6 +202,20 @@ fn check_sliding_loop(seed: Int) {
 test "so do slides among them" (seed: Int) { check_sliding_loop(seed) }
 
 test "so do fixed loops with slides" { check_sliding_loop(each(0..500)) }
+
+// Random loops seldom have a bank put off a load while it's behind a slow slide.
+test "so does a load that waits for both a slide and a bank" {
+  (places, address, stride) = (each(-5..0), each(0..4), each(1, 2))
+  design = Design { banks: 4, bank_busy_cycles: each(5, 9), memory_latency: each(6, 20, 33) }
+  lines: List<Line> = [
+    line_of("vload", [:v(1), :number(0), :number(0)]),
+    line_of("vslide", [:v(2), :v(1), :number(places)]),
+    line_of("vstore", [:v(3), :number(0), :number(each(0, 1, 2))]),
+    line_of("vload", [:v(1), :number(address), :number(stride)]),
+  ]
+
+  expect_plain_and_safe(lines, design, Machine { memory: List.filled_by(64, a => a), length: 6 })
+}
 
 fn expect_plain_and_safe(lines: [Line], design: Design, before: Machine) {
   var plain = copy before, after = copy before
