@@ -98,6 +98,7 @@ fn main() {
     "gather and scatter",
     "vindex v1\nvmul v1, v1, v1\nvgather v0, 0, v1\nvscatter v0, 9, v1 if m0",
   )
+  time("slides", "vload v1, 0, 12\nvslide v2, v1, 1\nvslide v3, v1, -9\nvsub v1, v2, v3")
   time_matrix_product(512)
   time_awkward_programs()
   time_tiny_runs()
