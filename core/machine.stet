@@ -104,6 +104,18 @@ pub inline fn execute(
     }
   }
 
+  // A slide gives each element in play the old word from within the length, or else 0.
+  claim if instruction.opcode is :vslide {
+    every element in 0..max_length {
+      not is_in_play(old registers, instruction, element)
+        or has_slid(old registers, registers, instruction, element)
+    }
+  }
+
+  claim if instruction.opcode is :vslide {
+    keeps_other_registers(old registers, registers, instruction.first.vector)
+  }
+
   // It notes the banks of its own addresses, or the length that it sets.
   claim if succeeds {
     has_noted(old registers, registers, instruction, old recorder.notes, recorder.notes, notation)
@@ -499,6 +511,25 @@ pub spec fn is_unchanged(before: Registers, after: Registers, element: Element) 
   })
     and every register in 0..mask_count {
       has(after.masks[register], element) == has(before.masks[register], element)
+    }
+}
+
+spec fn has_slid(
+  before: Registers,
+  after: Registers,
+  instruction: Instruction,
+  element: Element,
+) -> Bool {
+  from = element + instruction.third.number
+  after.vectors[instruction.first.vector][element]
+    == if 0 <= from < before.length { before.vectors[instruction.second.vector][from] } else { 0 }
+}
+
+spec fn keeps_other_registers(before: Registers, after: Registers, vector: Int) -> Bool {
+  after.scalars == before.scalars
+    and after.masks == before.masks
+    and every other in 0..vector_count {
+      other == vector or after.vectors[other] == before.vectors[other]
     }
 }
 

@@ -64,6 +64,11 @@ pub inline fn merge_bits(edit to: u64, from: u64, active: u64) {
 
 // Element i of the result is row[i + places], or 0 if that isn't within the length.
 pub fn slid(row: Row, places: Int, length: Length) -> Row {
+  claim never panics
+  claim every element in 0..length {
+    result[element] == if 0 <= element + places < length { row[element + places] } else { 0 }
+  }
+
   var moved = [0; max_length]
   if 0 <= places < length {
     moved[..length - places].copy_from(row[places..length])
