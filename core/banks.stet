@@ -55,6 +55,8 @@ pub inline fn Banks.reserve(edit self, access: Access, length: Length, earliest:
   claim never panics
   claim result.last <= earliest.last + most_delay
   claim result.first >= earliest.first and result.last >= earliest.last
+  claim result.first <= earliest.first + @busy_cycles
+  claim if earliest.keeps_pace(length) { result.keeps_pace(length) }
 
   // Each element finds its bank free, and leaves it busy for the full time.
   claim every element in 0..length {
@@ -96,7 +98,9 @@ pub inline fn Banks.reserve(edit self, access: Access, length: Length, earliest:
 
 // Returns the cycle at which `reserve` would start an access, without taking any bank.
 pub fn Banks.first_start(self, access: Access, length: Length, earliest: Int) -> Int {
-  require length > 0, @last_access < earliest
+  proved require length > 0 and @last_access < earliest < latest_cycle
+  claim never panics
+  claim earliest <= result <= earliest + @busy_cycles
 
   walk = @walk_of(access)
   fastest = Span { first: 0, last: shortest_duration(walk, length, @busy_cycles) }
@@ -149,7 +153,7 @@ inline fn reduced(address: Int, count: Setting) -> Int {
 inline fn shortest_duration(walk: Walk, length: Length, busy_cycles: Setting) -> Int {
   require length > 0
   claim never panics
-  claim length - 1 <= result <= 63 * busy_cycles
+  claim length - 1 <= result <= (length - 1) * busy_cycles
   claim every period in 1..length {
     if walk.bank(period) == walk.first { result * period >= (length - 1) * busy_cycles }
   }

@@ -84,9 +84,9 @@ fn slide_of(statement: Statement) -> Slide {
   Slide {}
 }
 
-fn is_row(slot: Slot) -> Bool { scalar_count <= slot < no_register }
+pub fn is_row(slot: Slot) -> Bool { scalar_count <= slot < no_register }
 
-fn slot_of(operand: Operand) -> Slot {
+pub fn slot_of(operand: Operand) -> Slot {
   match operand {
     :scalar(register) => register
     :vector(register) => scalar_count + register

@@ -2,7 +2,7 @@
 
 import ./chains
 import ./format { BadProgram, Opcode, Operand, Statement, mask_count, scalar_count, vector_count }
-import ./needs { Needs, needs_of }
+import ./needs { Needs, Slide, needs_of, slot_of }
 
 // A run keeps an extra scalar that's always 0, and an extra mask that's always on. They stand in
 // for a register that an instruction doesn't name, so that it needn't test for one.
@@ -225,10 +225,16 @@ spec fn is_next_indexed(next: Int, at: Int, instructions: [Instruction]) -> Bool
 
 // Whether the timer takes an instruction for what it is.
 pub spec fn is_timed_as(instruction: Instruction, needs: Needs) -> Bool {
-  Instruction { opcode, third, .. } = instruction
+  Instruction { opcode, second, third, .. } = instruction
   (needs.unit is :memory) == (opcode is :load | :store | :vload | :vstore | :vgather | :vscatter)
     and needs.sets_length == (opcode is :length)
     and needs.is_vector == opcode.is_vector()
+    and needs.slide
+      == if opcode is :vslide {
+        Slide { source: slot_of(:vector(second.vector)), places: third.number }
+      } else {
+        Slide {}
+      }
     and match opcode {
       :load | :store => needs.fixed_stride == 0
       :vload | :vstore if third.scalar == no_scalar => needs.fixed_stride == third.number

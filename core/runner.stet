@@ -14,10 +14,11 @@ import ./program {
   Instruction, Program, all_needs_of, has_opcode, instructions_of, is_timed_as, next_indexed_of,
 }
 import ./rows { max_length }
+import ./schedule { Event }
 import ./stretch {
   Notation, Recorder, Step, Stretch, keeps_notes, max_stretch, read_step, size_of, step_before,
 }
-import ./timer { Timing, event_of, is_safe }
+import ./timer { Timing, event_of, is_safe, step_event }
 import ./tuning { Tuning }
 
 pub simd fn run(
@@ -254,7 +255,7 @@ pub spec fn keeps_to_registers(program: Program, design: Design, timings: [Timin
     event = event_of(timing, needs_at(needs, timing.instruction), 0, 0, none)
     0 <= timing.instruction < needs.size and every m in 0..n {
       earlier = event_of(timings[m], needs_at(needs, timings[m].instruction), 0, 0, none)
-      event.waits_for_result(earlier, design) and event.waits_for_reader(earlier)
+      event.waits_for_registers(earlier, design)
     }
   }
 }

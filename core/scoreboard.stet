@@ -6,7 +6,7 @@
 // its waiting had come first.
 
 import ./design { Design, Unit }
-import ./needs { Needs, Slide, slot_count }
+import ./needs { Needs, Slide, is_row, slot_count }
 import ./rows { Element, Length, Row, has, max_length }
 import ./span { Lead, Span, cycle }
 
@@ -114,12 +114,17 @@ pub fn Scoreboard.earliest_entries(self, needs: Needs, length: Length, earliest:
     not occupant.holds_up(needs) or occupant.span.last <= earliest.last
   }
 
+  proved require if @lead_of(needs, length) is some(lead) { lead.span.last <= earliest.last }
   claim never panics
   claim result[length - 1] == earliest.last
   claim every element in 0..length { earliest.first <= result[element] <= earliest.last }
-  claim every slot in needs.registers { are_behind(result, @ready[slot], length) }
+  claim every slot in needs.registers { are_behind(result, @ready[slot], 0, length) }
   claim every occupant in @occupants {
-    not occupant.holds_up(needs) or are_behind(result, occupant.span, length)
+    not occupant.holds_up(needs) or are_behind(result, occupant.span, 0, length)
+  }
+
+  claim if @lead_of(needs, length) is some(lead) {
+    are_behind(result, lead.span, lead.places, length)
   }
 
   var entries = [earliest.first; max_length]
@@ -142,7 +147,7 @@ pub fn Scoreboard.earliest_entries(self, needs: Needs, length: Length, earliest:
 fn keep_behind(edit entries: Row, leader: Span, places: Element, length: Length) {
   proved require leader.is_done_by(Int.max_value())
   claim never panics
-  claim are_behind(entries, leader, length)
+  claim are_behind(entries, leader, places, length)
   claim every element in 0..length {
     (old entries)[element] <= entries[element] <= max((old entries)[element], leader.last)
   }
@@ -198,8 +203,23 @@ pub spec fn Scoreboard.is_done_by(self, finish: Int) -> Bool {
     and every span in @ready { span.is_done_by(finish) }
 }
 
-spec fn are_behind(entries: Row, leader: Span, length: Length) -> Bool {
-  every element in 0..length {
-    entries[element] >= cycle(leader.first, leader.last, element, length)
+// Whether each row that's still in flight is vector work, at a pace that this length allows. That
+// limits how far a row can be spread out by keeping behind a lead.
+pub spec fn Scoreboard.keeps_pace(self, length: Int) -> Bool {
+  (every occupant in @occupants { @is_paced(occupant.span, length) })
+    and every slot, span in @ready {
+      @is_paced(span, length) and (is_row(slot) or span.first == span.last)
+    }
+}
+
+spec fn Scoreboard.is_paced(self, span: Span, length: Int) -> Bool {
+  span.first == span.last
+    or span.last <= @next_start
+    or (span.last <= @vectors_done and span.keeps_pace(length))
+}
+
+spec fn are_behind(entries: Row, leader: Span, places: Element, length: Length) -> Bool {
+  every element in 0..length - places {
+    entries[element] >= cycle(leader.first, leader.last, element + places, length)
   }
 }

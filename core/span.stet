@@ -36,26 +36,72 @@ pub inline fn Span.rewound(self, now: Int) -> Span {
 // i + places of this one, if that's within the length.
 pub data Lead { span: Span, places: Element } where places > 0
 
+// Returns the cycle that an element behind this lead waits for.
+fn Lead.due(self, element: Element, length: Length) -> Int {
+  proved require element + @places < length and @span.is_done_by(Int.max_value())
+  claim never panics
+
+  @span.at(element + @places, length)
+}
+
 // Returns the earliest span that's behind a lead, and no earlier than this one at either end. Its
 // start is settled first. Rounding can make any element the one that settles its end.
 pub fn Span.behind(self, lead: Lead, length: Length) -> Span {
-  require lead.places < length
+  proved require lead.places < length and @keeps_pace(length) and lead.span.keeps_pace(length)
+  proved require 0 <= @first and @last <= 1 << 60 and lead.span.is_done_by(1 << 60)
+  claim never panics
+  claim @first <= result.first <= max(@first, lead.span.last) and result.last >= @last
+  claim result.last - result.first >= length - 1 and result.keeps_pace(length)
+  claim result.is_behind(lead, length)
 
-  first = max(@first, lead.span.at(lead.places, length))
+  first = max(@first, lead.due(0, length))
   var duration = max(@last - first, length - 1)
   for element in 1..length - lead.places {
-    wait = lead.span.at(element + lead.places, length) - first
-    if wait > 0 and wait * (length - 1) > duration * element {
-      duration = (wait * (length - 1)).ceil_div(element)
+    invariant max(@last - first, length - 1) <= duration <= (length - 1) * slowest_pace
+    invariant every done in 0..element {
+      first + cycle(0, duration, done, length)
+        >= cycle(lead.span.first, lead.span.last, done + lead.places, length)
     }
+
+    spec shorter = duration
+    wait = lead.due(element, length) - first
+    proof steps_keep_pace(lead.span, lead.places, element, length)
+    duration = stretched(duration, element, wait, length)
+    proof spread_stays_behind(shorter, duration, 0, length)
   }
 
   Span { first, last: first + duration }
 }
 
+// Lengthens a row's duration just enough for an element to enter `wait` cycles after its start.
+inline fn stretched(duration: Int, element: Element, wait: Int, length: Length) -> Int {
+  proved require 0 < element < length and wait <= element * slowest_pace
+  proved require 0 <= duration <= (length - 1) * slowest_pace
+  claim never panics
+  claim duration <= result <= (length - 1) * slowest_pace
+  claim cycle(0, result, element, length) >= wait
+
+  if wait <= 0 or wait * (length - 1) <= duration * element { return duration }
+  (wait * (length - 1)).ceil_div(element)
+}
+
 // Whether it ends from 0 to this cycle, and is short enough for `at` not to overflow.
 pub spec fn Span.is_done_by(self, finish: Int) -> Bool {
   0 <= @last <= finish and @last - @first <= 1 << 57
+}
+
+// No bank is busy for longer than this, and nothing else spreads a row out.
+const slowest_pace = 65_536
+
+pub spec fn Span.keeps_pace(self, length: Int) -> Bool {
+  @last - @first <= max(length - 1, 0) * slowest_pace
+}
+
+pub spec fn Span.is_behind(self, lead: Lead, length: Int) -> Bool {
+  every element in 0..length - lead.places {
+    cycle(@first, @last, element, length)
+      >= cycle(lead.span.first, lead.span.last, element + lead.places, length)
+  }
 }
 
 pub spec fn cycle(first: Int, last: Int, element: Int, length: Int) -> Int {
@@ -80,4 +126,19 @@ pub proof fn spread_stays_behind(leader: Int, follower: Int, lead: Int, length: 
   claim every element in 0..length {
     lead + cycle(0, follower, element, length) >= cycle(0, leader, element, length)
   }
+}
+
+// No element comes before one with a lower number.
+pub proof fn goes_in_order(span: Span, length: Int) {
+  claim every later in 0..length {
+    every element in 0..later {
+      cycle(span.first, span.last, element, length) <= cycle(span.first, span.last, later, length)
+    }
+  }
+}
+
+proof fn steps_keep_pace(span: Span, from: Int, steps: Int, length: Int) {
+  require span.keeps_pace(length), from >= 0, steps >= 0, length > 1
+  claim cycle(span.first, span.last, from + steps, length)
+    <= cycle(span.first, span.last, from, length) + steps * slowest_pace
 }

@@ -5,11 +5,11 @@ part proofs/timer
 import ./banks { Access, Banks, latest_cycle, most_delay }
 import ./design { Design, Unit }
 import ./indexed { IndexedAccess }
-import ./needs { Needs, Slot, slot_count }
+import ./needs { Needs, Slide, Slot, slot_count }
 import ./rows { Element, Length, Row, max_length }
 import ./schedule { Event }
 import ./scoreboard { Occupant, Scoreboard }
-import ./span { Span, cycle, spread_stays_behind, stays_behind }
+import ./span { Span, cycle, goes_in_order, spread_stays_behind, stays_behind }
 import ./stretch { Notation, Reader, Step, Stretch }
 import ./tuning { max_cycles }
 
@@ -60,7 +60,7 @@ pub type Timer {
   pub readonly length: Length,
   pub readonly finish: Int = 0,  // When every result so far is ready.
 }
-  claim @scoreboard.is_done_by(@finish)
+  claim @scoreboard.is_done_by(@finish) and @scoreboard.keeps_pace(@length)
   claim @banks.count == @scoreboard.design.banks
   claim @banks.busy_cycles == @scoreboard.design.bank_busy_cycles
   claim @banks.last_access < max(@scoreboard.next_start, @scoreboard.unit_free[Int(Unit.memory)])
@@ -173,7 +173,7 @@ inline fn Timer.time(
   vector_length: Length,
 ) -> Timing {
   proved require needs.sets_length or vector_length == @length
-  proved require @finish < latest_cycle - 64
+  proved require @finish < latest_cycle - most_cycles
   spec event = event_of(result, needs, access.base, access.stride, none)
 
   claim never panics
@@ -244,7 +244,9 @@ inline fn Timer.time(
     }
   }
 
+  spec unreserved = span
   if unit is :memory { span = @banks.reserve(access, length, span) }
+  proof stays_behind(unreserved, span, 0, length)
   prove every slot in needs.registers {
     every element in 0..length {
       cycle(span.first, span.last, element, length) >= (old self).produced(slot, element, length)
@@ -432,6 +434,7 @@ spec fn is_occupant(event: Event, occupant: Occupant) -> Bool {
   occupant.span.first == counted_start(event)
     and occupant.span.last == event.end
     and occupant.register_bits == event.needs.register_bits
+    and occupant.slide == event.needs.slide
 }
 
 pub spec fn step_event(step: Step, timing: Timing) -> Event {

@@ -163,6 +163,23 @@ proof fn safe_keeps_to_registers(
 ) {
   require is_safe(steps, timings, design), are_steps_of(program, steps)
   claim keeps_to_registers(program, design, timings)
+
+  prove every n, timing in timings {
+    every m in 0..n {
+      event_of(timing, steps[n].needs, 0, 0, none)
+        .waits_for_registers(event_of(timings[m], steps[m].needs, 0, 0, none), design)
+    }
+  } by {
+    addresses_are_ignored(step_event(steps[n], timing), step_event(steps[m], timings[m]), design)
+  }
+}
+
+proof fn addresses_are_ignored(event: Event, earlier: Event, design: Design) {
+  require event.follows(earlier, design)
+  claim Event { ..event, base: 0, stride: 0, indexed: none }.waits_for_registers(
+    Event { ..earlier, base: 0, stride: 0, indexed: none },
+    design,
+  )
 }
 
 proof fn is_in_range(log: Log, notes: u64, length: Int) {

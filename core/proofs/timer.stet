@@ -21,9 +21,21 @@ spec fn Timer.waits(self, event: Event, new_length: Int) -> Bool {
     and (new_length == @length or event.start >= board.vectors_done)
     and (not needs.is_vector or event.length == @length == new_length)
     and (every slot in needs.registers { is_behind(event, board.ready[slot]) })
+    and @waits_for_lead(event)
     and every occupant in board.occupants {
       not occupant.holds_up(needs) or is_behind(event, occupant.span)
     }
+}
+
+spec fn Timer.waits_for_lead(self, event: Event) -> Bool {
+  lead = @scoreboard.lead_of(event.needs, @length) else return true
+  is_behind_by(event, lead.span, lead.places)
+}
+
+spec fn is_behind_by(event: Event, leader: Span, places: Int) -> Bool {
+  every element in 0..event.length - places {
+    event.entry(element) >= cycle(leader.first, leader.last, element + places, event.length)
+  }
 }
 
 spec fn is_behind(event: Event, leader: Span) -> Bool {
@@ -95,32 +107,41 @@ proof fn booking_follows(before: Timer, event: Event, after: Timer, past: Event)
 
   board = before.scoreboard
   prove event.waits_for_result(past, before.design()) by {
-    keeps_behind(past, board.ready[past.needs.registers[0]], event, past.latency)
+    keeps_behind(past, board.ready[past.needs.registers[0]], event, 0, past.latency)
   }
 
   prove event.waits_for_reader(past) by {
-    keeps_behind(past, board.occupants[Int(past.needs.unit)].span, event, 0)
+    keeps_behind(past, board.occupants[Int(past.needs.unit)].span, event, 0, 0)
+  }
+
+  prove event.waits_to_slide(past) by {
+    Slide { source, places } = event.needs.slide
+    keeps_behind(past, board.ready[source], event, places, past.latency)
+  }
+
+  prove event.waits_for_slide(past) by {
+    keeps_behind(past, board.occupants[Int(Unit.logic)].span, event, -past.needs.slide.places, 0)
   }
 }
 
 // It's enough to be behind a span that's on record for the leader, at the same length. At another,
 // the leader has to be over.
-proof fn keeps_behind(leader: Event, recorded: Span, follower: Event, gap: Int) {
+proof fn keeps_behind(leader: Event, recorded: Span, follower: Event, places: Int, gap: Int) {
   require counted_start(leader) <= leader.end, follower.start <= follower.end
   require leader.is_in_order(), follower.is_in_order()
 
   spec is_chained = recorded.first >= counted_start(leader) + gap
     and recorded.last >= leader.end + gap
     and is_behind(follower, recorded)
+    and (places <= 0 or is_behind_by(follower, recorded, places))
     and follower.length == leader.length
   claim if is_chained or follower.start >= leader.end + gap {
-    every element in 0..min(follower.length, leader.length) {
-      follower.entry(element) >= leader.entry(element) + gap
-    }
+    follower.is_after(leader, places, gap)
   } by {
     if is_chained {
       (first, length) = (counted_start(leader), leader.length)
       duration = recorded.last - recorded.first
+      goes_in_order(recorded, length)
       spread_stays_behind(leader.end - first, duration, recorded.first - first - gap, length)
       spread_stays_behind(
         duration,
@@ -128,6 +149,20 @@ proof fn keeps_behind(leader: Event, recorded: Span, follower: Event, gap: Int) 
         follower.start - recorded.first,
         length,
       )
+
+      prove every element in 0..length {
+        leader.entry(element) + gap <= cycle(recorded.first, recorded.last, element, length)
+      }
+
+      prove every element in 0..length {
+        cycle(recorded.first, recorded.last, element, length) <= follower.entry(element)
+      }
+
+      prove every element in 0..length {
+        not (0 <= element + places < length)
+          or cycle(recorded.first, recorded.last, element + places, length)
+            <= follower.entry(element)
+      }
     }
   }
 }
