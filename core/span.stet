@@ -128,15 +128,6 @@ pub proof fn spread_stays_behind(leader: Int, follower: Int, lead: Int, length: 
   }
 }
 
-// No element comes before one with a lower number.
-pub proof fn goes_in_order(span: Span, length: Int) {
-  claim every later in 0..length {
-    every element in 0..later {
-      cycle(span.first, span.last, element, length) <= cycle(span.first, span.last, later, length)
-    }
-  }
-}
-
 proof fn steps_keep_pace(span: Span, from: Int, steps: Int, length: Int) {
   require span.keeps_pace(length), from >= 0, steps >= 0, length > 1
   claim cycle(span.first, span.last, from + steps, length)

@@ -9,7 +9,7 @@ import ./needs { Needs, Slide, Slot, slot_count }
 import ./rows { Element, Length, Row, max_length }
 import ./schedule { Event }
 import ./scoreboard { Occupant, Scoreboard }
-import ./span { Span, cycle, goes_in_order, spread_stays_behind, stays_behind }
+import ./span { Span, cycle, spread_stays_behind, stays_behind }
 import ./stretch { Notation, Reader, Step, Stretch }
 import ./tuning { max_cycles }
 

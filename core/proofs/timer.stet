@@ -141,7 +141,6 @@ proof fn keeps_behind(leader: Event, recorded: Span, follower: Event, places: In
     if is_chained {
       (first, length) = (counted_start(leader), leader.length)
       duration = recorded.last - recorded.first
-      goes_in_order(recorded, length)
       spread_stays_behind(leader.end - first, duration, recorded.first - first - gap, length)
       spread_stays_behind(
         duration,
@@ -152,16 +151,6 @@ proof fn keeps_behind(leader: Event, recorded: Span, follower: Event, places: In
 
       prove every element in 0..length {
         leader.entry(element) + gap <= cycle(recorded.first, recorded.last, element, length)
-      }
-
-      prove every element in 0..length {
-        cycle(recorded.first, recorded.last, element, length) <= follower.entry(element)
-      }
-
-      prove every element in 0..length {
-        not (0 <= element + places < length)
-          or cycle(recorded.first, recorded.last, element + places, length)
-            <= follower.entry(element)
       }
     }
   }
