@@ -1,7 +1,7 @@
 # Notes
 
 ## Open questions
-- Is it right that a slide sometimes starts later than a `vmove` would? The ticket says that it chains as `vmove` does, but with n above 0 that would use w[i + n] before it's produced, against rule 2. So there, and only there, it waits: after `vload v1, 0, 1`, `vslide v2, v1, 1` runs from 13 to 76, and not from 12 to 75.
+- Is it right that a slide sometimes starts later than a `vmove` would? The ticket says that it chains as `vmove` does, but with n above 0 that would use w[i + n] before it's produced, against rule 2. So there, and only there, it waits: after `vload v1, 0, 1`, `vslide v2, v1, 1` runs from 13 to 76, where `vmove` runs from 12 to 75.
 - When does a slide with n below 0 read w? It's taken to read w[i + n] as element i enters, so an instruction that overwrites w waits for that: after `vslide v2, v1, -8`, `vadd v1, v1, v2` starts at 8, and not at 2. If the unit is meant to take w[i] in at turn i and hold it, that wait could go.
 
 ## Rules that must always hold

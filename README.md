@@ -47,7 +47,7 @@ accesses = chainvec.chart(trace, only: trace.positions_where(timing => timing.un
 ## The processor
 A `Machine` has `memory`, `scalars` s0 to s15, `vectors` v0 to v7 of 64 elements, `masks` m0 to m7, and a `length` that starts at 64. A word is a signed 64-bit integer. Arithmetic wraps, division rounds toward zero, and an address counts words.
 
-A line of assembly looks like `again: vadd v2, v0, v1 if m0  # A comment`, and ends with LF, CR LF or a lone CR, in any mixture. Below, x and y are scalar registers or numbers. p and q are vector registers, or else a scalar or a number for every element. w is a vector register, and may be v itself. A label can only be the target of `jump` or of a branch, and is refused anywhere else. The opcodes are in hex, and the top of core/format.stet gives the rest of the byte format.
+A line of assembly looks like `again: vadd v2, v0, v1 if m0  # A comment`, and ends with LF, CR LF or a lone CR, in any mixture. Below, x and y are scalar registers or numbers. p and q are vector registers, or else a scalar or a number for every element. w is a vector register, and may be v itself, and n is a number. A label can only be the target of `jump` or of a branch, and is refused anywhere else. The opcodes are in hex, and the top of core/format.stet gives the rest of the byte format.
 
 | Instruction | Opcode | Unit | Effect |
 |-|-|-|-|
@@ -62,6 +62,7 @@ A line of assembly looks like `again: vadd v2, v0, v1 if m0  # A comment`, and e
 | `vmove v, p` | 22 | logic | v[i] = p[i] |
 | `vload v, x, y`, `vstore v, x, y` | 23, 24 | memory | Reads or writes v[i] at x + i × y. The stride y may be zero or negative. |
 | `vgather v, x, w`, `vscatter v, x, w` | 25, 26 | memory | Reads or writes v[i] at x + w[i]. An index may be negative or repeated, and x alone needn't be in memory. |
+| `vslide v, w, n` | 27 | logic | v[i] = w[i + n], or 0 if i + n is below 0 or isn't below the length. It reads w as it was before, and never faults. A mask says which elements of v are written, so element i + n needn't be on. |
 | `veq vne vlt vle vgt vge m, p, q` | 28 to 2d | add | m[i] = whether the comparison holds |
 | `vadd vsub vmul vdiv vrem vmin vmax vand vor vxor v, p, q` | 30 to 39 | multiply for `vmul`, divide for `vdiv` and `vrem`, logic for the last three, else add | v[i] = p[i] op q[i] |
 | `mset m, x`, `mcount s, m` | 40, 41 | logic | Sets m[i] to bit i of x, or counts the elements that are on. |
@@ -82,6 +83,10 @@ An instruction's first element enters its unit at its *start*, and its last at i
 A gather or a scatter would be charged a whole row for one collision if it were spread evenly, so it has these in place of rule 4.
 - Its elements enter in order, at most one in a cycle, each as soon as the other rules allow it and its bank is free. Each that's in play keeps its bank busy, even if it repeats an address.
 - When a later instruction waits for a vector or a mask that it writes or reads, element i counts as having entered at end − (length − 1 − i), as if all the waiting had come first. So a gather's consumer still chains, at full pace.
+
+A slide is timed as `vmove` is, except where that would break rule 3 for the element that it really reads. Its element i reads w[i + n] as it enters, if that's within the length.
+- With n above 0, element i also waits until w[i + n] is ready. After `vload v1, 0, 1`, `vslide v2, v1, 1` runs from 13 to 76, and `vslide v2, v1, -1` from 12 to 75.
+- With n below 0, an instruction that overwrites w[j] also waits until the slide's element j − n has entered. After `vslide v2, v1, -8`, `vadd v1, v1, v2` starts at 8.
 
 A masked-off element waits for its registers and keeps its turn in its unit. In a strided load or store it keeps its bank too, but in a gather or a scatter it has none. A run's `cycles` is when its last result is ready, and `bank_delay` is how much later the banks made instructions end. Some time after 2^56 cycles, a run fails with `too_many_cycles`.
 
@@ -106,11 +111,13 @@ The proofs are of the code that runs, with its shortcuts, for any program, machi
 - A vector instruction changes memory only at the addresses of elements in play. It faults exactly when one of those divides by zero or reaches outside memory.
 - An instruction that faults changes no register and no word of memory.
 - It uses the mask that it was decoded with, and one with no mask has every element on.
+- A slide gives each element of v that's in play the old w[i + n], or 0 if i + n is outside the length, so nothing from beyond the length slides in. It changes no other register.
 
 Those are about the run's own registers and memory. It's proved that these start as the caller's `Machine`, that a panel keeps its words, and that the caller gets back what the last instruction left, even after a fault.
 
 **Real hardware could keep to a trace's timings.** For any two instructions in what `run_traced` returns (core/schedule.stet):
 - No element of the later one enters its unit before the earlier one has produced that element of a register that it names, or before it has read the element that's to be overwritten. That holds across a change of length.
+- A slide's element i doesn't enter before the earlier one has produced w[i + n]. If the earlier one is a slide, no element of its w is overwritten before the element that reads it has entered.
 - No two accesses to a bank come closer than `bank_busy_cycles`, nor do two of one instruction's. The banks are those of the addresses that the instructions used. For a gather or a scatter, those come from the indexes and the mask that it found each time that it ran, and the cycles are those that `cycle_of` gives.
 - They start in order, and don't overlap in one unit. A gather's or a scatter's elements enter one after another. No result is ready after the report's `cycles`.
 
@@ -119,11 +126,11 @@ A remembered timing is proved to be the one that would be worked out from the sa
 **A trace carries the program that was run,** and each of its timings has the number of an instruction in that program. Only `run_traced` makes a trace, and test/misuse.sh checks that the compiler refuses a caller who mixes the parts of two runs.
 
 The rest is only tested, by cases worked by hand and by random programs on random designs:
-- **That the answers are right.** They're compared with a plain machine that goes one element at a time, and so is where a program jumps and halts, and which element a fault names. No instruction is proved to give the right value, so a store or a scatter that wrote the wrong words would pass the proofs. The routines that read memory and that divide without floats are proved exact, but how instructions use them is only tested.
+- **That the answers are right.** They're compared with a plain machine that goes one element at a time, and so is where a program jumps and halts, and which element a fault names. No instruction but a slide is proved to give the right value, so a store or a scatter that wrote the wrong words would pass the proofs. The routines that read memory and that divide without floats are proved exact, but how instructions use them is only tested.
 - **Quotients by floats,** which are used when every dividend is within 2^50 of zero. These are tested claims, and are compared with exact quotients beside multiples of the divisor.
 - **That nothing waits too long.** A needless wait, even one that a shortcut added, would pass the proofs. Every element's cycle is compared with a plain clock that tries every cycle. That's also what checks that later instructions count a gather's or a scatter's waiting as having come first.
 - That bytes are read as the right statements, and that each opcode has the right unit and latency, and is known to write a register if it does.
 - A report's totals, that `run` gives the same ones as `run_traced`, and that both pass the caller's arguments on to the proved code, and its results back.
 - The assembler and the chart. Labels are tried in every operand of every opcode, and line endings in random mixtures. Each line of a chart is compared with the instruction that the plain machine ran, and the cycles that the plain clock gave it. `Timing.cycle_of` and `Timing.finish` may panic on timings that no run gave.
 
-Other tests back the proofs up. Reported timings are replayed cycle by cycle, where an element that came too early would read a stale value, and each bank's accesses are checked for collisions. Random loops are run with the shortcuts taken at once, and compared with the plain machine, the plain clock and a run that takes none. Some mix gathers and scatters with slow rows, and change their indexes and masks from lap to lap. test/lesson.sh runs bench/lesson.stet at full size, and expects the answers and cycles that the simulator gave before it had shortcuts.
+Other tests back the proofs up. Reported timings are replayed cycle by cycle, where an element that came too early would read a stale value, and each bank's accesses are checked for collisions. Random loops are run with the shortcuts taken at once, and compared with the plain machine, the plain clock and a run that takes none. Some mix gathers and scatters with slow rows, and change their indexes and masks from lap to lap. Some put slides among those, and overwrite their sources. test/lesson.sh runs bench/lesson.stet at full size, and expects the answers and cycles that the simulator gave before it had shortcuts.
