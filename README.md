@@ -102,7 +102,7 @@ A run takes four shortcuts, none of which changes an answer or a timing.
 A trace takes 64 bytes for each instruction that runs, and about 520 more for a gather or a scatter. It has its own copy of the program.
 
 ## What's proved, and what's tested
-The proofs are of the code that runs, with its shortcuts, for any program, machine and design.
+The proofs are of the code that runs, with its shortcuts, for any program, machine and design. They start from each instruction as it was decoded. That it has the opcode, registers and numbers that you wrote is only tested.
 
 **No bytes can crash a run.** `Program.decode`, `run` and `run_traced` always end, and never panic. Ending may take 2^56 cycles, so still give an `instruction_limit`. A run fails with `limit_reached` only after exactly that many instructions. Running out of memory isn't covered, and a long trace can do that. `stet add` counts the guards that stay in the compiled code, including those that these proofs show can't fail.
 
@@ -113,23 +113,24 @@ The proofs are of the code that runs, with its shortcuts, for any program, machi
 - It uses the mask that it was decoded with, and one with no mask has every element on.
 - A slide gives each element of v that's in play the old w[i + n], or 0 if i + n is outside the length, so nothing from beyond the length slides in. It changes no other register.
 
-Those are about the run's own registers and memory. It's proved that these start as the caller's `Machine`, that a panel keeps its words, and that the caller gets back what the last instruction left, even after a fault.
+A run works on its own registers and memory. It's proved that these start as your `Machine`, that moving words to a panel and back changes none, and that you get back what the last instruction left, even after a fault.
 
-**Real hardware could keep to a trace's timings.** For any two instructions in what `run_traced` returns (core/schedule.stet):
-- No element of the later one enters its unit before the earlier one has produced that element of a register that it names, or before it has read the element that's to be overwritten. That holds across a change of length.
-- A slide's element i doesn't enter before the earlier one has produced w[i + n]. If the earlier one is a slide, no element of its w is overwritten before the element that reads it has entered.
-- No two accesses to a bank come closer than `bank_busy_cycles`, nor do two of one instruction's. The banks are those of the addresses that the instructions used. For a gather or a scatter, those come from the indexes and the mask that it found each time that it ran, and the cycles are those that `cycle_of` gives.
-- They start in order, and don't overlap in one unit. A gather's or a scatter's elements enter one after another. No result is ready after the report's `cycles`.
+**No element of a register is used too early, and no bank is used while it's busy.** In what `run_traced` returns, with the cycles that `cycle_of` gives (core/schedule.stet):
+- Element i doesn't enter its unit until earlier instructions have produced element i of each register that it names, even across a change of length. A slide's element i also waits for w[i + n].
+- No instruction overwrites an element before an earlier one has read it, even if that one is a slide.
+- No two accesses to a bank come closer than `bank_busy_cycles`, even within one instruction. The banks are those of the addresses that were really used, each time that the instruction ran.
+- Instructions start in order, and don't overlap in one unit. A gather's or a scatter's elements enter one after another. No result is ready after the report's `cycles`.
+- Looking a timing up gives the one that would be worked out from the same waits, and loses no wait that's still due.
 
-A remembered timing is proved to be the one that would be worked out from the same waits, and remembering loses no wait that's still due.
+The proofs leave out two cases, where real hardware would need a buffer. A slide onto its own register may overwrite an element before its turn to read it, and still gets the old value. A load gets an earlier store's word as soon as the bank is free, even if the store hasn't finished.
 
 **A trace carries the program that was run,** and each of its timings has the number of an instruction in that program. Only `run_traced` makes a trace, and test/misuse.sh checks that the compiler refuses a caller who mixes the parts of two runs.
 
 The rest is only tested, by cases worked by hand and by random programs on random designs:
-- **That the answers are right.** They're compared with a plain machine that goes one element at a time, and so is where a program jumps and halts, and which element a fault names. No instruction but a slide is proved to give the right value, so a store or a scatter that wrote the wrong words would pass the proofs. The routines that read memory and that divide without floats are proved exact, but how instructions use them is only tested.
+- **That the answers are right.** They're compared with a plain machine that goes one element at a time, and so is where a program jumps and halts, and which element a fault names. No instruction but a slide is proved to give the right value, so a store or a scatter that wrote the wrong words would pass the proofs. The routines that read memory, and that find a row's quotients without floats, are proved exact. How instructions use them is only tested, and so are remainders.
 - **Quotients by floats,** which are used when every dividend is within 2^50 of zero. These are tested claims, and are compared with exact quotients beside multiples of the divisor.
-- **That nothing waits too long.** A needless wait, even one that a shortcut added, would pass the proofs. Every element's cycle is compared with a plain clock that tries every cycle. That's also what checks that later instructions count a gather's or a scatter's waiting as having come first.
-- That bytes are read as the right statements, and that each opcode has the right unit and latency, and is known to write a register if it does.
+- **That nothing waits too long.** A needless wait, even one that a shortcut added, would pass the proofs. Every element's cycle is compared with a plain clock that tries every cycle. That also checks the timing rules that ask for a longer wait than safety does, such as counting a gather's or a scatter's waiting as having come first.
+- That each opcode has the right unit and latency, and is known to write a register if it does.
 - A report's totals, that `run` gives the same ones as `run_traced`, and that both pass the caller's arguments on to the proved code, and its results back.
 - The assembler and the chart. Labels are tried in every operand of every opcode, and line endings in random mixtures. Each line of a chart is compared with the instruction that the plain machine ran, and the cycles that the plain clock gave it. `Timing.cycle_of` and `Timing.finish` may panic on timings that no run gave.
 
