@@ -18,6 +18,7 @@
 11. Each gather and scatter is timed by the indexes and the mask that it really had, on every lap of a loop.
 12. A slide changes only the elements of v that are in play.
 13. Nothing from beyond the length ever slides into a result.
+14. A program that imports the package can be released.
 
 ## Other rules
 - A masked-off element costs time, since it keeps its turn in its unit. In a strided load or store it keeps its bank too, so a mask's bits only change the timing of a gather or a scatter.

@@ -62,8 +62,13 @@ pub type Clock {
   claim @timer.finish <= 2 * max_cycles
     and every timer in @memo.timers() { timer.finish <= max_cycles }
 
-  // What's remembered is just what would be worked out.
-  claim is_true(@memo, @all_needs, @notation, @is_traced)
+  // What's remembered is safe to use again.
+  claim is_safe_memo(@memo, @all_needs, @notation, @is_traced)
+
+  // It's also just what would be worked out. Only functions may claim that: see `timing_of`.
+  claim every method {
+    if (old self).has_true_memo() { @has_true_memo() }
+  }
 
   // The timings so far are safe, and the timer keeps every wait that they leave.
   claim if @is_traced {
@@ -80,7 +85,7 @@ pub fn Clock.new(
 ) -> Clock {
   claim result.all_needs == all_needs and result.design == design and result.is_traced == is_traced
   claim result.steps.is_empty() and result.now().length == length and result.instructions == 0
-  claim result.notation.banks == design.banks
+  claim result.notation.banks == design.banks and result.has_true_memo()
 
   Clock {
     design: proof_only(design),
@@ -104,15 +109,18 @@ pub inline fn Clock.advance(edit self, needs: [Needs], stretch: Stretch) {
   proved require needs == @all_needs and not @is_full()
   proved require stretch.is_readable(needs, @notation, @now().length)
   claim never panics
-  claim @has_timed(old self, stretch)
+  claim if (old self).has_true_memo() { @has_timed(old self, stretch) }
   claim @has_logged(old self, stretch)
 
   effect = @memo.find(@state, stretch) else return @work_out(needs, stretch)
   @instructions += stretch.count
   spec (before, after) = (@now(), @memo.timers().get(effect.next) else @timer)
   spec steps = stretch.steps(needs, @notation, before.length)
-  prove is_effect(@memo, @state, stretch, effect, needs, @notation, @is_traced)
-  proof effect_leads_on(@memo, @state, stretch, effect, needs, @notation, @is_traced)
+  prove is_safe_effect(@memo, @state, stretch, effect, needs, @notation, @is_traced)
+  prove if is_true(@memo, needs, @notation, @is_traced) {
+    is_effect(@memo, @state, stretch, effect, needs, @notation, @is_traced)
+  }
+
   if @is_traced {
     timings = @memo.timings[effect.first_timing..][..stretch.count]
     spec earlier = @timings
@@ -226,10 +234,14 @@ inline fn Clock.work_out(edit self, needs: [Needs], stretch: Stretch) {
   if before != no_state {
     effect = Effect { next: @state, cycles, chained, bank_delay, first_timing: @memo.timings.size }
     @memo.add(before, stretch, effect, timed.timings)
-    prove is_effect(@memo, before, stretch, effect, needs, @notation, @is_traced)
+    proof true_effect_is_safe(@memo, before, stretch, effect, needs, @notation, @is_traced)
   }
 
-  proof stays_true(old_memo, @memo, needs, @notation, @is_traced)
+  proof stays_safe(old_memo, @memo, needs, @notation, @is_traced)
+  proof if is_true(old_memo, needs, @notation, @is_traced) {
+    stays_true(old_memo, @memo, needs, @notation, @is_traced)
+  }
+
   @origin += cycles
 }
 
@@ -260,6 +272,9 @@ pub spec fn Clock.now(self) -> Timer {
 
 // What timing a stretch does to a timer, and what rewinding does. These call the real code, and are
 // none only if that doesn't return.
+//
+// No run calls them, so a program that imports the package can't prove a type's claim or a
+// `proved require` that leads to them, and can't be released. Keep them to functions' claims.
 fn timing_of(
   take timer: Timer,
   needs: [Needs],
@@ -303,6 +318,8 @@ fn rewinding_of(take timer: Timer) -> (Timer, Int)? {
   (timer, cycles)
 }
 
+pub spec fn Clock.has_true_memo(self) -> Bool { is_true(@memo, @all_needs, @notation, @is_traced) }
+
 spec fn is_true(memo: Memo, needs: [Needs], notation: Notation, is_traced: Bool) -> Bool {
   every entry in memo.entries {
     is_effect(
@@ -342,6 +359,56 @@ spec fn is_effect(
     and effect.bank_delay == timed.bank_delay
     and end <= memo.timings.size
     and memo.timings[effect.first_timing..end] == timed.timings
+}
+
+spec fn is_safe_memo(memo: Memo, needs: [Needs], notation: Notation, is_traced: Bool) -> Bool {
+  every entry in memo.entries {
+    is_safe_effect(
+      memo,
+      entry.key.state(),
+      entry.key.stretch(),
+      entry.effect,
+      needs,
+      notation,
+      is_traced,
+    )
+  }
+}
+
+// Whether an effect's counts can't overflow, and its timings can safely come after that state.
+spec fn is_safe_effect(
+  memo: Memo,
+  state: State,
+  stretch: Stretch,
+  effect: Effect,
+  needs: [Needs],
+  notation: Notation,
+  is_traced: Bool,
+) -> Bool {
+  opaque
+
+  before = memo.timers().get(state) else return false
+  after = memo.timers().get(effect.next) else return false
+  is_modest = effect.next != no_state
+    and after.design() == before.design()
+    and after.length == stretch.step(needs, notation, before.length, stretch.count - 1).length
+    and 0 <= effect.cycles <= 2 * max_cycles
+    and 0 <= effect.chained <= stretch.count
+    and 0 <= effect.bank_delay <= max_cycles
+  if not is_traced { return is_modest }
+
+  if effect.first_timing + stretch.count > memo.timings.size { return false }
+  timings = memo.timings[effect.first_timing..][..stretch.count]
+  is_modest
+    and before.leads_to(
+      after,
+      stretch.steps(needs, notation, before.length),
+      timings,
+      effect.cycles,
+    )
+    and every timing in timings {
+      0 <= timing.start <= timing.end <= 2 * max_cycles and timing.offsets is none
+    }
 }
 
 // Whether this is the clock `before` with a stretch's steps added, and for the same run.

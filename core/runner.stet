@@ -60,6 +60,9 @@ pub simd fn run(
     fault = e
   }
 
+  // The memo was true all along, so each timing that was looked up is the one that's worked out.
+  prove clock.has_true_memo()
+
   spec last_memory = memory
   registers.write_to(edit machine)
   machine.memory = memory.into_words()
@@ -91,6 +94,7 @@ inline fn run_stretches(
   claim keeps_the_rest(program, old registers, registers, old memory, memory)
   claim clock.design == old clock.design and clock.is_traced == old clock.is_traced
   claim if succeeds { is_in_step(clock, program, registers) }
+  claim if (old clock).has_true_memo() { clock.has_true_memo() }
 
   // A run never passes its limit, and only blames it once it's used up.
   claim clock.instructions <= max(instruction_limit, 0)
@@ -102,6 +106,7 @@ inline fn run_stretches(
     invariant keeps_the_rest(program, old registers, registers, old memory, memory)
     invariant is_in_step(clock, program, registers) and at >= 0
     invariant clock.design == old clock.design and clock.is_traced == old clock.is_traced
+    invariant if (old clock).has_true_memo() { clock.has_true_memo() }
     decreases instruction_limit - clock.instructions
 
     if clock.instructions >= instruction_limit {
@@ -233,6 +238,7 @@ fn run_indexed(
   claim clock.instructions == old clock.instructions + Int(succeeds)
   claim never fails Fault { cause: :limit_reached, .. }
   claim is_in_step(clock, program, registers)
+  claim if (old clock).has_true_memo() { clock.has_true_memo() }
 
   // The clock's step has the addresses and the mask that the instruction found.
   claim if succeeds {

@@ -20,7 +20,7 @@ proof fn stays_covered(
   claim after.covers_all(steps, timings, origin + cycles)
 }
 
-proof fn effect_leads_on(
+proof fn true_effect_is_safe(
   memo: Memo,
   state: State,
   stretch: Stretch,
@@ -30,17 +30,7 @@ proof fn effect_leads_on(
   is_traced: Bool,
 ) {
   require is_effect(memo, state, stretch, effect, needs, notation, is_traced)
-  claim memo.timers().get(state) is some(before)
-    and memo.timers().get(effect.next) is some(after)
-    and after.design() == before.design()
-    and (not is_traced
-      or (effect.first_timing + stretch.count <= memo.timings.size
-        and before.leads_to(
-          after,
-          stretch.steps(needs, notation, before.length),
-          memo.timings[effect.first_timing..][..stretch.count],
-          effect.cycles,
-        )))
+  claim is_safe_effect(memo, state, stretch, effect, needs, notation, is_traced)
 }
 
 // A stretch's timings, moved to the run's own cycles, can be added to those of the run so far.
@@ -94,6 +84,28 @@ proof fn stays_true(
   require before.timers().is_prefix_of(after.timers()), before.timings.is_prefix_of(after.timings)
   claim every entry in before.entries {
     is_effect(
+      after,
+      entry.key.state(),
+      entry.key.stretch(),
+      entry.effect,
+      needs,
+      notation,
+      is_traced,
+    )
+  }
+}
+
+proof fn stays_safe(
+  before: Memo,
+  after: Memo,
+  needs: [Needs],
+  notation: Notation,
+  is_traced: Bool,
+) {
+  require is_safe_memo(before, needs, notation, is_traced)
+  require before.timers().is_prefix_of(after.timers()), before.timings.is_prefix_of(after.timings)
+  claim every entry in before.entries {
+    is_safe_effect(
       after,
       entry.key.state(),
       entry.key.stretch(),
