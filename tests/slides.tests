@@ -112,10 +112,35 @@ test slide_after_load {
   1, 9223372036854775807  => (12, 75)
   1, -63                  => (12, 75)
   1, -9223372036854775808 => (12, 75)
-  16, 1                   => (20, 524)
-  16, 62                  => (508, 1012)
+  16, 1                   => (454, 517)
+  16, 32                  => (485, 548)
+  16, 62                  => (515, 578)
+  16, 64                  => (12, 516)
   16, 63                  => (516, 579)
   16, -1                  => (12, 516)
+}
+
+fn cycles_behind_slow_load(places: Int) -> Int {
+  source = "vload v1, 0, 16\nvslide v2, v1, {places}"
+  unchained = trace_of(source, Design { chaining: false })
+  expect spans_in(unchained) == [(0, 504), (516, 579)] and unchained.report.cycles == 581
+
+  trace = trace_of(source)
+  expect trace.timings[1].is_chained
+  trace.report.cycles
+}
+
+test cycles_behind_slow_load {
+  62 => 580
+  32 => 550
+  1  => 519
+}
+
+test "a slide behind a load gains from another bank" {
+  source = "vload v1, 0, 1\nvslide v2, v1, 2\nvsub v0, v2, v1"
+  (five, six) = (trace_of(source, Design { banks: 5 }), trace_of(source, Design { banks: 6 }))
+  expect spans_in(five) == [(0, 101), (52, 115), (54, 117)] and five.report.cycles == 123
+  expect spans_in(six) == [(0, 84), (35, 98), (37, 100)] and six.report.cycles == 106
 }
 
 test "a slide that waits for its source still chains, and blames no bank" {
@@ -128,6 +153,7 @@ test "a slide only waits for a source that's behind" {
   // It's the mask or the destination that's in flight.
   expect spans("vlt m0, v0, 0\nvslide v2, v1, 9 if m0")[1] == (6, 69)
   expect spans("vload v2, 0, 1\nvslide v2, v1, 9")[1] == (12, 75)
+  expect spans("vload v2, 0, 16\nvslide v2, v1, 32")[1] == (12, 516)
 
   // The source is far enough ahead by the time that the unit is free.
   expect spans("vload v1, 0, 1\nvindex v3\nvslide v2, v1, {each(1, 53)}")[2] == (65, 128)
@@ -154,6 +180,21 @@ test span_after_slide {
   -8, "vstore v1, 0, 1"                  => (1, 64)
 }
 
+test "a slow slide puts off the write to its source, and doesn't slow it" {
+  source = "vload v1, 0, 16\nvslide v2, v1, -32\nvadd v1, v1, 1"
+  trace = trace_of(source)
+  expect spans_in(trace) == [(0, 504), (12, 516), (485, 548)] and trace.report.cycles == 554
+  expect trace_of(source, Design { chaining: false }).report.cycles == 617
+}
+
+test "a gather that overwrites a slow slide's source waits an element at a time" {
+  var machine = Machine { memory: List.filled(2048, 1) }
+  for i in 0..64 { machine.vectors[3][i] = i }
+  trace = run("vload v2, 0, 16\nvslide v2, v1, -62\nvgather v1, 0, v3", edit machine)
+  cycles = entries(trace.timings[2])
+  expect cycles[..3] == [512, 516, 517] and cycles[63] == 578
+}
+
 // At length 4, the slide's elements enter at 32, 40, 48 and 56, so it reads v1[0] at 48, and v1[1]
 // at 56.
 fn after_slow_slide(next: Str) -> Timing {
@@ -166,15 +207,19 @@ fn after_slow_slide(next: Str) -> Timing {
 
 fn entries(timing: Timing) -> List<Int> { List.filled_by(timing.length, i => timing.cycle_of(i)) }
 
-test "a slow slide's source is overwritten evenly, or by a gather an element at a time" {
+test "a slow slide's source is overwritten at full pace, or by a gather an element at a time" {
   load = after_slow_slide("vload v1, 1, 1")
-  expect entries(load) == [48, 56, 64, 72] and load.bank_delay == 0
+  expect entries(load) == [55, 56, 57, 58] and load.bank_delay == 0
   gather = after_slow_slide("vgather v1, 0, v3")
   expect entries(gather) == [48, 56, 57, 58] and gather.bank_delay == 0
 }
 
-test "a load that a bank starts late needn't go as slowly behind a slide" {
+test "a load behind a slide only blames a bank for what that adds" {
   // The store enters at 45, and keeps bank 1 busy until 53.
   load = after_slow_slide("add s0, s0, 1\n".repeat(12) + "store 1, 1\nvload v1, 1, 1")
-  expect entries(load) == [53, 56, 59, 62] and load.bank_delay == 0
+  expect entries(load) == [55, 56, 57, 58] and load.bank_delay == 0
+
+  // This one enters at 49, and keeps it busy until 57.
+  later = after_slow_slide("add s0, s0, 1\n".repeat(16) + "store 1, 1\nvload v1, 1, 1")
+  expect entries(later) == [57, 58, 59, 60] and later.bank_delay == 2
 }
