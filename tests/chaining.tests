@@ -1,7 +1,11 @@
 // Timings worked by hand. The latencies are 2 for logic, 6 to add, 7 to multiply and 12 for memory.
 
-import chainvec { Design }
-import ./helpers { spans, trace_of }
+import chainvec { Design, Machine }
+import random
+import ./helpers { program_of, spans, trace_of }
+import ./random_programs {
+  Line, random_design, random_loop, random_machine, sliding_loop, small_machine, source_of,
+}
 
 const chain = "vload v0, 0, 1\nvmul v0, v0, 3\nvadd v1, v0, v2"
 
@@ -45,4 +49,49 @@ test "only a length that changes waits for the work in flight" {
 test "a row of no elements takes as long as a row of one" {
   expect spans("length s0, 0\nvindex v0\nvadd v1, v0, v0") == [(0, 0), (1, 1), (3, 3)]
   expect trace_of("").report.cycles == 0
+}
+
+// The tests below don't look at the timing rules. They ask whether chaining ever does harm.
+
+fn expect_no_later_with_chaining(lines: [Line], design: Design, before: Machine) {
+  program = program_of(source_of(lines))
+  var on = copy before, off = copy before
+  (with_it, without_it) =
+    (Design { ..design, chaining: true }, Design { ..design, chaining: false })
+  chained = chainvec.run_traced(program, edit on, with_it, 999) catch fault {
+    expect chainvec.run(program, edit off, without_it, 999) fails fault
+    return
+  }
+
+  unchained = chainvec.run_traced(program, edit off, without_it, 999)
+  expect chained.timings.size == unchained.timings.size
+  for n, timing in chained.timings {
+    expect timing.start <= unchained.timings[n].start and timing.end <= unchained.timings[n].end
+  }
+
+  expect chained.report.cycles <= unchained.report.cycles
+}
+
+test "turning chaining on never makes an instruction start or end later" (seed: Int) {
+  var rng = random.new(seed)
+  (lines, design) = (random_loop(edit rng, 4), random_design(edit rng))
+  expect_no_later_with_chaining(lines, design, random_machine(edit rng))
+}
+
+fn check_sliding_loop(seed: Int) {
+  var rng = random.new(seed)
+  (design, before) = (random_design(edit rng), small_machine(edit rng))
+  expect_no_later_with_chaining(sliding_loop(edit rng, 2, before.length), design, before)
+}
+
+test "nor with slides among slow rows" (seed: Int) { check_sliding_loop(seed) }
+
+test "nor in fixed loops with slides" { check_sliding_loop(each(0..1000)) }
+
+test "nor with a slide of any distance, between any two strides" {
+  (places, stride) = (each(-64..=64), each(1, 4, 16))
+  last = each("vadd v1, v1, 1", "vload v1, 0, 1", "vload v1, 0, 8", "vgather v1, 0, v3")
+  source = "vload v1, 0, {stride}\nvslide v2, v1, {places}\n{last}"
+  unchained = spans(source, Design { chaining: false })
+  for n, (start, end) in spans(source) { expect start <= unchained[n].0 and end <= unchained[n].1 }
 }
