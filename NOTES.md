@@ -1,8 +1,7 @@
 # Notes
 
 ## Open questions
-- Is it right that a slide sometimes starts later than a `vmove` would? The ticket says that it chains as `vmove` does, but with n above 0 that would use w[i + n] before it's produced, against rule 2. So there, and only there, it waits: after `vload v1, 0, 1`, `vslide v2, v1, 1` runs from 13 to 76, where `vmove` runs from 12 to 75.
-- When does a slide with n below 0 read w? It's taken to read w[i + n] as element i enters, so an instruction that overwrites w waits for that: after `vslide v2, v1, -8`, `vadd v1, v1, v2` starts at 8, and not at 2. If the unit is meant to take w[i] in at turn i and hold it, that wait could go.
+None.
 
 ## Rules that must always hold
 1. An element that is masked off, or beyond the current length, never changes and never faults.
@@ -19,16 +18,16 @@
 12. A slide changes only the elements of v that are in play.
 13. Nothing from beyond the length ever slides into a result.
 14. A program that imports the package can be released.
+15. Turning chaining on never makes any instruction start or end later.
 
 ## Other rules
 - A masked-off element costs time, since it keeps its turn in its unit. In a strided load or store it keeps its bank too, so a mask's bits only change the timing of a gather or a scatter.
 - A gather that overwrites its own indexes is timed by the indexes that it read.
 - Each element of a gather waits until every earlier instruction has read that element of its destination, at that reader's own pace.
 - An instruction that overwrites a vector or a mask that a gather or a scatter reads can't start before element 0 counts as having entered, even with chaining off. The scalar x is read at the true start, so it can be changed straight away.
-- A slide's element i waits for w[i + n] even if it's masked off, and for w[i] even though it doesn't use it.
+- A slide waits for w[i + n] even if element i is masked off, and for w[i] even though it doesn't use it.
+- The wait to overwrite a slide's source is worked out at one element a cycle, even for a load whose stride makes it slower.
 - A slide of a register onto itself keeps the old values that it still needs, at no cost in cycles.
-- A slide's elements are spread evenly from its earliest start, and so are those of an instruction that overwrites its source. So waiting for even two elements of a slow row can slow the whole row.
-- If a busy bank puts off a load's start, and so lets it end sooner behind a slide, its `bank_delay` is 0.
 - Changing the length waits for the vector work in flight, so instructions of different lengths don't chain.
 - There's one memory port, so loads and stores take turns.
 - A load waits for an earlier store's bank and not for its latency, and gets the new word. In `store 7, 0` and `load s0, 0`, the load starts at cycle 8, and the store finishes at 12.

@@ -84,9 +84,11 @@ A gather or a scatter would be charged a whole row for one collision if it were 
 - Its elements enter in order, at most one in a cycle, each as soon as the other rules allow it and its bank is free. Each that's in play keeps its bank busy, even if it repeats an address.
 - When a later instruction waits for a vector or a mask that it writes or reads, element i counts as having entered at end − (length − 1 − i), as if all the waiting had come first. So a gather's consumer still chains, at full pace.
 
-A slide is timed as `vmove` is, except where that would break rule 3 for the element that it really reads. Its element i reads w[i + n] as it enters, if that's within the length.
-- With n above 0, element i also waits until w[i + n] is ready. After `vload v1, 0, 1`, `vslide v2, v1, 1` runs from 13 to 76, and `vslide v2, v1, -1` from 12 to 75.
-- With n below 0, an instruction that overwrites w[j] also waits until the slide's element j − n has entered. After `vslide v2, v1, -8`, `vadd v1, v1, v2` starts at 8.
+A slide is timed as `vmove` is, but its element i reads w[i + n] as it enters, if that's within the length. That adds two waits, which put off a start and never slow a row. The other rules then settle the start and the end as usual.
+- A slide with n above 0 starts only once it could run at one element a cycle without reading any w[i + n] before it's ready. After `vload v1, 0, 1`, `vslide v2, v1, 1` runs from 13 to 76, and `vslide v2, v1, -1` from 12 to 75. After `vload v1, 0, 16`, `vslide v2, v1, 32` runs from 485 to 548.
+- After a slide with n below 0, an instruction that overwrites w starts only once it could run at one element a cycle without any element j entering before the slide's element j − n. After `vslide v2, v1, -8`, `vadd v1, v1, v2` starts at 8. A gather waits an element at a time instead.
+
+Turning chaining on never makes an instruction start or end later.
 
 A masked-off element waits for its registers and keeps its turn in its unit. In a strided load or store it keeps its bank too, but in a gather or a scatter it has none. A run's `cycles` is when its last result is ready, and `bank_delay` is how much later the banks made instructions end. Some time after 2^56 cycles, a run fails with `too_many_cycles`.
 
@@ -130,6 +132,7 @@ The rest is only tested, by cases worked by hand and by random programs on rando
 - **That the answers are right.** They're compared with a plain machine that goes one element at a time, and so is where a program jumps and halts, and which element a fault names. No instruction but a slide is proved to give the right value, so a store or a scatter that wrote the wrong words would pass the proofs. The routines that read memory, and that find a row's quotients without floats, are proved exact. How instructions use them is only tested, and so are remainders.
 - **Quotients by floats,** which are used when every dividend is within 2^50 of zero. These are tested claims, and are compared with exact quotients beside multiples of the divisor.
 - **That nothing waits too long.** A needless wait, even one that a shortcut added, would pass the proofs. Every element's cycle is compared with a plain clock that tries every cycle. That also checks the timing rules that ask for a longer wait than safety does, such as counting a gather's or a scatter's waiting as having come first.
+- **That chaining never makes an instruction start or end later.** Random programs are run with it on and off.
 - That each opcode has the right unit and latency, and is known to write a register if it does.
 - A report's totals, that `run` gives the same ones as `run_traced`, and that both pass the caller's arguments on to the proved code, and its results back.
 - The assembler and the chart. Labels are tried in every operand of every opcode, and line endings in random mixtures. Each line of a chart is compared with the instruction that the plain machine ran, and the cycles that the plain clock gave it. `Timing.cycle_of` and `Timing.finish` may panic on timings that no run gave.

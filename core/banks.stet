@@ -55,8 +55,6 @@ pub inline fn Banks.reserve(edit self, access: Access, length: Length, earliest:
   claim never panics
   claim result.last <= earliest.last + most_delay
   claim result.first >= earliest.first and result.last >= earliest.last
-  claim result.first <= earliest.first + @busy_cycles
-  claim if earliest.keeps_pace(length) { result.keeps_pace(length) }
 
   // Each element finds its bank free, and leaves it busy for the full time.
   claim every element in 0..length {
@@ -94,17 +92,6 @@ pub inline fn Banks.reserve(edit self, access: Access, length: Length, earliest:
   proof revisits_are_spaced(walk, length, span, fastest.last, @busy_cycles)
   @occupy(walk, length, span)
   span
-}
-
-// Returns the cycle at which `reserve` would start an access, without taking any bank.
-pub fn Banks.first_start(self, access: Access, length: Length, earliest: Int) -> Int {
-  proved require length > 0 and @last_access < earliest < latest_cycle
-  claim never panics
-  claim earliest <= result <= earliest + @busy_cycles
-
-  walk = @walk_of(access)
-  fastest = Span { first: 0, last: shortest_duration(walk, length, @busy_cycles) }
-  @first_clear_cycle(walk, length, fastest, earliest)
 }
 
 // Puts off each element until it's behind the one before and its bank is free, and takes that bank.

@@ -84,7 +84,7 @@ fn slide_of(statement: Statement) -> Slide {
   Slide {}
 }
 
-pub fn is_row(slot: Slot) -> Bool { scalar_count <= slot < no_register }
+fn is_row(slot: Slot) -> Bool { scalar_count <= slot < no_register }
 
 pub fn slot_of(operand: Operand) -> Slot {
   match operand {

@@ -6,7 +6,7 @@
 // its waiting had come first.
 
 import ./design { Design, Unit }
-import ./needs { Needs, Slide, is_row, slot_count }
+import ./needs { Needs, Slide, slot_count }
 import ./rows { Element, Length, Row, has, max_length }
 import ./span { Lead, Span, cycle }
 
@@ -201,21 +201,6 @@ pub spec fn Scoreboard.is_done_by(self, finish: Int) -> Bool {
     and (every free in @unit_free { 0 <= free <= finish })
     and (every occupant in @occupants { occupant.span.is_done_by(finish) })
     and every span in @ready { span.is_done_by(finish) }
-}
-
-// Whether each row that's still in flight is vector work, at a pace that this length allows. That
-// limits how far a row can be spread out by keeping behind a lead.
-pub spec fn Scoreboard.keeps_pace(self, length: Int) -> Bool {
-  (every occupant in @occupants { @is_paced(occupant.span, length) })
-    and every slot, span in @ready {
-      @is_paced(span, length) and (is_row(slot) or span.first == span.last)
-    }
-}
-
-spec fn Scoreboard.is_paced(self, span: Span, length: Int) -> Bool {
-  span.first == span.last
-    or span.last <= @next_start
-    or (span.last <= @vectors_done and span.keeps_pace(length))
 }
 
 spec fn are_behind(entries: Row, leader: Span, places: Element, length: Length) -> Bool {

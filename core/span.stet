@@ -2,8 +2,7 @@
 //
 // They're spread evenly from the first one's cycle to the last one's, so those two numbers stand
 // for them all. If neither end of one span is earlier than another's, then no element between is
-// either, which is why chaining needs no loop over elements or cycles. Only a slide, which pairs
-// each element with another, calls for one.
+// either, which is why chaining needs no loop over elements or cycles.
 
 import ./rows { Element, Length }
 
@@ -36,72 +35,31 @@ pub inline fn Span.rewound(self, now: Int) -> Span {
 // i + places of this one, if that's within the length.
 pub data Lead { span: Span, places: Element } where places > 0
 
-// Returns the cycle that an element behind this lead waits for.
-fn Lead.due(self, element: Element, length: Length) -> Int {
-  proved require element + @places < length and @span.is_done_by(Int.max_value())
+// Returns the earliest start from which a row could take one element a cycle, and stay behind this
+// lead. The lead's pace is even, so the first or the last element that waits is what settles that.
+pub fn Lead.earliest_start(self, length: Length) -> Int {
+  spec first = @span.first
+  spec last = @span.last
+
+  proved require @places < length and @span.is_done_by(Int.max_value())
   claim never panics
-
-  @span.at(element + @places, length)
-}
-
-// Returns the earliest span that's behind a lead, and no earlier than this one at either end. Its
-// start is settled first. Rounding can make any element the one that settles its end.
-pub fn Span.behind(self, lead: Lead, length: Length) -> Span {
-  proved require lead.places < length and @keeps_pace(length) and lead.span.keeps_pace(length)
-  proved require 0 <= @first and @last <= 1 << 60 and lead.span.is_done_by(1 << 60)
-  claim never panics
-  claim @first <= result.first <= max(@first, lead.span.last) and result.last >= @last
-  claim result.last - result.first >= length - 1 and result.keeps_pace(length)
-  claim result.is_behind(lead, length)
-
-  first = max(@first, lead.due(0, length))
-  var duration = max(@last - first, length - 1)
-  for element in 1..length - lead.places {
-    invariant max(@last - first, length - 1) <= duration <= (length - 1) * slowest_pace
-    invariant every done in 0..element {
-      first + cycle(0, duration, done, length)
-        >= cycle(lead.span.first, lead.span.last, done + lead.places, length)
-    }
-
-    spec shorter = duration
-    wait = lead.due(element, length) - first
-    proof steps_keep_pace(lead.span, lead.places, element, length)
-    duration = stretched(duration, element, wait, length)
-    proof spread_stays_behind(shorter, duration, 0, length)
+  claim result <= last
+  claim every element in @places..length {
+    result + (element - @places) >= cycle(first, last, element, length)
+  } by {
+    keeps_its_pace(last - first, @places, element, length)
+    keeps_its_pace(last - first, element, length - 1, length)
   }
 
-  Span { first, last: first + duration }
-}
+  // A cycle sooner, one of those two would be early.
+  claim result == cycle(first, last, @places, length) or result + (length - 1 - @places) == last
 
-// Lengthens a row's duration just enough for an element to enter `wait` cycles after its start.
-inline fn stretched(duration: Int, element: Element, wait: Int, length: Length) -> Int {
-  proved require 0 < element < length and wait <= element * slowest_pace
-  proved require 0 <= duration <= (length - 1) * slowest_pace
-  claim never panics
-  claim duration <= result <= (length - 1) * slowest_pace
-  claim cycle(0, result, element, length) >= wait
-
-  if wait <= 0 or wait * (length - 1) <= duration * element { return duration }
-  (wait * (length - 1)).ceil_div(element)
+  max(@span.at(@places, length), @span.last - (length - 1 - @places))
 }
 
 // Whether it ends from 0 to this cycle, and is short enough for `at` not to overflow.
 pub spec fn Span.is_done_by(self, finish: Int) -> Bool {
   0 <= @last <= finish and @last - @first <= 1 << 57
-}
-
-// No bank is busy for longer than this, and nothing else spreads a row out.
-const slowest_pace = 65_536
-
-pub spec fn Span.keeps_pace(self, length: Int) -> Bool {
-  @last - @first <= max(length - 1, 0) * slowest_pace
-}
-
-pub spec fn Span.is_behind(self, lead: Lead, length: Int) -> Bool {
-  every element in 0..length - lead.places {
-    cycle(@first, @last, element, length)
-      >= cycle(lead.span.first, lead.span.last, element + lead.places, length)
-  }
 }
 
 pub spec fn cycle(first: Int, last: Int, element: Int, length: Int) -> Int {
@@ -128,8 +86,20 @@ pub proof fn spread_stays_behind(leader: Int, follower: Int, lead: Int, length: 
   }
 }
 
-proof fn steps_keep_pace(span: Span, from: Int, steps: Int, length: Int) {
-  require span.keeps_pace(length), from >= 0, steps >= 0, length > 1
-  claim cycle(span.first, span.last, from + steps, length)
-    <= cycle(span.first, span.last, from, length) + steps * slowest_pace
+// Any part of a span takes at least a cycle an element if the whole does, and otherwise at most
+// that.
+proof fn keeps_its_pace(duration: Int, from: Int, to: Int, length: Int) {
+  spec taken = cycle(0, duration, to, length) - cycle(0, duration, from, length)
+
+  require duration >= 0, 0 <= from <= to, length > 1
+
+  claim if duration >= length - 1 { taken >= to - from } else { taken <= to - from }
+
+  (steps, gaps) = (to - from, length - 1)
+  prove (duration * from + steps * gaps) / gaps == duration * from / gaps + steps
+  prove if duration >= gaps {
+    duration * to >= duration * from + steps * gaps
+  } else {
+    duration * to <= duration * from + steps * gaps
+  }
 }

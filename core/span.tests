@@ -18,14 +18,12 @@ test "rewinding moves each element of a span that isn't over by the same amount"
   expect span.rewound(each(40, 41)) == Span { first: 0, last: 0 }
 }
 
-test "a span behind a lead has the earliest start, and then the earliest end" {
-  (length, duration, start) = (6, each(5..20), each(0..20))
+test "a row behind a lead has the earliest start from which it could go at full pace" {
+  (length, duration) = (6, each(0..20))
   lead = Lead { span: Span { first: 0, last: duration }, places: each(1..6) }
   waits = copy cycles(0, duration, length)[lead.places..]
-  span = Span { first: start, last: start + 5 }.behind(lead, length)
-  expect span.first == max(start, waits[0])
-  for last in span.first + 5..=span.last {
-    entries = cycles(span.first, last, length)
-    expect waits.size.all_below(i => entries[i] >= waits[i]) == (last == span.last)
+  for start in 0..20 {
+    is_behind = waits.size.all_below(i => start + i >= waits[i])
+    expect is_behind == (start >= lead.earliest_start(length))
   }
 }

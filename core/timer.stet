@@ -60,7 +60,7 @@ pub type Timer {
   pub readonly length: Length,
   pub readonly finish: Int = 0,  // When every result so far is ready.
 }
-  claim @scoreboard.is_done_by(@finish) and @scoreboard.keeps_pace(@length)
+  claim @scoreboard.is_done_by(@finish)
   claim @banks.count == @scoreboard.design.banks
   claim @banks.busy_cycles == @scoreboard.design.bank_busy_cycles
   claim @banks.last_access < max(@scoreboard.next_start, @scoreboard.unit_free[Int(Unit.memory)])
@@ -173,7 +173,7 @@ inline fn Timer.time(
   vector_length: Length,
 ) -> Timing {
   proved require needs.sets_length or vector_length == @length
-  proved require @finish < latest_cycle - most_cycles
+  proved require @finish < latest_cycle - 64
   spec event = event_of(result, needs, access.base, access.stride, none)
 
   claim never panics
@@ -232,21 +232,16 @@ inline fn Timer.time(
 
   length: Length = if needs.is_vector { vector_length } else { 1 }
   booking = @scoreboard.earliest(needs, length)
-  var span = booking.span, unhindered_end = span.last
-  if @scoreboard.lead_of(needs, length) is some(lead) {
-    span = span.behind(lead, length)
-    unhindered_end = span.last
+  var unhindered = copy booking.span
 
-    // How fast a row may go behind a lead depends on its start, so the banks settle that first.
-    if unit is :memory {
-      first = @banks.first_start(access, length, span.first)
-      span = Span { first, last: max(first, booking.span.last) }.behind(lead, length)
-    }
+  // A lead puts off the start, and never slows the row.
+  if @scoreboard.lead_of(needs, length) is some(lead) {
+    first = max(unhindered.first, lead.earliest_start(length))
+    unhindered = Span { first, last: max(first + length - 1, unhindered.last) }
   }
 
-  spec unreserved = span
-  if unit is :memory { span = @banks.reserve(access, length, span) }
-  proof stays_behind(unreserved, span, 0, length)
+  span = if unit is :memory { @banks.reserve(access, length, unhindered) } else { unhindered }
+  proof spread_stays_behind(max(length - 1, 0), span.last - span.first, 0, length)
   prove every slot in needs.registers {
     every element in 0..length {
       cycle(span.first, span.last, element, length) >= (old self).produced(slot, element, length)
@@ -267,8 +262,7 @@ inline fn Timer.time(
     end: span.last,
     latency,
     is_chained: span.first < booking.registers_ready,
-    // Behind a lead, a later start can let it end sooner, which is no delay.
-    bank_delay: max(span.last - unhindered_end, 0),
+    bank_delay: span.last - unhindered.last,
   }
 }
 

@@ -33,6 +33,7 @@ type Clock {
   bank_used: Map<Int, Int> = Map(),
   ready: Map<Argument, [Int; 64]> = Map(),
   read: Map<Argument, [Int; 64]> = Map(),
+  slid: Map<Argument, [Int; 64]> = Map(),  // When a slide with n below 0 read each element.
 }
 
 pub fn plain_timings(history: [Ran], design: Design) -> List<PlainTiming> {
@@ -47,15 +48,17 @@ fn Clock.time(edit self, ran: Ran) -> PlainTiming {
   banks = banks_of(ran, @design)
 
   var ready = List.filled(count, 0), not_before = List.filled(count, 0)
+  var slide_waits = List.filled(count, 0)
   for i in 0..count {
     for register in registers_of(line) { ready[i] = max(ready[i], cycle_in(@ready, register, i)) }
-    if slid_from(ran, i) is some(from) {
-      ready[i] = max(ready[i], cycle_in(@ready, line.arguments[1], from))
+    if slid_from(ran, i) is some(from) and from > i {
+      slide_waits[i] = cycle_in(@ready, line.arguments[1], from)
     }
 
     not_before[i] = ready[i]
     if destination_of(line) is some(register) and register is not :s(_) {
       not_before[i] = max(ready[i], cycle_in(@read, register, i))
+      slide_waits[i] = max(slide_waits[i], cycle_in(@slid, register, i))
     }
   }
 
@@ -63,8 +66,10 @@ fn Clock.time(edit self, ran: Ran) -> PlainTiming {
   while start <= (@unit_used.get(unit) else -1) or start < not_before[0] { start += 1 }
   while changes_length(ran) and start < @last_vector_finish { start += 1 }
   (cycles, unhindered) = if is_indexed(line.name) {
+    for i, wait in slide_waits { not_before[i] = max(not_before[i], wait) }
     (@one_by_one(start, not_before, banks), @one_by_one(start, not_before, []))
   } else {
+    while not count.all_below(i => start + i >= slide_waits[i]) { start += 1 }
     (@evenly(start, not_before, banks), @evenly(start, not_before, []))
   }
 
@@ -76,7 +81,7 @@ fn Clock.time(edit self, ran: Ran) -> PlainTiming {
     entries: copy cycles[..element_count(ran)],
     finish: end + latency,
     is_chained: ready.any(cycle => cycle > cycles[0]),
-    bank_delay: max(end - unhindered[count - 1], 0),
+    bank_delay: end - unhindered[count - 1],
   }
 }
 
@@ -161,8 +166,9 @@ fn Clock.record(edit self, ran: Ran, cycles: [Int], unit: Str, latency: Int, ban
 
   for i, cycle in cycles {
     from = slid_from(ran, i) else continue
-    edit read = @read.get_or_insert(ran.line.arguments[1], [0; 64])
-    read[from] = max(read[from], cycle)
+    if from < i {
+      @slid.get_or_insert(ran.line.arguments[1], [0; 64])[from] = cycle
+    }
   }
 
   destination = destination_of(ran.line) else return
