@@ -52,6 +52,26 @@ test "a chart of only the loads and the store" {
     """
 }
 
+// The trace is that of README.md's example.
+fn positions(from: Int, to: Int) -> List<Int> {
+  trace = trace_of("vload v0, 0, 16\nvmul v0, v0, 2\nvsum s0, v0")
+  found = trace.positions_between(from, to)
+  chart = chainvec.chart(trace, only: found)
+  expect (chart == "") == found.is_empty()
+  expect (chart == chainvec.chart(trace)) == (found.size == 3)
+  found
+}
+
+test positions {
+  0, 10                            => [0, 1, 2]
+  Int.min_value(), Int.max_value() => [0, 1, 2]
+  2, 10                            => [2]
+  -7, 2                            => [0, 1]
+  3, 10                            => []
+  5, 10                            => []
+  2, 1                             => []
+}
+
 test "a chart of no timings is empty" {
   trace = trace_of(source)
   expect chainvec.chart(trace, only: trace.positions_where(timing => timing.unit == :divide)) == ""
