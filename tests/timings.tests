@@ -1,4 +1,4 @@
-import chainvec { Design, Machine, Report, Trace }
+import chainvec { Columns, Design, Machine, Report, Trace }
 import random
 import ./helpers { program_of }
 import ./plain_clock { banks_of, plain_timings, reported }
@@ -98,6 +98,20 @@ test "each line of a chart names the instruction that had its timing" (seed: Int
   // These come in any order, and may repeat.
   chosen = picks.map(pick => Int(pick) % size)
   expect_plain_chart(run, chainvec.chart(run.trace, only: chosen), chosen)
+}
+
+test "any two numbers give the trace's positions between them, which can be charted" (
+  seed: Int,
+  near: (i8, i8),
+  far: (Int, Int),
+  columns: Columns,
+) {
+  run = sample(seed, is_loop: each(false, true))
+  (from, to) = (each(Int(near.0), far.0), each(Int(near.1), far.1))
+  expected = List.filled_by(run.history.size, n => n).filter(n => from <= n < to)
+  positions = run.trace.positions_between(from, to)
+  expect positions == expected
+  expect_plain_chart(run, chainvec.chart(run.trace, columns, only: positions), expected)
 }
 
 // The tests below don't look at the timing rules. They take the cycles that were reported, and ask
