@@ -19,6 +19,7 @@ None.
 13. Nothing from beyond the length ever slides into a result.
 14. A program that imports the package can be released.
 15. Turning chaining on never makes any instruction start or end later.
+16. Asking for the positions between two numbers, and charting them, never stops the caller.
 
 ## Other rules
 - A masked-off element costs time, since it keeps its turn in its unit. In a strided load or store it keeps its bank too, so a mask's bits only change the timing of a gather or a scatter.

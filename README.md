@@ -38,7 +38,7 @@ Change the stride to 1, and it takes 88 cycles. demo/main.stet multiplies one ma
 | `run_traced(…)` | Returns a `Trace`, which has the `program`, its `report`, and `timings`, with a `Timing` for each instruction that ran. You can read those, but not change them. A timing's `cycle_of(i)` says when element i really entered its unit, even in a gather or a scatter, and panics unless i is below its `length`, which may be 0. |
 | `chart(trace, columns, only)` | Draws a trace. `#` is elements entering a unit, and `-` is the last one passing through. The last two arguments are optional. |
 
-To draw part of a run, give `only` a list of positions in `trace.timings`. They're drawn in the order given, and none at all gives empty text. A position outside the trace panics, as an index does.
+To draw part of a run, give `only` a list of positions in `trace.timings`. They're drawn in the order given, and none at all gives empty text. A position outside the trace panics, as an index does. `positions_between(from, to)` takes any two numbers, and gives just the positions from the first up to but not including the second that are in the trace, in order. There may be none.
 ```stet
 first_ten = chainvec.chart(trace, only: trace.positions_between(0, 10))
 accesses = chainvec.chart(trace, only: trace.positions_where(timing => timing.unit == :memory))
@@ -127,6 +127,8 @@ A run works on its own registers and memory. It's proved that these start as you
 The proofs leave out two cases, where real hardware would need a buffer. A slide onto its own register may overwrite an element before its turn to read it, and still gets the old value. A load gets an earlier store's word as soon as the bank is free, even if the store hasn't finished.
 
 **A trace carries the program that was run,** and each of its timings has the number of an instruction in that program. Only `run_traced` makes a trace, and test/misuse.sh checks that the compiler refuses a caller who mixes the parts of two runs.
+
+**`positions_between` never panics,** and gives just the trace's positions in that range, in order. That charting them doesn't panic is only tested.
 
 The rest is only tested, by cases worked by hand and by random programs on random designs:
 - **That the answers are right.** They're compared with a plain machine that goes one element at a time, and so is where a program jumps and halts, and which element a fault names. No instruction but a slide is proved to give the right value, so a store or a scatter that wrote the wrong words would pass the proofs. The routines that read memory, and that find a row's quotients without floats, are proved exact. How instructions use them is only tested, and so are remainders.

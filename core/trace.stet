@@ -32,11 +32,19 @@ pub fn record(
   Trace { program, report, timings }
 }
 
-// Returns the positions of the timings in `timings[from..to]`, for a chart of that stretch.
+// Returns the trace's positions from `from` up to but not including `to`, in order, for a chart of
+// that stretch. Either number may be outside the trace, and there may be no such positions.
 pub fn Trace.positions_between(self, from: Int, to: Int) -> List<Int> {
-  require 0 <= from <= to <= @timings.size
+  claim never panics
+  claim every position in result { from <= position < to and 0 <= position < @timings.size }
+  claim every n in 1..result.size { result[n - 1] < result[n] }
+  claim every position in 0..@timings.size {
+    if from <= position < to { result.has(position) }
+  }
 
-  List.filled_by(to - from, n => from + n)
+  (first, end) = (max(from, 0), min(to, @timings.size))
+  if end <= first { return [] }
+  List.filled_by(end - first, n => first + n)
 }
 
 // Returns the positions of the timings that pass a test, for a chart of only those.
