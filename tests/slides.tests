@@ -180,6 +180,16 @@ test span_after_slide {
   -8, "vstore v1, 0, 1"                  => (1, 64)
 }
 
+test "a slide onto its own register doesn't hold up the next write to it" {
+  places = each(32, 8)
+  var machine = Machine {}
+  for i in 0..64 { machine.vectors[1][i] = i }
+  trace = run("vslide v1, v1, {-places}\nvadd v1, v1, 1", edit machine)
+  expect spans_in(trace) == [(0, 63), (2, 65)] and trace.report.cycles == 71
+  expect machine.vectors[1][..]
+    == List.filled(places + 1, 1) + List.filled_by(63 - places, i => i + 2)
+}
+
 test "a slow slide puts off the write to its source, and doesn't slow it" {
   source = "vload v1, 0, 16\nvslide v2, v1, -32\nvadd v1, v1, 1"
   trace = trace_of(source)
