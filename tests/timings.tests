@@ -1,7 +1,7 @@
 import chainvec { Columns, Design, Machine, Report, Trace }
 import random
 import ./helpers { program_of }
-import ./plain_clock { banks_of, plain_timings, reported }
+import ./plain_clock { PlainTiming, banks_of, plain_timings, reported }
 import ./plain_machine { Ran, Write, apply, plain_run, slid_from, total_of, write_of }
 import ./random_programs {
   Line, indexed_loop, line_of, random_design, random_loop, random_machine, random_program,
@@ -216,6 +216,35 @@ fn check_sliding_loop(seed: Int) {
 test "so do slides among them" (seed: Int) { check_sliding_loop(seed) }
 
 test "so do fixed loops with slides" { check_sliding_loop(each(0..500)) }
+
+fn timings_of(lines: [Line], design: Design, take machine: Machine) -> List<PlainTiming> {
+  chainvec.run_traced(program_of(source_of(lines)), edit machine, design).timings.map(reported)
+}
+
+// With n below 0 a slide has no wait of its own, so any difference is in what it holds up. No
+// element is on in m7, so both programs go on with the same indexes and masks.
+fn compare_with_moves(seed: Int) {
+  var rng = random.new(seed)
+  var machine = small_machine(edit rng)
+  machine.masks[7] = 0
+  design = random_design(edit rng)
+  var slides = sliding_loop(edit rng, 2, machine.length)
+  var moves = copy slides
+  for at, line in copy slides {
+    if line.name == "vslide" and line.arguments is [_, own, :number(places)] and places < 0 {
+      slides[at] = Line { name: "vslide", arguments: [own, own, :number(places)], mask: 7 }
+      moves[at] = Line { name: "vmove", arguments: [own, own], mask: 7 }
+    }
+  }
+
+  expect timings_of(slides, design, machine) == timings_of(moves, design, machine)
+}
+
+test "a slide onto its own register holds up only what a move would" (seed: Int) {
+  compare_with_moves(seed)
+}
+
+test "so does one in fixed loops" { compare_with_moves(each(0..300)) }
 
 // Random loops seldom have a bank put off a load while it's behind a slow slide.
 test "so does a load that waits for both a slide and a bank" {
