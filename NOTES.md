@@ -28,7 +28,6 @@ None.
 - An instruction that overwrites a vector or a mask that a gather or a scatter reads can't start before element 0 counts as having entered, even with chaining off. The scalar x is read at the true start, so it can be changed straight away.
 - A slide waits for w[i + n] even if element i is masked off, and for w[i] even though it doesn't use it.
 - The wait to overwrite a slide's source is worked out at one element a cycle, even for a load whose stride makes it slower.
-- A slide of a register onto itself keeps the old values that it still needs, at no cost in cycles.
 - Changing the length waits for the vector work in flight, so instructions of different lengths don't chain.
 - There's one memory port, so loads and stores take turns.
 - A load waits for an earlier store's bank and not for its latency, and gets the new word. In `store 7, 0` and `load s0, 0`, the load starts at cycle 8, and the store finishes at 12.

@@ -86,7 +86,7 @@ A gather or a scatter would be charged a whole row for one collision if it were 
 
 A slide is timed as `vmove` is, but its element i reads w[i + n] as it enters, if that's within the length. That adds two waits, which put off a start and never slow a row. The other rules then settle the start and the end as usual.
 - A slide with n above 0 starts only once it could run at one element a cycle without reading any w[i + n] before it's ready. After `vload v1, 0, 1`, `vslide v2, v1, 1` runs from 13 to 76, and `vslide v2, v1, -1` from 12 to 75. After `vload v1, 0, 16`, `vslide v2, v1, 32` runs from 485 to 548.
-- After a slide with n below 0, an instruction that overwrites w starts only once it could run at one element a cycle without any element j entering before the slide's element j − n. After `vslide v2, v1, -8`, `vadd v1, v1, v2` starts at 8. A gather waits an element at a time instead.
+- After a slide with n below 0, an instruction that overwrites w starts only once it could run at one element a cycle without any element j entering before the slide's element j − n. After `vslide v2, v1, -8`, `vadd v1, v1, v2` starts at 8. A gather waits an element at a time instead. A slide onto its own register keeps the old values that it needs, so it holds up later writes only as `vmove` does.
 
 Turning chaining on never makes an instruction start or end later.
 
@@ -119,12 +119,12 @@ A run works on its own registers and memory. It's proved that these start as you
 
 **No element of a register is used too early, and no bank is used while it's busy.** In what `run_traced` returns, with the cycles that `cycle_of` gives (core/schedule.stet):
 - Element i doesn't enter its unit until earlier instructions have produced element i of each register that it names, even across a change of length. A slide's element i also waits for w[i + n].
-- No instruction overwrites an element before an earlier one has read it, even if that one is a slide.
+- No instruction overwrites an element before an earlier one has read it, even if that one is a slide into another register.
 - No two accesses to a bank come closer than `bank_busy_cycles`, even within one instruction. The banks are those of the addresses that were really used, each time that the instruction ran.
 - Instructions start in order, and don't overlap in one unit. A gather's or a scatter's elements enter one after another. No result is ready after the report's `cycles`.
 - Looking a timing up gives the one that would be worked out from the same waits, and loses no wait that's still due.
 
-The proofs leave out two cases, where real hardware would need a buffer. A slide onto its own register may overwrite an element before its turn to read it, and still gets the old value. A load gets an earlier store's word as soon as the bank is free, even if the store hasn't finished.
+The proofs leave out two cases, where real hardware would need a buffer. After a slide onto its own register has taken element j's turn, that slide or a later instruction may overwrite element j before the slide uses it, and the slide still gets the old value. A load gets an earlier store's word as soon as the bank is free, even if the store hasn't finished.
 
 **A trace carries the program that was run,** and each of its timings has the number of an instruction in that program. Only `run_traced` makes a trace, and test/misuse.sh checks that the compiler refuses a caller who mixes the parts of two runs.
 

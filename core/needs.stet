@@ -37,6 +37,12 @@ pub type Destination = nothing | scalar(Slot) | row(Slot)
 // Element i of a slide reads element i + places of its source. Other instructions have no places.
 pub data Slide { source: Slot = no_register, places: Int = 0 }
 
+// Returns the slide that a write to its source has to stay behind. One onto its own register has
+// none, since it keeps the old values that it still needs.
+pub inline fn Needs.exposed_slide(self) -> Slide {
+  if @destination == :row(@slide.source) { Slide {} } else { @slide }
+}
+
 pub fn needs_of(statement: Statement) -> Needs {
   require statement.operands.size <= 3
   claim result.are_those_of(statement)

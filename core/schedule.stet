@@ -108,10 +108,11 @@ pub spec fn Event.waits_to_slide(self, earlier: Event) -> Bool {
 }
 
 // Element j of a slide's source isn't overwritten before the slide's element j - places has read
-// it.
+// it. A slide onto its own register has read it by its own turn j, and kept it if need be.
 pub spec fn Event.waits_for_slide(self, earlier: Event) -> Bool {
   Slide { source, places } = earlier.needs.slide
-  places == 0 or @needs.destination != :row(source) or @is_after(earlier, -places, 0)
+  is_kept = places < 0 and earlier.needs.destination == :row(source)
+  places == 0 or is_kept or @needs.destination != :row(source) or @is_after(earlier, -places, 0)
 }
 
 // Each element i enters at least `gap` after the earlier one's element i + places, if it has one.

@@ -166,7 +166,7 @@ pub inline fn Scoreboard.book(edit self, needs: Needs, start: Int, span: Span) {
   @occupants[Int(needs.unit)] = Occupant {
     span,
     register_bits: needs.register_bits,
-    slide: needs.slide,
+    slide: needs.exposed_slide(),
   }
 
   if needs.is_vector { @vectors_done = max(@vectors_done, done) }

@@ -428,7 +428,7 @@ spec fn is_occupant(event: Event, occupant: Occupant) -> Bool {
   occupant.span.first == counted_start(event)
     and occupant.span.last == event.end
     and occupant.register_bits == event.needs.register_bits
-    and occupant.slide == event.needs.slide
+    and occupant.slide == event.needs.exposed_slide()
 }
 
 pub spec fn step_event(step: Step, timing: Timing) -> Event {

@@ -33,7 +33,9 @@ type Clock {
   bank_used: Map<Int, Int> = Map(),
   ready: Map<Argument, [Int; 64]> = Map(),
   read: Map<Argument, [Int; 64]> = Map(),
-  slid: Map<Argument, [Int; 64]> = Map(),  // When a slide with n below 0 read each element.
+
+  // When each element was read by a slide with n below 0, into another register.
+  slid: Map<Argument, [Int; 64]> = Map(),
 }
 
 pub fn plain_timings(history: [Ran], design: Design) -> List<PlainTiming> {
@@ -166,9 +168,8 @@ fn Clock.record(edit self, ran: Ran, cycles: [Int], unit: Str, latency: Int, ban
 
   for i, cycle in cycles {
     from = slid_from(ran, i) else continue
-    if from < i {
-      @slid.get_or_insert(ran.line.arguments[1], [0; 64])[from] = cycle
-    }
+    (to, source) = (ran.line.arguments[0], ran.line.arguments[1])
+    if from < i and to != source { @slid.get_or_insert(source, [0; 64])[from] = cycle }
   }
 
   destination = destination_of(ran.line) else return
