@@ -26,6 +26,42 @@ fn pages_in_a_second() -> Bool {
   time < 1s
 }
 
+// The least of several tries, so that a busy machine doesn't count.
+fn time_of_first_page(source: Str) -> Duration {
+  trace = trace_of(source)
+  var least = 1h, bytes = 0
+  for _ in 0..50 {
+    start = Clock.monotonic()
+    bytes = page_of(trace, 0).size
+    least = min(least, Clock.monotonic() - start)
+  }
+
+  if bytes == 0 { panic("the page has lines") }
+  least
+}
+
+// Each run begins with the same page, and has thousands of times as much that isn't drawn.
+fn time_follows_the_lines_drawn() -> Bool {
+  page = line.repeat(page_size)
+  runs: List<(Text, Text)> = [
+    ("a long program", page + line.repeat(200_000)),
+    ("a long program that halts early", page + "halt\n" + line.repeat(200_000)),
+    ("a long loop", page + "top: add s0, s0, 1\nblt s0, 500000, top"),
+  ]
+
+  alone = time_of_first_page(page)
+  Log.line("A page by itself takes {alone}")
+  var follows = true
+  for (name, source) in runs {
+    time = time_of_first_page(source)
+    Log.line("The same page of {name} takes {time}")
+    if time > alone * 10 { follows = false }
+  }
+
+  follows
+}
+
 fn main() -> u8 {
-  if pages_in_a_second() { 0 } else { 1 }
+  checks = [pages_in_a_second(), time_follows_the_lines_drawn()]
+  if checks.has(false) { 1 } else { 0 }
 }
