@@ -101,7 +101,7 @@ A run takes four shortcuts, none of which changes an answer or a timing.
 - A load, its scaling and its sum are carried out together, if every element is in play (core/chains.stet).
 - A row is divided by floats or by a reciprocal, where that's exact (core/division.stet).
 
-A trace takes 64 bytes for each instruction that runs, and about 520 more for a gather or a scatter. It has its own copy of the program.
+A trace takes 64 bytes for each instruction that runs, and about 520 more for a gather or a scatter. It has its own copy of the program. A chart's time follows the lines that it draws, however long the program or the trace is (bench/charts.stet).
 
 ## What's proved, and what's tested
 The proofs are of the code that runs, with its shortcuts, for any program, machine and design. They start from each instruction as it was decoded. That it has the opcode, registers and numbers that you wrote is only tested.

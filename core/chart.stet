@@ -1,6 +1,6 @@
 // Draws timings as text, with a line for each instruction that ran.
 
-import ./program { Program }
+import ./program { Program, line_of }
 import ./timer { Timing }
 import ./trace { Trace }
 
@@ -16,13 +16,18 @@ fn draw_timings(program: Program, timings: [Timing], columns: Columns) -> Text {
   finish = timings.map(timing => timing.finish()).max() else return ""
   scale = max((finish - origin).ceil_div(columns), 1)
 
-  listing = program.listing()
-  label_width = timings.map(timing => listing[timing.instruction].size).max() else return ""
+  // Only the instructions that are drawn are listed, and each just once, however often it ran.
+  var labels = Map<Int, Text>(), label_width = 0
+  for timing in timings {
+    at = timing.instruction
+    label_width = max(label_width, labels.get_or_insert_by(at, () => line_of(program, at)).size)
+  }
+
   number_width = max("{finish}".size, "start".size) + 2
   heading = "".pad_end(label_width) + numbers(["start", "end", "banks"], number_width)
   var chart = "{heading}  a column is {scale.with_noun("cycle")}\n"
   for timing in timings {
-    chart.add(listing[timing.instruction].pad_end(label_width))
+    chart.add(labels[timing.instruction].pad_end(label_width))
     delay = if timing.bank_delay > 0 { "+{timing.bank_delay}" } else { "" }
     chart.add(numbers(["{timing.start}", "{timing.end}", delay], number_width))
     chart.add("  {bar(timing, origin, scale)}\n")

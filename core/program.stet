@@ -110,6 +110,7 @@ fn find_next_indexed(instructions: [Instruction]) -> List<Size> {
 pub fn Program.listing(self) -> List<Text> { @statements.map(statement => "{statement}") }
 
 // These aren't methods, so that the package's users don't see them.
+pub fn line_of(program: Program, at: Int) -> Text { "{program.statements[at]}" }
 pub fn instructions_of(program: Program) -> [Instruction] { program.instructions }
 pub fn all_needs_of(program: Program) -> [Needs] { program.needs }
 pub fn next_indexed_of(program: Program) -> [Size] { program.next_indexed }
