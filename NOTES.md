@@ -40,5 +40,5 @@ None.
 - The least word divided by -1 is itself, with a remainder of 0. A remainder has the sign of the dividend.
 - At length 0, a vector instruction takes as long as at length 1, but uses no bank. A sum or a count is then 0.
 - A jump's target is an instruction's number, from 0. It may be just past the last instruction, and any other outside the program is refused before the run.
-- A label has letters, digits and underscores, doesn't begin with a digit, and isn't `if` or a register's name. Numbers are decimal, and commas count as spaces.
+- A label has letters, digits and underscores, doesn't begin with a digit, and isn't `if` or a register's name. Numbers are decimal.
 - A label that isn't a target is only reported if its line has no other mistake, and the message names the leftmost. It's reported ahead of a wrong instruction on a later line.

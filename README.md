@@ -47,7 +47,7 @@ accesses = chainvec.chart(trace, only: trace.positions_where(timing => timing.un
 ## The processor
 A `Machine` has `memory`, `scalars` s0 to s15, `vectors` v0 to v7 of 64 elements, `masks` m0 to m7, and a `length` that starts at 64. A word is a signed 64-bit integer. Arithmetic wraps, division rounds toward zero, and an address counts words.
 
-A line of assembly looks like `again: vadd v2, v0, v1 if m0  # A comment`, and ends with LF, CR LF or a lone CR, in any mixture. Below, x and y are scalar registers or numbers. p and q are vector registers, or else a scalar or a number for every element. w is a vector register, and may be v itself, and n is a number. A label can only be the target of `jump` or of a branch, and is refused anywhere else. The opcodes are in hex, and the top of core/format.stet gives the rest of the byte format.
+A line of assembly looks like `again: vadd v2, v0, v1 if m0  # A comment`, and ends with LF, CR LF or a lone CR, in any mixture. Commas count as spaces, so `1,024` is two numbers. Below, x and y are scalar registers or numbers. p and q are vector registers, or else a scalar or a number for every element. w is a vector register, and may be v itself, and n is a number. A label can only be the target of `jump` or of a branch, and is refused anywhere else. The opcodes are in hex, and the top of core/format.stet gives the rest of the byte format.
 
 | Instruction | Opcode | Unit | Effect |
 |-|-|-|-|
@@ -88,7 +88,7 @@ A slide is timed as `vmove` is, but its element i reads w[i + n] as it enters, i
 - A slide with n above 0 starts only once it could run at one element a cycle without reading any w[i + n] before it's ready. After `vload v1, 0, 1`, `vslide v2, v1, 1` runs from 13 to 76, and `vslide v2, v1, -1` from 12 to 75. After `vload v1, 0, 16`, `vslide v2, v1, 32` runs from 485 to 548.
 - After a slide with n below 0, an instruction that overwrites w starts only once it could run at one element a cycle without any element j entering before the slide's element j − n. After `vslide v2, v1, -8`, `vadd v1, v1, v2` starts at 8. A gather waits an element at a time instead. A slide onto its own register keeps the old values that it needs, so it holds up later writes only as `vmove` does.
 
-Turning chaining on never makes an instruction start or end later.
+Turning chaining on never makes an instruction start or end later. Fewer banks can now and then be slightly faster, though, since by rule 4 a slower load can start sooner.
 
 A masked-off element waits for its registers and keeps its turn in its unit. In a strided load or store it keeps its bank too, but in a gather or a scatter it has none. A run's `cycles` is when its last result is ready, and `bank_delay` is how much later the banks made instructions end. Some time after 2^56 cycles, a run fails with `too_many_cycles`.
 

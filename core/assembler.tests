@@ -162,3 +162,7 @@ test "the assembler and the decoder accept the same statements" (
     expect assemble(decoded.listing().join("\n")) == bytes
   }
 }
+
+test "a comma inside a number makes two numbers" {
+  expect listing("vload v0, 1,024") == ["vload v0, 1, 24"]
+}

@@ -64,3 +64,9 @@ test "masked-off elements keep their turns, wherever they point" {
 test "a row of no elements takes no bank" {
   expect spans("length s0, 0\nvload v0, 0, 1\nload s0, 0") == [(0, 0), (1, 1), (2, 2)]
 }
+
+test "fewer banks can be slightly faster, since a slower load can start sooner" {
+  source = "vload v0, 0, 1\nvload v1, 8, 2\nvdiv v2, v3, 1\nvdiv v2, v2, 1"
+  expect trace_of(source, Design { banks: 16 }).report.cycles == 215
+  expect trace_of(source, Design { banks: 8 }).report.cycles == 212
+}
