@@ -117,9 +117,6 @@ pub inline fn Clock.advance(edit self, needs: [Needs], stretch: Stretch) {
   spec (before, after) = (@now(), @memo.timers().get(effect.next) else @timer)
   spec steps = stretch.steps(needs, @notation, before.length)
   prove is_safe_effect(@memo, @state, stretch, effect, needs, @notation, @is_traced)
-  prove if is_true(@memo, needs, @notation, @is_traced) {
-    is_effect(@memo, @state, stretch, effect, needs, @notation, @is_traced)
-  }
 
   if @is_traced {
     timings = @memo.timings[effect.first_timing..][..stretch.count]

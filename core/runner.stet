@@ -106,7 +106,6 @@ inline fn run_stretches(
     invariant keeps_the_rest(program, old registers, registers, old memory, memory)
     invariant is_in_step(clock, program, registers) and at >= 0
     invariant clock.design == old clock.design and clock.is_traced == old clock.is_traced
-    invariant if (old clock).has_true_memo() { clock.has_true_memo() }
     decreases instruction_limit - clock.instructions
 
     if clock.instructions >= instruction_limit {

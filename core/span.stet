@@ -94,12 +94,4 @@ proof fn keeps_its_pace(duration: Int, from: Int, to: Int, length: Int) {
   require duration >= 0, 0 <= from <= to, length > 1
 
   claim if duration >= length - 1 { taken >= to - from } else { taken <= to - from }
-
-  (steps, gaps) = (to - from, length - 1)
-  prove (duration * from + steps * gaps) / gaps == duration * from / gaps + steps
-  prove if duration >= gaps {
-    duration * to >= duration * from + steps * gaps
-  } else {
-    duration * to <= duration * from + steps * gaps
-  }
 }
