@@ -10,7 +10,7 @@ import ./rows { Element, Length, Row, max_length }
 import ./schedule { Event }
 import ./scoreboard { Occupant, Scoreboard }
 import ./span { Span, cycle, spread_stays_behind, stays_behind }
-import ./stretch { Notation, Reader, Step, Stretch }
+import ./stretch { Notation, Reader, Step, Stretch, read_step }
 import ./tuning { max_cycles }
 
 // No instruction puts off the run's finish by more than this.
@@ -132,23 +132,25 @@ pub inline fn Timer.time_stretch(
 
     prove steps[n] == stretch.step(all_needs, notation, old @length, n)
     needs = all_needs[at]
+    prove steps[n] == read_step(stretch.notes, notation, last, at, needs)
     access = if needs.unit is :memory {
       reader.access(needs.fixed_stride)
     } else {
       Access { base: 0, stride: 0 }
     }
 
-    spec before = self
-    timing = @time(at, needs, access, if needs.sets_length { reader.length() } else { @length })
+    length = if needs.sets_length { reader.length() } else { @length }
     prove steps[n] == Step {
       at,
       needs,
       base: access.base,
       stride: access.stride,
-      length: @length,
+      length,
       noted: stretch.notes.bit_width() - 1 - reader.unread,
     }
 
+    spec before = self
+    timing = @time(at, needs, access, length)
     timed.chained += Int(timing.is_chained)
     timed.bank_delay += timing.bank_delay
     if is_traced {
