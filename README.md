@@ -2,7 +2,7 @@
 
 Runs byte programs on an invented vector processor, and returns their results and their timings. One unit's results chain straight into the next, and strided and indexed accesses pay for colliding in the memory banks, so a class can see why the layout of an array matters.
 
-Add it to a Stet program with `stet add PATH/TO/chainvec course/chainvec`. That program's first `stet release` proves the parts of the package that it uses, which takes a minute or two.
+Add it to a Stet program with `stet add PATH/TO/chainvec course/chainvec`. That program's first `stet release` proves the parts of the package that it uses, which takes about a minute.
 
 ```stet
 import course/chainvec { Machine, Program }
@@ -141,4 +141,4 @@ The rest is only tested, by cases worked by hand and by random programs on rando
 
 Other tests back the proofs up. Reported timings are replayed cycle by cycle, where an element that came too early would read a stale value, and each bank's accesses are checked for collisions. Random loops are run with the shortcuts taken at once, and compared with the plain machine, the plain clock and a run that takes none. Some mix gathers and scatters with slow rows, and change their indexes and masks from lap to lap. Some put slides among those, and overwrite their sources. test/lesson.sh runs bench/lesson.stet at full size, and expects the answers and cycles that the simulator gave before it had shortcuts.
 
-test/release.sh adds the package to a new project, and proves, releases and runs a caller that only lists a program. slow/release.sh does the same for the example above, and for a caller that uses every call. It takes minutes, so run it by hand after changing a claim.
+test/release.sh adds the package to a new project, and proves, releases and runs a caller that only lists a program. test/release_lessons.sh does the same for the example above, and for a caller that uses every call.

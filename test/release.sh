@@ -3,7 +3,7 @@
 # This project's own proofs don't show that it works, since a caller proves the package over again.
 #
 # Usage: release.sh [MAIN EXPECTED], for a caller's source and what it should print. The default is
-# a caller that runs nothing, so it has little to prove. slow/release.sh has those that take longer.
+# a caller that runs nothing, so it has little to prove. release_lessons.sh has the others.
 set -e
 package=$(cd "$(dirname "$0")/.." && pwd)
 work=$(mktemp -d)

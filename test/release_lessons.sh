@@ -1,6 +1,6 @@
 #!/bin/sh
-# Releases callers that run programs. Each has to prove the whole simulator, which takes minutes, so
-# run this by hand after changing a claim or a proof.
+# Releases callers that run programs. Each has to prove the whole simulator, without the help of
+# proofs/found, so a step that takes too long a search fails here.
 set -e
 cd "$(dirname "$0")/.."
 mkdir -p tmp
