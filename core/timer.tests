@@ -1,3 +1,4 @@
+import ../tests/helpers { entries }
 import ./format { Operand, Statement }
 import ./needs { needs_of }
 
@@ -15,14 +16,10 @@ fn Timer.move(edit self, to: format.Vector, from: format.Vector) -> (Int, Int) {
   (timing.start, timing.end)
 }
 
-fn entries_of(timing: Timing) -> List<Int> {
-  List.filled_by(timing.length, i => timing.cycle_of(i))
-}
-
 test "a gather's timing has the true cycles, and its consumer goes at full pace" {
   var timer = Timer.new(Design {}, 4)
   timing = timer.gather(0, [0, 16, 1, 2])
-  expect entries_of(timing) == [0, 8, 9, 10] and timing.bank_delay == 7
+  expect entries(timing) == [0, 8, 9, 10] and timing.bank_delay == 7
   expect timer.move(1, 0) == (19, 22)
 }
 
@@ -40,5 +37,5 @@ test "each element waits for its own index, whether or not the timer was rewound
   _ = timer.time(0, divide, Access { base: 0, stride: 0 }, 4)  // Ready at 21, 29, 37 and 45.
   expect timer.move(2, 7) == (21, 45)
   origin = if each(false, true) { timer.rewind() } else { 0 }
-  expect entries_of(timer.gather(0, [1, 2, 3, 4])).map(cycle => origin + cycle) == [25, 29, 37, 45]
+  expect entries(timer.gather(0, [1, 2, 3, 4])).map(cycle => origin + cycle) == [25, 29, 37, 45]
 }

@@ -1,7 +1,7 @@
 // Timings worked by hand. There are 16 banks, and each stays busy for 8 cycles.
 
 import chainvec { Design, Machine }
-import ./helpers { program_of, spans, trace_of }
+import ./helpers { spans, trace_of, trace_on }
 
 fn end_of_load(stride: Int, banks: chainvec.Setting) -> Int {
   spans("vload v0, 2048, {stride}", Design { banks })[0].1
@@ -31,7 +31,7 @@ test "a scalar access waits for its own bank, and no other" {
 
 test "a load waits for an earlier store's bank and not its latency, and gets the new word" {
   var machine = Machine { memory: List.filled(1024, 1) }
-  trace = chainvec.run_traced(program_of("store 7, 0\nload s0, 0"), edit machine)
+  trace = trace_on("store 7, 0\nload s0, 0", edit machine)
   expect trace.timings[1].start == 8 and machine.scalars[0] == 7 and trace.report.cycles == 20
 }
 

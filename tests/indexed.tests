@@ -1,55 +1,47 @@
 // Gathers and scatters worked by hand, on the default design unless a test says otherwise.
 
-import chainvec { BadProgram, Design, Length, Machine, Program, Report, Timing, Trace }
-import ./helpers { program_of }
+import chainvec { BadProgram, Design, Length, Machine, Program, Report }
+import ./helpers { entries, numbered_machine, program_of, refusal_of, spans_in, trace_on }
 
 // Address a holds 1000 + a, and v1 begins with the indexes.
 fn sample(length: Length, indexes: [Int] = []) -> Machine {
-  var machine = Machine { memory: List.filled_by(1024, address => 1000 + address), length }
+  var machine = numbered_machine(length)
   machine.vectors[1][..indexes.size].copy_from(indexes)
   machine
-}
-
-fn run(source: Str, edit machine: Machine, design: Design = Design {}) -> Trace {
-  chainvec.run_traced(program_of(source), edit machine, design, 1000)
-}
-
-fn entries(timing: Timing) -> List<Int> { List.filled_by(timing.length, i => timing.cycle_of(i)) }
-
-fn spans(trace: Trace) -> List<(Int, Int)> {
-  trace.timings.map(timing => (timing.start, timing.end))
 }
 
 test "one collision is only charged once, and the sum still chains" {
   source = "vgather v0, 100, v1\nvsum s0, v0"
   var machine = sample(4, [0, 16, 1, 2])
-  trace = run(source, edit machine)
+  trace = trace_on(source, edit machine)
   expect machine.vectors[0][..4] == [1100, 1116, 1101, 1102] and machine.scalars[0] == 4419
-  expect entries(trace.timings[0]) == [0, 8, 9, 10] and spans(trace)[1] == (19, 22)
+  expect entries(trace.timings[0]) == [0, 8, 9, 10] and spans_in(trace)[1] == (19, 22)
   expect trace.report == Report { cycles: 28, instructions: 2, chained: 1, bank_delay: 7 }
 
-  unchained = run(source, edit machine, Design { chaining: false })
+  unchained = trace_on(source, edit machine, Design { chaining: false })
   expect unchained.timings[1].start == 22
   expect unchained.report == Report { cycles: 31, instructions: 2, chained: 0, bank_delay: 7 }
 }
 
 test "a gather chains from its indexes, and may overwrite them" {
   var machine = sample(64)
-  slow = run("vindex v1\nvmul v1, v1, 16\nvgather v1, 0, v1\nvsum s0, v1", edit machine)
+  slow = trace_on("vindex v1\nvmul v1, v1, 16\nvgather v1, 0, v1\nvsum s0, v1", edit machine)
   expect entries(slow.timings[2]) == List.filled_by(64, i => 9 + 8 * i)
-  expect spans(slow)[2] == (9, 513) and slow.timings[3].start == 462 and machine.scalars[0] == 96256
+  expect spans_in(slow)[2] == (9, 513)
+    and slow.timings[3].start == 462
+    and machine.scalars[0] == 96256
   expect slow.report == Report { cycles: 531, instructions: 4, chained: 3, bank_delay: 441 }
 
   machine = sample(64)
-  fast = run("vindex v1\nvmul v1, v1, 1\nvgather v1, 0, v1\nvsum s0, v1", edit machine)
-  expect spans(fast)[2] == (9, 72) and machine.scalars[0] == 66016 and fast.report.cycles == 90
+  fast = trace_on("vindex v1\nvmul v1, v1, 1\nvgather v1, 0, v1\nvsum s0, v1", edit machine)
+  expect spans_in(fast)[2] == (9, 72) and machine.scalars[0] == 66016 and fast.report.cycles == 90
 }
 
 fn masked_gather(mask: u64) -> (List<Int>, List<Int>, Int) {
   var machine = sample(4, [3, -1, 19, 4, -1])
   machine.vectors[0][..5].fill(7)
   machine.masks[0] = mask
-  trace = run("vgather v0, 0, v1 if m0", edit machine)
+  trace = trace_on("vgather v0, 0, v1 if m0", edit machine)
   (copy machine.vectors[0][..5], entries(trace.timings[0]), trace.report.cycles)
 }
 
@@ -63,15 +55,15 @@ test "a scatter keeps the last word, and holds up its register and its banks" {
   machine.vectors[0][..4].copy_from([1, 2, 3, 4])
   var expected = copy machine.memory
   (expected[8], expected[10], expected[15]) = (2, 4, 3)
-  trace = run("vscatter v0, 10, v1\nvmove v0, 0\nload s0, 15", edit machine)
+  trace = trace_on("vscatter v0, 10, v1\nvmove v0, 0\nload s0, 15", edit machine)
   expect machine.memory == expected and machine.scalars[0] == 3
-  expect entries(trace.timings[0]) == [0, 1, 8, 9] and spans(trace)[1..] == [(6, 9), (16, 16)]
+  expect entries(trace.timings[0]) == [0, 1, 8, 9] and spans_in(trace)[1..] == [(6, 9), (16, 16)]
   expect trace.report.cycles == 28 and trace.report.bank_delay == 12
 }
 
 test "strided and indexed rows wait for each other's banks, and are charted alike" {
   var machine = sample(4, [3, 2, 1, 0])
-  trace = run("vload v2, 0, 1\nvgather v0, 0, v1\nvload v3, 0, 1", edit machine)
+  trace = trace_on("vload v2, 0, 1\nvgather v0, 0, v1\nvload v3, 0, 1", edit machine)
   expect trace.report.cycles == 37 and trace.report.bank_delay == 14
   expect chainvec.chart(trace).lines() == [
     "                   start    end  banks  a column is 1 cycle",
@@ -83,7 +75,7 @@ test "strided and indexed rows wait for each other's banks, and are charted alik
 
 fn fault_of(source: Str, indexes: List<Int>) -> Text {
   var machine = sample(indexes.size, indexes)
-  _ = run(source, edit machine) catch e {
+  _ = trace_on(source, edit machine) catch e {
     expect machine == sample(indexes.size, indexes)
     return "{e}"
   }
@@ -103,14 +95,9 @@ test fault_of {
 test "a row of no elements takes as long as a row of one, and no bank" {
   var machine = sample(0)
   name = each("vgather", "vscatter")
-  expect run("{name} v0, -1, v1", edit machine).report.cycles == 12 and machine == sample(0)
-  expect spans(run("load s0, 0\n{name} v0, 0, v1\nload s1, 1", edit machine))
+  expect trace_on("{name} v0, -1, v1", edit machine).report.cycles == 12 and machine == sample(0)
+  expect spans_in(trace_on("load s0, 0\n{name} v0, 0, v1\nload s1, 1", edit machine))
     == [(0, 0), (1, 1), (2, 2)]
-}
-
-fn refusal_of(source: Str) -> Text {
-  _ = chainvec.assemble(source) catch e { return "{e}" }
-  "none"
 }
 
 test refusal_of {
@@ -133,7 +120,7 @@ test "their bytes and their listing" {
 test "a bit-reversed order keeps coming back to a bank" {
   reversed = List.filled_by(64, i => List.filled_by(6, bit => ((i >> bit) & 1) << (5 - bit)).sum())
   var machine = sample(64, reversed)
-  trace = run("vgather v0, 0, v1\nvsum s0, v0", edit machine)
+  trace = trace_on("vgather v0, 0, v1\nvsum s0, v0", edit machine)
   expect entries(trace.timings[0])[..6] == [0, 8, 16, 24, 25, 33]
   expect trace.timings[0].end == 399 and trace.timings[0].bank_delay == 336
   expect machine.scalars[0] == 66016 and trace.report.cycles == 417
@@ -151,19 +138,19 @@ test "each element of a gather waits for whichever reader of its destination is 
     vgather v0, 0, v1
     """
 
-  trace = run(source, edit machine, Design { divide_latency: 30, multiply_latency: 13 })
-  expect spans(trace)[4..6] == [(42, 66), (50, 62)]
+  trace = trace_on(source, edit machine, Design { divide_latency: 30, multiply_latency: 13 })
+  expect spans_in(trace)[4..6] == [(42, 66), (50, 62)]
   expect entries(trace.timings[6]) == [51, 54, 58, 66]
 }
 
 test "the scalar is read at the true start, so it can be changed straight away" {
   var machine = sample(4)
-  expect spans(run("vgather v0, s0, v1\nmove s0, 9", edit machine)) == [(0, 24), (1, 1)]
+  expect spans_in(trace_on("vgather v0, s0, v1\nmove s0, 9", edit machine)) == [(0, 24), (1, 1)]
 }
 
 test "a gather's timing prints its offsets" {
   var machine = sample(2)
-  expect "{run("vgather v0, 0, v1", edit machine).timings[0]}".ends_with(
+  expect "{trace_on("vgather v0, 0, v1", edit machine).timings[0]}".ends_with(
     "bank_delay: 7, offsets: [0, 8] }"
   )
 }

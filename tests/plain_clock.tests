@@ -2,6 +2,7 @@
 // register, and finds each start and end by trying one cycle after another.
 
 import chainvec { Design, Timing }
+import ./helpers { entries }
 import ./plain_machine { Ran, element_count, operand, slid_from }
 import ./random_programs { Argument, Line, is_branch, is_indexed, is_vector }
 
@@ -18,7 +19,7 @@ pub fn reported(timing: Timing) -> PlainTiming {
   PlainTiming {
     start: timing.start,
     end: timing.end,
-    entries: List.filled_by(timing.length, i => timing.cycle_of(i)),
+    entries: entries(timing),
     finish: timing.finish(),
     is_chained: timing.is_chained,
     bank_delay: timing.bank_delay,

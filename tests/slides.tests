@@ -1,7 +1,7 @@
 // Slides worked by hand, on the default design unless a test says otherwise.
 
-import chainvec { BadAssembly, BadProgram, Design, Machine, Program, Report, Timing, Trace }
-import ./helpers { program_of, spans, trace_of }
+import chainvec { BadProgram, Design, Machine, Program, Report, Timing }
+import ./helpers { entries, refusal_of, spans, spans_in, trace_of, trace_on }
 
 // The length is 4, and m0 has elements 0, 2 and 4 on.
 fn sample() -> Machine {
@@ -12,18 +12,10 @@ fn sample() -> Machine {
   machine
 }
 
-fn run(source: Str, edit machine: Machine, design: Design = Design {}) -> Trace {
-  chainvec.run_traced(program_of(source), edit machine, design, 1000)
-}
-
-fn spans_in(trace: Trace) -> List<(Int, Int)> {
-  trace.timings.map(timing => (timing.start, timing.end))
-}
-
 // Returns the start of one register. Nothing else may change, and each slide takes the same time.
 fn row_after(source: Str, register: Int) -> List<Int> {
   var machine = sample(), expected = sample()
-  trace = run(source, edit machine)
+  trace = trace_on(source, edit machine)
   expect spans_in(trace) == [(0, 3)] and trace.timings[0].unit == :logic
   expect trace.report == Report { cycles: 5, instructions: 1 }
   expected.vectors[register][..5].copy_from(machine.vectors[register][..5])
@@ -49,12 +41,12 @@ test row_after {
 test "at length 0, a slide changes nothing" {
   before = Machine { ..sample(), length: 0 }
   var machine = copy before
-  expect run("vslide v0, v1, 1", edit machine).report.cycles == 2 and machine == before
+  expect trace_on("vslide v0, v1, 1", edit machine).report.cycles == 2 and machine == before
 }
 
 test "a backward difference loads its row once" {
   var machine = Machine { memory: List.filled_by(1024, address => address * address) }
-  trace = run("vload v1, 0, 1\nvslide v2, v1, -1\nvsub v0, v1, v2", edit machine)
+  trace = trace_on("vload v1, 0, 1\nvslide v2, v1, -1\nvsub v0, v1, v2", edit machine)
   expect machine.vectors[0][..] == [0] + List.filled_by(63, i => 2 * i + 1)
   expect spans_in(trace) == [(0, 63), (12, 75), (14, 77)]
   expect trace.report == Report { cycles: 83, instructions: 3, chained: 2 }
@@ -66,12 +58,12 @@ test "a forward difference chains from its slide" {
   source = "vslide v2, v1, 1\nvsub v0, v2, v1"
   var machine = Machine {}
   for i in 0..64 { machine.vectors[1][i] = i * i }
-  trace = run(source, edit machine)
+  trace = trace_on(source, edit machine)
   expect machine.vectors[0][..] == List.filled_by(63, i => 2 * i + 1) + [-3969]
   expect spans_in(trace) == [(0, 63), (2, 65)]
   expect trace.report == Report { cycles: 71, instructions: 2, chained: 1 }
 
-  unchained = run(source, edit machine, Design { chaining: false })
+  unchained = trace_on(source, edit machine, Design { chaining: false })
   expect spans_in(unchained) == [(0, 63), (65, 128)]
   expect unchained.report == Report { cycles: 134, instructions: 2, chained: 0 }
 }
@@ -84,11 +76,6 @@ test "a slide's bytes and its listing" {
     offset: 0,
     flaw: :wrong_operands,
   }
-}
-
-fn refusal_of(source: Str) -> Text {
-  _ = chainvec.assemble(source) catch e { return "{e}" }
-  "none"
 }
 
 test refusal_of {
@@ -184,7 +171,7 @@ test "a slide onto its own register doesn't hold up the next write to it" {
   places = each(32, 8)
   var machine = Machine {}
   for i in 0..64 { machine.vectors[1][i] = i }
-  trace = run("vslide v1, v1, {-places}\nvadd v1, v1, 1", edit machine)
+  trace = trace_on("vslide v1, v1, {-places}\nvadd v1, v1, 1", edit machine)
   expect spans_in(trace) == [(0, 63), (2, 65)] and trace.report.cycles == 71
   expect machine.vectors[1][..]
     == List.filled(places + 1, 1) + List.filled_by(63 - places, i => i + 2)
@@ -200,7 +187,7 @@ test "a slow slide puts off the write to its source, and doesn't slow it" {
 test "a gather that overwrites a slow slide's source waits an element at a time" {
   var machine = Machine { memory: List.filled(2048, 1) }
   for i in 0..64 { machine.vectors[3][i] = i }
-  trace = run("vload v2, 0, 16\nvslide v2, v1, -62\nvgather v1, 0, v3", edit machine)
+  trace = trace_on("vload v2, 0, 16\nvslide v2, v1, -62\nvgather v1, 0, v3", edit machine)
   cycles = entries(trace.timings[2])
   expect cycles[..3] == [512, 516, 517] and cycles[63] == 578
 }
@@ -210,12 +197,10 @@ test "a gather that overwrites a slow slide's source waits an element at a time"
 fn after_slow_slide(next: Str) -> Timing {
   var machine = Machine { memory: List.filled(64, 1), length: 4 }
   machine.vectors[3][..4].copy_from([1, 2, 3, 4])
-  trace = run("vload v0, 0, 0\nvdiv v1, v0, 1\nvslide v2, v1, -2\n{next}", edit machine)
+  trace = trace_on("vload v0, 0, 0\nvdiv v1, v0, 1\nvslide v2, v1, -2\n{next}", edit machine)
   expect spans_in(trace)[2] == (32, 56)
   trace.timings[trace.timings.size - 1]
 }
-
-fn entries(timing: Timing) -> List<Int> { List.filled_by(timing.length, i => timing.cycle_of(i)) }
 
 test "a slow slide's source is overwritten at full pace, or by a gather an element at a time" {
   load = after_slow_slide("vload v1, 1, 1")
