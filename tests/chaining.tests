@@ -1,11 +1,9 @@
 // Timings worked by hand. The latencies are 2 for logic, 6 to add, 7 to multiply and 12 for memory.
 
-import chainvec { Design, Machine }
+import chainvec { Design }
 import random
-import ./helpers { program_of, spans, trace_of }
-import ./random_programs {
-  Line, random_design, random_loop, random_machine, sliding_loop, small_machine, source_of,
-}
+import ./helpers { spans, trace_of }
+import ./random_programs { Trial, loop_trial, sliding_trial }
 
 const chain = "vload v0, 0, 1\nvmul v0, v0, 3\nvadd v1, v0, v2"
 
@@ -53,11 +51,11 @@ test "a row of no elements takes as long as a row of one" {
 
 // The tests below don't look at the timing rules. They ask whether chaining ever does harm.
 
-fn expect_no_later_with_chaining(lines: [Line], design: Design, before: Machine) {
-  program = program_of(source_of(lines))
-  var on = copy before, off = copy before
-  (with_it, without_it) =
-    (Design { ..design, chaining: true }, Design { ..design, chaining: false })
+fn expect_no_later_with_chaining(trial: Trial) {
+  program = trial.program()
+  var on = copy trial.machine, off = copy trial.machine
+  with_it = Design { ..trial.design, chaining: true }
+  without_it = Design { ..trial.design, chaining: false }
   chained = chainvec.run_traced(program, edit on, with_it, 999) catch fault {
     expect chainvec.run(program, edit off, without_it, 999) fails fault
     return
@@ -74,14 +72,12 @@ fn expect_no_later_with_chaining(lines: [Line], design: Design, before: Machine)
 
 test "turning chaining on never makes an instruction start or end later" (seed: Int) {
   var rng = random.new(seed)
-  (lines, design) = (random_loop(edit rng, 4), random_design(edit rng))
-  expect_no_later_with_chaining(lines, design, random_machine(edit rng))
+  expect_no_later_with_chaining(loop_trial(edit rng, 4))
 }
 
 fn check_sliding_loop(seed: Int) {
   var rng = random.new(seed)
-  (design, before) = (random_design(edit rng), small_machine(edit rng))
-  expect_no_later_with_chaining(sliding_loop(edit rng, 2, before.length), design, before)
+  expect_no_later_with_chaining(sliding_trial(edit rng, 2))
 }
 
 test "nor with slides among slow rows" (seed: Int) { check_sliding_loop(seed) }

@@ -1,11 +1,33 @@
 // Random programs and machines. They use few registers, so that instructions often depend on each
 // other, and mostly safe operands, so that a run seldom faults early.
 
-import chainvec { Design, Machine }
+import chainvec { Design, Machine, Program }
 import random { Rng }
+import ./helpers { program_of }
 
 pub type Argument = s(Int) | v(Int) | m(Int) | number(Int)
 pub data Line { name: Text, arguments: List<Argument>, mask: Int? }
+
+// A program, with a design and a machine to run it on.
+pub data Trial { lines: List<Line>, design: Design, machine: Machine }
+
+pub fn loop_trial(edit rng: Rng, passes: Int) -> Trial {
+  (lines, design) = (random_loop(edit rng, passes), random_design(edit rng))
+  Trial { lines, design, machine: random_machine(edit rng) }
+}
+
+// This and `sliding_trial` never fault.
+pub fn indexed_trial(edit rng: Rng, passes: Int) -> Trial {
+  (lines, design) = (indexed_loop(edit rng, passes), random_design(edit rng))
+  Trial { lines, design, machine: small_machine(edit rng) }
+}
+
+pub fn sliding_trial(edit rng: Rng, passes: Int) -> Trial {
+  (design, machine) = (random_design(edit rng), small_machine(edit rng))
+  Trial { lines: sliding_loop(edit rng, passes, machine.length), design, machine }
+}
+
+pub fn Trial.program(self) -> Program { program_of(source_of(@lines)) }
 
 const memory_size = 2400
 
@@ -105,7 +127,7 @@ const small_shapes: List<(Text, Text)> = [
 
 // A counted loop that mixes gathers and scatters with slow rows, for a `small_machine`. Its indexes
 // and its masks change from lap to lap, while its scalar addresses stay the same.
-pub fn indexed_loop(edit rng: Rng, passes: Int) -> List<Line> {
+fn indexed_loop(edit rng: Rng, passes: Int) -> List<Line> {
   var lines: List<Line> = [line_of("move", [:s(15), :number(0)])]
   for _ in 0..rng.between(2, 12) {
     (names, shape) = pick(edit rng, small_shapes)
@@ -141,7 +163,7 @@ pub fn indexed_loop(edit rng: Rng, passes: Int) -> List<Line> {
 
 // An `indexed_loop` with slides put in among its slow rows, for a `small_machine` of this length.
 // A slide's source has often just been produced, and is often overwritten soon after.
-pub fn sliding_loop(edit rng: Rng, passes: Int, length: Int) -> List<Line> {
+fn sliding_loop(edit rng: Rng, passes: Int, length: Int) -> List<Line> {
   var lines = indexed_loop(edit rng, passes)
   for _ in 0..rng.between(1, 5) {
     at = rng.between(1, lines.size - 2)
@@ -186,7 +208,7 @@ fn slow_chain(edit rng: Rng) -> List<Line> {
 }
 
 // Every word is small, and rows are mostly short, so that a slow one is still in flight long after.
-pub fn small_machine(edit rng: Rng) -> Machine {
+fn small_machine(edit rng: Rng) -> Machine {
   var machine = random_machine(edit rng)
   machine.length = pick(edit rng, [3, 4, 5, 8, rng.below(4), rng.between(0, 64)])
   for edit word in machine.memory { word = rng.between(-40, 40) }

@@ -10,8 +10,7 @@ import ./helpers { program_of }
 import ./plain_clock { plain_timings, reported }
 import ./plain_machine { plain_run }
 import ./random_programs {
-  Line, indexed_loop, pick, random_design, random_loop, random_machine, sliding_loop, small_machine,
-  source_of,
+  Line, Trial, indexed_trial, loop_trial, pick, random_machine, sliding_trial,
 }
 
 const no_shortcuts = Tuning { instructions_per_memo: 1 << 40, uses_per_panel: 1 << 40 }
@@ -25,7 +24,7 @@ fn eager_tuning(edit rng: Rng) -> Tuning {
   }
 }
 
-data Ending { machine: Machine, trace: Timeline?, fault: Fault? }
+data Ending { machine: Machine, timeline: Timeline?, fault: Fault? }
 
 fn ending_of(
   program: Program,
@@ -35,74 +34,74 @@ fn ending_of(
   is_traced: Bool,
   tuning: Tuning,
 ) -> Ending {
-  trace = runner.run(program, edit machine, design, limit, is_traced, tuning) catch fault {
-    return Ending { machine, trace: none, fault }
+  timeline = runner.run(program, edit machine, design, limit, is_traced, tuning) catch fault {
+    return Ending { machine, timeline: none, fault }
   }
 
-  Ending { machine, trace, fault: none }
+  Ending { machine, timeline, fault: none }
 }
 
-fn compare_with_plain(seed: Int) {
-  var rng = random.new(seed)
-  lines = random_loop(edit rng, 12)
-  design = random_design(edit rng)
-  machine = random_machine(edit rng)
-  limit = pick(edit rng, [999, 999, rng.below(150)])
+// Runs a trial with a trace and without, and returns whether it halted.
+fn compare_with_plain(trial: Trial, limit: Int, tuning: Tuning) -> Bool {
+  Trial { lines, design, machine } = trial
   var plain = copy machine
   expected = plain_run(lines, edit plain, limit)
 
-  ending =
-    ending_of(program_of(source_of(lines)), machine, design, limit, true, eager_tuning(edit rng))
-  expect ending.machine == plain and ending.fault == expected.fault
-  trace = ending.trace else return
-  expect trace.timings.map(reported) == plain_timings(expected.history, design)
+  program = trial.program()
+  traced = ending_of(program, machine, design, limit, true, tuning)
+  untraced = ending_of(program, machine, design, limit, false, tuning)
+  expect traced.machine == plain and traced.fault == expected.fault
+  expect untraced.machine == plain and untraced.fault == expected.fault
+  timeline = traced.timeline else return false
+  expect timeline.timings.map(reported) == plain_timings(expected.history, design)
+  expect untraced.timeline?.report == timeline.report
+  true
 }
 
-test "shortcuts give the plain answers, faults and timings" (seed: Int) { compare_with_plain(seed) }
+test "shortcuts give the plain answers, faults and timings" (seed: Int) {
+  var rng = random.new(seed)
+  trial = loop_trial(edit rng, 12)
+  limit = pick(edit rng, [999, 999, rng.below(150)])
+  _ = compare_with_plain(trial, limit, eager_tuning(edit rng))
+}
+
+// A user's design may have more banks than the plain clock's tests draw, so its notes fill sooner.
+test "shortcuts give the plain timings with any number of banks" (seed: Int, banks: Setting) {
+  var rng = random.new(seed)
+  var trial = loop_trial(edit rng, 6)
+  trial.design.banks = banks
+  _ = compare_with_plain(trial, 999, eager_tuning(edit rng))
+}
 
 // Remembering a stretch rewinds the timer, often while a gather's registers are still in flight.
-fn compare_indexed_with_plain(seed: Int) {
+fn check_indexed_loop(seed: Int) {
   var rng = random.new(seed)
-  (lines, design, machine) =
-    (indexed_loop(edit rng, 6), random_design(edit rng), small_machine(edit rng))
-  compare_small_with_plain(lines, design, machine, edit rng)
-}
-
-fn compare_small_with_plain(lines: [Line], design: Design, machine: Machine, edit rng: Rng) {
-  var plain = copy machine
-  expected = plain_timings(plain_run(lines, edit plain, 999).history, design)
-
-  (program, tuning) = (program_of(source_of(lines)), eager_tuning(edit rng))
-  ending = ending_of(program, machine, design, 999, true, tuning)
-  expect ending.machine == plain
-  expect ending.trace is some(trace) and trace.timings.map(reported) == expected
-  expect ending_of(program, machine, design, 999, false, tuning).trace?.report
-    == ending.trace?.report
+  trial = indexed_trial(edit rng, 6)
+  expect compare_with_plain(trial, 999, eager_tuning(edit rng))
 }
 
 test "each lap's gathers and scatters are timed by their own indexes and masks" (seed: Int) {
-  compare_indexed_with_plain(seed)
+  check_indexed_loop(seed)
 }
 
-test "so are those of fixed loops" { compare_indexed_with_plain(each(0..500)) }
+test "so are those of fixed loops" { check_indexed_loop(each(0..500)) }
 
 // A stretch often ends between a slide and the instruction that has to wait for it.
-fn compare_slides_with_plain(seed: Int) {
+fn check_sliding_loop(seed: Int) {
   var rng = random.new(seed)
-  (design, machine) = (random_design(edit rng), small_machine(edit rng))
-  compare_small_with_plain(sliding_loop(edit rng, 5, machine.length), design, machine, edit rng)
+  trial = sliding_trial(edit rng, 5)
+  expect compare_with_plain(trial, 999, eager_tuning(edit rng))
 }
 
-test "a slide's waits outlast a stretch" (seed: Int) { compare_slides_with_plain(seed) }
+test "a slide's waits outlast a stretch" (seed: Int) { check_sliding_loop(seed) }
 
-test "so do those of fixed loops" { compare_slides_with_plain(each(0..300)) }
+test "so do those of fixed loops" { check_sliding_loop(each(0..300)) }
 
 // Returns whether the program halted.
 fn compare_with_no_shortcuts(seed: Int) -> Bool {
   var rng = random.new(seed)
-  program = program_of(source_of(random_loop(edit rng, pick(edit rng, [5, 40, 300]))))
-  design = random_design(edit rng)
-  machine = random_machine(edit rng)
+  trial = loop_trial(edit rng, pick(edit rng, [5, 40, 300]))
+  (program, design, machine) = (trial.program(), trial.design, trial.machine)
   is_traced = rng.chance(0.7)
   tuning = if rng.chance(0.2) { Tuning {} } else { eager_tuning(edit rng) }
   ending = ending_of(program, machine, design, 9999, is_traced, tuning)
@@ -138,9 +137,9 @@ test "a loop that goes back to its top from two places, or stops partway through
   expect whole == ending_of(program, machine, design, 9999, true, no_shortcuts)
 
   // Each timing is of the instruction that a run with that limit stops at.
-  trace = whole.trace else panic("it halts")
+  timeline = whole.timeline else panic("it halts")
   for limit in 0..300 {
-    fault = Fault { instruction: trace.timings[limit].instruction, cause: :limit_reached }
+    fault = Fault { instruction: timeline.timings[limit].instruction, cause: :limit_reached }
     expect ending_of(program, machine, design, limit, false, no_shortcuts).fault == fault
   }
 }
@@ -156,10 +155,7 @@ test "a chain gives the plain answers, whichever of its registers are the same" 
   var rng = random.new(1)
   machine = Machine { ..random_machine(edit rng), length: each(63, 64) }
   for limit in 1..=3 {
-    var plain = copy machine
-    expected = plain_run(lines, edit plain, limit)
-    ending = ending_of(program_of(source_of(lines)), machine, Design {}, limit, false, Tuning {})
-    expect ending.machine == plain and ending.fault == expected.fault
+    _ = compare_with_plain(Trial { lines, design: Design {}, machine }, limit, Tuning {})
   }
 }
 
@@ -186,28 +182,10 @@ test "a run that has too many cycles doesn't blame its instruction_limit" {
 // The proofs about timings are of a trace, so this is what carries them over to `run`.
 test "a run has the same totals with a trace and without" (seed: Int) {
   var rng = random.new(seed)
-  program = program_of(source_of(random_loop(edit rng, 40)))
-  (design, machine) = (random_design(edit rng), random_machine(edit rng))
+  trial = loop_trial(edit rng, 40)
+  (program, design, machine) = (trial.program(), trial.design, trial.machine)
   traced = ending_of(program, machine, design, 9999, true, no_shortcuts)
-  plain = ending_of(program, machine, design, 9999, false, eager_tuning(edit rng))
-  expect plain.machine == traced.machine and plain.fault == traced.fault
-  expect plain.trace?.report == traced.trace?.report
-}
-
-// A user's design may have more banks than the plain clock's tests draw, so its notes fill sooner.
-test "shortcuts give the plain timings with any number of banks" (seed: Int, banks: Setting) {
-  var rng = random.new(seed)
-  lines = random_loop(edit rng, 6)
-  design = Design { ..random_design(edit rng), banks }
-  machine = random_machine(edit rng)
-  var plain = copy machine
-  expected = plain_run(lines, edit plain, 999)
-
-  ending =
-    ending_of(program_of(source_of(lines)), machine, design, 999, true, eager_tuning(edit rng))
-  expect ending.machine == plain and ending.fault == expected.fault
-  trace = ending.trace else return
-  expect trace.timings.map(timing => (timing.start, timing.end, timing.bank_delay))
-    == plain_timings(expected.history, design)
-      .map(timing => (timing.start, timing.end, timing.bank_delay))
+  untraced = ending_of(program, machine, design, 9999, false, eager_tuning(edit rng))
+  expect untraced.machine == traced.machine and untraced.fault == traced.fault
+  expect untraced.timeline?.report == traced.timeline?.report
 }

@@ -4,8 +4,8 @@ import ./helpers { program_of }
 import ./plain_clock { PlainTiming, banks_of, plain_timings, reported }
 import ./plain_machine { Ran, Write, apply, plain_run, slid_from, total_of, write_of }
 import ./random_programs {
-  Line, indexed_loop, line_of, random_design, random_loop, random_machine, random_program,
-  sliding_loop, small_machine, source_of,
+  Line, Trial, indexed_trial, line_of, loop_trial, random_design, random_loop, random_machine,
+  random_program, sliding_trial, source_of,
 }
 
 data Sample { design: Design, before: Machine, after: Machine, history: List<Ran>, trace: Trace }
@@ -59,9 +59,9 @@ test "so are those of fixed programs, many of which chain and collide" {
 // The proofs begin below these two calls, so this is what checks that they pass their arguments on.
 test "run and run_traced both keep to the caller's design and limit" (seed: Int) {
   var rng = random.new(seed)
-  lines = random_loop(edit rng, 6)
-  (design, before, limit) = (random_design(edit rng), random_machine(edit rng), rng.below(250))
-  program = program_of(source_of(lines))
+  trial = loop_trial(edit rng, 6)
+  Trial { lines, design, machine: before } = trial
+  (program, limit) = (trial.program(), rng.below(250))
   var plain = copy before, traced = copy before, untraced = copy before
   expected = plain_run(lines, edit plain, limit)
   if expected.fault is some(fault) {
@@ -202,42 +202,37 @@ test "nor in fixed programs" {
 
 test "gathers and scatters among slow rows have the plain timings, and are safe" (seed: Int) {
   var rng = random.new(seed)
-  (lines, design, before) =
-    (indexed_loop(edit rng, 3), random_design(edit rng), small_machine(edit rng))
-  expect_plain_and_safe(lines, design, before)
+  expect_plain_and_safe(indexed_trial(edit rng, 3))
 }
 
 fn check_sliding_loop(seed: Int) {
   var rng = random.new(seed)
-  (design, before) = (random_design(edit rng), small_machine(edit rng))
-  expect_plain_and_safe(sliding_loop(edit rng, 2, before.length), design, before)
+  expect_plain_and_safe(sliding_trial(edit rng, 2))
 }
 
 test "so do slides among them" (seed: Int) { check_sliding_loop(seed) }
 
 test "so do fixed loops with slides" { check_sliding_loop(each(0..500)) }
 
-fn timings_of(lines: [Line], design: Design, take machine: Machine) -> List<PlainTiming> {
-  chainvec.run_traced(program_of(source_of(lines)), edit machine, design).timings.map(reported)
+fn timings_of(take trial: Trial) -> List<PlainTiming> {
+  chainvec.run_traced(trial.program(), edit trial.machine, trial.design).timings.map(reported)
 }
 
 // With n below 0 a slide has no wait of its own, so any difference is in what it holds up. No
 // element is on in m7, so both programs go on with the same indexes and masks.
 fn compare_with_moves(seed: Int) {
   var rng = random.new(seed)
-  var machine = small_machine(edit rng)
-  machine.masks[7] = 0
-  design = random_design(edit rng)
-  var slides = sliding_loop(edit rng, 2, machine.length)
+  var slides = sliding_trial(edit rng, 2)
+  slides.machine.masks[7] = 0
   var moves = copy slides
-  for at, line in copy slides {
+  for at, line in copy slides.lines {
     if line.name == "vslide" and line.arguments is [_, own, :number(places)] and places < 0 {
-      slides[at] = Line { name: "vslide", arguments: [own, own, :number(places)], mask: 7 }
-      moves[at] = Line { name: "vmove", arguments: [own, own], mask: 7 }
+      slides.lines[at] = Line { name: "vslide", arguments: [own, own, :number(places)], mask: 7 }
+      moves.lines[at] = Line { name: "vmove", arguments: [own, own], mask: 7 }
     }
   }
 
-  expect timings_of(slides, design, machine) == timings_of(moves, design, machine)
+  expect timings_of(slides) == timings_of(moves)
 }
 
 test "a slide onto its own register holds up only what a move would" (seed: Int) {
@@ -257,13 +252,15 @@ test "so does a load that waits for both a slide and a bank" {
     line_of("vload", [:v(1), :number(address), :number(stride)]),
   ]
 
-  expect_plain_and_safe(lines, design, Machine { memory: List.filled_by(64, a => a), length: 6 })
+  machine = Machine { memory: List.filled_by(64, a => a), length: 6 }
+  expect_plain_and_safe(Trial { lines, design, machine })
 }
 
-fn expect_plain_and_safe(lines: [Line], design: Design, before: Machine) {
+fn expect_plain_and_safe(trial: Trial) {
+  Trial { lines, design, machine: before } = trial
   var plain = copy before, after = copy before
   expected = plain_run(lines, edit plain, 999)
-  trace = chainvec.run_traced(program_of(source_of(lines)), edit after, design)
+  trace = chainvec.run_traced(trial.program(), edit after, design)
   expect after == plain and expected.fault is none
 
   run = Sample { design, before, after, history: expected.history, trace }
