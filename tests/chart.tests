@@ -1,5 +1,8 @@
-import chainvec { Machine }
+import chainvec { Columns, Machine }
 import ./helpers { program_of, trace_of }
+import ./plain_clock { plain_timings }
+import ./random_programs { source_of }
+import ./samples { Sample, sample }
 
 const source = "length s0, 4\nvload v0, 0, 8\nvadd v1, v0, 1"
 
@@ -83,4 +86,42 @@ test "a timing prints its fields" {
   expect "{trace_of(source).timings[1]}"
     == `Timing { instruction: 1, unit: memory, length: 4, start: 1, end: 13, latency: 12, `
       + `is_chained: false, bank_delay: 9 }`
+}
+
+// The names and the cycles are the plain machine's and the plain clock's, and not the trace's.
+fn expect_plain_chart(run: Sample, chart: Str, positions: [Int]) {
+  expected = plain_timings(run.history, run.design)
+  lines = chart.lines()
+  expect lines.size == if positions.is_empty() { 0 } else { positions.size + 1 }
+  for n, position in positions {
+    (name, rest) = lines[n + 1].cut_text("  ")
+    expect name == source_of([run.history[position].line]).trim()
+    expect (rest else "").words().list() is [start, end, ..]
+      and start.to_int() == expected[position].start
+      and end.to_int() == expected[position].end
+  }
+}
+
+test "each line of a chart names the instruction that had its timing" (seed: Int, picks: List<u8>) {
+  run = sample(seed, is_loop: each(false, true))
+  size = run.history.size
+  expect_plain_chart(run, chainvec.chart(run.trace), List.filled_by(size, n => n))
+
+  // These come in any order, and may repeat.
+  chosen = picks.map(pick => Int(pick) % size)
+  expect_plain_chart(run, chainvec.chart(run.trace, only: chosen), chosen)
+}
+
+test "any two numbers give the trace's positions between them, which can be charted" (
+  seed: Int,
+  near: (i8, i8),
+  far: (Int, Int),
+  columns: Columns,
+) {
+  run = sample(seed, is_loop: each(false, true))
+  (from, to) = (each(Int(near.0), far.0), each(Int(near.1), far.1))
+  expected = List.filled_by(run.history.size, n => n).filter(n => from <= n < to)
+  positions = run.trace.positions_between(from, to)
+  expect positions == expected
+  expect_plain_chart(run, chainvec.chart(run.trace, columns, only: positions), expected)
 }

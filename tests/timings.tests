@@ -1,30 +1,13 @@
-import chainvec { Columns, Design, Machine, Report, Trace }
+// Compares the timings of random programs with the plain clock's.
+
+import chainvec { Design, Machine, Report }
 import random
 import ./helpers { program_of }
-import ./plain_clock { PlainTiming, banks_of, plain_timings, reported }
-import ./plain_machine { Ran, Write, apply, plain_run, slid_from, total_of, write_of }
-import ./random_programs {
-  Line, Trial, indexed_trial, line_of, loop_trial, random_design, random_loop, random_machine,
-  random_program, sliding_trial, source_of,
-}
-
-data Sample { design: Design, before: Machine, after: Machine, history: List<Ran>, trace: Trace }
-
-// A run that faults has no timings, so programs are drawn until one halts.
-fn sample(seed: Int, is_loop: Bool = false) -> Sample {
-  var rng = random.new(seed)
-  design = random_design(edit rng)
-  before = random_machine(edit rng)
-  loop {
-    lines = if is_loop { random_loop(edit rng, 12) } else { random_program(edit rng) }
-    var plain = copy before, after = copy before
-    expected = plain_run(lines, edit plain, if is_loop { 300 } else { 60 })
-    if expected.fault is not none { continue }
-    trace = chainvec.run_traced(program_of(source_of(lines)), edit after, design)
-    expect after == plain
-    return Sample { design, before, after, history: expected.history, trace }
-  }
-}
+import ./plain_clock { PlainTiming, plain_timings, reported }
+import ./plain_machine { plain_run }
+import ./random_programs { Line, Trial, indexed_trial, line_of, loop_trial, sliding_trial }
+import ./safety { expect_safe }
+import ./samples { Sample, sample }
 
 fn expect_plain_timings(run: Sample) {
   expected = plain_timings(run.history, run.design)
@@ -76,128 +59,16 @@ test "run and run_traced both keep to the caller's design and limit" (seed: Int)
   expect traced == plain and untraced == plain
 }
 
-// The names and the cycles are the plain machine's and the plain clock's, and not the trace's.
-fn expect_plain_chart(run: Sample, chart: Str, positions: [Int]) {
-  expected = plain_timings(run.history, run.design)
-  lines = chart.lines()
-  expect lines.size == if positions.is_empty() { 0 } else { positions.size + 1 }
-  for n, position in positions {
-    (name, rest) = lines[n + 1].cut_text("  ")
-    expect name == source_of([run.history[position].line]).trim()
-    expect (rest else "").words().list() is [start, end, ..]
-      and start.to_int() == expected[position].start
-      and end.to_int() == expected[position].end
-  }
-}
+fn expect_plain_and_safe(trial: Trial) {
+  Trial { lines, design, machine: before } = trial
+  var plain = copy before, after = copy before
+  expected = plain_run(lines, edit plain, 999)
+  trace = chainvec.run_traced(trial.program(), edit after, design)
+  expect after == plain and expected.fault is none
 
-test "each line of a chart names the instruction that had its timing" (seed: Int, picks: List<u8>) {
-  run = sample(seed, is_loop: each(false, true))
-  size = run.history.size
-  expect_plain_chart(run, chainvec.chart(run.trace), List.filled_by(size, n => n))
-
-  // These come in any order, and may repeat.
-  chosen = picks.map(pick => Int(pick) % size)
-  expect_plain_chart(run, chainvec.chart(run.trace, only: chosen), chosen)
-}
-
-test "any two numbers give the trace's positions between them, which can be charted" (
-  seed: Int,
-  near: (i8, i8),
-  far: (Int, Int),
-  columns: Columns,
-) {
-  run = sample(seed, is_loop: each(false, true))
-  (from, to) = (each(Int(near.0), far.0), each(Int(near.1), far.1))
-  expected = List.filled_by(run.history.size, n => n).filter(n => from <= n < to)
-  positions = run.trace.positions_between(from, to)
-  expect positions == expected
-  expect_plain_chart(run, chainvec.chart(run.trace, columns, only: positions), expected)
-}
-
-// The tests below don't look at the timing rules. They take the cycles that were reported, and ask
-// whether real hardware could have kept to them.
-
-fn expect_no_collision(run: Sample) {
-  var accesses = List<(Int, Int)>(), entries = Set<(Int, Int)>()
-  for n, timing in run.trace.timings {
-    for i, bank in banks_of(run.history[n], run.design) {
-      if bank is some(used) { accesses.push((used, timing.cycle_of(i))) }
-    }
-
-    for i in 0..timing.length {
-      entry = (Int(timing.unit), timing.cycle_of(i))
-      expect not entries.has(entry)
-      entries.add(entry)
-    }
-  }
-
-  accesses.sort()
-  for i in 1..accesses.size {
-    (bank, cycle) = accesses[i]
-    (bank_before, cycle_before) = accesses[i - 1]
-    expect bank != bank_before or cycle - cycle_before >= run.design.bank_busy_cycles
-  }
-}
-
-// Steps every element through every cycle. Each reads whatever is in its registers as it enters its
-// unit, and its result lands a latency later, so one that comes too early reads a stale value.
-fn replayed(run: Sample) -> Machine {
-  timings = run.trace.timings
-  var machine = copy run.before, in_flight = Map<Int, List<Write>>()
-  var scalars_seen = List.filled(timings.size, [0; 16])
-  var written = List.filled(timings.size, List<Write>())
-  var kept = List.filled(timings.size, List<Int>())
-  for cycle in 0..=run.trace.report.cycles {
-    for write in in_flight.swap_remove(cycle) else [] { apply(write, edit machine) }
-    for n, timing in timings {
-      if cycle < timing.start or cycle > timing.end { continue }
-      if cycle == timing.start { scalars_seen[n] = machine.scalars }
-      (ran, line) = (run.history[n], run.history[n].line)
-      for i in 0..timing.length {
-        if timing.cycle_of(i) != cycle { continue }
-        var found = write_of(ran, i, scalars_seen[n], machine)
-
-        // A slide onto itself keeps each old value as its turn comes, since it's about to be lost.
-        if line.name == "vslide" and line.arguments is [:v(to), :v(source), _] and to == source {
-          kept[n].push(machine.vectors[to][i])
-          if found is not none and slid_from(ran, i) is some(from) and from < i {
-            found = :element(to, i, kept[n][from])
-          }
-        }
-
-        write = found else continue
-        written[n].push(write)
-        if write is :word(_, _) {
-          apply(write, edit machine)  // A bank serves its accesses in order.
-        } else {
-          in_flight.get_or_insert(cycle + timing.latency, []).push(write)
-        }
-      }
-
-      if cycle == timing.end {
-        in_flight.get_or_insert(timing.finish(), []).append(total_of(line, written[n]))
-      }
-    }
-  }
-
-  Machine { ..machine, length: run.after.length }
-}
-
-test "no bank or unit takes an element while it's busy" (seed: Int) {
-  expect_no_collision(sample(seed))
-}
-
-test "no element is used before it's produced, or overwritten before it's used" (seed: Int) {
-  run = sample(seed)
-  expect replayed(run) == run.after
-}
-
-test "nor in fixed programs" {
-  for seed in 300..600 {
-    run = sample(seed)
-    expect_no_collision(run)
-    expect replayed(run) == run.after
-  }
+  run = Sample { design, before, after, history: expected.history, trace }
+  expect_plain_timings(run)
+  expect_safe(run)
 }
 
 test "gathers and scatters among slow rows have the plain timings, and are safe" (seed: Int) {
@@ -254,19 +125,6 @@ test "so does a load that waits for both a slide and a bank" {
 
   machine = Machine { memory: List.filled_by(64, a => a), length: 6 }
   expect_plain_and_safe(Trial { lines, design, machine })
-}
-
-fn expect_plain_and_safe(trial: Trial) {
-  Trial { lines, design, machine: before } = trial
-  var plain = copy before, after = copy before
-  expected = plain_run(lines, edit plain, 999)
-  trace = chainvec.run_traced(trial.program(), edit after, design)
-  expect after == plain and expected.fault is none
-
-  run = Sample { design, before, after, history: expected.history, trace }
-  expect_plain_timings(run)
-  expect_no_collision(run)
-  expect replayed(run) == after
 }
 
 test "the largest settings don't overflow" {
