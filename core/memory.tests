@@ -92,7 +92,7 @@ test "memory acts as a plain list, whatever is in a panel" (seed: Int) {
   _ = compare_accesses(seed)
 }
 
-test "so it does for fixed accesses, many of which are in one" {
+test "memory acts as a plain list for fixed accesses, many of which are in a panel" {
   var in_panel = 0
   for seed in 0..100 { in_panel += compare_accesses(seed) }
   expect in_panel > 2000

@@ -23,13 +23,13 @@ test "a gather's timing has the true cycles, and its consumer goes at full pace"
   expect timer.move(1, 0) == (19, 22)
 }
 
-test "its indexes are overwritten as if all its waiting had come first" {
+test "a gather's indexes are overwritten as if all its waiting had come first" {
   var timer = Timer.new(Design {}, 4)
   _ = timer.gather(0, [0, 1, 2, 2])
   expect timer.move(7, 1) == (7, 10)
 }
 
-test "each element waits for its own index, whether or not the timer was rewound" {
+test "each element of a gather waits for its own index, whether or not the timer was rewound" {
   var timer = Timer.new(Design { memory_latency: 1 }, 4)
   load = needs_of(Statement { opcode: :vload, operands: [:vector(1), :number(0), :number(0)] })
   divide = needs_of(Statement { opcode: :vdiv, operands: [:vector(7), :vector(1), :number(1)] })

@@ -24,7 +24,7 @@ test "random programs give the plain version's answers and faults" (seed: Int) {
   _ = compare_answers(seed)
 }
 
-test "a thousand fixed programs do too, and aren't cut short by faults" {
+test "a thousand fixed programs give the plain answers, and aren't cut short by faults" {
   var instructions = 0
   for seed in 0..1000 { instructions += compare_answers(seed) }
   expect instructions > 10_000

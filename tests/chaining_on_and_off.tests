@@ -35,11 +35,13 @@ fn check_sliding_loop(seed: Int) {
   expect_no_later_with_chaining(sliding_trial(edit rng, 2))
 }
 
-test "nor with slides among slow rows" (seed: Int) { check_sliding_loop(seed) }
+test "chaining makes nothing later in a loop with slides among slow rows" (seed: Int) {
+  check_sliding_loop(seed)
+}
 
-test "nor in fixed loops with slides" { check_sliding_loop(each(0..1000)) }
+test "chaining makes nothing later in fixed loops with slides" { check_sliding_loop(each(0..1000)) }
 
-test "nor with a slide of any distance, between any two strides" {
+test "chaining makes nothing later with a slide of any distance, between any two strides" {
   (places, stride) = (each(-64..=64), each(1, 4, 16))
   last = each("vadd v1, v1, 1", "vload v1, 0, 1", "vload v1, 0, 8", "vgather v1, 0, v3")
   source = "vload v1, 0, {stride}\nvslide v2, v1, {places}\n{last}"

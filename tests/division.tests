@@ -37,14 +37,14 @@ test "rows divide exactly" (seed: Int, dividend_bits: u8, divisor_bits: u8) {
   compare_divisions(seed, dividend_bits % 63 + 1, divisor_bits % 63 + 1)
 }
 
-test "so do those on each side of the floats' limit, and the widest" {
+test "rows divide exactly on each side of the floats' limit, and at the widest" {
   dividend_bits = each(49, 50, 51, 53, 54, 63)
   for seed in 0..63 * 4 { compare_divisions(seed, dividend_bits, seed % 63 + 1) }
 }
 
 // Floats are furthest out at the largest dividends that they're used for. Here each element has its
 // own divisor too, and one that's masked off divides by zero.
-test "so do the last multiples that floats are used for, with each small divisor" {
+test "the last multiples that floats are used for divide exactly by each small divisor" {
   (top, sign) = (1 << 50, each(1, -1))
   var machine = Machine {}
   machine.masks[0] = u64.max_value() >> 1

@@ -107,7 +107,7 @@ test refusal_of {
   "top: vscatter v0, top, v1" => "line 1: the label 'top' can only be a jump's target"
 }
 
-test "their bytes and their listing" {
+test "a gather's and a scatter's bytes and listing" {
   source = "vgather v0, s1, v2\nvscatter v3, s0, v1 if m2"
   expect chainvec.assemble(source) == [0x25, 0x10, 0x01, 0x12, 0xa6, 0x13, 0x00, 0x11, 0x1a]
   expect program_of(source).listing().join("\n") == source
@@ -143,7 +143,7 @@ test "each element of a gather waits for whichever reader of its destination is 
   expect entries(trace.timings[6]) == [51, 54, 58, 66]
 }
 
-test "the scalar is read at the true start, so it can be changed straight away" {
+test "a gather's scalar is read at the true start, so it can be changed straight away" {
   var machine = sample(4)
   expect spans_in(trace_on("vgather v0, s0, v1\nmove s0, 9", edit machine)) == [(0, 24), (1, 1)]
 }

@@ -86,6 +86,6 @@ test "no element is used before it's produced, or overwritten before it's used" 
   expect replayed(run) == run.after
 }
 
-test "nor in fixed programs" {
+test "fixed programs use no busy bank or unit, and no element too early or too late" {
   for seed in 300..600 { expect_safe(sample(seed)) }
 }

@@ -84,7 +84,9 @@ test "each lap's gathers and scatters are timed by their own indexes and masks" 
   check_indexed_loop(seed)
 }
 
-test "so are those of fixed loops" { check_indexed_loop(each(0..500)) }
+test "shortcuts keep the plain timings of fixed loops with gathers and scatters" {
+  check_indexed_loop(each(0..500))
+}
 
 // A stretch often ends between a slide and the instruction that has to wait for it.
 fn check_sliding_loop(seed: Int) {
@@ -95,7 +97,7 @@ fn check_sliding_loop(seed: Int) {
 
 test "a slide's waits outlast a stretch" (seed: Int) { check_sliding_loop(seed) }
 
-test "so do those of fixed loops" { check_sliding_loop(each(0..300)) }
+test "a slide's waits outlast a stretch in fixed loops" { check_sliding_loop(each(0..300)) }
 
 // Returns whether the program halted.
 fn compare_with_no_shortcuts(seed: Int) -> Bool {
@@ -113,7 +115,7 @@ test "a longer loop ends the same with shortcuts and without" (seed: Int) {
   _ = compare_with_no_shortcuts(seed)
 }
 
-test "so do fixed loops, most of which halt" {
+test "fixed loops end the same with shortcuts and without, and most of them halt" {
   var halted = 0
   for seed in 0..300 { halted += Int(compare_with_no_shortcuts(seed)) }
   expect halted > 150

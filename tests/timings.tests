@@ -25,9 +25,11 @@ test "starts and ends are those found by trying every cycle" (seed: Int) {
   expect_plain_timings(sample(seed))
 }
 
-test "so are those of loops" (seed: Int) { expect_plain_timings(sample(seed, is_loop: true)) }
+test "a loop's starts and ends are those found by trying every cycle" (seed: Int) {
+  expect_plain_timings(sample(seed, is_loop: true))
+}
 
-test "so are those of fixed programs, many of which chain and collide" {
+test "fixed programs have the plain timings, and many of them chain and collide" {
   var chained = 0, delayed = 0
   for seed in 0..300 {
     run = sample(seed)
@@ -81,9 +83,13 @@ fn check_sliding_loop(seed: Int) {
   expect_plain_and_safe(sliding_trial(edit rng, 2))
 }
 
-test "so do slides among them" (seed: Int) { check_sliding_loop(seed) }
+test "slides among gathers and slow rows have the plain timings, and are safe" (seed: Int) {
+  check_sliding_loop(seed)
+}
 
-test "so do fixed loops with slides" { check_sliding_loop(each(0..500)) }
+test "fixed loops with slides have the plain timings, and are safe" {
+  check_sliding_loop(each(0..500))
+}
 
 fn timings_of(take trial: Trial) -> List<PlainTiming> {
   chainvec.run_traced(trial.program(), edit trial.machine, trial.design).timings.map(reported)
@@ -110,10 +116,12 @@ test "a slide onto its own register holds up only what a move would" (seed: Int)
   compare_with_moves(seed)
 }
 
-test "so does one in fixed loops" { compare_with_moves(each(0..300)) }
+test "in fixed loops, a slide onto its own register holds up only what a move would" {
+  compare_with_moves(each(0..300))
+}
 
 // Random loops seldom have a bank put off a load while it's behind a slow slide.
-test "so does a load that waits for both a slide and a bank" {
+test "a load that waits for both a slide and a bank has the plain timings, and is safe" {
   (places, address, stride) = (each(-5..0), each(0..4), each(1, 2))
   design = Design { banks: 4, bank_busy_cycles: each(5, 9), memory_latency: each(6, 20, 33) }
   lines: List<Line> = [
