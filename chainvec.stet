@@ -12,7 +12,7 @@ import ./core/machine as machines
 import ./core/program as programs
 import ./core/rows
 import ./core/runner
-import ./core/timer
+import ./core/timing
 import ./core/trace as traces
 
 pub type Program = programs.Program
@@ -30,7 +30,7 @@ pub type Setting = designs.Setting
 pub type Unit = designs.Unit
 pub type Report = clock.Report
 pub type Trace = traces.Trace
-pub type Timing = timer.Timing
+pub type Timing = timing.Timing
 pub type Element = rows.Element
 pub type Columns = charts.Columns
 

@@ -1,7 +1,7 @@
 // Draws timings as text, with a line for each instruction that ran.
 
 import ./program { Program, line_of }
-import ./timer { Timing }
+import ./timing { Timing }
 import ./trace { Trace }
 
 pub type Columns = Int where it >= 1

@@ -11,7 +11,8 @@ import ./needs { Needs }
 import ./rows { Length }
 import ./schedule { Event }
 import ./stretch { Notation, Step, Stretch }
-import ./timer { Timed, Timer, Timing, is_safe, step_event }
+import ./timer { Timed, Timer, is_safe, step_event }
+import ./timing { Timing }
 import ./tuning { Tuning, max_cycles }
 
 // The totals for a run, which begins at cycle 0 with every unit idle.

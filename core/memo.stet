@@ -3,7 +3,8 @@
 
 import ./design { Setting }
 import ./stretch { Stretch }
-import ./timer { Timer, Timing }
+import ./timer { Timer }
+import ./timing { Timing }
 
 // A state is the number of a timer that was rewound, so that its next start is cycle 0.
 pub type State = u16

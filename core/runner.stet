@@ -18,7 +18,8 @@ import ./schedule { Event }
 import ./stretch {
   Notation, Recorder, Step, Stretch, keeps_notes, max_stretch, read_step, size_of, step_before,
 }
-import ./timer { Timing, event_of, is_safe, step_event }
+import ./timer { event_of, is_safe, step_event }
+import ./timing { Timing }
 import ./tuning { Tuning }
 
 pub simd fn run(

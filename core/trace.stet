@@ -7,7 +7,7 @@ import ./fault { Fault }
 import ./machine { Machine }
 import ./program { Program, instructions_of }
 import ./runner
-import ./timer { Timing }
+import ./timing { Timing }
 
 // A program, the totals of a run of it, and the timing of each instruction in the order that they
 // ran.
