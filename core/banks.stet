@@ -9,7 +9,7 @@ part proofs/banks
 import ./design { Setting }
 import ./indexed { IndexedAccess }
 import ./rows { Length, Row, has }
-import ./span { Span, cycle, stays_behind }
+import ./span { Span, cycle }
 
 // No bank is asked about a cycle after this, and none can hold a row up for longer than that.
 pub const latest_cycle = 3 << 55

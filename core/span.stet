@@ -66,19 +66,8 @@ pub spec fn cycle(first: Int, last: Int, element: Int, length: Int) -> Int {
   if length <= 1 { first } else { first + (last - first) * element / (length - 1) }
 }
 
-// A span whose ends are both at least `gap` behind another's is that far behind all along.
-pub proof fn stays_behind(leader: Span, follower: Span, gap: Int, length: Length) {
-  require follower.first >= leader.first + gap, follower.last >= leader.last + gap
-  claim every element in 0..length {
-    cycle(follower.first, follower.last, element, length)
-      >= cycle(leader.first, leader.last, element, length) + gap
-  }
-
-  lead = follower.first - leader.first - gap
-  spread_stays_behind(leader.last - leader.first, follower.last - follower.first, lead, length)
-}
-
-// The same, for spans of these durations, where the follower starts `lead` cycles later.
+// A span whose ends are both behind another's is behind it all along. The two spans have these
+// durations, and the follower starts `lead` cycles later.
 pub proof fn spread_stays_behind(leader: Int, follower: Int, lead: Int, length: Int) {
   require leader >= 0, follower >= 0, lead >= 0, lead + follower >= leader
   claim every element in 0..length {

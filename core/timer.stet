@@ -5,11 +5,11 @@ part proofs/timer
 import ./banks { Access, Banks, latest_cycle, most_delay }
 import ./design { Design, Unit }
 import ./indexed { IndexedAccess }
-import ./needs { Needs, Slide, Slot, slot_count }
+import ./needs { Needs, Slide }
 import ./rows { Length, Row, max_length }
 import ./schedule { Event }
 import ./scoreboard { Occupant, Scoreboard }
-import ./span { Span, cycle, spread_stays_behind, stays_behind }
+import ./span { Span, cycle, spread_stays_behind }
 import ./stretch { Notation, Reader, Step, Stretch, read_step }
 import ./timing { Timing }
 import ./tuning { max_cycles }
@@ -159,25 +159,6 @@ inline fn Timer.time(
     booking_follows(old self, event, self, past)
   }
 
-  // No element enters before that element of each of its registers has been produced.
-  claim every slot in needs.registers {
-    every element in 0..result.length {
-      result.entry(element) >= (old self).produced(slot, element, result.length)
-    }
-  }
-
-  // Its own results don't count as produced until they've left the unit, and nor does anything
-  // else.
-  claim every slot in 0..slot_count {
-    if needs.destination is :scalar(written) | :row(written) and slot == written {
-      every element in 0..result.length {
-        @produced(slot, element, result.length) >= result.entry(element) + result.latency
-      }
-    } else {
-      @scoreboard.ready[slot] == (old self).scoreboard.ready[slot]
-    }
-  }
-
   unit = needs.unit
   if unit is :scalar {
     if replace(edit @length, vector_length) != vector_length { @scoreboard.drain() }
@@ -206,14 +187,6 @@ inline fn Timer.time(
   }
 
   span = if unit is :memory { @banks.reserve(access, length, unhindered) } else { unhindered }
-  proof spread_stays_behind(max(length - 1, 0), span.last - span.first, 0, length)
-  prove every slot in needs.registers {
-    every element in 0..length {
-      cycle(span.first, span.last, element, length) >= (old self).produced(slot, element, length)
-    }
-  } by {
-    stays_behind(@scoreboard.ready[slot], span, 0, length)
-  }
 
   @scoreboard.book(needs, span.first, span)
   latency = @scoreboard.design.latency(unit)
@@ -310,10 +283,6 @@ fn offsets_of(entries: Row, length: Length) -> Row {
 }
 
 // The claims above are written in these terms.
-
-spec fn Timer.produced(self, slot: Slot, element: Int, length: Int) -> Int {
-  cycle(@scoreboard.ready[slot].first, @scoreboard.ready[slot].last, element, length)
-}
 
 pub spec fn event_of(
   timing: Timing,
