@@ -8,7 +8,7 @@
 import ./design { Design, Unit }
 import ./needs { Needs, Slide, slot_count }
 import ./rows { Element, Length, Row, has, max_length }
-import ./span { Lead, Span, cycle }
+import ./span { Lead, Spacing, Span, cycle }
 
 const unit_count = Unit.all.size
 
@@ -65,7 +65,9 @@ pub inline fn Occupant.holds_up(self, needs: Needs) -> Bool {
 }
 
 // Returns the earliest booking that the unit and the registers allow.
-pub inline fn Scoreboard.earliest(self, needs: Needs, length: Length) -> Booking {
+pub inline fn Scoreboard.earliest(self, needs: Needs, length: Length, spacing: Spacing) -> Booking {
+  proved require @is_done_by(Int.max_value())
+
   var first = max(@next_start, @unit_free[Int(needs.unit)]), registers_ready = 0
   for slot in needs.registers {
     first = max(first, @ready[slot].first)
@@ -85,13 +87,15 @@ pub inline fn Scoreboard.earliest(self, needs: Needs, length: Length) -> Booking
   }
 
   last = max(first + max(length - 1, 0), max(registers_ready, last_read))
-  Booking { span: Span { first, last }, registers_ready }
+  var span = Span { first, last }
+  if @lead_of(needs, length) is some(lead) { span = lead.hold_back(span, length, spacing) }
+  Booking { span, registers_ready }
 }
 
-// Returns what an instruction has to stay behind, on top of what `earliest` allows for. A slide
-// with places above 0 reads each element before its turn, so it follows its source's producer. One
-// with places below 0 reads each after its turn, so whatever overwrites its source follows it. No
-// instruction needs both, since a slide only starts once the one before it has ended.
+// Returns what an instruction has to stay some places behind. A slide with places above 0 reads
+// each element before its turn, so it follows its source's producer. One with places below 0 reads
+// each after its turn, so whatever overwrites its source follows it. No instruction needs both,
+// since a slide only starts once the one before it has ended.
 pub inline fn Scoreboard.lead_of(self, needs: Needs, length: Length) -> Lead? {
   reader = @occupants[Int(Unit.logic)]
   lead = if 0 < needs.slide.places < length {

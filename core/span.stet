@@ -35,9 +35,28 @@ pub inline fn Span.rewound(self, now: Int) -> Span {
 // i + places of this one, if that's within the length.
 pub data Lead { span: Span, places: Element } where places > 0
 
+// A gather's or a scatter's elements wait one by one. Any other row's are spread evenly.
+pub type Spacing = even | one_by_one
+
+// Returns the earliest span, from this one on, that stays behind the lead.
+pub inline fn Lead.hold_back(self, span: Span, length: Length, spacing: Spacing) -> Span {
+  proved require @places < length and @span.is_done_by(Int.max_value())
+  claim result.first >= span.first and result.last >= span.last
+
+  match spacing {
+    // The start is put off, so that the row is never slowed.
+    :even => {
+      first = max(span.first, @earliest_start(length))
+      Span { first, last: max(first + length - 1, span.last) }
+    }
+    // When the lead ends, the row still has an element to go for each of the lead's places.
+    :one_by_one => Span { first: span.first, last: max(span.last, @span.last + @places) }
+  }
+}
+
 // Returns the earliest start from which a row could take one element a cycle, and stay behind this
 // lead. The lead's pace is even, so the first or the last element that waits is what settles that.
-pub fn Lead.earliest_start(self, length: Length) -> Int {
+fn Lead.earliest_start(self, length: Length) -> Int {
   spec first = @span.first
   spec last = @span.last
 

@@ -8,7 +8,7 @@ import ./indexed { IndexedAccess }
 import ./needs { Needs, Slide }
 import ./rows { Length, Row, max_length }
 import ./schedule { Event }
-import ./scoreboard { Occupant, Scoreboard }
+import ./scoreboard { Booking, Occupant, Scoreboard }
 import ./span { Span, cycle, spread_stays_behind }
 import ./stretch { Notation, Reader, Step, Stretch, read_step }
 import ./timing { Timing }
@@ -142,29 +142,15 @@ inline fn Timer.time(
   spec event = event_of(result, needs, access.base, access.stride, none)
 
   claim never panics
-  claim old @finish <= @finish <= old @finish + most_cycles
-  claim 0 <= result.start <= result.end <= @finish and 0 <= result.bank_delay <= most_cycles
-  claim @design() == (old self).design() and @length == vector_length
-  claim result.instruction == instruction and result.unit == needs.unit
-  claim result.length == (if needs.is_vector { vector_length } else { 1 })
-    and result.offsets is none
-  claim (old self).books(event, self)
-
-  // It follows every instruction that's covered, and those stay covered, along with itself.
-  claim @covers(event) and event.is_sound(@design())
-
-  claim every past: Event {
-    if (old self).covers(past) { @covers(past) and event.follows(past, @design()) }
-  } by {
-    booking_follows(old self, event, self, past)
-  }
+  claim (old self).gives(instruction, result, event, self)
+  claim @length == vector_length and result.offsets is none
 
   unit = needs.unit
   if unit is :scalar {
     if replace(edit @length, vector_length) != vector_length { @scoreboard.drain() }
     start = @scoreboard.book_scalar(needs)
     @finish = max(@finish, start + 1)
-    return Timing {
+    timing = Timing {
       instruction,
       unit,
       length: 1,
@@ -174,34 +160,20 @@ inline fn Timer.time(
       is_chained: false,
       bank_delay: 0,
     }
+
+    proof booking_is_safe(old self, event_of(timing, needs, access.base, access.stride, none), self)
+    return timing
   }
 
   length: Length = if needs.is_vector { vector_length } else { 1 }
-  booking = @scoreboard.earliest(needs, length)
-  var unhindered = copy booking.span
+  earliest = @scoreboard.earliest(needs, length, :even)
+  span = if unit is :memory { @banks.reserve(access, length, earliest.span) } else { earliest.span }
+  timing = book(edit @scoreboard, edit @finish, instruction, needs, length, earliest, span, none)
 
-  // A lead puts off the start, and never slows the row.
-  if @scoreboard.lead_of(needs, length) is some(lead) {
-    first = max(unhindered.first, lead.earliest_start(length))
-    unhindered = Span { first, last: max(first + length - 1, unhindered.last) }
-  }
-
-  span = if unit is :memory { @banks.reserve(access, length, unhindered) } else { unhindered }
-
-  @scoreboard.book(needs, span.first, span)
-  latency = @scoreboard.design.latency(unit)
-  @finish = max(@finish, span.last + latency)
-
-  Timing {
-    instruction,
-    unit,
-    length,
-    start: span.first,
-    end: span.last,
-    latency,
-    is_chained: span.first < booking.registers_ready,
-    bank_delay: span.last - unhindered.last,
-  }
+  spec timed = event_of(timing, needs, access.base, access.stride, none)
+  prove (old self).waits(timed, @length)
+  proof booking_is_safe(old self, timed, self)
+  timing
 }
 
 // Times a gather or a scatter that has just been carried out.
@@ -216,60 +188,60 @@ pub fn Timer.time_indexed(
   spec event = event_of(result, needs, 0, 0, access)
 
   claim never panics
-  claim old @finish <= @finish <= old @finish + most_cycles
-  claim 0 <= result.start <= result.end <= @finish and 0 <= result.bank_delay <= most_cycles
-  claim @design() == (old self).design() and @length == old @length
-  claim result.instruction == instruction and result.unit == needs.unit and result.length == @length
-  claim (old self).books(event, self)
-
-  // It follows every instruction that's covered, and those stay covered, along with itself.
-  claim @covers(event) and event.is_sound(@design())
-
-  claim every past: Event {
-    if (old self).covers(past) { @covers(past) and event.follows(past, @design()) }
-  } by {
-    booking_follows(old self, event, self, past)
-  }
+  claim (old self).gives(instruction, result, event, self)
+  claim @length == old @length
 
   turns = max(@length, 1)  // A row of no elements takes as long as a row of one.
-  booking = @scoreboard.earliest(needs, turns)
-  var earliest = copy booking.span
-
-  // When a lead ends, this still has an element to go for each of the lead's places.
-  if @scoreboard.lead_of(needs, turns) is some(lead) {
-    earliest.last = max(earliest.last, lead.span.last + lead.places)
-  }
-
-  prove earliest.last <= @finish + turns
-  var entries = @scoreboard.earliest_entries(needs, turns, earliest)
+  earliest = @scoreboard.earliest(needs, turns, :one_by_one)
+  prove earliest.span.last <= @finish + turns
+  var entries = @scoreboard.earliest_entries(needs, turns, earliest.span)
   @banks.reserve_each(access, turns, edit entries)
-  (start, end) = (entries[0], entries[turns - 1])
-  prove earliest.first <= start <= end - (turns - 1)
-  prove earliest.last <= end <= earliest.last + most_delay
+  prove earliest.span.first <= entries[0] <= entries[turns - 1] - (turns - 1)
+  prove earliest.span.last <= entries[turns - 1] <= earliest.span.last + most_delay
 
-  // Later instructions see it as if all its waiting had come first.
-  @scoreboard.book(needs, start, Span { first: end - (turns - 1), last: end })
-  latency = @scoreboard.design.latency(needs.unit)
-  @finish = max(@finish, end + latency)
-
-  timing = Timing {
-    instruction,
-    unit: needs.unit,
-    length: @length,
-    start,
-    end,
-    latency,
-    is_chained: start < booking.registers_ready,
-    bank_delay: end - earliest.last,
-    offsets: Frozen.of(offsets_of(entries, turns)),
-  }
+  span = Span { first: entries[0], last: entries[turns - 1] }
+  offsets = Frozen.of(offsets_of(entries, turns))
+  timing =
+    book(edit @scoreboard, edit @finish, instruction, needs, @length, earliest, span, offsets)
 
   spec timed = event_of(timing, needs, 0, 0, access)
   proof reserving_takes_banks(old self, self, timed, access, entries, turns)
   prove timed.is_in_order()
-
   prove (old self).waits(timed, @length)
+  proof booking_is_safe(old self, timed, self)
   timing
+}
+
+// Puts on record an instruction whose elements enter over a span, and returns its timing. But for
+// the banks, they'd have kept to `earliest`. This isn't a method, since a timer whose banks have
+// been taken doesn't meet its claims again until this is done.
+inline fn book(
+  edit scoreboard: Scoreboard,
+  edit finish: Int,
+  instruction: Int,
+  needs: Needs,
+  length: Length,
+  earliest: Booking,
+  span: Span,
+  take offsets: Frozen<Row>?,
+) -> Timing {
+  // Later instructions see a gather or a scatter as if all its waiting had come first.
+  counted_first = if offsets is none { span.first } else { span.last - max(length - 1, 0) }
+  scoreboard.book(needs, span.first, Span { first: counted_first, last: span.last })
+  latency = scoreboard.design.latency(needs.unit)
+  finish = max(finish, span.last + latency)
+
+  Timing {
+    instruction,
+    unit: needs.unit,
+    length,
+    start: span.first,
+    end: span.last,
+    latency,
+    is_chained: span.first < earliest.registers_ready,
+    bank_delay: span.last - earliest.span.last,
+    offsets,
+  }
 }
 
 fn offsets_of(entries: Row, length: Length) -> Row {
@@ -283,6 +255,33 @@ fn offsets_of(entries: Row, length: Length) -> Row {
 }
 
 // The claims above are written in these terms.
+
+// What timing an instruction promises, from this timer to the one `after` it, whichever way its
+// elements are spaced. The event is the timing's own.
+pub spec fn Timer.gives(
+  self,
+  instruction: Int,
+  timing: Timing,
+  event: Event,
+  after: Timer,
+) -> Bool {
+  timing.instruction == instruction
+    and timing.unit == event.needs.unit
+    and timing.length == (if event.needs.is_vector { after.length } else { 1 })
+    and 0 <= timing.start <= timing.end <= after.finish
+    and 0 <= timing.bank_delay <= most_cycles
+    and @finish <= after.finish <= @finish + most_cycles
+    and after.design() == @design()
+    and @books(event, after)
+    and @admits(event, after)
+}
+
+// The event follows every instruction that this timer covers, and `after` covers it and them.
+pub spec fn Timer.admits(self, event: Event, after: Timer) -> Bool {
+  after.covers(event) and event.is_sound(@design()) and every past: Event {
+    if @covers(past) { after.covers(past) and event.follows(past, @design()) }
+  }
+}
 
 pub spec fn event_of(
   timing: Timing,

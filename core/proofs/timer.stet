@@ -101,6 +101,17 @@ proof fn reserving_takes_banks(
   claim before.takes_banks(event, after)
 }
 
+proof fn booking_is_safe(before: Timer, event: Event, after: Timer) {
+  require before.books(event, after)
+  claim before.admits(event, after)
+
+  prove every past: Event {
+    if before.covers(past) { after.covers(past) and event.follows(past, before.design()) }
+  } by {
+    booking_follows(before, event, after, past)
+  }
+}
+
 proof fn booking_follows(before: Timer, event: Event, after: Timer, past: Event) {
   require before.books(event, after), before.covers(past)
   claim event.follows(past, before.design())
@@ -165,24 +176,12 @@ proof fn one_more(
   step: Step,
   timing: Timing,
 ) {
-  spec event = step_event(step, timing)
-
-  require first.leads_to(before, steps, timings, 0), is_timing_of(timing, step)
-  require after.covers(event), event.is_sound(first.design())
-  require every past: Event {
-    if before.covers(past) { after.covers(past) and event.follows(past, first.design()) }
-  }
-
+  require first.leads_to(before, steps, timings, 0), before.design() == first.design()
+  require is_timing_of(timing, step), before.admits(step_event(step, timing), after)
   claim first.leads_to(after, steps + [step], timings + [timing], 0)
 }
 
 pub proof fn leads_by_one(before: Timer, after: Timer, step: Step, timing: Timing) {
-  spec event = step_event(step, timing)
-
-  require is_timing_of(timing, step), after.covers(event), event.is_sound(before.design())
-  require every past: Event {
-    if before.covers(past) { after.covers(past) and event.follows(past, before.design()) }
-  }
-
+  require is_timing_of(timing, step), before.admits(step_event(step, timing), after)
   claim before.leads_to(after, [step], [timing], 0)
 }
