@@ -59,7 +59,8 @@ pub inline fn Registers.write_to(self, edit machine: Machine) {
 }
 
 // Carries out one instruction, or a whole chain if none of it can be masked off or fault, and
-// records what its timing depends on. One that fails has changed nothing.
+// records what its timing depends on, unless it's a gather or a scatter. One that fails has changed
+// nothing.
 pub inline fn execute(
   edit registers: Registers,
   edit memory: Memory,
@@ -68,13 +69,12 @@ pub inline fn execute(
   notation: Notation,
 ) fails Trap {
   proved require 1 <= recorder.notes <= notation.most_notes and recorder.skipped == 0
-  proved require not instruction.opcode.is_indexed()
   claim never panics
   claim if fails { identical(registers, old registers) }
   claim if fails { memory.has_words_of(old memory) }
   claim memory.size() == (old memory).size()
 
-  claim instruction.opcode is :store | :vstore or memory.has_words_of(old memory)
+  claim instruction.opcode is :store | :vstore | :vscatter or memory.has_words_of(old memory)
   claim instruction.opcode is :length or registers.length == old registers.length
   claim instruction.opcode.is_vector()
     or every element in 0..max_length { is_unchanged(old registers, registers, element) }
@@ -91,7 +91,7 @@ pub inline fn execute(
     every address in 0..memory.size() {
       memory.at(address) == (old memory).at(address) or any element in 0..max_length {
         is_in_play(old registers, instruction, element)
-          and instruction.opcode is :vstore
+          and instruction.opcode is :vstore | :vscatter
           and address == address_of(old registers, instruction, element)
       }
     }
@@ -202,7 +202,7 @@ pub inline fn execute(
       )
       recorder.note_row(notation, base, stride, instruction.third.scalar == no_scalar)
     }
-    :vgather | :vscatter => panic("a stretch ends before a gather or a scatter")
+    :vgather | :vscatter => registers.move_indexed(edit memory, instruction)
     :vindex => registers.set_row(instruction, rows.indexes)
     :vmove => registers.set_row(instruction, registers.row(instruction.second))
     :vslide => {
@@ -240,55 +240,24 @@ pub inline fn execute(
   }
 }
 
-// Carries out a gather or a scatter, and returns what its timing depends on. One that fails has
-// changed nothing.
-pub fn execute_indexed(
-  edit registers: Registers,
-  edit memory: Memory,
-  instruction: Instruction,
-) -> IndexedAccess fails Trap {
-  proved require instruction.opcode.is_indexed()
-  claim never panics
-  claim if fails { identical(registers, old registers) }
-  claim memory.size() == (old memory).size() and registers.length == old registers.length
-  claim (succeeds and instruction.opcode is :vscatter) or memory.has_words_of(old memory)
+// Returns where a gather or a scatter would reach, which is what its timing depends on.
+pub inline fn Registers.indexed_access(self, instruction: Instruction) -> IndexedAccess {
+  claim if instruction.opcode.is_indexed() { is_access_of(result, self, instruction) }
 
-  // Only an element that's in play can change a register or memory, or fault.
-  claim every element in 0..max_length {
-    is_in_play(old registers, instruction, element)
-      or is_unchanged(old registers, registers, element)
+  IndexedAccess {
+    base: @value(instruction.second),
+    indexes: @vectors[instruction.third.vector],
+    active: @active(instruction),
   }
+}
 
-  claim every address in 0..memory.size() {
-    memory.at(address) == (old memory).at(address) or any element in 0..max_length {
-      is_in_play(old registers, instruction, element)
-        and address == address_of(old registers, instruction, element)
-    }
-  }
-
-  claim fails == any element in 0..max_length {
-    is_in_play(old registers, instruction, element)
-      and would_fault(old registers, memory.size(), instruction, element)
-  }
-
-  // It's timed by the addresses and the mask that it found.
-  claim if succeeds {
-    is_access_of(result, old registers, instruction) and result.is_inside(memory.size())
-  }
-
-  access = IndexedAccess {
-    base: registers.value(instruction.second),
-    indexes: registers.vectors[instruction.third.vector],
-    active: registers.active(instruction),
-  }
-
+fn Registers.move_indexed(edit self, edit memory: Memory, instruction: Instruction) fails Trap {
+  access = @indexed_access(instruction)
   if instruction.opcode is :vgather {
-    memory.gather(edit registers.vectors[instruction.first.vector], access)
+    memory.gather(edit @vectors[instruction.first.vector], access)
   } else {
-    memory.scatter(registers.vectors[instruction.first.vector], access)
+    memory.scatter(@vectors[instruction.first.vector], access)
   }
-
-  access
 }
 
 inline fn Registers.branch(

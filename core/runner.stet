@@ -5,9 +5,7 @@ part proofs/runner
 import ./clock { Clock, Timeline }
 import ./design { Design }
 import ./fault { Fault }
-import ./machine {
-  Machine, Registers, execute, execute_indexed, has_noted, is_access_of, is_unchanged,
-}
+import ./machine { Machine, Registers, execute, has_noted, is_access_of, is_unchanged }
 import ./memory { Memory }
 import ./needs { Needs, needs_at }
 import ./program {
@@ -246,7 +244,10 @@ fn run_indexed(
       and is_access_of(access, old registers, instructions_of(program)[at])
   }
 
-  access = execute_indexed(edit registers, edit memory, instructions_of(program)[at]) catch trap {
+  instruction = instructions_of(program)[at]
+  access = registers.indexed_access(instruction)  // A gather may overwrite its indexes.
+  var recorder = Recorder { rest: [] }            // It's in no stretch, and records nothing.
+  execute(edit registers, edit memory, instruction, edit recorder, clock.notation) catch trap {
     fail Fault { instruction: at, cause: trap.cause, element: trap.element }
   }
 
