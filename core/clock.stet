@@ -5,13 +5,15 @@
 part proofs/clock
 
 import ./design { Design }
+import ./exact_memo
 import ./indexed { IndexedAccess }
-import ./memo { Effect, Entry, Memo, State, no_state }
+import ./memo { Effect, Memo, State, no_state }
 import ./needs { Needs }
 import ./rows { Length }
-import ./schedule { Event }
+import ./safe_memo
+import ./schedule
 import ./stretch { Notation, Step, Stretch }
-import ./timer { Timed, Timer, is_safe, step_event }
+import ./timer { Setup, Timed, Timer, is_safe, step_event }
 import ./timing { Timing }
 import ./tuning { Tuning, max_cycles }
 
@@ -64,11 +66,12 @@ pub type Clock {
     and every timer in @memo.timers() { timer.finish <= max_cycles }
 
   // What's remembered is safe to use again.
-  claim is_safe_memo(@memo, @all_needs, @notation, @is_traced)
+  claim safe_memo.is_safe_memo(@memo, @setup())
 
-  // It's also just what would be worked out. Only functions may claim that: see `timing_of`.
+  // It's also just what would be worked out. That's claimed of each method, and mustn't be of the
+  // type, or no caller could be released. exact_memo.stet says why.
   claim every method {
-    if (old self).has_true_memo() { @has_true_memo() }
+    if (old self).has_exact_memo() { @has_exact_memo() }
   }
 
   // The timings so far are safe, and the timer keeps every wait that they leave.
@@ -86,7 +89,7 @@ pub fn Clock.new(
 ) -> Clock {
   claim result.all_needs == all_needs and result.design == design and result.is_traced == is_traced
   claim result.steps.is_empty() and result.now().length == length and result.instructions == 0
-  claim result.notation.banks == design.banks and result.has_true_memo()
+  claim result.notation.banks == design.banks and result.has_exact_memo()
 
   Clock {
     design: proof_only(design),
@@ -110,14 +113,15 @@ pub inline fn Clock.advance(edit self, needs: [Needs], stretch: Stretch) {
   proved require needs == @all_needs and not @is_full()
   proved require stretch.is_readable(needs, @notation, @now().length)
   claim never panics
-  claim if (old self).has_true_memo() { @has_timed(old self, stretch) }
+  claim if (old self).has_exact_memo() { @has_timed(old self, stretch) }
   claim @has_logged(old self, stretch)
 
-  effect = @memo.find(@state, stretch) else return @work_out(needs, stretch)
+  entry = @memo.find(@state, stretch) else return @work_out(needs, stretch)
+  effect = entry.effect
   @instructions += stretch.count
   spec (before, after) = (@now(), @memo.timers().get(effect.next) else @timer)
   spec steps = stretch.steps(needs, @notation, before.length)
-  prove is_safe_effect(@memo, @state, stretch, effect, needs, @notation, @is_traced)
+  prove safe_memo.is_safe_entry(@memo, entry, @setup())
 
   if @is_traced {
     timings = @memo.timings[effect.first_timing..][..stretch.count]
@@ -200,7 +204,7 @@ inline fn Clock.work_out(edit self, needs: [Needs], stretch: Stretch) {
   spec (first_timer, earlier) = (@timer, @timings)
   spec steps = stretch.steps(needs, @notation, @timer.length)
   timed = @timer.time_stretch(needs, stretch, @notation, @is_traced)
-  prove timing_of(first_timer, needs, stretch, @notation, @is_traced) == (@timer, timed)
+  prove exact_memo.worked_out(first_timer, stretch, @setup()) == (@timer, timed)
   add_later(edit @timings, timed.timings, @origin)
   if @is_traced {
     proof goes_on(first_timer, @timer, @steps, earlier, steps, timed.timings, @timings, @origin, 0)
@@ -223,7 +227,7 @@ inline fn Clock.work_out(edit self, needs: [Needs], stretch: Stretch) {
 
   spec (last_timer, old_memo) = (@timer, @memo)
   cycles = @timer.rewind()
-  prove rewinding_of(last_timer) == (@timer, cycles)
+  prove exact_memo.rewinding_of(last_timer) == (@timer, cycles)
   proof if @is_traced {
     stays_covered(last_timer, @timer, @steps, @timings, @origin, cycles)
   }
@@ -232,12 +236,12 @@ inline fn Clock.work_out(edit self, needs: [Needs], stretch: Stretch) {
   if before != no_state {
     effect = Effect { next: @state, cycles, chained, bank_delay, first_timing: @memo.timings.size }
     @memo.add(before, stretch, effect, timed.timings)
-    proof true_effect_is_safe(@memo, before, stretch, effect, needs, @notation, @is_traced)
+    proof exact_memo.exact_entry_is_safe(@memo, @memo.entries[@memo.entries.size - 1], @setup())
   }
 
-  proof stays_safe(old_memo, @memo, needs, @notation, @is_traced)
-  proof if is_true(old_memo, needs, @notation, @is_traced) {
-    stays_true(old_memo, @memo, needs, @notation, @is_traced)
+  proof safe_memo.stays_safe(old_memo, @memo, @setup())
+  proof if exact_memo.is_exact_memo(old_memo, @setup()) {
+    exact_memo.stays_exact(old_memo, @memo, @setup())
   }
 
   @origin += cycles
@@ -268,146 +272,11 @@ pub spec fn Clock.now(self) -> Timer {
   if @state == no_state { @timer } else { @memo.timers().get(@state) else @timer }
 }
 
-// What timing a stretch does to a timer, and what rewinding does. These call the real code, and are
-// none only if that doesn't return.
-//
-// No run calls them, so a program that imports the package can't prove a type's claim or a
-// `proved require` that leads to them, and can't be released. Keep them to functions' claims.
-fn timing_of(
-  take timer: Timer,
-  needs: [Needs],
-  stretch: Stretch,
-  notation: Notation,
-  is_traced: Bool,
-) -> (Timer, Timed)? {
-  proved require timer.can_time(needs, stretch, notation)
-  claim never panics
-  claim terminates
-  claim if result is some((after, timed)) {
-    (old timer).is_modest(after, timed, stretch.count)
-      and after.design() == (old timer).design()
-      and after.length
-        == stretch.step(needs, notation, (old timer).length, stretch.count - 1).length
-      and timed.timings.size == if is_traced { Int(stretch.count) } else { 0 }
-      and (not is_traced
-        or (old timer).leads_to(
-          after,
-          stretch.steps(needs, notation, (old timer).length),
-          timed.timings,
-          0,
-        ))
-  }
-
-  timed = timer.time_stretch(needs, stretch, notation, is_traced)
-  (timer, timed)
+spec fn Clock.setup(self) -> Setup {
+  Setup { all_needs: @all_needs, notation: @notation, is_traced: @is_traced }
 }
 
-fn rewinding_of(take timer: Timer) -> (Timer, Int)? {
-  claim never panics
-  claim terminates
-  claim if result is some((after, cycles)) {
-    after.design() == (old timer).design()
-      and after.length == (old timer).length
-      and is_rewound(old timer, after, cycles)
-      and 0 <= cycles <= (old timer).finish
-  }
-
-  cycles = timer.rewind()
-  (timer, cycles)
-}
-
-pub spec fn Clock.has_true_memo(self) -> Bool { is_true(@memo, @all_needs, @notation, @is_traced) }
-
-spec fn is_true(memo: Memo, needs: [Needs], notation: Notation, is_traced: Bool) -> Bool {
-  every entry in memo.entries {
-    is_effect(
-      memo,
-      entry.key.state(),
-      entry.key.stretch(),
-      entry.effect,
-      needs,
-      notation,
-      is_traced,
-    )
-  }
-}
-
-// Whether an effect, and its timings in the memo, are what the timer of that state works out.
-spec fn is_effect(
-  memo: Memo,
-  state: State,
-  stretch: Stretch,
-  effect: Effect,
-  needs: [Needs],
-  notation: Notation,
-  is_traced: Bool,
-) -> Bool {
-  opaque
-
-  if needs.size > Size.max_items() { return false }
-  before = memo.timers().get(state) else return false
-  if not before.can_time(needs, stretch, notation) { return false }
-  (after, timed) = timing_of(before, needs, stretch, notation, is_traced) else return false
-  (rewound, cycles) = rewinding_of(after) else return false
-  end = effect.first_timing + timed.timings.size
-  effect.next != no_state
-    and memo.timers().get(effect.next) == rewound
-    and effect.cycles == cycles
-    and effect.chained == timed.chained
-    and effect.bank_delay == timed.bank_delay
-    and end <= memo.timings.size
-    and memo.timings[effect.first_timing..end] == timed.timings
-}
-
-spec fn is_safe_memo(memo: Memo, needs: [Needs], notation: Notation, is_traced: Bool) -> Bool {
-  every entry in memo.entries {
-    is_safe_effect(
-      memo,
-      entry.key.state(),
-      entry.key.stretch(),
-      entry.effect,
-      needs,
-      notation,
-      is_traced,
-    )
-  }
-}
-
-// Whether an effect's counts can't overflow, and its timings can safely come after that state.
-spec fn is_safe_effect(
-  memo: Memo,
-  state: State,
-  stretch: Stretch,
-  effect: Effect,
-  needs: [Needs],
-  notation: Notation,
-  is_traced: Bool,
-) -> Bool {
-  opaque
-
-  before = memo.timers().get(state) else return false
-  after = memo.timers().get(effect.next) else return false
-  is_modest = effect.next != no_state
-    and after.design() == before.design()
-    and after.length == stretch.step(needs, notation, before.length, stretch.count - 1).length
-    and 0 <= effect.cycles <= 2 * max_cycles
-    and 0 <= effect.chained <= stretch.count
-    and 0 <= effect.bank_delay <= max_cycles
-  if not is_traced { return is_modest }
-
-  if effect.first_timing + stretch.count > memo.timings.size { return false }
-  timings = memo.timings[effect.first_timing..][..stretch.count]
-  is_modest
-    and before.leads_to(
-      after,
-      stretch.steps(needs, notation, before.length),
-      timings,
-      effect.cycles,
-    )
-    and every timing in timings {
-      0 <= timing.start <= timing.end <= 2 * max_cycles and timing.offsets is none
-    }
-}
+pub spec fn Clock.has_exact_memo(self) -> Bool { exact_memo.is_exact_memo(@memo, @setup()) }
 
 // Whether this is the clock `before` with a stretch's steps added, and for the same run.
 pub spec fn Clock.has_logged(self, before: Clock, stretch: Stretch) -> Bool {
@@ -424,13 +293,11 @@ pub spec fn Clock.has_logged(self, before: Clock, stretch: Stretch) -> Bool {
 // Whether this is the clock `before`, once a stretch has been worked out, and perhaps rewound
 // after.
 pub spec fn Clock.has_timed(self, before: Clock, stretch: Stretch) -> Bool {
-  needs = before.all_needs
-  if needs.size > Size.max_items() { return false }
-  if not before.now().can_time(needs, stretch, @notation) { return false }
-  (after, timed) = timing_of(before.now(), needs, stretch, @notation, @is_traced) else return false
+  (after, timed) = exact_memo.worked_out(before.now(), stretch, before.setup()) else return false
   cycles = @origin - before.origin
-  was_rewound =
-    rewinding_of(after) is some((rewound, moved)) and rewound == @now() and moved == cycles
+  was_rewound = exact_memo.rewinding_of(after) is some((rewound, moved))
+    and rewound == @now()
+    and moved == cycles
   is_added(before.timings, timed.timings, before.origin, @timings)
     and @chained == before.chained + timed.chained
     and @bank_delay == before.bank_delay + timed.bank_delay

@@ -62,12 +62,13 @@ inline fn Memo.slot_after(self, slot: Int) -> Int {
   if slot + 1 == @slots.size { 0 } else { slot + 1 }
 }
 
-pub inline fn Memo.find(self, state: State, stretch: Stretch) -> read Effect? {
+pub inline fn Memo.find(self, state: State, stretch: Stretch) -> read Entry? {
   claim never panics
-  claim if result is some(effect) {
-    state != no_state and any entry in @entries {
-      entry.key.state() == state and entry.key.stretch() == stretch and entry.effect == effect
-    }
+  claim if result is some(entry) {
+    state != no_state
+      and @entries.has(entry)
+      and entry.key.state() == state
+      and entry.key.stretch() == stretch
   }
 
   if state == no_state { return none }
@@ -75,7 +76,7 @@ pub inline fn Memo.find(self, state: State, stretch: Stretch) -> read Effect? {
   var slot = @first_slot(key)
   for _ in 0..@slots.size {
     entry = @entries.get(@slots[slot]) else break
-    if entry.key == key { return entry.effect }
+    if entry.key == key { return entry }
     slot = @slot_after(slot)
   }
 
@@ -152,6 +153,11 @@ pub spec fn Key.stretch(self) -> Stretch {
     count: u8.wrap(@others >> 16),
     notes: @notes,
   }
+}
+
+// Whether this is an earlier memo with more states and timings, or the same ones.
+pub spec fn Memo.has_grown_from(self, before: Memo) -> Bool {
+  before.timers().is_prefix_of(@timers()) and before.timings.is_prefix_of(@timings)
 }
 
 // Each state's timer.

@@ -59,8 +59,8 @@ pub simd fn run(
     fault = e
   }
 
-  // The memo was true all along, so each timing that was looked up is the one that's worked out.
-  prove clock.has_true_memo()
+  // The memo was exact all along, so each timing that was looked up is the one that's worked out.
+  prove clock.has_exact_memo()
 
   spec last_memory = memory
   registers.write_to(edit machine)
@@ -93,7 +93,7 @@ inline fn run_stretches(
   claim keeps_the_rest(program, old registers, registers, old memory, memory)
   claim clock.design == old clock.design and clock.is_traced == old clock.is_traced
   claim if succeeds { is_in_step(clock, program, registers) }
-  claim if (old clock).has_true_memo() { clock.has_true_memo() }
+  claim if (old clock).has_exact_memo() { clock.has_exact_memo() }
 
   // A run never passes its limit, and only blames it once it's used up.
   claim clock.instructions <= max(instruction_limit, 0)
@@ -236,7 +236,7 @@ fn run_indexed(
   claim clock.instructions == old clock.instructions + Int(succeeds)
   claim never fails Fault { cause: :limit_reached, .. }
   claim is_in_step(clock, program, registers)
-  claim if (old clock).has_true_memo() { clock.has_true_memo() }
+  claim if (old clock).has_exact_memo() { clock.has_exact_memo() }
 
   // The clock's step has the addresses and the mask that the instruction found.
   claim if succeeds {

@@ -45,13 +45,7 @@ pub fn Timer.new(design: Design, length: Length) -> Timer {
 // hold anything up, so it's forgotten, and timers that differed only in that become equal.
 pub fn Timer.rewind(edit self) -> Int {
   claim never panics
-  claim @design() == (old self).design() and @length == old @length
-  claim 0 <= result <= old @finish and @finish == old @finish - result
-
-  // No wait that's still due is forgotten.
-  claim every past: Event {
-    if (old self).covers(past) { @covers(past.later(-result)) }
-  }
+  claim (old self).rewinds_to(self, result)
 
   now = @scoreboard.rewind()
   @banks.rewind(now)
@@ -74,11 +68,7 @@ pub inline fn Timer.time_stretch(
 
   proved require @can_time(all_needs, stretch, notation)
   claim never panics
-  claim (old self).is_modest(self, result, stretch.count)
-  claim @design() == (old self).design()
-  claim @length == stretch.step(all_needs, notation, old @length, stretch.count - 1).length
-  claim result.timings.size == if is_traced { Int(stretch.count) } else { 0 }
-  claim if is_traced { (old self).leads_to(self, steps, result.timings, 0) }
+  claim (old self).gives_stretch(Setup { all_needs, notation, is_traced }, stretch, result, self)
 
   var reader = Reader.new(stretch, notation), timed = Timed {}
   if is_traced { timed.timings.reserve(stretch.count) }
@@ -298,6 +288,37 @@ pub spec fn event_of(
 // When an instruction's first element counts as having entered, for those that wait for it.
 spec fn counted_start(event: Event) -> Int {
   if event.offsets is none { event.start } else { event.end - max(event.length - 1, 0) }
+}
+
+// What stays the same from one stretch of a run to the next.
+pub spec data Setup { all_needs: List<Needs>, notation: Notation, is_traced: Bool }
+
+// What timing a stretch promises, from this timer to the one `after` it.
+pub spec fn Timer.gives_stretch(
+  self,
+  setup: Setup,
+  stretch: Stretch,
+  timed: Timed,
+  after: Timer,
+) -> Bool {
+  Setup { all_needs, notation, is_traced } = setup
+  @is_modest(after, timed, stretch.count)
+    and after.design() == @design()
+    and after.length == stretch.step(all_needs, notation, @length, stretch.count - 1).length
+    and timed.timings.size == (if is_traced { Int(stretch.count) } else { 0 })
+    and (not is_traced
+      or @leads_to(after, stretch.steps(all_needs, notation, @length), timed.timings, 0))
+}
+
+// What rewinding by some cycles promises. No wait that's still due is forgotten.
+pub spec fn Timer.rewinds_to(self, after: Timer, cycles: Int) -> Bool {
+  after.design() == @design()
+    and after.length == @length
+    and 0 <= cycles <= @finish
+    and after.finish == @finish - cycles
+    and every past: Event {
+      if @covers(past) { after.covers(past.later(-cycles)) }
+    }
 }
 
 pub spec fn Timer.can_time(self, all_needs: [Needs], stretch: Stretch, notation: Notation) -> Bool {

@@ -1,12 +1,6 @@
-// Why timings stay safe from one stretch to the next, and the memo stays true as it grows.
+// Why timings stay safe from one stretch to the next.
 
 part of clock
-
-spec fn is_rewound(before: Timer, after: Timer, cycles: Int) -> Bool {
-  every past: Event {
-    if before.covers(past) { after.covers(past.later(-cycles)) }
-  }
-}
 
 proof fn stays_covered(
   before: Timer,
@@ -16,21 +10,8 @@ proof fn stays_covered(
   origin: Int,
   cycles: Int,
 ) {
-  require before.covers_all(steps, timings, origin), is_rewound(before, after, cycles)
+  require before.covers_all(steps, timings, origin), before.rewinds_to(after, cycles)
   claim after.covers_all(steps, timings, origin + cycles)
-}
-
-proof fn true_effect_is_safe(
-  memo: Memo,
-  state: State,
-  stretch: Stretch,
-  effect: Effect,
-  needs: [Needs],
-  notation: Notation,
-  is_traced: Bool,
-) {
-  require is_effect(memo, state, stretch, effect, needs, notation, is_traced)
-  claim is_safe_effect(memo, state, stretch, effect, needs, notation, is_traced)
 }
 
 // A stretch's timings, moved to the run's own cycles, can be added to those of the run so far.
@@ -70,49 +51,5 @@ proof fn goes_on(
     }
 
     schedule.follows_at_any_time(event, past, design, origin)
-  }
-}
-
-proof fn stays_true(
-  before: Memo,
-  after: Memo,
-  needs: [Needs],
-  notation: Notation,
-  is_traced: Bool,
-) {
-  require is_true(before, needs, notation, is_traced)
-  require before.timers().is_prefix_of(after.timers()), before.timings.is_prefix_of(after.timings)
-  claim every entry in before.entries {
-    is_effect(
-      after,
-      entry.key.state(),
-      entry.key.stretch(),
-      entry.effect,
-      needs,
-      notation,
-      is_traced,
-    )
-  }
-}
-
-proof fn stays_safe(
-  before: Memo,
-  after: Memo,
-  needs: [Needs],
-  notation: Notation,
-  is_traced: Bool,
-) {
-  require is_safe_memo(before, needs, notation, is_traced)
-  require before.timers().is_prefix_of(after.timers()), before.timings.is_prefix_of(after.timings)
-  claim every entry in before.entries {
-    is_safe_effect(
-      after,
-      entry.key.state(),
-      entry.key.stretch(),
-      entry.effect,
-      needs,
-      notation,
-      is_traced,
-    )
   }
 }
