@@ -4,6 +4,7 @@
 
 part proofs/clock
 
+import ./budget { Budget }
 import ./design { Design }
 import ./exact_memo
 import ./indexed { IndexedAccess }
@@ -25,17 +26,18 @@ pub data Report {
   bank_delay: Int = 0,  // The sum of the instructions' bank delays.
 }
 
+inline fn Report.add(edit self, instructions: Int, chained: Int, bank_delay: Int) {
+  @instructions += instructions
+  @chained += chained
+  @bank_delay += bank_delay
+}
+
 // A run's totals, and the timing of each instruction in the order that they ran.
 pub data Timeline { report: Report, timings: List<Timing> }
 
-// How many stretches the clock saves up for before it starts remembering again.
-const memo_burst = 16
-
 pub type Clock {
   pub readonly notation: Notation,
-  pub readonly instructions: Int = 0,
-  chained: Int = 0,
-  bank_delay: Int = 0,
+  totals: Report = Report {},  // Its cycles are only filled in at the end.
   pub readonly is_traced: Bool,
   timings: List<Timing> = [],
 
@@ -45,10 +47,8 @@ pub type Clock {
   timer: Timer,
 
   memo: Memo = Memo.new(),
+  budget: Budget,
   tuning: Tuning,
-  price: Int,       // The instructions that pay for remembering one stretch.
-  spent: Int = 0,   // Those that have paid already.
-  missed: Int = 0,  // Those that weren't in the memo.
 
   pub readonly design: ProofOnly<Design>,
   pub readonly all_needs: ProofOnly<List<Needs>>,
@@ -58,19 +58,17 @@ pub type Clock {
   claim @now().design() == @design
 
   // No count comes near overflowing.
-  claim 0 <= @chained <= @instructions
-    and 0 <= @missed <= @instructions
-    and 0 <= @spent <= @instructions
-  claim 0 <= @origin <= 4 * max_cycles and @bank_delay >= 0 and 0 <= @price <= 4 * max_cycles
+  claim 0 <= @totals.chained <= @instructions() and @budget.is_within(@instructions())
+  claim 0 <= @origin <= 4 * max_cycles and @totals.bank_delay >= 0
   claim @timer.finish <= 2 * max_cycles
     and every timer in @memo.timers() { timer.finish <= max_cycles }
 
   // What's remembered is safe to use again.
   claim safe_memo.is_safe_memo(@memo, @setup())
 
-  // It's also just what would be worked out. That's claimed of each method, and mustn't be of the
-  // type, or no caller could be released. exact_memo.stet says why.
-  claim every method {
+  // It's also just what would be worked out. If the type claimed that, no caller could be released,
+  // as exact_memo.stet explains, so each method does. `remember` has a claim of its own.
+  claim every method except [remember] {
     if (old self).has_exact_memo() { @has_exact_memo() }
   }
 
@@ -88,7 +86,7 @@ pub fn Clock.new(
   tuning: Tuning,
 ) -> Clock {
   claim result.all_needs == all_needs and result.design == design and result.is_traced == is_traced
-  claim result.steps.is_empty() and result.now().length == length and result.instructions == 0
+  claim result.steps.is_empty() and result.now().length == length and result.instructions() == 0
   claim result.notation.banks == design.banks and result.has_exact_memo()
 
   Clock {
@@ -97,15 +95,16 @@ pub fn Clock.new(
     notation: Notation.new(design.banks),
     is_traced,
     timer: Timer.new(design, length),
+    budget: Budget.new(tuning, design.banks),
     tuning,
-    // A timer has about 128 words, and one for each bank.
-    price: tuning.instructions_per_memo * (128 + design.banks) / 128,
   }
 }
 
+pub inline fn Clock.instructions(self) -> Int { @totals.instructions }
+
 // Whether the run has gone on for as long as it can be counted. None of these passes its cycles.
 pub inline fn Clock.is_full(self) -> Bool {
-  max(max(@origin, @timer.finish), max(@instructions, @bank_delay)) > @tuning.cycle_limit
+  max(max(@origin, @timer.finish), max(@instructions(), @totals.bank_delay)) > @tuning.cycle_limit
 }
 
 // Times a stretch that has just run. `needs` has those of the whole program.
@@ -118,7 +117,6 @@ pub inline fn Clock.advance(edit self, needs: [Needs], stretch: Stretch) {
 
   entry = @memo.find(@state, stretch) else return @work_out(needs, stretch)
   effect = entry.effect
-  @instructions += stretch.count
   spec (before, after) = (@now(), @memo.timers().get(effect.next) else @timer)
   spec steps = stretch.steps(needs, @notation, before.length)
   prove safe_memo.is_safe_entry(@memo, entry, @setup())
@@ -133,8 +131,7 @@ pub inline fn Clock.advance(edit self, needs: [Needs], stretch: Stretch) {
   @steps = proof_only(@steps + steps)
   @state = effect.next
   @origin += effect.cycles
-  @chained += effect.chained
-  @bank_delay += effect.bank_delay
+  @totals.add(stretch.count, effect.chained, effect.bank_delay)
 }
 
 // Times a gather or a scatter that has just run, and is at this position in the program.
@@ -152,13 +149,11 @@ pub fn Clock.advance_indexed(edit self, at: Int, needs: Needs, access: IndexedAc
   proved require needs.unit is :memory and needs.is_vector and access.is_inside(Int.max_value())
   proved require not @is_full()
   claim never panics
-  claim @steps == old @steps + [step] and @instructions == old @instructions + 1
+  claim @steps == old @steps + [step] and @instructions() == (old self).instructions() + 1
   claim @now().length == (old self).now().length and @notation == old @notation
   claim @all_needs == old @all_needs and @design == old @design and @is_traced == old @is_traced
 
-  before = replace(edit @state, no_state)
-  if before != no_state { @timer = @memo.timer_of(before) }
-
+  _ = leave_memo(edit @state, edit @timer, @memo)
   spec (first_timer, earlier) = (@timer, @timings)
   timing = @timer.time_indexed(at, needs, access)
   if @is_traced {
@@ -168,10 +163,90 @@ pub fn Clock.advance_indexed(edit self, at: Int, needs: Needs, access: IndexedAc
   }
 
   @steps = proof_only(@steps + [step])
-  @instructions += 1
-  @missed += 1
-  @chained += Int(timing.is_chained)
-  @bank_delay += timing.bank_delay
+  @totals.add(1, Int(timing.is_chained), timing.bank_delay)
+  @budget.count_missed(1)
+}
+
+// Times a stretch that isn't in the memo, and remembers it if the budget allows.
+inline fn Clock.work_out(edit self, needs: [Needs], stretch: Stretch) {
+  proved require needs == @all_needs and not @is_full()
+  proved require stretch.is_readable(needs, @notation, @now().length)
+  claim never panics
+  claim @has_timed(old self, stretch)
+  claim @has_logged(old self, stretch)
+
+  var first_state = leave_memo(edit @state, edit @timer, @memo)
+  spec (first_timer, earlier) = (@timer, @timings)
+  spec steps = stretch.steps(needs, @notation, @timer.length)
+  timed = @timer.time_stretch(needs, stretch, @notation, @is_traced)
+  prove exact_memo.worked_out(first_timer, stretch, @setup()) == (@timer, timed)
+  add_later(edit @timings, timed.timings, @origin)
+  if @is_traced {
+    proof goes_on(first_timer, @timer, @steps, earlier, steps, timed.timings, @timings, @origin, 0)
+  }
+
+  @steps = proof_only(@steps + steps)
+  @totals.add(stretch.count, timed.chained, timed.bank_delay)
+  @budget.count_missed(stretch.count)
+  if not @budget.allows(@instructions(), began_in_memo: first_state != no_state) { return }
+  if @timer.finish > max_cycles { return }  // The run is about to stop.
+
+  @budget.pay()
+  if @memo.bytes(@notation.banks) > @tuning.memo_bytes {
+    // A full memo is emptied, and the state that this stretch began at goes with it.
+    @memo = Memo.new()
+    @budget.note_full_memo(@instructions())
+    first_state = no_state
+  }
+
+  @remember(first_state, stretch, timed)
+}
+
+// Moves the run into the memo, at the state that a stretch has just left the timer in. If that
+// began at a state too, it's filed there.
+inline fn Clock.remember(edit self, first_state: State, stretch: Stretch, timed: Timed) {
+  spec first_timer = (old @memo).timers().get(first_state) else old @timer
+  spec is_exact =
+    exact_memo.worked_out(first_timer, stretch, (old self).setup()) == (old @timer, timed)
+
+  proved require @state == no_state and @origin <= max_cycles and @timer.finish <= max_cycles
+  proved require @memo.has_room()
+  proved require if first_state != no_state {
+    first_state < @memo.timers().size
+      and first_timer.gives_stretch(@setup(), stretch, timed, @timer)
+  }
+
+  claim never panics
+  claim exact_memo.rewinding_of(old @timer) == (@now(), @origin - old @origin)
+
+  // This is a claim with a condition, since a `proved require` mustn't lead to exact_memo.stet.
+  claim if (old self).has_exact_memo() and (first_state == no_state or is_exact) {
+    @has_exact_memo()
+  }
+
+  cycles = @timer.rewind()
+  prove exact_memo.rewinding_of(old @timer) == (@timer, cycles)
+  proof if @is_traced {
+    stays_covered(old @timer, @timer, @steps, @timings, @origin, cycles)
+  }
+
+  @state = @memo.state_of(@timer)
+  @origin += cycles
+  if first_state != no_state {
+    Timed { chained, bank_delay, .. } = timed
+    effect = Effect { next: @state, cycles, chained, bank_delay, first_timing: @memo.timings.size }
+    @memo.add(first_state, stretch, effect, timed.timings)
+    prove safe_memo.is_safe_entry(@memo, @memo.entries[@memo.entries.size - 1], @setup())
+  }
+
+  proof safe_memo.stays_safe(old @memo, @memo, @setup())
+  proof if (old self).has_exact_memo() { exact_memo.stays_exact(old @memo, @memo, @setup()) }
+}
+
+// Has the run go on from a timer of its own, which can be changed. Returns the state that it left.
+inline fn leave_memo(edit state: State, edit timer: Timer, memo: Memo) -> State {
+  if state != no_state { timer = memo.timer_of(state) }
+  replace(edit state, no_state)
 }
 
 fn add_later(edit to: List<Timing>, timings: [Timing], cycles: Int) {
@@ -191,62 +266,6 @@ inline fn later(timing: Timing, cycles: Int) -> Timing {
   Timing { ..timing, start: timing.start + cycles, end: timing.end + cycles }
 }
 
-inline fn Clock.work_out(edit self, needs: [Needs], stretch: Stretch) {
-  proved require needs == @all_needs and not @is_full()
-  proved require stretch.is_readable(needs, @notation, @now().length)
-  claim never panics
-  claim @has_timed(old self, stretch)
-  claim @has_logged(old self, stretch)
-
-  var before = replace(edit @state, no_state)
-  if before != no_state { @timer = @memo.timer_of(before) }
-
-  spec (first_timer, earlier) = (@timer, @timings)
-  spec steps = stretch.steps(needs, @notation, @timer.length)
-  timed = @timer.time_stretch(needs, stretch, @notation, @is_traced)
-  prove exact_memo.worked_out(first_timer, stretch, @setup()) == (@timer, timed)
-  add_later(edit @timings, timed.timings, @origin)
-  if @is_traced {
-    proof goes_on(first_timer, @timer, @steps, earlier, steps, timed.timings, @timings, @origin, 0)
-  }
-
-  @steps = proof_only(@steps + steps)
-  Timed { chained, bank_delay, .. } = timed
-  @instructions += stretch.count
-  @missed += stretch.count
-  @chained += chained
-  @bank_delay += bank_delay
-  if @instructions - @spent < @price * if before == no_state { memo_burst } else { 1 } { return }
-  if @timer.finish > max_cycles { return }  // The run is about to stop.
-
-  @spent += @price
-  if @memo.bytes(@notation.banks) > @tuning.memo_bytes {
-    (@memo, before) = (Memo.new(), no_state)
-    if @missed > @instructions / 2 { @price *= 2 }  // This program seldom repeats itself.
-  }
-
-  spec (last_timer, old_memo) = (@timer, @memo)
-  cycles = @timer.rewind()
-  prove exact_memo.rewinding_of(last_timer) == (@timer, cycles)
-  proof if @is_traced {
-    stays_covered(last_timer, @timer, @steps, @timings, @origin, cycles)
-  }
-
-  @state = @memo.state_of(@timer)
-  if before != no_state {
-    effect = Effect { next: @state, cycles, chained, bank_delay, first_timing: @memo.timings.size }
-    @memo.add(before, stretch, effect, timed.timings)
-    proof exact_memo.exact_entry_is_safe(@memo, @memo.entries[@memo.entries.size - 1], @setup())
-  }
-
-  proof safe_memo.stays_safe(old_memo, @memo, @setup())
-  proof if exact_memo.is_exact_memo(old_memo, @setup()) {
-    exact_memo.stays_exact(old_memo, @memo, @setup())
-  }
-
-  @origin += cycles
-}
-
 pub fn Clock.into_timeline(take self) -> Timeline {
   claim never panics
   claim if old @is_traced {
@@ -255,14 +274,7 @@ pub fn Clock.into_timeline(take self) -> Timeline {
   }
 
   finish = if @state == no_state { @timer.finish } else { @memo.timer_of(@state).finish }
-  report = Report {
-    cycles: @origin + finish,
-    instructions: @instructions,
-    chained: @chained,
-    bank_delay: @bank_delay,
-  }
-
-  Timeline { report, timings: take @timings }
+  Timeline { report: Report { ..@totals, cycles: @origin + finish }, timings: take @timings }
 }
 
 // The claims above are written in these terms.
@@ -285,7 +297,7 @@ pub spec fn Clock.has_logged(self, before: Clock, stretch: Stretch) -> Bool {
     and @design == before.design
     and @notation == before.notation
     and @is_traced == before.is_traced
-    and @instructions == before.instructions + stretch.count
+    and @instructions() == before.instructions() + stretch.count
     and @steps == before.steps + stretch.steps(needs, @notation, length)
     and @now().length == stretch.step(needs, @notation, length, stretch.count - 1).length
 }
@@ -299,8 +311,8 @@ pub spec fn Clock.has_timed(self, before: Clock, stretch: Stretch) -> Bool {
     and rewound == @now()
     and moved == cycles
   is_added(before.timings, timed.timings, before.origin, @timings)
-    and @chained == before.chained + timed.chained
-    and @bank_delay == before.bank_delay + timed.bank_delay
+    and @totals.chained == before.totals.chained + timed.chained
+    and @totals.bank_delay == before.totals.bank_delay + timed.bank_delay
     and (was_rewound or (@now() == after and cycles == 0))
 }
 

@@ -7,7 +7,6 @@
 
 import ./memo { Entry, Memo, no_state }
 import ./needs { Needs }
-import ./safe_memo { is_safe_entry }
 import ./stretch { Notation, Stretch }
 import ./timer { Setup, Timed, Timer }
 
@@ -38,11 +37,6 @@ pub proof fn stays_exact(before: Memo, after: Memo, setup: Setup) {
   claim every entry in before.entries { is_exact_entry(after, entry, setup) }
 }
 
-pub proof fn exact_entry_is_safe(memo: Memo, entry: Entry, setup: Setup) {
-  require is_exact_entry(memo, entry, setup)
-  claim is_safe_entry(memo, entry, setup)
-}
-
 // The timer that a stretch leaves, and its totals and timings, or none if it can't be timed.
 pub spec fn worked_out(timer: Timer, stretch: Stretch, setup: Setup) -> (Timer, Timed)? {
   Setup { all_needs, notation, is_traced } = setup
@@ -53,7 +47,7 @@ pub spec fn worked_out(timer: Timer, stretch: Stretch, setup: Setup) -> (Timer, 
 
 // A claim can't call a method that edits, so these two call the real code on a copy of the timer.
 // They're none only if that doesn't return.
-pub fn timing_of(
+fn timing_of(
   take timer: Timer,
   all_needs: [Needs],
   stretch: Stretch,

@@ -155,6 +155,9 @@ pub spec fn Key.stretch(self) -> Stretch {
   }
 }
 
+// Whether another state and another entry can be numbered in 16 bits.
+pub spec fn Memo.has_room(self) -> Bool { @timers().size < no_state and @entries.size < empty_slot }
+
 // Whether this is an earlier memo with more states and timings, or the same ones.
 pub spec fn Memo.has_grown_from(self, before: Memo) -> Bool {
   before.timers().is_prefix_of(@timers()) and before.timings.is_prefix_of(@timings)

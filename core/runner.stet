@@ -96,8 +96,8 @@ inline fn run_stretches(
   claim if (old clock).has_exact_memo() { clock.has_exact_memo() }
 
   // A run never passes its limit, and only blames it once it's used up.
-  claim clock.instructions <= max(instruction_limit, 0)
-  claim if fails Fault { cause: :limit_reached, .. } { clock.instructions >= instruction_limit }
+  claim clock.instructions() <= max(instruction_limit, 0)
+  claim if fails Fault { cause: :limit_reached, .. } { clock.instructions() >= instruction_limit }
 
   instructions = instructions_of(program)
   var at = 0
@@ -105,9 +105,9 @@ inline fn run_stretches(
     invariant keeps_the_rest(program, old registers, registers, old memory, memory)
     invariant is_in_step(clock, program, registers) and at >= 0
     invariant clock.design == old clock.design and clock.is_traced == old clock.is_traced
-    decreases instruction_limit - clock.instructions
+    decreases instruction_limit - clock.instructions()
 
-    if clock.instructions >= instruction_limit {
+    if clock.instructions() >= instruction_limit {
       fail Fault { instruction: at, cause: :limit_reached }
     }
 
@@ -121,7 +121,7 @@ inline fn run_stretches(
     }
 
     first = at
-    allowed = min(instruction_limit - clock.instructions, max_stretch)
+    allowed = min(instruction_limit - clock.instructions(), max_stretch)
     var lap = instructions[first..min(first + allowed, end)]
     prove every between in first..end { not instructions[between].opcode.is_indexed() }
     var recorder = Recorder { rest: lap }, count = 0, room: u64 = 0
@@ -233,7 +233,7 @@ fn run_indexed(
   claim never panics
   claim keeps_the_rest(program, old registers, registers, old memory, memory)
   claim clock.design == old clock.design and clock.is_traced == old clock.is_traced
-  claim clock.instructions == old clock.instructions + Int(succeeds)
+  claim clock.instructions() == (old clock).instructions() + Int(succeeds)
   claim never fails Fault { cause: :limit_reached, .. }
   claim is_in_step(clock, program, registers)
   claim if (old clock).has_exact_memo() { clock.has_exact_memo() }
@@ -271,7 +271,7 @@ spec fn is_in_step(clock: Clock, program: Program, registers: Registers) -> Bool
   clock.all_needs == all_needs_of(program)
     and clock.notation.banks == clock.design.banks
     and clock.now().length == registers.length
-    and clock.steps.size == clock.instructions
+    and clock.steps.size == clock.instructions()
     and are_steps_of(program, clock.steps)
 }
 

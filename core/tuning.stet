@@ -5,8 +5,7 @@
 pub const max_cycles = 1 << 56
 
 pub data Tuning {
-  // Remembering a stretch costs as much as timing dozens of instructions, and is wasted on a
-  // program that never repeats itself. So it's done at most once in this many, on average.
+  // The price of remembering a stretch, before it's scaled for the banks. See budget.stet.
   instructions_per_memo: Size where it <= 1 << 40 = 128,
 
   // A memo that grows past this is forgotten. The limit keeps its positions within 16 bits.
