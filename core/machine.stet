@@ -9,8 +9,6 @@ import ./program { Argument, Instruction, no_mask, no_scalar }
 import ./rows { Element, Length, Row, has, max_length }
 import ./stretch { Notation, Recorder, adds_note, adds_row, length_bits }
 
-const past_any_program = 1 << 56
-
 // All that a program can see. Set its inputs here before a run, and read its results afterward.
 pub data Machine {
   memory: List<Int> = [],  // An address counts words, from 0.
@@ -69,6 +67,7 @@ pub inline fn execute(
   notation: Notation,
 ) fails Trap {
   proved require 1 <= recorder.notes <= notation.most_notes and recorder.skipped == 0
+  proved require program.jumps_within(instruction, Size.max_items())
   claim never panics
   claim if fails { identical(registers, old registers) }
   claim if fails { memory.has_words_of(old memory) }
@@ -129,8 +128,8 @@ pub inline fn execute(
 
   proof stretch.leaves_room(recorder.notes, notation)
   match instruction.opcode {
-    :halt => recorder.jump(past_any_program)
-    :jump => recorder.jump(instruction.first.number)
+    :halt => recorder.leave(:halt)
+    :jump => recorder.leave(:jump(instruction.first.number))
     :beq => registers.branch(instruction, edit recorder, (a, b) => a == b)
     :bne => registers.branch(instruction, edit recorder, (a, b) => a != b)
     :blt => registers.branch(instruction, edit recorder, (a, b) => a < b)
@@ -267,7 +266,7 @@ inline fn Registers.branch(
   holds: fn(Int, Int) -> Bool,
 ) {
   if holds(@value(instruction.first), @value(instruction.second)) {
-    recorder.jump(instruction.third.number)
+    recorder.leave(:jump(instruction.third.number))
   }
 }
 
@@ -454,9 +453,9 @@ pub spec fn has_moved_on(
       or (after.skipped == 0
         and after.notes <= notation.most_notes
         and after.rest == before.rest[taken..]))
-    and (after.target == before.target
-      or after.target == past_any_program
-      or after.target == program.target_of(instruction))
+    and (after.exit == before.exit
+      or after.exit is :halt
+      or (after.exit is :jump(target) and target == program.target_of(instruction)))
 }
 
 // The address of an instruction's first element and the stride, if it's a load or a store.

@@ -51,6 +51,7 @@ pub type Program {
   claim every at, instruction in @instructions {
     instruction.mask == (@statements[at].mask else no_mask)
   }
+  claim every instruction in @instructions { jumps_within(instruction, @instructions.size) }
   claim chains.are_whole(@instructions)
   claim are_next_indexed(@next_indexed, @instructions)
 
@@ -66,6 +67,12 @@ pub fn Program.decode(bytes: [u8]) -> Program fails BadProgram {
   var jumps = List<(Size, Int)>(), offset: Size = 0
   while offset < bytes.size {
     invariant instructions.size == statements.size and needs.size == statements.size
+    invariant every instruction in instructions { not instruction.begins_chain }
+    invariant every instruction in instructions {
+      if target_of(instruction) is some(target) {
+        any jump in jumps { jump.1 == target }
+      }
+    }
 
     decreases bytes.size - offset
 
@@ -211,6 +218,11 @@ fn argument_of(operand: Operand) -> Argument {
 // Whether any of a program's instructions has this opcode.
 pub spec fn has_opcode(program: Program, opcode: Opcode) -> Bool {
   any instruction in program.instructions { instruction.opcode == opcode }
+}
+
+// If it has a target, that's one of this many instructions, or just past the last.
+pub spec fn jumps_within(instruction: Instruction, size: Int) -> Bool {
+  if target_of(instruction) is some(target) { 0 <= target <= size } else { true }
 }
 
 spec fn are_next_indexed(positions: [Size], instructions: [Instruction]) -> Bool {

@@ -124,7 +124,7 @@ inline fn run_stretches(
     allowed = min(instruction_limit - clock.instructions(), max_stretch)
     var lap = instructions[first..min(first + allowed, end)]
     prove every between in first..end { not instructions[between].opcode.is_indexed() }
-    var recorder = Recorder { rest: lap }, count = 0, room: u64 = 0
+    var recorder = Recorder { rest: lap }, count = 0, most_notes: u64 = 0
 
     // The log is for the proof, and isn't compiled. It has what really ran in this stretch.
     spec var log = Log {
@@ -141,7 +141,7 @@ inline fn run_stretches(
       invariant is_part(lap, instructions, first) and recorder.rest == lap and recorder.skipped == 0
       invariant 0 <= count and 0 < lap.size <= allowed - count and first + lap.size <= end
       invariant 1 <= recorder.notes <= clock.notation.most_notes
-        and room <= clock.notation.most_notes
+        and most_notes <= clock.notation.most_notes
       invariant log == Log { ..start, steps: log.steps } and log.steps.size == count
       invariant log.is_spelled(recorder.notes, registers.length) and log.goes_round(lap.size)
       invariant count == 0 or (count >= lap.size and log.last().at + 1 == first + lap.size)
@@ -193,13 +193,13 @@ inline fn run_stretches(
       at = first + ran
       if count == 0 {
         proof first_lap_ends(log, lap.size)
-        (lap, room) = (lap[..ran], recorder.room_for_lap(clock.notation))
+        (lap, most_notes) = (lap[..ran], clock.notation.most_notes_before_lap(recorder.notes))
       }
 
       count += ran
-      if recorder.target != first
+      if recorder.exit != :jump(first)
           or ran != lap.size
-          or recorder.notes > room
+          or recorder.notes > most_notes
           or count + ran > allowed {
         break
       }
@@ -216,7 +216,11 @@ inline fn run_stretches(
 
     proof is_in_range(log, stretch.notes, registers.length)
     clock.advance(all_needs_of(program), stretch)
-    if recorder.target >= 0 { at = recorder.target }
+    match recorder.exit {
+      :next_instruction => {}
+      :jump(target) => at = target
+      :halt => return
+    }
   }
 }
 

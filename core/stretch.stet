@@ -20,6 +20,7 @@ pub data Stretch {
   notes: u64,  // A 1, and then the bits of each bank and each length, in the order that they came.
 }
 
+pub const no_notes: u64 = 1
 pub const length_bits = max_length.bit_width()
 
 // How banks are noted, for one number of banks.
@@ -45,6 +46,15 @@ pub fn Notation.new(banks: Setting) -> Notation {
   }
 }
 
+// Returns the most that the notes can be before a lap, if it's to add as many bits as the first lap
+// did without filling them. A lap that fills them is cut short. The next stretch would then begin
+// partway through the loop, and the memo would have many more stretches to learn.
+pub inline fn Notation.most_notes_before_lap(self, first_lap_notes: u64) -> u64 {
+  claim result <= @most_notes
+
+  @most_notes >> ((first_lap_notes | 1).bit_width() - 1)
+}
+
 // Takes a remainder by two multiplications, as in Lemire, Kaser and Kurz's "Faster Remainder by
 // Direct Computation". That's exact while the two numbers have at most 64 bits between them.
 inline fn Notation.bank_of(self, address: Int) -> u64 {
@@ -58,29 +68,25 @@ inline fn Notation.bank_of(self, address: Int) -> u64 {
   u64(address.floor_mod(@banks))
 }
 
+// Where the run goes after a lap.
+pub type Exit = next_instruction | jump(Size) | halt
+
 // A stretch that's still running.
 pub data Recorder {
   rest: [Instruction],  // What's still to run in this lap.
   skipped: Size = 0,    // What was left when the lap was cut short.
-  target: Int = -1,     // Where it jumped, if it did.
-  notes: u64 = 1,
+  exit: Exit = :next_instruction,
+  notes: u64 = no_notes,
 }
 
-pub inline fn Recorder.jump(edit self, target: Int) {
-  @target = target
+pub inline fn Recorder.leave(edit self, exit: Exit) {
+  @exit = exit
   @stop()
 }
 
 inline fn Recorder.stop(edit self) {
   @skipped = @rest.size
   @rest = @rest[..0]
-}
-
-// The most that the notes can be before a lap, if each lap adds as many bits as this first one did.
-pub inline fn Recorder.room_for_lap(self, notation: Notation) -> u64 {
-  claim result <= notation.most_notes
-
-  notation.most_notes >> ((@notes | 1).bit_width() - 1)
 }
 
 pub inline fn Recorder.note_word(edit self, notation: Notation, address: Int) {
@@ -283,7 +289,7 @@ pub spec fn adds_row(
 }
 
 pub spec fn Recorder.stops_if_full(self, before: Recorder, notation: Notation) -> Bool {
-  @target == before.target
+  @exit == before.exit
     and if @notes > notation.most_notes {
       @rest.is_empty() and @skipped == before.rest.size
     } else {
