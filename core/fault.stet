@@ -14,6 +14,10 @@ pub data Trap { cause: Cause, element: Int? = none }
 // What a run fails with: a trap, and the number of the instruction that wasn't carried out.
 pub data Fault { instruction: Int, cause: Cause, element: Int? = none }
 
+pub inline fn Trap.at(self, instruction: Int) -> Fault {
+  Fault { instruction, cause: @cause, element: @element }
+}
+
 Fault is Shown {
   fn text(self) -> Text {
     place = if @element is some(element) { ", element {element}" } else { "" }

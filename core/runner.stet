@@ -14,7 +14,8 @@ import ./program {
 import ./rows { max_length }
 import ./schedule { Event }
 import ./stretch {
-  Notation, Recorder, Step, Stretch, keeps_notes, max_stretch, read_step, size_of, step_before,
+  Exit, Notation, Recorder, Step, Stretch, keeps_notes, max_stretch, no_notes, read_step, size_of,
+  step_before,
 }
 import ./timer { event_of, is_safe, step_event }
 import ./timing { Timing }
@@ -91,20 +92,17 @@ inline fn run_stretches(
   proved require is_in_step(clock, program, registers) and clock.steps.is_empty()
   claim never panics
   claim keeps_the_rest(program, old registers, registers, old memory, memory)
-  claim clock.design == old clock.design and clock.is_traced == old clock.is_traced
+  claim carries_on(old clock, clock)
   claim if succeeds { is_in_step(clock, program, registers) }
-  claim if (old clock).has_exact_memo() { clock.has_exact_memo() }
 
   // A run never passes its limit, and only blames it once it's used up.
   claim clock.instructions() <= max(instruction_limit, 0)
   claim if fails Fault { cause: :limit_reached, .. } { clock.instructions() >= instruction_limit }
 
-  instructions = instructions_of(program)
-  var at = 0
-  while at < instructions.size {
+  var at: Size = 0
+  while at < instructions_of(program).size {
     invariant keeps_the_rest(program, old registers, registers, old memory, memory)
-    invariant is_in_step(clock, program, registers) and at >= 0
-    invariant clock.design == old clock.design and clock.is_traced == old clock.is_traced
+    invariant is_in_step(clock, program, registers) and carries_on(old clock, clock)
     decreases instruction_limit - clock.instructions()
 
     if clock.instructions() >= instruction_limit {
@@ -113,117 +111,154 @@ inline fn run_stretches(
 
     if clock.is_full() { fail Fault { instruction: at, cause: :too_many_cycles } }
 
-    end = next_indexed_of(program)[at]
-    if end == at {
+    if next_indexed_of(program)[at] == at {
       run_indexed(program, at, edit registers, edit memory, edit clock)
       at += 1
-      continue
-    }
-
-    first = at
-    allowed = min(instruction_limit - clock.instructions(), max_stretch)
-    var lap = instructions[first..min(first + allowed, end)]
-    prove every between in first..end { not instructions[between].opcode.is_indexed() }
-    var recorder = Recorder { rest: lap }, count = 0, most_notes: u64 = 0
-
-    // The log is for the proof, and isn't compiled. It has what really ran in this stretch.
-    spec var log = Log {
-      program,
-      notation: clock.notation,
-      first,
-      length: registers.length,
-      steps: [],
-    }
-
-    spec start = log
-    loop {
-      invariant keeps_the_rest(program, old registers, registers, old memory, memory)
-      invariant is_part(lap, instructions, first) and recorder.rest == lap and recorder.skipped == 0
-      invariant 0 <= count and 0 < lap.size <= allowed - count and first + lap.size <= end
-      invariant 1 <= recorder.notes <= clock.notation.most_notes
-        and most_notes <= clock.notation.most_notes
-      invariant log == Log { ..start, steps: log.steps } and log.steps.size == count
-      invariant log.is_spelled(recorder.notes, registers.length) and log.goes_round(lap.size)
-      invariant count == 0 or (count >= lap.size and log.last().at + 1 == first + lap.size)
-      decreases allowed - count
-
-      while recorder.rest.first() is some(instruction) {
-        spec done = lap.size - recorder.rest.size - recorder.skipped
-
-        invariant keeps_the_rest(program, old registers, registers, old memory, memory)
-        invariant done >= 0 and recorder.notes >= 1 and (done > 0 or not recorder.rest.is_empty())
-        invariant recorder.rest.is_empty()
-          or (recorder.skipped == 0
-            and recorder.notes <= clock.notation.most_notes
-            and is_part(recorder.rest, instructions, first + done))
-        invariant log == Log { ..start, steps: log.steps } and log.steps.size == count + done
-        invariant log.is_spelled(recorder.notes, registers.length) and log.goes_round(lap.size)
-        invariant log.last().at + 1 == first + if done == 0 and count > 0 { lap.size } else { done }
-        decreases recorder.rest.size
-
-        prove instruction == instructions[first + done] and first + done < end
-        recorder.rest = recorder.rest[1..]
-        spec (before, notes) = (registers, recorder.notes)
-        execute(
-          edit registers,
-          edit memory,
-          instruction,
-          edit recorder,
-          clock.notation,
-        ) catch trap {
-          at = first + lap.size - recorder.rest.size - 1
-          fail Fault { instruction: at, cause: trap.cause, element: trap.element }
-        }
-
-        spec ran_chain = lap.size - recorder.rest.size - recorder.skipped == done + 3
-        proof logs_what_ran(
-          log,
-          first + done,
-          ran_chain,
-          lap.size,
-          before,
-          registers,
-          notes,
-          recorder.notes,
-        )
-        spec log = log.with_run(first + done, ran_chain, before, registers, recorder.notes)
-      }
-
-      ran = lap.size - recorder.skipped
-      at = first + ran
-      if count == 0 {
-        proof first_lap_ends(log, lap.size)
-        (lap, most_notes) = (lap[..ran], clock.notation.most_notes_before_lap(recorder.notes))
-      }
-
-      count += ran
-      if recorder.exit != :jump(first)
-          or ran != lap.size
-          or recorder.notes > most_notes
-          or count + ran > allowed {
-        break
-      }
-
-      recorder = Recorder { rest: lap, notes: recorder.notes }
-    }
-
-    stretch = Stretch { first, lap: u8(lap.size), count: u8(count), notes: recorder.notes }
-
-    // The notes read back as the very instructions, banks and lengths that ran.
-    prove stretch.steps(all_needs_of(program), clock.notation, log.length) == log.steps by {
-      reads_back(log, stretch, registers.length, count - 1)
-    }
-
-    proof is_in_range(log, stretch.notes, registers.length)
-    clock.advance(all_needs_of(program), stretch)
-    match recorder.exit {
-      :next_instruction => {}
-      :jump(target) => at = target
-      :halt => return
+    } else {
+      allowed = min(instruction_limit - clock.instructions(), max_stretch)
+      at = run_stretch(program, at, allowed, edit registers, edit memory, edit clock)
     }
   }
 }
 
+// Runs and times a stretch of at most `allowed` instructions, and returns where the run goes next.
+inline fn run_stretch(
+  program: Program,
+  first: Size,
+  allowed: Int,
+  edit registers: Registers,
+  edit memory: Memory,
+  edit clock: Clock,
+) -> Size fails Fault {
+  proved require first < instructions_of(program).size and first < next_indexed_of(program)[first]
+  proved require 0 < allowed <= max_stretch
+  proved require is_in_step(clock, program, registers) and not clock.is_full()
+  claim never panics
+  claim keeps_the_rest(program, old registers, registers, old memory, memory)
+  claim carries_on(old clock, clock)
+  claim clock.instructions() <= (old clock).instructions() + allowed
+  claim never fails Fault { cause: :limit_reached, .. }
+  claim if succeeds {
+    is_in_step(clock, program, registers) and clock.instructions() > (old clock).instructions()
+  }
+
+  // The log is for the proof, and isn't compiled. It has what really ran in this stretch.
+  var log: ProofOnly<Log> =
+    proof_only(Log { program, notation: clock.notation, first, length: registers.length })
+  end = min(first + allowed, next_indexed_of(program)[first])
+  ahead = instructions_of(program)[first..end]
+  (stretch, last_lap) =
+    run_laps(ahead, first, allowed, clock.notation, edit registers, edit memory, edit log)
+
+  // The notes read back as the very instructions, banks and lengths that ran.
+  prove stretch.steps(all_needs_of(program), clock.notation, log.length) == log.steps by {
+    reads_back(log, stretch, registers.length, stretch.count - 1)
+  }
+
+  proof is_in_range(log, stretch.notes, registers.length)
+  clock.advance(all_needs_of(program), stretch)
+  match last_lap.exit {
+    :next_instruction => first + last_lap.size
+    :jump(target) => target
+    :halt => instructions_of(program).size
+  }
+}
+
+// Runs the instructions that are ahead of `first`, up to a jump. If that goes back to `first`, it
+// runs more laps of them, so that one lookup in the memo times them all. It returns the last lap
+// too.
+inline fn run_laps(
+  ahead: [Instruction],
+  first: Size,
+  allowed: Int,
+  notation: Notation,
+  edit registers: Registers,
+  edit memory: Memory,
+  edit log: ProofOnly<Log>,
+) -> (Stretch, Lap) fails Fault {
+  proved require ahead.size <= allowed <= max_stretch and log.steps.is_empty()
+  proved require log.is_ready_for(ahead, first, notation, no_notes, registers)
+  claim never panics
+  claim keeps_the_rest(old log.program, old registers, registers, old memory, memory)
+  claim never fails Fault { cause: :limit_reached, .. }
+  claim if succeeds {
+    (stretch, last_lap) = result
+    log.adds_to(old log)
+      and log.is_of(stretch, registers)
+      and stretch.count <= allowed
+      and 0 < last_lap.size <= ahead.size
+  }
+
+  var body = ahead, count = 0, notes = no_notes, most_notes: u64 = 0
+  loop {
+    invariant keeps_the_rest(old log.program, old registers, registers, old memory, memory)
+    invariant log.adds_to(old log) and log.is_ready_for(body, first, notation, notes, registers)
+    invariant count == log.steps.size and body.size <= min(ahead.size, allowed - count)
+    invariant most_notes <= notation.most_notes
+    decreases allowed - count
+
+    lap = run_lap(body, first, notation, notes, edit registers, edit memory, edit log)
+    if count == 0 {
+      // The first lap shows how long the loop is, and how much it notes.
+      proof first_lap_ends(log, body.size)
+      (body, most_notes) = (body[..lap.size], notation.most_notes_before_lap(lap.notes))
+    }
+
+    (count, notes) = (count + lap.size, lap.notes)
+    goes_round = lap.exit == :jump(first) and lap.size == body.size
+    if not goes_round or notes > most_notes or count + lap.size > allowed {
+      return (Stretch { first, lap: u8(body.size), count: u8(count), notes }, lap)
+    }
+  }
+}
+
+// How many instructions ran in a lap, how it ended, and its stretch's notes by then.
+data Lap { size: Size, exit: Exit, notes: u64 }
+
+// Runs some instructions once, from number `first`. It stops early at a jump, or if the notes fill.
+inline fn run_lap(
+  body: [Instruction],
+  first: Size,
+  notation: Notation,
+  notes: u64,
+  edit registers: Registers,
+  edit memory: Memory,
+  edit log: ProofOnly<Log>,
+) -> Lap fails Fault {
+  proved require log.is_ready_for(body, first, notation, notes, registers)
+  claim never panics
+  claim keeps_the_rest(old log.program, old registers, registers, old memory, memory)
+  claim never fails Fault { cause: :limit_reached, .. }
+  claim if succeeds {
+    result.size > 0 and log.is_into_lap(old log, body, result.size, result.notes, registers)
+  }
+
+  var recorder = Recorder { rest: body, notes }
+  while recorder.rest.first() is some(instruction) {
+    spec done = body.size - recorder.rest.size - recorder.skipped
+
+    invariant keeps_the_rest(old log.program, old registers, registers, old memory, memory)
+    invariant log.is_into_lap(old log, body, done, recorder.notes, registers)
+    invariant log.leaves(recorder, done)
+    decreases recorder.rest.size
+
+    prove instruction == body[done]
+    recorder.rest = recorder.rest[1..]
+    spec (before, old_notes) = (registers, recorder.notes)
+    execute(edit registers, edit memory, instruction, edit recorder, notation) catch trap {
+      fail trap.at(first + body.size - recorder.rest.size - 1)
+    }
+
+    spec (at, ran_chain) =
+      (first + done, body.size - recorder.rest.size - recorder.skipped == done + 3)
+    proof logs_what_ran(log, at, ran_chain, body.size, before, registers, old_notes, recorder.notes)
+    log = proof_only(log.with_run(at, ran_chain, before, registers, recorder.notes))
+  }
+
+  Lap { size: body.size - recorder.skipped, exit: recorder.exit, notes: recorder.notes }
+}
+
+// Runs and times a gather or a scatter, which is in no stretch.
 fn run_indexed(
   program: Program,
   at: Size,
@@ -236,11 +271,10 @@ fn run_indexed(
   proved require is_in_step(clock, program, registers) and not clock.is_full()
   claim never panics
   claim keeps_the_rest(program, old registers, registers, old memory, memory)
-  claim clock.design == old clock.design and clock.is_traced == old clock.is_traced
+  claim carries_on(old clock, clock)
   claim clock.instructions() == (old clock).instructions() + Int(succeeds)
   claim never fails Fault { cause: :limit_reached, .. }
   claim is_in_step(clock, program, registers)
-  claim if (old clock).has_exact_memo() { clock.has_exact_memo() }
 
   // The clock's step has the addresses and the mask that the instruction found.
   claim if succeeds {
@@ -250,9 +284,9 @@ fn run_indexed(
 
   instruction = instructions_of(program)[at]
   access = registers.indexed_access(instruction)  // A gather may overwrite its indexes.
-  var recorder = Recorder { rest: [] }            // It's in no stretch, and records nothing.
+  var recorder = Recorder { rest: [] }            // This stays empty.
   execute(edit registers, edit memory, instruction, edit recorder, clock.notation) catch trap {
-    fail Fault { instruction: at, cause: trap.cause, element: trap.element }
+    fail trap.at(at)
   }
 
   clock.advance_indexed(at, all_needs_of(program)[at], access)
@@ -277,6 +311,13 @@ spec fn is_in_step(clock: Clock, program: Program, registers: Registers) -> Bool
     and clock.now().length == registers.length
     and clock.steps.size == clock.instructions()
     and are_steps_of(program, clock.steps)
+}
+
+// Whether the clock is still the same run's, and its memo is still exact if it was.
+spec fn carries_on(before: Clock, after: Clock) -> Bool {
+  after.design == before.design
+    and after.is_traced == before.is_traced
+    and (after.has_exact_memo() or not before.has_exact_memo())
 }
 
 spec fn are_steps_of(program: Program, steps: [Step]) -> Bool {

@@ -3,7 +3,13 @@
 part of runner
 
 // What has run so far in a stretch, taken from the registers and not from the notes.
-spec data Log { program: Program, notation: Notation, first: Int, length: Int, steps: List<Step> }
+spec data Log {
+  program: Program,
+  notation: Notation,
+  first: Int,
+  length: Int,
+  steps: List<Step> = [],
+}
 
 spec fn Log.before(self, n: Int) -> Step { @steps.get(n - 1) else step_before(@first, @length) }
 
@@ -73,6 +79,63 @@ spec fn Log.goes_round(self, lap: Int) -> Bool {
     step.at == (if next == @first + lap { @first } else { next })
       and (n >= lap or step.at == @first + n)
   }
+}
+
+spec fn Log.adds_to(self, before: Log) -> Bool { self == Log { ..before, steps: @steps } }
+
+// Whether a lap of these instructions can begin. Any laps before it ran the whole of them.
+spec fn Log.is_ready_for(
+  self,
+  body: [Instruction],
+  first: Int,
+  notation: Notation,
+  notes: u64,
+  registers: Registers,
+) -> Bool {
+  @first == first
+    and @notation == notation
+    and body.size > 0
+    and is_part(body, instructions_of(@program), first)
+    and (every instruction in body { not instruction.opcode.is_indexed() })
+    and 1 <= notes <= notation.most_notes
+    and @is_spelled(notes, registers.length)
+    and @goes_round(body.size)
+    and (@steps.is_empty() or (@steps.size >= body.size and @last().at + 1 == first + body.size))
+}
+
+// Whether this is the log `before` a lap, with that lap's first `done` instructions added.
+spec fn Log.is_into_lap(
+  self,
+  before: Log,
+  body: [Instruction],
+  done: Int,
+  notes: u64,
+  registers: Registers,
+) -> Bool {
+  @adds_to(before)
+    and 0 <= done <= body.size
+    and @steps.size == before.steps.size + done
+    and notes >= 1
+    and @is_spelled(notes, registers.length)
+    and @goes_round(body.size)
+    and @last().at == if done == 0 { before.last().at } else { @first + done - 1 }
+}
+
+// Whether the recorder has stopped, after at least one instruction, or can go on with the next.
+spec fn Log.leaves(self, recorder: Recorder, done: Int) -> Bool {
+  if recorder.rest.is_empty() { return done > 0 }
+  recorder.skipped == 0
+    and recorder.notes <= @notation.most_notes
+    and is_part(recorder.rest, instructions_of(@program), @first + done)
+}
+
+// Whether it has the whole of a stretch, which has left these registers.
+spec fn Log.is_of(self, stretch: Stretch, registers: Registers) -> Bool {
+  @first == stretch.first
+    and @steps.size == stretch.count > 0
+    and stretch.lap > 0
+    and @is_spelled(stretch.notes, registers.length)
+    and @goes_round(stretch.lap)
 }
 
 spec fn is_part(piece: [Instruction], all: [Instruction], first: Int) -> Bool {
