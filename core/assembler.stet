@@ -4,7 +4,8 @@
 //
 // A label stands for the number of the next instruction, and can only be a jump's target.
 
-import ./format { Mask, Opcode, Operand, Scalar, Statement, Vector }
+import ./format { Mask, Operand, Scalar, Statement, Vector }
+import ./opcodes { Opcode }
 import ./program
 
 // Why some text isn't a program. Lines are numbered from 1.
@@ -75,7 +76,7 @@ fn checked_statement(line: Line, labels: Map<Text, Int>, program_size: Size) -> 
 
   // This comes last, so that it's only reported where a number would have been accepted.
   for position, word in words[1..] {
-    if labels.has(word) and not program.is_target(statement.opcode, position) {
+    if labels.has(word) and statement.opcode.target_position() != position {
       fail line.error(:misplaced_label(word))
     }
   }

@@ -83,7 +83,7 @@ test "no label becomes an address, a stride or a value, in any operand of any op
   numbers = Map.of_pairs([("top", "0"), ("v8", "2")])
   is_jump = ["jump", "beq", "bne", "blt", "ble", "bgt", "bge"].has(opcode.name)
   template = "top: halt\n{opcode.name} OPERANDS{mask}\nv8:"
-  for words in arrangements(["s0", "v0", "m0", "1", "9", "top", "v8"], opcode.arity) {
+  for words in arrangements(["s0", "v0", "m0", "1", "9", "top", "v8"], opcode.roles.size) {
     in_numbers = words.map(word => numbers.get(word) else word)
     var expected = outcome_of(template.replace("OPERANDS", in_numbers.join(", ")))
     values = if is_jump { words[..words.size - 1] } else { words[..] }
@@ -151,7 +151,7 @@ test "the assembler and the decoder accept the same statements" (
   mask: Mask?,
 ) {
   for opcode in Opcode.all {
-    statement = Statement { opcode, operands: copy operands[..opcode.arity], mask }
+    statement = Statement { opcode, operands: copy operands[..opcode.roles.size], mask }
     var bytes = List<u8>()
     format.write(statement, edit bytes)
     decoded = program.Program.decode(bytes) catch _ {

@@ -7,6 +7,8 @@
 //
 // This module only knows how a statement is spelled, and not which operands suit which opcode.
 
+import ./opcodes { Opcode }
+
 pub const scalar_count = 16
 pub const vector_count = 8
 pub const mask_count = 8
@@ -19,63 +21,6 @@ const first_vector_byte = 0x10
 const first_mask_byte = 0x18
 const number_byte = 0x20
 const masked_flag: u8 = 0x80
-
-pub table Opcode | code: u8 | arity: Size {
-  halt           | 0x00     | 0
-  jump           | 0x01     | 1
-  move           | 0x02     | 2
-  load           | 0x03     | 2
-  store          | 0x04     | 2
-  length         | 0x05     | 2
-  beq            | 0x08     | 3
-  bne            | 0x09     | 3
-  blt            | 0x0a     | 3
-  ble            | 0x0b     | 3
-  bgt            | 0x0c     | 3
-  bge            | 0x0d     | 3
-  add            | 0x10     | 3
-  sub            | 0x11     | 3
-  mul            | 0x12     | 3
-  div            | 0x13     | 3
-  rem            | 0x14     | 3
-  min            | 0x15     | 3
-  max            | 0x16     | 3
-  band           | 0x17     | 3
-  bor            | 0x18     | 3
-  bxor           | 0x19     | 3
-  vindex         | 0x20     | 1
-  vsum           | 0x21     | 2
-  vmove          | 0x22     | 2
-  vload          | 0x23     | 3
-  vstore         | 0x24     | 3
-  vgather        | 0x25     | 3
-  vscatter       | 0x26     | 3
-  vslide         | 0x27     | 3
-  veq            | 0x28     | 3
-  vne            | 0x29     | 3
-  vlt            | 0x2a     | 3
-  vle            | 0x2b     | 3
-  vgt            | 0x2c     | 3
-  vge            | 0x2d     | 3
-  vadd           | 0x30     | 3
-  vsub           | 0x31     | 3
-  vmul           | 0x32     | 3
-  vdiv           | 0x33     | 3
-  vrem           | 0x34     | 3
-  vmin           | 0x35     | 3
-  vmax           | 0x36     | 3
-  vand           | 0x37     | 3
-  vor            | 0x38     | 3
-  vxor           | 0x39     | 3
-  mset           | 0x40     | 2
-  mcount         | 0x41     | 2
-  mnot           | 0x42     | 2
-  mand           | 0x43     | 3
-  mor            | 0x44     | 3
-}
-
-pub fn Opcode.is_vector(self) -> Bool { @code >= Opcode.vindex.code }
-pub fn Opcode.is_indexed(self) -> Bool { self is :vgather | :vscatter }
 
 pub type Operand = scalar(Scalar) | vector(Vector) | mask(Mask) | number(Int)
 
@@ -146,7 +91,7 @@ pub fn read(bytes: [u8], offset: Size) -> (Statement, Size) fails BadProgram {
 
   var statement = Statement { opcode, operands: [] }
   var at: Size = offset + 1
-  for _ in 0..opcode.arity {
+  for _ in 0..opcode.roles.size {
     statement.operands.push(read_operand(bytes, offset, edit at))
   }
 

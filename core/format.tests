@@ -21,7 +21,7 @@ test "a statement reads back, unless it's cut short" (
   operands: [Operand; 3],
   mask: Mask?,
 ) {
-  statement = Statement { opcode, operands: copy operands[..opcode.arity], mask }
+  statement = Statement { opcode, operands: copy operands[..opcode.roles.size], mask }
   bytes = bytes_of(statement)
   expect read(bytes, 0) == (statement, bytes.size)
   for size in 0..bytes.size {

@@ -75,18 +75,18 @@ pub inline fn execute(
 
   claim instruction.opcode is :store | :vstore | :vscatter or memory.has_words_of(old memory)
   claim instruction.opcode is :length or registers.length == old registers.length
-  claim instruction.opcode.is_vector()
+  claim instruction.opcode.is_vector
     or every element in 0..max_length { is_unchanged(old registers, registers, element) }
 
   // Only an element that's in play can change a register or memory, or fault.
-  claim if instruction.opcode.is_vector() {
+  claim if instruction.opcode.is_vector {
     every element in 0..max_length {
       is_in_play(old registers, instruction, element)
         or is_unchanged(old registers, registers, element)
     }
   }
 
-  claim if instruction.opcode.is_vector() {
+  claim if instruction.opcode.is_vector {
     every address in 0..memory.size() {
       memory.at(address) == (old memory).at(address) or any element in 0..max_length {
         is_in_play(old registers, instruction, element)
@@ -96,7 +96,7 @@ pub inline fn execute(
     }
   }
 
-  claim if instruction.opcode.is_vector() {
+  claim if instruction.opcode.is_vector {
     fails == any element in 0..max_length {
       is_in_play(old registers, instruction, element)
         and would_fault(old registers, memory.size(), instruction, element)

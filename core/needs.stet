@@ -1,7 +1,7 @@
 // The unit and the registers that an instruction needs, which are worked out as it's decoded.
 
 import ./design { Unit }
-import ./format { Opcode, Operand, Statement, mask_count, scalar_count, vector_count }
+import ./format { Operand, Statement, mask_count, scalar_count, vector_count }
 import ./rows { has }
 
 // A slot is a register of any kind: the scalars, then the vectors, then the masks. The last is
@@ -51,7 +51,7 @@ pub fn needs_of(statement: Statement) -> Needs {
   for i, operand in statement.operands { registers[i] = slot_of(operand) }
   if statement.mask is some(mask) { registers[3] = slot_of(:mask(mask)) }
 
-  destination: Destination = if not has_destination(statement.opcode) {
+  destination: Destination = if not statement.opcode.writes {
     :nothing
   } else if registers[0] < scalar_count {
     :scalar(registers[0])
@@ -61,8 +61,8 @@ pub fn needs_of(statement: Statement) -> Needs {
 
   opcode = statement.opcode
   Needs {
-    unit: unit_of(opcode),
-    is_vector: opcode.is_vector(),
+    unit: opcode.unit,
+    is_vector: opcode.is_vector,
     sets_length: opcode is :length,
     fixed_stride: fixed_stride_of(statement),
     registers,
@@ -101,30 +101,12 @@ pub fn slot_of(operand: Operand) -> Slot {
   }
 }
 
-fn has_destination(opcode: Opcode) -> Bool {
-  opcode is not :halt | :jump | :beq | :bne | :blt | :ble | :bgt | :bge
-    and opcode is not :store | :vstore | :vscatter
-}
-
-fn unit_of(opcode: Opcode) -> Unit {
-  match opcode {
-    :halt | :jump | :move | :length | :beq | :bne | :blt | :ble | :bgt | :bge => :scalar
-    :add | :sub | :mul | :div | :rem | :min | :max | :band | :bor | :bxor => :scalar
-    :vindex | :vmove | :vslide | :vand | :vor | :vxor => :logic
-    :mset | :mcount | :mnot | :mand | :mor => :logic
-    :vadd | :vsub | :vmin | :vmax | :vsum | :veq | :vne | :vlt | :vle | :vgt | :vge => :add
-    :vmul => :multiply
-    :vdiv | :vrem => :divide
-    :load | :store | :vload | :vstore | :vgather | :vscatter => :memory
-  }
-}
-
 // It has each register that's written in the statement, and the first is its destination.
 pub spec fn Needs.are_those_of(self, statement: Statement) -> Bool {
   (every operand in statement.operands { @names(slot_of(operand)) })
     and (if statement.mask is some(mask) { @names(slot_of(:mask(mask))) } else { true })
     and match @destination {
-      :nothing => not has_destination(statement.opcode)
+      :nothing => not statement.opcode.writes
       :scalar(slot) | :row(slot) =>
         statement.operands.first() is some(first) and slot == slot_of(first)
     }

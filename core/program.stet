@@ -1,8 +1,9 @@
 // Checks a program's bytes once, and turns them into instructions that are ready to run.
 
 import ./chains
-import ./format { BadProgram, Opcode, Operand, Statement, mask_count, scalar_count, vector_count }
+import ./format { BadProgram, Operand, Statement, mask_count, scalar_count, vector_count }
 import ./needs { Needs, Slide, needs_of, slot_of }
+import ./opcodes { Opcode, Role }
 
 // A run keeps an extra scalar that's always 0, and an extra mask that's always on. They stand in
 // for a register that an instruction doesn't name, so that it needn't test for one.
@@ -26,16 +27,7 @@ pub data Instruction {
   second: Argument,
   third: Argument,
   begins_chain: Bool = false,
-} where not (writes_scalar(opcode) and first.scalar == no_scalar)
-
-fn writes_scalar(opcode: Opcode) -> Bool {
-  opcode is :move | :load | :length | :vsum | :mcount
-    or opcode is :add | :sub | :mul | :div | :rem | :min | :max | :band | :bor | :bxor
-}
-
-// What may be written in one place. A value is a scalar register or a number, and a row is a vector
-// register or one value for every element.
-type Role = scalar | vector | mask | number | value | row | target
+} where not (opcode.writes_scalar() and first.scalar == no_scalar)
 
 // A program whose every instruction is well formed. Instructions are numbered from 0.
 pub type Program {
@@ -77,9 +69,9 @@ pub fn Program.decode(bytes: [u8]) -> Program fails BadProgram {
     decreases bytes.size - offset
 
     (statement, next) = format.read(bytes, offset)
-    instruction = instruction_of(statement) else fail BadProgram { offset, flaw: :wrong_operands }
+    (instruction, its_needs) = prepare(statement)
+      else fail BadProgram { offset, flaw: :wrong_operands }
     if target_of(instruction) is some(target) { jumps.push((offset, target)) }
-    its_needs = needs_of(statement)
     instructions.push(instruction)
     needs.push(its_needs)
     statements.push(statement)
@@ -95,6 +87,19 @@ pub fn Program.decode(bytes: [u8]) -> Program fails BadProgram {
   chains.mark(edit instructions)
   next_indexed = find_next_indexed(instructions)
   Program { statements, instructions, needs, next_indexed }
+}
+
+// Returns what the machine and the timer each need of a statement, or none if it isn't well formed.
+fn prepare(statement: Statement) -> (Instruction, Needs)? {
+  claim never panics
+  claim if result is some((instruction, needs)) {
+    needs.are_those_of(statement)
+      and is_timed_as(instruction, needs)
+      and instruction.mask == (statement.mask else no_mask)
+      and not instruction.begins_chain
+  }
+
+  (try instruction_of(statement), needs_of(statement))
 }
 
 fn find_next_indexed(instructions: [Instruction]) -> List<Size> {
@@ -123,16 +128,8 @@ pub fn all_needs_of(program: Program) -> [Needs] { program.needs }
 pub fn next_indexed_of(program: Program) -> [Size] { program.next_indexed }
 
 pub fn target_of(instruction: Instruction) -> Int? {
-  match instruction.opcode {
-    :jump => instruction.first.number
-    :beq | :bne | :blt | :ble | :bgt | :bge => instruction.third.number
-    else => none
-  }
-}
-
-// Whether an opcode's operand at this position, from 0, is where it jumps to.
-pub fn is_target(opcode: Opcode, position: Int) -> Bool {
-  roles_of(opcode).get(position) == :target
+  position = try instruction.opcode.target_position()
+  [instruction.first.number, instruction.second.number, instruction.third.number][position]
 }
 
 // Returns none if the operands don't suit the opcode, or a scalar instruction has a mask.
@@ -147,8 +144,8 @@ pub fn instruction_of(statement: Statement) -> Instruction? {
   }
 
   Statement { opcode, operands, mask } = statement
-  roles = roles_of(opcode)
-  if operands.size != roles.size or (mask is not none and not opcode.is_vector()) { return none }
+  roles = opcode.roles
+  if operands.size != roles.size or (mask is not none and not opcode.is_vector) { return none }
 
   var arguments = [Argument {}; 3]
   for i, operand in operands {
@@ -166,34 +163,6 @@ pub fn instruction_of(statement: Statement) -> Instruction? {
     first: arguments[0],
     second: arguments[1],
     third: arguments[2],
-  }
-}
-
-fn roles_of(opcode: Opcode) -> [Role] {
-  match opcode {
-    :halt => []
-    :jump => [:target]
-    :move | :load | :length => [:scalar, :value]
-    :store => [:value, :value]
-    :beq | :bne | :blt | :ble | :bgt | :bge => [:value, :value, :target]
-    :add | :sub | :mul | :div | :rem | :min | :max | :band | :bor | :bxor => [
-      :scalar,
-      :value,
-      :value,
-    ]
-    :vindex => [:vector]
-    :vsum => [:scalar, :vector]
-    :vmove => [:vector, :row]
-    :vload | :vstore => [:vector, :value, :value]
-    :vgather | :vscatter => [:vector, :value, :vector]
-    :vslide => [:vector, :vector, :number]
-    :veq | :vne | :vlt | :vle | :vgt | :vge => [:mask, :row, :row]
-    :vadd | :vsub | :vmul | :vdiv | :vrem => [:vector, :row, :row]
-    :vmin | :vmax | :vand | :vor | :vxor => [:vector, :row, :row]
-    :mset => [:mask, :value]
-    :mcount => [:scalar, :mask]
-    :mnot => [:mask, :mask]
-    :mand | :mor => [:mask, :mask, :mask]
   }
 }
 
@@ -241,7 +210,7 @@ pub spec fn is_timed_as(instruction: Instruction, needs: Needs) -> Bool {
   Instruction { opcode, second, third, .. } = instruction
   (needs.unit is :memory) == (opcode is :load | :store | :vload | :vstore | :vgather | :vscatter)
     and needs.sets_length == (opcode is :length)
-    and needs.is_vector == opcode.is_vector()
+    and needs.is_vector == opcode.is_vector
     and needs.slide
       == if opcode is :vslide {
         Slide { source: slot_of(:vector(second.vector)), places: third.number }

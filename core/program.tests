@@ -38,6 +38,6 @@ test "every opcode has operands that suit it" {
   opcode = each(Opcode.all)
   expect kinds.any(a => kinds.any(b => kinds.any(c => {
     operands = [a, b, c]
-    instruction_of(Statement { opcode, operands: copy operands[..opcode.arity] }) is not none
+    instruction_of(Statement { opcode, operands: copy operands[..opcode.roles.size] }) is not none
   })))
 }
