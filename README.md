@@ -98,7 +98,7 @@ In a loop, the simulator takes about 3 ns for a scalar instruction, and 7 to 10 
 A run takes four shortcuts, none of which changes an answer or a timing.
 - It remembers how each stretch of instructions was timed, and looks that up when the stretch comes round again with the same banks and the same work in flight (core/clock.stet). That holds up to about 4 MB. A gather or a scatter is never looked up, and a short loop that has one gains nothing from this.
 - An area that keeps being used with one stride is copied to a *panel*, where those words lie side by side, and is written back before the run returns (core/memory.stet). A panel is about as large as its area, which may be all of the machine's memory.
-- A load, its scaling and its sum are carried out together, if every element is in play (core/chains.stet).
+- A load, its scaling and its sum are carried out together, if every element is in play (core/fusion.stet).
 - A row is divided by floats or by a reciprocal, where that's exact (core/division.stet).
 
 A trace takes 64 bytes for each instruction that runs, and about 520 more for a gather or a scatter. It has its own copy of the program. A chart's time follows the lines that it draws, however long the program or the trace is (bench/charts.stet).

@@ -56,9 +56,9 @@ pub inline fn Registers.write_to(self, edit machine: Machine) {
   machine.length = @length
 }
 
-// Carries out one instruction, or a whole chain if none of it can be masked off or fault, and
-// records what its timing depends on, unless it's a gather or a scatter. One that fails has changed
-// nothing.
+// Carries out one instruction, or three that are fused if nothing in them can be masked off or
+// fault, and records what its timing depends on, unless it's a gather or a scatter. One that fails
+// has changed nothing.
 pub inline fn execute(
   edit registers: Registers,
   edit memory: Memory,
@@ -169,12 +169,12 @@ pub inline fn execute(
     :vload => {
       (base, stride) = (registers.value(instruction.second), registers.value(instruction.third))
       active = registers.active(instruction)
-      if instruction.begins_chain
+      if instruction.begins_fusion
           and active == rows.all_elements
           and recorder.rest is [scale, add, ..]
           and memory.block(edit registers.streams[instruction.first.vector], base, stride)
             is some(block) {
-        registers.run_chain(block, instruction, scale, add)
+        registers.run_fused(block, instruction, scale, add)
         recorder.rest = recorder.rest[2..]
         return recorder.note_row(notation, base, stride, instruction.third.scalar == no_scalar)
       }
@@ -332,8 +332,8 @@ inline fn Registers.compare_row(edit self, instruction: Instruction, holds: fn(I
   @set_mask(instruction, bits)
 }
 
-// Carries out the three instructions that chains.stet describes, with every element in play.
-inline fn Registers.run_chain(
+// Carries out the three instructions that fusion.stet describes, with every element in play.
+inline fn Registers.run_fused(
   edit self,
   block: [Int],
   load: Instruction,
@@ -440,7 +440,8 @@ pub spec fn has_noted(
   }
 }
 
-// The recorder is past the rest of a chain, or none of it. It stops at a jump, or if it's full.
+// The recorder is past the two instructions that a load is fused with, or neither. It stops at a
+// jump, or if it's full.
 pub spec fn has_moved_on(
   instruction: Instruction,
   before: Recorder,
@@ -448,7 +449,7 @@ pub spec fn has_moved_on(
   notation: Notation,
 ) -> Bool {
   taken = before.rest.size - after.rest.size - after.skipped
-  (taken == 0 or (taken == 2 and instruction.begins_chain))
+  (taken == 0 or (taken == 2 and instruction.begins_fusion))
     and (after.rest.is_empty()
       or (after.skipped == 0
         and after.notes <= notation.most_notes

@@ -1,6 +1,6 @@
 // Checks a program's bytes once, and turns them into instructions that are ready to run.
 
-import ./chains
+import ./fusion
 import ./format { BadProgram, Operand, Statement, mask_count, scalar_count, vector_count }
 import ./needs { Needs, Slide, needs_of, slot_of }
 import ./opcodes { Opcode, Role }
@@ -26,7 +26,7 @@ pub data Instruction {
   first: Argument,
   second: Argument,
   third: Argument,
-  begins_chain: Bool = false,
+  begins_fusion: Bool = false,
 } where not (opcode.writes_scalar() and first.scalar == no_scalar)
 
 // A program whose every instruction is well formed. Instructions are numbered from 0.
@@ -44,7 +44,7 @@ pub type Program {
     instruction.mask == (@statements[at].mask else no_mask)
   }
   claim every instruction in @instructions { jumps_within(instruction, @instructions.size) }
-  claim chains.are_whole(@instructions)
+  claim fusion.are_whole(@instructions)
   claim are_next_indexed(@next_indexed, @instructions)
 
 // A trace holds a program, so other packages need this to compare traces.
@@ -59,7 +59,7 @@ pub fn Program.decode(bytes: [u8]) -> Program fails BadProgram {
   var jumps = List<(Size, Int)>(), offset: Size = 0
   while offset < bytes.size {
     invariant instructions.size == statements.size and needs.size == statements.size
-    invariant every instruction in instructions { not instruction.begins_chain }
+    invariant every instruction in instructions { not instruction.begins_fusion }
     invariant every instruction in instructions {
       if target_of(instruction) is some(target) {
         any jump in jumps { jump.1 == target }
@@ -84,7 +84,7 @@ pub fn Program.decode(bytes: [u8]) -> Program fails BadProgram {
     }
   }
 
-  chains.mark(edit instructions)
+  fusion.mark(edit instructions)
   next_indexed = find_next_indexed(instructions)
   Program { statements, instructions, needs, next_indexed }
 }
@@ -96,7 +96,7 @@ fn prepare(statement: Statement) -> (Instruction, Needs)? {
     needs.are_those_of(statement)
       and is_timed_as(instruction, needs)
       and instruction.mask == (statement.mask else no_mask)
-      and not instruction.begins_chain
+      and not instruction.begins_fusion
   }
 
   (try instruction_of(statement), needs_of(statement))

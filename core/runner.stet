@@ -249,10 +249,10 @@ inline fn run_lap(
       fail trap.at(first + body.size - recorder.rest.size - 1)
     }
 
-    spec (at, ran_chain) =
+    spec (at, was_fused) =
       (first + done, body.size - recorder.rest.size - recorder.skipped == done + 3)
-    proof logs_what_ran(log, at, ran_chain, body.size, before, registers, old_notes, recorder.notes)
-    log = proof_only(log.with_run(at, ran_chain, before, registers, recorder.notes))
+    proof logs_what_ran(log, at, was_fused, body.size, before, registers, old_notes, recorder.notes)
+    log = proof_only(log.with_run(at, was_fused, before, registers, recorder.notes))
   }
 
   Lap { size: body.size - recorder.skipped, exit: recorder.exit, notes: recorder.notes }

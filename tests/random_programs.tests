@@ -85,7 +85,7 @@ pub fn random_loop(edit rng: Rng, passes: Int) -> List<Line> {
   var body = random_program(edit rng)
   body.truncate(rng.between(1, 12))
   if rng.chance(0.4) {
-    body.replace_range(body.size / 2, body.size / 2, near_chain(edit rng))
+    body.replace_range(body.size / 2, body.size / 2, near_fusion(edit rng))
   }
 
   for at, line in body {
@@ -219,8 +219,8 @@ fn small_machine(edit rng: Rng) -> Machine {
   machine
 }
 
-// A load, a product and a sum, whose few registers often make a chain and often just fail to.
-fn near_chain(edit rng: Rng) -> List<Line> {
+// A load, a product and a sum, whose few registers often let them be fused, and often just fail to.
+fn near_fusion(edit rng: Rng) -> List<Line> {
   (loaded, product) = (Argument.v(rng.below(2)), Argument.v(rng.below(2)))
   factor = random_argument(edit rng, pick(edit rng, "xxxr".bytes), 0)
   other = random_argument(edit rng, 'r', 0)

@@ -146,7 +146,7 @@ test "a loop that goes back to its top from two places, or stops partway through
   }
 }
 
-test "a chain gives the plain answers, whichever of its registers are the same" {
+test "fused instructions give the plain answers, whichever of their registers are the same" {
   (product, other, total) = (each(0..2), each(0..3), each(0..4))
   lines: List<Line> = [
     Line { name: "vload", arguments: [:v(0), :number(each(9, 2337)), :number(1)], mask: none },

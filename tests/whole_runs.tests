@@ -22,7 +22,7 @@ test "a sum and a count of no elements are 0" {
   expect spans_in(trace) == [(0, 0), (1, 1), (2, 2)] and trace.report.cycles == 7
 }
 
-// The simulator swaps these operands, so that it can carry out all three instructions together.
+// The simulator swaps these operands, so that it can fuse the three instructions.
 const scaled_sum = "vload v0, 0, 1\nvmul v2, 3, v0\nvadd v1, v2, v1"
 
 test "a load, its scaling and its sum are listed and charted as they were written" {

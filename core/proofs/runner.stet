@@ -44,7 +44,7 @@ spec fn Log.with_step(self, step: Step) -> Log { Log { ..self, steps: @steps + [
 spec fn Log.with_run(
   self,
   at: Int,
-  is_chain: Bool,
+  was_fused: Bool,
   before: Registers,
   after: Registers,
   notes: u64,
@@ -52,7 +52,7 @@ spec fn Log.with_run(
   opaque
 
   log = @with_step(@step_of(at, before, after, notes))
-  if not is_chain { return log }
+  if not was_fused { return log }
   log
     .with_step(@step_of(at + 1, after, after, notes))
     .with_step(@step_of(at + 2, after, after, notes))
@@ -161,7 +161,7 @@ proof fn logs_a_step(log: Log, step: Step, lap: Int, length: Int, old_notes: u64
 proof fn logs_what_ran(
   log: Log,
   at: Int,
-  is_chain: Bool,
+  was_fused: Bool,
   lap: Int,
   before: Registers,
   after: Registers,
@@ -170,7 +170,7 @@ proof fn logs_what_ran(
 ) {
   spec (instructions, next) = (instructions_of(log.program), log.last().at + 1)
   spec (longer, taken) =
-    (log.with_run(at, is_chain, before, after, notes), if is_chain { 3 } else { 1 })
+    (log.with_run(at, was_fused, before, after, notes), if was_fused { 3 } else { 1 })
 
   require 0 <= at < instructions.size,
     old_notes >= 1,
@@ -179,7 +179,7 @@ proof fn logs_what_ran(
   require log.is_spelled(old_notes, before.length), log.goes_round(lap)
   require has_noted(before, after, instructions[at], old_notes, notes, log.notation)
   require instructions[at].opcode is :length or after.length == before.length
-  require instructions[at].begins_chain or not is_chain, not instructions[at].opcode.is_indexed()
+  require instructions[at].begins_fusion or not was_fused, not instructions[at].opcode.is_indexed()
   require at == if next == log.first + lap { log.first } else { next }
 
   claim longer.is_spelled(notes, after.length) and longer.goes_round(lap)
@@ -190,7 +190,7 @@ proof fn logs_what_ran(
   prove is_timed_as(instructions[at], step.needs)
   prove is_read(notes, log.notation, log.last(), step)
   logs_a_step(log, step, lap, before.length, old_notes, notes)
-  if is_chain {
+  if was_fused {
     (scale, add) =
       (log.step_of(at + 1, after, after, notes), log.step_of(at + 2, after, after, notes))
     prove is_timed_as(instructions[at + 1], scale.needs)

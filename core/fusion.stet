@@ -1,16 +1,18 @@
-// Finds the commonest chain, which loads a row, scales it and adds it to another, so that a run can
-// carry out all three without putting the row down in between:
+// A shortcut on the host. Programs often load a row, scale it and add it to another, and a run
+// *fuses* those three, carrying them out without putting the row down in between:
 //
 //   vload v0, x, y
 //   vmul v1, v0, z
 //   vadd v3, v2, v1  # Or vsub.
+//
+// That has nothing to do with the processor's chaining. Each of the three is timed as usual.
 
 import ./program { Argument, Instruction, no_mask }
 
-// Marks each load that begins a chain, and puts the chain's operands in the order above. Its other
-// instructions stay where they are, since a jump may land on one.
+// Marks each load that can be fused, and puts the others' operands in the order above. They stay
+// where they are, since a jump may land on one.
 pub fn mark(edit instructions: [Instruction]) {
-  proved require every instruction in instructions { not instruction.begins_chain }
+  proved require every instruction in instructions { not instruction.begins_fusion }
   claim are_whole(instructions) and are_alike(old instructions, instructions)
 
   for at in 2..instructions.size {
@@ -25,11 +27,11 @@ pub fn mark(edit instructions: [Instruction]) {
       instructions[at] = swapped(add)
     }
 
-    instructions[at - 2].begins_chain = is_chain(load, instructions[at - 1], instructions[at])
+    instructions[at - 2].begins_fusion = can_fuse(load, instructions[at - 1], instructions[at])
   }
 }
 
-fn is_chain(load: Instruction, scale: Instruction, add: Instruction) -> Bool {
+fn can_fuse(load: Instruction, scale: Instruction, add: Instruction) -> Bool {
   is_same_row(scale.second, load.first)
     and not scale.third.is_vector
     and add.second.is_vector
@@ -44,10 +46,10 @@ fn swapped(instruction: Instruction) -> Instruction {
   Instruction { ..instruction, second: instruction.third, third: instruction.second }
 }
 
-// Each load that's marked is followed by the rest of its chain, and none of the three has a mask.
+// Each load that's marked is followed by its scaling and its sum, and none of the three has a mask.
 pub spec fn are_whole(instructions: [Instruction]) -> Bool {
   every at, load in instructions {
-    not load.begins_chain
+    not load.begins_fusion
       or (at + 2 < instructions.size and is_whole(load, instructions[at + 1], instructions[at + 2]))
   }
 }
@@ -59,7 +61,7 @@ spec fn is_whole(load: Instruction, scale: Instruction, add: Instruction) -> Boo
     and load.mask == no_mask
     and scale.mask == no_mask
     and add.mask == no_mask
-    and is_chain(load, scale, add)
+    and can_fuse(load, scale, add)
 }
 
 // Only the operands of a product or a sum are ever swapped.
