@@ -12,10 +12,23 @@ import ./tuning { Tuning }
 // Where one register was last loaded from, which suggests where its next loads will be.
 pub data Stream { last: Int = 0 }
 
+// A loop usually moves a register's loads along by the same distance each time. A lap is often over
+// before the host could fetch a row, so it's asked for the row that's a few loads away. The exact
+// number only affects speed.
+const loads_ahead = 3
+
+const words_per_line = 8  // One of the host's cache lines has 64 bytes.
+
+// The guess may wrap or miss the words altogether, which does no harm.
 inline fn Stream.prefetch(edit self, words: [Int], index: Int) {
-  ahead = index +% 3 *% (index -% replace(edit @last, index))
-  for line in 0..8 { words.prefetch(ahead +% 8 * line) }
+  step = index -% replace(edit @last, index)
+  ahead = index +% loads_ahead *% step
+  for line in 0..max_length / words_per_line { words.prefetch(ahead +% words_per_line * line) }
 }
+
+// Where a row is on the host. If its words lie side by side, this has the index of the first, from
+// which a full row can be moved.
+type Place = in_words(Int) | in_panel(Int) | apart
 
 pub type Memory {
   words: List<Int>,
@@ -92,18 +105,17 @@ pub inline fn Memory.load(
 
   claim if succeeds { (old self).has_row(row, base, stride, active) }
 
-  if stride == 1 {
-    if @is_plain_block(base) {
-      stream.prefetch(@words, base)
-      return strided.load_block(edit row, @words, base, active)
+  match @place_of(base, stride, length) {
+    :in_words(index) => {
+      stream.prefetch(@words, index)
+      strided.load_block(edit row, @words, index, active)
     }
-  } else if stride == @panel.layout.stride
-      and @panel.layout.index_of_row(base, length) is some(index) {
-    stream.prefetch(@panel.words, index)
-    return strided.load_block(edit row, @panel.words, index, active)
+    :in_panel(index) => {
+      stream.prefetch(@panel.words, index)
+      strided.load_block(edit row, @panel.words, index, active)
+    }
+    :apart => @load_apart(edit row, base, stride, length, active)
   }
-
-  @load_apart(edit row, base, stride, length, active)
 }
 
 pub inline fn Memory.store(edit self, row: Row, base: Int, stride: Int, length: Length, active: u64)
@@ -115,27 +127,26 @@ pub inline fn Memory.store(edit self, row: Row, base: Int, stride: Int, length: 
   claim if fails { @has_words_of(old self) }
   claim @differs_only_in_row(old self, base, stride, active)
 
-  if stride == 1 {
-    if @is_plain_block(base) { return strided.store_block(row, edit @words, base, active) }
-  } else if stride == @panel.layout.stride
-      and @panel.layout.index_of_row(base, length) is some(index) {
-    prove every address in 0..@size() {
-      element = @panel.layout.index(address) - index
-      if @panel.layout.holds(address) and 0 <= element < max_length and has(active, element) {
-        strided.reaches(address, base, stride, active)
+  match @place_of(base, stride, length) {
+    :in_words(index) => strided.store_block(row, edit @words, index, active)
+    :in_panel(index) => {
+      prove every address in 0..@size() {
+        element = @panel.layout.index(address) - index
+        if @panel.layout.holds(address) and 0 <= element < max_length and has(active, element) {
+          strided.reaches(address, base, stride, active)
+        }
+      } by {
+        element = @panel.layout.index(address) - index
+        panel.has_own_index(@panel.layout, address)
+        prove element < length
+        prove address == base + element * stride
+        strided.reaches_its_own(base, stride, active, element)
       }
-    } by {
-      element = @panel.layout.index(address) - index
-      panel.has_own_index(@panel.layout, address)
-      prove element < length
-      prove address == base + element * stride
-      strided.reaches_its_own(base, stride, active, element)
+
+      @panel.store_block(row, index, active)
     }
-
-    return @panel.store_block(row, index, active)
+    :apart => @store_apart(row, base, stride, length, active)
   }
-
-  @store_apart(row, base, stride, length, active)
 }
 
 // Indexes follow no stride, so these two go a word at a time, and leave any panel where it is.
@@ -184,22 +195,30 @@ pub inline fn Memory.block(self, edit stream: Stream, base: Int, stride: Int) ->
       and every element in 0..max_length { block[element] == @at(base + element * stride) }
   }
 
-  if stride == 1 {
-    if @is_plain_block(base) {
-      stream.prefetch(@words, base)
-      return @words[base..base + max_length]
+  match @place_of(base, stride, max_length) {
+    :in_words(index) => {
+      stream.prefetch(@words, index)
+      @words[index..index + max_length]
     }
-  } else if stride == @panel.layout.stride
-      and @panel.layout.index_of_row(base, max_length) is some(index) {
-    stream.prefetch(@panel.words, index)
-    return @panel.words[index..index + max_length]
+    :in_panel(index) => {
+      stream.prefetch(@panel.words, index)
+      @panel.words[index..index + max_length]
+    }
+    :apart => none
   }
-
-  none
 }
 
-inline fn Memory.is_plain_block(self, base: Int) -> Bool {
-  0 <= base <= @words.size - max_length and @panel.layout.is_clear_of(base, base + max_length - 1)
+inline fn Memory.place_of(self, base: Int, stride: Int, length: Length) -> Place {
+  layout = @panel.layout
+  if stride == 1 {
+    if 0 <= base <= @words.size - max_length and layout.is_clear_of(base, base + max_length - 1) {
+      return :in_words(base)
+    }
+  } else if stride == layout.stride and layout.index_of_row(base, length) is some(index) {
+    return :in_panel(index)
+  }
+
+  :apart
 }
 
 simd fn Memory.load_apart(
