@@ -468,7 +468,9 @@ pub spec fn Registers.access(self, instruction: Instruction) -> (Int, Int) {
   }
 }
 
-// A stride that's written as a number has that value.
+// No proof calls this. It supports README.md's promise that the banks are those of the addresses
+// that were really used. A stride that's written as a number isn't noted, and the timer takes it
+// from the instruction. This says that the load or the store used that same number.
 pub proof fn fixed_stride_is_used(registers: Registers, instruction: Instruction) {
   require instruction.opcode is :vload | :vstore, instruction.third.scalar == no_scalar
   claim registers.access(instruction).1 == instruction.third.number

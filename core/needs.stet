@@ -116,7 +116,8 @@ pub spec fn Needs.names(self, slot: Int) -> Bool {
   @registers[0] == slot or @registers[1] == slot or @registers[2] == slot or @registers[3] == slot
 }
 
-// No two registers share a slot.
+// No proof calls this. It supports README.md's promise that no element of a register is used too
+// early. That's proved of slots, and this says that each register has a slot of its own.
 pub proof fn slots_differ(a: Operand, b: Operand) {
   claim if slot_of(a) == slot_of(b) and a is not :number(_) { a == b }
 }

@@ -30,7 +30,9 @@ spec fn Log.step_of(self, at: Int, before: Registers, after: Registers, notes: u
   }
 }
 
-// Reducing an access leaves each element in its own bank.
+// No proof calls this. It supports README.md's promise that the banks are those of the addresses
+// that were really used. The other proofs are of a step's base and stride, which `step_of` has
+// reduced, and this says that those leave each element in the bank of its real address.
 pub proof fn reducing_keeps_banks(base: Int, stride: Int, element: Int, banks: Int) {
   require banks > 0
 
