@@ -67,7 +67,7 @@ pub inline fn execute(
   notation: Notation,
 ) fails Trap {
   proved require 1 <= recorder.notes <= notation.most_notes and recorder.skipped == 0
-  proved require program.jumps_within(instruction, Size.max_items())
+  proved require recorder.next >= 0
   claim never panics
   claim if fails { identical(registers, old registers) }
   claim if fails { memory.has_words_of(old memory) }
@@ -128,8 +128,8 @@ pub inline fn execute(
 
   proof stretch.leaves_room(recorder.notes, notation)
   match instruction.opcode {
-    :halt => recorder.leave(:halt)
-    :jump => recorder.leave(:jump(instruction.first.number))
+    :halt => recorder.halt()
+    :jump => recorder.jump(instruction.first.number)
     :beq => registers.branch(instruction, edit recorder, (a, b) => a == b)
     :bne => registers.branch(instruction, edit recorder, (a, b) => a != b)
     :blt => registers.branch(instruction, edit recorder, (a, b) => a < b)
@@ -266,7 +266,7 @@ inline fn Registers.branch(
   holds: fn(Int, Int) -> Bool,
 ) {
   if holds(@value(instruction.first), @value(instruction.second)) {
-    recorder.leave(:jump(instruction.third.number))
+    recorder.jump(instruction.third.number)
   }
 }
 
@@ -454,9 +454,10 @@ pub spec fn has_moved_on(
       or (after.skipped == 0
         and after.notes <= notation.most_notes
         and after.rest == before.rest[taken..]))
-    and (after.exit == before.exit
-      or after.exit is :halt
-      or (after.exit is :jump(target) and target == program.target_of(instruction)))
+    and after.program_size == before.program_size
+    and (after.next == before.next - after.skipped
+      or (after.rest.is_empty() and after.next == before.program_size)
+      or (after.rest.is_empty() and after.next == program.target_of(instruction)))
 }
 
 // The address of an instruction's first element and the stride, if it's a load or a store.

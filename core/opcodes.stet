@@ -63,11 +63,11 @@ pub table Opcode | code: u8 | unit: Unit | is_vector: Bool | writes: Bool | role
   mor            | 0x44     | :logic     | true            | true         | [:mask, :mask, :mask]
 }
 
-pub fn Opcode.writes_scalar(self) -> Bool { @writes and @roles.first() == :scalar }
+pub fn Opcode.writes_scalar(self) -> Bool { @writes and @roles is [:scalar, ..] }
 
 // Returns which of its operands, from 0, is where it jumps to. That's always the last.
 pub fn Opcode.target_position(self) -> Int? {
-  if @roles.last() == :target { @roles.size - 1 } else { none }
+  if @roles is [.., :target] { @roles.size - 1 } else { none }
 }
 
 // Whether it reaches memory through a row of indexes.

@@ -90,7 +90,7 @@ pub fn Program.decode(bytes: [u8]) -> Program fails BadProgram {
 }
 
 // Returns what the machine and the timer each need of a statement, or none if it isn't well formed.
-fn prepare(statement: Statement) -> (Instruction, Needs)? {
+inline fn prepare(statement: Statement) -> (Instruction, Needs)? {
   claim never panics
   claim if result is some((instruction, needs)) {
     needs.are_those_of(statement)

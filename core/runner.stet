@@ -14,7 +14,7 @@ import ./program {
 import ./rows { max_length }
 import ./schedule { Event }
 import ./stretch {
-  Exit, Notation, Recorder, Step, Stretch, keeps_notes, max_stretch, no_notes, read_step, size_of,
+  Notation, Recorder, Step, Stretch, keeps_notes, max_stretch, no_notes, read_step, size_of,
   step_before,
 }
 import ./timer { event_of, is_safe, step_event }
@@ -99,10 +99,10 @@ inline fn run_stretches(
   claim clock.instructions() <= max(instruction_limit, 0)
   claim if fails Fault { cause: :limit_reached, .. } { clock.instructions() >= instruction_limit }
 
-  var at: Size = 0
+  var at = 0
   while at < instructions_of(program).size {
     invariant keeps_the_rest(program, old registers, registers, old memory, memory)
-    invariant is_in_step(clock, program, registers) and carries_on(old clock, clock)
+    invariant is_in_step(clock, program, registers) and carries_on(old clock, clock) and at >= 0
     decreases instruction_limit - clock.instructions()
 
     if clock.instructions() >= instruction_limit {
@@ -129,7 +129,7 @@ inline fn run_stretch(
   edit registers: Registers,
   edit memory: Memory,
   edit clock: Clock,
-) -> Size fails Fault {
+) -> Int fails Fault {
   proved require first < instructions_of(program).size and first < next_indexed_of(program)[first]
   proved require 0 < allowed <= max_stretch
   proved require is_in_step(clock, program, registers) and not clock.is_full()
@@ -139,7 +139,9 @@ inline fn run_stretch(
   claim clock.instructions() <= (old clock).instructions() + allowed
   claim never fails Fault { cause: :limit_reached, .. }
   claim if succeeds {
-    is_in_step(clock, program, registers) and clock.instructions() > (old clock).instructions()
+    is_in_step(clock, program, registers)
+      and clock.instructions() > (old clock).instructions()
+      and result >= 0
   }
 
   // The log is for the proof, and isn't compiled. It has what really ran in this stretch.
@@ -147,8 +149,8 @@ inline fn run_stretch(
     proof_only(Log { program, notation: clock.notation, first, length: registers.length })
   end = min(first + allowed, next_indexed_of(program)[first])
   ahead = instructions_of(program)[first..end]
-  (stretch, last_lap) =
-    run_laps(ahead, first, allowed, clock.notation, edit registers, edit memory, edit log)
+  (stretch, next) =
+    run_laps(program, ahead, first, allowed, clock, edit registers, edit memory, edit log)
 
   // The notes read back as the very instructions, banks and lengths that ran.
   prove stretch.steps(all_needs_of(program), clock.notation, log.length) == log.steps by {
@@ -157,87 +159,90 @@ inline fn run_stretch(
 
   proof is_in_range(log, stretch.notes, registers.length)
   clock.advance(all_needs_of(program), stretch)
-  match last_lap.exit {
-    :next_instruction => first + last_lap.size
-    :jump(target) => target
-    :halt => instructions_of(program).size
-  }
+  next
 }
 
 // Runs the instructions that are ahead of `first`, up to a jump. If that goes back to `first`, it
-// runs more laps of them, so that one lookup in the memo times them all. It returns the last lap
-// too.
+// runs more laps of them, so that one lookup in the memo times them all. It also returns where the
+// run goes next.
 inline fn run_laps(
+  program: Program,
   ahead: [Instruction],
   first: Size,
   allowed: Int,
-  notation: Notation,
+  clock: Clock,
   edit registers: Registers,
   edit memory: Memory,
   edit log: ProofOnly<Log>,
-) -> (Stretch, Lap) fails Fault {
+) -> (Stretch, Int) fails Fault {
   proved require ahead.size <= allowed <= max_stretch and log.steps.is_empty()
-  proved require log.is_ready_for(ahead, first, notation, no_notes, registers)
+  proved require log.is_ready_for(program, ahead, first, clock.notation, no_notes, registers)
   claim never panics
-  claim keeps_the_rest(old log.program, old registers, registers, old memory, memory)
+  claim keeps_the_rest(program, old registers, registers, old memory, memory)
   claim never fails Fault { cause: :limit_reached, .. }
   claim if succeeds {
-    (stretch, last_lap) = result
+    (stretch, next) = result
     log.adds_to(old log)
       and log.is_of(stretch, registers)
       and stretch.count <= allowed
-      and 0 < last_lap.size <= ahead.size
+      and next >= 0
   }
 
   var body = ahead, count = 0, notes = no_notes, most_notes: u64 = 0
   loop {
-    invariant keeps_the_rest(old log.program, old registers, registers, old memory, memory)
-    invariant log.adds_to(old log) and log.is_ready_for(body, first, notation, notes, registers)
+    invariant keeps_the_rest(program, old registers, registers, old memory, memory)
+    invariant log.adds_to(old log)
+      and log.is_ready_for(program, body, first, clock.notation, notes, registers)
     invariant count == log.steps.size and body.size <= min(ahead.size, allowed - count)
-    invariant most_notes <= notation.most_notes
+    invariant most_notes <= clock.notation.most_notes
     decreases allowed - count
 
-    lap = run_lap(body, first, notation, notes, edit registers, edit memory, edit log)
+    lap = run_lap(program, body, first, clock, notes, edit registers, edit memory, edit log)
     if count == 0 {
       // The first lap shows how long the loop is, and how much it notes.
       proof first_lap_ends(log, body.size)
-      (body, most_notes) = (body[..lap.size], notation.most_notes_before_lap(lap.notes))
+      (body, most_notes) = (body[..lap.size], clock.notation.most_notes_before_lap(lap.notes))
     }
 
     (count, notes) = (count + lap.size, lap.notes)
-    goes_round = lap.exit == :jump(first) and lap.size == body.size
+    goes_round = lap.next == first and lap.size == body.size
     if not goes_round or notes > most_notes or count + lap.size > allowed {
-      return (Stretch { first, lap: u8(body.size), count: u8(count), notes }, lap)
+      return (Stretch { first, lap: u8(body.size), count: u8(count), notes }, lap.next)
     }
   }
 }
 
-// How many instructions ran in a lap, how it ended, and its stretch's notes by then.
-data Lap { size: Size, exit: Exit, notes: u64 }
+// How many instructions ran in a lap, where the run goes next, and its stretch's notes by then.
+data Lap { size: Int, next: Int, notes: u64 }
 
 // Runs some instructions once, from number `first`. It stops early at a jump, or if the notes fill.
+// It only needs the clock's notation, but a copy of that would crowd the host's registers.
 inline fn run_lap(
+  program: Program,
   body: [Instruction],
   first: Size,
-  notation: Notation,
+  clock: Clock,
   notes: u64,
   edit registers: Registers,
   edit memory: Memory,
   edit log: ProofOnly<Log>,
 ) -> Lap fails Fault {
-  proved require log.is_ready_for(body, first, notation, notes, registers)
+  proved require log.is_ready_for(program, body, first, clock.notation, notes, registers)
   claim never panics
-  claim keeps_the_rest(old log.program, old registers, registers, old memory, memory)
+  claim keeps_the_rest(program, old registers, registers, old memory, memory)
   claim never fails Fault { cause: :limit_reached, .. }
   claim if succeeds {
-    result.size > 0 and log.is_into_lap(old log, body, result.size, result.notes, registers)
+    result.size > 0
+      and log.is_into_lap(old log, body, result.size, result.notes, registers)
+      and result.next >= 0
   }
 
-  var recorder = Recorder { rest: body, notes }
+  program_size = instructions_of(program).size
+  var recorder = Recorder { rest: body, next: first + body.size, program_size, notes }
   while recorder.rest.first() is some(instruction) {
     spec done = body.size - recorder.rest.size - recorder.skipped
 
-    invariant keeps_the_rest(old log.program, old registers, registers, old memory, memory)
+    invariant keeps_the_rest(program, old registers, registers, old memory, memory)
     invariant log.is_into_lap(old log, body, done, recorder.notes, registers)
     invariant log.leaves(recorder, done)
     decreases recorder.rest.size
@@ -245,7 +250,7 @@ inline fn run_lap(
     prove instruction == body[done]
     recorder.rest = recorder.rest[1..]
     spec (before, old_notes) = (registers, recorder.notes)
-    execute(edit registers, edit memory, instruction, edit recorder, notation) catch trap {
+    execute(edit registers, edit memory, instruction, edit recorder, clock.notation) catch trap {
       fail trap.at(first + body.size - recorder.rest.size - 1)
     }
 
@@ -255,7 +260,7 @@ inline fn run_lap(
     log = proof_only(log.with_run(at, was_fused, before, registers, recorder.notes))
   }
 
-  Lap { size: body.size - recorder.skipped, exit: recorder.exit, notes: recorder.notes }
+  Lap { size: body.size - recorder.skipped, next: recorder.next, notes: recorder.notes }
 }
 
 // Runs and times a gather or a scatter, which is in no stretch.

@@ -68,21 +68,22 @@ inline fn Notation.bank_of(self, address: Int) -> u64 {
   u64(address.floor_mod(@banks))
 }
 
-// Where the run goes after a lap.
-pub type Exit = next_instruction | jump(Size) | halt
-
-// A stretch that's still running.
+// A lap that's still running.
 pub data Recorder {
   rest: [Instruction],  // What's still to run in this lap.
   skipped: Size = 0,    // What was left when the lap was cut short.
-  exit: Exit = :next_instruction,
+  next: Int = 0,        // Where the run goes after this lap, as things stand.
+  program_size: Size = 0,
   notes: u64 = no_notes,
 }
 
-pub inline fn Recorder.leave(edit self, exit: Exit) {
-  @exit = exit
+pub inline fn Recorder.jump(edit self, target: Int) {
+  @next = target
   @stop()
 }
+
+// A run ends when it passes the last instruction.
+pub inline fn Recorder.halt(edit self) { @jump(@program_size) }
 
 inline fn Recorder.stop(edit self) {
   @skipped = @rest.size
@@ -128,7 +129,10 @@ inline fn Recorder.note(edit self, notation: Notation, width: Int, bits: u64) {
   proved require has_room(@notes, width) and bits < 1 << width
 
   @notes = appended(@notes, width, bits)
-  if @notes > notation.most_notes { @stop() }
+  if @notes > notation.most_notes {
+    @next -= @rest.size  // The next stretch begins with what this lap hasn't run.
+    @stop()
+  }
 }
 
 inline fn appended(notes: u64, width: Int, bits: u64) -> u64 {
@@ -289,11 +293,11 @@ pub spec fn adds_row(
 }
 
 pub spec fn Recorder.stops_if_full(self, before: Recorder, notation: Notation) -> Bool {
-  @exit == before.exit
+  @program_size == before.program_size
     and if @notes > notation.most_notes {
-      @rest.is_empty() and @skipped == before.rest.size
+      @rest.is_empty() and @skipped == before.rest.size and @next == before.next - @skipped
     } else {
-      @rest == before.rest and @skipped == before.skipped
+      @rest == before.rest and @skipped == before.skipped and @next == before.next
     }
 }
 

@@ -88,13 +88,15 @@ spec fn Log.adds_to(self, before: Log) -> Bool { self == Log { ..before, steps: 
 // Whether a lap of these instructions can begin. Any laps before it ran the whole of them.
 spec fn Log.is_ready_for(
   self,
+  program: Program,
   body: [Instruction],
   first: Int,
   notation: Notation,
   notes: u64,
   registers: Registers,
 ) -> Bool {
-  @first == first
+  @program == program
+    and @first == first
     and @notation == notation
     and body.size > 0
     and is_part(body, instructions_of(@program), first)
@@ -125,8 +127,9 @@ spec fn Log.is_into_lap(
 
 // Whether the recorder has stopped, after at least one instruction, or can go on with the next.
 spec fn Log.leaves(self, recorder: Recorder, done: Int) -> Bool {
-  if recorder.rest.is_empty() { return done > 0 }
+  if recorder.rest.is_empty() { return done > 0 and recorder.next >= 0 }
   recorder.skipped == 0
+    and recorder.next == @first + done + recorder.rest.size
     and recorder.notes <= @notation.most_notes
     and is_part(recorder.rest, instructions_of(@program), @first + done)
 }
