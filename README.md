@@ -1,35 +1,60 @@
 # chainvec
 
-Runs byte programs on an invented vector processor, and returns their results and their timings. One unit's results chain straight into the next, and strided and indexed accesses pay for colliding in the memory banks, so a class can see why the layout of an array matters.
+This package helps a teacher of numerical computing show why the layout of an array matters. It runs programs on an invented vector processor, and returns their answers and their timings. The processor *chains* its units, so that one can start on another's first result. Its memory is divided into *banks*, and each stays busy for a while after an access, so a layout that keeps coming back to one bank is slow.
 
-Add it to a Stet program with `stet add PATH/TO/chainvec course/chainvec`. That program's first `stet release` proves the parts of the package that it uses, which takes about a minute.
+## Comparing two layouts
+Make a project with `stet new lesson tool empty`, and in it run `stet add PATH/TO/chainvec course/chainvec`. Put this in src/main.stet, and run it with `stet run`.
 
 ```stet
 import course/chainvec { Machine, Program }
 
-fn main() {
-  // Doubles every 16th word, and adds them up. With 16 banks, those are all in the same one.
+const size = 64
+
+// Stores a matrix with these distances between its rows and between its columns. It then doubles
+// the first column, and adds that up.
+fn try_layout(name: Str, row_step: Int, column_step: Int) {
+  var machine = Machine { memory: List.filled(size * size, 0) }
+  for i in 0..size {
+    for j in 0..size { machine.memory[i * row_step + j * column_step] = i + j }
+  }
+
   program = Program.decode(chainvec.assemble("""
-    vload v0, 0, 16
+    vload v0, 0, {row_step}
     vmul v0, v0, 2
     vsum s0, v0
     """))
 
-  var machine = Machine { memory: List.filled(1024, 1) }
   trace = chainvec.run_traced(program, edit machine)
-  Console.print("s0 is {machine.scalars[0]} after {trace.report.cycles} cycles")
+  Console.print("{name}, the sum is {machine.scalars[0]} after {trace.report.cycles} cycles")
   Console.print(chainvec.chart(trace, columns: 30))
 }
+
+fn main() {
+  try_layout("By rows", row_step: size, column_step: 1)
+  try_layout("By columns", row_step: 1, column_step: size)
+}
 ```
+It prints:
 ```text
-s0 is 128 after 529 cycles
+By rows, the sum is 4032 after 529 cycles
                  start    end  banks  a column is 18 cycles
-vload v0, 0, 16      0    504   +441  #############################
+vload v0, 0, 64      0    504   +441  #############################
 vmul v0, v0, 2      12    516         #############################-
 vsum s0, v0         19    523          #############################
-```
-Change the stride to 1, and it takes 88 cycles. demo/main.stet multiplies one matrix in several layouts, and gathers the same words in order, shuffled and bit-reversed. Build it with `stet build demo/main.stet -o tmp/demo`.
 
+By columns, the sum is 4032 after 88 cycles
+                start    end  banks  a column is 3 cycles
+vload v0, 0, 1      0     63         ######################---
+vmul v0, v0, 2     12     75             ######################--
+vsum s0, v0        19     82               ######################--
+```
+The answer is the same both ways. By rows, though, a column's words are 64 apart, which puts them all in one of the 16 banks. The load ends 441 cycles later, and the instructions that are chained to it have to keep its pace.
+
+A project's first `stet release` proves the parts of the package that it uses, which takes about a minute.
+
+There's a longer lesson in demo/main.stet. It multiplies one matrix in several layouts, and gathers the same words in order, shuffled and bit-reversed. Build it with `stet build demo/main.stet -o tmp/demo`.
+
+## The calls
 | Call | What it does |
 |-|-|
 | `assemble(text)` | Returns a program's bytes, or fails with the line at fault. |
@@ -45,7 +70,7 @@ accesses = chainvec.chart(trace, only: trace.positions_where(timing => timing.un
 ```
 
 ## The processor
-A `Machine` has `memory`, `scalars` s0 to s15, `vectors` v0 to v7 of 64 elements, `masks` m0 to m7, and a `length` that starts at 64. A word is a signed 64-bit integer. Arithmetic wraps, division rounds toward zero, and an address counts words.
+A `Machine` has `memory`, `scalars` s0 to s15, `vectors` v0 to v7 of 64 elements, `masks` m0 to m7, and a `length` that starts at 64. A word is a signed 64-bit integer. Arithmetic wraps and overflow isn't a fault, division rounds toward zero, and an address counts words.
 
 A line of assembly looks like `again: vadd v2, v0, v1 if m0  # A comment`, and ends with LF, CR LF or a lone CR, in any mixture. Commas count as spaces, so `1,024` is two numbers. Below, x and y are scalar registers or numbers. p and q are vector registers, or else a scalar or a number for every element. w is a vector register, and may be v itself, and n is a number. A label can only be the target of `jump` or of a branch, and is refused anywhere else. The opcodes are in hex, and the top of core/format.stet gives the rest of the byte format.
 
@@ -68,17 +93,17 @@ A line of assembly looks like `again: vadd v2, v0, v1 if m0  # A comment`, and e
 | `mset m, x`, `mcount s, m` | 40, 41 | logic | Sets m[i] to bit i of x, or counts the elements that are on. |
 | `mnot m, m`, `mand mor m, m, m` | 42 to 44 | logic | Combines masks into the first. |
 
-Those from 20 up are vector instructions. They work on the elements below the length, and with `if m0`, only on those that are on in m0. Dividing by zero, an address outside memory or a negative length is a fault, which ends the run and leaves the machine as it was before that instruction.
+The instructions from 20 up are vector instructions. They work on the elements below the length, and with `if m0`, only on those that are on in m0. Dividing by zero, an address outside memory or a negative length is a fault, which ends the run and leaves the machine as it was before that instruction.
 
 ## Timing
 A `Design` sets `banks` (16), `bank_busy_cycles` (8), `chaining` (true), and each unit's latency: `logic_latency` (2), `add_latency` (6), `multiply_latency` (7), `divide_latency` (20) and `memory_latency` (12). Each number can be from 1 to 65,536. The scalar unit's latency is 1.
 
 An instruction's first element enters its unit at its *start*, and its last at its *end*. Except in a gather or a scatter, the others are spread evenly between, rounding down, so the simulator only has those two numbers to work out. Each is the earliest cycle that these rules allow, with the start settled first.
-1. Instructions start in order, at most one in a cycle. A unit takes at most one element in a cycle, and all of one instruction's before the next's.
+1. Instructions start in order, at most one in a cycle. A unit takes at most one element in a cycle, and all of one instruction's before the next's. There's one memory unit, so loads and stores take turns.
 2. An element's result is ready a latency after it enters. A sum or a count is only ready a latency after the end, and so is every result if chaining is off.
 3. An element waits until that element is ready in each register that the instruction names, including its mask and its destination. It also waits until earlier instructions have read the element that it will overwrite. Scalars are read at the start.
-4. A word's bank is its address modulo the number of banks, and an access keeps it busy. A load or a store starts once it could run, at the fastest pace that its stride allows, without meeting a busy bank.
-5. Changing the length waits until every vector result is ready.
+4. A word's bank is its address modulo the number of banks, and an access keeps it busy. A load or a store starts once it could run, at the fastest pace that its stride allows, without meeting a busy bank. A load waits for an earlier store's bank and not for its latency, and gets the new word.
+5. Changing the length waits until every vector result is ready, so instructions of different lengths don't chain.
 
 A gather or a scatter would be charged a whole row for one collision if it were spread evenly, so it has these in place of rule 4.
 - Its elements enter in order, at most one in a cycle, each as soon as the other rules allow it and its bank is free. Each that's in play keeps its bank busy, even if it repeats an address.
@@ -90,7 +115,7 @@ A slide is timed as `vmove` is, but its element i reads w[i + n] as it enters, i
 
 Turning chaining on never makes an instruction start or end later. Fewer banks can now and then be slightly faster, though, since by rule 4 a slower load can start sooner.
 
-A masked-off element waits for its registers and keeps its turn in its unit. In a strided load or store it keeps its bank too, but in a gather or a scatter it has none. A run's `cycles` is when its last result is ready, and `bank_delay` is how much later the banks made instructions end. Some time after 2^56 cycles, a run fails with `too_many_cycles`.
+A masked-off element waits for its registers and keeps its turn in its unit. In a strided load or store it keeps its bank too, but in a gather or a scatter it has none. A run's `cycles` is when its last result is ready, and `bank_delay` is how much later the banks made instructions end. Some time after 2^56 cycles, a run fails with `too_many_cycles`, whatever its `instruction_limit`.
 
 ## Speed
 In a loop, the simulator takes about 3 ns for a scalar instruction, and 7 to 10 ns for most instructions on a row, however many cycles those stand for. That's with AVX-512. A program whose banks or lengths never repeat takes 15 to 30 ns an instruction, and the smallest run takes 0.3 µs. A gather or a scatter of 64 elements takes about 500 ns, however long they wait. bench/main.stet measures those, and bench/lesson.stet times a whole comparison of layouts. Long strides through a large memory can miss the host's cache: going through a matrix of 4,096 by 4,096 words by rows and by columns at once takes about 400 ns an instruction.
@@ -98,47 +123,65 @@ In a loop, the simulator takes about 3 ns for a scalar instruction, and 7 to 10 
 A run takes four shortcuts, none of which changes an answer or a timing.
 - It remembers how each stretch of instructions was timed, and looks that up when the stretch comes round again with the same banks and the same work in flight (core/clock.stet). That holds up to about 4 MB. A gather or a scatter is never looked up, and a short loop that has one gains nothing from this.
 - An area that keeps being used with one stride is copied to a *panel*, where those words lie side by side, and is written back before the run returns (core/memory.stet). A panel is about as large as its area, which may be all of the machine's memory.
-- A load, its scaling and its sum are carried out together, if every element is in play (core/fusion.stet).
+- A load, its scaling and its sum are *fused*, and carried out together, if every element is in play (core/fusion.stet).
 - A row is divided by floats or by a reciprocal, where that's exact (core/division.stet).
 
 A trace takes 64 bytes for each instruction that runs, and about 520 more for a gather or a scatter. It has its own copy of the program. A chart's time follows the lines that it draws, however long the program or the trace is (bench/charts.stet).
 
-## What's proved, and what's tested
-The proofs are of the code that runs, with its shortcuts, for any program, machine and design. They start from each instruction as it was decoded. That it has the opcode, registers and numbers that you wrote is only tested.
+## What you can rely on
+In short, it's proved that no program crashes a run, and that a trace's timings are ones that real hardware could keep to. That the answers are right, and that no wait is longer than it has to be, is only tested.
 
-**No bytes can crash a run.** `Program.decode`, `run` and `run_traced` always end, and never panic. Ending may take 2^56 cycles, so still give an `instruction_limit`. A run fails with `limit_reached` only after exactly that many instructions. Running out of memory isn't covered, and a long trace can do that. `stet add` counts the guards that stay in the compiled code, including those that these proofs show can't fail.
+An element is *in play* if it's below the length and isn't masked off.
 
-**Elements out of play never change or fault.** Those are the ones that are masked off or beyond the length. Of each instruction:
-- An element that's out of play doesn't change in any vector or mask.
+### What's proved
+These hold of the code that runs, with its shortcuts, for any program, machine and design.
+
+**No bytes can crash a run.**
+- `Program.decode`, `run` and `run_traced` always end, and never panic.
+- A run fails with `limit_reached` only after exactly that many instructions.
+
+**An element that's out of play never changes or faults.**
+- No instruction changes such an element in any vector or mask. It uses the mask that it was decoded with, and one with no mask has every element on.
 - A vector instruction changes memory only at the addresses of elements in play. It faults exactly when one of those divides by zero or reaches outside memory.
-- An instruction that faults changes no register and no word of memory.
-- It uses the mask that it was decoded with, and one with no mask has every element on.
 - A slide gives each element of v that's in play the old w[i + n], or 0 if i + n is outside the length, so nothing from beyond the length slides in. It changes no other register.
 
-A run works on its own registers and memory. It's proved that these start as your `Machine`, that moving words to a panel and back changes none, and that you get back what the last instruction left, even after a fault.
+**Your machine is left as the program left it.**
+- An instruction that faults changes no register and no word of memory.
+- A run starts from your `Machine`, and gives you back what the last instruction left, even after a fault. Moving words to a panel and back changes none of them.
 
-**No element of a register is used too early, and no bank is used while it's busy.** In what `run_traced` returns, with the cycles that `cycle_of` gives (core/schedule.stet):
+**No element of a register is used too early.** This and the next promise are about what `run_traced` returns, with the cycles that `cycle_of` gives.
 - Element i doesn't enter its unit until earlier instructions have produced element i of each register that it names, even across a change of length. A slide's element i also waits for w[i + n].
 - No instruction overwrites an element before an earlier one has read it, even if that one is a slide into another register.
+- No result is ready after the report's `cycles`.
+
+**No bank or unit is used while it's busy.**
 - No two accesses to a bank come closer than `bank_busy_cycles`, even within one instruction. The banks are those of the addresses that were really used, each time that the instruction ran.
-- Instructions start in order, and don't overlap in one unit. A gather's or a scatter's elements enter one after another. No result is ready after the report's `cycles`.
-- Looking a timing up gives the one that would be worked out from the same waits, and loses no wait that's still due.
+- Instructions start in order, and don't overlap in one unit. A gather's or a scatter's elements enter one after another.
 
-The proofs leave out two cases, where real hardware would need a buffer. After a slide onto its own register has taken element j's turn, that slide or a later instruction may overwrite element j before the slide uses it, and the slide still gets the old value. A load gets an earlier store's word as soon as the bank is free, even if the store hasn't finished.
+**Looking a timing up doesn't change it.** It's the one that would be worked out from the same waits, and no wait that's still due is lost.
 
-**A trace carries the program that was run,** and each of its timings has the number of an instruction in that program. Only `run_traced` makes a trace, and test/misuse.sh checks that the compiler refuses a caller who mixes the parts of two runs.
+**A trace carries the program that was run.**
+- Each of its timings has the number of an instruction in that program. Only `run_traced` can make a trace.
+- `positions_between` never panics, and gives just the trace's positions in that range, in order.
 
-**`positions_between` never panics,** and gives just the trace's positions in that range, in order. That charting them doesn't panic is only tested.
+### Where the proofs stop
+- Ending may take 2^56 cycles, so still give an `instruction_limit`.
+- Running out of memory isn't covered, and a long trace can do that.
+- `Timing.cycle_of` and `Timing.finish` may panic on timings that no run gave.
+- Real hardware would need a buffer for a slide onto its own register. Once that has taken element j's turn, it or a later instruction may overwrite element j before the slide uses it, and the slide still gets the old value.
+- Real hardware would need one for stores too. A load gets an earlier store's word as soon as the bank is free, even if the store hasn't finished.
+- `stet add` counts the guards that stay in the compiled code, including those that these proofs show can't fail.
 
-The rest is only tested, by cases worked by hand and by random programs on random designs:
-- **That the answers are right.** They're compared with a plain machine that goes one element at a time, and so is where a program jumps and halts, and which element a fault names. No instruction but a slide is proved to give the right value, so a store or a scatter that wrote the wrong words would pass the proofs. The routines that read memory, and that find a row's quotients without floats, are proved exact. How instructions use them is only tested, and so are remainders.
-- **Quotients by floats,** which are used when every dividend is within 2^50 of zero. These are tested claims, and are compared with exact quotients beside multiples of the divisor.
-- **That nothing waits too long.** A needless wait, even one that a shortcut added, would pass the proofs. Every element's cycle is compared with a plain clock that tries every cycle. That also checks the timing rules that ask for a longer wait than safety does, such as counting a gather's or a scatter's waiting as having come first.
-- **That chaining never makes an instruction start or end later.** Random programs are run with it on and off.
-- That each opcode has the right unit and latency, and is known to write a register if it does.
-- A report's totals, that `run` gives the same ones as `run_traced`, and that both pass the caller's arguments on to the proved code, and its results back.
-- The assembler and the chart. Labels are tried in every operand of every opcode, and line endings in random mixtures. Each line of a chart is compared with the instruction that the plain machine ran, and the cycles that the plain clock gave it. `Timing.cycle_of` and `Timing.finish` may panic on timings that no run gave.
+### What's only tested
+The tests are cases worked by hand, and random programs on random designs.
 
-Other tests back the proofs up. Reported timings are replayed cycle by cycle, where an element that came too early would read a stale value, and each bank's accesses are checked for collisions. Random loops are run with the shortcuts taken at once, and compared with the plain machine, the plain clock and a run that takes none. Some mix gathers and scatters with slow rows, and change their indexes and masks from lap to lap. Some put slides among those, and overwrite their sources. test/lesson.sh runs bench/lesson.stet at full size, and expects the answers and cycles that the simulator gave before it had shortcuts.
+- **The answers are right.** They're compared with a plain machine that goes one element at a time, and so is where a program jumps and halts, and which element a fault names. No instruction but a slide is proved to give the right value, so a store or a scatter that wrote the wrong words would pass the proofs.
+- **Loads and divisions are right.** The routines that read memory, and that find a row's quotients without floats, are proved exact. How instructions use them is only tested. So are remainders, and quotients by floats, which are used when every dividend is within 2^50 of zero.
+- **Nothing waits too long, or less than the timing rules say.** A needless wait, even one that a shortcut added, would pass the proofs, and some rules ask for a longer wait than safety does. So every element's cycle is compared with a plain clock that tries every cycle.
+- **Chaining never makes an instruction start or end later.**
+- **A report's totals are right,** and `run` gives the same ones as `run_traced`. Both pass your arguments on to the proved code, and its results back.
+- **An instruction is what you wrote.** The proofs start from each instruction as it was decoded. The assembler and the decoding of opcodes, registers and numbers are only tested. So are each opcode's unit and latency, and whether it writes a register.
+- **A chart shows the instruction that had each timing,** and charting what `positions_between` gives doesn't panic. The compiler refuses a caller who mixes the parts of two runs.
+- **A program that imports the package can be released.** That's tried on the example above, and on a caller that uses every call.
 
-test/release.sh adds the package to a new project, and proves, releases and runs a caller that only lists a program. test/release_lessons.sh does the same for the example above, and for a caller that uses every call.
+To check it all, run `stet prove --thorough` and then `stet test --thorough --scripts`. core/schedule.stet has the exact meaning of the promises about timings.

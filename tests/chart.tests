@@ -55,7 +55,7 @@ test "a chart of only the loads and the store" {
     """
 }
 
-// The trace is that of README.md's example.
+// The trace has three timings.
 fn positions(from: Int, to: Int) -> List<Int> {
   trace = trace_of("vload v0, 0, 16\nvmul v0, v0, 2\nvsum s0, v0")
   found = trace.positions_between(from, to)
