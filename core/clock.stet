@@ -226,9 +226,6 @@ inline fn Clock.remember(edit self, first_state: State, stretch: Stretch, timed:
 
   cycles = @timer.rewind()
   prove exact_memo.rewinding_of(old @timer) == (@timer, cycles)
-  proof if @is_traced {
-    stays_covered(old @timer, @timer, @steps, @timings, @origin, cycles)
-  }
 
   @state = @memo.state_of(@timer)
   @origin += cycles

@@ -59,7 +59,6 @@ pub fn Program.decode(bytes: [u8]) -> Program fails BadProgram {
   var jumps = List<(Size, Int)>(), offset: Size = 0
   while offset < bytes.size {
     invariant instructions.size == statements.size and needs.size == statements.size
-    invariant every instruction in instructions { not instruction.begins_fusion }
     invariant every instruction in instructions {
       if target_of(instruction) is some(target) {
         any jump in jumps { jump.1 == target }

@@ -7,7 +7,7 @@ import ./design { Design }
 import ./fault { Fault }
 import ./machine { Machine, Registers, execute, has_noted, is_access_of, is_unchanged }
 import ./memory { Memory }
-import ./needs { Needs, needs_at }
+import ./needs { needs_at }
 import ./program {
   Instruction, Program, all_needs_of, has_opcode, instructions_of, is_timed_as, next_indexed_of,
 }
@@ -71,9 +71,10 @@ pub simd fn run(
   prove registers.are_those_of(machine) and last_memory.is_list(machine.memory)
   if fault is some(e) { fail e }
 
-  // The clock's steps have the banks of the addresses that were really used, so none collides.
   spec steps = clock.steps
   timeline = clock.into_timeline()
+
+  // The clock's steps have the banks of the addresses that were really used, so none collides.
   prove if is_traced { is_safe(steps, timeline.timings, design) }
   proof if is_traced {
     safe_keeps_to_registers(program, design, steps, timeline.timings)
@@ -101,7 +102,6 @@ inline fn run_stretches(
 
   var at = 0
   while at < instructions_of(program).size {
-    invariant keeps_the_rest(program, old registers, registers, old memory, memory)
     invariant is_in_step(clock, program, registers) and carries_on(old clock, clock) and at >= 0
     decreases instruction_limit - clock.instructions()
 
@@ -190,7 +190,6 @@ inline fn run_laps(
 
   var body = ahead, count = 0, notes = no_notes, most_notes: u64 = 0
   loop {
-    invariant keeps_the_rest(program, old registers, registers, old memory, memory)
     invariant log.adds_to(old log)
       and log.is_ready_for(program, body, first, clock.notation, notes, registers)
     invariant count == log.steps.size and body.size <= min(ahead.size, allowed - count)

@@ -2,18 +2,6 @@
 
 part of clock
 
-proof fn stays_covered(
-  before: Timer,
-  after: Timer,
-  steps: [Step],
-  timings: [Timing],
-  origin: Int,
-  cycles: Int,
-) {
-  require before.covers_all(steps, timings, origin), before.rewinds_to(after, cycles)
-  claim after.covers_all(steps, timings, origin + cycles)
-}
-
 // A stretch's timings, moved to the run's own cycles, can be added to those of the run so far.
 proof fn goes_on(
   before: Timer,
